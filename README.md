@@ -1,0 +1,3 @@
+# Referendum petition certification
+
+An HTTP service that takes petition sheets through voter matching, second review and appeal.

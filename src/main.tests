@@ -1,0 +1,43 @@
+// These tests run the real server on a simulated network, disk and clock. Each begins on
+// 2027-03-01.
+import server/scenarios { TestClient, anonymous, as_user }
+
+fn with_server(scene: fn()) {
+  officer = ["OFFICER_NAME=officer", "OFFICER_PASSWORD=officer password"]
+  scenarios.run(main, settings: officer, scene)
+}
+
+fn sign_up(name: Str) -> TestClient {
+  as_user(name).with_login(anonymous().post("/join", "name={name}&password={name}+password", :form))
+}
+
+fn log_in(name: Str) -> TestClient {
+  as_user(name)
+    .with_login(anonymous().post("/login", "name={name}&password={name}+password", :form))
+}
+
+const anna = `{"born":"1980-05-17","periods":[{"from":"2001-01-01","surname":"Müller","given_name":"Anna","address":"Bahnhofstrasse 1"}]}`
+
+test "only the officer changes the roll" with scenarios {
+  with_server(() => {
+    expect anonymous().put("/voters/1", anna).status() == 401
+    expect sign_up("olga").put("/voters/1", anna).status() == 403
+    expect log_in("officer").put("/voters/1", anna).body == anna
+  })
+}
+
+test "a voter's periods have to make sense" with scenarios {
+  with_server(() => {
+    officer = log_in("officer")
+    overlapping = `}, {"from":"2010-01-01","surname":"Meier","given_name":"Anna","address":"Au 1"}]`
+    for bad in [
+      anna.replace(`}]`, overlapping),
+      anna.replace(`"from"`, `"until":"2000-12-31","from"`),
+      anna.replace("Müller", " "),
+      anna.replace("1980-05-17", "1981-02-29"),
+      `{"born":"1980-05-17","periods":[]}`,
+    ] {
+      expect officer.put("/voters/1", bad).status() == 400
+    }
+  })
+}

@@ -1,0 +1,14 @@
+// Values that several test files use.
+import time { Date }
+import ./roll { Period, Voter }
+
+pub fn date(text: Str) -> Date { Date.parse(text) else panic("that isn't a date") }
+
+pub fn voter(given_name: Str, surname: Str, born: Str, address: Str) -> Voter {
+  Voter {
+    born: date(born),
+    periods: [Period { from: date("2001-01-01"), surname, given_name, address }],
+  }
+}
+
+pub fn anna() -> Voter { voter("Anna", "Müller", "1980-05-17", "Bahnhofstrasse 1") }

@@ -1,0 +1,22 @@
+// The stored data, and the rules that every change to it follows.
+import server/saved_state { Tx }
+import server/store
+import ./access
+import ./roll { Voter, VoterId }
+
+pub type State { pub voters: store.Table<VoterId, Voter> = store.Table() }
+pub State is store.Tables
+
+pub const database = saved_state.Database<State>.new()
+
+pub State is saved_state.Stored {
+  keeps_members = true
+
+  // If a change breaks one of these, nothing is saved. state.tests breaks each on purpose.
+  fn rules(before: State, after: State, edit tx: Tx) {
+    State { voters } = after  // A new table won't compile until it's listed here.
+
+    by_officer = voters.all_changes(before.voters, (_, _, _) => tx.role == access.officer_role)
+    tx.guard_rule("only the returning officer changes the roll", by_officer)
+  }
+}

@@ -1,0 +1,17 @@
+// These tests break each rule in `State.rules` on purpose. The routes never do, so nothing else
+// would notice if a rule were weakened.
+import ./samples { anna }
+
+// Returns the name of the rule that the edit breaks, if there is one.
+fn broken_rule(before: State, user_id: Str, role: Int, make_edit: fn(edit State)) -> Text? {
+  var after = copy before, tx = saved_state.fake_tx(user_id, Moment.epoch(), role)
+  make_edit(edit after)
+  saved_state.run_rules(before, after, edit tx)
+  tx.broken_rule.map(rule => "{rule.text()}")
+}
+
+test "only the returning officer changes the roll" {
+  expect broken_rule(State {}, "officer", 2, state => state.voters.put(1, anna())) is none
+  expect broken_rule(State {}, "clerk", 1, state => state.voters.put(1, anna()))
+    == "only the returning officer changes the roll"
+}
