@@ -1,11 +1,15 @@
-// Signing up and logging in. Accounts are never deleted, since the record names who decided what.
-import server/http { Anyone, NoLimit, Request, Response, SignedIn }
+// Signing up, logging in and appointing clerks. Accounts are never deleted, since the record names
+// who decided what.
+import server/http { Anyone, NoLimit, Request, Response, SignedIn, Staff }
 import server/members
 import server/verbs { Verbs }
+import ./access
 import ./state { database }
 
 pub fn add_routes(edit router: http.Router<Text>) {
   router.write("POST /logout", log_out)
+  router.write("PUT /clerks/:id", appoint_clerk)
+  router.write("DELETE /clerks/:id", dismiss_clerk)
 
   // These hash a password, so they get a longer time limit.
   router.with(members.slow, group => {
@@ -25,4 +29,22 @@ fn log_in(_: Anyone<NoLimit>, request: Request) -> Response {
 
 fn log_out(caller: SignedIn<Text>, request: Request) -> Response {
   members.log_out(request, caller, database)
+}
+
+// People choose their own passwords, so that the officer can't act under a clerk's name.
+fn appoint_clerk(caller: Staff<Text>, request: Request, id: Str) -> Response {
+  set_role(caller, request, id, access.clerk_role)
+}
+
+fn dismiss_clerk(caller: Staff<Text>, request: Request, id: Str) -> Response {
+  set_role(caller, request, id, access.no_role)
+}
+
+fn set_role(caller: Staff<Text>, request: Request, id: Str, role: Int) -> Response {
+  access.permit_officer(caller)
+  database.write(request, caller, (_, tx) => {
+    members.set_role(edit tx, id, role, members.as_staff(caller), database)
+    if role == access.no_role { tx.withhold_stored_responses(id) }
+    http.empty(204)
+  })
 }

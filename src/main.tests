@@ -16,6 +16,16 @@ fn log_in(name: Str) -> TestClient {
     .with_login(anonymous().post("/login", "name={name}&password={name}+password", :form))
 }
 
+fn id_of(name: Str) -> Text {
+  anonymous().post("/login", "name={name}&password={name}+password", :form).text_at("id")
+}
+
+fn new_clerk(officer: TestClient, name: Str) -> TestClient {
+  clerk = sign_up(name)
+  expect officer.put("/clerks/{id_of(name)}", "").status() == 204
+  clerk
+}
+
 const anna = `{"born":"1980-05-17","periods":[{"from":"2001-01-01","surname":"Müller","given_name":"Anna","address":"Bahnhofstrasse 1"}]}`
 
 test "only the officer changes the roll" with scenarios {
@@ -39,5 +49,24 @@ test "a voter's periods have to make sense" with scenarios {
     ] {
       expect officer.put("/voters/1", bad).status() == 400
     }
+  })
+}
+
+test "a clerk can look a voter up, until they're dismissed" with scenarios {
+  with_server(() => {
+    officer = log_in("officer")
+    (clerk, stranger) = (new_clerk(officer, "carl"), sign_up("olga"))
+    expect officer.put("/voters/1", anna).status() == 200
+    expect clerk.get("/voters/1").body == anna
+    expect clerk.get("/voters/2").status() == 404
+    expect clerk.get("/voters/1/eligibility?on=2001-01-01").body == `{"is_eligible":true}`
+    expect clerk.get("/voters/1/eligibility?on=2000-12-31").text_at("reason") == "not_resident"
+    expect stranger.get("/voters/1").status() == 403
+
+    expect clerk.put("/voters/1", anna).status() == 403
+    expect clerk.put("/clerks/{id_of("olga")}", "").status() == 403
+    expect officer.put("/clerks/{id_of("officer")}", "").status() == 403
+    expect officer.delete("/clerks/{id_of("carl")}").status() == 204
+    expect clerk.get("/voters/1").status() == 403
   })
 }

@@ -28,3 +28,35 @@ fn are_in_order(periods: [Period]) -> Bool {
 // Someone who isn't of age yet may be on the roll too, and becomes eligible with no change to it.
 pub data Voter { born: Date, periods: Periods }
 pub Voter is Json
+
+pub const voting_age = 18
+
+pub type Ineligibility = under_age | not_resident
+
+pub fn Period.includes(self, day: Date) -> Bool {
+  @from <= day and not (@until is some(end) and end <= day)
+}
+
+// Returns why the voter couldn't vote in the commune on that day, or none if they could.
+pub fn Voter.ineligibility(self, day: Date) -> Ineligibility? {
+  claim (result is none) == (is_adult(@born, day) and is_resident(@periods, day))
+  claim (result == :not_resident) == not is_resident(@periods, day)
+
+  if not @periods.any(period => period.includes(day)) { return :not_resident }
+  had_birthday = day.month > @born.month or (day.month == @born.month and day.day >= @born.day)
+  age = Int(day.year) - Int(@born.year) - if had_birthday { 0 } else { 1 }
+  if age < voting_age { :under_age } else { none }
+}
+
+// These two word the rule apart from the code, for claims.
+pub spec fn is_adult(born: Date, day: Date) -> Bool { as_digits(day) - as_digits(born) >= 18_00_00 }
+
+pub spec fn is_resident(periods: [Period], day: Date) -> Bool {
+  any period in periods {
+    as_digits(period.from) <= as_digits(day)
+      and if period.until is some(end) { as_digits(day) < as_digits(end) } else { true }
+  }
+}
+
+// 2027-03-01 is 20270301.
+spec fn as_digits(day: Date) -> Int { Int(day.year) * 10_000 + Int(day.month) * 100 + Int(day.day) }
