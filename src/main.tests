@@ -70,3 +70,24 @@ test "a clerk can look a voter up, until they're dismissed" with scenarios {
     expect clerk.get("/voters/1").status() == 403
   })
 }
+
+fn numbered(id: Int, voter: Str) -> Text { `{"id":` + "{id}," + voter[1..] }
+
+fn batch(voters: [Text]) -> Text { `{"voters":[` + voters.join(",") + "]}" }
+
+test "the officer imports voters and records their moves" with scenarios {
+  with_server(() => {
+    officer = log_in("officer")
+    expect officer.post("/voters", batch([numbered(1, anna), numbered(1, anna)])).status() == 400
+    expect officer.post("/voters", batch([numbered(1, anna), numbered(2, anna)])).status() == 204
+    expect officer.get("/voters/2").body == anna
+
+    expect officer.post("/voters/1/moves", `{"on":"2027-02-01"}`).status() == 400
+    moved = officer.post("/voters/1/moves", `{"on":"2027-02-01","to":"Seeweg 3"}`)
+    expect moved.text_at("periods.1.address") == "Seeweg 3"
+    early = officer.post("/voters/1/moves", `{"on":"2027-01-31","to":null}`)
+    expect early.status() == 409 and early.text_at("error") == "out_of_order"
+    expect officer.post("/voters/1/moves", `{"on":"2027-02-10","to":null}`).status() == 200
+    expect officer.get("/voters/1/eligibility?on=2027-02-10").text_at("reason") == "not_resident"
+  })
+}

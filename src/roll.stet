@@ -29,6 +29,26 @@ fn are_in_order(periods: [Period]) -> Bool {
 pub data Voter { born: Date, periods: Periods }
 pub Voter is Json
 
+pub type MoveRefusal = out_of_order | too_many_periods
+
+// Records that the voter lives at `address` from `day` on, or with none, that they've left the
+// commune's roll. It can only add to the end of their history.
+pub fn Voter.moved(self, day: Date, address: Label?) -> Voter {
+  var periods: List<Period> = copy @periods
+  latest = periods.pop() else panic("a voter has at least one period")
+  match latest.until {
+    none => if day < latest.from { fail MoveRefusal.out_of_order }
+    some(left) => if day < left or address is none { fail MoveRefusal.out_of_order }
+  }
+
+  periods.push(Period { ..latest, until: latest.until else day })
+  if address is some(new) {
+    periods.push(Period { ..latest, from: day, until: none, address: new })
+  }
+
+  Voter { born: @born, periods: Periods.of(periods) else fail MoveRefusal.too_many_periods }
+}
+
 pub const voting_age = 18
 
 pub type Ineligibility = under_age | not_resident

@@ -21,3 +21,28 @@ test "a period includes its first day, and not the day that it ends" {
   expect gone.ineligibility(date("2027-01-31")) is none
   expect gone.ineligibility(date("2027-02-01")) == :not_resident
 }
+
+test "a voter moves within the commune, leaves and comes back" {
+  left = anna().moved(date("2020-01-01"), "Seeweg 3").moved(date("2024-01-01"), none)
+  back = left.moved(date("2026-01-01"), "Au 9")
+  expect back.periods.map(period => period.address) == ["Bahnhofstrasse 1", "Seeweg 3", "Au 9"]
+  expect back.ineligibility(date("2020-01-01")) is none
+  expect back.ineligibility(date("2024-01-01")) == :not_resident
+  expect back.ineligibility(date("2026-01-01")) is none
+
+  expect anna().moved(date("2000-01-01"), "Au 9") fails :out_of_order
+  expect left.moved(date("2023-12-31"), "Au 9") fails :out_of_order
+  expect left.moved(date("2025-01-01"), none) fails :out_of_order
+}
+
+test "a move changes nothing about the days before it" (moves: List<(u8, Bool)>, asked: u8) {
+  day = date("2027-01-01").plus_days(asked) else panic("that's a date")
+  var known = anna()
+  for (days, stays) in moves {
+    moved_on = date("2027-01-01").plus_days(days) else panic("that's a date")
+    next = known.moved(moved_on, if stays { "Au 9" } else { none }) catch _ { continue }
+    expected = if day < moved_on { known.ineligibility(day) is none } else { stays }
+    expect (next.ineligibility(day) is none) == expected
+    known = next
+  }
+}

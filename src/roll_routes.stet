@@ -5,7 +5,7 @@ import time { Date }
 import server/http { Request, Response, Staff }
 import server/verbs { Verbs }
 import ./access { Officer }
-import ./roll { Ineligibility, Voter, VoterId }
+import ./roll { Ineligibility, Label, Periods, Voter, VoterId }
 import ./state { database }
 
 pub fn add_routes(edit router: http.Router<Text>) {
@@ -14,6 +14,8 @@ pub fn add_routes(edit router: http.Router<Text>) {
 
   // allow(mass-assignment): the officer is meant to set all of a voter's record.
   router.write("PUT /voters/:id", put)
+  router.write("POST /voters/:id/moves", record_move)
+  router.with(http.Options { max_body: 2_000_000 }, group => group.write("POST /voters", put_many))
 }
 
 fn show(_: Staff<Text>, id: VoterId) -> Voter { error.found(database.state().voters.get(id)) }
@@ -28,6 +30,35 @@ fn show_eligibility(_: Staff<Text>, id: VoterId, wanted: OnDay) -> Eligibility {
 
 fn put(officer: Officer, request: Request, id: VoterId, voter: Voter) -> Response {
   database.write(request, officer.caller, (state, _) => {
+    state.voters.put(id, voter)
+    http.json_of(200, voter)
+  })
+}
+
+data NumberedVoter { id: VoterId, born: Date, periods: Periods }
+type Batch = List<NumberedVoter> where it.size <= 1_000
+data Import is Json { voters: Batch }
+
+fn put_many(officer: Officer, request: Request, sent: Import) -> Response {
+  ids = Set.of(sent.voters.map(voter => voter.id))
+  if ids.size != sent.voters.size { fail error.new(400, code: "repeated_voter") }
+  database.write(request, officer.caller, (state, _) => {
+    for voter in sent.voters {
+      state.voters.put(voter.id, Voter { born: voter.born, periods: voter.periods })
+    }
+
+    http.empty(204)
+  })
+}
+
+// `to` has to be sent, so that forgetting it doesn't take someone off the roll.
+data Move is Json { on: Date, to: Label?? }
+
+fn record_move(officer: Officer, request: Request, id: VoterId, sent: Move) -> Response {
+  address = error.check_field("to", sent.to, "is needed, and is null for someone who leaves")
+  database.write(request, officer.caller, (state, _) => {
+    known = error.found(state.voters.get(id))
+    voter = known.moved(sent.on, address) catch refusal { fail error.conflict(code: "{refusal}") }
     state.voters.put(id, voter)
     http.json_of(200, voter)
   })
