@@ -61,6 +61,10 @@ test "a clerk can look a voter up, until they're dismissed" with scenarios {
     expect clerk.get("/voters/2").status() == 404
     expect clerk.get("/voters/1/eligibility?on=2001-01-01").body == `{"is_eligible":true}`
     expect clerk.get("/voters/1/eligibility?on=2000-12-31").text_at("reason") == "not_resident"
+    expect clerk.get("/voters?surname=Muller&given_name=Anna&born=1980-05-17")
+        .int_at("matches.0.id")
+      == 1
+    expect stranger.get("/voters?surname=Mueller").status() == 403
     expect stranger.get("/voters/1").status() == 403
 
     expect clerk.put("/voters/1", anna).status() == 403

@@ -5,10 +5,12 @@ import time { Date }
 import server/http { Request, Response, Staff }
 import server/verbs { Verbs }
 import ./access { Officer }
+import ./matching { Cell, Match, Written }
 import ./roll { Ineligibility, Label, Periods, Voter, VoterId }
 import ./state { database }
 
 pub fn add_routes(edit router: http.Router<Text>) {
+  router.read("GET /voters", search)
   router.read("GET /voters/:id", show)
   router.read("GET /voters/:id/eligibility", show_eligibility)
 
@@ -16,6 +18,23 @@ pub fn add_routes(edit router: http.Router<Text>) {
   router.write("PUT /voters/:id", put)
   router.write("POST /voters/:id/moves", record_move)
   router.with(http.Options { max_body: 2_000_000 }, group => group.write("POST /voters", put_many))
+}
+
+data Search is http.Query {
+  surname: Cell = "",
+  given_name: Cell = "",
+  born: Date?,
+  address: Cell = "",
+}
+
+data Matches is Json { matches: List<Match> }
+
+fn search(_: Staff<Text>, request: Request, wanted: Search) -> Matches {
+  Search { surname, given_name, born, address } = wanted
+  written = Written { surname, given_name, born, address }
+  database.read(request, state => Matches {
+    matches: matching.likely_matches(state.voters, written),
+  })
 }
 
 fn show(_: Staff<Text>, id: VoterId) -> Voter { error.found(database.state().voters.get(id)) }

@@ -2,9 +2,9 @@
 import server/saved_state { Tx }
 import server/store
 import ./access
-import ./roll { Voter, VoterId }
+import ./matching { Roll }
 
-pub type State { pub voters: store.Table<VoterId, Voter> = store.Table() }
+pub type State { pub voters: Roll = store.Table() }
 pub State is store.Tables
 
 pub const database = saved_state.Database<State>.new()

@@ -1,0 +1,120 @@
+// Finds the voters that a handwritten line may belong to. It only says who someone is, and not
+// whether they may vote, so it looks at every name and address that a voter has had.
+import json { Json }
+import time { Date }
+import server/store
+import ./roll { Period, Voter, VoterId }
+import ./spelling
+
+pub type Cell = Text where it.size <= 200
+
+// What a clerk read on a line. They leave out whatever is missing or can't be read.
+pub data Written {
+  surname: Cell = "",
+  given_name: Cell = "",
+  born: Date? = none,
+  address: Cell = "",
+}
+
+pub data VoterIndexes {
+  born: store.Index<Date>,
+  name: store.Index<Text>,
+  address: store.Index<Text>,
+}
+
+pub VoterIndexes is store.Indexes<VoterId, Voter> {
+  fn add_keys(edit self, _id: VoterId, voter: Voter) {
+    @born.add(voter.born)
+    for period in voter.periods {
+      @name.add(spelling.key(period.surname))
+      @address.add(spelling.address_key(period.address))
+    }
+  }
+}
+
+pub type Roll = store.Table<VoterId, Voter, store.InMemory, VoterIndexes>
+
+data Keys { surname: Text, given_name: Text, address: Text }
+
+fn keys(surname: Str, given_name: Str, address: Str) -> Keys {
+  Keys {
+    surname: spelling.key(surname),
+    given_name: spelling.key(given_name),
+    address: spelling.address_key(address),
+  }
+}
+
+fn Written.keys(self) -> Keys { keys(@surname, @given_name, @address) }
+
+fn keys_of(period: Period) -> Keys { keys(period.surname, period.given_name, period.address) }
+
+// Whether all four cells are filled in, and agree with the voter's record.
+pub fn Written.fits_exactly(self, voter: Voter) -> Bool {
+  read_as = @keys()
+  if read_as.surname == "" or read_as.given_name == "" or read_as.address == "" { return false }
+  @born == voter.born and voter.periods.any(period => keys_of(period) == read_as)
+}
+
+// Returns the voter that the line fits exactly, unless it fits none or several.
+pub fn certain_match(roll: Roll, written: Written) -> (VoterId, Voter)? {
+  same_birthday = roll.all_with_key(it => it.born, try written.born).to_list()
+  [only] = same_birthday.filter(((_, voter)) => written.fits_exactly(voter)) else return none
+  only
+}
+
+pub data Match is Json { id: VoterId, score: Int, voter: Voter }
+
+const least_likely_score = 50
+const most_matches = 10
+
+// Returns the likeliest voters, best first. It considers those who share the line's date of birth,
+// its address or its surname, which may be in the wrong column.
+pub fn likely_matches(roll: Roll, written: Written) -> List<Match> {
+  read_as = written.keys()
+  var ids = Set.of(roll.all_with_key(it => it.address, read_as.address).keys())
+  for name in [read_as.surname, read_as.given_name] {
+    ids.extend(roll.all_with_key(it => it.name, name).keys())
+  }
+
+  if written.born is some(born) { ids.extend(roll.all_with_key(it => it.born, born).keys()) }
+
+  var matches = List<Match>()
+  for (id, voter) in roll.get_all(ids.keys()) {
+    found = score(read_as, written.born, voter)
+    if found >= least_likely_score { matches.push(Match { id, score: found, voter }) }
+  }
+
+  matches.sort_by(found => (-found.score, found.id))
+  matches.truncate(most_matches)
+  matches
+}
+
+// A score out of 100, in which the name is worth 60, the date of birth 25 and the address 15.
+fn score(read_as: Keys, born: Date?, voter: Voter) -> Int {
+  birth = if born is some(day) { date_likeness(day, voter.born) } else { 0 }
+  var best = 0
+  for period in voter.periods {
+    known = keys_of(period)
+    names = max(
+      names_likeness(read_as.surname, read_as.given_name, known),
+      names_likeness(read_as.given_name, read_as.surname, known) * 9 / 10,
+    )
+
+    address = spelling.likeness(read_as.address, known.address)
+    best = max(best, (60 * names + 25 * birth + 15 * address) / 100)
+  }
+
+  best
+}
+
+fn names_likeness(surname: Str, given_name: Str, known: Keys) -> Int {
+  (spelling.likeness(surname, known.surname) + spelling.likeness(given_name, known.given_name)) / 2
+}
+
+// A date is near another if just one of its parts is misread, or its day and month are swapped.
+fn date_likeness(a: Date, b: Date) -> Int {
+  if a == b { return 100 }
+  same_parts = [a.year == b.year, a.month == b.month, a.day == b.day].count(is_same => is_same)
+  is_swapped = a.year == b.year and a.month == b.day and a.day == b.month
+  if same_parts == 2 or is_swapped { 60 } else { 0 }
+}

@@ -1,0 +1,57 @@
+import ./samples { anna, date, voter }
+
+fn village() -> Roll {
+  var roll: Roll = store.Table()
+  roll.put(1, anna().moved(date("2020-01-01"), "Seeweg 3").moved(date("2022-01-01"), "Seeweg 3"))
+  roll.put(2, voter("Hans", "Meier", "1950-02-03", "Au 2"))
+  roll.put(3, voter("Hans", "Meier", "1985-11-30", "Au 2"))
+  roll
+}
+
+fn line(given_name: Str, surname: Str, born: Str, address: Str) -> Written {
+  Written { surname, given_name, born: Date.parse(born), address }
+}
+
+fn certain(written: Written) -> VoterId? { certain_match(village(), written).map(((id, _)) => id) }
+
+fn likely(written: Written) -> List<VoterId> {
+  likely_matches(village(), written).map(found => found.id)
+}
+
+test "a match is certain whatever its case, umlauts and punctuation, and at an earlier address" {
+  expect certain(line("ANNA", "Mueller", "1980-05-17", "Seeweg 3")) == 1
+  expect certain(line("Anna", "Müller", "1980-05-17", "Bahnhofstr. 1")) == 1
+  expect certain(line("Hans", "Meier", "1985-11-30", "Au 2")) == 3
+}
+
+test "any other slip leaves a match likely, and not certain" {
+  for written in [
+    line("Anna", "Muller", "1980-05-17", "Seeweg 3"),
+    line("A.", "Müller", "1980-05-17", "Seeweg 3"),
+    line("Müller", "Anna", "", ""),
+    line("Anna", "Müller", "1980-05-11", "Seeweg 3"),
+    line("Anna", "Müller", "1980-05-17", "Seeweg 8"),
+    line("Ana", "Miller", "1980-05-17", ""),
+    line("Ana", "Miller", "", "Seeweg 3"),
+  ] {
+    expect certain(written) is none and likely(written) == [1]
+  }
+}
+
+test "namesakes are ranked by their dates of birth" {
+  expect likely(line("Hans", "Meyer", "1985-11-30", "Au 2")) == [3, 2]
+  expect likely(line("Hans", "Meier", "1950-03-02", "Au 2")) == [2, 3]
+  expect likely(line("Hans", "Meier", "", "Au 2")) == [2, 3]
+}
+
+test "a line that fits two voters isn't certain" {
+  var roll = village()
+  roll.put(4, anna())
+  expect certain_match(roll, line("Anna", "Müller", "1980-05-17", "Bahnhofstrasse 1")) is none
+}
+
+test "a stranger and a blank line match nobody" {
+  expect likely(line("Xaver", "Zbinden", "1980-05-17", "Dorfplatz 7")).is_empty()
+  expect likely(Written {}).is_empty() and certain(Written {}) is none
+  expect not line("", "", "1980-05-17", "").fits_exactly(voter("?", "?", "1980-05-17", "?"))
+}
