@@ -1,7 +1,10 @@
 // Who may do what. Handlers don't test the caller themselves.
 import error
-import server/http { Staff }
+import server/http { SignedIn, Staff }
+import server/saved_state { Tx }
 import server/verbs
+import ./petition { Petition }
+import ./state { State }
 
 pub const no_role = 0  // They can do nothing until they're named as a petition's organizer.
 pub const clerk_role = 1
@@ -13,4 +16,28 @@ pub type Officer = verbs.HasRole<Text, officer_role>
 // For the officer's routes that have to pass the library a `Staff`.
 pub fn permit_officer(caller: Staff<Text>) {
   if caller.role != officer_role { fail error.forbidden(code: "officer_only") }
+}
+
+// An officer decides appeals, so they can't be a party to one.
+pub fn may_organize(tx: Tx, member_id: Str) -> Bool {
+  tx.members.get(member_id) is some(member) and member.role != officer_role
+}
+
+// The part that someone plays in one petition. Nobody plays two.
+pub type Capacity = officer | clerk | organizer
+
+pub fn capacity(petition: Petition, member_id: Str, role: Int) -> Capacity? {
+  claim if petition.organizers.has(member_id) { result == :organizer }
+  claim if role == no_role and not petition.organizers.has(member_id) { result is none }
+
+  if petition.organizers.has(member_id) { return :organizer }
+  if role == officer_role { :officer } else if role == clerk_role { :clerk } else { none }
+}
+
+pub check Reading { pub readonly petition: Petition, capacity: Capacity }
+
+// Someone who has no part in a petition gets 404, as if it didn't exist.
+pub fn to_read(state: State, caller: SignedIn<Text>, id: Str) -> Reading {
+  petition = error.found(state.petitions.get(id))
+  Reading { petition, capacity: error.found(capacity(petition, caller.id, caller.role)) }
 }

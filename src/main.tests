@@ -1,5 +1,6 @@
 // These tests run the real server on a simulated network, disk and clock. Each begins on
 // 2027-03-01.
+import json
 import server/scenarios { TestClient, anonymous, as_user }
 
 fn with_server(scene: fn()) {
@@ -93,5 +94,41 @@ test "the officer imports voters and records their moves" with scenarios {
     expect early.status() == 409 and early.text_at("error") == "out_of_order"
     expect officer.post("/voters/1/moves", `{"on":"2027-02-10","to":null}`).status() == 200
     expect officer.get("/voters/1/eligibility?on=2027-02-10").text_at("reason") == "not_resident"
+  })
+}
+
+fn terms(threshold: Int, organizer_id: Str, title: Str = "Keep the school") -> Text {
+  json.object()
+    .put("title", title)
+    .put("threshold", threshold)
+    .put("opens_on", "2027-02-01")
+    .put("deadline", "2027-03-05")
+    .put("organizers", [organizer_id])
+    .finish()
+}
+
+test "a petition is shown to staff and to its own organizers" with scenarios {
+  with_server(() => {
+    officer = log_in("officer")
+    (clerk, olga, stranger) = (new_clerk(officer, "carl"), sign_up("olga"), sign_up("sven"))
+    good = terms(2, id_of("olga"))
+    expect clerk.post("/petitions", good).status() == 403
+    for bad in [
+      terms(0, id_of("olga")),
+      terms(2, "nobody"),
+      terms(2, id_of("officer")),
+      good.replace("2027-03-05", "2027-01-31"),
+    ] {
+      expect officer.post("/petitions", bad).status() == 400
+    }
+
+    id = officer.post("/petitions", good).text_at("id")
+    for reader in [officer, clerk, olga] {
+      expect reader.get("/petitions/{id}").int_at("appeal_days") == 10
+      expect reader.get("/petitions").text_at("petitions.0.id") == id
+    }
+
+    expect stranger.get("/petitions/{id}").status() == 404
+    expect stranger.get("/petitions").int_at("petitions.size") == 0
   })
 }

@@ -1,5 +1,6 @@
 // Values that several test files use.
 import time { Date }
+import ./petition { Petition }
 import ./roll { Period, Voter }
 
 pub fn date(text: Str) -> Date { Date.parse(text) else panic("that isn't a date") }
@@ -12,3 +13,14 @@ pub fn voter(given_name: Str, surname: Str, born: Str, address: Str) -> Voter {
 }
 
 pub fn anna() -> Voter { voter("Anna", "Müller", "1980-05-17", "Bahnhofstrasse 1") }
+
+pub fn petition() -> Petition {
+  Petition {
+    title: "Keep the school",
+    threshold: 2,
+    opens_on: date("2027-02-01"),
+    deadline: date("2027-03-05"),
+    appeal_days: 10,
+    organizers: ["olga"],
+  }
+}

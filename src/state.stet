@@ -3,8 +3,13 @@ import server/saved_state { Tx }
 import server/store
 import ./access
 import ./matching { Roll }
+import ./petition { Petition }
 
-pub type State { pub voters: Roll = store.Table() }
+pub type State {
+  pub voters: Roll = store.Table(),
+  pub petitions: store.Table<Text, Petition> = store.Table(),
+}
+
 pub State is store.Tables
 
 pub const database = saved_state.Database<State>.new()
@@ -14,9 +19,13 @@ pub State is saved_state.Stored {
 
   // If a change breaks one of these, nothing is saved. state.tests breaks each on purpose.
   fn rules(before: State, after: State, edit tx: Tx) {
-    State { voters } = after  // A new table won't compile until it's listed here.
+    State { voters, petitions } = after  // A new table won't compile until it's listed here.
 
     by_officer = voters.all_changes(before.voters, (_, _, _) => tx.role == access.officer_role)
     tx.guard_rule("only the returning officer changes the roll", by_officer)
+
+    opened_by_officer =
+      petitions.all_changes(before.petitions, (_, _, _) => tx.role == access.officer_role)
+    tx.guard_rule("only the returning officer changes a petition", opened_by_officer)
   }
 }

@@ -1,6 +1,6 @@
 // These tests break each rule in `State.rules` on purpose. The routes never do, so nothing else
 // would notice if a rule were weakened.
-import ./samples { anna }
+import ./samples { anna, petition }
 
 // Returns the name of the rule that the edit breaks, if there is one.
 fn broken_rule(before: State, user_id: Str, role: Int, make_edit: fn(edit State)) -> Text? {
@@ -14,4 +14,10 @@ test "only the returning officer changes the roll" {
   expect broken_rule(State {}, "officer", 2, state => state.voters.put(1, anna())) is none
   expect broken_rule(State {}, "clerk", 1, state => state.voters.put(1, anna()))
     == "only the returning officer changes the roll"
+}
+
+test "only the returning officer changes a petition" {
+  expect broken_rule(State {}, "officer", 2, state => state.petitions.put("p", petition())) is none
+  expect broken_rule(State {}, "clerk", 1, state => state.petitions.put("p", petition()))
+    == "only the returning officer changes a petition"
 }
