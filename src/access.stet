@@ -3,6 +3,8 @@ import error
 import server/http { SignedIn, Staff }
 import server/saved_state { Tx }
 import server/verbs
+import ./calendar
+import ./line { Act }
 import ./petition { Petition }
 import ./state { State }
 
@@ -40,4 +42,20 @@ pub check Reading { pub readonly petition: Petition, capacity: Capacity }
 pub fn to_read(state: State, caller: SignedIn<Text>, id: Str) -> Reading {
   petition = error.found(state.petitions.get(id))
   Reading { petition, capacity: error.found(capacity(petition, caller.id, caller.role)) }
+}
+
+pub type Task = register_sheet | withdraw_sheet
+
+table may(capacity: Capacity, task: Task) -> Bool {
+  :clerk   | :register_sheet => true
+  :officer | :withdraw_sheet => true
+  _        | _               => false
+}
+
+// Every change to a petition or its lines begins here.
+pub fn to_change(state: State, tx: Tx, id: Str, task: Task) -> (Petition, Act) {
+  petition = error.found(state.petitions.get(id))
+  acting_as = error.found(capacity(petition, tx.user_id, tx.role))
+  if not may(acting_as, task) { fail error.forbidden(code: "not_allowed") }
+  (petition, Act { by: tx.user_id, at: tx.now, today: calendar.day_of(tx.now) })
 }

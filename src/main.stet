@@ -12,12 +12,14 @@ import ./access
 import ./accounts
 import ./petition_routes
 import ./roll_routes
+import ./sheet_routes
 import ./state { database }
 
 fn add_routes(edit router: http.Router<Text>) {
   accounts.add_routes(edit router)
   roll_routes.add_routes(edit router)
   petition_routes.add_routes(edit router)
+  sheet_routes.add_routes(edit router)
   router.health("/healthz", () => true)
 }
 

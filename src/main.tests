@@ -1,7 +1,7 @@
 // These tests run the real server on a simulated network, disk and clock. Each begins on
 // 2027-03-01.
 import json
-import server/scenarios { TestClient, anonymous, as_user }
+import server/scenarios { Reply, TestClient, anonymous, as_user, day, wait }
 
 fn with_server(scene: fn()) {
   officer = ["OFFICER_NAME=officer", "OFFICER_PASSWORD=officer password"]
@@ -130,5 +130,66 @@ test "a petition is shown to staff and to its own organizers" with scenarios {
 
     expect stranger.get("/petitions/{id}").status() == 404
     expect stranger.get("/petitions").int_at("petitions.size") == 0
+  })
+}
+
+// Two clerks, an organizer, and her petition, whose deadline is 2027-03-05.
+data Commune {
+  officer: TestClient,
+  carl: TestClient,
+  dora: TestClient,
+  olga: TestClient,
+  path: Text,
+}
+
+fn commune(threshold: Int = 2) -> Commune {
+  officer = log_in("officer")
+  (carl, dora, olga) = (new_clerk(officer, "carl"), new_clerk(officer, "dora"), sign_up("olga"))
+  id = officer.post("/petitions", terms(threshold, id_of("olga"))).text_at("id")
+  Commune { officer, carl, dora, olga, path: "/petitions/{id}" }
+}
+
+fn sheet(number: Int, lines: Int, received_on: Str = "2027-02-10") -> Text {
+  json.object().put("number", number).put("received_on", received_on).put("lines", lines).finish()
+}
+
+fn Commune.register(self, number: Int, lines: Int, received_on: Str = "2027-02-10") -> Reply {
+  @carl.post("{@path}/sheets", sheet(number, lines, received_on))
+}
+
+test "a sheet is registered once, with a day on which it can have come" with scenarios {
+  with_server(() => {
+    town = commune()
+    expect town.register(1, 3).status() == 201
+    expect town.register(1, 5).text_at("error") == "sheet_exists"
+    expect town.register(2, 3, "2027-03-02").text_at("error") == "not_yet_received"
+    expect town.register(2, 3, "2027-01-31").text_at("error") == "before_opening"
+    expect town.register(2, 0).status() == 400
+    for other in [town.olga, town.officer] {
+      expect other.post("{town.path}/sheets", sheet(2, 3)).status() == 403
+    }
+
+    wait(day * 6)
+    expect town.register(2, 3, "2027-03-05").json_at("is_late") == "false"
+    expect town.register(3, 3, "2027-03-06").json_at("is_late") == "true"
+  })
+}
+
+test "the officer withdraws a sheet that was registered wrongly" with scenarios {
+  with_server(() => {
+    town = commune()
+    expect town.register(1, 3).status() == 201
+    expect town.carl.delete("{town.path}/sheets/1").status() == 403
+    expect town.officer.delete("{town.path}/sheets/2").status() == 404
+    expect town.officer.delete("{town.path}/sheets/1").status() == 204
+    expect town.register(1, 5).status() == 201
+  })
+}
+
+test "a clerk can't work on a petition that they organize" with scenarios {
+  with_server(() => {
+    town = commune()
+    expect town.officer.put("/clerks/{id_of("olga")}", "").status() == 204
+    expect town.olga.post("{town.path}/sheets", sheet(1, 3)).status() == 403
   })
 }

@@ -1,5 +1,6 @@
 // Values that several test files use.
 import time { Date }
+import ./line { Act, Line }
 import ./petition { Petition }
 import ./roll { Period, Voter }
 
@@ -23,4 +24,12 @@ pub fn petition() -> Petition {
     appeal_days: 10,
     organizers: ["olga"],
   }
+}
+
+pub fn act(by: Str, today: Str = "2027-03-01") -> Act {
+  Act { by, at: date(today).start_of_day(), today: date(today) }
+}
+
+pub fn new_line(received_on: Str = "2027-02-10") -> Line {
+  Line(date(received_on), petition().deadline, act("carl"))
 }

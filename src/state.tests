@@ -1,6 +1,6 @@
 // These tests break each rule in `State.rules` on purpose. The routes never do, so nothing else
 // would notice if a rule were weakened.
-import ./samples { anna, petition }
+import ./samples { anna, new_line, petition }
 
 // Returns the name of the rule that the edit breaks, if there is one.
 fn broken_rule(before: State, user_id: Str, role: Int, make_edit: fn(edit State)) -> Text? {
@@ -20,4 +20,24 @@ test "only the returning officer changes a petition" {
   expect broken_rule(State {}, "officer", 2, state => state.petitions.put("p", petition())) is none
   expect broken_rule(State {}, "clerk", 1, state => state.petitions.put("p", petition()))
     == "only the returning officer changes a petition"
+}
+
+// Anna is voter 1, and petition "p" has these lines on sheet 1.
+fn with_lines(lines: [Line]) -> State {
+  var state = State {}
+  state.voters.put(1, anna())
+  state.petitions.put("p", petition())
+  for at, line in lines { state.lines.put(("p", 1, at + 1), line) }
+  state
+}
+
+// Returns the rule that's broken if this clerk replaces the first of the lines.
+fn broken_by(clerk: Str, lines: [Line], first: Line) -> Text? {
+  broken_rule(with_lines(lines), clerk, 1, state => state.lines.put(("p", 1, 1), first))
+}
+
+test "the day that a line was received never changes" {
+  expect broken_by("carl", [], new_line()) is none
+  expect broken_by("carl", [new_line()], new_line("2027-02-11"))
+    == "the day that a line was received never changes"
 }

@@ -1,0 +1,45 @@
+// The routes that register a petition's sheets.
+import error
+import json { Json }
+import time { Date }
+import server/http { Created, Reply, Request, Response, SignedIn }
+import server/verbs { Verbs }
+import ./access
+import ./sheets { LineCount, NewSheet }
+import ./state { database, SheetNumber }
+
+pub fn add_routes(edit router: http.Router<Text>) {
+  router.write("POST /petitions/:id/sheets", register)
+  router.write("DELETE /petitions/:id/sheets/:sheet", withdraw)
+}
+
+data SentSheet is Json { number: SheetNumber, received_on: Date, lines: LineCount }
+data Receipt is Json { number: Int, received_on: Date, lines: Int, is_late: Bool }
+
+fn register(caller: SignedIn<Text>, request: Request, id: Str, sent: SentSheet) -> Response {
+  SentSheet { number, received_on, lines } = sent
+  database.write(request, caller, (state, tx) => {
+    (petition, act) = access.to_change(state, tx, id, :register_sheet)
+    sheets.register(
+      edit state,
+      id,
+      petition,
+      NewSheet { number, received_on, lines },
+      act,
+    ) catch refusal {
+      fail error.conflict(code: "{refusal}")
+    }
+
+    Created(Receipt { number, received_on, lines, is_late: received_on > petition.deadline })
+      .respond()
+  })
+}
+
+fn withdraw(caller: SignedIn<Text>, request: Request, id: Str, sheet: SheetNumber) -> Response {
+  database.write(request, caller, (state, tx) => {
+    _ = access.to_change(state, tx, id, :withdraw_sheet)
+    sheets.withdraw(edit state, id, sheet) catch refusal { fail error.new(404, code: "{refusal}") }
+
+    http.empty(204)
+  })
+}

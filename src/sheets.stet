@@ -1,0 +1,36 @@
+// Keeps a petition's lines in the store.
+import time { Date }
+import ./line { Act, Line }
+import ./petition { Petition }
+import ./state { SheetNumber, State }
+
+pub type LineCount = Int where 1 <= it <= 100
+
+// Certifying reads all of a petition's lines in one change, which has to be quick.
+const max_lines_per_petition = 100_000
+
+pub type SheetRefusal = not_yet_received | before_opening | sheet_exists | too_many_lines
+
+pub data NewSheet { number: SheetNumber, received_on: Date, lines: LineCount }
+
+pub fn register(edit state: State, id: Str, petition: Petition, sheet: NewSheet, act: Act) {
+  if sheet.received_on > act.today { fail SheetRefusal.not_yet_received }
+  if sheet.received_on < petition.opens_on { fail SheetRefusal.before_opening }
+  if state.lines.count_under((id, sheet.number)) > 0 { fail SheetRefusal.sheet_exists }
+  if state.lines.count_under(id) > max_lines_per_petition - sheet.lines {
+    fail SheetRefusal.too_many_lines
+  }
+
+  for number in 1..=sheet.lines {
+    state.lines.insert((id, sheet.number, number), Line(sheet.received_on, petition.deadline, act))
+  }
+}
+
+pub type WithdrawalRefusal = no_such_sheet
+
+// Takes back a sheet that was registered wrongly, so that it can be registered again.
+pub fn withdraw(edit state: State, id: Str, number: SheetNumber) {
+  lines = state.lines.all().under((id, number)).to_list()
+  if lines.is_empty() { fail WithdrawalRefusal.no_such_sheet }
+  for (key, _) in lines { state.lines.remove(key) }
+}
