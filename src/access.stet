@@ -44,12 +44,12 @@ pub fn to_read(state: State, caller: SignedIn<Text>, id: Str) -> Reading {
   Reading { petition, capacity: error.found(capacity(petition, caller.id, caller.role)) }
 }
 
-pub type Task = register_sheet | withdraw_sheet
+pub type Task = register_sheet | withdraw_sheet | enter
 
 table may(capacity: Capacity, task: Task) -> Bool {
-  :clerk   | :register_sheet => true
-  :officer | :withdraw_sheet => true
-  _        | _               => false
+  :clerk   | :register_sheet or :enter => true
+  :officer | :withdraw_sheet           => true
+  _        | _                         => false
 }
 
 // Every change to a petition or its lines begins here.
@@ -57,5 +57,12 @@ pub fn to_change(state: State, tx: Tx, id: Str, task: Task) -> (Petition, Act) {
   petition = error.found(state.petitions.get(id))
   acting_as = error.found(capacity(petition, tx.user_id, tx.role))
   if not may(acting_as, task) { fail error.forbidden(code: "not_allowed") }
-  (petition, Act { by: tx.user_id, at: tx.now, today: calendar.day_of(tx.now) })
+  (petition, act_on(petition, tx))
+}
+
+pub fn act_on(petition: Petition, tx: Tx) -> Act {
+  today = calendar.day_of(tx.now)
+  appeal_by =
+    today.plus_days(petition.appeal_days) else panic("the clock is far from the last date")
+  Act { by: tx.user_id, at: tx.now, today, appeal_by }
 }

@@ -1,20 +1,130 @@
 // One line of a sheet, and the steps that it can take.
 import time { Date }
+import ./matching { Written }
+import ./roll { Ineligibility, Voter, VoterId, is_adult, is_resident }
 
 // A line exists from when its sheet is registered, so the totals allow for it before it's entered.
-pub data Line { received_on: Date, stage: Stage, history: List<Event> }
+pub data Line {
+  received_on: Date,
+  stage: Stage,
+  entry: Entry? = none,
+  is_automatic: Bool = false,  // The service chose the voter, and no person has looked at that.
+  history: List<Event>,
+}
 
-pub type Stage = not_entered | late
+pub type Note = Text where not it.is_blank(), "can't be blank", it.size <= 1_000
 
-pub type Action = registered
-pub data Event { at: Moment, by: Text, action: Action }
+// `doubt` is anything that the clerk wants a second clerk to look at, such as the handwriting.
+pub data Entry { by: Text, written: Written, doubt: Note? }
 
-// Who is taking a step, and when.
-pub data Act { by: Text, at: Moment, today: Date }
+pub type Stage = not_entered | late | in_review | counted(VoterId) | rejected(Ground, Appeal)
+
+// A duplicate is valid in itself, and waits in case the voter's counted line is lost.
+pub type Ground = duplicate(VoterId) | ineligible(VoterId, Ineligibility)
+
+pub type Appeal = open_through(Date)
+
+pub type Action = registered | entered
+
+// The history says who did what, and the stage that this left the line in.
+pub data Event { at: Moment, by: Text, action: Action, stage: Stage, note: Note? }
+
+// Who is taking a step, and when. A rejection in this step can be appealed through `appeal_by`.
+pub data Act { by: Text, at: Moment, today: Date, appeal_by: Date }
+
+// The voter that a line was found to belong to, and whether this petition counts them already.
+pub data Signer { id: VoterId, voter: Voter, is_counted: Bool }
+
+pub type Refusal = received_late | already_entered
+
+// Decides a line whose signer is known. Each step that identifies a signer ends here.
+pub fn judge(signer: Signer, received_on: Date, appeal: Appeal) -> Stage {
+  claim if could_vote(signer.voter, received_on) {
+    result
+      == if signer.is_counted {
+        :rejected(:duplicate(signer.id), appeal)
+      } else {
+        :counted(signer.id)
+      }
+  } else {
+    result is :rejected(:ineligible(id, _), right) and id == signer.id and right == appeal
+  }
+
+  if signer.voter.ineligibility(received_on) is some(why) {
+    return :rejected(:ineligible(signer.id, why), appeal)
+  }
+
+  if signer.is_counted { :rejected(:duplicate(signer.id), appeal) } else { :counted(signer.id) }
+}
+
+pub spec fn could_vote(voter: Voter, day: Date) -> Bool {
+  is_adult(voter.born, day) and is_resident(voter.periods, day)
+}
 
 pub fn Line.new(received_on: Date, deadline: Date, act: Act) -> Line {
   claim (result.stage == :late) == (received_on > deadline)
 
-  stage: Stage = if received_on > deadline { :late } else { :not_entered }
-  Line { received_on, stage, history: [Event { at: act.at, by: act.by, action: :registered }] }
+  var line = Line { received_on, stage: :not_entered, history: [] }
+  line.step(:registered, if received_on > deadline { :late } else { :not_entered }, act)
+  line
+}
+
+fn Line.step(edit self, action: Action, stage: Stage, act: Act, note: Note? = none) {
+  @stage = stage
+  @history.push(Event { at: act.at, by: act.by, action, stage, note })
+}
+
+// `certain` is the one voter that the line fits exactly, if there is one.
+pub fn Line.enter(edit self, written: Written, doubt: Note?, certain: Signer?, act: Act) {
+  claim succeeds == (old @stage == :not_entered)
+  claim if succeeds {
+    (@stage == :in_review) == (doubt is not none or certain is none)
+  }
+
+  if @stage is :late { fail Refusal.received_late }
+  if @stage is not :not_entered { fail Refusal.already_entered }
+  @entry = Entry { by: act.by, written, doubt }
+  if doubt is none and certain is some(signer) {
+    @is_automatic = true
+    @step(:entered, judge(signer, @received_on, :open_through(act.appeal_by)), act)
+  } else {
+    @step(:entered, :in_review, act, doubt)
+  }
+}
+
+pub fn Stage.voter(self) -> VoterId? {
+  match self {
+    :counted(id) | :rejected(:duplicate(id) | :ineligible(id, _), _) => id
+    :not_entered | :late | :in_review => none
+  }
+}
+
+// Why a line isn't counted, or isn't yet.
+pub type Reason = not_entered | in_review | received_late | duplicate | under_age | not_resident
+
+pub fn Stage.reason(self) -> Reason? {
+  claim (result is none) == (self is :counted(_))
+
+  match self {
+    :counted(_) => none
+    :not_entered => :not_entered
+    :in_review => :in_review
+    :late => :received_late
+    :rejected(:duplicate(_), _) => :duplicate
+    :rejected(:ineligible(_, :under_age), _) => :under_age
+    :rejected(:ineligible(_, :not_resident), _) => :not_resident
+  }
+}
+
+// Where a line stands on a given day. All but the last two are unresolved.
+pub type Standing = not_entered | in_review | appealable | counted | excluded
+
+pub fn Stage.standing(self, today: Date) -> Standing {
+  match self {
+    :not_entered => :not_entered
+    :in_review => :in_review
+    :counted(_) => :counted
+    :rejected(_, :open_through(last_day)) => if today <= last_day { :appealable } else { :excluded }
+    :late => :excluded
+  }
 }

@@ -10,6 +10,7 @@ import server/members
 import server/saved_state
 import ./access
 import ./accounts
+import ./line_routes
 import ./petition_routes
 import ./roll_routes
 import ./sheet_routes
@@ -20,6 +21,7 @@ fn add_routes(edit router: http.Router<Text>) {
   roll_routes.add_routes(edit router)
   petition_routes.add_routes(edit router)
   sheet_routes.add_routes(edit router)
+  line_routes.add_routes(edit router)
   router.health("/healthz", () => true)
 }
 

@@ -1,6 +1,7 @@
 // These tests run the real server on a simulated network, disk and clock. Each begins on
 // 2027-03-01.
 import json
+import tasks
 import server/scenarios { Reply, TestClient, anonymous, as_user, day, wait }
 
 fn with_server(scene: fn()) {
@@ -191,5 +192,86 @@ test "a clerk can't work on a petition that they organize" with scenarios {
     town = commune()
     expect town.officer.put("/clerks/{id_of("olga")}", "").status() == 204
     expect town.olga.post("{town.path}/sheets", sheet(1, 3)).status() == 403
+  })
+}
+
+const lea = `{"born":"2009-02-15","periods":[{"from":"2009-02-15","surname":"Frei","given_name":"Lea","address":"Au 2"}]}`
+
+const by_anna =
+  `{"surname":"Mueller","given_name":"Anna","born":"1980-05-17","address":"Bahnhofstr. 1"}`
+
+const by_lea = `{"surname":"Frei","given_name":"Lea","born":"2009-02-15","address":"Au 2"}`
+const smudged = `{"surname":"Miller","given_name":"A.","born":"1980-05-17"}`
+
+// Anna is voter 1, and Lea, who came of age on 2027-02-15, is voter 2.
+fn commune_with_voters(threshold: Int = 2) -> Commune {
+  town = commune(threshold)
+  expect town.officer.post("/voters", batch([numbered(1, anna), numbered(2, lea)])).status() == 204
+  town
+}
+
+fn Commune.line(self, sheet_number: Int, number: Int) -> Text {
+  "{@path}/sheets/{sheet_number}/lines/{number}"
+}
+
+fn Commune.enter(self, sheet_number: Int, number: Int, written: Str) -> Reply {
+  @carl.post("{@line(sheet_number, number)}/entry", written)
+}
+
+// Sums a reply about a line up as "counted", or as its standing and the reason.
+fn verdict(reply: Reply) -> Text {
+  standing = reply.text_at("standing")
+  if standing is "counted" | "in_review" {
+    standing
+  } else {
+    "{standing}: {reply.text_at("reason")}"
+  }
+}
+
+test "an exact match is decided at once, and anything doubtful goes to review" with scenarios {
+  with_server(() => {
+    town = commune_with_voters()
+    _ = town.register(1, 4)
+    expect verdict(town.enter(1, 1, by_anna.replace("}", `,"doubt":"same hand as line 2"}`)))
+      == "in_review"
+    expect verdict(town.enter(1, 2, smudged)) == "in_review"
+    expect verdict(town.enter(1, 3, by_anna)) == "counted"
+    again = town.enter(1, 4, by_anna)
+    expect verdict(again) == "appealable: duplicate" and again.text_at("appeal_by") == "2027-03-11"
+
+    expect town.enter(1, 3, by_lea).text_at("error") == "already_entered"
+    expect town.enter(1, 5, by_lea).status() == 404
+    expect town.olga.post("{town.line(1, 1)}/entry", by_lea).status() == 403
+    expect town.officer.delete("{town.path}/sheets/1").text_at("error") == "already_entered"
+  })
+}
+
+test "eligibility is judged on the day that the sheet was received" with scenarios {
+  with_server(() => {
+    town = commune_with_voters()
+    _ = town.officer.post("/voters/1/moves", `{"on":"2027-02-15","to":null}`)
+    _ = town.register(1, 2, "2027-02-14")
+    _ = town.register(2, 2, "2027-02-15")
+    expect verdict(town.enter(1, 1, by_lea)) == "appealable: under_age"
+    expect verdict(town.enter(2, 1, by_lea)) == "counted"
+    expect verdict(town.enter(2, 2, by_anna)) == "appealable: not_resident"
+    expect verdict(town.enter(1, 2, by_anna)) == "counted"
+
+    wait(day * 5)
+    _ = town.register(3, 1, "2027-03-06")
+    expect town.enter(3, 1, by_lea).text_at("error") == "received_late"
+  })
+}
+
+test "when two clerks enter the same voter at once, one line counts" with scenarios {
+  with_server(() => {
+    town = commune_with_voters()
+    _ = town.register(1, 2)
+    clerks = [town.carl, town.dora]
+    verdicts = simulate(only: [], () => {
+      tasks.map_index(2, i => verdict(clerks[i].post("{town.line(1, i + 1)}/entry", by_anna)))
+    })
+
+    expect verdicts.sorted() == ["appealable: duplicate", "counted"]
   })
 }

@@ -27,7 +27,8 @@ pub fn petition() -> Petition {
 }
 
 pub fn act(by: Str, today: Str = "2027-03-01") -> Act {
-  Act { by, at: date(today).start_of_day(), today: date(today) }
+  appeal_by = date(today).plus_days(10) else panic("that's a date")
+  Act { by, at: date(today).start_of_day(), today: date(today), appeal_by }
 }
 
 pub fn new_line(received_on: Str = "2027-02-10") -> Line {

@@ -1,7 +1,8 @@
 // Keeps a petition's lines in the store.
 import time { Date }
-import ./line { Act, Line }
+import ./line { Act, Line, Signer }
 import ./petition { Petition }
+import ./roll { Voter, VoterId }
 import ./state { SheetNumber, State }
 
 pub type LineCount = Int where 1 <= it <= 100
@@ -26,11 +27,18 @@ pub fn register(edit state: State, id: Str, petition: Petition, sheet: NewSheet,
   }
 }
 
-pub type WithdrawalRefusal = no_such_sheet
+pub type WithdrawalRefusal = no_such_sheet | already_entered
 
 // Takes back a sheet that was registered wrongly, so that it can be registered again.
 pub fn withdraw(edit state: State, id: Str, number: SheetNumber) {
   lines = state.lines.all().under((id, number)).to_list()
   if lines.is_empty() { fail WithdrawalRefusal.no_such_sheet }
-  for (key, _) in lines { state.lines.remove(key) }
+  for (key, line) in lines {
+    if line.entry is not none { fail WithdrawalRefusal.already_entered }
+    state.lines.remove(key)
+  }
+}
+
+pub fn signer(state: State, petition_id: Str, id: VoterId, voter: Voter) -> Signer {
+  Signer { id, voter, is_counted: state.is_counted(petition_id, id) }
 }

@@ -5,19 +5,34 @@ import ./access
 import ./line { Line }
 import ./matching { Roll }
 import ./petition { Petition }
+import ./roll { VoterId }
 
 pub type SheetNumber = Int where 1 <= it <= 999_999_999
 
 // A petition's id, the number on the sheet, and the line's number on that sheet, counting from 1.
 pub type LineKey = (Text, Int, Int)
 
+// These are by petition and voter.
+pub data LineIndexes { counted: store.Index<(Text, Int)> }
+
+pub LineIndexes is store.Indexes<LineKey, Line> {
+  fn add_keys(edit self, key: LineKey, line: Line) {
+    // The store refuses any change that would count a voter twice.
+    if line.stage is :counted(voter) { @counted.add_unique((key.0, voter)) }
+  }
+}
+
 pub type State {
   pub voters: Roll = store.Table(),
   pub petitions: store.Table<Text, Petition> = store.Table(),
-  pub lines: store.Table<LineKey, Line> = store.Table(),
+  pub lines: store.Table<LineKey, Line, store.InMemory, LineIndexes> = store.Table(),
 }
 
 pub State is store.Tables
+
+pub fn State.is_counted(self, petition_id: Str, voter: VoterId) -> Bool {
+  @lines.count_by(it => it.counted, (petition_id, voter)) > 0
+}
 
 pub const database = saved_state.Database<State>.new()
 
