@@ -38,6 +38,8 @@ pub fn capacity(petition: Petition, member_id: Str, role: Int) -> Capacity? {
 
 pub check Reading { pub readonly petition: Petition, capacity: Capacity }
 
+pub fn Reading.sees_roll(self) -> Bool { @capacity is not :organizer }
+
 // Someone who has no part in a petition gets 404, as if it didn't exist.
 pub fn to_read(state: State, caller: SignedIn<Text>, id: Str) -> Reading {
   petition = error.found(state.petitions.get(id))

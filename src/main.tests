@@ -275,3 +275,34 @@ test "when two clerks enter the same voter at once, one line counts" with scenar
     expect verdicts.sorted() == ["appealable: duplicate", "counted"]
   })
 }
+
+test "staff see a doubtful line's likely matches, and organizers see nothing from the roll"
+    with scenarios {
+  with_server(() => {
+    town = commune_with_voters()
+    _ = town.register(1, 2)
+    _ = town.enter(1, 2, smudged)
+    queue = town.dora.get("{town.path}/lines?standing=in_review")
+    expect queue.int_at("lines.size") == 1 and queue.int_at("lines.0.line") == 2
+
+    detail = town.dora.get(town.line(1, 2))
+    expect detail.int_at("file.matches.size") == 1 and detail.int_at("file.matches.0.id") == 1
+    expect detail.text_at("file.history.1.by") == id_of("carl")
+    expect town.olga.get(town.line(1, 2)).body == queue.json_at("lines.0")
+
+    stranger = sign_up("sven")
+    expect stranger.get(town.line(1, 2)).status() == 404
+    expect stranger.get("{town.path}/lines").status() == 404
+  })
+}
+
+test "lines are listed in pages, or for one sheet" with scenarios {
+  with_server(() => {
+    town = commune()
+    for number in 1..=3 { _ = town.register(number, 70) }
+    first = town.olga.get("{town.path}/lines")
+    rest = town.olga.get("{town.path}/lines?from={first.text_at("next")}")
+    expect first.int_at("lines.size") == 200 and rest.int_at("lines.size") == 10
+    expect town.olga.get("{town.path}/lines?sheet=2").int_at("lines.size") == 70
+  })
+}
