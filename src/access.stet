@@ -46,12 +46,12 @@ pub fn to_read(state: State, caller: SignedIn<Text>, id: Str) -> Reading {
   Reading { petition, capacity: error.found(capacity(petition, caller.id, caller.role)) }
 }
 
-pub type Task = register_sheet | withdraw_sheet | enter
+pub type Task = register_sheet | withdraw_sheet | enter | review
 
 table may(capacity: Capacity, task: Task) -> Bool {
-  :clerk   | :register_sheet or :enter => true
-  :officer | :withdraw_sheet           => true
-  _        | _                         => false
+  :clerk   | :register_sheet or :enter or :review => true
+  :officer | :withdraw_sheet                      => true
+  _        | _                                    => false
 }
 
 // Every change to a petition or its lines begins here.

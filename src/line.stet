@@ -20,11 +20,14 @@ pub data Entry { by: Text, written: Written, doubt: Note? }
 pub type Stage = not_entered | late | in_review | counted(VoterId) | rejected(Ground, Appeal)
 
 // A duplicate is valid in itself, and waits in case the voter's counted line is lost.
-pub type Ground = duplicate(VoterId) | ineligible(VoterId, Ineligibility)
+pub type Ground = duplicate(VoterId) | ineligible(VoterId, Ineligibility) | defective(Defect)
+
+// What a second clerk may find wrong with a line.
+pub type Defect = not_on_roll | unidentifiable | not_signed | not_own_hand | blank
 
 pub type Appeal = open_through(Date)
 
-pub type Action = registered | entered
+pub type Action = registered | entered | reviewed
 
 // The history says who did what, and the stage that this left the line in.
 pub data Event { at: Moment, by: Text, action: Action, stage: Stage, note: Note? }
@@ -35,7 +38,7 @@ pub data Act { by: Text, at: Moment, today: Date, appeal_by: Date }
 // The voter that a line was found to belong to, and whether this petition counts them already.
 pub data Signer { id: VoterId, voter: Voter, is_counted: Bool }
 
-pub type Refusal = received_late | already_entered
+pub type Refusal = received_late | already_entered | not_in_review | same_clerk
 
 // Decides a line whose signer is known. Each step that identifies a signer ends here.
 pub fn judge(signer: Signer, received_on: Date, appeal: Appeal) -> Stage {
@@ -92,15 +95,44 @@ pub fn Line.enter(edit self, written: Written, doubt: Note?, certain: Signer?, a
   }
 }
 
+// A second clerk says whose line it is, and the roll then says whether they could vote.
+pub type Finding = signed_by(Signer) | defective(Defect)
+
+pub fn Line.review(edit self, finding: Finding, note: Note?, act: Act) {
+  claim succeeds == (old @stage == :in_review and @entry?.by != act.by)
+  claim if succeeds and @stage is :rejected(_, appeal) { appeal == :open_through(act.appeal_by) }
+
+  if @stage is not :in_review { fail Refusal.not_in_review }
+  if @entry?.by == act.by { fail Refusal.same_clerk }
+  appeal = Appeal.open_through(act.appeal_by)
+  stage: Stage = match finding {
+    :signed_by(signer) => judge(signer, @received_on, appeal)
+    :defective(defect) => :rejected(:defective(defect), appeal)
+  }
+
+  @step(:reviewed, stage, act, note)
+}
+
 pub fn Stage.voter(self) -> VoterId? {
   match self {
     :counted(id) | :rejected(:duplicate(id) | :ineligible(id, _), _) => id
-    :not_entered | :late | :in_review => none
+    :not_entered | :late | :in_review | :rejected(:defective(_), _) => none
   }
 }
 
 // Why a line isn't counted, or isn't yet.
-pub type Reason = not_entered | in_review | received_late | duplicate | under_age | not_resident
+pub type Reason =
+  | not_entered
+  | in_review
+  | received_late
+  | duplicate
+  | under_age
+  | not_resident
+  | not_on_roll
+  | unidentifiable
+  | not_signed
+  | not_own_hand
+  | blank
 
 pub fn Stage.reason(self) -> Reason? {
   claim (result is none) == (self is :counted(_))
@@ -113,6 +145,11 @@ pub fn Stage.reason(self) -> Reason? {
     :rejected(:duplicate(_), _) => :duplicate
     :rejected(:ineligible(_, :under_age), _) => :under_age
     :rejected(:ineligible(_, :not_resident), _) => :not_resident
+    :rejected(:defective(:not_on_roll), _) => :not_on_roll
+    :rejected(:defective(:unidentifiable), _) => :unidentifiable
+    :rejected(:defective(:not_signed), _) => :not_signed
+    :rejected(:defective(:not_own_hand), _) => :not_own_hand
+    :rejected(:defective(:blank), _) => :blank
   }
 }
 

@@ -4,19 +4,22 @@ import format
 import json { Json }
 import time { Date }
 import server/http { Request, Response, SignedIn }
+import server/saved_state { Tx }
 import server/verbs { Verbs }
-import ./access
+import ./access { Task }
 import ./calendar
-import ./line { Note, Standing }
+import ./line { Act, Defect, Finding, Line, Note, Refusal, Signer, Standing }
 import ./line_views { File, Summary }
 import ./matching { Cell, Written }
+import ./roll { VoterId }
 import ./sheets
-import ./state { database, LineKey }
+import ./state { database, LineKey, State }
 
 pub fn add_routes(edit router: http.Router<Text>) {
   router.read("GET /petitions/:id/lines", list)
   router.read("GET /petitions/:id/sheets/:sheet/lines/:line", show)
   router.write("POST /petitions/:id/sheets/:sheet/lines/:line/entry", enter)
+  router.write("POST /petitions/:id/sheets/:sheet/lines/:line/review", review)
 }
 
 data Wanted is http.Query { standing: Standing?, sheet: Int?, from: Text = "" }
@@ -74,17 +77,64 @@ fn enter(
 ) -> Response {
   SentEntry { surname, given_name, born, address, doubt } = sent
   written = Written { surname, given_name, born, address }
-  key: LineKey = (id, sheet, line)
   database.write(request, caller, (state, tx) => {
-    (_, act) = access.to_change(state, tx, id, :enter)
-    var found = error.found(state.lines.get(key))
-    certain = matching.certain_match(state.voters, written)
-      .map(((voter_id, voter)) => sheets.signer(state, id, voter_id, voter))
-    found.enter(written, doubt, certain, act) catch refusal {
-      fail error.conflict(code: "{refusal}")
-    }
-
-    state.lines.put(key, found)
-    http.json_of(200, line_views.summary(key, found, act.today))
+    take_step(edit state, tx, (id, sheet, line), :enter, (found, known, act) => {
+      certain = matching.certain_match(known.voters, written)
+      found.enter(
+        written,
+        doubt,
+        certain.map(((number, voter)) => sheets.signer(known, id, number, voter)),
+        act,
+      )
+    })
   })
+}
+
+data SentReview is Json { voter: VoterId?, defect: Defect?, note: Note? }
+
+fn review(
+  caller: SignedIn<Text>,
+  request: Request,
+  id: Str,
+  sheet: Int,
+  line: Int,
+  sent: SentReview,
+) -> Response {
+  database.write(request, caller, (state, tx) => {
+    take_step(edit state, tx, (id, sheet, line), :review, (found, known, act) => {
+      finding: Finding = match (sent.voter, sent.defect) {
+        (some(number), none) => :signed_by(named_signer(known, id, number))
+        (none, some(defect)) => :defective(defect)
+        else => fail error.bad_request("Send either a voter or a defect.")
+      }
+
+      found.review(finding, sent.note, act)
+    })
+  })
+}
+
+fn named_signer(state: State, petition_id: Str, number: VoterId) -> Signer {
+  voter = state.voters.get(number) else fail error.conflict(code: "unknown_voter")
+  sheets.signer(state, petition_id, number, voter)
+}
+
+// Checks that the caller may do the task, has `step` edit the line, and saves it.
+fn take_step(
+  edit state: State,
+  tx: Tx,
+  key: LineKey,
+  task: Task,
+  step: fn(edit Line, State, Act) fails Refusal | error.Error,
+) -> Response {
+  (_, act) = access.to_change(state, tx, key.0, task)
+  var found = error.found(state.lines.get(key))
+  step(edit found, state, act) catch e {
+    match e {
+      Refusal(refusal) => fail error.conflict(code: "{refusal}")
+      error.Error(other) => fail other
+    }
+  }
+
+  state.lines.put(key, found)
+  http.json_of(200, line_views.summary(key, found, act.today))
 }

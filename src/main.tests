@@ -306,3 +306,31 @@ test "lines are listed in pages, or for one sheet" with scenarios {
     expect town.olga.get("{town.path}/lines?sheet=2").int_at("lines.size") == 70
   })
 }
+
+fn Commune.review(self, sheet_number: Int, number: Int, finding: Str) -> Reply {
+  @dora.post("{@line(sheet_number, number)}/review", finding)
+}
+
+test "a second clerk decides a doubtful line, once" with scenarios {
+  with_server(() => {
+    town = commune_with_voters()
+    _ = town.register(1, 4)
+    expect town.review(1, 1, `{"voter":1}`).text_at("error") == "not_in_review"
+    for number in 1..=4 { _ = town.enter(1, number, smudged) }
+    expect town.carl.post("{town.line(1, 1)}/review", `{"voter":1}`).text_at("error")
+      == "same_clerk"
+    for other in [town.olga, town.officer] {
+      expect other.post("{town.line(1, 1)}/review", `{"voter":1}`).status() == 403
+    }
+
+    expect town.review(1, 1, `{"voter":9}`).text_at("error") == "unknown_voter"
+    expect town.review(1, 1, `{}`).status() == 400
+    expect town.review(1, 1, `{"voter":1,"defect":"blank"}`).status() == 400
+
+    expect verdict(town.review(1, 1, `{"voter":1}`)) == "counted"
+    expect verdict(town.review(1, 2, `{"voter":1}`)) == "appealable: duplicate"
+    expect verdict(town.review(1, 3, `{"voter":2}`)) == "appealable: under_age"
+    expect verdict(town.review(1, 4, `{"defect":"not_signed"}`)) == "appealable: not_signed"
+    expect town.review(1, 1, `{"defect":"blank"}`).text_at("error") == "not_in_review"
+  })
+}

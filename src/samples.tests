@@ -1,6 +1,7 @@
 // Values that several test files use.
 import time { Date }
 import ./line { Act, Line }
+import ./matching { Written }
 import ./petition { Petition }
 import ./roll { Period, Voter }
 
@@ -33,4 +34,10 @@ pub fn act(by: Str, today: Str = "2027-03-01") -> Act {
 
 pub fn new_line(received_on: Str = "2027-02-10") -> Line {
   Line(date(received_on), petition().deadline, act("carl"))
+}
+
+pub fn doubtful_line() -> Line {
+  var line = new_line()
+  line.enter(Written { surname: "Miller" }, none, none, act("carl"))
+  line
 }

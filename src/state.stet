@@ -55,5 +55,11 @@ pub State is saved_state.Stored {
     })
 
     tx.guard_rule("the day that a line was received never changes", keeps_date)
+
+    by_second_clerk = lines.all_changes(before.lines, (_, earlier, _) => {
+      not (earlier is some(line) and line.stage is :in_review and line.entry?.by == tx.user_id)
+    })
+
+    tx.guard_rule("a clerk can't decide their own doubtful line", by_second_clerk)
   }
 }

@@ -1,6 +1,6 @@
 // These tests break each rule in `State.rules` on purpose. The routes never do, so nothing else
 // would notice if a rule were weakened.
-import ./samples { anna, new_line, petition }
+import ./samples { anna, doubtful_line, new_line, petition }
 
 // Returns the name of the rule that the edit breaks, if there is one.
 fn broken_rule(before: State, user_id: Str, role: Int, make_edit: fn(edit State)) -> Text? {
@@ -40,4 +40,11 @@ test "the day that a line was received never changes" {
   expect broken_by("carl", [], new_line()) is none
   expect broken_by("carl", [new_line()], new_line("2027-02-11"))
     == "the day that a line was received never changes"
+}
+
+test "a clerk can't decide their own doubtful line" {
+  decided = Line { ..doubtful_line(), stage: :counted(1) }
+  expect broken_by("dora", [doubtful_line()], decided) is none
+  expect broken_by("carl", [doubtful_line()], decided)
+    == "a clerk can't decide their own doubtful line"
 }
