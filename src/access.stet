@@ -46,11 +46,11 @@ pub fn to_read(state: State, caller: SignedIn<Text>, id: Str) -> Reading {
   Reading { petition, capacity: error.found(capacity(petition, caller.id, caller.role)) }
 }
 
-pub type Task = register_sheet | withdraw_sheet | enter | review
+pub type Task = register_sheet | withdraw_sheet | enter | review | strike
 
 table may(capacity: Capacity, task: Task) -> Bool {
   :clerk   | :register_sheet or :enter or :review => true
-  :officer | :withdraw_sheet                      => true
+  :officer | :withdraw_sheet or :strike           => true
   _        | _                                    => false
 }
 

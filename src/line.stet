@@ -17,7 +17,13 @@ pub type Note = Text where not it.is_blank(), "can't be blank", it.size <= 1_000
 // `doubt` is anything that the clerk wants a second clerk to look at, such as the handwriting.
 pub data Entry { by: Text, written: Written, doubt: Note? }
 
-pub type Stage = not_entered | late | in_review | counted(VoterId) | rejected(Ground, Appeal)
+pub type Stage =
+  | not_entered
+  | late
+  | in_review
+  | counted(VoterId)
+  | rejected(Ground, Appeal)
+  | struck
 
 // A duplicate is valid in itself, and waits in case the voter's counted line is lost.
 pub type Ground = duplicate(VoterId) | ineligible(VoterId, Ineligibility) | defective(Defect)
@@ -27,7 +33,7 @@ pub type Defect = not_on_roll | unidentifiable | not_signed | not_own_hand | bla
 
 pub type Appeal = open_through(Date)
 
-pub type Action = registered | entered | reviewed
+pub type Action = registered | entered | reviewed | struck | promoted
 
 // The history says who did what, and the stage that this left the line in.
 pub data Event { at: Moment, by: Text, action: Action, stage: Stage, note: Note? }
@@ -38,7 +44,7 @@ pub data Act { by: Text, at: Moment, today: Date, appeal_by: Date }
 // The voter that a line was found to belong to, and whether this petition counts them already.
 pub data Signer { id: VoterId, voter: Voter, is_counted: Bool }
 
-pub type Refusal = received_late | already_entered | not_in_review | same_clerk
+pub type Refusal = received_late | already_entered | not_in_review | same_clerk | not_valid
 
 // Decides a line whose signer is known. Each step that identifies a signer ends here.
 pub fn judge(signer: Signer, received_on: Date, appeal: Appeal) -> Stage {
@@ -113,10 +119,31 @@ pub fn Line.review(edit self, finding: Finding, note: Note?, act: Act) {
   @step(:reviewed, stage, act, note)
 }
 
+// Strikes out a line that would otherwise count, or could come to, as when it proves to be forged.
+pub fn Line.strike(edit self, note: Note, act: Act) {
+  claim succeeds == (old @stage is :counted(_) | :rejected(:duplicate(_), _))
+  claim if succeeds { @stage == :struck }
+
+  if @stage is not (:counted(_) | :rejected(:duplicate(_), _)) { fail Refusal.not_valid }
+  @step(:struck, :struck, act, note)
+}
+
+// Counts a duplicate, since its voter's counted line has been lost.
+pub fn Line.promote(edit self, act: Act) {
+  :rejected(:duplicate(voter), _) = @stage else panic("only a duplicate is promoted")
+  @step(:promoted, :counted(voter), act)
+}
+
+// The words that came with the latest step. A clerk's doubt is only for staff.
+pub fn Line.explanation(self) -> Note? {
+  latest = try @history.last()
+  if latest.action is :entered { none } else { latest.note }
+}
+
 pub fn Stage.voter(self) -> VoterId? {
   match self {
     :counted(id) | :rejected(:duplicate(id) | :ineligible(id, _), _) => id
-    :not_entered | :late | :in_review | :rejected(:defective(_), _) => none
+    :not_entered | :late | :in_review | :rejected(:defective(_), _) | :struck => none
   }
 }
 
@@ -133,6 +160,7 @@ pub type Reason =
   | not_signed
   | not_own_hand
   | blank
+  | struck_out
 
 pub fn Stage.reason(self) -> Reason? {
   claim (result is none) == (self is :counted(_))
@@ -142,6 +170,7 @@ pub fn Stage.reason(self) -> Reason? {
     :not_entered => :not_entered
     :in_review => :in_review
     :late => :received_late
+    :struck => :struck_out
     :rejected(:duplicate(_), _) => :duplicate
     :rejected(:ineligible(_, :under_age), _) => :under_age
     :rejected(:ineligible(_, :not_resident), _) => :not_resident
@@ -162,6 +191,6 @@ pub fn Stage.standing(self, today: Date) -> Standing {
     :in_review => :in_review
     :counted(_) => :counted
     :rejected(_, :open_through(last_day)) => if today <= last_day { :appealable } else { :excluded }
-    :late => :excluded
+    :late | :struck => :excluded
   }
 }

@@ -20,6 +20,7 @@ pub fn add_routes(edit router: http.Router<Text>) {
   router.read("GET /petitions/:id/sheets/:sheet/lines/:line", show)
   router.write("POST /petitions/:id/sheets/:sheet/lines/:line/entry", enter)
   router.write("POST /petitions/:id/sheets/:sheet/lines/:line/review", review)
+  router.write("POST /petitions/:id/sheets/:sheet/lines/:line/strike", strike)
 }
 
 data Wanted is http.Query { standing: Standing?, sheet: Int?, from: Text = "" }
@@ -113,6 +114,27 @@ fn review(
   })
 }
 
+data SentNote is Json { note: Note }
+
+fn strike(
+  caller: SignedIn<Text>,
+  request: Request,
+  id: Str,
+  sheet: Int,
+  line: Int,
+  sent: SentNote,
+) -> Response {
+  database.write(request, caller, (state, tx) => {
+    take_step(
+      edit state,
+      tx,
+      (id, sheet, line),
+      :strike,
+      (found, _, act) => found.strike(sent.note, act),
+    )
+  })
+}
+
 fn named_signer(state: State, petition_id: Str, number: VoterId) -> Signer {
   voter = state.voters.get(number) else fail error.conflict(code: "unknown_voter")
   sheets.signer(state, petition_id, number, voter)
@@ -128,6 +150,7 @@ fn take_step(
 ) -> Response {
   (_, act) = access.to_change(state, tx, key.0, task)
   var found = error.found(state.lines.get(key))
+  earlier_voter = found.stage.voter()
   step(edit found, state, act) catch e {
     match e {
       Refusal(refusal) => fail error.conflict(code: "{refusal}")
@@ -136,5 +159,6 @@ fn take_step(
   }
 
   state.lines.put(key, found)
+  if earlier_voter is some(voter) { sheets.fill_vacancy(edit state, key.0, voter, act) }
   http.json_of(200, line_views.summary(key, found, act.today))
 }

@@ -13,6 +13,7 @@ pub data Summary is Json {
   written: Written?,
   standing: Standing,
   reason: Reason?,
+  note: Text?,
   appeal_by: Date?,
 }
 
@@ -24,6 +25,7 @@ pub fn summary(key: LineKey, found: Line, today: Date) -> Summary {
     written: found.entry.map(entry => entry.written),
     standing: found.stage.standing(today),
     reason: found.stage.reason(),
+    note: found.explanation(),
     appeal_by: if found.stage is :rejected(_, :open_through(last_day)) { last_day } else { none },
   }
 }

@@ -334,3 +334,34 @@ test "a second clerk decides a doubtful line, once" with scenarios {
     expect town.review(1, 1, `{"defect":"blank"}`).text_at("error") == "not_in_review"
   })
 }
+
+fn Commune.strike(self, sheet_number: Int, number: Int) -> Reply {
+  @officer.post("{@line(sheet_number, number)}/strike", `{"note":"forged"}`)
+}
+
+fn Commune.verdict(self, sheet_number: Int, number: Int) -> Text {
+  verdict(@olga.get(@line(sheet_number, number)))
+}
+
+test "when a counted line is struck out, a valid duplicate takes its place" with scenarios {
+  with_server(() => {
+    town = commune_with_voters()
+    _ = town.register(1, 1, "2027-02-14")
+    _ = town.register(2, 4, "2027-02-15")
+    _ = town.enter(1, 1, by_lea)
+    for number in 1..=4 { _ = town.enter(2, number, by_lea) }
+    expect town.carl.post("{town.line(2, 1)}/strike", `{"note":"forged"}`).status() == 403
+    expect town.strike(1, 1).text_at("error") == "not_valid"
+
+    wait(day * 20)  // A duplicate goes on waiting after its time for appeal.
+    expect verdict(town.strike(2, 2)) == "excluded: struck_out"
+    expect town.verdict(2, 3) == "excluded: duplicate"
+    expect town.strike(2, 1).text_at("note") == "forged"
+    expect town.verdict(2, 3) == "counted" and town.verdict(2, 4) == "excluded: duplicate"
+
+    // Neither a struck line nor the one that came before her birthday stands in.
+    _ = town.strike(2, 3)
+    _ = town.strike(2, 4)
+    expect town.olga.get("{town.path}/lines?standing=counted").int_at("lines.size") == 0
+  })
+}

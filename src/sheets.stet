@@ -42,3 +42,10 @@ pub fn withdraw(edit state: State, id: Str, number: SheetNumber) {
 pub fn signer(state: State, petition_id: Str, id: VoterId, voter: Voter) -> Signer {
   Signer { id, voter, is_counted: state.is_counted(petition_id, id) }
 }
+
+// If the voter has no counted line, counts their first duplicate by sheet and line.
+pub fn fill_vacancy(edit state: State, petition_id: Str, voter: VoterId, act: Act) {
+  if state.is_counted(petition_id, voter) { return }
+  waiting = state.lines.all_with_key(it => it.duplicates, (petition_id, voter)).keys()
+  _ = state.lines.update(waiting.first() else return, line => line.promote(act))
+}

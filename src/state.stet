@@ -13,12 +13,13 @@ pub type SheetNumber = Int where 1 <= it <= 999_999_999
 pub type LineKey = (Text, Int, Int)
 
 // These are by petition and voter.
-pub data LineIndexes { counted: store.Index<(Text, Int)> }
+pub data LineIndexes { counted: store.Index<(Text, Int)>, duplicates: store.Index<(Text, Int)> }
 
 pub LineIndexes is store.Indexes<LineKey, Line> {
   fn add_keys(edit self, key: LineKey, line: Line) {
     // The store refuses any change that would count a voter twice.
     if line.stage is :counted(voter) { @counted.add_unique((key.0, voter)) }
+    if line.stage is :rejected(:duplicate(voter), _) { @duplicates.add((key.0, voter)) }
   }
 }
 
@@ -32,6 +33,13 @@ pub State is store.Tables
 
 pub fn State.is_counted(self, petition_id: Str, voter: VoterId) -> Bool {
   @lines.count_by(it => it.counted, (petition_id, voter)) > 0
+}
+
+// Whether the line's voter has a duplicate on this petition, and no line that counts.
+fn State.has_vacancy(self, petition_id: Str, line: Line?) -> Bool {
+  voter = line?.stage.voter() else return false
+  @lines.count_by(it => it.duplicates, (petition_id, voter)) > 0
+    and not @is_counted(petition_id, voter)
 }
 
 pub const database = saved_state.Database<State>.new()
@@ -61,5 +69,14 @@ pub State is saved_state.Stored {
     })
 
     tx.guard_rule("a clerk can't decide their own doubtful line", by_second_clerk)
+
+    no_vacancy = lines.all_changes(before.lines, (key, earlier, later) => {
+      not after.has_vacancy(key.0, earlier) and not after.has_vacancy(key.0, later)
+    })
+
+    tx.guard_rule("a voter who has a valid line is counted", no_vacancy)
+
+    stays_struck = lines.all_old_rows(before.lines, line => line.stage is not :struck)
+    tx.guard_rule("a line that's struck out stays so", stays_struck)
   }
 }

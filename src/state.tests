@@ -1,6 +1,7 @@
 // These tests break each rule in `State.rules` on purpose. The routes never do, so nothing else
 // would notice if a rule were weakened.
-import ./samples { anna, doubtful_line, new_line, petition }
+import ./line { Stage }
+import ./samples { anna, date, doubtful_line, new_line, petition }
 
 // Returns the name of the rule that the edit breaks, if there is one.
 fn broken_rule(before: State, user_id: Str, role: Int, make_edit: fn(edit State)) -> Text? {
@@ -47,4 +48,28 @@ test "a clerk can't decide their own doubtful line" {
   expect broken_by("dora", [doubtful_line()], decided) is none
   expect broken_by("carl", [doubtful_line()], decided)
     == "a clerk can't decide their own doubtful line"
+}
+
+fn at_stage(stage: Stage) -> Line { Line { ..new_line(), stage } }
+
+fn duplicate() -> Line {
+  at_stage(:rejected(:duplicate(1), :open_through(date("2027-03-11"))))
+}
+
+test "a voter who has a valid line is counted" {
+  rule = "a voter who has a valid line is counted"
+  expect broken_by("carl", [at_stage(:counted(1))], at_stage(:struck)) is none
+  expect broken_by("carl", [at_stage(:counted(1)), duplicate()], at_stage(:struck)) == rule
+  expect broken_by("carl", [new_line()], duplicate()) == rule
+}
+
+test "a voter can't have two counted lines" {
+  state = with_lines([at_stage(:counted(1))])
+  expect state.lines.has_conflict(("p", 2, 1), at_stage(:counted(1)))
+  expect not state.lines.has_conflict(("other", 2, 1), at_stage(:counted(1)))
+}
+
+test "a line that's struck out stays so" {
+  expect broken_by("carl", [at_stage(:struck)], at_stage(:counted(1)))
+    == "a line that's struck out stays so"
 }
