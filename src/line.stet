@@ -31,9 +31,17 @@ pub type Ground = duplicate(VoterId) | ineligible(VoterId, Ineligibility) | defe
 // What a second clerk may find wrong with a line.
 pub type Defect = not_on_roll | unidentifiable | not_signed | not_own_hand | blank
 
-pub type Appeal = open_through(Date)
+pub type Appeal = open_through(Date) | pending | decided
 
-pub type Action = registered | entered | reviewed | struck | promoted
+pub type Action =
+  | registered
+  | entered
+  | reviewed
+  | struck
+  | promoted
+  | appealed
+  | upheld
+  | dismissed
 
 // The history says who did what, and the stage that this left the line in.
 pub data Event { at: Moment, by: Text, action: Action, stage: Stage, note: Note? }
@@ -44,7 +52,17 @@ pub data Act { by: Text, at: Moment, today: Date, appeal_by: Date }
 // The voter that a line was found to belong to, and whether this petition counts them already.
 pub data Signer { id: VoterId, voter: Voter, is_counted: Bool }
 
-pub type Refusal = received_late | already_entered | not_in_review | same_clerk | not_valid
+pub type Refusal =
+  | received_late
+  | already_entered
+  | not_in_review
+  | same_clerk
+  | not_valid
+  | not_appealable
+  | too_late_to_appeal
+  | not_under_appeal
+  | voter_not_eligible
+  | still_a_duplicate
 
 // Decides a line whose signer is known. Each step that identifies a signer ends here.
 pub fn judge(signer: Signer, received_on: Date, appeal: Appeal) -> Stage {
@@ -119,6 +137,40 @@ pub fn Line.review(edit self, finding: Finding, note: Note?, act: Act) {
   @step(:reviewed, stage, act, note)
 }
 
+pub fn Line.appeal(edit self, grounds: Note, act: Act) {
+  claim succeeds == (old @stage.standing(act.today) == :appealable)
+  claim if succeeds { @stage.standing(act.today) == :under_appeal }
+
+  :rejected(ground, :open_through(last_day)) = @stage else fail Refusal.not_appealable
+  if act.today > last_day { fail Refusal.too_late_to_appeal }
+  @is_automatic = false
+  @step(:appealed, :rejected(ground, :pending), act, grounds)
+}
+
+// Finds that the line is this voter's. An appeal can't overrule the roll, which has to be corrected
+// if it's wrong. The line is still a duplicate if that voter is counted already.
+pub fn Line.uphold(edit self, signer: Signer, note: Note, act: Act) {
+  claim if succeeds {
+    old @stage is :rejected(_, :pending) and could_vote(signer.voter, @received_on)
+  }
+
+  :rejected(ground, :pending) = @stage else fail Refusal.not_under_appeal
+  if ground == :duplicate(signer.id) { fail Refusal.still_a_duplicate }
+  stage = judge(signer, @received_on, :decided)
+  if stage is :rejected(:ineligible(_, _), _) { fail Refusal.voter_not_eligible }
+  @step(:upheld, stage, act, note)
+}
+
+pub fn Line.dismiss(edit self, note: Note, act: Act) {
+  claim succeeds == (old @stage is :rejected(_, :pending))
+  claim if succeeds {
+    @stage is :rejected(_, :decided) and @stage.reason() == (old @stage).reason()
+  }
+
+  :rejected(ground, :pending) = @stage else fail Refusal.not_under_appeal
+  @step(:dismissed, :rejected(ground, :decided), act, note)
+}
+
 // Strikes out a line that would otherwise count, or could come to, as when it proves to be forged.
 pub fn Line.strike(edit self, note: Note, act: Act) {
   claim succeeds == (old @stage is :counted(_) | :rejected(:duplicate(_), _))
@@ -183,7 +235,7 @@ pub fn Stage.reason(self) -> Reason? {
 }
 
 // Where a line stands on a given day. All but the last two are unresolved.
-pub type Standing = not_entered | in_review | appealable | counted | excluded
+pub type Standing = not_entered | in_review | appealable | under_appeal | counted | excluded
 
 pub fn Stage.standing(self, today: Date) -> Standing {
   match self {
@@ -191,6 +243,7 @@ pub fn Stage.standing(self, today: Date) -> Standing {
     :in_review => :in_review
     :counted(_) => :counted
     :rejected(_, :open_through(last_day)) => if today <= last_day { :appealable } else { :excluded }
-    :late | :struck => :excluded
+    :rejected(_, :pending) => :under_appeal
+    :rejected(_, :decided) | :late | :struck => :excluded
   }
 }

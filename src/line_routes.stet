@@ -21,6 +21,9 @@ pub fn add_routes(edit router: http.Router<Text>) {
   router.write("POST /petitions/:id/sheets/:sheet/lines/:line/entry", enter)
   router.write("POST /petitions/:id/sheets/:sheet/lines/:line/review", review)
   router.write("POST /petitions/:id/sheets/:sheet/lines/:line/strike", strike)
+  router.write("POST /petitions/:id/sheets/:sheet/lines/:line/appeal", appeal)
+  router.write("POST /petitions/:id/sheets/:sheet/lines/:line/uphold", uphold)
+  router.write("POST /petitions/:id/sheets/:sheet/lines/:line/dismiss", dismiss)
 }
 
 data Wanted is http.Query { standing: Standing?, sheet: Int?, from: Text = "" }
@@ -131,6 +134,61 @@ fn strike(
       (id, sheet, line),
       :strike,
       (found, _, act) => found.strike(sent.note, act),
+    )
+  })
+}
+
+fn appeal(
+  caller: SignedIn<Text>,
+  request: Request,
+  id: Str,
+  sheet: Int,
+  line: Int,
+  sent: SentNote,
+) -> Response {
+  database.write(request, caller, (state, tx) => {
+    take_step(
+      edit state,
+      tx,
+      (id, sheet, line),
+      :appeal,
+      (found, _, act) => found.appeal(sent.note, act),
+    )
+  })
+}
+
+data SentRuling is Json { voter: VoterId, note: Note }
+
+fn uphold(
+  caller: SignedIn<Text>,
+  request: Request,
+  id: Str,
+  sheet: Int,
+  line: Int,
+  sent: SentRuling,
+) -> Response {
+  database.write(request, caller, (state, tx) => {
+    take_step(edit state, tx, (id, sheet, line), :rule_on_appeal, (found, known, act) => {
+      found.uphold(named_signer(known, id, sent.voter), sent.note, act)
+    })
+  })
+}
+
+fn dismiss(
+  caller: SignedIn<Text>,
+  request: Request,
+  id: Str,
+  sheet: Int,
+  line: Int,
+  sent: SentNote,
+) -> Response {
+  database.write(request, caller, (state, tx) => {
+    take_step(
+      edit state,
+      tx,
+      (id, sheet, line),
+      :rule_on_appeal,
+      (found, _, act) => found.dismiss(sent.note, act),
     )
   })
 }

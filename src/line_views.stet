@@ -37,7 +37,7 @@ pub data Step { at: Moment, by: Text, action: Action, voter: Int?, reason: Reaso
 
 pub fn file(found: Line, roll: Roll) -> File {
   var matches = List<Match>()
-  if found.stage is :in_review and found.entry is some(entry) {
+  if found.stage is (:in_review | :rejected(_, :pending)) and found.entry is some(entry) {
     matches = matching.likely_matches(roll, entry.written)
   }
 

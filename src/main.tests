@@ -365,3 +365,66 @@ test "when a counted line is struck out, a valid duplicate takes its place" with
     expect town.olga.get("{town.path}/lines?standing=counted").int_at("lines.size") == 0
   })
 }
+
+fn Commune.appeal(self, sheet_number: Int, number: Int) -> Reply {
+  @olga.post("{@line(sheet_number, number)}/appeal", `{"note":"Please look again."}`)
+}
+
+fn Commune.uphold(self, sheet_number: Int, number: Int, voter: Int) -> Reply {
+  ruling = json.object().put("voter", voter).put("note", "Confirmed in person.").finish()
+  @officer.post("{@line(sheet_number, number)}/uphold", ruling)
+}
+
+fn Commune.dismiss(self, sheet_number: Int, number: Int) -> Reply {
+  @officer.post("{@line(sheet_number, number)}/dismiss", `{"note":"Nothing new."}`)
+}
+
+test "an organizer appeals a rejection once, through its last day, and the officer rules"
+    with scenarios {
+  with_server(() => {
+    town = commune_with_voters()
+    _ = town.register(1, 3)
+    for number in 1..=3 {
+      _ = town.enter(1, number, smudged)
+      expect town.appeal(1, number).text_at("error") == "not_appealable"
+      _ = town.review(1, number, `{"defect":"unidentifiable"}`)
+    }
+
+    expect town.carl.post("{town.line(1, 1)}/appeal", `{"note":"x"}`).status() == 403
+    expect town.uphold(1, 1, 1).text_at("error") == "not_under_appeal"
+    wait(day * 10)
+    for number in 1..=2 {
+      expect verdict(town.appeal(1, number)) == "under_appeal: unidentifiable"
+    }
+
+    wait(day)
+    expect town.appeal(1, 3).text_at("error") == "too_late_to_appeal"
+
+    for other in [town.olga, town.dora] {
+      expect other.post("{town.line(1, 1)}/uphold", `{"voter":1,"note":"x"}`).status() == 403
+      expect other.post("{town.line(1, 1)}/dismiss", `{"note":"x"}`).status() == 403
+    }
+
+    expect town.uphold(1, 1, 2).text_at("error") == "voter_not_eligible"
+    expect verdict(town.uphold(1, 1, 1)) == "counted"
+    expect verdict(town.dismiss(1, 2)) == "excluded: unidentifiable"
+    expect town.appeal(1, 2).text_at("error") == "not_appealable"
+  })
+}
+
+test "a duplicate that's under appeal may prove to be someone else's" with scenarios {
+  with_server(() => {
+    town = commune_with_voters()
+    _ = town.register(1, 4, "2027-02-20")
+    for number in 1..=4 { _ = town.enter(1, number, by_anna) }
+    for number in [2, 4] { _ = town.appeal(1, number) }
+    _ = town.strike(1, 1)
+    expect town.verdict(1, 2) == "under_appeal: duplicate" and town.verdict(1, 3) == "counted"
+    expect town.uphold(1, 2, 1).text_at("error") == "still_a_duplicate"
+    expect verdict(town.uphold(1, 2, 2)) == "counted"
+
+    // If it's the only one left, it takes the place, and there's nothing more to appeal.
+    _ = town.strike(1, 3)
+    expect town.verdict(1, 4) == "counted"
+  })
+}

@@ -43,9 +43,11 @@ pub fn signer(state: State, petition_id: Str, id: VoterId, voter: Voter) -> Sign
   Signer { id, voter, is_counted: state.is_counted(petition_id, id) }
 }
 
-// If the voter has no counted line, counts their first duplicate by sheet and line.
+// If the voter has no counted line, counts their first duplicate by sheet and line. One that's
+// under appeal comes last, since it may yet prove to be someone else's.
 pub fn fill_vacancy(edit state: State, petition_id: Str, voter: VoterId, act: Act) {
   if state.is_counted(petition_id, voter) { return }
-  waiting = state.lines.all_with_key(it => it.duplicates, (petition_id, voter)).keys()
-  _ = state.lines.update(waiting.first() else return, line => line.promote(act))
+  waiting = state.lines.all_with_key(it => it.duplicates, (petition_id, voter)).to_list()
+  (key, _) = waiting.min_by(((_, line)) => line.stage is :rejected(_, :pending)) else return
+  _ = state.lines.update(key, line => line.promote(act))
 }
