@@ -42,6 +42,7 @@ pub type Action =
   | appealed
   | upheld
   | dismissed
+  | roll_changed
 
 // The history says who did what, and the stage that this left the line in.
 pub data Event { at: Moment, by: Text, action: Action, stage: Stage, note: Note? }
@@ -178,6 +179,41 @@ pub fn Line.strike(edit self, note: Note, act: Act) {
 
   if @stage is not (:counted(_) | :rejected(:duplicate(_), _)) { fail Refusal.not_valid }
   @step(:struck, :struck, act, note)
+}
+
+// Judges the line again after its signer's record has changed, as when a move is reported late. If
+// the answer is the same, the line is left alone, so that its time for appeal doesn't start over.
+pub fn Line.recheck(edit self, signer: Signer, act: Act) {
+  require @stage.voter() == signer.id
+  claim @stage.agrees_with(signer.voter, @received_on)
+
+  if @is_automatic and @entry is some(entry) and not entry.written.fits_exactly(signer.voter) {
+    @is_automatic = false
+    @step(:roll_changed, :in_review, act)
+  } else if not @stage.agrees_with(signer.voter, @received_on) {
+    appeal: Appeal = if @stage is :rejected(_, :pending) {
+      :pending
+    } else {
+      :open_through(act.appeal_by)
+    }
+
+    @step(:roll_changed, judge(signer, @received_on, appeal), act)
+  }
+}
+
+// Whether what this stage says about its signer's eligibility is what the roll says.
+pub fn Stage.agrees_with(self, voter: Voter, received_on: Date) -> Bool {
+  claim if self is :counted(_) | :rejected(:duplicate(_), _) {
+    result == could_vote(voter, received_on)
+  }
+
+  claim if result and self is :rejected(:ineligible(_, _), _) { not could_vote(voter, received_on) }
+
+  match self {
+    :counted(_) | :rejected(:duplicate(_), _) => voter.ineligibility(received_on) is none
+    :rejected(:ineligible(_, why), _) => voter.ineligibility(received_on) == why
+    :not_entered | :late | :in_review | :rejected(:defective(_), _) | :struck => true
+  }
 }
 
 // Counts a duplicate, since its voter's counted line has been lost.

@@ -428,3 +428,43 @@ test "a duplicate that's under appeal may prove to be someone else's" with scena
     expect town.verdict(1, 4) == "counted"
   })
 }
+
+test "a move that's reported late changes the lines that came after it" with scenarios {
+  with_server(() => {
+    town = commune_with_voters()
+    _ = town.register(1, 2, "2027-02-20")
+    _ = town.register(2, 1, "2027-02-10")
+    for (sheet_number, number) in [(1, 1), (1, 2), (2, 1)] {
+      _ = town.enter(sheet_number, number, by_anna)
+    }
+
+    wait(day * 2)
+    expect town.officer.post("/voters/1/moves", `{"on":"2027-02-15","to":null}`).status() == 200
+    for number in 1..=2 { expect town.verdict(1, number) == "appealable: not_resident" }
+    expect town.verdict(2, 1) == "counted"
+
+    // The new rejection has its own time for appeal, which an unrelated change doesn't extend.
+    wait(day * 2)
+    expect town.officer.post("/voters/1/moves", `{"on":"2027-03-04","to":"Au 9"}`).status() == 200
+    expect town.olga.get(town.line(1, 1)).text_at("appeal_by") == "2027-03-13"
+
+    // It turns out that she never left.
+    _ = town.appeal(1, 2)
+    expect town.officer.put("/voters/1", anna).status() == 200
+    expect town.verdict(1, 1) == "appealable: duplicate"
+    expect town.verdict(1, 2) == "under_appeal: duplicate" and town.verdict(2, 1) == "counted"
+  })
+}
+
+test "an automatic match goes to review if its voter's record no longer fits" with scenarios {
+  with_server(() => {
+    town = commune_with_voters()
+    _ = town.register(1, 2)
+    _ = town.enter(1, 1, by_anna)
+    _ = town.enter(1, 2, smudged)
+    _ = town.review(1, 2, `{"voter":1}`)
+    expect town.officer.post("/voters", batch([numbered(1, anna.replace("1980", "1981"))])).status()
+      == 204
+    expect town.verdict(1, 1) == "in_review" and town.verdict(1, 2) == "counted"
+  })
+}

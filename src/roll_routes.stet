@@ -7,6 +7,7 @@ import server/verbs { Verbs }
 import ./access { Officer }
 import ./matching { Cell, Match, Written }
 import ./roll { Ineligibility, Label, Periods, Voter, VoterId }
+import ./roll_changes
 import ./state { database }
 
 pub fn add_routes(edit router: http.Router<Text>) {
@@ -48,8 +49,8 @@ fn show_eligibility(_: Staff<Text>, id: VoterId, wanted: OnDay) -> Eligibility {
 }
 
 fn put(officer: Officer, request: Request, id: VoterId, voter: Voter) -> Response {
-  database.write(request, officer.caller, (state, _) => {
-    state.voters.put(id, voter)
+  database.write(request, officer.caller, (state, tx) => {
+    roll_changes.save(edit state, tx, id, voter)
     http.json_of(200, voter)
   })
 }
@@ -61,9 +62,12 @@ data Import is Json { voters: Batch }
 fn put_many(officer: Officer, request: Request, sent: Import) -> Response {
   ids = Set.of(sent.voters.map(voter => voter.id))
   if ids.size != sent.voters.size { fail error.new(400, code: "repeated_voter") }
-  database.write(request, officer.caller, (state, _) => {
+  database.write(request, officer.caller, (state, tx) => {
     for voter in sent.voters {
-      state.voters.put(voter.id, Voter { born: voter.born, periods: voter.periods })
+      roll_changes.save(edit state, tx, voter.id, Voter {
+        born: voter.born,
+        periods: voter.periods,
+      })
     }
 
     http.empty(204)
@@ -75,10 +79,10 @@ data Move is Json { on: Date, to: Label?? }
 
 fn record_move(officer: Officer, request: Request, id: VoterId, sent: Move) -> Response {
   address = error.check_field("to", sent.to, "is needed, and is null for someone who leaves")
-  database.write(request, officer.caller, (state, _) => {
+  database.write(request, officer.caller, (state, tx) => {
     known = error.found(state.voters.get(id))
     voter = known.moved(sent.on, address) catch refusal { fail error.conflict(code: "{refusal}") }
-    state.voters.put(id, voter)
+    roll_changes.save(edit state, tx, id, voter)
     http.json_of(200, voter)
   })
 }

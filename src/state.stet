@@ -12,14 +12,19 @@ pub type SheetNumber = Int where 1 <= it <= 999_999_999
 // A petition's id, the number on the sheet, and the line's number on that sheet, counting from 1.
 pub type LineKey = (Text, Int, Int)
 
-// These are by petition and voter.
-pub data LineIndexes { counted: store.Index<(Text, Int)>, duplicates: store.Index<(Text, Int)> }
+// The first two are by petition and voter. `signer` finds a voter's lines on every petition.
+pub data LineIndexes {
+  counted: store.Index<(Text, Int)>,
+  duplicates: store.Index<(Text, Int)>,
+  signer: store.Index<Int>,
+}
 
 pub LineIndexes is store.Indexes<LineKey, Line> {
   fn add_keys(edit self, key: LineKey, line: Line) {
     // The store refuses any change that would count a voter twice.
     if line.stage is :counted(voter) { @counted.add_unique((key.0, voter)) }
     if line.stage is :rejected(:duplicate(voter), _) { @duplicates.add((key.0, voter)) }
+    if line.stage.voter() is some(voter) { @signer.add(voter) }
   }
 }
 
@@ -40,6 +45,11 @@ fn State.has_vacancy(self, petition_id: Str, line: Line?) -> Bool {
   voter = line?.stage.voter() else return false
   @lines.count_by(it => it.duplicates, (petition_id, voter)) > 0
     and not @is_counted(petition_id, voter)
+}
+
+fn State.agrees_with_roll(self, line: Line) -> Bool {
+  id = line.stage.voter() else return true
+  @voters.get(id) is some(voter) and line.stage.agrees_with(voter, line.received_on)
 }
 
 pub const database = saved_state.Database<State>.new()
@@ -75,6 +85,19 @@ pub State is saved_state.Stored {
     })
 
     tx.guard_rule("a voter who has a valid line is counted", no_vacancy)
+
+    // This takes two rules, since it can be broken by a change to a line or to its voter.
+    judged_by_roll = lines.all_changes(before.lines, (_, _, later) => {
+      if later is some(line) { after.agrees_with_roll(line) } else { true }
+    })
+
+    tx.guard_rule("a line is judged by the roll on the day that it was received", judged_by_roll)
+
+    judged_again = voters.all_changes(before.voters, (id, _, _) => {
+      lines.all_with_key(it => it.signer, id).values().all(line => after.agrees_with_roll(line))
+    })
+
+    tx.guard_rule("a voter's lines follow a change to their record", judged_again)
 
     stays_struck = lines.all_old_rows(before.lines, line => line.stage is not :struck)
     tx.guard_rule("a line that's struck out stays so", stays_struck)

@@ -73,3 +73,20 @@ test "a line that's struck out stays so" {
   expect broken_by("carl", [at_stage(:struck)], at_stage(:counted(1)))
     == "a line that's struck out stays so"
 }
+
+test "a line is judged by the roll on the day that it was received" {
+  rule = "a line is judged by the roll on the day that it was received"
+  expect broken_by("carl", [], at_stage(:counted(1))) is none
+  expect broken_by("carl", [], at_stage(:counted(2))) == rule
+  expect broken_by("carl", [], Line { ..new_line("2000-01-01"), stage: :counted(1) }) == rule
+  expect broken_by("carl", [], at_stage(:rejected(:ineligible(1, :under_age), :decided))) == rule
+}
+
+test "a voter's lines follow a change to their record" {
+  before = with_lines([at_stage(:counted(1))])
+  (left_after, left_before) =
+    (anna().moved(date("2027-02-11"), none), anna().moved(date("2027-02-10"), none))
+  expect broken_rule(before, "officer", 2, state => state.voters.put(1, left_after)) is none
+  expect broken_rule(before, "officer", 2, state => state.voters.put(1, left_before))
+    == "a voter's lines follow a change to their record"
+}
