@@ -46,11 +46,19 @@ pub fn to_read(state: State, caller: SignedIn<Text>, id: Str) -> Reading {
   Reading { petition, capacity: error.found(capacity(petition, caller.id, caller.role)) }
 }
 
-pub type Task = register_sheet | withdraw_sheet | enter | review | strike | appeal | rule_on_appeal
+pub type Task =
+  | register_sheet
+  | withdraw_sheet
+  | enter
+  | review
+  | strike
+  | appeal
+  | rule_on_appeal
+  | close
 
 table may(capacity: Capacity, task: Task) -> Bool {
   :clerk     | :register_sheet or :enter or :review => true
-  :officer   | :withdraw_sheet or :strike or :rule_on_appeal => true
+  :officer   | :withdraw_sheet or :strike or :rule_on_appeal or :close => true
   :organizer | :appeal                              => true
   _          | _                                    => false
 }

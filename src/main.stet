@@ -12,6 +12,7 @@ import ./access
 import ./accounts
 import ./line_routes
 import ./petition_routes
+import ./result_routes
 import ./roll_routes
 import ./sheet_routes
 import ./state { database }
@@ -22,6 +23,7 @@ fn add_routes(edit router: http.Router<Text>) {
   petition_routes.add_routes(edit router)
   sheet_routes.add_routes(edit router)
   line_routes.add_routes(edit router)
+  result_routes.add_routes(edit router)
   router.health("/healthz", () => true)
 }
 

@@ -468,3 +468,64 @@ test "an automatic match goes to review if its voter's record no longer fits" wi
     expect town.verdict(1, 1) == "in_review" and town.verdict(1, 2) == "counted"
   })
 }
+
+fn Commune.totals(self) -> Text {
+  report = @officer.get("{@path}/totals")
+  "{report.int_at("lower")} to {report.int_at("upper")}, {report.text_at("outcome")}"
+}
+
+fn Commune.close(self) -> Reply { @officer.post("{@path}/close", "") }
+
+test "success is reported once enough lines are counted, and not before" with scenarios {
+  with_server(() => {
+    town = commune_with_voters()
+    expect town.totals() == "0 to 0, undecided"
+    _ = town.register(1, 3, "2027-02-20")
+    expect town.totals() == "0 to 3, undecided"
+    _ = town.enter(1, 1, smudged)
+    _ = town.enter(1, 2, by_lea)
+    expect town.totals() == "1 to 3, undecided"
+    _ = town.review(1, 1, `{"voter":1}`)
+    expect town.totals() == "2 to 3, succeeded"
+    expect town.olga.get("{town.path}/totals").json_at("lines")
+      == `{"not_entered":1,"in_review":0,"appealable":0,"under_appeal":0,"counted":2,"excluded":0}`
+
+    _ = town.strike(1, 2)
+    expect town.totals() == "1 to 2, undecided"
+  })
+}
+
+test "failure waits for the last sheet" with scenarios {
+  with_server(() => {
+    town = commune_with_voters(threshold: 3)
+    _ = town.register(1, 1)
+    wait(day * 4)
+    expect town.close().text_at("error") == "deadline_not_passed"
+    wait(day)
+    expect town.register(2, 1, "2027-03-05").status() == 201
+    expect town.register(3, 9, "2027-03-06").status() == 201
+    expect town.totals() == "0 to 2, undecided"
+
+    expect town.carl.post("{town.path}/close", "").status() == 403
+    expect town.close().status() == 204
+    expect town.totals() == "0 to 2, failed"
+    expect town.register(4, 1).text_at("error") == "closed"
+    expect town.officer.delete("{town.path}/sheets/1").text_at("error") == "closed"
+  })
+}
+
+test "failure waits for an appeal, and for the time to make one" with scenarios {
+  with_server(() => {
+    town = commune_with_voters()
+    _ = town.register(1, 3)
+    for number in 1..=3 { _ = town.enter(1, number, by_anna) }
+    wait(day * 10)
+    _ = town.close()
+    _ = town.appeal(1, 2)
+    expect town.totals() == "1 to 3, undecided"
+    wait(day)
+    expect town.totals() == "1 to 2, undecided"
+    _ = town.dismiss(1, 2)
+    expect town.totals() == "1 to 1, failed"
+  })
+}

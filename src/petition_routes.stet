@@ -5,7 +5,7 @@ import time { Date }
 import server/http { Created, Reply, Request, Response, SignedIn }
 import server/verbs { Verbs }
 import ./access { Officer }
-import ./petition { AppealDays, Organizers, Petition, Threshold }
+import ./petition { AppealDays, Organizers, Petition, Phase, Threshold }
 import ./roll { Label }
 import ./state { database }
 
@@ -34,11 +34,12 @@ data PetitionView is Json {
   deadline: Date,
   appeal_days: Int,
   organizers: List<Text>,
+  phase: Phase,
 }
 
 fn view(id: Str, petition: Petition) -> PetitionView {
-  Petition { title, threshold, opens_on, deadline, appeal_days, organizers } = petition
-  PetitionView { id, title, threshold, opens_on, deadline, appeal_days, organizers }
+  Petition { title, threshold, opens_on, deadline, appeal_days, organizers, phase } = petition
+  PetitionView { id, title, threshold, opens_on, deadline, appeal_days, organizers, phase }
 }
 
 fn create(officer: Officer, request: Request, terms: Terms) -> Response {

@@ -37,8 +37,8 @@ fn register(caller: SignedIn<Text>, request: Request, id: Str, sent: SentSheet) 
 
 fn withdraw(caller: SignedIn<Text>, request: Request, id: Str, sheet: SheetNumber) -> Response {
   database.write(request, caller, (state, tx) => {
-    _ = access.to_change(state, tx, id, :withdraw_sheet)
-    sheets.withdraw(edit state, id, sheet) catch refusal {
+    (petition, _) = access.to_change(state, tx, id, :withdraw_sheet)
+    sheets.withdraw(edit state, id, petition, sheet) catch refusal {
       fail error.new(if refusal is :no_such_sheet { 404 } else { 409 }, code: "{refusal}")
     }
 

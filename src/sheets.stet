@@ -1,6 +1,6 @@
 // Keeps a petition's lines in the store.
 import time { Date }
-import ./line { Act, Line, Signer }
+import ./line { Act, Line, Signer, Standing }
 import ./petition { Petition }
 import ./roll { Voter, VoterId }
 import ./state { SheetNumber, State }
@@ -10,11 +10,12 @@ pub type LineCount = Int where 1 <= it <= 100
 // Certifying reads all of a petition's lines in one change, which has to be quick.
 const max_lines_per_petition = 100_000
 
-pub type SheetRefusal = not_yet_received | before_opening | sheet_exists | too_many_lines
+pub type SheetRefusal = closed | not_yet_received | before_opening | sheet_exists | too_many_lines
 
 pub data NewSheet { number: SheetNumber, received_on: Date, lines: LineCount }
 
 pub fn register(edit state: State, id: Str, petition: Petition, sheet: NewSheet, act: Act) {
+  if not petition.takes_sheets() { fail SheetRefusal.closed }
   if sheet.received_on > act.today { fail SheetRefusal.not_yet_received }
   if sheet.received_on < petition.opens_on { fail SheetRefusal.before_opening }
   if state.lines.count_under((id, sheet.number)) > 0 { fail SheetRefusal.sheet_exists }
@@ -27,10 +28,11 @@ pub fn register(edit state: State, id: Str, petition: Petition, sheet: NewSheet,
   }
 }
 
-pub type WithdrawalRefusal = no_such_sheet | already_entered
+pub type WithdrawalRefusal = closed | no_such_sheet | already_entered
 
 // Takes back a sheet that was registered wrongly, so that it can be registered again.
-pub fn withdraw(edit state: State, id: Str, number: SheetNumber) {
+pub fn withdraw(edit state: State, id: Str, petition: Petition, number: SheetNumber) {
+  if not petition.takes_sheets() { fail WithdrawalRefusal.closed }
   lines = state.lines.all().under((id, number)).to_list()
   if lines.is_empty() { fail WithdrawalRefusal.no_such_sheet }
   for (key, line) in lines {
@@ -50,4 +52,8 @@ pub fn fill_vacancy(edit state: State, petition_id: Str, voter: VoterId, act: Ac
   waiting = state.lines.all_with_key(it => it.duplicates, (petition_id, voter)).to_list()
   (key, _) = waiting.min_by(((_, line)) => line.stage is :rejected(_, :pending)) else return
   _ = state.lines.update(key, line => line.promote(act))
+}
+
+pub fn standings(state: State, petition_id: Str, today: Date) -> List<Standing> {
+  state.lines.all().under(petition_id).map(row => row.value().stage.standing(today))
 }

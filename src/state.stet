@@ -74,6 +74,12 @@ pub State is saved_state.Stored {
 
     tx.guard_rule("the day that a line was received never changes", keeps_date)
 
+    only_while_open = lines.all_changes(before.lines, (key, earlier, later) => {
+      (earlier is none) == (later is none) or before.petitions.get(key.0)?.takes_sheets() == true
+    })
+
+    tx.guard_rule("a closed petition gains and loses no lines", only_while_open)
+
     by_second_clerk = lines.all_changes(before.lines, (_, earlier, _) => {
       not (earlier is some(line) and line.stage is :in_review and line.entry?.by == tx.user_id)
     })

@@ -90,3 +90,13 @@ test "a voter's lines follow a change to their record" {
   expect broken_rule(before, "officer", 2, state => state.voters.put(1, left_before))
     == "a voter's lines follow a change to their record"
 }
+
+test "a closed petition gains and loses no lines" {
+  var before = with_lines([new_line()])
+  before.petitions.put("p", petition().closed(date("2027-03-06")))
+  rule = "a closed petition gains and loses no lines"
+  expect broken_rule(before, "carl", 1, state => state.lines.put(("p", 2, 1), new_line())) == rule
+  expect broken_rule(before, "carl", 1, state => state.lines.remove(("p", 1, 1))) == rule
+  expect broken_rule(before, "carl", 1, state => state.lines.put(("p", 1, 1), doubtful_line()))
+    is none
+}
