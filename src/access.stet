@@ -55,10 +55,11 @@ pub type Task =
   | appeal
   | rule_on_appeal
   | close
+  | certify
 
 table may(capacity: Capacity, task: Task) -> Bool {
   :clerk     | :register_sheet or :enter or :review => true
-  :officer   | :withdraw_sheet or :strike or :rule_on_appeal or :close => true
+  :officer   | :withdraw_sheet or :strike or :rule_on_appeal or :close or :certify => true
   :organizer | :appeal                              => true
   _          | _                                    => false
 }
@@ -68,6 +69,7 @@ pub fn to_change(state: State, tx: Tx, id: Str, task: Task) -> (Petition, Act) {
   petition = error.found(state.petitions.get(id))
   acting_as = error.found(capacity(petition, tx.user_id, tx.role))
   if not may(acting_as, task) { fail error.forbidden(code: "not_allowed") }
+  if petition.phase is :certified { fail error.conflict(code: "certified") }
   (petition, act_on(petition, tx))
 }
 

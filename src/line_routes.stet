@@ -33,6 +33,7 @@ fn list(caller: SignedIn<Text>, request: Request, id: Str, wanted: Wanted) -> Li
   today = calendar.day_of(Clock.now())
   database.read(request, state => {
     _ = access.to_read(state, caller, id)
+    day = state.day_for(id, today)
     rows = if wanted.sheet is some(sheet) {
       state.lines.all().under((id, sheet))
     } else {
@@ -40,8 +41,8 @@ fn list(caller: SignedIn<Text>, request: Request, id: Str, wanted: Wanted) -> Li
     }
 
     page = rows.page(wanted.from, 200, (key, found) => {
-      is_wanted = wanted.standing is none or wanted.standing == found.stage.standing(today)
-      if is_wanted { line_views.summary(key, found, today) } else { none }
+      is_wanted = wanted.standing is none or wanted.standing == found.stage.standing(day)
+      if is_wanted { line_views.summary(key, found, day) } else { none }
     })
 
     Lines { lines: page.items, next: page.next }
@@ -57,7 +58,7 @@ fn show(caller: SignedIn<Text>, request: Request, id: Str, sheet: Int, line: Int
     reading = access.to_read(state, caller, id)
     found = error.found(state.lines.get(key))
     Detail {
-      summary: format.Flat { value: line_views.summary(key, found, today) },
+      summary: format.Flat { value: line_views.summary(key, found, state.day_for(id, today)) },
       file: if reading.sees_roll() { line_views.file(found, state.voters) } else { none },
     }
   })

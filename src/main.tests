@@ -2,7 +2,7 @@
 // 2027-03-01.
 import json
 import tasks
-import server/scenarios { Reply, TestClient, anonymous, as_user, day, wait }
+import server/scenarios { Reply, TestClient, anonymous, as_user, day, power_loss, start, wait }
 
 fn with_server(scene: fn()) {
   officer = ["OFFICER_NAME=officer", "OFFICER_PASSWORD=officer password"]
@@ -527,5 +527,79 @@ test "failure waits for an appeal, and for the time to make one" with scenarios 
     expect town.totals() == "1 to 2, undecided"
     _ = town.dismiss(1, 2)
     expect town.totals() == "1 to 1, failed"
+  })
+}
+
+fn Commune.certify(self) -> Reply { @officer.post("{@path}/certificate", "") }
+
+test "a certificate gives a reason for every line that isn't counted, and never changes"
+    with scenarios {
+  with_server(() => {
+    town = commune_with_voters()
+    _ = town.register(1, 6, "2027-02-20")
+    for number in 1..=3 { _ = town.enter(1, number, by_anna) }
+    for number in 4..=5 { _ = town.enter(1, number, smudged) }
+    _ = town.strike(1, 1)
+    expect town.certify().text_at("error") == "undecided"
+    expect town.olga.get("{town.path}/certificate").status() == 404
+
+    _ = town.review(1, 4, `{"voter":2}`)
+    expect town.dora.post("{town.path}/certificate", "").status() == 403
+    expect town.certify().text_at("outcome") == "succeeded"
+    issued = town.olga.get("{town.path}/certificate")
+    expect issued.int_at("valid_signatures") == 2 and issued.int_at("unresolved_lines") == 3
+    reasons = List.filled_by(
+      issued.int_at("exclusions.size"),
+      at => issued.text_at("exclusions.{at}.reason"),
+    )
+    expect reasons == ["struck_out", "duplicate", "in_review", "not_entered"]
+    expect issued.text_at("exclusions.0.note") == "forged"
+
+    for refused in [
+      town.certify(),
+      town.close(),
+      town.register(2, 1),
+      town.enter(1, 6, by_lea),
+      town.review(1, 5, `{"voter":1}`),
+      town.appeal(1, 3),
+      town.strike(1, 2),
+    ] {
+      expect refused.text_at("error") == "certified"
+    }
+
+    expect town.officer.post("/voters/1/moves", `{"on":"2027-01-01","to":null}`).status() == 200
+    wait(day * 20)
+    power_loss()
+    start([])
+    expect town.olga.get("{town.path}/certificate").body == issued.body
+    expect town.totals() == "2 to 5, succeeded"
+  })
+}
+
+test "a failure is certified once the petition is closed" with scenarios {
+  with_server(() => {
+    town = commune_with_voters()
+    _ = town.register(1, 1)
+    wait(day * 5)
+    expect town.certify().text_at("error") == "undecided"
+    _ = town.close()
+    expect town.certify().text_at("outcome") == "failed"
+  })
+}
+
+test "of a strike and a certificate that it would undo, only one goes through" with scenarios {
+  with_server(() => {
+    town = commune_with_voters(threshold: 1)
+    _ = town.register(1, 1)
+    _ = town.enter(1, 1, by_anna)
+    statuses = simulate(only: [], () => {
+      tasks.map_index(2, i => if i == 0 {
+        town.strike(1, 1).status()
+      } else {
+        town.certify().status()
+      })
+    })
+
+    expect statuses == [200, 409] or statuses == [409, 201]
   })
 }

@@ -1,12 +1,16 @@
 // The routes that bring a petition to its result.
 import error
+import format
 import json { Json }
 import time { Date }
-import server/http { Request, Response, SignedIn }
+import server/http { Created, Reply, Request, Response, SignedIn }
 import server/verbs { Verbs }
 import ./access
 import ./calendar
+import ./certificate { Certificate }
 import ./line { Standing }
+import ./line_views { Summary }
+import ./petition { Petition }
 import ./sheets
 import ./state { database }
 import ./totals { Outcome }
@@ -14,6 +18,8 @@ import ./totals { Outcome }
 pub fn add_routes(edit router: http.Router<Text>) {
   router.read("GET /petitions/:id/totals", show_totals)
   router.write("POST /petitions/:id/close", close)
+  router.write("POST /petitions/:id/certificate", certify)
+  router.read("GET /petitions/:id/certificate", show_certificate)
 }
 
 data Report is Json {
@@ -27,10 +33,11 @@ data Report is Json {
 }
 
 fn show_totals(caller: SignedIn<Text>, request: Request, id: Str) -> Report {
-  as_of = calendar.day_of(Clock.now())
+  today = calendar.day_of(Clock.now())
   database.read(request, state => {
     petition = access.to_read(state, caller, id).petition
-    standings = sheets.standings(state, id, as_of)
+    as_of = state.day_for(id, today)
+    standings = sheets.stages(state, id).map(stage => stage.standing(as_of))
     bounds = totals.totals(standings)
     Report {
       as_of,
@@ -53,5 +60,58 @@ fn close(caller: SignedIn<Text>, request: Request, id: Str) -> Response {
     closed = petition.closed(act.today) catch refusal { fail error.conflict(code: "{refusal}") }
     state.petitions.put(id, closed)
     http.empty(204)
+  })
+}
+
+data Certified is Json {
+  title: Text,
+  outcome: Outcome,
+  threshold: Int,
+  valid_signatures: Int,
+  unresolved_lines: Int,
+  certified_by: Text,
+  certified_at: Moment,
+}
+
+fn view(petition: Petition, issued: Certificate) -> Certified {
+  Certified {
+    title: petition.title,
+    outcome: if issued.has_succeeded { :succeeded } else { :failed },
+    threshold: petition.threshold,
+    valid_signatures: issued.totals.lower,
+    unresolved_lines: issued.totals.upper - issued.totals.lower,
+    certified_by: issued.by,
+    certified_at: issued.at,
+  }
+}
+
+fn certify(caller: SignedIn<Text>, request: Request, id: Str) -> Response {
+  database.write(request, caller, (state, tx) => {
+    (petition, act) = access.to_change(state, tx, id, :certify)
+    issued = certificate.issue(petition, sheets.stages(state, id), act) catch refusal {
+      fail error.conflict(code: "{refusal}")
+    }
+
+    state.certificates.insert(id, issued)
+    state.petitions.put(id, Petition { ..petition, phase: :certified })
+    Created(view(petition, issued)).respond()
+  })
+}
+
+data WholeCertificate is Json { result: format.Flat<Certified>, exclusions: List<Summary> }
+
+fn show_certificate(caller: SignedIn<Text>, request: Request, id: Str) -> WholeCertificate {
+  database.read(request, state => {
+    petition = access.to_read(state, caller, id).petition
+    issued = error.found(state.certificates.get(id))
+    var exclusions = List<Summary>()
+    for row in state.lines.all().under(id) {
+      found = row.value()
+      if found.stage is not :counted(_) {
+        exclusions.push(line_views.summary(row.key(), found, issued.day))
+      }
+    }
+
+    WholeCertificate { result: format.Flat { value: view(petition, issued) }, exclusions }
   })
 }

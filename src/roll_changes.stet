@@ -1,4 +1,5 @@
 // Saves a change to the roll, together with what it means for the lines that are decided already.
+// A certified petition is left as it was.
 import server/saved_state { Tx }
 import ./access
 import ./roll { Voter, VoterId }
@@ -12,6 +13,7 @@ pub fn save(edit state: State, tx: Tx, id: VoterId, voter: Voter) {
   for on_petition in keys.chunks_by(key => key.0) {
     petition_id = on_petition[0].0
     petition = state.petitions.get(petition_id) else panic("a line's petition is never removed")
+    if petition.phase is :certified { continue }
     act = access.act_on(petition, tx)
     for key in on_petition {
       signer = sheets.signer(state, petition_id, id, voter)

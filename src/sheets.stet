@@ -1,6 +1,6 @@
 // Keeps a petition's lines in the store.
 import time { Date }
-import ./line { Act, Line, Signer, Standing }
+import ./line { Act, Line, Signer, Stage }
 import ./petition { Petition }
 import ./roll { Voter, VoterId }
 import ./state { SheetNumber, State }
@@ -54,6 +54,6 @@ pub fn fill_vacancy(edit state: State, petition_id: Str, voter: VoterId, act: Ac
   _ = state.lines.update(key, line => line.promote(act))
 }
 
-pub fn standings(state: State, petition_id: Str, today: Date) -> List<Standing> {
-  state.lines.all().under(petition_id).map(row => row.value().stage.standing(today))
+pub fn stages(state: State, petition_id: Str) -> List<Stage> {
+  state.lines.all().under(petition_id).map(row => row.value().stage)
 }

@@ -1,7 +1,9 @@
 // The stored data, and the rules that every change to it follows.
+import time { Date }
 import server/saved_state { Tx }
 import server/store
 import ./access
+import ./certificate { Certificate }
 import ./line { Line }
 import ./matching { Roll }
 import ./petition { Petition }
@@ -32,9 +34,15 @@ pub type State {
   pub voters: Roll = store.Table(),
   pub petitions: store.Table<Text, Petition> = store.Table(),
   pub lines: store.Table<LineKey, Line, store.InMemory, LineIndexes> = store.Table(),
+  pub certificates: store.Table<Text, Certificate> = store.Table(),  // by petition
 }
 
 pub State is store.Tables
+
+// The day on which to show a petition's lines. Time stands still for one that's certified.
+pub fn State.day_for(self, petition_id: Str, today: Date) -> Date {
+  @certificates.get(petition_id)?.day else today
+}
 
 pub fn State.is_counted(self, petition_id: Str, voter: VoterId) -> Bool {
   @lines.count_by(it => it.counted, (petition_id, voter)) > 0
@@ -59,7 +67,8 @@ pub State is saved_state.Stored {
 
   // If a change breaks one of these, nothing is saved. state.tests breaks each on purpose.
   fn rules(before: State, after: State, edit tx: Tx) {
-    State { voters, petitions, lines } = after  // A new table won't compile until it's listed here.
+    // A new table won't compile until it's listed here.
+    State { voters, petitions, lines, certificates } = after
 
     by_officer = voters.all_changes(before.voters, (_, _, _) => tx.role == access.officer_role)
     tx.guard_rule("only the returning officer changes the roll", by_officer)
@@ -100,12 +109,19 @@ pub State is saved_state.Stored {
     tx.guard_rule("a line is judged by the roll on the day that it was received", judged_by_roll)
 
     judged_again = voters.all_changes(before.voters, (id, _, _) => {
-      lines.all_with_key(it => it.signer, id).values().all(line => after.agrees_with_roll(line))
+      signed = lines.all_with_key(it => it.signer, id).to_list()
+      signed.all(((key, line)) => certificates.has(key.0) or after.agrees_with_roll(line))
     })
 
     tx.guard_rule("a voter's lines follow a change to their record", judged_again)
 
     stays_struck = lines.all_old_rows(before.lines, line => line.stage is not :struck)
     tx.guard_rule("a line that's struck out stays so", stays_struck)
+
+    is_final = certificates.all_old_rows(before.certificates, _ => false)
+      and petitions.all_changes(before.petitions, (id, _, _) => not before.certificates.has(id))
+      and lines.all_changes(before.lines, (key, _, _) => not certificates.has(key.0))
+
+    tx.guard_rule("a certified petition never changes", is_final)
   }
 }

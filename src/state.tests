@@ -1,7 +1,8 @@
 // These tests break each rule in `State.rules` on purpose. The routes never do, so nothing else
 // would notice if a rule were weakened.
+import ./certificate
 import ./line { Stage }
-import ./samples { anna, date, doubtful_line, new_line, petition }
+import ./samples { act, anna, date, doubtful_line, new_line, petition }
 
 // Returns the name of the rule that the edit breaks, if there is one.
 fn broken_rule(before: State, user_id: Str, role: Int, make_edit: fn(edit State)) -> Text? {
@@ -99,4 +100,18 @@ test "a closed petition gains and loses no lines" {
   expect broken_rule(before, "carl", 1, state => state.lines.remove(("p", 1, 1))) == rule
   expect broken_rule(before, "carl", 1, state => state.lines.put(("p", 1, 1), doubtful_line()))
     is none
+}
+
+test "a certified petition never changes" {
+  var before = with_lines([at_stage(:counted(1))])
+  issued =
+    certificate.issue(Petition { ..petition(), threshold: 1 }, [Stage.counted(1)], act("officer"))
+  before.certificates.put("p", issued)
+  broken = broken_rule(before, "officer", 2, state => match each(0..3) {
+    0 => state.certificates.remove("p")
+    1 => state.petitions.put("p", Petition { ..petition(), threshold: 9 })
+    else => state.lines.put(("p", 1, 1), at_stage(:struck))
+  })
+
+  expect broken == "a certified petition never changes"
 }

@@ -1,0 +1,36 @@
+// The returning officer's final word on a petition.
+import time { Date }
+import ./line { Act, Stage }
+import ./petition { Petition }
+import ./totals { Totals }
+
+// It doesn't hold the exclusions. They're read from the lines, which can't change afterward.
+pub data Certificate { by: Text, at: Moment, day: Date, has_succeeded: Bool, totals: Totals }
+
+pub type Refusal = undecided
+
+// `stages` has one item for each of the petition's lines.
+pub fn issue(petition: Petition, stages: [Stage], act: Act) -> Certificate {
+  // Success rests on counted lines alone, and is never refused if there are enough of them.
+  claim (succeeds and result.has_succeeded)
+    == (stages.count(stage => stage is :counted(_)) >= petition.threshold)
+
+  // Failure is certain even if every line that's still open were to count.
+  claim (succeeds and not result.has_succeeded)
+    == (petition.phase != :taking_sheets
+      and stages.count(stage => not is_out_for_good(stage, act.today)) < petition.threshold)
+
+  bounds = totals.totals(stages.map(stage => stage.standing(act.today)))
+  has_succeeded = match totals.outcome(bounds, petition.threshold, petition.takes_sheets()) {
+    :succeeded => true
+    :failed => false
+    :undecided => fail Refusal.undecided
+  }
+
+  Certificate { by: act.by, at: act.at, day: act.today, has_succeeded, totals: bounds }
+}
+
+spec fn is_out_for_good(stage: Stage, today: Date) -> Bool {
+  stage is :late | :struck | :rejected(_, :decided)
+    or (stage is :rejected(_, :open_through(last_day)) and last_day < today)
+}
