@@ -104,6 +104,7 @@ fn Line.step(edit self, action: Action, stage: Stage, act: Act, note: Note? = no
 
 // `certain` is the one voter that the line fits exactly, if there is one.
 pub fn Line.enter(edit self, written: Written, doubt: Note?, certain: Signer?, act: Act) {
+  claim keeps_settled(old @stage, @stage, act.today)
   claim succeeds == (old @stage == :not_entered)
   claim if succeeds {
     (@stage == :in_review) == (doubt is not none or certain is none)
@@ -124,6 +125,7 @@ pub fn Line.enter(edit self, written: Written, doubt: Note?, certain: Signer?, a
 pub type Finding = signed_by(Signer) | defective(Defect)
 
 pub fn Line.review(edit self, finding: Finding, note: Note?, act: Act) {
+  claim keeps_settled(old @stage, @stage, act.today)
   claim succeeds == (old @stage == :in_review and @entry?.by != act.by)
   claim if succeeds and @stage is :rejected(_, appeal) { appeal == :open_through(act.appeal_by) }
 
@@ -139,6 +141,7 @@ pub fn Line.review(edit self, finding: Finding, note: Note?, act: Act) {
 }
 
 pub fn Line.appeal(edit self, grounds: Note, act: Act) {
+  claim keeps_settled(old @stage, @stage, act.today)
   claim succeeds == (old @stage.standing(act.today) == :appealable)
   claim if succeeds { @stage.standing(act.today) == :under_appeal }
 
@@ -151,6 +154,7 @@ pub fn Line.appeal(edit self, grounds: Note, act: Act) {
 // Finds that the line is this voter's. An appeal can't overrule the roll, which has to be corrected
 // if it's wrong. The line is still a duplicate if that voter is counted already.
 pub fn Line.uphold(edit self, signer: Signer, note: Note, act: Act) {
+  claim keeps_settled(old @stage, @stage, act.today)
   claim if succeeds {
     old @stage is :rejected(_, :pending) and could_vote(signer.voter, @received_on)
   }
@@ -163,6 +167,7 @@ pub fn Line.uphold(edit self, signer: Signer, note: Note, act: Act) {
 }
 
 pub fn Line.dismiss(edit self, note: Note, act: Act) {
+  claim keeps_settled(old @stage, @stage, act.today)
   claim succeeds == (old @stage is :rejected(_, :pending))
   claim if succeeds {
     @stage is :rejected(_, :decided) and @stage.reason() == (old @stage).reason()
@@ -281,5 +286,18 @@ pub fn Stage.standing(self, today: Date) -> Standing {
     :rejected(_, :open_through(last_day)) => if today <= last_day { :appealable } else { :excluded }
     :rejected(_, :pending) => :under_appeal
     :rejected(_, :decided) | :late | :struck => :excluded
+  }
+}
+
+// A line that's counted or excluded is left as it is. Only a strike or a change to the roll doesn't
+// promise this.
+pub spec fn keeps_settled(earlier: Stage, later: Stage, today: Date) -> Bool {
+  if earlier.standing(today) is :counted | :excluded { later == earlier } else { true }
+}
+
+pub proof fn time_unsettles_nothing(stage: Stage, today: Date, later_day: Date) {
+  require today <= later_day
+  claim if stage.standing(today) is :counted | :excluded {
+    stage.standing(later_day) == stage.standing(today)
   }
 }

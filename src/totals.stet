@@ -26,6 +26,25 @@ pub fn outcome(bounds: Totals, threshold: Int, takes_sheets: Bool) -> Outcome {
   if bounds.upper < threshold and not takes_sheets { :failed } else { :undecided }
 }
 
+// However the unresolved lines turn out, the totals only close in, and an outcome that has been
+// reported stands.
+pub proof fn totals_are_firm(
+  now: [Standing],
+  later: [Standing],
+  threshold: Int,
+  takes_sheets: Bool,
+) {
+  require now.size == later.size
+  require every i in 0..now.size {
+    if now[i] is :counted | :excluded { later[i] == now[i] }
+  }
+
+  claim totals(now).lower <= totals(later).lower <= totals(later).upper <= totals(now).upper
+  claim outcome(totals(now), threshold, takes_sheets) == :undecided
+    or outcome(totals(now), threshold, takes_sheets)
+      == outcome(totals(later), threshold, takes_sheets)
+}
+
 expect totals([Standing.counted, :in_review, :appealable, :excluded])
   == Totals { lower: 1, upper: 3 }
 
