@@ -69,7 +69,7 @@ pub fn to_change(state: State, tx: Tx, id: Str, task: Task) -> (Petition, Act) {
   petition = error.found(state.petitions.get(id))
   acting_as = error.found(capacity(petition, tx.user_id, tx.role))
   if not may(acting_as, task) { fail error.forbidden(code: "not_allowed") }
-  if petition.phase is :certified { fail error.conflict(code: "certified") }
+  if state.certificates.has(id) { fail error.conflict(code: "certified") }
   (petition, act_on(petition, tx))
 }
 

@@ -573,6 +573,7 @@ test "a certificate gives a reason for every line that isn't counted, and never 
     start([])
     expect town.olga.get("{town.path}/certificate").body == issued.body
     expect town.totals() == "2 to 5, succeeded"
+    expect town.olga.get(town.path).json_at("is_certified") == "true"
   })
 }
 

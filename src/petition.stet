@@ -18,14 +18,13 @@ pub data Petition {
 
 // Passing the deadline doesn't close a petition, since a sheet that came in time may be waiting on
 // someone's desk. The officer closes it once they've all been registered.
-pub type Phase = taking_sheets | closed | certified
+pub type Phase = taking_sheets | closed
 
 pub fn Petition.takes_sheets(self) -> Bool { @phase is :taking_sheets }
 
 pub type Refusal = deadline_not_passed
 
 pub fn Petition.closed(self, today: Date) -> Petition {
-  require @phase is not :certified
   claim succeeds == (today > @deadline)
 
   if today <= @deadline { fail Refusal.deadline_not_passed }

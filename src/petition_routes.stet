@@ -7,7 +7,7 @@ import server/verbs { Verbs }
 import ./access { Officer }
 import ./petition { AppealDays, Organizers, Petition, Phase, Threshold }
 import ./roll { Label }
-import ./state { database }
+import ./state { database, State }
 
 pub fn add_routes(edit router: http.Router<Text>) {
   router.write("POST /petitions", create)
@@ -35,11 +35,22 @@ data PetitionView is Json {
   appeal_days: Int,
   organizers: List<Text>,
   phase: Phase,
+  is_certified: Bool,
 }
 
-fn view(id: Str, petition: Petition) -> PetitionView {
+fn view(state: State, id: Str, petition: Petition) -> PetitionView {
   Petition { title, threshold, opens_on, deadline, appeal_days, organizers, phase } = petition
-  PetitionView { id, title, threshold, opens_on, deadline, appeal_days, organizers, phase }
+  PetitionView {
+    id,
+    title,
+    threshold,
+    opens_on,
+    deadline,
+    appeal_days,
+    organizers,
+    phase,
+    is_certified: state.certificates.has(id),
+  }
 }
 
 fn create(officer: Officer, request: Request, terms: Terms) -> Response {
@@ -56,7 +67,7 @@ fn create(officer: Officer, request: Request, terms: Terms) -> Response {
 
     id = tx.new_id()
     state.petitions.insert(id, petition)
-    Created(view(id, petition)).respond()
+    Created(view(state, id, petition)).respond()
   })
 }
 
@@ -67,7 +78,7 @@ fn list(caller: SignedIn<Text>, request: Request, wanted: Wanted) -> Petitions {
   database.read(request, state => {
     page = state.petitions.all().page(wanted.from, 100, (id, petition) => {
       if access.capacity(petition, caller.id, caller.role) is not none {
-        view(id, petition)
+        view(state, id, petition)
       } else {
         none
       }
@@ -78,5 +89,6 @@ fn list(caller: SignedIn<Text>, request: Request, wanted: Wanted) -> Petitions {
 }
 
 fn show(caller: SignedIn<Text>, id: Str) -> PetitionView {
-  view(id, access.to_read(database.state(), caller, id).petition)
+  state = database.state()
+  view(state, id, access.to_read(state, caller, id).petition)
 }

@@ -93,7 +93,7 @@ fn certify(caller: SignedIn<Text>, request: Request, id: Str) -> Response {
     }
 
     state.certificates.insert(id, issued)
-    state.petitions.put(id, Petition { ..petition, phase: :certified })
+    state.petitions.put(id, Petition { ..petition, phase: :closed })
     Created(view(petition, issued)).respond()
   })
 }

@@ -12,8 +12,8 @@ pub fn save(edit state: State, tx: Tx, id: VoterId, voter: Voter) {
   keys = state.lines.all_with_key(it => it.signer, id).keys()
   for on_petition in keys.chunks_by(key => key.0) {
     petition_id = on_petition[0].0
+    if state.certificates.has(petition_id) { continue }
     petition = state.petitions.get(petition_id) else panic("a line's petition is never removed")
-    if petition.phase is :certified { continue }
     act = access.act_on(petition, tx)
     for key in on_petition {
       signer = sheets.signer(state, petition_id, id, voter)

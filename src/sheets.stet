@@ -3,7 +3,7 @@ import time { Date }
 import ./line { Act, Line, Signer, Stage }
 import ./petition { Petition }
 import ./roll { Voter, VoterId }
-import ./state { SheetNumber, State }
+import ./state { LineKey, SheetNumber, State }
 
 pub type LineCount = Int where 1 <= it <= 100
 
@@ -36,7 +36,7 @@ pub fn withdraw(edit state: State, id: Str, petition: Petition, number: SheetNum
   lines = state.lines.all().under((id, number)).to_list()
   if lines.is_empty() { fail WithdrawalRefusal.no_such_sheet }
   for (key, line) in lines {
-    if line.entry is not none { fail WithdrawalRefusal.already_entered }
+    if line.stage is not (:not_entered | :late) { fail WithdrawalRefusal.already_entered }
     state.lines.remove(key)
   }
 }
@@ -48,6 +48,18 @@ pub fn signer(state: State, petition_id: Str, id: VoterId, voter: Voter) -> Sign
 // If the voter has no counted line, counts their first duplicate by sheet and line. One that's
 // under appeal comes last, since it may yet prove to be someone else's.
 pub fn fill_vacancy(edit state: State, petition_id: Str, voter: VoterId, act: Act) {
+  // If the voter had a duplicate on this petition, they now have a counted line.
+  claim every key: LineKey {
+    if key.0 == petition_id
+        and (old state).lines.row(key) is some(line)
+        and line.stage is :rejected(:duplicate(id), _)
+        and id == voter {
+      any other: LineKey {
+        other.0 == petition_id and state.lines.row(other)?.stage == :counted(voter)
+      }
+    }
+  }
+
   if state.is_counted(petition_id, voter) { return }
   waiting = state.lines.all_with_key(it => it.duplicates, (petition_id, voter)).to_list()
   (key, _) = waiting.min_by(((_, line)) => line.stage is :rejected(_, :pending)) else return

@@ -65,7 +65,8 @@ pub const database = saved_state.Database<State>.new()
 pub State is saved_state.Stored {
   keeps_members = true
 
-  // If a change breaks one of these, nothing is saved. state.tests breaks each on purpose.
+  // If a change breaks one of these, nothing is saved. state.tests breaks each on purpose. For a
+  // `keeps_rule`, it's also proved that no route can.
   fn rules(before: State, after: State, edit tx: Tx) {
     // A new table won't compile until it's listed here.
     State { voters, petitions, lines, certificates } = after
@@ -81,19 +82,23 @@ pub State is saved_state.Stored {
       earlier is none or later is none or earlier?.received_on == later?.received_on
     })
 
-    tx.guard_rule("the day that a line was received never changes", keeps_date)
+    date_is_fixed = tx.keeps_rule("the day that a line was received never changes", keeps_date)
+    proved require date_is_fixed
 
     only_while_open = lines.all_changes(before.lines, (key, earlier, later) => {
       (earlier is none) == (later is none) or before.petitions.get(key.0)?.takes_sheets() == true
     })
 
-    tx.guard_rule("a closed petition gains and loses no lines", only_while_open)
+    closing_holds = tx.keeps_rule("a closed petition gains and loses no lines", only_while_open)
+    proved require closing_holds
 
     by_second_clerk = lines.all_changes(before.lines, (_, earlier, _) => {
       not (earlier is some(line) and line.stage is :in_review and line.entry?.by == tx.user_id)
     })
 
-    tx.guard_rule("a clerk can't decide their own doubtful line", by_second_clerk)
+    has_second_clerk =
+      tx.keeps_rule("a clerk can't decide their own doubtful line", by_second_clerk)
+    proved require has_second_clerk
 
     no_vacancy = lines.all_changes(before.lines, (key, earlier, later) => {
       not after.has_vacancy(key.0, earlier) and not after.has_vacancy(key.0, later)
@@ -116,12 +121,17 @@ pub State is saved_state.Stored {
     tx.guard_rule("a voter's lines follow a change to their record", judged_again)
 
     stays_struck = lines.all_old_rows(before.lines, line => line.stage is not :struck)
-    tx.guard_rule("a line that's struck out stays so", stays_struck)
+    strike_holds = tx.keeps_rule("a line that's struck out stays so", stays_struck)
+    proved require strike_holds
 
     is_final = certificates.all_old_rows(before.certificates, _ => false)
-      and petitions.all_changes(before.petitions, (id, _, _) => not before.certificates.has(id))
+      and petitions.all_changes(
+        before.petitions,
+        (id, earlier, _) => earlier is none or not before.certificates.has(id),
+      )
       and lines.all_changes(before.lines, (key, _, _) => not certificates.has(key.0))
 
-    tx.guard_rule("a certified petition never changes", is_final)
+    certificate_holds = tx.keeps_rule("a certified petition never changes", is_final)
+    proved require certificate_holds
   }
 }
