@@ -42,7 +42,7 @@ fn list(caller: SignedIn<Text>, request: Request, id: Str, wanted: Wanted) -> Li
 
     page = rows.page(wanted.from, 200, (key, found) => {
       is_wanted = wanted.standing is none or wanted.standing == found.stage.standing(day)
-      if is_wanted { line_views.summary(key, found, day) } else { none }
+      if is_wanted { line_views.summary(state, key, found, day) } else { none }
     })
 
     Lines { lines: page.items, next: page.next }
@@ -58,7 +58,9 @@ fn show(caller: SignedIn<Text>, request: Request, id: Str, sheet: Int, line: Int
     reading = access.to_read(state, caller, id)
     found = error.found(state.lines.get(key))
     Detail {
-      summary: format.Flat { value: line_views.summary(key, found, state.day_for(id, today)) },
+      summary: format.Flat {
+        value: line_views.summary(state, key, found, state.day_for(id, today)),
+      },
       file: if reading.sees_roll() { line_views.file(found, state.voters) } else { none },
     }
   })
@@ -219,5 +221,5 @@ fn take_step(
 
   state.lines.put(key, found)
   if earlier_voter is some(voter) { sheets.fill_vacancy(edit state, key.0, voter, act) }
-  http.json_of(200, line_views.summary(key, found, act.today))
+  http.json_of(200, line_views.summary(state, key, found, act.today))
 }

@@ -3,7 +3,7 @@ import json { Json }
 import time { Date }
 import ./line { Action, Line, Reason, Standing }
 import ./matching { Match, Roll, Written }
-import ./state { LineKey }
+import ./state { LineKey, State }
 
 // Organizers see this too, so it has nothing from the roll.
 pub data Summary is Json {
@@ -13,11 +13,14 @@ pub data Summary is Json {
   written: Written?,
   standing: Standing,
   reason: Reason?,
+  duplicate_of: Place?,
   note: Text?,
   appeal_by: Date?,
 }
 
-pub fn summary(key: LineKey, found: Line, today: Date) -> Summary {
+pub data Place { sheet: Int, line: Int }
+
+pub fn summary(state: State, key: LineKey, found: Line, today: Date) -> Summary {
   Summary {
     sheet: key.1,
     line: key.2,
@@ -25,9 +28,17 @@ pub fn summary(key: LineKey, found: Line, today: Date) -> Summary {
     written: found.entry.map(entry => entry.written),
     standing: found.stage.standing(today),
     reason: found.stage.reason(),
+    duplicate_of: counted_instead(state, key.0, found),
     note: found.explanation(),
     appeal_by: if found.stage is :rejected(_, :open_through(last_day)) { last_day } else { none },
   }
+}
+
+fn counted_instead(state: State, petition_id: Str, found: Line) -> Place? {
+  :rejected(:duplicate(voter), _) = found.stage else return none
+  ((_, sheet, line), _) = state.lines.find(it => it.counted, (petition_id, voter))
+    else panic("a voter who has a duplicate is counted")
+  Place { sheet, line }
 }
 
 // What staff also see. `matches` is filled in while a person has to say whose line it is.

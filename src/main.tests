@@ -554,6 +554,7 @@ test "a certificate gives a reason for every line that isn't counted, and never 
     )
     expect reasons == ["struck_out", "duplicate", "in_review", "not_entered"]
     expect issued.text_at("exclusions.0.note") == "forged"
+    expect issued.json_at("exclusions.1.duplicate_of") == `{"sheet":1,"line":2}`
 
     for refused in [
       town.certify(),

@@ -108,7 +108,7 @@ fn show_certificate(caller: SignedIn<Text>, request: Request, id: Str) -> WholeC
     for row in state.lines.all().under(id) {
       found = row.value()
       if found.stage is not :counted(_) {
-        exclusions.push(line_views.summary(row.key(), found, issued.day))
+        exclusions.push(line_views.summary(state, row.key(), found, issued.day))
       }
     }
 
