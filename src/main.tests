@@ -2,7 +2,9 @@
 // 2027-03-01.
 import json
 import tasks
-import server/scenarios { Reply, TestClient, anonymous, as_user, day, power_loss, start, wait }
+import server/scenarios {
+  Reply, TestClient, anonymous, as_user, day, kill, power_loss, start, wait,
+}
 
 fn with_server(scene: fn()) {
   officer = ["OFFICER_NAME=officer", "OFFICER_PASSWORD=officer password"]
@@ -603,5 +605,127 @@ test "of a strike and a certificate that it would undo, only one goes through" w
     })
 
     expect statuses == [200, 409] or statuses == [409, 201]
+  })
+}
+
+// The model below has two sheets of three lines. Sheet 1 came before Lea's 18th birthday and before
+// the day on which Anna may turn out to have left, and sheet 2 came after both.
+type Spot = Int where 0 <= it < 6
+type Person = anna | lea
+
+type Move =
+  | enter(Spot, Person)
+  | review(Spot, Person?)
+  | appeal(Spot)
+  | rule(Spot, Person?)
+  | strike(Spot)
+  | correct_roll(Bool)
+  | wait_six_days
+  | crash
+
+type Moves = List<Move> where it.size <= 40
+
+// `signers` has whose each line was found to be, unless it was struck out.
+data Model { signers: List<Person?>, anna_left: Bool = false }
+
+fn Model.is_valid(self, spot: Int, person: Person) -> Bool {
+  is_early = spot < 3
+  @signers[spot] == person
+    and if person is :anna { is_early or not @anna_left } else { not is_early }
+}
+
+fn Commune.play(self, edit model: Model, move: Move) {
+  match move {
+    :enter(spot, person) => {
+      reply = @enter(spot / 3 + 1, spot % 3 + 1, if person is :anna { by_anna } else { by_lea })
+      if was_taken(reply) { model.signers[spot] = person }
+    }
+    :review(spot, person) => {
+      _ = was_taken(@enter(spot / 3 + 1, spot % 3 + 1, smudged))
+      finding = if person is some(who) {
+        `{"voter":` + "{Int(who) + 1}}"
+      } else {
+        `{"defect":"blank"}`
+      }
+
+      if was_taken(@review(spot / 3 + 1, spot % 3 + 1, finding)) { model.signers[spot] = person }
+    }
+    :appeal(spot) => _ = was_taken(@appeal(spot / 3 + 1, spot % 3 + 1))
+    :rule(spot, person) => {
+      _ = was_taken(@appeal(spot / 3 + 1, spot % 3 + 1))
+      if person is some(who) {
+        if was_taken(@uphold(spot / 3 + 1, spot % 3 + 1, Int(who) + 1)) {
+          model.signers[spot] = who
+        }
+      } else {
+        _ = was_taken(@dismiss(spot / 3 + 1, spot % 3 + 1))
+      }
+    }
+    :strike(spot) => {
+      is_struck = was_taken(@strike(spot / 3 + 1, spot % 3 + 1))
+      expect is_struck == Person.all.any(person => model.is_valid(spot, person))
+      if is_struck { model.signers[spot] = none }
+    }
+    :correct_roll(has_left) => {
+      record = if has_left {
+        anna.replace(`"from"`, `"until":"2027-02-15","from"`)
+      } else {
+        Text(anna)
+      }
+
+      expect @officer.put("/voters/1", record).status() == 200
+      model.anna_left = has_left
+    }
+    :wait_six_days => wait(day * 6)
+    :crash => {
+      kill()
+      start([])
+    }
+  }
+}
+
+// A step that doesn't suit the line's stage gets 409.
+fn was_taken(reply: Reply) -> Bool {
+  expect reply.status() is 200 | 409
+  reply.status() == 200
+}
+
+test "each voter with a valid line counts once, and only new facts widen the totals" (moves: Moves)
+    with scenarios {
+  set_time_limit(120s)
+  with_server(() => {
+    var town = commune_with_voters()
+    _ = town.register(1, 3, "2027-02-10")
+    _ = town.register(2, 3, "2027-02-20")
+    var model = Model { signers: List.filled(6, none) }, lower = 0, upper = 6
+    for move in moves {
+      town.play(edit model, move)
+      if move is :wait_six_days {
+        // Sessions end after 30 days.
+        town = Commune {
+          officer: log_in("officer"),
+          carl: log_in("carl"),
+          dora: log_in("dora"),
+          olga: log_in("olga"),
+          path: town.path,
+        }
+      }
+
+      listed = town.olga.get("{town.path}/lines")
+      spots = List.filled_by(6, spot => Int(spot))
+      counted = spots.filter(spot => listed.text_at("lines.{spot}.standing") == "counted")
+      signed = Person.all.filter(person => spots.any(spot => model.is_valid(spot, person)))
+      expect counted.size == signed.size
+      expect signed.all(person => counted.any(spot => model.is_valid(spot, person)))
+
+      report = town.olga.get("{town.path}/totals")
+      expect report.int_at("lower") == signed.size
+      if move is not (:strike(_) | :correct_roll(_)) {
+        expect lower <= report.int_at("lower") <= report.int_at("upper") <= upper
+      }
+
+      lower = report.int_at("lower")
+      upper = report.int_at("upper")
+    }
   })
 }
