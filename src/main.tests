@@ -2,6 +2,8 @@
 // 2027-03-01.
 import json
 import tasks
+import server/access_test { Customer }
+import server/request_search
 import server/scenarios {
   Reply, TestClient, anonymous, as_user, day, kill, power_loss, start, wait,
 }
@@ -295,6 +297,7 @@ test "staff see a doubtful line's likely matches, and organizers see nothing fro
     stranger = sign_up("sven")
     expect stranger.get(town.line(1, 2)).status() == 404
     expect stranger.get("{town.path}/lines").status() == 404
+    expect stranger.get("{town.path}/totals").status() == 404
   })
 }
 
@@ -728,4 +731,86 @@ test "each voter with a valid line counts once, and only new facts widen the tot
       upper = report.int_at("upper")
     }
   })
+}
+
+test "whatever fails, a strike and its duplicate's promotion are saved together" with scenarios {
+  with_server(() => {
+    town = commune_with_voters()
+    _ = town.register(1, 2)
+    for number in 1..=2 { _ = town.enter(1, number, by_anna) }
+    reply = simulate(() => town.strike(1, 1))
+    verdicts = [town.verdict(1, 1), town.verdict(1, 2)]
+    if reply.end is :status(200) or verdicts[0] != "counted" {
+      expect verdicts == ["excluded: struck_out", "counted"]
+    } else {
+      expect verdicts == ["counted", "appealable: duplicate"]
+    }
+  })
+}
+
+fn with_clerks(scene: fn()) {
+  with_server(() => {
+    officer = log_in("officer")
+    for name in ["carl", "dora"] { _ = new_clerk(officer, name) }
+    _ = officer.post("/voters", batch([numbered(1, anna), numbered(2, lea)]))
+    scene()
+  })
+}
+
+// A customer is an organizer, with a petition whose lines are at each stage, and one that's
+// certified.
+fn set_up_organizer(name: Str) -> Customer {
+  (officer, carl, dora, olga) = (log_in("officer"), log_in("carl"), log_in("dora"), sign_up(name))
+  [done, town] = [1, 2].map(threshold => {
+    id = officer.post("/petitions", terms(threshold, id_of(name), "{name}'s petition"))
+      .text_at("id")
+    Commune { officer, carl, dora, olga, path: "/petitions/{id}" }
+  }) else panic("there are two")
+
+  _ = done.register(1, 2)
+  _ = done.enter(1, 1, by_anna)
+  _ = done.certify()
+
+  _ = town.register(1, 9, "2027-02-20")
+  for number in 1..=6 { _ = town.enter(1, number, by_anna) }
+  for number in 7..=8 { _ = town.enter(1, number, smudged.replace("Miller", name)) }
+  for number in 2..=4 { _ = town.appeal(1, number) }
+  _ = town.uphold(1, 2, 2)
+  _ = town.dismiss(1, 3)
+  _ = town.review(1, 7, `{"defect":"not_on_roll"}`)
+  _ = town.strike(1, 1)
+
+  _ = town.register(2, 1)
+  _ = town.register(3, 1)
+  _ = officer.delete("{town.path}/sheets/3")
+
+  _ = officer.put("/voters/2", lea)
+  moved = officer.post("/voters/2/moves", `{"on":"2027-02-25","to":"Seeweg 3"}`).body
+  _ = officer.put("/voters/2", moved)
+  _ = officer.post("/voters", batch([numbered(1, anna), numbered(2, moved)]))
+
+  spare = log_in(name)
+  Customer {
+    people: [olga],
+    staff: [officer, carl, dora],
+    staff_only: [
+      "/voters/*",
+      "/clerks/*",
+      "POST /petitions",
+      "POST /petitions/:id/close",
+      "POST /petitions/:id/certificate",
+      "POST DELETE /petitions/:id/sheets/* except /petitions/:id/sheets/:sheet/lines/:line/appeal",
+    ],
+    leavers: [(spare, spare.new_request("POST", "/logout", ""))],
+  }
+}
+
+test "each route keeps one petition's organizers from another's, and from the roll" with scenarios {
+  set_time_limit(5m)
+  access_test.run(with_clerks, set_up_organizer)
+}
+
+test "no sequence of requests breaks a rule" (seed: request_search.Seed) with scenarios {
+  set_time_limit(120s)
+  request_search.run(with_clerks, seed, set_up_organizer)
 }
