@@ -1,0 +1,151 @@
+#!/usr/bin/env python3
+"""Takes the largest petition through the built server, with a city's roll, a crash and real files.
+
+It reads the program's path from PROGRAM and a free port from PORT, and runs in an empty folder.
+"""
+import datetime
+import http.client
+import json
+import os
+import subprocess
+import threading
+import time
+from concurrent.futures import ThreadPoolExecutor
+
+VOTERS = 250_000
+SHEETS, LINES = 1_000, 100  # 100,000 lines is the most that a petition takes.
+SIGNERS = 10_000
+PASSWORD = "a long password"
+RECEIVED = (datetime.date.today() - datetime.timedelta(days=5)).isoformat()
+SCRAWL = {cell: "x" * 200 for cell in ("surname", "given_name", "address")}
+
+thread = threading.local()
+
+
+def connect():
+    thread.connection = http.client.HTTPConnection("127.0.0.1", int(os.environ["PORT"]), timeout=60)
+
+
+def start():
+    settings = {**os.environ, "OFFICER_NAME": "officer", "OFFICER_PASSWORD": PASSWORD}
+    with open("server.log", "a") as log:
+        server = subprocess.Popen(
+            [os.environ["PROGRAM"]], env=settings, stdout=subprocess.PIPE, stderr=log
+        )
+    assert server.stdout.readline(), "the server didn't start"
+    connect()
+    return server
+
+
+def call(token, method, path, body=None, expect=(200, 201, 204)):
+    connection = thread.connection
+    headers = {"content-type": "application/json"}
+    if token:
+        headers["authorization"] = f"Bearer {token}"
+    connection.request(method, path, None if body is None else json.dumps(body), headers)
+    reply = connection.getresponse()
+    text = reply.read()
+    assert reply.status in expect, (method, path, reply.status, text[:300])
+    return json.loads(text) if text else None
+
+
+def timed(what, work):
+    began = time.monotonic()
+    result = work()
+    print(f"{what}: {time.monotonic() - began:.2f} s", flush=True)
+    return result
+
+
+def in_parallel(work, items):
+    with ThreadPoolExecutor(16, initializer=connect) as pool:
+        list(pool.map(work, items))
+    connect()  # The server may have closed this thread's idle connection.
+
+
+def person(number):
+    """One voter in fifty is a Müller, which makes for a wide search."""
+    born = datetime.date(1930, 1, 1) + datetime.timedelta(days=number % 25_000)
+    return {
+        "surname": "Müller" if number % 50 == 0 else f"Surname{number % 9_000}",
+        "given_name": f"Given{number % 700}",
+        "born": born.isoformat(),
+        "address": f"Bahnhofstrasse {number // 4}",
+    }
+
+
+def voter(number):
+    period = person(number)
+    return {"id": number, "born": period.pop("born"), "periods": [{"from": "2000-01-01", **period}]}
+
+
+def run():
+    global server
+    officer = call(None, "POST", "/login", {"name": "officer", "password": PASSWORD})["token"]
+    clerk, organizer = (
+        call(None, "POST", "/join", {"name": name, "password": PASSWORD}) for name in ("carl", "olga")
+    )
+    call(officer, "PUT", f"/clerks/{clerk['id']}")
+    clerk = clerk["token"]
+
+    def import_batch(first):
+        call(officer, "POST", "/voters", {"voters": [voter(first + i) for i in range(1_000)]})
+
+    timed("import the roll", lambda: [import_batch(first) for first in range(1, VOTERS, 1_000)])
+    search = "/voters?surname=Mueller&given_name=Givn50&address=Bahnhofstr.+12"
+    assert timed("search", lambda: call(clerk, "GET", search))["matches"][0]["id"] == 50
+
+    terms = {"title": "Keep the school", "threshold": SIGNERS, "organizers": [organizer["id"]]}
+    terms |= {"opens_on": RECEIVED, "deadline": RECEIVED}
+    path = "/petitions/" + call(officer, "POST", "/petitions", terms)["id"]
+
+    def register(number, expect=(201,)):
+        sheet = {"number": number, "received_on": RECEIVED, "lines": LINES}
+        return call(clerk, "POST", f"{path}/sheets", sheet, expect)
+
+    timed("register the sheets", lambda: in_parallel(register, range(1, SHEETS + 1)))
+    assert register(SHEETS + 1, expect=(409,))["error"] == "too_many_lines"
+
+    # Each signer has a line, voter 1 has as many again, and the rest are as long as can be.
+    def enter(at):
+        line = f"{path}/sheets/{at // LINES + 1}/lines/{at % LINES + 1}"
+        written = person(at + 1) if at < SIGNERS else person(1) if at < 2 * SIGNERS else SCRAWL
+        call(clerk, "POST", f"{line}/entry", written)
+
+    enter(0)
+    timed("enter the lines", lambda: in_parallel(enter, range(1, SHEETS * LINES)))
+    strike = f"{path}/sheets/1/lines/1/strike"
+    timed("strike", lambda: call(officer, "POST", strike, {"note": "forged"}))
+
+    def assert_lower_total(expected):
+        totals = timed("totals", lambda: call(officer, "GET", f"{path}/totals"))
+        assert (totals["lower"], totals["upper"]) == (expected, SHEETS * LINES - 1), totals
+
+    assert_lower_total(SIGNERS)
+    left = {"on": RECEIVED, "to": None}
+    timed("judge the duplicates again", lambda: call(officer, "POST", "/voters/1/moves", left))
+    assert_lower_total(SIGNERS - 1)
+    timed("correct the roll", lambda: import_batch(1))
+    assert_lower_total(SIGNERS)
+    appeals = timed("list", lambda: call(clerk, "GET", f"{path}/lines?standing=under_appeal"))
+    assert appeals["lines"] == []
+
+    result = timed("certify", lambda: call(officer, "POST", f"{path}/certificate"))
+    assert result["outcome"] == "succeeded" and result["valid_signatures"] == SIGNERS
+
+    server.kill()
+    server.wait()
+    server = timed("restart", start)
+    saved = timed("certificate", lambda: call(organizer["token"], "GET", f"{path}/certificate"))
+    exclusions = saved.pop("exclusions")
+    assert saved == result and len(exclusions) == SHEETS * LINES - SIGNERS
+    assert all(line["reason"] for line in exclusions)
+
+    server.terminate()
+    assert server.wait(20) == 0, "the server didn't stop cleanly"
+
+
+server = start()
+try:
+    run()
+finally:
+    server.kill()
