@@ -23,6 +23,7 @@ pub fn add_routes(edit router: http.Router<Text>) {
 }
 
 data Report is Json {
+  title: Text,
   as_of: Date,
   threshold: Int,
   lower: Int,
@@ -40,6 +41,7 @@ fn show_totals(caller: SignedIn<Text>, request: Request, id: Str) -> Report {
     standings = sheets.stages(state, id).map(stage => stage.standing(as_of))
     bounds = totals.totals(standings)
     Report {
+      title: petition.title,
       as_of,
       threshold: petition.threshold,
       lower: bounds.lower,
