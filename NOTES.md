@@ -24,3 +24,26 @@ SPEC.md leaves these open. Each says what the program does today.
 5. A doubtful line is decided by someone other than the clerk who entered it.
 6. A certificate gives a reason for every line that it doesn't count, and never changes.
 7. Organizers see only their own petitions, and only staff see the voter roll.
+
+## Other rules
+- A day is a day in Switzerland (Europe/Zurich), by the server's clock.
+- The roll is trusted to hold each person once, and only for the times when they had political
+  rights in the commune, or would have had but for their age.
+- A sheet can't be dated in the future or before the petition opens. One that came after the
+  deadline is recorded, and its lines are excluded with no entry or appeal.
+- A line may match any name and address that its voter has had, so an old address is no defect.
+- A likely match has to share the line's date of birth, surname or address. At most ten are shown,
+  each with a score of 50 or more out of 100. A second clerk may name any voter on the roll.
+- When a voter's record changes, the lines that are tied to them are judged again, even after an
+  appeal. A new rejection gets a new time for appeal, and an automatic match that no longer fits
+  goes to review. Other lines aren't matched again, so one that was rejected as `not_on_roll` takes
+  an appeal.
+- An appeal can't overrule the roll. The officer corrects the roll if it's wrong.
+- The duplicate that takes a lost line's place is the first by sheet and line. One that's under
+  appeal is taken only if there's no other, which ends its appeal.
+- Organizers see the note on a review, a strike or a ruling, but not the first clerk's doubt.
+- A petition's terms and organizers can't be changed, and closing it can't be undone.
+- A success may be certified before the deadline, and that closes the petition.
+- Accounts can't be deleted, and there's no way to reset a password.
+- A petition takes 100,000 lines and 100 organizers, a sheet 100 lines, and a voter 100 periods. A
+  name or an address takes 200 bytes, and a note 1,000.
