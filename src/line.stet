@@ -67,16 +67,10 @@ pub type Refusal =
 
 // Decides a line whose signer is known. Each step that identifies a signer ends here.
 pub fn judge(signer: Signer, received_on: Date, appeal: Appeal) -> Stage {
-  claim if could_vote(signer.voter, received_on) {
-    result
-      == if signer.is_counted {
-        :rejected(:duplicate(signer.id), appeal)
-      } else {
-        :counted(signer.id)
-      }
-  } else {
-    result is :rejected(:ineligible(id, _), right) and id == signer.id and right == appeal
-  }
+  claim result == verdict(signer, received_on, appeal)
+
+  // Nobody is counted who couldn't vote or is counted already, and nobody else is turned away.
+  claim (result is :counted(_)) == (could_vote(signer.voter, received_on) and not signer.is_counted)
 
   if signer.voter.ineligibility(received_on) is some(why) {
     return :rejected(:ineligible(signer.id, why), appeal)
@@ -85,12 +79,23 @@ pub fn judge(signer: Signer, received_on: Date, appeal: Appeal) -> Stage {
   if signer.is_counted { :rejected(:duplicate(signer.id), appeal) } else { :counted(signer.id) }
 }
 
+spec fn verdict(signer: Signer, day: Date, appeal: Appeal) -> Stage {
+  Signer { id, voter, is_counted } = signer
+  if not is_resident(voter.periods, day) {
+    return :rejected(:ineligible(id, :not_resident), appeal)
+  }
+
+  if not is_adult(voter.born, day) { return :rejected(:ineligible(id, :under_age), appeal) }
+  if is_counted { :rejected(:duplicate(id), appeal) } else { :counted(id) }
+}
+
 pub spec fn could_vote(voter: Voter, day: Date) -> Bool {
   is_adult(voter.born, day) and is_resident(voter.periods, day)
 }
 
 pub fn Line.new(received_on: Date, deadline: Date, act: Act) -> Line {
-  claim (result.stage == :late) == (received_on > deadline)
+  claim result.stage == if received_on > deadline { :late } else { :not_entered }
+  claim result.received_on == received_on and result.entry is none
 
   var line = Line { received_on, stage: :not_entered, history: [] }
   line.step(:registered, if received_on > deadline { :late } else { :not_entered }, act)
@@ -107,8 +112,16 @@ pub fn Line.enter(edit self, written: Written, doubt: Note?, certain: Signer?, a
   claim keeps_settled(old @stage, @stage, act.today)
   claim succeeds == (old @stage == :not_entered)
   claim if succeeds {
-    (@stage == :in_review) == (doubt is not none or certain is none)
+    @stage
+      == if doubt is none and certain is some(signer) {
+        verdict(signer, @received_on, :open_through(act.appeal_by))
+      } else {
+        :in_review
+      }
   }
+
+  claim if succeeds { @entry == Entry { by: act.by, written, doubt } }
+  claim if succeeds and @stage != :in_review { @is_automatic }
 
   if @stage is :late { fail Refusal.received_late }
   if @stage is not :not_entered { fail Refusal.already_entered }
@@ -127,7 +140,12 @@ pub type Finding = signed_by(Signer) | defective(Defect)
 pub fn Line.review(edit self, finding: Finding, note: Note?, act: Act) {
   claim keeps_settled(old @stage, @stage, act.today)
   claim succeeds == (old @stage == :in_review and @entry?.by != act.by)
-  claim if succeeds and @stage is :rejected(_, appeal) { appeal == :open_through(act.appeal_by) }
+  claim if succeeds {
+    @stage == match finding {
+      :signed_by(signer) => verdict(signer, @received_on, :open_through(act.appeal_by))
+      :defective(defect) => :rejected(:defective(defect), :open_through(act.appeal_by))
+    }
+  }
 
   if @stage is not :in_review { fail Refusal.not_in_review }
   if @entry?.by == act.by { fail Refusal.same_clerk }
@@ -143,7 +161,11 @@ pub fn Line.review(edit self, finding: Finding, note: Note?, act: Act) {
 pub fn Line.appeal(edit self, grounds: Note, act: Act) {
   claim keeps_settled(old @stage, @stage, act.today)
   claim succeeds == (old @stage.standing(act.today) == :appealable)
-  claim if succeeds { @stage.standing(act.today) == :under_appeal }
+  claim if succeeds {
+    old @stage is :rejected(ground, _) and @stage == :rejected(ground, :pending)
+  }
+
+  claim if succeeds { not @is_automatic }
 
   :rejected(ground, :open_through(last_day)) = @stage else fail Refusal.not_appealable
   if act.today > last_day { fail Refusal.too_late_to_appeal }
@@ -155,9 +177,11 @@ pub fn Line.appeal(edit self, grounds: Note, act: Act) {
 // if it's wrong. The line is still a duplicate if that voter is counted already.
 pub fn Line.uphold(edit self, signer: Signer, note: Note, act: Act) {
   claim keeps_settled(old @stage, @stage, act.today)
-  claim if succeeds {
-    old @stage is :rejected(_, :pending) and could_vote(signer.voter, @received_on)
-  }
+  claim succeeds
+    == (old @stage is :rejected(ground, :pending)
+      and ground != :duplicate(signer.id)
+      and could_vote(signer.voter, @received_on))
+  claim if succeeds { @stage == verdict(signer, @received_on, :decided) }
 
   :rejected(ground, :pending) = @stage else fail Refusal.not_under_appeal
   if ground == :duplicate(signer.id) { fail Refusal.still_a_duplicate }
@@ -170,7 +194,7 @@ pub fn Line.dismiss(edit self, note: Note, act: Act) {
   claim keeps_settled(old @stage, @stage, act.today)
   claim succeeds == (old @stage is :rejected(_, :pending))
   claim if succeeds {
-    @stage is :rejected(_, :decided) and @stage.reason() == (old @stage).reason()
+    old @stage is :rejected(ground, _) and @stage == :rejected(ground, :decided)
   }
 
   :rejected(ground, :pending) = @stage else fail Refusal.not_under_appeal
@@ -191,6 +215,15 @@ pub fn Line.strike(edit self, note: Note, act: Act) {
 pub fn Line.recheck(edit self, signer: Signer, act: Act) {
   require @stage.voter() == signer.id
   claim @stage.agrees_with(signer.voter, @received_on)
+  claim if (old self).has_lost_match(signer.voter) {
+    @stage == :in_review and not @is_automatic
+  } else if (old @stage).agrees_with(signer.voter, @received_on) {
+    self == old self
+  } else if old @stage is :rejected(_, :pending) {
+    @stage == verdict(signer, @received_on, :pending)
+  } else {
+    @stage == verdict(signer, @received_on, :open_through(act.appeal_by))
+  }
 
   if @is_automatic and @entry is some(entry) and not entry.written.fits_exactly(signer.voter) {
     @is_automatic = false
@@ -206,13 +239,19 @@ pub fn Line.recheck(edit self, signer: Signer, act: Act) {
   }
 }
 
+spec fn Line.has_lost_match(self, voter: Voter) -> Bool {
+  @is_automatic and @entry is some(entry) and not entry.written.fits_exactly(voter)
+}
+
 // Whether what this stage says about its signer's eligibility is what the roll says.
 pub fn Stage.agrees_with(self, voter: Voter, received_on: Date) -> Bool {
-  claim if self is :counted(_) | :rejected(:duplicate(_), _) {
-    result == could_vote(voter, received_on)
+  claim result == match self {
+    :counted(_) | :rejected(:duplicate(_), _) => could_vote(voter, received_on)
+    :rejected(:ineligible(_, :not_resident), _) => not is_resident(voter.periods, received_on)
+    :rejected(:ineligible(_, :under_age), _) =>
+      is_resident(voter.periods, received_on) and not is_adult(voter.born, received_on)
+    else => true
   }
-
-  claim if result and self is :rejected(:ineligible(_, _), _) { not could_vote(voter, received_on) }
 
   match self {
     :counted(_) | :rejected(:duplicate(_), _) => voter.ineligibility(received_on) is none
@@ -223,6 +262,8 @@ pub fn Stage.agrees_with(self, voter: Voter, received_on: Date) -> Bool {
 
 // Counts a duplicate, since its voter's counted line has been lost.
 pub fn Line.promote(edit self, act: Act) {
+  claim old @stage is :rejected(:duplicate(voter), _) and @stage == :counted(voter)
+
   :rejected(:duplicate(voter), _) = @stage else panic("only a duplicate is promoted")
   @step(:promoted, :counted(voter), act)
 }
