@@ -34,6 +34,34 @@ pub type MoveRefusal = out_of_order | too_many_periods
 // Records that the voter lives at `address` from `day` on, or with none, that they've left the
 // commune's roll. It can only add to the end of their history.
 pub fn Voter.moved(self, day: Date, address: Label?) -> Voter {
+  // The days before the move are as they were, and from then on they're resident unless they left.
+  claim if succeeds {
+    every asked: Date {
+      is_resident(result.periods, asked)
+        == if asked < day { is_resident(@periods, asked) } else { address is not none }
+    }
+  }
+
+  // They keep their birthday and their name, and every address that a line may have been signed at.
+  claim if succeeds {
+    result.born == @born and every at, period in @periods {
+      result.periods.get(at) is some(kept) and period == Period { ..kept, until: period.until }
+    }
+  }
+
+  spec last = @periods[@periods.size - 1]
+  claim if succeeds and address is some(new) {
+    result.periods.last() == Period { ..last, from: day, until: none, address: new }
+  }
+
+  spec is_in_order = if last.until is some(left) {
+    left <= day and address is not none
+  } else {
+    last.from <= day
+  }
+
+  claim succeeds == (is_in_order and (address is none or @periods.size < 100))
+
   var periods: List<Period> = copy @periods
   latest = periods.pop() else panic("a voter has at least one period")
   match latest.until {
