@@ -74,6 +74,9 @@ pub fn to_change(state: State, tx: Tx, id: Str, task: Task) -> (Petition, Act) {
 }
 
 pub fn act_on(petition: Petition, tx: Tx) -> Act {
+  claim result.by == tx.user_id and result.at == tx.now and result.today == calendar.day_of(tx.now)
+  claim result.today.plus_days(petition.appeal_days) == result.appeal_by
+
   today = calendar.day_of(tx.now)
   appeal_by =
     today.plus_days(petition.appeal_days) else panic("the clock is far from the last date")

@@ -417,6 +417,54 @@ test "an organizer appeals a rejection once, through its last day, and the offic
   })
 }
 
+fn with_appeal_days(days: Int) -> Text {
+  terms(2, id_of("olga")).replace("}", `,"appeal_days":` + "{days}}")
+}
+
+test "each petition has its own time for appeal, after an entry, a review or a change to the roll"
+    with scenarios {
+  with_server(() => {
+    usual = commune_with_voters()
+    for days in [0, 366] {
+      expect usual.officer.post("/petitions", with_appeal_days(days)).status() == 400
+    }
+
+    for (days, last_day) in [(1, "2027-03-02"), (3, "2027-03-04"), (365, "2028-02-29")] {
+      created = usual.officer.post("/petitions", with_appeal_days(days))
+      expect created.int_at("appeal_days") == days
+      town = Commune { ..usual, path: "/petitions/{created.text_at("id")}" }
+      _ = town.register(1, 3)
+      _ = town.enter(1, 1, by_lea)
+      _ = town.enter(1, 2, smudged)
+      _ = town.review(1, 2, `{"defect":"blank"}`)
+      expect verdict(town.enter(1, 3, by_anna)) == "counted"
+      _ = town.officer.post("/voters/1/moves", `{"on":"2027-02-01","to":null}`)
+      for number in 1..=3 {
+        expect town.olga.get(town.line(1, number)).text_at("appeal_by") == last_day
+      }
+
+      _ = town.officer.put("/voters/1", anna)
+    }
+  })
+}
+
+test "the time for appeal ends at midnight in Switzerland" with scenarios {
+  with_server(() => {
+    usual = commune_with_voters()
+    id = usual.officer.post("/petitions", with_appeal_days(1)).text_at("id")
+    town = Commune { ..usual, path: "/petitions/{id}" }
+    _ = town.register(1, 2)
+    for number in 1..=2 { _ = town.enter(1, number, by_lea) }
+
+    wait(day + 13h + 50m)  // It's now about 23:50 there, and 22:50 in UTC.
+    expect verdict(town.appeal(1, 1)) == "under_appeal: under_age"
+    expect town.totals() == "0 to 2, undecided"
+    wait(10m)
+    expect town.appeal(1, 2).text_at("error") == "too_late_to_appeal"
+    expect town.totals() == "0 to 1, undecided"
+  })
+}
+
 test "a duplicate that's under appeal may prove to be someone else's" with scenarios {
   with_server(() => {
     town = commune_with_voters()
