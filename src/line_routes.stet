@@ -211,7 +211,6 @@ fn take_step(
 ) -> Response {
   (_, act) = access.to_change(state, tx, key.0, task)
   var found = error.found(state.lines.get(key))
-  earlier_voter = found.stage.voter()
   step(edit found, state, act) catch e {
     match e {
       Refusal(refusal) => fail error.conflict(code: "{refusal}")
@@ -219,7 +218,6 @@ fn take_step(
     }
   }
 
-  state.lines.put(key, found)
-  if earlier_voter is some(voter) { sheets.fill_vacancy(edit state, key.0, voter, act) }
+  sheets.save(edit state, key, found, act)
   http.json_of(200, line_views.summary(state, key, found, act.today))
 }

@@ -2,25 +2,68 @@
 // A certified petition is left as it was.
 import server/saved_state { Tx }
 import ./access
+import ./line { Act }
 import ./roll { Voter, VoterId }
 import ./sheets
-import ./state { State }
+import ./state { LineKey, State }
+import ./validity {
+  counts_once, has_no_vacancy, has_no_vacancy_but, is_up_to_date, is_valid, stage_at,
+}
 
 pub fn save(edit state: State, tx: Tx, id: VoterId, voter: Voter) {
+  claim if is_valid(old state) { is_valid(state) }
+  claim state.voters.row(id) == voter
+  claim validity.spares_certified_lines(old state, state)
+
   if state.voters.get(id) == voter { return }
   state.voters.put(id, voter)
   keys = state.lines.all_with_key(it => it.signer, id).keys()
-  for on_petition in keys.chunks_by(key => key.0) {
-    petition_id = on_petition[0].0
-    if state.certificates.has(petition_id) { continue }
-    petition = state.petitions.get(petition_id) else panic("a line's petition is never removed")
-    act = access.act_on(petition, tx)
-    for key in on_petition {
-      signer = sheets.signer(state, petition_id, id, voter)
-      _ = state.lines.update(key, line => line.recheck(signer, act))
+  groups = keys.chunks_by(key => key.0)
+  for done, on_petition in groups {
+    invariant state.voters.row(id) == voter
+    invariant if is_valid(old state) { counts_once(state) and has_no_vacancy(state) }
+    invariant if is_valid(old state) {
+      every key: LineKey {
+        is_up_to_date(state, key) or any at in done..groups.size { groups[at].has(key) }
+      }
     }
 
-    // This comes last, so that it only chooses among duplicates that are still valid.
-    sheets.fill_vacancy(edit state, petition_id, id, act)
+    petition_id = on_petition[0].0
+    prove every key in on_petition { key.0 == petition_id }
+    if state.certificates.has(petition_id) { continue }
+    petition = state.petitions.get(petition_id) else panic("a line's petition is never removed")
+    judge_again(edit state, petition_id, on_petition, id, voter, access.act_on(petition, tx))
   }
+}
+
+// `keys` are the voter's lines on one petition.
+fn judge_again(
+  edit state: State,
+  petition_id: Str,
+  keys: [LineKey],
+  id: VoterId,
+  voter: Voter,
+  act: Act,
+) {
+  proved require state.voters.row(id) == voter and every key in keys { key.0 == petition_id }
+  claim validity.spares_other_petitions(old state, state, petition_id)
+  claim if counts_once(old state) { counts_once(state) }
+  claim if has_no_vacancy(old state) { has_no_vacancy(state) }
+  claim every key: LineKey {
+    if is_up_to_date(old state, key) or keys.has(key) { is_up_to_date(state, key) }
+  }
+
+  for done, key in keys {
+    invariant if counts_once(old state) { counts_once(state) }
+    invariant if has_no_vacancy(old state) { has_no_vacancy_but(state, petition_id, id) }
+    invariant every other: LineKey {
+      if is_up_to_date(old state, other) or keys[..done].has(other) { is_up_to_date(state, other) }
+    }
+
+    signer = sheets.signer(state, petition_id, id, voter)
+    _ = state.lines.update(key, line => line.recheck(signer, act))
+  }
+
+  // This comes last, so that it only chooses among duplicates that are still valid.
+  sheets.fill_vacancy(edit state, petition_id, id, act)
 }

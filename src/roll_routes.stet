@@ -9,6 +9,7 @@ import ./matching { Cell, Match, Written }
 import ./roll { Ineligibility, Label, Periods, Voter, VoterId }
 import ./roll_changes
 import ./state { database }
+import ./validity
 
 pub fn add_routes(edit router: http.Router<Text>) {
   router.read("GET /voters", search)
@@ -63,7 +64,11 @@ fn put_many(officer: Officer, request: Request, sent: Import) -> Response {
   ids = Set.of(sent.voters.map(voter => voter.id))
   if ids.size != sent.voters.size { fail error.new(400, code: "repeated_voter") }
   database.write(request, officer.caller, (state, tx) => {
+    spec before = state
     for voter in sent.voters {
+      invariant validity.spares_certified_lines(before, state)
+      invariant if validity.is_valid(before) { validity.is_valid(state) }
+
       roll_changes.save(edit state, tx, voter.id, Voter {
         born: voter.born,
         periods: voter.periods,

@@ -4,6 +4,9 @@ import ./line { Act, Line, Signer, Stage }
 import ./petition { Petition }
 import ./roll { Voter, VoterId }
 import ./state { LineKey, SheetNumber, State }
+import ./validity {
+  counts_once, follows_roll, has_no_vacancy, has_no_vacancy_but, is_valid, may_save,
+}
 
 pub type LineCount = Int where 1 <= it <= 100
 
@@ -15,6 +18,9 @@ pub type SheetRefusal = closed | not_yet_received | before_opening | sheet_exist
 pub data NewSheet { number: SheetNumber, received_on: Date, lines: LineCount }
 
 pub fn register(edit state: State, id: Str, petition: Petition, sheet: NewSheet, act: Act) {
+  claim if is_valid(old state) { is_valid(state) }
+  claim validity.spares_other_petitions(old state, state, id)
+
   if not petition.takes_sheets() { fail SheetRefusal.closed }
   if sheet.received_on > act.today { fail SheetRefusal.not_yet_received }
   if sheet.received_on < petition.opens_on { fail SheetRefusal.before_opening }
@@ -32,6 +38,9 @@ pub type WithdrawalRefusal = closed | no_such_sheet | already_entered
 
 // Takes back a sheet that was registered wrongly, so that it can be registered again.
 pub fn withdraw(edit state: State, id: Str, petition: Petition, number: SheetNumber) {
+  claim if is_valid(old state) { is_valid(state) }
+  claim validity.spares_other_petitions(old state, state, id)
+
   if not petition.takes_sheets() { fail WithdrawalRefusal.closed }
   lines = state.lines.all().under((id, number)).to_list()
   if lines.is_empty() { fail WithdrawalRefusal.no_such_sheet }
@@ -43,6 +52,16 @@ pub fn withdraw(edit state: State, id: Str, petition: Petition, number: SheetNum
 
 pub fn signer(state: State, petition_id: Str, id: VoterId, voter: Voter) -> Signer {
   Signer { id, voter, is_counted: state.is_counted(petition_id, id) }
+}
+
+// Saves a step that a line has taken, and fills the place that it may have left.
+pub fn save(edit state: State, key: LineKey, line: Line, act: Act) {
+  claim if is_valid(old state) and may_save(old state, key, line) { is_valid(state) }
+  claim validity.spares_other_petitions(old state, state, key.0)
+
+  earlier_voter = state.lines.get(key)?.stage.voter()
+  state.lines.put(key, line)
+  if earlier_voter is some(voter) { fill_vacancy(edit state, key.0, voter, act) }
 }
 
 // If the voter has no counted line, counts their first duplicate by sheet and line. One that's
@@ -58,6 +77,13 @@ pub fn fill_vacancy(edit state: State, petition_id: Str, voter: VoterId, act: Ac
         other.0 == petition_id and state.lines.row(other)?.stage == :counted(voter)
       }
     }
+  }
+
+  claim validity.spares_other_petitions(old state, state, petition_id)
+  claim if counts_once(old state) { counts_once(state) }
+  claim if has_no_vacancy_but(old state, petition_id, voter) { has_no_vacancy(state) }
+  claim every key: LineKey {
+    if validity.is_up_to_date(old state, key) { validity.is_up_to_date(state, key) }
   }
 
   if state.is_counted(petition_id, voter) { return }

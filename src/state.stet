@@ -8,6 +8,7 @@ import ./line { Line }
 import ./matching { Roll }
 import ./petition { Petition }
 import ./roll { VoterId }
+import ./validity
 
 pub type SheetNumber = Int where 1 <= it <= 999_999_999
 
@@ -45,11 +46,15 @@ pub fn State.day_for(self, petition_id: Str, today: Date) -> Date {
 }
 
 pub fn State.is_counted(self, petition_id: Str, voter: VoterId) -> Bool {
+  claim result == validity.counts(self, petition_id, voter)
+
   @lines.count_by(it => it.counted, (petition_id, voter)) > 0
 }
 
 // Whether the line's voter has a duplicate on this petition, and no line that counts.
 fn State.has_vacancy(self, petition_id: Str, line: Line?) -> Bool {
+  claim if validity.has_no_vacancy(self) { not result }
+
   voter = line?.stage.voter() else return false
   @lines.count_by(it => it.duplicates, (petition_id, voter)) > 0
     and not @is_counted(petition_id, voter)
@@ -58,6 +63,35 @@ fn State.has_vacancy(self, petition_id: Str, line: Line?) -> Bool {
 fn State.agrees_with_roll(self, line: Line) -> Bool {
   id = line.stage.voter() else return true
   @voters.get(id) is some(voter) and line.stage.agrees_with(voter, line.received_on)
+}
+
+// The next three guard a change, by reading only the rows that it edits. Their claims say that they
+// never refuse one that leaves the lines valid.
+fn leaves_no_vacancy(before: State, after: State) -> Bool {
+  claim if validity.has_no_vacancy(after) { result }
+
+  after.lines.all_changes(before.lines, (key, earlier, later) => {
+    not after.has_vacancy(key.0, earlier) and not after.has_vacancy(key.0, later)
+  })
+}
+
+fn judges_by_roll(before: State, after: State) -> Bool {
+  claim if validity.follows_roll(after) and validity.spares_certified_lines(before, after) {
+    result
+  }
+
+  after.lines.all_changes(before.lines, (_, _, later) => {
+    if later is some(line) { after.agrees_with_roll(line) } else { true }
+  })
+}
+
+fn judges_again(before: State, after: State) -> Bool {
+  claim if validity.follows_roll(after) { result }
+
+  after.voters.all_changes(before.voters, (id, _, _) => {
+    signed = after.lines.all_with_key(it => it.signer, id).to_list()
+    signed.all(((key, line)) => after.certificates.has(key.0) or after.agrees_with_roll(line))
+  })
 }
 
 pub const database = saved_state.Database<State>.new()
@@ -100,24 +134,14 @@ pub State is saved_state.Stored {
       tx.keeps_rule("a clerk can't decide their own doubtful line", by_second_clerk)
     proved require has_second_clerk
 
-    no_vacancy = lines.all_changes(before.lines, (key, earlier, later) => {
-      not after.has_vacancy(key.0, earlier) and not after.has_vacancy(key.0, later)
-    })
-
+    no_vacancy = leaves_no_vacancy(before, after)
     tx.guard_rule("a voter who has a valid line is counted", no_vacancy)
 
     // This takes two rules, since it can be broken by a change to a line or to its voter.
-    judged_by_roll = lines.all_changes(before.lines, (_, _, later) => {
-      if later is some(line) { after.agrees_with_roll(line) } else { true }
-    })
-
+    judged_by_roll = judges_by_roll(before, after)
     tx.guard_rule("a line is judged by the roll on the day that it was received", judged_by_roll)
 
-    judged_again = voters.all_changes(before.voters, (id, _, _) => {
-      signed = lines.all_with_key(it => it.signer, id).to_list()
-      signed.all(((key, line)) => certificates.has(key.0) or after.agrees_with_roll(line))
-    })
-
+    judged_again = judges_again(before, after)
     tx.guard_rule("a voter's lines follow a change to their record", judged_again)
 
     stays_struck = lines.all_old_rows(before.lines, line => line.stage is not :struck)
@@ -133,5 +157,12 @@ pub State is saved_state.Stored {
 
     certificate_holds = tx.keeps_rule("a certified petition never changes", is_final)
     proved require certificate_holds
+
+    // Rules 1 to 3 rest on rows that a change doesn't read. So it's proved that each change keeps
+    // them true of every row, and that their guards above never refuse a request.
+    if not tx.skips_proof {
+      proved require if validity.is_valid(before) { validity.is_valid(after) }
+      proved require if validity.is_valid(before) { no_vacancy and judged_by_roll and judged_again }
+    }
   }
 }

@@ -1,0 +1,108 @@
+// What's true of the saved lines between any two changes: rules 1 to 3 of NOTES.md. None of this
+// runs. `State.rules` has it proved for every route.
+import ./line { Line, Stage, could_vote }
+import ./roll { VoterId }
+import ./state { LineKey, State }
+
+pub spec fn is_valid(state: State) -> Bool {
+  counts_once(state) and follows_roll(state) and has_no_vacancy(state)
+}
+
+pub proof fn new_state_is_valid() { claim is_valid(State {}) }
+
+// What that means for someone who signs a petition, until it's certified.
+pub proof fn signers_are_treated_fairly(state: State, key: LineKey, line: Line, id: VoterId) {
+  require is_valid(state), state.lines.row(key) == line, state.certificates.row(key.0) is none
+
+  // Their line doesn't count unless they could vote on the day that it was received.
+  claim if line.stage == :counted(id) {
+    state.voters.row(id) is some(voter) and could_vote(voter, line.received_on)
+  }
+
+  // If they could, and it's known to be theirs and isn't struck out, then they're counted.
+  claim if line.stage is :rejected(:duplicate(signer) | :ineligible(signer, _), _)
+      and signer == id
+      and state.voters.row(id) is some(voter)
+      and could_vote(voter, line.received_on) {
+    counts(state, key.0, id)
+  }
+}
+
+// No voter has two counted lines on one petition.
+pub spec fn counts_once(state: State) -> Bool {
+  every a: LineKey {
+    every b: LineKey {
+      if a.0 == b.0
+          and stage_at(state, a) is some(:counted(_))
+          and stage_at(state, a) == stage_at(state, b) {
+        a == b
+      }
+    }
+  }
+}
+
+// Until a petition is certified, what its lines say of their voters is what the roll says of the
+// day on which each was received.
+pub spec fn follows_roll(state: State) -> Bool {
+  every key: LineKey { is_up_to_date(state, key) }
+}
+
+pub spec fn is_up_to_date(state: State, key: LineKey) -> Bool {
+  if state.lines.row(key) is some(line) and state.certificates.row(key.0) is none {
+    fits_roll(state, line)
+  } else {
+    true
+  }
+}
+
+pub spec fn fits_roll(state: State, line: Line) -> Bool {
+  id = line.stage.voter() else return true
+  state.voters.row(id) is some(voter) and line.stage.agrees_with(voter, line.received_on)
+}
+
+// A line is only set aside as a duplicate while its voter is counted on the same petition.
+pub spec fn has_no_vacancy(state: State) -> Bool {
+  every key: LineKey {
+    if stage_at(state, key) is some(:rejected(:duplicate(voter), _)) { counts(state, key.0, voter) }
+  }
+}
+
+pub spec fn counts(state: State, petition_id: Str, voter: VoterId) -> Bool {
+  any key: LineKey {
+    key.0 == petition_id and stage_at(state, key) == :counted(voter)
+  }
+}
+
+pub spec fn stage_at(state: State, key: LineKey) -> Stage? { state.lines.row(key)?.stage }
+
+// ## What the steps of a change claim
+
+// Like `has_no_vacancy`, but one voter's duplicates may be waiting to step in.
+pub spec fn has_no_vacancy_but(state: State, petition_id: Str, vacant: VoterId) -> Bool {
+  every key: LineKey {
+    if stage_at(state, key) is some(:rejected(:duplicate(voter), _)) {
+      counts(state, key.0, voter) or (key.0 == petition_id and voter == vacant)
+    }
+  }
+}
+
+// Whether `line` can be saved under `key`, given the roll and who is counted now.
+pub spec fn may_save(state: State, key: LineKey, line: Line) -> Bool {
+  fits_roll(state, line) and match line.stage {
+    :counted(voter) => not counts(state, key.0, voter)
+    :rejected(:duplicate(voter), _) => counts(state, key.0, voter)
+    else => true
+  }
+}
+
+pub spec fn spares_other_petitions(before: State, after: State, petition_id: Str) -> Bool {
+  every key: LineKey {
+    key.0 == petition_id or after.lines.row(key) == before.lines.row(key)
+  }
+}
+
+pub spec fn spares_certified_lines(before: State, after: State) -> Bool {
+  every key: LineKey {
+    after.certificates.row(key.0) is none or after.lines.row(key) == before.lines.row(key)
+  }
+}
