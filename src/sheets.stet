@@ -5,7 +5,7 @@ import ./petition { Petition }
 import ./roll { Voter, VoterId }
 import ./state { LineKey, SheetNumber, State }
 import ./validity {
-  counts_once, follows_roll, has_no_vacancy, has_no_vacancy_but, is_valid, may_save,
+  counts_once, follows_roll, has_no_vacancy, has_no_vacancy_but, is_valid, may_save, stage_at,
 }
 
 pub type LineCount = Int where 1 <= it <= 100
@@ -59,6 +59,15 @@ pub fn save(edit state: State, key: LineKey, line: Line, act: Act) {
   claim if is_valid(old state) and may_save(old state, key, line) { is_valid(state) }
   claim validity.spares_other_petitions(old state, state, key.0)
 
+  // Unless this line was counted, it's the only one that changes.
+  claim if is_valid(old state)
+      and may_save(old state, key, line)
+      and stage_at(old state, key) is not some(:counted(_)) {
+    state.lines.row(key) == line and every other: LineKey {
+      other == key or state.lines.row(other) == (old state).lines.row(other)
+    }
+  }
+
   earlier_voter = state.lines.get(key)?.stage.voter()
   state.lines.put(key, line)
   if earlier_voter is some(voter) { fill_vacancy(edit state, key.0, voter, act) }
@@ -80,6 +89,16 @@ pub fn fill_vacancy(edit state: State, petition_id: Str, voter: VoterId, act: Ac
   }
 
   claim validity.spares_other_petitions(old state, state, petition_id)
+
+  // All that it ever does is to count one of that voter's duplicates, if they need it.
+  claim every key: LineKey {
+    state.lines.row(key) == (old state).lines.row(key)
+      or (stage_at(old state, key) is some(:rejected(:duplicate(id), _))
+        and id == voter
+        and stage_at(state, key) == :counted(voter)
+        and not validity.counts(old state, petition_id, voter))
+  }
+
   claim if counts_once(old state) { counts_once(state) }
   claim if has_no_vacancy_but(old state, petition_id, voter) { has_no_vacancy(state) }
   claim every key: LineKey {
