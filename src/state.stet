@@ -134,6 +134,19 @@ pub State is saved_state.Stored {
       tx.keeps_rule("a clerk can't decide their own doubtful line", by_second_clerk)
     proved require has_second_clerk
 
+    // The rule above goes by this record.
+    keeps_entry = lines.all_changes(before.lines, (_, earlier, later) => {
+      if earlier is none or earlier?.stage is some(:not_entered | :late) {
+        later?.entry is none or later?.entry?.by == tx.user_id
+      } else {
+        later is not none and later?.entry == earlier?.entry
+      }
+    })
+
+    entry_is_true =
+      tx.keeps_rule("an entry names its clerk, and is never changed or lost", keeps_entry)
+    proved require entry_is_true
+
     no_vacancy = leaves_no_vacancy(before, after)
     tx.guard_rule("a voter who has a valid line is counted", no_vacancy)
 

@@ -51,6 +51,17 @@ test "a clerk can't decide their own doubtful line" {
     == "a clerk can't decide their own doubtful line"
 }
 
+test "an entry names its clerk, and is never changed or lost" {
+  rule = "an entry names its clerk, and is never changed or lost"
+  expect broken_by("carl", [new_line()], doubtful_line()) is none
+  expect broken_by("dora", [new_line()], doubtful_line()) == rule
+  expect broken_by("dora", [doubtful_line()], new_line()) == rule
+
+  before = with_lines([new_line(), doubtful_line()])
+  expect broken_rule(before, "officer", 2, state => state.lines.remove(("p", 1, 1))) is none
+  expect broken_rule(before, "officer", 2, state => state.lines.remove(("p", 1, 2))) == rule
+}
+
 fn at_stage(stage: Stage) -> Line { Line { ..new_line(), stage } }
 
 fn duplicate() -> Line {
