@@ -20,6 +20,11 @@ pub fn issue(petition: Petition, stages: [Stage], act: Act) -> Certificate {
     == (petition.phase != :taking_sheets
       and stages.count(stage => not is_out_for_good(stage, act.today)) < petition.threshold)
 
+  claim if succeeds { result.is_true_of(petition, stages) }
+  claim if succeeds {
+    result.by == act.by and result.at == act.at and result.day == act.today
+  }
+
   bounds = totals.totals(stages.map(stage => stage.standing(act.today)))
   has_succeeded = match totals.outcome(bounds, petition.threshold, petition.takes_sheets()) {
     :succeeded => true
@@ -28,6 +33,18 @@ pub fn issue(petition: Petition, stages: [Stage], act: Act) -> Certificate {
   }
 
   Certificate { by: act.by, at: act.at, day: act.today, has_succeeded, totals: bounds }
+}
+
+// Its totals are those of these lines, and its outcome follows from them. `petition` is as it was
+// before it was certified, which closes it.
+pub spec fn Certificate.is_true_of(self, petition: Petition, stages: [Stage]) -> Bool {
+  @totals.lower == stages.count(stage => stage is :counted(_))
+    and @totals.upper == stages.count(stage => not is_out_for_good(stage, @day))
+    and if @has_succeeded {
+      @totals.lower >= petition.threshold
+    } else {
+      @totals.upper < petition.threshold and petition.phase == :closed
+    }
 }
 
 spec fn is_out_for_good(stage: Stage, today: Date) -> Bool {

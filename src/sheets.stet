@@ -112,5 +112,27 @@ pub fn fill_vacancy(edit state: State, petition_id: Str, voter: VoterId, act: Ac
 }
 
 pub fn stages(state: State, petition_id: Str) -> List<Stage> {
-  state.lines.all().under(petition_id).map(row => row.value().stage)
+  claim result == validity.stages_of(state, petition_id)
+
+  var found = List<Stage>()
+  spec var keys = List<LineKey>()
+  for row in state.lines.all().under(petition_id) {
+    invariant validity.lists_stages(state, keys, found) and keys.strictly_sorted((a, b) => a < b)
+    invariant every key: LineKey {
+      (keys.has(key) or _rest.rows_left().has(key))
+        == (key.0 == petition_id and state.lines.row(key) is not none)
+    }
+
+    invariant every key: LineKey {
+      if _rest.rows_left().has(key) {
+        every done in keys { done < key }
+      }
+    }
+
+    spec keys = keys + [row.key()]
+    found.push(row.value().stage)
+  }
+
+  proof validity.walk_finds_every_line(state, petition_id, keys, found)
+  found
 }

@@ -171,11 +171,25 @@ pub State is saved_state.Stored {
     certificate_holds = tx.keeps_rule("a certified petition never changes", is_final)
     proved require certificate_holds
 
+    keeps_terms = petitions.all_changes(before.petitions, (_, earlier, later) => {
+      if earlier is some(petition) {
+        later == Petition { ..petition, phase: :closed }
+      } else {
+        true
+      }
+    })
+
+    terms_are_fixed = tx.keeps_rule("a petition only changes by being closed", keeps_terms)
+    proved require terms_are_fixed
+
     // Rules 1 to 3 rest on rows that a change doesn't read. So it's proved that each change keeps
     // them true of every row, and that their guards above never refuse a request.
     if not tx.skips_proof {
       proved require if validity.is_valid(before) { validity.is_valid(after) }
       proved require if validity.is_valid(before) { no_vacancy and judged_by_roll and judged_again }
+
+      // A certificate stays true, since neither it nor its lines can change.
+      proved require validity.certifies_truly(before, after, tx.now)
     }
   }
 }

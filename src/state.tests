@@ -103,6 +103,22 @@ test "a voter's lines follow a change to their record" {
     == "a voter's lines follow a change to their record"
 }
 
+test "a petition only changes by being closed" {
+  closed = petition().closed(date("2027-03-06"))
+  var before = with_lines([])
+  expect broken_rule(before, "officer", 2, state => state.petitions.put("p", closed)) is none
+
+  before.petitions.put("p", closed)
+  broken = broken_rule(before, "officer", 2, state => match each(0..4) {
+    0 => state.petitions.put("p", petition())
+    1 => state.petitions.put("p", Petition { ..closed, threshold: 9 })
+    2 => state.petitions.put("p", Petition { ..closed, organizers: ["sven"] })
+    else => state.petitions.remove("p")
+  })
+
+  expect broken == "a petition only changes by being closed"
+}
+
 test "a closed petition gains and loses no lines" {
   var before = with_lines([new_line()])
   before.petitions.put("p", petition().closed(date("2027-03-06")))

@@ -1,5 +1,6 @@
 // What's true of the saved lines between any two changes: rules 1 to 3 of NOTES.md. None of this
 // runs. `State.rules` has it proved for every route.
+import ./calendar
 import ./line { Line, Stage, could_vote }
 import ./roll { VoterId }
 import ./state { LineKey, State }
@@ -75,6 +76,18 @@ pub spec fn counts(state: State, petition_id: Str, voter: VoterId) -> Bool {
 
 pub spec fn stage_at(state: State, key: LineKey) -> Stage? { state.lines.row(key)?.stage }
 
+// Each new certificate is dated today, and is true of all of its petition's saved lines.
+pub spec fn certifies_truly(before: State, after: State, now: Moment) -> Bool {
+  every id: Text {
+    if before.certificates.row(id) is none and after.certificates.row(id) is some(issued) {
+      before.petitions.row(id) is some(petition)
+        and issued.is_true_of(petition, stages_of(after, id))
+        and issued.at == now
+        and if calendar.day_of(now) returns today { issued.day == today }
+    }
+  }
+}
+
 // ## What the steps of a change claim
 
 // Like `has_no_vacancy`, but one voter's duplicates may be waiting to step in.
@@ -105,4 +118,36 @@ pub spec fn spares_certified_lines(before: State, after: State) -> Bool {
   every key: LineKey {
     after.certificates.row(key.0) is none or after.lines.row(key) == before.lines.row(key)
   }
+}
+
+pub spec fn lines_of(state: State, petition_id: Str) -> [(LineKey, Line)] {
+  state.lines.entries().filter(((key, _)) => key.0 == petition_id)
+}
+
+pub spec fn stages_of(state: State, petition_id: Str) -> [Stage] {
+  lines_of(state, petition_id).map(((_, line)) => line.stage)
+}
+
+pub spec fn lists_stages(state: State, keys: [LineKey], stages: [Stage]) -> Bool {
+  keys.size == stages.size and every at, key in keys { stage_at(state, key) == stages[at] }
+}
+
+pub proof fn walk_finds_every_line(
+  state: State,
+  petition_id: Str,
+  keys: [LineKey],
+  stages: [Stage],
+) {
+  require lists_stages(state, keys, stages), keys.strictly_sorted((a, b) => a < b)
+  require every key: LineKey {
+    keys.has(key) == (key.0 == petition_id and state.lines.row(key) is not none)
+  }
+
+  claim stages == stages_of(state, petition_id)
+
+  wanted = lines_of(state, petition_id).map(((key, _)) => key)
+  prove every key in keys { wanted.has(key) }
+  prove every key in wanted { keys.has(key) }
+  prove wanted.strictly_sorted((a, b) => a < b)
+  same_members_sorted(keys, wanted, (a, b) => a < b)
 }
