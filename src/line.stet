@@ -298,6 +298,7 @@ pub type Reason =
 
 pub fn Stage.reason(self) -> Reason? {
   claim (result is none) == (self is :counted(_))
+  claim if result is some(reason) { reason.explains(self) }
 
   match self {
     :counted(_) => none
@@ -313,6 +314,20 @@ pub fn Stage.reason(self) -> Reason? {
     :rejected(:defective(:not_signed), _) => :not_signed
     :rejected(:defective(:not_own_hand), _) => :not_own_hand
     :rejected(:defective(:blank), _) => :blank
+  }
+}
+
+// What each reason tells its reader about a line.
+pub spec fn Reason.explains(self, stage: Stage) -> Bool {
+  match self {
+    :not_entered => stage is :not_entered
+    :in_review => stage is :in_review
+    :received_late => stage is :late
+    :struck_out => stage is :struck
+    :duplicate => stage is :rejected(:duplicate(_), _)
+    :under_age => stage is :rejected(:ineligible(_, :under_age), _)
+    :not_resident => stage is :rejected(:ineligible(_, :not_resident), _)
+    else => stage is :rejected(:defective(defect), _) and defect.name == @name
   }
 }
 

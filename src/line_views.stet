@@ -21,6 +21,9 @@ pub data Summary is Json {
 pub data Place { sheet: Int, line: Int }
 
 pub fn summary(state: State, key: LineKey, found: Line, today: Date) -> Summary {
+  claim result.sheet == key.1 and result.line == key.2
+  claim result.reason == found.stage.reason() and result.standing == found.stage.standing(today)
+
   Summary {
     sheet: key.1,
     line: key.2,
@@ -32,6 +35,63 @@ pub fn summary(state: State, key: LineKey, found: Line, today: Date) -> Summary 
     note: found.explanation(),
     appeal_by: if found.stage is :rejected(_, :open_through(last_day)) { last_day } else { none },
   }
+}
+
+// The lines that a certificate has to account for.
+pub fn exclusions(state: State, petition_id: Str, day: Date) -> List<Summary> {
+  // Every line that isn't counted is listed.
+  claim every key: LineKey {
+    if key.0 == petition_id
+        and state.lines.row(key) is some(line)
+        and line.stage is not :counted(_) {
+      any item in result { item.sheet == key.1 and item.line == key.2 }
+    }
+  }
+
+  // Nothing else is, and each has its own line's reason.
+  claim every item in result { is_explained(state, petition_id, item, day) }
+
+  // They're in order, so none is listed twice.
+  claim are_in_order(result)
+
+  var listed = List<Summary>()
+  for row in state.lines.all().under(petition_id) {
+    invariant every key: LineKey {
+      if key.0 == petition_id
+          and state.lines.row(key) is some(line)
+          and line.stage is not :counted(_) {
+        _rest.rows_left().has(key)
+          or any item in listed { item.sheet == key.1 and item.line == key.2 }
+      }
+    }
+
+    invariant every item in listed { is_explained(state, petition_id, item, day) }
+    invariant are_in_order(listed)
+    invariant every key: LineKey {
+      if _rest.rows_left().has(key) {
+        key.0 == petition_id
+          and if listed.last() is some(item) { (item.sheet, item.line) < (key.1, key.2) }
+      }
+    }
+
+    found = row.value()
+    if found.stage is not :counted(_) { listed.push(summary(state, row.key(), found, day)) }
+  }
+
+  listed
+}
+
+spec fn are_in_order(items: [Summary]) -> Bool {
+  every i in 1..items.size {
+    (items[i - 1].sheet, items[i - 1].line) < (items[i].sheet, items[i].line)
+  }
+}
+
+spec fn is_explained(state: State, petition_id: Str, item: Summary, day: Date) -> Bool {
+  state.lines.row((petition_id, item.sheet, item.line)) is some(line)
+    and item.reason is some(reason)
+    and reason.explains(line.stage)
+    and item.standing == line.stage.standing(day)
 }
 
 fn counted_instead(state: State, petition_id: Str, found: Line) -> Place? {

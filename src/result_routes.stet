@@ -106,14 +106,7 @@ fn show_certificate(caller: SignedIn<Text>, request: Request, id: Str) -> WholeC
   database.read(request, state => {
     petition = access.to_read(state, caller, id).petition
     issued = error.found(state.certificates.get(id))
-    var exclusions = List<Summary>()
-    for row in state.lines.all().under(id) {
-      found = row.value()
-      if found.stage is not :counted(_) {
-        exclusions.push(line_views.summary(state, row.key(), found, issued.day))
-      }
-    }
-
+    exclusions = line_views.exclusions(state, id, issued.day)
     WholeCertificate { result: format.Flat { value: view(petition, issued) }, exclusions }
   })
 }
