@@ -47,7 +47,7 @@ pub spec fn Certificate.is_true_of(self, petition: Petition, stages: [Stage]) ->
     }
 }
 
-spec fn is_out_for_good(stage: Stage, today: Date) -> Bool {
+pub spec fn is_out_for_good(stage: Stage, today: Date) -> Bool {
   stage is :late | :struck | :rejected(_, :decided)
     or (stage is :rejected(_, :open_through(last_day)) and last_day < today)
 }

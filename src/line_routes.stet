@@ -26,44 +26,53 @@ pub fn add_routes(edit router: http.Router<Text>) {
   router.write("POST /petitions/:id/sheets/:sheet/lines/:line/dismiss", dismiss)
 }
 
-data Wanted is http.Query { standing: Standing?, sheet: Int?, from: Text = "" }
-data Lines is Json { lines: List<Summary>, next: Text? }
+pub data Wanted is http.Query { standing: Standing?, sheet: Int?, from: Text = "" }
+pub data Lines is Json { lines: List<Summary>, next: Text? }
 
 fn list(caller: SignedIn<Text>, request: Request, id: Str, wanted: Wanted) -> Lines {
   today = calendar.day_of(Clock.now())
-  database.read(request, state => {
-    _ = access.to_read(state, caller, id)
-    day = state.day_for(id, today)
-    rows = if wanted.sheet is some(sheet) {
-      state.lines.all().under((id, sheet))
-    } else {
-      state.lines.all().under(id)
-    }
-
-    page = rows.page(wanted.from, 200, (key, found) => {
-      is_wanted = wanted.standing is none or wanted.standing == found.stage.standing(day)
-      if is_wanted { line_views.summary(state, key, found, day) } else { none }
-    })
-
-    Lines { lines: page.items, next: page.next }
-  })
+  database.read(request, state => list_reply(state, caller, id, wanted, today))
 }
 
-data Detail is Json { summary: format.Flat<Summary>, file: File? }
+pub fn list_reply(
+  state: State,
+  caller: SignedIn<Text>,
+  id: Str,
+  wanted: Wanted,
+  today: Date,
+) -> Lines {
+  _ = access.to_read(state, caller, id)
+  day = state.day_for(id, today)
+  rows = if wanted.sheet is some(sheet) {
+    state.lines.all().under((id, sheet))
+  } else {
+    state.lines.all().under(id)
+  }
+
+  page = rows.page(wanted.from, 200, (key, found) => {
+    is_wanted = wanted.standing is none or wanted.standing == found.stage.standing(day)
+    if is_wanted { line_views.summary(state, key, found, day) } else { none }
+  })
+
+  Lines { lines: page.items, next: page.next }
+}
+
+pub data Detail is Json { summary: format.Flat<Summary>, file: File? }
 
 fn show(caller: SignedIn<Text>, request: Request, id: Str, sheet: Int, line: Int) -> Detail {
   today = calendar.day_of(Clock.now())
-  key: LineKey = (id, sheet, line)
-  database.read(request, state => {
-    reading = access.to_read(state, caller, id)
-    found = error.found(state.lines.get(key))
-    Detail {
-      summary: format.Flat {
-        value: line_views.summary(state, key, found, state.day_for(id, today)),
-      },
-      file: if reading.sees_roll() { line_views.file(found, state.voters) } else { none },
-    }
-  })
+  database.read(request, state => line_reply(state, caller, (id, sheet, line), today))
+}
+
+pub fn line_reply(state: State, caller: SignedIn<Text>, key: LineKey, today: Date) -> Detail {
+  reading = access.to_read(state, caller, key.0)
+  found = error.found(state.lines.get(key))
+  Detail {
+    summary: format.Flat {
+      value: line_views.summary(state, key, found, state.day_for(key.0, today)),
+    },
+    file: if reading.sees_roll() { line_views.file(found, state.voters) } else { none },
+  }
 }
 
 data SentEntry is Json {

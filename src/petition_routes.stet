@@ -26,7 +26,7 @@ data Terms {
 
 Terms is Json
 
-data PetitionView is Json {
+pub data PetitionView is Json {
   id: Text,
   title: Text,
   threshold: Int,
@@ -72,23 +72,28 @@ fn create(officer: Officer, request: Request, terms: Terms) -> Response {
 }
 
 data Wanted is http.Query { from: Text = "" }
-data Petitions is Json { petitions: List<PetitionView>, next: Text? }
+pub data Petitions is Json { petitions: List<PetitionView>, next: Text? }
 
 fn list(caller: SignedIn<Text>, request: Request, wanted: Wanted) -> Petitions {
-  database.read(request, state => {
-    page = state.petitions.all().page(wanted.from, 100, (id, petition) => {
-      if access.capacity(petition, caller.id, caller.role) is not none {
-        view(state, id, petition)
-      } else {
-        none
-      }
-    })
+  database.read(request, state => list_reply(state, caller, wanted.from))
+}
 
-    Petitions { petitions: page.items, next: page.next }
+pub fn list_reply(state: State, caller: SignedIn<Text>, from: Str) -> Petitions {
+  page = state.petitions.all().page(from, 100, (id, petition) => {
+    if access.capacity(petition, caller.id, caller.role) is not none {
+      view(state, id, petition)
+    } else {
+      none
+    }
   })
+
+  Petitions { petitions: page.items, next: page.next }
 }
 
 fn show(caller: SignedIn<Text>, id: Str) -> PetitionView {
-  state = database.state()
+  petition_reply(database.state(), caller, id)
+}
+
+pub fn petition_reply(state: State, caller: SignedIn<Text>, id: Str) -> PetitionView {
   view(state, id, access.to_read(state, caller, id).petition)
 }

@@ -12,8 +12,9 @@ import ./line { Standing }
 import ./line_views { Summary }
 import ./petition { Petition }
 import ./sheets
-import ./state { database }
+import ./state { database, State }
 import ./totals { Outcome }
+import ./validity
 
 pub fn add_routes(edit router: http.Router<Text>) {
   router.read("GET /petitions/:id/totals", show_totals)
@@ -22,7 +23,7 @@ pub fn add_routes(edit router: http.Router<Text>) {
   router.read("GET /petitions/:id/certificate", show_certificate)
 }
 
-data Report is Json {
+pub data Report is Json {
   title: Text,
   as_of: Date,
   threshold: Int,
@@ -35,25 +36,42 @@ data Report is Json {
 
 fn show_totals(caller: SignedIn<Text>, request: Request, id: Str) -> Report {
   today = calendar.day_of(Clock.now())
-  database.read(request, state => {
-    petition = access.to_read(state, caller, id).petition
-    as_of = state.day_for(id, today)
-    standings = sheets.stages(state, id).map(stage => stage.standing(as_of))
-    bounds = totals.totals(standings)
-    Report {
-      title: petition.title,
-      as_of,
-      threshold: petition.threshold,
-      lower: bounds.lower,
-      upper: bounds.upper,
-      takes_sheets: petition.takes_sheets(),
-      outcome: totals.outcome(bounds, petition.threshold, petition.takes_sheets()),
-      lines: Map.of(
-        Standing.all,
-        kind => (Text(kind.name), Int(standings.count(standing => standing == kind))),
-      ),
-    }
-  })
+  database.read(request, state => totals_reply(state, caller, id, today))
+}
+
+pub fn totals_reply(state: State, caller: SignedIn<Text>, id: Str, today: Date) -> Report {
+  // The totals are those of all of the petition's saved lines, and they decide the outcome.
+  spec stages = validity.stages_of(state, id)
+  claim if succeeds {
+    result.as_of == (state.certificates.row(id)?.day else today)
+      and result.lower == stages.count(stage => stage is :counted(_))
+      and result.upper
+        == stages.count(stage => not certificate.is_out_for_good(stage, result.as_of))
+  }
+
+  claim if succeeds {
+    state.petitions.row(id) is some(terms)
+      and (result.outcome == :succeeded) == (result.lower >= terms.threshold)
+      and (result.outcome == :failed) == (result.upper < terms.threshold and terms.phase == :closed)
+  }
+
+  petition = access.to_read(state, caller, id).petition
+  as_of = state.day_for(id, today)
+  standings = sheets.stages(state, id).map(stage => stage.standing(as_of))
+  bounds = totals.totals(standings)
+  Report {
+    title: petition.title,
+    as_of,
+    threshold: petition.threshold,
+    lower: bounds.lower,
+    upper: bounds.upper,
+    takes_sheets: petition.takes_sheets(),
+    outcome: totals.outcome(bounds, petition.threshold, petition.takes_sheets()),
+    lines: Map.of(
+      Standing.all,
+      kind => (Text(kind.name), Int(standings.count(standing => standing == kind))),
+    ),
+  }
 }
 
 fn close(caller: SignedIn<Text>, request: Request, id: Str) -> Response {
@@ -65,7 +83,7 @@ fn close(caller: SignedIn<Text>, request: Request, id: Str) -> Response {
   })
 }
 
-data Certified is Json {
+pub data Certified is Json {
   title: Text,
   outcome: Outcome,
   threshold: Int,
@@ -100,13 +118,23 @@ fn certify(caller: SignedIn<Text>, request: Request, id: Str) -> Response {
   })
 }
 
-data WholeCertificate is Json { result: format.Flat<Certified>, exclusions: List<Summary> }
+pub data WholeCertificate is Json { result: format.Flat<Certified>, exclusions: List<Summary> }
 
 fn show_certificate(caller: SignedIn<Text>, request: Request, id: Str) -> WholeCertificate {
-  database.read(request, state => {
-    petition = access.to_read(state, caller, id).petition
-    issued = error.found(state.certificates.get(id))
-    exclusions = line_views.exclusions(state, id, issued.day)
-    WholeCertificate { result: format.Flat { value: view(petition, issued) }, exclusions }
-  })
+  database.read(request, state => certificate_reply(state, caller, id))
+}
+
+pub fn certificate_reply(state: State, caller: SignedIn<Text>, id: Str) -> WholeCertificate {
+  claim if succeeds {
+    state.certificates.row(id) is some(saved)
+      and result.result.value.outcome == (if saved.has_succeeded { :succeeded } else { :failed })
+      and result.result.value.valid_signatures == saved.totals.lower
+      and result.result.value.unresolved_lines == saved.totals.upper - saved.totals.lower
+      and result.exclusions == line_views.exclusions(state, id, saved.day)
+  }
+
+  petition = access.to_read(state, caller, id).petition
+  issued = error.found(state.certificates.get(id))
+  exclusions = line_views.exclusions(state, id, issued.day)
+  WholeCertificate { result: format.Flat { value: view(petition, issued) }, exclusions }
 }
