@@ -66,6 +66,16 @@ table may(capacity: Capacity, task: Task) -> Bool {
 
 // Every change to a petition or its lines begins here.
 pub fn to_change(state: State, tx: Tx, id: Str, task: Task) -> (Petition, Act) {
+  // Nothing is changed by a stranger, and a petition's organizers can only appeal.
+  claim if succeeds {
+    state.petitions.row(id) == result.0
+      and if result.0.organizers.has(tx.user_id) {
+        task == :appeal
+      } else {
+        tx.role is 1 | 2 and task != :appeal
+      }
+  }
+
   petition = error.found(state.petitions.get(id))
   acting_as = error.found(capacity(petition, tx.user_id, tx.role))
   if not may(acting_as, task) { fail error.forbidden(code: "not_allowed") }

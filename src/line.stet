@@ -270,6 +270,10 @@ pub fn Line.promote(edit self, act: Act) {
 
 // The words that came with the latest step. A clerk's doubt is only for staff.
 pub fn Line.explanation(self) -> Note? {
+  claim if result is some(note) {
+    @history.last() is some(event) and event.note == note and event.action != :entered
+  }
+
   latest = try @history.last()
   if latest.action is :entered { none } else { latest.note }
 }

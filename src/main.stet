@@ -12,6 +12,7 @@ import ./access
 import ./accounts
 import ./line_routes
 import ./petition_routes
+import ./privacy
 import ./result_routes
 import ./roll_routes
 import ./sheet_routes

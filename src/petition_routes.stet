@@ -79,6 +79,12 @@ fn list(caller: SignedIn<Text>, request: Request, wanted: Wanted) -> Petitions {
 }
 
 pub fn list_reply(state: State, caller: SignedIn<Text>, from: Str) -> Petitions {
+  // Only staff are shown a petition that they don't organize.
+  claim every item in result.petitions {
+    state.petitions.row(item.id) is some(terms)
+      and (caller.role is 1 | 2 or terms.organizers.has(caller.id))
+  }
+
   page = state.petitions.all().page(from, 100, (id, petition) => {
     if access.capacity(petition, caller.id, caller.role) is not none {
       view(state, id, petition)

@@ -12,6 +12,9 @@ import ./state { database }
 import ./validity
 
 pub fn add_routes(edit router: http.Router<Text>) {
+  // Only staff can read the roll. `State.rules` sees to who changes it.
+  claim before http.Router.adds(_, route, _) { route.writes or route.entry is :staff }
+
   router.read("GET /voters", search)
   router.read("GET /voters/:id", show)
   router.read("GET /voters/:id/eligibility", show_eligibility)
