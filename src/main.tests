@@ -862,3 +862,120 @@ test "no sequence of requests breaks a rule" (seed: request_search.Seed) with sc
   set_time_limit(120s)
   request_search.run(with_clerks, seed, set_up_organizer)
 }
+
+// Something that an organizer mustn't be able to tell has happened.
+type Secret = other_petition | other_roll | other_clerk | doubt
+
+// Returns all that Olga is sent when she tries every route, before and after her petition is
+// certified. This stands in for server/two_worlds, which passes its size limit on these routes.
+fn seen_by_olga(secret: Secret?) -> List<Text> {
+  var seen = List<Text>()
+  with_server(() => {
+    town = commune(threshold: 1)
+    voters: List<Text> = if secret == :other_roll {
+      married = `,"until":"2027-02-25"},{"from":"2027-02-25","surname":"Keller","given_name":"Anna","address":"Au 9"}]`
+      [
+        numbered(7, anna.replace("}]", married)),
+        numbered(8, lea),
+        numbered(9, anna.replace("Müller", "Miller")),
+      ]
+    } else {
+      [numbered(1, anna), numbered(2, lea)]
+    }
+
+    expect town.officer.post("/voters", batch(voters)).status() == 204
+    other = if secret == :other_petition {
+      certify_svens_petition(town)
+    } else {
+      Text("/petitions/none")
+    }
+
+    _ = town.register(1, 6)
+    for at, written in [by_anna, by_anna, by_anna, by_lea] { _ = town.enter(1, at + 1, written) }
+    clerk = if secret == :other_clerk { town.dora } else { town.carl }
+    entry = if secret == :doubt {
+      smudged.replace("}", `,"doubt":"same hand"}`)
+    } else {
+      Text(smudged)
+    }
+
+    expect verdict(clerk.post("{town.line(1, 5)}/entry", entry)) == "in_review"
+
+    var replies = try_every_route(town.olga, [town.path, other])
+    issued = town.certify()
+    replies.append(try_every_route(town.olga, [town.path, other]))
+
+    // Ids and times are left out, since they're not the same from one run to the next.
+    varying = [
+      town.path.trim_prefix("/petitions/"),
+      id_of("olga"),
+      issued.text_at("certified_by"),
+      issued.text_at("certified_at"),
+    ]
+    seen = replies.map(reply => {
+      var body = reply.body
+      for text in varying { body = body.replace(text, "…") }
+      "{reply.status()} {body}"
+    })
+  })
+
+  seen
+}
+
+// Anna signs this one too. Returns its path.
+fn certify_svens_petition(town: Commune) -> Text {
+  sven = sign_up("sven")
+  id = town.officer.post("/petitions", terms(1, id_of("sven"), "Build a pool")).text_at("id")
+  other = Commune { ..town, olga: sven, path: "/petitions/{id}" }
+  _ = other.register(1, 7)
+  for number in 1..=3 { _ = other.enter(1, number, by_anna) }
+  _ = other.strike(1, 1)
+  expect other.certify().status() == 201
+  other.path
+}
+
+fn try_every_route(client: TestClient, petitions: [Text]) -> List<Reply> {
+  var replies: List<Reply> = [client.get("/petitions"), client.get("/voters?surname=Miller")]
+  for voter in ["/voters/1", "/voters/7"] {
+    replies.append([
+      client.get(voter),
+      client.get("{voter}/eligibility?on=2027-02-10"),
+      client.post("{voter}/moves", `{"on":"2000-01-01","to":null}`),
+    ])
+  }
+
+  for path in petitions {
+    for number in 1..=7 {
+      line = "{path}/sheets/1/lines/{number}"
+      replies.append([client.get(line), client.post("{line}/entry", by_anna)])
+      replies.push(client.post("{line}/review", `{"voter":1}`))
+      replies.push(client.post("{line}/uphold", `{"voter":7,"note":"x"}`))
+      for step in ["appeal", "dismiss", "strike"] {
+        replies.push(client.post("{line}/{step}", `{"note":"x"}`))
+      }
+    }
+
+    for page in [
+      "", "/lines", "/lines?sheet=1", "/lines?standing=counted", "/totals", "/certificate",
+    ] {
+      replies.push(client.get("{path}{page}"))
+    }
+
+    replies.append([
+      client.post("{path}/sheets", sheet(1, 1)),
+      client.delete("{path}/sheets/1"),
+      client.post("{path}/close", ""),
+      client.post("{path}/certificate", ""),
+    ])
+  }
+
+  replies
+}
+
+test "an organizer can't tell what's on the roll, on other petitions or in a clerk's file"
+    with scenarios {
+  usual = seen_by_olga(none)
+  expect usual.any(reply => reply.starts_with("200") and reply.contains("exclusions"))
+  secret = each(Secret.all)
+  for at, reply in seen_by_olga(secret) { expect reply == usual[at] }
+}
