@@ -1,0 +1,401 @@
+// A slow, plain model of the whole service, which follows SPEC.md, NOTES.md and README.md. It uses
+// none of the program's code, so that one slip can't change both. main.tests compares the two.
+import random
+import time { Date }
+import ./samples { date }
+
+pub type Person = anna | lea | hans
+pub type Actor = officer | carl | dora | olga
+
+// All that the roll says of someone. `born` differs from what they write if the roll is wrong.
+pub data Record { born: Date, left_on: Date? = none }
+
+pub fn Person.birthday(self) -> Date {
+  date(if self is :lea { "2009-02-15" } else { "1980-05-17" })
+}
+
+// Sheet 1 came the day before Lea's 18th birthday, and sheet 2 on it. Sheet 3 is yet to come, and
+// will be too late for the first petition.
+pub fn received_on(sheet: Int) -> Date {
+  date(["2027-02-14", "2027-02-15", "2027-03-03"][sheet - 1])
+}
+
+pub const lines_per_sheet = 3
+
+// Where a step takes a Person?, none is a smudged entry, a blank line or a dismissed appeal.
+pub type LineStep = enter(Person?) | review(Person?) | appeal | rule(Person?) | strike
+pub type Task = register(Int) | withdraw(Int) | on_line(Int, Int, LineStep) | close | certify
+pub type Step = task(Actor, Int, Task) | correct(Person, Record) | next_day | crash
+
+pub data Refused { code: Text }
+
+type Appeal = until(Date) | pending | decided
+
+data Signature {
+  sheet: Int,
+  line: Int,
+  entered_by: Actor? = none,
+  signer: Person? = none,
+  is_automatic: Bool = false,
+  is_blank: Bool = false,
+  is_struck: Bool = false,
+  is_counted: Bool = false,
+  appeal: Appeal = :decided,
+}
+
+// A petition has its own copy of the day and the roll, which stop changing once it's certified.
+pub data Petition {
+  threshold: Int,
+  deadline: Date,
+  appeal_days: Int,
+  today: Date,
+  roll: List<Record>,
+  signatures: List<Signature> = [],
+  is_closed: Bool = false,
+  is_certified: Bool = false,
+}
+
+fn Petition.bar(self, person: Person, sheet: Int) -> Text? {
+  (record, day) = (@roll[Int(person)], received_on(sheet))
+  if record.left_on is some(left) and left <= day { return "not_resident" }
+  if (record.born.plus_months(18 * 12) else day) > day { "under_age" } else { none }
+}
+
+fn Petition.counted_line(self, person: Person?) -> Signature? {
+  @signatures.first_where(it => it.is_counted and it.signer == person)
+}
+
+fn Petition.reason(self, it: Signature) -> Text? {
+  if received_on(it.sheet) > @deadline { return "received_late" }
+  if it.entered_by is none { return "not_entered" }
+  if it.is_struck { return "struck_out" }
+  if it.is_blank { return "blank" }
+  signer = it.signer else return "in_review"
+  if it.is_counted { none } else { @bar(signer, it.sheet) else "duplicate" }
+}
+
+fn Petition.is_rejected(self, it: Signature) -> Bool {
+  @reason(it) is some("blank" | "not_resident" | "under_age" | "duplicate")
+}
+
+fn Petition.standing(self, it: Signature) -> Text {
+  reason = @reason(it) else return "counted"
+  if reason is "not_entered" | "in_review" { return reason }
+  if not @is_rejected(it) { return "excluded" }
+  match it.appeal {
+    :until(last_day) if @today <= last_day => "appealable"
+    :pending => "under_appeal"
+    else => "excluded"
+  }
+}
+
+// What the service should say of a line.
+pub data Shown {
+  sheet: Int,
+  line: Int,
+  standing: Text,
+  reason: Text?,
+  appeal_by: Date?,
+  duplicate_of: Place?,
+}
+
+pub data Place { sheet: Int, line: Int }
+
+pub fn Petition.lines(self) -> List<Shown> {
+  @signatures.map(it => Shown {
+    sheet: it.sheet,
+    line: it.line,
+    standing: @standing(it),
+    reason: @reason(it),
+    appeal_by: if @is_rejected(it) and it.appeal is :until(last_day) { last_day } else { none },
+    duplicate_of: if @reason(it) == "duplicate" {
+      @counted_line(it.signer).map(other => Place { sheet: other.sheet, line: other.line })
+    } else {
+      none
+    },
+  })
+}
+
+// This counts people, and not lines.
+pub fn Petition.lower(self) -> Int {
+  Person.all.count(
+    person => @signatures.any(it => it.signer == person and @bar(person, it.sheet) is none)
+  )
+}
+
+pub fn Petition.upper(self) -> Int { @signatures.count(it => @standing(it) != "excluded") }
+
+pub fn Petition.outcome(self) -> Text {
+  if @lower() >= @threshold { return "succeeded" }
+  if @is_closed and @upper() < @threshold { "failed" } else { "undecided" }
+}
+
+fn Petition.new_appeal(self) -> Appeal {
+  :until(@today.plus_days(@appeal_days) else panic("that's a date"))
+}
+
+fn Petition.decide(edit self, at: Int, signer: Person?, appeal: Appeal) {
+  @signatures[at].is_counted = false
+  is_counted = signer is some(person)
+    and @bar(person, @signatures[at].sheet) is none
+    and @counted_line(person) is none
+  @signatures[at] = Signature {
+    ..@signatures[at],
+    signer,
+    is_blank: signer is none,
+    is_counted,
+    appeal,
+  }
+}
+
+fn Petition.fill_vacancies(edit self) {
+  for takes_appealed in [false, true] {
+    for at in 0..@signatures.size {
+      it = @signatures[at]
+      if @reason(it) == "duplicate"
+          and @counted_line(it.signer) is none
+          and (takes_appealed or it.appeal != :pending) {
+        @signatures[at].is_counted = true
+      }
+    }
+  }
+}
+
+fn refuse_if(is_refused: Bool, code: Str) {
+  if is_refused { fail Refused { code } }
+}
+
+fn Petition.step_line(edit self, by: Actor, at: Int, step: LineStep) {
+  it = copy @signatures[at]
+  match step {
+    :enter(writer) => {
+      refuse_if(@reason(it) == "received_late", "received_late")
+      refuse_if(it.entered_by is not none, "already_entered")
+      @signatures[at].entered_by = by
+      if writer is some(person) and @roll[Int(person)].born == person.birthday() {
+        @signatures[at].is_automatic = true
+        @decide(at, person, @new_appeal())
+      }
+    }
+    :review(signer) => {
+      refuse_if(@standing(it) != "in_review", "not_in_review")
+      refuse_if(it.entered_by == by, "same_clerk")
+      @decide(at, signer, @new_appeal())
+    }
+    :appeal => {
+      refuse_if(not @is_rejected(it) or it.appeal is not :until(_), "not_appealable")
+      refuse_if(@standing(it) != "appealable", "too_late_to_appeal")
+      @signatures[at] = Signature { ..it, appeal: :pending, is_automatic: false }
+    }
+    :rule(signer) => {
+      refuse_if(@standing(it) != "under_appeal", "not_under_appeal")
+      if signer is some(person) {
+        refuse_if(@reason(it) == "duplicate" and it.signer == person, "still_a_duplicate")
+        refuse_if(@bar(person, it.sheet) is not none, "voter_not_eligible")
+        @decide(at, person, :decided)
+      } else {
+        @signatures[at].appeal = :decided
+      }
+    }
+    :strike => {
+      refuse_if(@reason(it) is not (none | some("duplicate")), "not_valid")
+      @signatures[at] = Signature { ..it, is_struck: true, is_counted: false, signer: none }
+      @fill_vacancies()
+    }
+  }
+}
+
+fn Task.actors(self) -> List<Actor> {
+  match self {
+    :register(_) | :on_line(_, _, :enter(_) | :review(_)) => [:carl, :dora]
+    :on_line(_, _, :appeal) => [:olga]
+    :withdraw(_) | :on_line(_, _, :rule(_) | :strike) | :close | :certify => [:officer]
+  }
+}
+
+fn Petition.perform(edit self, by: Actor, task: Task) {
+  refuse_if(not task.actors().has(by), "not_allowed")
+  refuse_if(@is_certified, "certified")
+  match task {
+    :register(sheet) => {
+      refuse_if(@is_closed, "closed")
+      refuse_if(received_on(sheet) > @today, "not_yet_received")
+      refuse_if(@signatures.any(it => it.sheet == sheet), "sheet_exists")
+      for line in 1..=lines_per_sheet { @signatures.push(Signature { sheet, line }) }
+      @signatures.sort_by(it => it.sheet)
+    }
+    :withdraw(sheet) => {
+      refuse_if(@is_closed, "closed")
+      refuse_if(@signatures.all(it => it.sheet != sheet), "no_such_sheet")
+      refuse_if(
+        @signatures.any(it => it.sheet == sheet and it.entered_by is not none),
+        "already_entered",
+      )
+      @signatures.retain(it => it.sheet != sheet)
+    }
+    :on_line(sheet, line, step) => {
+      at = @signatures.find_where(it => it.sheet == sheet and it.line == line)
+        else fail Refused { code: "not_found" }
+      @step_line(by, at, step)
+    }
+    :close => {
+      refuse_if(@today <= @deadline, "deadline_not_passed")
+      @is_closed = true
+    }
+    :certify => {
+      refuse_if(@outcome() == "undecided", "undecided")
+      @is_closed = true
+      @is_certified = true
+    }
+  }
+}
+
+fn Petition.correct(edit self, person: Person, record: Record) {
+  was = copy self
+  @roll[Int(person)] = record
+  for at, it in was.signatures {
+    if it.signer != person { continue }
+    if it.is_automatic and record.born != person.birthday() {
+      @signatures[at] = Signature { ..it, signer: none, is_automatic: false, is_counted: false }
+    } else if @bar(person, it.sheet) != was.bar(person, it.sheet) {
+      @decide(at, person, if was.standing(it) == "under_appeal" { :pending } else { @new_appeal() })
+    }
+  }
+
+  @fill_vacancies()
+}
+
+pub data Model { petitions: List<Petition> }
+
+pub fn Model.new() -> Model {
+  (today, roll) = (date("2027-03-01"), Person.all.map(person => Record { born: person.birthday() }))
+  Model {
+    petitions: [
+      Petition { threshold: 2, deadline: date("2027-03-02"), appeal_days: 3, today, roll },
+      Petition { threshold: 3, deadline: date("2027-03-03"), appeal_days: 1, today, roll },
+    ],
+  }
+}
+
+// Takes the step, or returns the code that it's refused with.
+pub fn Model.apply(edit self, step: Step) -> Text? {
+  match step {
+    :task(by, petition, task) => @petitions[petition].perform(by, task) catch refused {
+      return refused.code
+    }
+    :correct(person, record) => for edit petition in @petitions {
+      if not petition.is_certified { petition.correct(person, record) }
+    }
+    :next_day => for edit petition in @petitions {
+      if not petition.is_certified {
+        petition.today = petition.today.plus_days(1) else panic("that's a date")
+      }
+    }
+    :crash => {}
+  }
+
+  none
+}
+
+// Steps that are drawn blindly are nearly all refused, and never get as far as a certificate. So
+// most of these are drawn again until the model takes one, or refuses it for a new reason.
+pub fn draw_steps(seed: u64) -> List<Step> {
+  var rng = random.new(seed), model = Model(), steps = List<Step>(), refusals = Set<Text>()
+  first_close = rng.below(110)
+  for number in 0..120 {
+    if number % 10 == 9 {
+      steps.push(if rng.below(12) == 0 { :crash } else { :next_day })
+    } else if rng.below(8) == 0 {
+      steps.push(draw_correction(edit rng))
+    } else {
+      kind = rng.below(if number < first_close { 14 } else { 16 })
+      var step = draw_task(edit rng, kind)
+      for _ in 0..if rng.below(6) == 0 { 0 } else { 20 } {
+        var trial = copy model
+        if not refusals.has(trial.apply(step) else break) { break }
+        step = draw_task(edit rng, kind)
+      }
+
+      steps.push(step)
+    }
+
+    if model.apply(steps[number]) is some(code) { refusals.add(code) }
+  }
+
+  steps
+}
+
+fn draw<T: Copy>(edit rng: random.Rng, choices: [T]) -> T { choices[rng.below(choices.size)] }
+
+fn draw_correction(edit rng: random.Rng) -> Step {
+  person = draw(edit rng, Person.all)
+  born = person.birthday()
+  :correct(person, draw(edit rng, [
+    Record { born },
+    Record { born },
+    Record { born, left_on: received_on(1) },
+    Record { born, left_on: received_on(2) },
+    Record { born: date("2009-02-14") },
+    Record { born: date("2009-02-16") },
+  ]))
+}
+
+fn draw_task(edit rng: random.Rng, kind: Int) -> Step {
+  (sheet, line) = (1 + rng.below(3), 1 + rng.below(lines_per_sheet))
+  person = draw<Person?>(edit rng, [:anna, :anna, :anna, :lea, :lea, :hans, none, none])
+  task: Task = match kind {
+    0 | 1 => :register(sheet)
+    2 => :withdraw(sheet)
+    3..=6 => :on_line(sheet, line, :enter(person))
+    7 | 8 => :on_line(sheet, line, :review(person))
+    9 | 10 => :on_line(sheet, line, :appeal)
+    11 | 12 => :on_line(sheet, line, :rule(person))
+    13 => :on_line(sheet, line, :strike)
+    14 => :close
+    else => :certify
+  }
+
+  by = if rng.below(10) == 0 { draw(edit rng, Actor.all) } else { draw(edit rng, task.actors()) }
+  :task(by, rng.below(2), task)
+}
+
+// main.tests always runs the seeds below this, as well as generated ones.
+pub const fixed_seeds = 20
+
+test "the fixed seeds reach every refusal, reason and outcome" {
+  var reached = Set<Text>()
+  for seed in 0..fixed_seeds {
+    var model = Model()
+    for step in draw_steps(u64(seed)) {
+      was = copy model
+      if model.apply(step) is some(code) { reached.add(code) }
+      if step is :task(_, at, :on_line(_, _, :strike)) {
+        (earlier, later) = (was.petitions[at], model.petitions[at])
+        if earlier.lower() == later.lower()
+            and Person.all.any(
+              person => earlier.counted_line(person) != later.counted_line(person)
+            ) {
+          reached.add("a duplicate steps in")
+        }
+      }
+    }
+
+    for petition in model.petitions.filter(it => it.is_certified) {
+      reached.add("certified: {petition.outcome()}")
+      for line in petition.lines() { reached.add("certified: {line.reason else "counted"}") }
+    }
+  }
+
+  refusals = """
+    not_allowed certified closed not_yet_received sheet_exists no_such_sheet already_entered
+    not_found deadline_not_passed undecided received_late not_in_review same_clerk not_appealable
+    too_late_to_appeal not_under_appeal still_a_duplicate voter_not_eligible not_valid
+    """
+  on_certificates = """
+    succeeded failed counted received_late not_entered in_review struck_out blank not_resident
+    under_age duplicate
+    """
+  for code in refusals.words() { expect reached.has(code) }
+  for word in on_certificates.words() { expect reached.has("certified: {word}") }
+  expect reached.has("a duplicate steps in")
+}
