@@ -7,6 +7,7 @@ import server/request_search
 import server/scenarios {
   Reply, TestClient, anonymous, as_user, day, kill, power_loss, start, wait,
 }
+import ./model as plain
 
 fn with_server(scene: fn()) {
   officer = ["OFFICER_NAME=officer", "OFFICER_PASSWORD=officer password"]
@@ -779,6 +780,124 @@ test "each voter with a valid line counts once, and only new facts widen the tot
       upper = report.int_at("upper")
     }
   })
+}
+
+// These compare every answer with that of the fuller model in model.tests.
+fn sent_record(person: plain.Person, record: plain.Record) -> Text {
+  var period = json.object()
+    .put("from", "2010-01-01")
+    .put("surname", "Frei")
+    .put("given_name", person.name)
+    .put("address", "Au 2")
+  if record.left_on is some(left) { period = period.put("until", "{left}") }
+  `{"born":"` + "{record.born}" + `","periods":[` + period.finish() + "]}"
+}
+
+fn sent_entry(writer: plain.Person?) -> Text {
+  person = writer else return smudged
+  json.object()
+    .put("surname", "Frei")
+    .put("given_name", person.name)
+    .put("born", "{person.birthday()}")
+    .put("address", "Au 2")
+    .finish()
+}
+
+fn voter_id(person: plain.Person) -> Int { Int(person) + 1 }
+
+fn Commune.send(self, by: plain.Actor, task: plain.Task) -> Reply {
+  client = match by {
+    :officer => @officer
+    :carl => @carl
+    :dora => @dora
+    :olga => @olga
+  }
+
+  town = Commune { officer: client, carl: client, dora: client, olga: client, path: @path }
+  match task {
+    :register(number) => town.register(number, plain.lines_per_sheet, "{plain.received_on(number)}")
+    :withdraw(number) => client.delete("{@path}/sheets/{number}")
+    :on_line(number, line, step) => match step {
+      :enter(writer) => town.enter(number, line, sent_entry(writer))
+      :review(some(person)) =>
+        town.review(number, line, json.object().put("voter", voter_id(person)).finish())
+      :review(none) => town.review(number, line, `{"defect":"blank"}`)
+      :appeal => town.appeal(number, line)
+      :rule(some(person)) => town.uphold(number, line, voter_id(person))
+      :rule(none) => town.dismiss(number, line)
+      :strike => town.strike(number, line)
+    }
+    :close => town.close()
+    :certify => town.certify()
+  }
+}
+
+fn lines_at(reply: Reply, field: Str) -> List<plain.Shown> {
+  json.decode<List<plain.Shown>>(reply.json_at(field)) catch e { panic("{e}") }
+}
+
+fn Commune.expect_to_match(self, expected: plain.Petition) {
+  expect lines_at(@olga.get("{@path}/lines"), "lines") == expected.lines()
+  expect @totals() == "{expected.lower()} to {expected.upper()}, {expected.outcome()}"
+  issued = @olga.get("{@path}/certificate")
+  expect issued.status() == if expected.is_certified { 200 } else { 404 }
+  if expected.is_certified {
+    expect issued.text_at("outcome") == expected.outcome()
+    expect issued.int_at("valid_signatures") == expected.lower()
+    expect issued.int_at("unresolved_lines") == expected.upper() - expected.lower()
+    expect lines_at(issued, "exclusions")
+      == expected.lines().filter(line => line.reason is not none)
+  }
+}
+
+fn compare_with_model(seed: u64) {
+  with_server(() => {
+    usual = commune()
+    var expected = plain.Model()
+    for person in plain.Person.all {
+      record = sent_record(person, plain.Record { born: person.birthday() })
+      expect usual.officer.put("/voters/{voter_id(person)}", record).status() == 200
+    }
+
+    towns = expected.petitions.map(petition => {
+      sent = terms(petition.threshold, id_of("olga"))
+        .replace("2027-03-05", "{petition.deadline}")
+        .replace("}", `,"appeal_days":` + "{petition.appeal_days}}")
+      Commune { ..usual, path: "/petitions/{usual.officer.post("/petitions", sent).text_at("id")}" }
+    })
+
+    for step in plain.draw_steps(seed) {
+      refusal = expected.apply(step)
+      match step {
+        :task(by, at, task) => {
+          reply = towns[at].send(by, task)
+          expect refusal == if reply.status() < 300 { none } else { reply.text_at("error") }
+        }
+        :correct(person, record) => expect usual.officer.put(
+          "/voters/{voter_id(person)}",
+          sent_record(person, record),
+        ).status() == 200
+        :next_day => wait(day)
+        :crash => {
+          power_loss()
+          start([])
+        }
+      }
+
+      for at, town in towns { town.expect_to_match(expected.petitions[at]) }
+    }
+  })
+}
+
+test "the server agrees with the model, on steps that reach every refusal and outcome"
+    with scenarios {
+  set_time_limit(120s)
+  compare_with_model(u64(each(0..plain.fixed_seeds)))
+}
+
+test "the server agrees with the model, on generated steps" (seed: u64) with scenarios {
+  set_time_limit(120s)
+  compare_with_model(seed)
 }
 
 test "whatever fails, a strike and its duplicate's promotion are saved together" with scenarios {

@@ -1,5 +1,6 @@
 // A slow, plain model of the whole service, which follows SPEC.md, NOTES.md and README.md. It uses
 // none of the program's code, so that one slip can't change both. main.tests compares the two.
+import json { Json }
 import random
 import time { Date }
 import ./samples { date }
@@ -90,7 +91,7 @@ fn Petition.standing(self, it: Signature) -> Text {
 }
 
 // What the service should say of a line.
-pub data Shown {
+pub data Shown is Json {
   sheet: Int,
   line: Int,
   standing: Text,
