@@ -839,6 +839,8 @@ fn lines_at(reply: Reply, field: Str) -> List<plain.Shown> {
 fn Commune.expect_to_match(self, expected: plain.Petition) {
   expect lines_at(@olga.get("{@path}/lines"), "lines") == expected.lines()
   expect @totals() == "{expected.lower()} to {expected.upper()}, {expected.outcome()}"
+  expect @olga.get(@path).text_at("phase")
+    == if expected.is_closed { "closed" } else { "taking_sheets" }
   issued = @olga.get("{@path}/certificate")
   expect issued.status() == if expected.is_certified { 200 } else { 404 }
   if expected.is_certified {

@@ -76,12 +76,14 @@ pub spec fn counts(state: State, petition_id: Str, voter: VoterId) -> Bool {
 
 pub spec fn stage_at(state: State, key: LineKey) -> Stage? { state.lines.row(key)?.stage }
 
-// Each new certificate is dated today, and is true of all of its petition's saved lines.
+// Each new certificate is dated today, closes its petition, and is true of all of its petition's
+// saved lines.
 pub spec fn certifies_truly(before: State, after: State, now: Moment) -> Bool {
   every id: Text {
     if before.certificates.row(id) is none and after.certificates.row(id) is some(issued) {
       before.petitions.row(id) is some(petition)
         and issued.is_true_of(petition, stages_of(after, id))
+        and after.petitions.row(id)?.phase == :closed
         and issued.at == now
         and if calendar.day_of(now) returns today { issued.day == today }
     }
