@@ -18,6 +18,14 @@ pub type SheetRefusal = closed | not_yet_received | before_opening | sheet_exist
 pub data NewSheet { number: SheetNumber, received_on: Date, lines: LineCount }
 
 pub fn register(edit state: State, id: Str, petition: Petition, sheet: NewSheet, act: Act) {
+  // Each of the sheet's lines is saved with the day that it came, and is late if that was.
+  claim if succeeds {
+    every number in 1..=sheet.lines {
+      is_registered(state.lines.row((id, sheet.number, number)), sheet, petition)
+    }
+  }
+
+  claim if succeeds { petition.opens_on <= sheet.received_on <= act.today }
   claim if is_valid(old state) { is_valid(state) }
   claim validity.spares_other_petitions(old state, state, id)
 
@@ -32,6 +40,12 @@ pub fn register(edit state: State, id: Str, petition: Petition, sheet: NewSheet,
   for number in 1..=sheet.lines {
     state.lines.insert((id, sheet.number, number), Line(sheet.received_on, petition.deadline, act))
   }
+}
+
+spec fn is_registered(saved: Line?, sheet: NewSheet, petition: Petition) -> Bool {
+  saved is some(line)
+    and line.received_on == sheet.received_on
+    and line.stage == if sheet.received_on > petition.deadline { :late } else { :not_entered }
 }
 
 pub type WithdrawalRefusal = closed | no_such_sheet | already_entered
