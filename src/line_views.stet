@@ -65,8 +65,6 @@ pub fn exclusions(state: State, petition_id: Str, day: Date) -> List<Summary> {
       }
     }
 
-    invariant every item in listed { is_explained(state, petition_id, item, day) }
-    invariant are_in_order(listed)
     invariant every key: LineKey {
       if _rest.rows_left().has(key) {
         key.0 == petition_id

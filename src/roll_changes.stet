@@ -6,9 +6,7 @@ import ./line { Act }
 import ./roll { Voter, VoterId }
 import ./sheets
 import ./state { LineKey, State }
-import ./validity {
-  counts_once, has_no_vacancy, has_no_vacancy_but, is_up_to_date, is_valid, stage_at,
-}
+import ./validity { counts_once, has_no_vacancy, has_no_vacancy_but, is_up_to_date, is_valid }
 
 pub fn save(edit state: State, tx: Tx, id: VoterId, voter: Voter) {
   claim if is_valid(old state) { is_valid(state) }

@@ -4,9 +4,7 @@ import ./line { Act, Line, Signer, Stage }
 import ./petition { Petition }
 import ./roll { Voter, VoterId }
 import ./state { LineKey, SheetNumber, State }
-import ./validity {
-  counts_once, follows_roll, has_no_vacancy, has_no_vacancy_but, is_valid, may_save, stage_at,
-}
+import ./validity { counts_once, has_no_vacancy, has_no_vacancy_but, is_valid, may_save, stage_at }
 
 pub type LineCount = Int where 1 <= it <= 100
 
@@ -18,7 +16,8 @@ pub type SheetRefusal = closed | not_yet_received | before_opening | sheet_exist
 pub data NewSheet { number: SheetNumber, received_on: Date, lines: LineCount }
 
 pub fn register(edit state: State, id: Str, petition: Petition, sheet: NewSheet, act: Act) {
-  // Each of the sheet's lines is saved with the day that it came, and is late if that was.
+  // Each of the sheet's lines is saved with the day that it came, and is late if that's past the
+  // deadline.
   claim if succeeds {
     every number in 1..=sheet.lines {
       is_registered(state.lines.row((id, sheet.number, number)), sheet, petition)

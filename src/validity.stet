@@ -1,5 +1,5 @@
-// What's true of the saved lines between any two changes: rules 1 to 3 of NOTES.md. None of this
-// runs. `State.rules` has it proved for every route.
+// What's true of the saved lines between any two changes, which is rules 1 to 3 of NOTES.md, and of
+// each certificate. None of this runs. `State.rules` has it proved for every route.
 import ./calendar
 import ./line { Line, Stage, could_vote }
 import ./roll { VoterId }
@@ -122,7 +122,9 @@ pub spec fn spares_certified_lines(before: State, after: State) -> Bool {
   }
 }
 
-pub spec fn lines_of(state: State, petition_id: Str) -> [(LineKey, Line)] {
+// ## A petition's lines, as a list
+
+spec fn lines_of(state: State, petition_id: Str) -> [(LineKey, Line)] {
   state.lines.entries().filter(((key, _)) => key.0 == petition_id)
 }
 
@@ -134,6 +136,7 @@ pub spec fn lists_stages(state: State, keys: [LineKey], stages: [Stage]) -> Bool
   keys.size == stages.size and every at, key in keys { stage_at(state, key) == stages[at] }
 }
 
+// A walk that has met each of the petition's keys once, in order, has found its stages.
 pub proof fn walk_finds_every_line(
   state: State,
   petition_id: Str,
@@ -148,7 +151,6 @@ pub proof fn walk_finds_every_line(
   claim stages == stages_of(state, petition_id)
 
   wanted = lines_of(state, petition_id).map(((key, _)) => key)
-  prove every key in keys { wanted.has(key) }
   prove every key in wanted { keys.has(key) }
   prove wanted.strictly_sorted((a, b) => a < b)
   same_members_sorted(keys, wanted, (a, b) => a < b)
