@@ -38,6 +38,8 @@ SPEC.md leaves these open. Each says what the program does today.
   appeal. A new rejection gets a new time for appeal, and an automatic match that no longer fits
   goes to review. Other lines aren't matched again, so one that was rejected as `not_on_roll` takes
   an appeal.
+- Those lines are judged again in order of sheet and line. One that becomes valid counts at once if
+  its voter isn't counted just then, even ahead of a duplicate that was waiting.
 - An appeal can't overrule the roll. The officer corrects the roll if it's wrong.
 - The duplicate that takes a lost line's place is the first by sheet and line. One that's under
   appeal is taken only if there's no other, which ends its appeal.

@@ -77,23 +77,49 @@ While `takes_sheets` is true, `upper` covers only the sheets so far, and the out
 
 ## What's proved, checked and tested
 
-**Proved:**
-- Success is certified exactly when the counted lines reach the threshold. Failure is certified
-  exactly when the petition is closed, and would fall short even if every unresolved line counted.
-  Gathering a petition's lines for that decision is only tested.
-- Entering, reviewing, appealing or ruling on a line never alters it if it was already counted or
-  excluded, and nor does waiting. While that's so of every line, the totals only close in, and a
-  decided outcome stands. That these steps leave the other lines alone is only tested.
-- Given a line's voter, it's judged valid exactly when they were 18 and on the roll on the day of
-  receipt. Finding the voter is only tested.
-- The step that fills a vacant place leaves a voter who had a duplicate with a counted line.
-- No route lets a clerk decide their own doubtful line, changes a line's day of receipt or a struck
-  line, adds or removes a closed petition's lines, or changes a certificate, its petition or its lines.
+The proofs take the store's word for what its tables do. They cover calls that return, so they don't
+rule out a panic, which fails one request and saves nothing.
 
-**Checked on every change,** which is refused otherwise: no voter has two counted lines on a
-petition; a voter with a duplicate has a counted line; every decision about eligibility agrees with
-the roll until the petition is certified; and only an officer changes the roll or a petition.
+**Proved for every route,** including any that's added later (src/state.stet, src/validity.stet):
+- No voter has two counted lines on a petition.
+- Until a petition is certified, a line counts only if its voter was 18 and on the roll on the day
+  of receipt, however the roll changes. A line that's rejected for age or residence has that defect.
+- A line is a duplicate only while its voter is counted, so one steps in if the counted line is lost.
+- A certificate's totals are those of all its petition's saved lines on that day. It says success
+  only if the counted lines reach the threshold, and failure only if the petition was closed and
+  would fall short even with every unresolved line.
+- A certificate, its petition and its lines never change. Nor do a petition's terms, a line's day of
+  receipt, an entry or a struck line, and a closed petition gains and loses no lines.
+- An entry names the clerk who made it, and that clerk can't decide the line while it's in review.
 
-**Only tested:** matching, who may see and do what, the contents of replies (including the
-certificate's list of reasons), races, and surviving crashes. A plain model checks the count on
-generated steps. test/largest.py runs 250,000 voters and 100,000 lines through the built server.
+The first three hold of data that began empty. Nothing reads all of the saved rows to check them.
+
+**Proved of the functions that the routes call.** That a route passes them the right caller, day and
+inputs, and sends what they return, is only tested.
+- Entering, reviewing, appealing, ruling on or striking a line is refused exactly when the rules
+  say, and otherwise gives the decision that they say. So does judging it again after a change to
+  the roll. A new rejection can be appealed for the petition's own `appeal_days`.
+- Only a strike or a change to the roll alters a line that's counted or excluded. Saving any other
+  step leaves the other lines alone, and waiting unsettles nothing. While that's so, the totals only
+  close in, and a decided outcome stands.
+- A sheet's lines get its day of receipt, and are late exactly when that's past the deadline.
+- A move leaves the days before it as they were, and from then on the voter is resident unless they
+  left. It's refused only if it's out of order, or would pass 100 periods.
+- The reported totals and outcome are those of the saved lines, and a decided one can be certified.
+- A certificate lists each line that isn't counted, once, with the reason that's saved for it.
+- No read of one petition depends on the roll, unless the caller is staff there. An organizer does
+  see each line's saved reason, such as `not_resident`. Someone who has no part in a petition is
+  told just what they would be if it didn't exist, and it isn't in their list. This covers the five
+  reads in src/privacy.stet, and not writes or timing. Only staff can call the roll's own reads.
+
+**Checked on every change,** which is refused otherwise: only an officer changes the roll or a
+petition. The rules that are proved for every route are checked too, but for a certificate's totals.
+
+**Only tested:**
+- Matching, and so whose line it is. Which duplicate steps in, and which day it is in Switzerland.
+- That valid requests are accepted, and which of the staff may do what. A plain model of two
+  petitions and three voters predicts each refusal, line, total and certificate (src/model.tests).
+- That an organizer learns nothing from a write, nothing of other petitions from their own, and
+  nothing of a clerk's doubt.
+- Races, and surviving crashes. test/largest.py runs 250,000 voters and 100,000 lines through the
+  built server.
