@@ -99,9 +99,9 @@ inputs, and sends what they return, is only tested.
 - Entering, reviewing, appealing, ruling on or striking a line is refused exactly when the rules
   say, and otherwise gives the decision that they say. So does judging it again after a change to
   the roll. A new rejection can be appealed for the petition's own `appeal_days`.
-- Only a strike or a change to the roll alters a line that's counted or excluded. Saving any other
-  step leaves the other lines alone, and waiting unsettles nothing. While that's so, the totals only
-  close in, and a decided outcome stands.
+- No entry, review, appeal or ruling alters a line that's counted or excluded, and nor does waiting.
+  Saving such a step leaves the other lines alone. While that's so, the totals only close in, and a
+  decided outcome stands.
 - A sheet's lines get its day of receipt, and are late exactly when that's past the deadline.
 - A move leaves the days before it as they were, and from then on the voter is resident unless they
   left. It's refused only if it's out of order, or would pass 100 periods.
@@ -113,7 +113,8 @@ inputs, and sends what they return, is only tested.
   reads in src/privacy.stet, and not writes or timing. Only staff can call the roll's own reads.
 
 **Checked on every change,** which is refused otherwise: only an officer changes the roll or a
-petition. The rules that are proved for every route are checked too, but for a certificate's totals.
+petition. The rules that are proved for every route are checked too, apart from the one on a
+certificate's totals and outcome.
 
 **Only tested:**
 - Matching, and so whose line it is. Which duplicate steps in, and which day it is in Switzerland.
