@@ -523,6 +523,27 @@ test "an automatic match goes to review if its voter's record no longer fits" wi
   })
 }
 
+test "an appeal doesn't confirm an automatic match, so one signer can't count as two voters"
+    with scenarios {
+  with_server(() => {
+    // Anna's details were imported under the number of Hans, and with a wrong day of leaving.
+    town = commune()
+    _ = town.officer.put("/voters/1", anna.replace(`"from"`, `"until":"2020-01-01","from"`))
+    _ = town.register(1, 2)
+    _ = town.enter(1, 1, by_anna)
+    expect verdict(town.appeal(1, 1)) == "under_appeal: not_resident"
+    if each(false, true) { _ = town.dismiss(1, 1) }
+
+    hans = anna.replace("Anna", "Hans")
+    expect town.officer.post("/voters", batch([numbered(1, hans), numbered(2, anna)])).status()
+      == 204
+    expect verdict(town.enter(1, 2, by_anna)) == "counted"
+    expect town.totals() == "1 to 2, undecided"
+    expect town.verdict(1, 1) == "in_review"
+    expect verdict(town.review(1, 1, `{"voter":2}`)) == "appealable: duplicate"
+  })
+}
+
 fn Commune.totals(self) -> Text {
   report = @officer.get("{@path}/totals")
   "{report.int_at("lower")} to {report.int_at("upper")}, {report.text_at("outcome")}"
