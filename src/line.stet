@@ -2,6 +2,7 @@
 import time { Date }
 import ./matching { Written }
 import ./roll { Ineligibility, Voter, VoterId, is_adult, is_resident }
+import ./validity
 
 // A line exists from when its sheet is registered, so the totals allow for it before it's entered.
 pub data Line {
@@ -215,6 +216,7 @@ pub fn Line.strike(edit self, note: Note, act: Act) {
 pub fn Line.recheck(edit self, signer: Signer, act: Act) {
   require @stage.voter() == signer.id
   claim @stage.agrees_with(signer.voter, @received_on)
+  claim @stage == :in_review or validity.belongs_to(self, signer.id, signer.voter)
   claim if (old self).has_lost_match(signer.voter) {
     @stage == :in_review and not @is_automatic
   } else if (old @stage).agrees_with(signer.voter, @received_on) {

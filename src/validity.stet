@@ -2,7 +2,7 @@
 // each certificate. None of this runs. `State.rules` has it proved for every route.
 import ./calendar
 import ./line { Line, Stage, could_vote }
-import ./roll { VoterId }
+import ./roll { Voter, VoterId }
 import ./state { LineKey, State }
 
 pub spec fn is_valid(state: State) -> Bool {
@@ -15,9 +15,12 @@ pub proof fn new_state_is_valid() { claim is_valid(State {}) }
 pub proof fn signers_are_treated_fairly(state: State, key: LineKey, line: Line, id: VoterId) {
   require is_valid(state), state.lines.row(key) == line, state.certificates.row(key.0) is none
 
-  // Their line doesn't count unless they could vote on the day that it was received.
+  // A line doesn't count for them unless it's theirs, and they could vote on the day that it was
+  // received.
   claim if line.stage == :counted(id) {
-    state.voters.row(id) is some(voter) and could_vote(voter, line.received_on)
+    state.voters.row(id) is some(voter)
+      and belongs_to(line, id, voter)
+      and could_vote(voter, line.received_on)
   }
 
   // If they could, and it's known to be theirs and isn't struck out, then they're counted.
@@ -58,7 +61,16 @@ pub spec fn is_up_to_date(state: State, key: LineKey) -> Bool {
 
 pub spec fn fits_roll(state: State, line: Line) -> Bool {
   id = line.stage.voter() else return true
-  state.voters.row(id) is some(voter) and line.stage.agrees_with(voter, line.received_on)
+  state.voters.row(id) is some(voter)
+    and belongs_to(line, id, voter)
+    and line.stage.agrees_with(voter, line.received_on)
+}
+
+// What's written on the line fits this voter exactly, or a second clerk or the officer named them.
+pub spec fn belongs_to(line: Line, id: VoterId, voter: Voter) -> Bool {
+  (line.entry is some(entry) and entry.written.fits_exactly(voter)) or any event in line.history {
+    event.action is :reviewed | :upheld and event.stage.voter() == id
+  }
 }
 
 // A line is only set aside as a duplicate while its voter is counted on the same petition.
