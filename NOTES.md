@@ -36,7 +36,8 @@ SPEC.md leaves these open. Each says what the program does today.
   each with a score of 50 or more out of 100. A second clerk may name any voter on the roll.
 - When a voter's record changes, the lines that are tied to them are judged again, even after an
   appeal. A new rejection gets a new time for appeal, and an automatic match that no longer fits
-  goes to review. Other lines aren't matched again, so one that was rejected as `not_on_roll` takes
+  goes to review, which ends any appeal. A match is automatic until a review or an upheld appeal
+  names the voter. Other lines aren't matched again, so one that was rejected as `not_on_roll` takes
   an appeal.
 - Those lines are judged again in order of sheet and line. One that becomes valid counts at once if
   its voter isn't counted just then, even ahead of a duplicate that was waiting.

@@ -84,6 +84,8 @@ rule out a panic, which fails one request and saves nothing.
 - No voter has two counted lines on a petition.
 - Until a petition is certified, a line counts only if its voter was 18 and on the roll on the day
   of receipt, however the roll changes. A line that's rejected for age or residence has that defect.
+- Until then, too, a line counts only for a voter whom it fits exactly, or whom a review or an upheld
+  appeal named.
 - A line is a duplicate only while its voter is counted, so one steps in if the counted line is lost.
 - A certificate's totals are those of all its petition's saved lines on that day. It says success
   only if the counted lines reach the threshold, and failure only if the petition was closed and
@@ -92,7 +94,7 @@ rule out a panic, which fails one request and saves nothing.
   receipt, an entry or a struck line, and a closed petition gains and loses no lines.
 - An entry names the clerk who made it, and that clerk can't decide the line while it's in review.
 
-The first three hold of data that began empty. Nothing reads all of the saved rows to check them.
+The first four hold of data that began empty. Nothing reads all of the saved rows to check them.
 
 **Proved of the functions that the routes call.** That a route passes them the right caller, day and
 inputs, and sends what they return, is only tested.
@@ -113,11 +115,12 @@ inputs, and sends what they return, is only tested.
   reads in src/privacy.stet, and not writes or timing. Only staff can call the roll's own reads.
 
 **Checked on every change,** which is refused otherwise: only an officer changes the roll or a
-petition. The rules that are proved for every route are checked too, apart from the one on a
-certificate's totals and outcome.
+petition. The rules that are proved for every route are checked too, apart from those on whose line
+it is and on a certificate's totals and outcome.
 
 **Only tested:**
-- Matching, and so whose line it is. Which duplicate steps in, and which day it is in Switzerland.
+- Matching: what fits exactly, that only one voter does, and who is likely. Which duplicate steps in,
+  and which day it is in Switzerland.
 - That valid requests are accepted, and which of the staff may do what. A plain model of two
   petitions and three voters predicts each refusal, line, total and certificate (src/model.tests).
 - That an organizer learns nothing from a write, nothing of other petitions from their own, and

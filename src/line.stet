@@ -1,17 +1,14 @@
 // One line of a sheet, and the steps that it can take.
 import time { Date }
+import server/store
 import ./matching { Written }
 import ./roll { Ineligibility, Voter, VoterId, is_adult, is_resident }
-import ./validity
+import ./validity { belongs_to, keeps_signer }
 
 // A line exists from when its sheet is registered, so the totals allow for it before it's entered.
-pub data Line {
-  received_on: Date,
-  stage: Stage,
-  entry: Entry? = none,
-  is_automatic: Bool = false,  // The service chose the voter, and no person has looked at that.
-  history: List<Event>,
-}
+pub data Line { received_on: Date, stage: Stage, entry: Entry? = none, history: List<Event> }
+
+pub Line is store.Row { removed = ["is_automatic"] }
 
 pub type Note = Text where not it.is_blank(), "can't be blank", it.size <= 1_000
 
@@ -122,13 +119,14 @@ pub fn Line.enter(edit self, written: Written, doubt: Note?, certain: Signer?, a
   }
 
   claim if succeeds { @entry == Entry { by: act.by, written, doubt } }
-  claim if succeeds and @stage != :in_review { @is_automatic }
+  claim if succeeds and certain is some(signer) and written.fits_exactly(signer.voter) {
+    belongs_to(self, signer.id, signer.voter)
+  }
 
   if @stage is :late { fail Refusal.received_late }
   if @stage is not :not_entered { fail Refusal.already_entered }
   @entry = Entry { by: act.by, written, doubt }
   if doubt is none and certain is some(signer) {
-    @is_automatic = true
     @step(:entered, judge(signer, @received_on, :open_through(act.appeal_by)), act)
   } else {
     @step(:entered, :in_review, act, doubt)
@@ -148,6 +146,8 @@ pub fn Line.review(edit self, finding: Finding, note: Note?, act: Act) {
     }
   }
 
+  claim if succeeds and finding is :signed_by(signer) { belongs_to(self, signer.id, signer.voter) }
+
   if @stage is not :in_review { fail Refusal.not_in_review }
   if @entry?.by == act.by { fail Refusal.same_clerk }
   appeal = Appeal.open_through(act.appeal_by)
@@ -166,11 +166,10 @@ pub fn Line.appeal(edit self, grounds: Note, act: Act) {
     old @stage is :rejected(ground, _) and @stage == :rejected(ground, :pending)
   }
 
-  claim if succeeds { not @is_automatic }
+  claim keeps_signer(old self, self)
 
   :rejected(ground, :open_through(last_day)) = @stage else fail Refusal.not_appealable
   if act.today > last_day { fail Refusal.too_late_to_appeal }
-  @is_automatic = false
   @step(:appealed, :rejected(ground, :pending), act, grounds)
 }
 
@@ -183,6 +182,7 @@ pub fn Line.uphold(edit self, signer: Signer, note: Note, act: Act) {
       and ground != :duplicate(signer.id)
       and could_vote(signer.voter, @received_on))
   claim if succeeds { @stage == verdict(signer, @received_on, :decided) }
+  claim if succeeds { belongs_to(self, signer.id, signer.voter) }
 
   :rejected(ground, :pending) = @stage else fail Refusal.not_under_appeal
   if ground == :duplicate(signer.id) { fail Refusal.still_a_duplicate }
@@ -197,6 +197,8 @@ pub fn Line.dismiss(edit self, note: Note, act: Act) {
   claim if succeeds {
     old @stage is :rejected(ground, _) and @stage == :rejected(ground, :decided)
   }
+
+  claim keeps_signer(old self, self)
 
   :rejected(ground, :pending) = @stage else fail Refusal.not_under_appeal
   @step(:dismissed, :rejected(ground, :decided), act, note)
@@ -216,9 +218,9 @@ pub fn Line.strike(edit self, note: Note, act: Act) {
 pub fn Line.recheck(edit self, signer: Signer, act: Act) {
   require @stage.voter() == signer.id
   claim @stage.agrees_with(signer.voter, @received_on)
-  claim @stage == :in_review or validity.belongs_to(self, signer.id, signer.voter)
-  claim if (old self).has_lost_match(signer.voter) {
-    @stage == :in_review and not @is_automatic
+  claim @stage == :in_review or belongs_to(self, signer.id, signer.voter)
+  claim if not belongs_to(old self, signer.id, signer.voter) {
+    @stage == :in_review
   } else if (old @stage).agrees_with(signer.voter, @received_on) {
     self == old self
   } else if old @stage is :rejected(_, :pending) {
@@ -227,8 +229,8 @@ pub fn Line.recheck(edit self, signer: Signer, act: Act) {
     @stage == verdict(signer, @received_on, :open_through(act.appeal_by))
   }
 
-  if @is_automatic and @entry is some(entry) and not entry.written.fits_exactly(signer.voter) {
-    @is_automatic = false
+  fits = @entry is some(entry) and entry.written.fits_exactly(signer.voter)
+  if not fits and not @was_confirmed_as(signer.id) {
     @step(:roll_changed, :in_review, act)
   } else if not @stage.agrees_with(signer.voter, @received_on) {
     appeal: Appeal = if @stage is :rejected(_, :pending) {
@@ -241,8 +243,9 @@ pub fn Line.recheck(edit self, signer: Signer, act: Act) {
   }
 }
 
-spec fn Line.has_lost_match(self, voter: Voter) -> Bool {
-  @is_automatic and @entry is some(entry) and not entry.written.fits_exactly(voter)
+// Whether a person has said that the line is this voter's. An appeal or its dismissal names nobody.
+fn Line.was_confirmed_as(self, id: VoterId) -> Bool {
+  @history.any(event => event.action is :reviewed | :upheld and event.stage.voter() == id)
 }
 
 // Whether what this stage says about its signer's eligibility is what the roll says.
@@ -265,6 +268,7 @@ pub fn Stage.agrees_with(self, voter: Voter, received_on: Date) -> Bool {
 // Counts a duplicate, since its voter's counted line has been lost.
 pub fn Line.promote(edit self, act: Act) {
   claim old @stage is :rejected(:duplicate(voter), _) and @stage == :counted(voter)
+  claim keeps_signer(old self, self)
 
   :rejected(:duplicate(voter), _) = @stage else panic("only a duplicate is promoted")
   @step(:promoted, :counted(voter), act)

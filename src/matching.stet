@@ -57,6 +57,8 @@ pub fn Written.fits_exactly(self, voter: Voter) -> Bool {
 
 // Returns the voter that the line fits exactly, unless it fits none or several.
 pub fn certain_match(roll: Roll, written: Written) -> (VoterId, Voter)? {
+  claim if result is some((id, voter)) { roll.row(id) == voter and written.fits_exactly(voter) }
+
   same_birthday = roll.all_with_key(it => it.born, try written.born).to_list()
   [only] = same_birthday.filter(((_, voter)) => written.fits_exactly(voter)) else return none
   only

@@ -186,13 +186,14 @@ fn Petition.step_line(edit self, by: Actor, at: Int, step: LineStep) {
     :appeal => {
       refuse_if(not @is_rejected(it) or it.appeal is not :until(_), "not_appealable")
       refuse_if(@standing(it) != "appealable", "too_late_to_appeal")
-      @signatures[at] = Signature { ..it, appeal: :pending, is_automatic: false }
+      @signatures[at].appeal = :pending
     }
     :rule(signer) => {
       refuse_if(@standing(it) != "under_appeal", "not_under_appeal")
       if signer is some(person) {
         refuse_if(@reason(it) == "duplicate" and it.signer == person, "still_a_duplicate")
         refuse_if(@bar(person, it.sheet) is not none, "voter_not_eligible")
+        @signatures[at].is_automatic = false
         @decide(at, person, :decided)
       } else {
         @signatures[at].appeal = :decided
@@ -361,7 +362,7 @@ fn draw_task(edit rng: random.Rng, kind: Int) -> Step {
 }
 
 // main.tests always runs the seeds below this, as well as generated ones.
-pub const fixed_seeds = 20
+pub const fixed_seeds = 40
 
 test "the fixed seeds reach every refusal, reason and outcome" {
   var reached = Set<Text>()

@@ -68,9 +68,13 @@ pub spec fn fits_roll(state: State, line: Line) -> Bool {
 
 // What's written on the line fits this voter exactly, or a second clerk or the officer named them.
 pub spec fn belongs_to(line: Line, id: VoterId, voter: Voter) -> Bool {
-  (line.entry is some(entry) and entry.written.fits_exactly(voter)) or any event in line.history {
+  opaque
+  is_named = any event in line.history {
     event.action is :reviewed | :upheld and event.stage.voter() == id
   }
+
+  entry = line.entry else return is_named
+  if entry.written.fits_exactly(voter) returns fits { fits or is_named }
 }
 
 // A line is only set aside as a duplicate while its voter is counted on the same petition.
@@ -119,6 +123,15 @@ pub spec fn may_save(state: State, key: LineKey, line: Line) -> Bool {
     :counted(voter) => not counts(state, key.0, voter)
     :rejected(:duplicate(voter), _) => counts(state, key.0, voter)
     else => true
+  }
+}
+
+// A step that names no voter leaves the line belonging to whomever it did.
+pub spec fn keeps_signer(before: Line, after: Line) -> Bool {
+  every id: VoterId {
+    every voter: Voter {
+      if belongs_to(before, id, voter) { belongs_to(after, id, voter) }
+    }
   }
 }
 
