@@ -17,7 +17,8 @@ SHEETS, LINES = 1_000, 100  # 100,000 lines is the most that a petition takes.
 SIGNERS = 10_000
 PASSWORD = "a long password"
 RECEIVED = (datetime.date.today() - datetime.timedelta(days=5)).isoformat()
-SCRAWL = {cell: "x" * 200 for cell in ("surname", "given_name", "address")}
+# JSON takes six bytes for each of these characters, which makes a certificate of 300 MB.
+SCRAWL = {cell: "\x01" * 200 for cell in ("surname", "given_name", "address")}
 
 thread = threading.local()
 
