@@ -41,6 +41,8 @@ pub fn list_reply(
   wanted: Wanted,
   today: Date,
 ) -> Lines {
+  claim if succeeds { result.lines.size <= line_views.page_size }
+
   _ = access.to_read(state, caller, id)
   day = state.day_for(id, today)
   rows = if wanted.sheet is some(sheet) {
@@ -49,7 +51,7 @@ pub fn list_reply(
     state.lines.all().under(id)
   }
 
-  page = rows.page(wanted.from, 200, (key, found) => {
+  page = rows.page(wanted.from, line_views.page_size, (key, found) => {
     is_wanted = wanted.standing is none or wanted.standing == found.stage.standing(day)
     if is_wanted { line_views.summary(state, key, found, day) } else { none }
   })

@@ -20,6 +20,9 @@ pub data Summary is Json {
 
 pub data Place { sheet: Int, line: Int }
 
+// A line can take 10 KB of JSON, so no request has the time or the memory for a whole petition's.
+pub const page_size = 200
+
 pub fn summary(state: State, key: LineKey, found: Line, today: Date) -> Summary {
   claim result.sheet == key.1 and result.line == key.2
   claim result.reason == found.stage.reason() and result.standing == found.stage.standing(today)

@@ -133,6 +133,8 @@ pub fn certificate_reply(state: State, caller: SignedIn<Text>, id: Str) -> Whole
       and result.exclusions == line_views.exclusions(state, id, saved.day)
   }
 
+  claim if succeeds { result.exclusions.size <= line_views.page_size }
+
   petition = access.to_read(state, caller, id).petition
   issued = error.found(state.certificates.get(id))
   exclusions = line_views.exclusions(state, id, issued.day)
