@@ -47,6 +47,7 @@ SPEC.md leaves these open. Each says what the program does today.
 - Organizers see the note on a review, a strike or a ruling, but not the first clerk's doubt.
 - A petition's terms and organizers can't be changed, and closing it can't be undone.
 - A success may be certified before the deadline, and that closes the petition.
+- One account can download eight certificates at once, and gets 429 for more.
 - Accounts can't be deleted, and there's no way to reset a password.
 - A petition takes 100,000 lines and 100 organizers, a sheet 100 lines, and a voter 100 periods. A
   name or an address takes 200 bytes, and a note 1,000.

@@ -108,10 +108,11 @@ inputs, and sends what they return, is only tested.
 - A move leaves the days before it as they were, and from then on the voter is resident unless they
   left. It's refused only if it's out of order, or would pass 100 periods.
 - The reported totals and outcome are those of the saved lines, and a decided one can be certified.
-- A certificate lists each line that isn't counted, once, with the reason that's saved for it.
+- A certificate lists each line that isn't counted, once, with the reason that's saved for it. They're
+  read 200 at a time, and joining those into one reply is only tested.
 - No read of one petition depends on the roll, unless the caller is staff there. An organizer does
   see each line's saved reason, such as `not_resident`. Someone who has no part in a petition is
-  told just what they would be if it didn't exist, and it isn't in their list. This covers the five
+  told just what they would be if it didn't exist, and it isn't in their list. This covers the
   reads in src/privacy.stet, and not writes or timing. Only staff can call the roll's own reads.
 
 **Checked on every change,** which is refused otherwise: only an officer changes the roll or a

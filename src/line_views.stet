@@ -41,28 +41,24 @@ pub fn summary(state: State, key: LineKey, found: Line, today: Date) -> Summary 
 }
 
 // The lines that a certificate has to account for.
-pub fn exclusions(state: State, petition_id: Str, day: Date) -> List<Summary> {
+pub fn uncounted(state: State, petition_id: Str) -> List<Place> {
   // Every line that isn't counted is listed.
   claim every key: LineKey {
-    if key.0 == petition_id
-        and state.lines.row(key) is some(line)
-        and line.stage is not :counted(_) {
+    if key.0 == petition_id and is_uncounted(state, key) {
       any item in result { item.sheet == key.1 and item.line == key.2 }
     }
   }
 
-  // Nothing else is, and each has its own line's reason.
-  claim every item in result { is_explained(state, petition_id, item, day) }
+  // Nothing else is.
+  claim every item in result { is_uncounted(state, (petition_id, item.sheet, item.line)) }
 
   // They're in order, so none is listed twice.
   claim are_in_order(result)
 
-  var listed = List<Summary>()
+  var listed = List<Place>()
   for row in state.lines.all().under(petition_id) {
     invariant every key: LineKey {
-      if key.0 == petition_id
-          and state.lines.row(key) is some(line)
-          and line.stage is not :counted(_) {
+      if key.0 == petition_id and is_uncounted(state, key) {
         _rest.rows_left().has(key)
           or any item in listed { item.sheet == key.1 and item.line == key.2 }
       }
@@ -75,17 +71,39 @@ pub fn exclusions(state: State, petition_id: Str, day: Date) -> List<Summary> {
       }
     }
 
-    found = row.value()
-    if found.stage is not :counted(_) { listed.push(summary(state, row.key(), found, day)) }
+    (_, sheet, line) = row.key()
+    if row.value().stage is not :counted(_) { listed.push(Place { sheet, line }) }
   }
 
   listed
 }
 
-spec fn are_in_order(items: [Summary]) -> Bool {
+spec fn is_uncounted(state: State, key: LineKey) -> Bool {
+  state.lines.row(key) is some(line) and line.stage is not :counted(_)
+}
+
+spec fn are_in_order(items: [Place]) -> Bool {
   every i in 1..items.size {
     (items[i - 1].sheet, items[i - 1].line) < (items[i].sheet, items[i].line)
   }
+}
+
+// What a certificate says of some of those lines.
+pub fn exclusions(state: State, petition_id: Str, places: [Place], day: Date) -> List<Summary> {
+  claim result.size == places.size
+  claim every at, item in result {
+    item.sheet == places[at].sheet
+      and item.line == places[at].line
+      and if is_uncounted(state, (petition_id, item.sheet, item.line)) {
+        is_explained(state, petition_id, item, day)
+      }
+  }
+
+  places.map(place => {
+    key: LineKey = (petition_id, place.sheet, place.line)
+    found = state.lines.get(key) else panic("a certified petition loses no lines")
+    summary(state, key, found, day)
+  })
 }
 
 spec fn is_explained(state: State, petition_id: Str, item: Summary, day: Date) -> Bool {

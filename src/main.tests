@@ -653,6 +653,25 @@ test "a certificate gives a reason for every line that isn't counted, and never 
   })
 }
 
+test "a certificate lists each uncounted line once, however they fall into pages" with scenarios {
+  with_server(() => {
+    town = commune_with_voters(threshold: 1)
+    total = 1 + each(0, 1, 199, 200, 201, 400)
+    for number in 1..=total.ceil_div(70) {
+      _ = town.register(number, min(70, total - 70 * (number - 1)))
+    }
+
+    places = List.filled_by(total, at => (at / 70 + 1, at % 70 + 1))
+    counted = places[total / 2]
+    _ = town.enter(counted.0, counted.1, by_anna)
+    _ = town.certify()
+    issued = town.olga.get("{town.path}/certificate")
+    expect issued.header("content-type") == "application/json"
+    expect lines_at(issued, "exclusions").map(it => (it.sheet, it.line))
+      == places.filter(place => place != counted)
+  })
+}
+
 test "a failure is certified once the petition is closed" with scenarios {
   with_server(() => {
     town = commune_with_voters()

@@ -3,20 +3,28 @@ import error
 import time { Date }
 import server/http { SignedIn }
 import ./line_routes
+import ./line_views { Place, Summary }
 import ./matching { Roll }
 import ./petition_routes
 import ./result_routes
 import ./state { State }
 
 // Every GET about one petition. Add a case for each new one.
-pub type Get = terms | lines(line_routes.Wanted) | line(Int, Int) | totals | certificate
+pub type Get =
+  | terms
+  | lines(line_routes.Wanted)
+  | line(Int, Int)
+  | totals
+  | certificate
+  | exclusions(List<Place>)
 
 type Reply =
   | terms(petition_routes.PetitionView)
   | lines(line_routes.Lines)
   | line(line_routes.Detail)
   | totals(result_routes.Report)
-  | certificate(result_routes.WholeCertificate)
+  | certificate(result_routes.Outline)
+  | exclusions(List<Summary>)
   | refused(error.Error)
 
 fn reply_to(state: State, caller: SignedIn<Text>, id: Str, get: Get, today: Date) -> Reply {
@@ -27,6 +35,7 @@ fn reply_to(state: State, caller: SignedIn<Text>, id: Str, get: Get, today: Date
       :line(sheet, line) => :line(line_routes.line_reply(state, caller, (id, sheet, line), today))
       :totals => :totals(result_routes.totals_reply(state, caller, id, today))
       :certificate => :certificate(result_routes.certificate_reply(state, caller, id))
+      :exclusions(places) => :exclusions(result_routes.exclusions_reply(state, caller, id, places))
     }
   } catch refusal {
     :refused(refusal)

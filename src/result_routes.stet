@@ -1,15 +1,15 @@
 // The routes that bring a petition to its result.
 import error
-import format
 import json { Json }
 import time { Date }
 import server/http { Created, Reply, Request, Response, SignedIn }
+import server/slots
 import server/verbs { Verbs }
 import ./access
 import ./calendar
 import ./certificate { Certificate }
 import ./line { Standing }
-import ./line_views { Summary }
+import ./line_views { Place, Summary }
 import ./petition { Petition }
 import ./sheets
 import ./state { database, State }
@@ -20,7 +20,7 @@ pub fn add_routes(edit router: http.Router<Text>) {
   router.read("GET /petitions/:id/totals", show_totals)
   router.write("POST /petitions/:id/close", close)
   router.write("POST /petitions/:id/certificate", certify)
-  router.read("GET /petitions/:id/certificate", show_certificate)
+  router.stream("GET /petitions/:id/certificate", show_certificate)
 }
 
 pub data Report is Json {
@@ -118,25 +118,61 @@ fn certify(caller: SignedIn<Text>, request: Request, id: Str) -> Response {
   })
 }
 
-pub data WholeCertificate is Json { result: format.Flat<Certified>, exclusions: List<Summary> }
+// Each download holds a few megabytes for as long as its client takes.
+const downloads = slots.Limit { name: "certificates", max_per_key: 8 }
 
-fn show_certificate(caller: SignedIn<Text>, request: Request, id: Str) -> WholeCertificate {
-  database.read(request, state => certificate_reply(state, caller, id))
+fn show_certificate(caller: SignedIn<Text>, edit out: http.Stream, request: Request, id: Str) {
+  sent = slots.try_run(downloads, caller.id, () => send_certificate(caller, edit out, request, id))
+  if sent is none { fail error.new(429, code: "too_many_downloads") }
 }
 
-pub fn certificate_reply(state: State, caller: SignedIn<Text>, id: Str) -> WholeCertificate {
+// Sends one JSON object, whose `exclusions` are read a page at a time. The reads agree with each
+// other, since a certified petition never changes.
+fn send_certificate(caller: SignedIn<Text>, edit out: http.Stream, request: Request, id: Str) {
+  outline = database.read(request, state => certificate_reply(state, caller, id))
+  out.send_with(http.json(200, ""), to => {
+    to.add(json.encode(outline.result).trim_suffix("}"))
+    to.add(`,"exclusions":[`)
+    for at, places in outline.uncounted.chunks(line_views.page_size) {
+      page = database.read(request, state => exclusions_reply(state, caller, id, places))
+      if at > 0 { to.add(",") }
+      to.add(page.map(item => json.encode(item)).join(","))
+    }
+
+    to.add("]}")
+  })
+}
+
+pub data Outline { result: Certified, uncounted: List<Place> }
+
+pub fn certificate_reply(state: State, caller: SignedIn<Text>, id: Str) -> Outline {
   claim if succeeds {
     state.certificates.row(id) is some(saved)
-      and result.result.value.outcome == (if saved.has_succeeded { :succeeded } else { :failed })
-      and result.result.value.valid_signatures == saved.totals.lower
-      and result.result.value.unresolved_lines == saved.totals.upper - saved.totals.lower
-      and result.exclusions == line_views.exclusions(state, id, saved.day)
+      and result.result.outcome == (if saved.has_succeeded { :succeeded } else { :failed })
+      and result.result.valid_signatures == saved.totals.lower
+      and result.result.unresolved_lines == saved.totals.upper - saved.totals.lower
+      and result.uncounted == line_views.uncounted(state, id)
   }
-
-  claim if succeeds { result.exclusions.size <= line_views.page_size }
 
   petition = access.to_read(state, caller, id).petition
   issued = error.found(state.certificates.get(id))
-  exclusions = line_views.exclusions(state, id, issued.day)
-  WholeCertificate { result: format.Flat { value: view(petition, issued) }, exclusions }
+  Outline { result: view(petition, issued), uncounted: line_views.uncounted(state, id) }
+}
+
+pub fn exclusions_reply(
+  state: State,
+  caller: SignedIn<Text>,
+  id: Str,
+  places: [Place],
+) -> List<Summary> {
+  require places.size <= line_views.page_size
+  claim if succeeds {
+    state.certificates.row(id) is some(saved)
+      and result == line_views.exclusions(state, id, places, saved.day)
+  }
+
+  claim if succeeds { result.size <= line_views.page_size }
+
+  _ = access.to_read(state, caller, id)
+  line_views.exclusions(state, id, places, error.found(state.certificates.get(id)).day)
 }

@@ -141,6 +141,19 @@ def run():
     assert saved == result and len(exclusions) == SHEETS * LINES - SIGNERS
     assert all(line["reason"] for line in exclusions)
 
+    # One account's downloads can't pile up, or keep anyone else's from starting.
+    def begin_download(token):
+        connect()
+        headers = {"authorization": f"Bearer {token}"}
+        thread.connection.request("GET", f"{path}/certificate", None, headers)
+        return thread.connection.getresponse()
+
+    stalled = [begin_download(token) for token in [clerk] * 9 + [officer]]
+    assert [reply.status for reply in stalled] == [200] * 8 + [429, 200]
+    for reply in stalled:
+        reply.close()
+    thread.connection.close()
+
     server.terminate()
     assert server.wait(20) == 0, "the server didn't stop cleanly"
 
