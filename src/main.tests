@@ -302,6 +302,19 @@ test "staff see a doubtful line's likely matches, and organizers see nothing fro
   })
 }
 
+test "a line whose name can't be read is matched by its date of birth and address" with scenarios {
+  with_server(() => {
+    town = commune_with_voters()
+    _ = town.register(1, 1)
+    expect verdict(town.enter(1, 1, `{"born":"1980-05-17","address":"Bahnhofstr. 1"}`))
+      == "in_review"
+    detail = town.dora.get(town.line(1, 1))
+    expect detail.int_at("file.matches.size") == 1 and detail.int_at("file.matches.0.id") == 1
+    expect town.dora.get("/voters?surname=Mueller&address=Bahnhofstr.+1").int_at("matches.0.id")
+      == 1
+  })
+}
+
 test "lines are listed in pages, or for one sheet" with scenarios {
   with_server(() => {
     town = commune()
