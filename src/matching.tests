@@ -55,3 +55,21 @@ test "a stranger and a blank line match nobody" {
   expect likely(Written {}).is_empty() and certain(Written {}) is none
   expect not line("", "", "1980-05-17", "").fits_exactly(voter("?", "?", "1980-05-17", "?"))
 }
+
+test "a voter is a best match for whichever of their own cells can be read" {
+  roll = village()
+  id = each(1, 2, 3)
+  known = roll.get(id) else panic("they're in the village")
+  period = known.periods[each(0..known.periods.size)]
+  written = Written {
+    surname: each(Text(""), period.surname),
+    given_name: each(Text(""), period.given_name),
+    born: if each(false, true) { known.born } else { none },
+    address: each(Text(""), period.address),
+  }
+
+  // A given name alone isn't searched for.
+  is_searchable = written.surname != "" or written.born is not none or written.address != ""
+  matches = likely_matches(roll, written)
+  expect matches.any(found => found.id == id and found.score == matches[0].score) == is_searchable
+}
