@@ -33,7 +33,8 @@ SPEC.md leaves these open. Each says what the program does today.
   deadline is recorded, and its lines are excluded with no entry or appeal.
 - A line may match any name and address that its voter has had, so an old address is no defect.
 - A likely match has to share the line's date of birth, surname or address. At most ten are shown,
-  each with a score of 50 or more out of 100. A second clerk may name any voter on the roll.
+  each with at least half the score that the line's legible cells could earn, which is 100 for all
+  four. A second clerk may name any voter on the roll.
 - When a voter's record changes, the lines that are tied to them are judged again, even after an
   appeal. A new rejection gets a new time for appeal, and an automatic match that no longer fits
   goes to review, which ends any appeal. A match is automatic until a review or an upheld appeal

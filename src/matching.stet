@@ -66,7 +66,6 @@ pub fn certain_match(roll: Roll, written: Written) -> (VoterId, Voter)? {
 
 pub data Match is Json { id: VoterId, score: Int, voter: Voter }
 
-const least_likely_score = 50
 const most_matches = 10
 
 // Returns the likeliest voters, best first. It considers those who share the line's date of birth,
@@ -80,6 +79,8 @@ pub fn likely_matches(roll: Roll, written: Written) -> List<Match> {
 
   if written.born is some(born) { ids.extend(roll.all_with_key(it => it.born, born).keys()) }
 
+  // A cell that can't be read earns nothing, so it mustn't raise the bar either.
+  least_likely_score = max(best_possible_score(read_as, written.born).ceil_div(2), 1)
   var matches = List<Match>()
   for (id, voter) in roll.get_all(ids.keys()) {
     found = score(read_as, written.born, voter)
@@ -92,6 +93,15 @@ pub fn likely_matches(roll: Roll, written: Written) -> List<Match> {
 }
 
 // A score out of 100, in which the name is worth 60, the date of birth 25 and the address 15.
+fn weigh(names: Int, birth: Int, address: Int) -> Int {
+  (60 * names + 25 * birth + 15 * address) / 100
+}
+
+fn best_possible_score(read_as: Keys, born: Date?) -> Int {
+  names = names_likeness(read_as.surname, read_as.given_name, read_as)
+  weigh(names, if born is none { 0 } else { 100 }, if read_as.address == "" { 0 } else { 100 })
+}
+
 fn score(read_as: Keys, born: Date?, voter: Voter) -> Int {
   birth = if born is some(day) { date_likeness(day, voter.born) } else { 0 }
   var best = 0
@@ -103,7 +113,7 @@ fn score(read_as: Keys, born: Date?, voter: Voter) -> Int {
     )
 
     address = spelling.likeness(read_as.address, known.address)
-    best = max(best, (60 * names + 25 * birth + 15 * address) / 100)
+    best = max(best, weigh(names, birth, address))
   }
 
   best

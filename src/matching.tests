@@ -52,8 +52,13 @@ test "a line that fits two voters isn't certain" {
 
 test "a stranger and a blank line match nobody" {
   expect likely(line("Xaver", "Zbinden", "1980-05-17", "Dorfplatz 7")).is_empty()
+  expect likely(line("", "Zbinden", "", "Seeweg 3")).is_empty()
   expect likely(Written {}).is_empty() and certain(Written {}) is none
   expect not line("", "", "1980-05-17", "").fits_exactly(voter("?", "?", "1980-05-17", "?"))
+
+  var roll = village()
+  roll.put(4, voter("?", "?", "1980-05-17", "?"))
+  expect likely_matches(roll, Written {}).is_empty()
 }
 
 test "a voter is a best match for whichever of their own cells can be read" {
