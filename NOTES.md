@@ -13,6 +13,17 @@ SPEC.md leaves these open. Each says what the program does today.
 - **When does someone born on 29 February come of age?** On 1 March, the later of the two readings.
 - **May a petition be certified with unresolved lines?** Yes, once they can't change the outcome.
   The certificate lists them as unresolved, and they aren't counted.
+- **Should a `not_on_roll` line be reopened when its signer is added to the roll late?** It isn't.
+  Once its appeal has lapsed or been dismissed, that valid signature is lost. It could go to review.
+- **Should a match that a person made be reviewed again if the voter's name or birthday changes?** It
+  isn't. So if their number turns out to be someone else's, the line counts for that person until
+  it's struck, and its signer can count a second time. Two records of one person allow that too.
+- **Should a duplicate that's under appeal step in?** It does if there's no other, which ends its
+  appeal. If it really was a namesake's, it then counts for the wrong voter, and can only be struck.
+- **Can a slip be undone?** Not an entry, a strike, or a sheet's day of receipt once a line is
+  entered or the petition is closed. A sheet that was wrongly dated late can't be appealed either.
+- **Whose words should a certificate show for a line under appeal?** Its `note` is the latest step's,
+  so it's the organizer's grounds, unattributed, and no longer the second clerk's reason.
 
 ## Rules that must always hold
 1. No voter is counted twice on one petition.
@@ -42,7 +53,10 @@ SPEC.md leaves these open. Each says what the program does today.
   an appeal.
 - Those lines are judged again in order of sheet and line. One that becomes valid counts at once if
   its voter isn't counted just then, even ahead of a duplicate that was waiting.
-- An appeal can't overrule the roll. The officer corrects the roll if it's wrong.
+- An appeal can't overrule the roll. The officer corrects the roll if it's wrong. A ruling can't be
+  appealed, even if it leaves the line a duplicate.
+- An import that changes the signers of some 20,000 uncertified lines can get 422, and saves nothing.
+  It has to be sent in smaller batches. A record of over 64 KiB can only be sent as an import.
 - The duplicate that takes a lost line's place is the first by sheet and line. One that's under
   appeal is taken only if there's no other, which ends its appeal.
 - Organizers see the note on a review, a strike or a ruling, but not the first clerk's doubt.

@@ -81,7 +81,7 @@ The proofs take the store's word for what its tables do. They cover calls that r
 rule out a panic, which fails one request and saves nothing.
 
 **Proved for every route,** including any that's added later (src/state.stet, src/validity.stet):
-- No voter has two counted lines on a petition.
+- No voter has two counted lines on a petition. A voter here is a number on the roll.
 - Until a petition is certified, a line counts only if its voter was 18 and on the roll on the day
   of receipt, however the roll changes. A line that's rejected for age or residence has that defect.
 - Until then, too, a line counts only for a voter whom it fits exactly, or whom a review or an upheld
@@ -94,13 +94,15 @@ rule out a panic, which fails one request and saves nothing.
   receipt, an entry or a struck line, and a closed petition gains and loses no lines.
 - An entry names the clerk who made it, and that clerk can't decide the line while it's in review.
 
-The first four hold of data that began empty. Nothing reads all of the saved rows to check them.
+The first four hold of data that began empty under this version. Nothing reads all of the saved rows
+to check them.
 
 **Proved of the functions that the routes call.** That a route passes them the right caller, day and
 inputs, and sends what they return, is only tested.
 - Entering, reviewing, appealing, ruling on or striking a line is refused exactly when the rules
   say, and otherwise gives the decision that they say. So does judging it again after a change to
-  the roll. A new rejection can be appealed for the petition's own `appeal_days`.
+  the roll. A new rejection can be appealed for the petition's own `appeal_days`, unless it comes
+  from a ruling, or the line is under appeal already.
 - No entry, review, appeal or ruling alters a line that's counted or excluded, and nor does waiting.
   Saving such a step leaves the other lines alone. While that's so, the totals only close in, and a
   decided outcome stands.
@@ -112,8 +114,8 @@ inputs, and sends what they return, is only tested.
   read 200 at a time, and joining those into one reply is only tested.
 - No read of one petition depends on the roll, unless the caller is staff there. An organizer does
   see each line's saved reason, such as `not_resident`. Someone who has no part in a petition is
-  told just what they would be if it didn't exist, and it isn't in their list. This covers the
-  reads in src/privacy.stet, and not writes or timing. Only staff can call the roll's own reads.
+  told just what they would be if it didn't exist, and it isn't in their list. This covers the reads
+  in src/privacy.stet, and not writes or timing. Only staff can call the roll's own reads.
 
 **Checked on every change,** which is refused otherwise: only an officer changes the roll or a
 petition. The rules that are proved for every route are checked too, apart from those on whose line
