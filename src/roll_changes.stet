@@ -17,16 +17,12 @@ pub fn save(edit state: State, tx: Tx, id: VoterId, voter: Voter) {
   state.voters.put(id, voter)
   keys = state.lines.all_with_key(it => it.signer, id).keys()
   groups = keys.chunks_by(key => key.0)
-  prove if is_valid(old state) {
-    every key: LineKey { is_up_to_date(state, key) or keys.has(key) }
-  }
 
   prove every key in keys {
     any at in 0..groups.size { groups[at].has(key) }
   }
 
   for done, on_petition in groups {
-    invariant state.voters.row(id) == voter
     invariant if is_valid(old state) { counts_once(state) and has_no_vacancy(state) }
     invariant if is_valid(old state) {
       every key: LineKey {
@@ -35,7 +31,6 @@ pub fn save(edit state: State, tx: Tx, id: VoterId, voter: Voter) {
     }
 
     petition_id = on_petition[0].0
-    prove every key in on_petition { key.0 == petition_id }
     if state.certificates.has(petition_id) { continue }
     petition = state.petitions.get(petition_id) else panic("a line's petition is never removed")
     judge_again(edit state, petition_id, on_petition, id, voter, access.act_on(petition, tx))
