@@ -713,6 +713,106 @@ test "of a strike and a certificate that it would undo, only one goes through" w
   })
 }
 
+// A petition that opened on 2026-11-01 and whose deadline has passed, with one sheet that came in
+// time.
+fn past_deadline(threshold: Int, lines: Int) -> Commune {
+  usual = commune()
+  sent = terms(threshold, id_of("olga"))
+    .replace("2027-02-01", "2026-11-01")
+    .replace("2027-03-05", "2026-12-31")
+  id = usual.officer.post("/petitions", sent).text_at("id")
+  town = Commune { ..usual, path: "/petitions/{id}" }
+  expect town.register(1, lines, "2026-12-01").status() == 201
+  town
+}
+
+const nina = `{"born":"1990-01-01","periods":[{"from":"2001-01-01","surname":"Neu","given_name":"Nina","address":"Au 9"}]}`
+const by_nina = `{"surname":"Neu","given_name":"Nina","born":"1990-01-01","address":"Au 9"}`
+const not_on_roll = `{"defect":"not_on_roll"}`
+
+// The line went to review by this step, and the clerk who entered it can't decide it.
+fn Commune.expect_reopened(self, number: Int, action: Str) {
+  shown = @dora.get(@line(1, number))
+  latest = "file.history.{shown.int_at("file.history.size") - 1}"
+  expect verdict(shown) == "in_review" and shown.text_at("{latest}.action") == action
+  expect @carl.post("{@line(1, number)}/review", not_on_roll).text_at("error") == "same_clerk"
+  expect @dismiss(1, number).text_at("error") == "not_under_appeal"
+}
+
+test "a line that wasn't on the roll goes to review when its signer is added" with scenarios {
+  with_server(() => {
+    town = past_deadline(threshold: 1, lines: 1)
+    _ = town.enter(1, 1, by_nina)
+    _ = town.review(1, 1, not_on_roll)
+    _ = town.appeal(1, 1)
+    _ = town.dismiss(1, 1)
+    _ = town.close()
+    expect town.totals() == "0 to 0, failed"
+
+    expect town.officer.put("/voters/9", nina).status() == 200
+    town.expect_reopened(1, "roll_changed")
+    expect town.totals() == "0 to 1, undecided" and town.certify().status() == 409
+    _ = town.review(1, 1, `{"voter":9}`)
+    expect town.totals() == "1 to 1, succeeded"
+  })
+}
+
+test "a line is reopened only if it was not on the roll, and has just come to fit exactly"
+    with scenarios {
+  with_server(() => {
+    town = past_deadline(threshold: 1, lines: 3)
+    for at, written in [Text(by_nina), by_nina, by_nina.replace("Nina", "N.")] {
+      _ = town.enter(1, at + 1, written)
+      _ = town.review(1, at + 1, if at == 1 { `{"defect":"not_own_hand"}` } else { not_on_roll })
+    }
+
+    expect town.officer.post("/voters", batch([numbered(9, nina)])).status() == 204
+    town.expect_reopened(1, "roll_changed")
+    expect town.verdict(1, 2) == "appealable: not_own_hand"
+    expect town.verdict(1, 3) == "appealable: not_on_roll"
+    expect verdict(town.review(1, 1, not_on_roll)) == "appealable: not_on_roll"
+
+    before = town.olga.get("{town.path}/lines").body
+    expect town.officer.post("/voters/9/moves", `{"on":"2026-12-10","to":"Au 10"}`).status() == 200
+    expect town.olga.get("{town.path}/lines").body == before
+  })
+}
+
+type AppealSoFar = open | pending | lapsed | dismissed
+type RollRoute = put | batch | move
+
+test "any route reopens a line that comes to fit, whatever its appeal, unless it's certified"
+    with scenarios {
+  with_server(() => {
+    town = past_deadline(threshold: 1, lines: 1)
+    certified = town.officer.post("/petitions", terms(2, id_of("olga"))).text_at("id")
+    done = Commune { ..town, path: "/petitions/{certified}" }
+    _ = done.register(1, 1)
+    _ = town.officer.put("/voters/9", nina.replace("Au 9", "Au 1"))
+    for petition in [town, done] {
+      _ = petition.enter(1, 1, by_nina.replace("Neu", "NEU."))
+      _ = petition.review(1, 1, not_on_roll)
+    }
+
+    appeal = each(AppealSoFar.all)
+    if appeal is :pending | :dismissed { _ = town.appeal(1, 1) }
+    if appeal is :dismissed { _ = town.dismiss(1, 1) }
+    wait(day * if appeal is :lapsed { 11 } else { 5 })
+    _ = done.close()
+    expect done.certify().status() == 201
+    issued = done.olga.get("{done.path}/certificate").body
+
+    _ = match each(RollRoute.all) {
+      :put => town.officer.put("/voters/9", nina)
+      :batch => town.officer.post("/voters", batch([numbered(8, nina), numbered(9, nina)]))
+      :move => town.officer.post("/voters/9/moves", `{"on":"2026-11-20","to":"Au 9"}`)
+    }
+
+    town.expect_reopened(1, "roll_changed")
+    expect done.olga.get("{done.path}/certificate").body == issued
+  })
+}
+
 // The model below has two sheets of three lines. Sheet 1 came before Lea's 18th birthday and before
 // the day on which Anna may turn out to have left, and sheet 2 came after both.
 type Spot = Int where 0 <= it < 6
