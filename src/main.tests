@@ -941,7 +941,7 @@ fn sent_record(person: plain.Person, record: plain.Record) -> Text {
     .put("from", "2010-01-01")
     .put("surname", "Frei")
     .put("given_name", person.name)
-    .put("address", "Au 2")
+    .put("address", record.address)
   if record.left_on is some(left) { period = period.put("until", "{left}") }
   `{"born":"` + "{record.born}" + `","periods":[` + period.finish() + "]}"
 }
@@ -975,6 +975,7 @@ fn Commune.send(self, by: plain.Actor, task: plain.Task) -> Reply {
       :review(some(person)) =>
         town.review(number, line, json.object().put("voter", voter_id(person)).finish())
       :review(none) => town.review(number, line, `{"defect":"blank"}`)
+      :not_on_roll => town.review(number, line, not_on_roll)
       :appeal => town.appeal(number, line)
       :rule(some(person)) => town.uphold(number, line, voter_id(person))
       :rule(none) => town.dismiss(number, line)

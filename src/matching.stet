@@ -48,11 +48,27 @@ fn Written.keys(self) -> Keys { keys(@surname, @given_name, @address) }
 
 fn keys_of(period: Period) -> Keys { keys(period.surname, period.given_name, period.address) }
 
+// A date of birth, a surname, a given name and an address, as they're compared.
+pub type Identity = (Date, Text, Text, Text)
+
+// It's none unless all four cells are filled in.
+pub fn Written.identity(self) -> Identity? {
+  born = try @born
+  Keys { surname, given_name, address } = @keys()
+  if surname == "" or given_name == "" or address == "" { return none }
+  (born, surname, given_name, address)
+}
+
+// What the voter would write in one of their periods.
+pub fn identity_in(voter: Voter, period: Period) -> Identity? {
+  Period { surname, given_name, address, .. } = period
+  Written { surname, given_name, born: voter.born, address }.identity()
+}
+
 // Whether all four cells are filled in, and agree with the voter's record.
 pub fn Written.fits_exactly(self, voter: Voter) -> Bool {
-  read_as = @keys()
-  if read_as.surname == "" or read_as.given_name == "" or read_as.address == "" { return false }
-  @born == voter.born and voter.periods.any(period => keys_of(period) == read_as)
+  identity = @identity() else return false
+  @born == voter.born and voter.periods.any(period => identity_in(voter, period) == identity)
 }
 
 // Returns the voter that the line fits exactly, unless it fits none or several.

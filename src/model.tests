@@ -8,8 +8,12 @@ import ./samples { date }
 pub type Person = anna | lea | hans
 pub type Actor = officer | carl | dora | olga
 
-// All that the roll says of someone. `born` differs from what they write if the roll is wrong.
-pub data Record { born: Date, left_on: Date? = none }
+// All that the roll says of someone. They write their birthday and Au 2, unless the roll is wrong.
+pub data Record { born: Date, left_on: Date? = none, address: Text = "Au 2" }
+
+fn Record.fits(self, person: Person, writer: Person?) -> Bool {
+  writer == person and @born == person.birthday() and @address == "Au 2"
+}
 
 pub fn Person.birthday(self) -> Date {
   date(if self is :lea { "2009-02-15" } else { "1980-05-17" })
@@ -24,7 +28,7 @@ pub fn received_on(sheet: Int) -> Date {
 pub const lines_per_sheet = 3
 
 // Where a step takes a Person?, none is a smudged entry, a blank line or a dismissed appeal.
-pub type LineStep = enter(Person?) | review(Person?) | appeal | rule(Person?) | strike
+pub type LineStep = enter(Person?) | review(Person?) | not_on_roll | appeal | rule(Person?) | strike
 pub type Task = register(Int) | withdraw(Int) | on_line(Int, Int, LineStep) | close | certify
 pub type Step = task(Actor, Int, Task) | correct(Person, Record) | next_day | crash
 
@@ -36,9 +40,10 @@ data Signature {
   sheet: Int,
   line: Int,
   entered_by: Actor? = none,
+  writer: Person? = none,
   signer: Person? = none,
   is_automatic: Bool = false,
-  is_blank: Bool = false,
+  defect: Text? = none,
   is_struck: Bool = false,
   is_counted: Bool = false,
   appeal: Appeal = :decided,
@@ -70,13 +75,13 @@ fn Petition.reason(self, it: Signature) -> Text? {
   if received_on(it.sheet) > @deadline { return "received_late" }
   if it.entered_by is none { return "not_entered" }
   if it.is_struck { return "struck_out" }
-  if it.is_blank { return "blank" }
+  if it.defect is some(defect) { return defect }
   signer = it.signer else return "in_review"
   if it.is_counted { none } else { @bar(signer, it.sheet) else "duplicate" }
 }
 
 fn Petition.is_rejected(self, it: Signature) -> Bool {
-  @reason(it) is some("blank" | "not_resident" | "under_age" | "duplicate")
+  @reason(it) is some("blank" | "not_on_roll" | "not_resident" | "under_age" | "duplicate")
 }
 
 fn Petition.standing(self, it: Signature) -> Text {
@@ -143,9 +148,20 @@ fn Petition.decide(edit self, at: Int, signer: Person?, appeal: Appeal) {
   @signatures[at] = Signature {
     ..@signatures[at],
     signer,
-    is_blank: signer is none,
+    defect: if signer is none { Text("blank") } else { none },
     is_counted,
     appeal,
+  }
+}
+
+fn Petition.reopen(edit self, at: Int) {
+  it = copy @signatures[at]
+  @signatures[at] = Signature {
+    ..it,
+    signer: none,
+    defect: none,
+    is_automatic: false,
+    is_counted: false,
   }
 }
 
@@ -173,7 +189,8 @@ fn Petition.step_line(edit self, by: Actor, at: Int, step: LineStep) {
       refuse_if(@reason(it) == "received_late", "received_late")
       refuse_if(it.entered_by is not none, "already_entered")
       @signatures[at].entered_by = by
-      if writer is some(person) and @roll[Int(person)].born == person.birthday() {
+      @signatures[at].writer = writer
+      if writer is some(person) and @roll[Int(person)].fits(person, writer) {
         @signatures[at].is_automatic = true
         @decide(at, person, @new_appeal())
       }
@@ -182,6 +199,10 @@ fn Petition.step_line(edit self, by: Actor, at: Int, step: LineStep) {
       refuse_if(@standing(it) != "in_review", "not_in_review")
       refuse_if(it.entered_by == by, "same_clerk")
       @decide(at, signer, @new_appeal())
+    }
+    :not_on_roll => {
+      @step_line(by, at, :review(none))
+      @signatures[at].defect = "not_on_roll"
     }
     :appeal => {
       refuse_if(not @is_rejected(it) or it.appeal is not :until(_), "not_appealable")
@@ -209,7 +230,7 @@ fn Petition.step_line(edit self, by: Actor, at: Int, step: LineStep) {
 
 fn Task.actors(self) -> List<Actor> {
   match self {
-    :register(_) | :on_line(_, _, :enter(_) | :review(_)) => [:carl, :dora]
+    :register(_) | :on_line(_, _, :enter(_) | :review(_) | :not_on_roll) => [:carl, :dora]
     :on_line(_, _, :appeal) => [:olga]
     :withdraw(_) | :on_line(_, _, :rule(_) | :strike) | :close | :certify => [:officer]
   }
@@ -256,9 +277,14 @@ fn Petition.correct(edit self, person: Person, record: Record) {
   was = copy self
   @roll[Int(person)] = record
   for at, it in was.signatures {
+    fits = record.fits(person, it.writer)
+    if it.defect == "not_on_roll" and fits and not was.roll[Int(person)].fits(person, it.writer) {
+      @reopen(at)
+    }
+
     if it.signer != person { continue }
-    if it.is_automatic and record.born != person.birthday() {
-      @signatures[at] = Signature { ..it, signer: none, is_automatic: false, is_counted: false }
+    if it.is_automatic and not fits {
+      @reopen(at)
     } else if @bar(person, it.sheet) != was.bar(person, it.sheet) {
       @decide(at, person, if was.standing(it) == "under_appeal" { :pending } else { @new_appeal() })
     }
@@ -339,6 +365,7 @@ fn draw_correction(edit rng: random.Rng) -> Step {
     Record { born, left_on: received_on(2) },
     Record { born: date("2009-02-14") },
     Record { born: date("2009-02-16") },
+    Record { born, address: "Au 3" },
   ]))
 }
 
@@ -349,7 +376,7 @@ fn draw_task(edit rng: random.Rng, kind: Int) -> Step {
     0 | 1 => :register(sheet)
     2 => :withdraw(sheet)
     3..=6 => :on_line(sheet, line, :enter(person))
-    7 | 8 => :on_line(sheet, line, :review(person))
+    7 | 8 => :on_line(sheet, line, if rng.below(4) == 0 { :not_on_roll } else { :review(person) })
     9 | 10 => :on_line(sheet, line, :appeal)
     11 | 12 => :on_line(sheet, line, :rule(person))
     13 => :on_line(sheet, line, :strike)
@@ -359,6 +386,18 @@ fn draw_task(edit rng: random.Rng, kind: Int) -> Step {
 
   by = if rng.below(10) == 0 { draw(edit rng, Actor.all) } else { draw(edit rng, task.actors()) }
   :task(by, rng.below(2), task)
+}
+
+// What each line was that has gone back to review.
+fn Petition.reopened_since(self, was: Petition) -> List<Text> {
+  was.signatures.filter_map(old_line => {
+    it = try @signatures.first_where(it => it.sheet == old_line.sheet and it.line == old_line.line)
+    if @reason(it) != "in_review" or was.reason(old_line) is some("not_entered" | "in_review") {
+      return none
+    }
+
+    old_line.defect else "matched"
+  })
 }
 
 // main.tests always runs the seeds below this, as well as generated ones.
@@ -371,6 +410,10 @@ test "the fixed seeds reach every refusal, reason and outcome" {
     for step in draw_steps(u64(seed)) {
       was = copy model
       if model.apply(step) is some(code) { reached.add(code) }
+      for at, petition in model.petitions {
+        reached.extend(petition.reopened_since(was.petitions[at]).map(why => "reopened: {why}"))
+      }
+
       if step is :task(_, at, :on_line(_, _, :strike)) {
         (earlier, later) = (was.petitions[at], model.petitions[at])
         if earlier.lower() == later.lower()
@@ -395,9 +438,10 @@ test "the fixed seeds reach every refusal, reason and outcome" {
     """
   on_certificates = """
     succeeded failed counted received_late not_entered in_review struck_out blank not_resident
-    under_age duplicate
+    under_age duplicate not_on_roll
     """
   for code in refusals.words() { expect reached.has(code) }
   for word in on_certificates.words() { expect reached.has("certified: {word}") }
+  for why in ["not_on_roll", "matched"] { expect reached.has("reopened: {why}") }
   expect reached.has("a duplicate steps in")
 }

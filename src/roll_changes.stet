@@ -12,6 +12,7 @@ pub fn save(edit state: State, tx: Tx, id: VoterId, voter: Voter) {
   claim if is_valid(old state) { is_valid(state) }
   claim state.voters.row(id) == voter
   claim validity.spares_certified_lines(old state, state)
+  claim validity.overlooks_no_signer(old state, state)
 
   if state.voters.get(id) == voter { return }
   state.voters.put(id, voter)

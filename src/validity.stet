@@ -2,6 +2,7 @@
 // each certificate. None of this runs. `State.rules` has it proved for every route.
 import ./calendar
 import ./line { Line, Stage, could_vote }
+import ./matching { Identity }
 import ./roll { Voter, VoterId }
 import ./state { LineKey, State }
 
@@ -103,6 +104,36 @@ pub spec fn certifies_truly(before: State, after: State, now: Moment) -> Bool {
         and issued.at == now
         and if calendar.day_of(now) returns today { issued.day == today }
     }
+  }
+}
+
+// A change doesn't leave a line rejected as not on the roll if it has just come to fit someone.
+pub spec fn overlooks_no_signer(before: State, after: State) -> Bool {
+  every key: LineKey {
+    every identity: Identity {
+      every id: VoterId {
+        if is_missing(after, key, identity) and goes_by(after.voters.row(id), identity) {
+          goes_by(before.voters.row(id), identity)
+        }
+      }
+    }
+  }
+}
+
+// The line is rejected as not on the roll, that's what it says, and its petition isn't certified.
+pub spec fn is_missing(state: State, key: LineKey, identity: Identity) -> Bool {
+  state.certificates.row(key.0) is none
+    and state.lines.row(key) is some(line)
+    and line.stage is :rejected(:defective(:not_on_roll), _)
+    and line.entry is some(entry)
+    and not if entry.written.identity() returns written { written != identity }
+}
+
+pub spec fn goes_by(record: Voter?, identity: Identity) -> Bool {
+  opaque
+  voter = record else return false
+  any period in voter.periods {
+    if matching.identity_in(voter, period) returns known { known == identity }
   }
 }
 
