@@ -13,8 +13,6 @@ SPEC.md leaves these open. Each says what the program does today.
 - **When does someone born on 29 February come of age?** On 1 March, the later of the two readings.
 - **May a petition be certified with unresolved lines?** Yes, once they can't change the outcome.
   The certificate lists them as unresolved, and they aren't counted.
-- **Should a `not_on_roll` line be reopened when its signer is added to the roll late?** It isn't.
-  Once its appeal has lapsed or been dismissed, that valid signature is lost. It could go to review.
 - **Should a match that a person made be reviewed again if the voter's name or birthday changes?** It
   isn't. So if their number turns out to be someone else's, the line counts for that person until
   it's struck, and its signer can count a second time. Two records of one person allow that too.
@@ -49,10 +47,12 @@ SPEC.md leaves these open. Each says what the program does today.
 - When a voter's record changes, the lines that are tied to them are judged again, even after an
   appeal. A new rejection gets a new time for appeal, and an automatic match that no longer fits
   goes to review, which ends any appeal. A match is automatic until a review or an upheld appeal
-  names the voter. Other lines aren't matched again, so one that was rejected as `not_on_roll` takes
-  an appeal.
+  names the voter.
 - Those lines are judged again in order of sheet and line. One that becomes valid counts at once if
   its voter isn't counted just then, even ahead of a duplicate that was waiting.
+- When a record is added or changed so that a `not_on_roll` line fits it exactly and didn't before,
+  the line goes to review. That ends any appeal, even a decided one, and holds on a closed petition
+  too. Other defects stand.
 - An appeal can't overrule the roll. The officer corrects the roll if it's wrong. A ruling can't be
   appealed, even if it leaves the line a duplicate.
 - An import that changes the signers of some 20,000 uncertified lines can get 422, and saves nothing.

@@ -75,6 +75,9 @@ A line's `standing` is `counted` or `excluded`, or it's unresolved: `not_entered
 `appealable` or `under_appeal`. `lower` is the counted lines, and `upper` adds the unresolved ones.
 While `takes_sheets` is true, `upper` covers only the sheets so far, and the outcome is never `failed`.
 
+A `not_on_roll` line goes back to review when a record is added or changed so that the line comes to
+fit it exactly. One that only roughly fits isn't reopened, so it's lost unless it's appealed in time.
+
 ## What's proved, checked and tested
 
 The proofs take the store's word for what its tables do. They cover calls that return, so they don't
@@ -86,6 +89,8 @@ rule out a panic, which fails one request and saves nothing.
   of receipt, however the roll changes. A line that's rejected for age or residence has that defect.
 - Until then, too, a line counts only for a voter whom it fits exactly, or whom a review or an upheld
   appeal named.
+- Until then, no change leaves a line rejected as `not_on_roll` if it makes a record fit that line
+  exactly which didn't before.
 - A line is a duplicate only while its voter is counted, so one steps in if the counted line is lost.
 - A certificate's totals are those of all its petition's saved lines on that day. It says success
   only if the counted lines reach the threshold, and failure only if the petition was closed and
@@ -94,7 +99,7 @@ rule out a panic, which fails one request and saves nothing.
   receipt, an entry or a struck line, and a closed petition gains and loses no lines.
 - An entry names the clerk who made it, and that clerk can't decide the line while it's in review.
 
-The first four hold of data that began empty under this version. Nothing reads all of the saved rows
+The rules on who is counted hold of data that began empty under this version. Nothing reads all of the saved rows
 to check them.
 
 **Proved of the functions that the routes call.** That a route passes them the right caller, day and

@@ -231,7 +231,7 @@ pub fn Line.recheck(edit self, signer: Signer, act: Act) {
 
   fits = @entry is some(entry) and entry.written.fits_exactly(signer.voter)
   if not fits and not @was_confirmed_as(signer.id) {
-    @step(:roll_changed, :in_review, act)
+    @reopen(:roll_changed, act)
   } else if not @stage.agrees_with(signer.voter, @received_on) {
     appeal: Appeal = if @stage is :rejected(_, :pending) {
       :pending
@@ -241,6 +241,13 @@ pub fn Line.recheck(edit self, signer: Signer, act: Act) {
 
     @step(:roll_changed, judge(signer, @received_on, appeal), act)
   }
+}
+
+// Sends the line back to review, which ends any appeal. `cause` says why, in its history.
+pub fn Line.reopen(edit self, cause: Action, act: Act) {
+  claim @stage == :in_review
+
+  @step(cause, :in_review, act)
 }
 
 // Whether a person has said that the line is this voter's. An appeal or its dismissal names nobody.

@@ -65,8 +65,16 @@ pub fn identity_in(voter: Voter, period: Period) -> Identity? {
   Written { surname, given_name, born: voter.born, address }.identity()
 }
 
+pub fn identities(voter: Voter) -> List<Identity?> {
+  voter.periods.map(period => identity_in(voter, period))
+}
+
 // Whether all four cells are filled in, and agree with the voter's record.
 pub fn Written.fits_exactly(self, voter: Voter) -> Bool {
+  claim result
+    == (@identity() is some(read_as)
+      and any period in voter.periods { identity_in(voter, period) == read_as })
+
   identity = @identity() else return false
   @born == voter.born and voter.periods.any(period => identity_in(voter, period) == identity)
 }

@@ -3,18 +3,28 @@
 import server/saved_state { Tx }
 import ./access
 import ./line { Act }
+import ./matching { Identity }
 import ./roll { Voter, VoterId }
 import ./sheets
 import ./state { LineKey, State }
-import ./validity { counts_once, has_no_vacancy, has_no_vacancy_but, is_up_to_date, is_valid }
+import ./validity {
+  counts_once, goes_by, has_no_vacancy, has_no_vacancy_but, is_missing, is_up_to_date, is_valid,
+  stage_at,
+}
 
 pub fn save(edit state: State, tx: Tx, id: VoterId, voter: Voter) {
   claim if is_valid(old state) { is_valid(state) }
   claim state.voters.row(id) == voter
   claim validity.spares_certified_lines(old state, state)
   claim validity.overlooks_no_signer(old state, state)
+  claim every key: LineKey {
+    every identity: Identity {
+      if is_missing(state, key, identity) { is_missing(old state, key, identity) }
+    }
+  }
 
-  if state.voters.get(id) == voter { return }
+  earlier = state.voters.get(id)
+  if earlier == voter { return }
   state.voters.put(id, voter)
   keys = state.lines.all_with_key(it => it.signer, id).keys()
   groups = keys.chunks_by(key => key.0)
@@ -33,8 +43,64 @@ pub fn save(edit state: State, tx: Tx, id: VoterId, voter: Voter) {
 
     petition_id = on_petition[0].0
     if state.certificates.has(petition_id) { continue }
-    petition = state.petitions.get(petition_id) else panic("a line's petition is never removed")
-    judge_again(edit state, petition_id, on_petition, id, voter, access.act_on(petition, tx))
+    judge_again(edit state, petition_id, on_petition, id, voter, act_on(state, tx, petition_id))
+  }
+
+  reopen_new_fits(edit state, tx, earlier, voter)
+}
+
+fn act_on(state: State, tx: Tx, petition_id: Str) -> Act {
+  petition = state.petitions.get(petition_id) else panic("a line's petition is never removed")
+  access.act_on(petition, tx)
+}
+
+// Sends a line that's rejected as not on the roll to review, if it fits the voter's new record
+// exactly and didn't fit the earlier one.
+fn reopen_new_fits(edit state: State, tx: Tx, earlier: Voter?, voter: Voter) {
+  claim if is_valid(old state) { is_valid(state) }
+  claim validity.spares_certified_lines(old state, state)
+  claim every key: LineKey {
+    every identity: Identity {
+      if is_missing(state, key, identity) and goes_by(voter, identity) {
+        goes_by(earlier, identity)
+      }
+    }
+  }
+
+  known = if earlier is some(record) { matching.identities(record) } else { List<Identity?>() }
+  identities = matching.identities(voter)
+  for done, found in identities {
+    invariant every key: LineKey {
+      every identity: Identity {
+        if is_missing(state, key, identity) and identities[..done].has(identity) {
+          known.has(identity)
+        }
+      }
+    }
+
+    identity = found else continue
+    if not known.has(identity) { reopen_all(edit state, tx, identity) }
+  }
+}
+
+fn reopen_all(edit state: State, tx: Tx, identity: Identity) {
+  claim every key: LineKey { not is_missing(state, key, identity) }
+  claim every key: LineKey {
+    state.lines.row(key) == (old state).lines.row(key)
+      or (is_missing(old state, key, identity)
+        and stage_at(state, key) == :in_review
+        and state.lines.row(key)?.entry == (old state).lines.row(key)?.entry)
+  }
+
+  keys = state.lines.all_with_key(it => it.not_on_roll, identity).keys()
+  for done, key in keys {
+    invariant every other: LineKey {
+      if is_missing(state, other, identity) { keys[done..].has(other) }
+    }
+
+    if state.certificates.has(key.0) { continue }
+    act = act_on(state, tx, key.0)
+    _ = state.lines.update(key, line => line.reopen(:roll_changed, act))
   }
 }
 

@@ -70,6 +70,7 @@ fn put_many(officer: Officer, request: Request, sent: Import) -> Response {
     spec before = state
     for voter in sent.voters {
       invariant validity.spares_certified_lines(before, state)
+      invariant validity.overlooks_no_signer(before, state)
       invariant if validity.is_valid(before) { validity.is_valid(state) }
 
       roll_changes.save(edit state, tx, voter.id, Voter {

@@ -5,7 +5,7 @@ import server/store
 import ./access
 import ./certificate { Certificate }
 import ./line { Line }
-import ./matching { Roll }
+import ./matching { Identity, Roll }
 import ./petition { Petition }
 import ./roll { VoterId }
 import ./validity
@@ -15,11 +15,13 @@ pub type SheetNumber = Int where 1 <= it <= 999_999_999
 // A petition's id, the number on the sheet, and the line's number on that sheet, counting from 1.
 pub type LineKey = (Text, Int, Int)
 
-// The first two are by petition and voter. `signer` finds a voter's lines on every petition.
+// The first two are by petition and voter. `signer` finds a voter's lines on every petition, and
+// `not_on_roll` the lines that were rejected as that, by what's written on them.
 pub data LineIndexes {
   counted: store.Index<(Text, Int)>,
   duplicates: store.Index<(Text, Int)>,
   signer: store.Index<Int>,
+  not_on_roll: store.Index<Identity>,
 }
 
 pub LineIndexes is store.Indexes<LineKey, Line> {
@@ -28,6 +30,11 @@ pub LineIndexes is store.Indexes<LineKey, Line> {
     if line.stage is :counted(voter) { @counted.add_unique((key.0, voter)) }
     if line.stage is :rejected(:duplicate(voter), _) { @duplicates.add((key.0, voter)) }
     if line.stage.voter() is some(voter) { @signer.add(voter) }
+    if line.stage is :rejected(:defective(:not_on_roll), _)
+        and line.entry is some(entry)
+        and entry.written.identity() is some(identity) {
+      @not_on_roll.add(identity)
+    }
   }
 }
 
