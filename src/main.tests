@@ -813,6 +813,100 @@ test "any route reopens a line that comes to fit, whatever its appeal, unless it
   })
 }
 
+const eva = `{"born":"1975-01-01","periods":[{"from":"2001-01-01","surname":"Frei","given_name":"Eva","address":"Au 2"}]}`
+
+// Line 1 of two counts for Anna, who is voter 1, on the second clerk's word.
+fn with_anna_named() -> Commune {
+  town = past_deadline(threshold: 2, lines: 2)
+  _ = town.officer.put("/voters/1", anna)
+  _ = town.enter(1, 1, by_anna.replace("Anna", "A."))
+  expect verdict(town.review(1, 1, `{"voter":1}`)) == "counted"
+  town
+}
+
+test "a reviewed line doesn't count for whoever takes over its voter's number" with scenarios {
+  with_server(() => {
+    town = with_anna_named()
+    _ = town.officer.put("/voters/1", eva)
+    _ = town.officer.put("/voters/2", anna)
+    expect verdict(town.enter(1, 2, by_anna)) == "counted"
+    expect town.totals() == "1 to 2, undecided"
+    town.expect_reopened(1, "roll_changed")
+    decided = town.review(1, 1, `{"voter":2}`)
+    expect verdict(decided) == "appealable: duplicate" and decided.int_at("duplicate_of.line") == 2
+  })
+}
+
+test "a reviewed line outlasts a move or an added name, but not its voter's birthday or name"
+    with scenarios {
+  with_server(() => {
+    town = with_anna_named()
+    as_keller = `,"until":"2026-12-10"},{"from":"2026-12-10","surname":"Keller","given_name":"Anna","address":"Seeweg 3"}]`
+    married = anna.replace("Müller", "Mueller").replace("}]", as_keller)
+    for record in [married, married.replace("Bahnhofstrasse", "Au")] {
+      expect town.officer.put("/voters/1", record).status() == 200
+      expect town.verdict(1, 1) == "counted"
+    }
+
+    with_berta = married.replace(`"Keller","given_name":"Anna"`, `"Keller","given_name":"Berta"`)
+    _ = town.officer.put(
+      "/voters/1",
+      each(
+        married.replace("1980-05-17", "1980-05-18"),
+        married.replace("Mueller", "Keller"),
+        Text(anna),
+        with_berta,
+      ),
+    )
+    town.expect_reopened(1, "roll_changed")
+  })
+}
+
+test "a line that was rejected or upheld on a person's word is reopened too" with scenarios {
+  with_server(() => {
+    town = past_deadline(threshold: 2, lines: 4)
+    _ = town.officer.put("/voters/1", anna)
+    for number in 1..=4 { _ = town.enter(1, number, smudged) }
+    _ = town.review(1, 1, `{"defect":"unidentifiable"}`)
+    _ = town.appeal(1, 1)
+    _ = town.uphold(1, 1, 1)
+    for number in 2..=4 { _ = town.review(1, number, `{"voter":1}`) }
+    _ = town.appeal(1, 2)
+    _ = town.strike(1, 4)
+    if each(false, true) {
+      _ = town.officer.post("/voters/1/moves", `{"on":"2026-11-20","to":null}`)
+    }
+
+    _ = town.officer.post("/voters", batch([numbered(1, eva)]))
+    for number in 1..=3 { town.expect_reopened(number, "roll_changed") }
+    expect town.verdict(1, 4) == "excluded: struck_out"
+  })
+}
+
+test "a reviewed line that fits the new record exactly is an automatic match from then on"
+    with scenarios {
+  with_server(() => {
+    town = past_deadline(threshold: 2, lines: 2)
+    _ = town.officer.put("/voters/1", anna.replace("1980", "1981"))
+    for number in 1..=2 {
+      _ = town.enter(1, number, by_anna)
+      _ = town.review(1, number, `{"voter":1,"note":"The roll has a slip."}`)
+    }
+
+    before = town.olga.get("{town.path}/lines").body
+    wait(day)
+    _ = town.officer.put("/voters/1", anna)
+    expect town.olga.get("{town.path}/lines").body == before
+
+    // A person's word would outlast another address, and does once it's given again.
+    _ = town.officer.put("/voters/1", anna.replace("Bahnhofstrasse", "Au"))
+    for number in 1..=2 { town.expect_reopened(number, "roll_changed") }
+    _ = town.review(1, 1, `{"voter":1}`)
+    _ = town.officer.put("/voters/1", anna.replace("Bahnhofstrasse", "Seeweg"))
+    expect town.verdict(1, 1) == "counted"
+  })
+}
+
 // The model below has two sheets of three lines. Sheet 1 came before Lea's 18th birthday and before
 // the day on which Anna may turn out to have left, and sheet 2 came after both.
 type Spot = Int where 0 <= it < 6
