@@ -1031,13 +1031,22 @@ test "each voter with a valid line counts once, and only new facts widen the tot
 
 // These compare every answer with that of the fuller model in model.tests.
 fn sent_record(person: plain.Person, record: plain.Record) -> Text {
-  var period = json.object()
-    .put("from", "2010-01-01")
-    .put("surname", "Frei")
-    .put("given_name", person.name)
-    .put("address", record.address)
-  if record.left_on is some(left) { period = period.put("until", "{left}") }
-  `{"born":"` + "{record.born}" + `","periods":[` + period.finish() + "]}"
+  periods = List.filled_by(record.surnames.size, at => {
+    var period = json.object()
+      .put("from", "{2010 + at}-01-01")
+      .put("surname", record.surnames[at])
+      .put("given_name", person.name)
+      .put("address", record.address)
+    if at + 1 < record.surnames.size {
+      period = period.put("until", "{2011 + at}-01-01")
+    } else if record.left_on is some(left) {
+      period = period.put("until", "{left}")
+    }
+
+    period.finish()
+  })
+
+  `{"born":"` + "{record.born}" + `","periods":[` + periods.join(",") + "]}"
 }
 
 fn sent_entry(writer: plain.Person?) -> Text {

@@ -79,6 +79,13 @@ pub fn Written.fits_exactly(self, voter: Voter) -> Bool {
   @born == voter.born and voter.periods.any(period => identity_in(voter, period) == identity)
 }
 
+// A surname with its given name, as they're compared.
+pub type Name = (Text, Text)
+
+pub fn name_in(period: Period) -> Name {
+  (spelling.key(period.surname), spelling.key(period.given_name))
+}
+
 // Returns the voter that the line fits exactly, unless it fits none or several.
 pub fn certain_match(roll: Roll, written: Written) -> (VoterId, Voter)? {
   claim if result is some((id, voter)) { roll.row(id) == voter and written.fits_exactly(voter) }

@@ -8,11 +8,17 @@ import ./samples { date }
 pub type Person = anna | lea | hans
 pub type Actor = officer | carl | dora | olga
 
-// All that the roll says of someone. They write their birthday and Au 2, unless the roll is wrong.
-pub data Record { born: Date, left_on: Date? = none, address: Text = "Au 2" }
+// All that the roll says of someone. They write Frei, their birthday and Au 2, which the roll may
+// have wrong.
+pub data Record {
+  born: Date,
+  left_on: Date? = none,
+  address: Text = "Au 2",
+  surnames: List<Text> = ["Frei"],
+}
 
 fn Record.fits(self, person: Person, writer: Person?) -> Bool {
-  writer == person and @born == person.birthday() and @address == "Au 2"
+  writer == person and @born == person.birthday() and @address == "Au 2" and @surnames.has("Frei")
 }
 
 pub fn Person.birthday(self) -> Date {
@@ -275,15 +281,17 @@ fn Petition.perform(edit self, by: Actor, task: Task) {
 
 fn Petition.correct(edit self, person: Person, record: Record) {
   was = copy self
+  earlier = was.roll[Int(person)]
+  is_replaced =
+    record.born != earlier.born or earlier.surnames.any(it => not record.surnames.has(it))
   @roll[Int(person)] = record
   for at, it in was.signatures {
     fits = record.fits(person, it.writer)
-    if it.defect == "not_on_roll" and fits and not was.roll[Int(person)].fits(person, it.writer) {
-      @reopen(at)
-    }
+    if it.defect == "not_on_roll" and fits and not earlier.fits(person, it.writer) { @reopen(at) }
 
     if it.signer != person { continue }
-    if it.is_automatic and not fits {
+    if is_replaced { @signatures[at].is_automatic = true }
+    if @signatures[at].is_automatic and not fits {
       @reopen(at)
     } else if @bar(person, it.sheet) != was.bar(person, it.sheet) {
       @decide(at, person, if was.standing(it) == "under_appeal" { :pending } else { @new_appeal() })
@@ -366,6 +374,8 @@ fn draw_correction(edit rng: random.Rng) -> Step {
     Record { born: date("2009-02-14") },
     Record { born: date("2009-02-16") },
     Record { born, address: "Au 3" },
+    Record { born, surnames: ["Frei", "Keller"] },
+    Record { born, surnames: ["Keller"] },
   ]))
 }
 
@@ -396,7 +406,7 @@ fn Petition.reopened_since(self, was: Petition) -> List<Text> {
       return none
     }
 
-    old_line.defect else "matched"
+    old_line.defect else if old_line.is_automatic { "matched" } else { "named" }
   })
 }
 
@@ -442,6 +452,6 @@ test "the fixed seeds reach every refusal, reason and outcome" {
     """
   for code in refusals.words() { expect reached.has(code) }
   for word in on_certificates.words() { expect reached.has("certified: {word}") }
-  for why in ["not_on_roll", "matched"] { expect reached.has("reopened: {why}") }
+  for why in ["not_on_roll", "matched", "named"] { expect reached.has("reopened: {why}") }
   expect reached.has("a duplicate steps in")
 }

@@ -17,6 +17,7 @@ pub fn save(edit state: State, tx: Tx, id: VoterId, voter: Voter) {
   claim state.voters.row(id) == voter
   claim validity.spares_certified_lines(old state, state)
   claim validity.overlooks_no_signer(old state, state)
+  claim validity.keeps_no_stale_word(old state, state)
   claim every key: LineKey {
     every identity: Identity {
       if is_missing(state, key, identity) { is_missing(old state, key, identity) }

@@ -195,8 +195,9 @@ pub State is saved_state.Stored {
       proved require if validity.is_valid(before) { validity.is_valid(after) }
       proved require if validity.is_valid(before) { no_vacancy and judged_by_roll and judged_again }
 
-      // This is about what the roll said before the change, which isn't kept.
+      // These are about what the roll said before the change, which isn't kept.
       proved require validity.overlooks_no_signer(before, after)
+      proved require validity.keeps_no_stale_word(before, after)
 
       // A certificate stays true, since neither it nor its lines can change.
       proved require validity.certifies_truly(before, after, tx.now)

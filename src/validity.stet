@@ -2,7 +2,7 @@
 // each certificate. None of this runs. `State.rules` has it proved for every route.
 import ./calendar
 import ./line { Line, Stage, could_vote }
-import ./matching { Identity }
+import ./matching { Identity, Name }
 import ./roll { Voter, VoterId }
 import ./state { LineKey, State }
 
@@ -70,12 +70,14 @@ pub spec fn fits_roll(state: State, line: Line) -> Bool {
 // What's written on the line fits this voter exactly, or a second clerk or the officer named them.
 pub spec fn belongs_to(line: Line, id: VoterId, voter: Voter) -> Bool {
   opaque
-  is_named = any event in line.history {
+  entry = line.entry else return is_named(line, id)
+  if entry.written.fits_exactly(voter) returns fits { fits or is_named(line, id) }
+}
+
+pub spec fn is_named(line: Line, id: VoterId) -> Bool {
+  any event in line.history {
     event.action is :reviewed | :upheld and event.stage.voter() == id
   }
-
-  entry = line.entry else return is_named
-  if entry.written.fits_exactly(voter) returns fits { fits or is_named }
 }
 
 // A line is only set aside as a duplicate while its voter is counted on the same petition.
@@ -134,6 +136,55 @@ pub spec fn goes_by(record: Voter?, identity: Identity) -> Bool {
   voter = record else return false
   any period in voter.periods {
     if matching.identity_in(voter, period) returns known { known == identity }
+  }
+}
+
+// A change that takes a birthday or a name from a record leaves no line tied to it on a person's
+// word.
+pub spec fn keeps_no_stale_word(before: State, after: State) -> Bool {
+  every key: LineKey {
+    every id: VoterId {
+      if rests_on_word(after, key, id) {
+        keeps_birthday_and_names(before.voters.row(id), after.voters.row(id))
+      }
+    }
+  }
+}
+
+pub spec fn rests_on_word(state: State, key: LineKey, id: VoterId) -> Bool {
+  state.certificates.row(key.0) is none
+    and state.lines.row(key) is some(line)
+    and line.stage.voter() == id
+    and is_named(line, id)
+}
+
+pub spec fn keeps_birthday_and_names(earlier: Voter?, later: Voter?) -> Bool {
+  was = earlier else return true
+  later is some(voter) and voter.born == was.born and every name: Name {
+    if has_name(was, name) { has_name(voter, name) }
+  }
+}
+
+pub spec fn has_name(voter: Voter, name: Name) -> Bool {
+  opaque
+  any period in voter.periods {
+    if matching.name_in(period) returns known { known == name }
+  }
+}
+
+// So a line that still counts for such a record fits it exactly.
+pub proof fn replaced_record_counts_only_exact_fits(
+  before: State,
+  after: State,
+  key: LineKey,
+  id: VoterId,
+) {
+  require is_valid(after), keeps_no_stale_word(before, after), after.certificates.row(key.0) is none
+  require not keeps_birthday_and_names(before.voters.row(id), after.voters.row(id))
+  claim if after.lines.row(key) is some(line) and line.stage == :counted(id) {
+    line.entry is some(entry)
+      and after.voters.row(id) is some(voter)
+      and entry.written.fits_exactly(voter)
   }
 }
 
