@@ -13,9 +13,6 @@ SPEC.md leaves these open. Each says what the program does today.
 - **When does someone born on 29 February come of age?** On 1 March, the later of the two readings.
 - **May a petition be certified with unresolved lines?** Yes, once they can't change the outcome.
   The certificate lists them as unresolved, and they aren't counted.
-- **Should a match that a person made be reviewed again if the voter's name or birthday changes?** It
-  isn't. So if their number turns out to be someone else's, the line counts for that person until
-  it's struck, and its signer can count a second time. Two records of one person allow that too.
 - **Should a duplicate that's under appeal step in?** It does if there's no other, which ends its
   appeal. If it really was a namesake's, it then counts for the wrong voter, and can only be struck.
 - **Can a slip be undone?** Not an entry, a strike, or a sheet's day of receipt once a line is
@@ -33,6 +30,8 @@ SPEC.md leaves these open. Each says what the program does today.
 5. A doubtful line is decided by someone other than the clerk who entered it.
 6. A certificate gives a reason for every line that it doesn't count, and never changes.
 7. Organizers see only their own petitions, and only staff see the voter roll.
+8. No line goes on counting on a person's word once the birthday or name that they checked it
+   against is gone, unless it fits exactly.
 
 ## Other rules
 - A day is a day in Switzerland (Europe/Zurich), by the server's clock.
@@ -48,7 +47,12 @@ SPEC.md leaves these open. Each says what the program does today.
   appeal. A new rejection gets a new time for appeal, and an automatic match that no longer fits
   goes to review, which ends any appeal. A match is automatic until a review or an upheld appeal
   names the voter.
-- Those lines are judged again in order of sheet and line. One that becomes valid counts at once if
+- When a change alters a record's date of birth or removes a name that it had, every line that a
+  review or an upheld appeal tied to that voter goes to review, which ends any appeal. One that fits
+  the new record exactly becomes an automatic match instead, which adds nothing to its history. A
+  name is a surname with its given name, compared as in matching. A move or an added name doesn't
+  reopen such a line.
+- A voter's lines are judged again in order of sheet and line. One that becomes valid counts at once if
   its voter isn't counted just then, even ahead of a duplicate that was waiting.
 - When a record is added or changed so that a `not_on_roll` line fits it exactly and didn't before,
   the line goes to review. That ends any appeal, even a decided one, and holds on a closed petition

@@ -88,7 +88,7 @@ rule out a panic, which fails one request and saves nothing.
 - Until a petition is certified, a line counts only if its voter was 18 and on the roll on the day
   of receipt, however the roll changes. A line that's rejected for age or residence has that defect.
 - Until then, too, a line counts only for a voter whom it fits exactly, or whom a review or an upheld
-  appeal named.
+  appeal named. A change that takes a date of birth or a name from a record ends every such naming.
 - Until then, no change leaves a line rejected as `not_on_roll` if it makes a record fit that line
   exactly which didn't before.
 - A line is a duplicate only while its voter is counted, so one steps in if the counted line is lost.

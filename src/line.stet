@@ -3,10 +3,17 @@ import time { Date }
 import server/store
 import ./matching { Written }
 import ./roll { Ineligibility, Voter, VoterId, is_adult, is_resident }
-import ./validity { belongs_to, keeps_signer }
+import ./validity { belongs_to, is_named, keeps_signer }
 
 // A line exists from when its sheet is registered, so the totals allow for it before it's entered.
-pub data Line { received_on: Date, stage: Stage, entry: Entry? = none, history: List<Event> }
+pub data Line {
+  received_on: Date,
+  stage: Stage,
+  entry: Entry? = none,
+  history: List<Event>,
+  // Since a person last named its voter, that record has lost its date of birth or a name.
+  is_naming_stale: Bool = false,
+}
 
 pub Line is store.Row { removed = ["is_automatic"] }
 
@@ -102,6 +109,7 @@ pub fn Line.new(received_on: Date, deadline: Date, act: Act) -> Line {
 
 fn Line.step(edit self, action: Action, stage: Stage, act: Act, note: Note? = none) {
   @stage = stage
+  if action is :reviewed | :upheld { @is_naming_stale = false }
   @history.push(Event { at: act.at, by: act.by, action, stage, note })
 }
 
@@ -250,9 +258,22 @@ pub fn Line.reopen(edit self, cause: Action, act: Act) {
   @step(cause, :in_review, act)
 }
 
-// Whether a person has said that the line is this voter's. An appeal or its dismissal names nobody.
+// Whether a person's word that the line is this voter's still stands. An appeal or its dismissal
+// names nobody.
 fn Line.was_confirmed_as(self, id: VoterId) -> Bool {
-  @history.any(event => event.action is :reviewed | :upheld and event.stage.voter() == id)
+  claim result == is_named(self, id)
+
+  not @is_naming_stale
+    and @history.any(event => event.action is :reviewed | :upheld and event.stage.voter() == id)
+}
+
+// From now on the line is this voter's only while it fits them exactly, as an automatic match is.
+// That isn't a step, so the line keeps its note.
+pub fn Line.drop_naming(edit self, id: VoterId) {
+  claim not is_named(self, id)
+  claim self == Line { ..old self, is_naming_stale: @is_naming_stale }
+
+  if @was_confirmed_as(id) { @is_naming_stale = true }
 }
 
 // Whether what this stage says about its signer's eligibility is what the roll says.

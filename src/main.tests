@@ -530,7 +530,8 @@ test "an automatic match goes to review if its voter's record no longer fits" wi
     _ = town.enter(1, 1, by_anna)
     _ = town.enter(1, 2, smudged)
     _ = town.review(1, 2, `{"voter":1}`)
-    expect town.officer.post("/voters", batch([numbered(1, anna.replace("1980", "1981"))])).status()
+    expect town.officer.post("/voters", batch([numbered(1, anna.replace("Bahnhof", "See"))]))
+        .status()
       == 204
     expect town.verdict(1, 1) == "in_review" and town.verdict(1, 2) == "counted"
   })

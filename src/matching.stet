@@ -5,6 +5,7 @@ import time { Date }
 import server/store
 import ./roll { Period, Voter, VoterId }
 import ./spelling
+import ./validity
 
 pub type Cell = Text where it.size <= 200
 
@@ -84,6 +85,16 @@ pub type Name = (Text, Text)
 
 pub fn name_in(period: Period) -> Name {
   (spelling.key(period.surname), spelling.key(period.given_name))
+}
+
+// Whether the later record has another date of birth, or lacks a name that the earlier one had.
+pub fn is_replaced(earlier: Voter, later: Voter) -> Bool {
+  claim result == not validity.keeps_birthday_and_names(earlier, later)
+
+  if earlier.born != later.born { return true }
+  (had, has) =
+    (earlier.periods.map(period => name_in(period)), later.periods.map(period => name_in(period)))
+  had.any(name => not has.has(name))
 }
 
 // Returns the voter that the line fits exactly, unless it fits none or several.

@@ -26,6 +26,7 @@ pub fn save(edit state: State, tx: Tx, id: VoterId, voter: Voter) {
 
   earlier = state.voters.get(id)
   if earlier == voter { return }
+  is_replaced = earlier is some(record) and matching.is_replaced(record, voter)
   state.voters.put(id, voter)
   keys = state.lines.all_with_key(it => it.signer, id).keys()
   groups = keys.chunks_by(key => key.0)
@@ -44,7 +45,8 @@ pub fn save(edit state: State, tx: Tx, id: VoterId, voter: Voter) {
 
     petition_id = on_petition[0].0
     if state.certificates.has(petition_id) { continue }
-    judge_again(edit state, petition_id, on_petition, id, voter, act_on(state, tx, petition_id))
+    act = act_on(state, tx, petition_id)
+    judge_again(edit state, petition_id, on_petition, id, voter, is_replaced, act)
   }
 
   reopen_new_fits(edit state, tx, earlier, voter)
@@ -112,6 +114,7 @@ fn judge_again(
   keys: [LineKey],
   id: VoterId,
   voter: Voter,
+  is_replaced: Bool,
   act: Act,
 ) {
   proved require state.voters.row(id) == voter and every key in keys { key.0 == petition_id }
@@ -130,7 +133,10 @@ fn judge_again(
     }
 
     signer = sheets.signer(state, petition_id, id, voter)
-    _ = state.lines.update(key, line => line.recheck(signer, act))
+    _ = state.lines.update(key, line => {
+      if is_replaced { line.drop_naming(id) }
+      line.recheck(signer, act)
+    })
   }
 
   // This comes last, so that it only chooses among duplicates that are still valid.

@@ -74,8 +74,9 @@ pub spec fn belongs_to(line: Line, id: VoterId, voter: Voter) -> Bool {
   if entry.written.fits_exactly(voter) returns fits { fits or is_named(line, id) }
 }
 
+// `keeps_no_stale_word` says when a naming has to go stale.
 pub spec fn is_named(line: Line, id: VoterId) -> Bool {
-  any event in line.history {
+  not line.is_naming_stale and any event in line.history {
     event.action is :reviewed | :upheld and event.stage.voter() == id
   }
 }
