@@ -908,6 +908,68 @@ test "a reviewed line that fits the new record exactly is an automatic match fro
   })
 }
 
+const father = `{"born":"1950-02-03","periods":[{"from":"2001-01-01","surname":"Meier","given_name":"Hans","address":"Au 2"}]}`
+const by_father = `{"surname":"Meier","given_name":"Hans","born":"1950-02-03","address":"Au 2"}`
+
+// The father is voter 3, and counted by line 1. His son is voter 4, and counted by line 3. Line 2
+// could be either's, and is under appeal as the father's duplicate.
+fn with_disputed_duplicate(lines: Int) -> Commune {
+  town = past_deadline(threshold: 2, lines)
+  son = father.replace("1950-02-03", "1985-11-30")
+  _ = town.officer.post("/voters", batch([numbered(3, father), numbered(4, son)]))
+  _ = town.enter(1, 1, by_father)
+  _ = town.enter(1, 2, by_father.replace(`"born":"1950-02-03",`, ""))
+  _ = town.review(1, 2, `{"voter":3}`)
+  expect verdict(town.appeal(1, 2)) == "under_appeal: duplicate"
+  _ = town.enter(1, 3, by_father.replace("1950-02-03", "1985-11-30"))
+  town
+}
+
+test "a duplicate that's under appeal goes to review, and doesn't step in" with scenarios {
+  with_server(() => {
+    town = with_disputed_duplicate(lines: 3)
+    _ = town.strike(1, 1)
+    expect town.totals() == "1 to 2, undecided"
+    town.expect_reopened(2, "counted_line_lost")
+    if each(false, true) {
+      expect verdict(town.review(1, 2, `{"voter":3}`)) == "counted"
+    } else {
+      expect town.review(1, 2, `{"voter":4}`).int_at("duplicate_of.line") == 3
+    }
+  })
+}
+
+test "a duplicate that nobody disputes steps in, and the disputed one goes on waiting"
+    with scenarios {
+  with_server(() => {
+    town = with_disputed_duplicate(lines: 4)
+    _ = town.enter(1, 4, by_father)
+    if each(false, true) {
+      _ = town.appeal(1, 4)
+      _ = town.dismiss(1, 4)
+    }
+
+    _ = town.strike(1, 1)
+    disputed = town.olga.get(town.line(1, 2))
+    expect town.verdict(1, 4) == "counted" and town.totals() == "2 to 3, succeeded"
+    expect verdict(disputed) == "under_appeal: duplicate"
+    expect disputed.int_at("duplicate_of.line") == 4
+  })
+}
+
+test "every disputed duplicate goes to review if the roll takes the counted line away"
+    with scenarios {
+  with_server(() => {
+    town = with_disputed_duplicate(lines: 4)
+    _ = town.enter(1, 4, smudged)
+    _ = town.review(1, 4, `{"voter":3}`)
+    _ = town.appeal(1, 4)
+    _ = town.officer.put("/voters/3", father.replace("Au 2", "Au 3"))
+    for number in [2, 4] { town.expect_reopened(number, "counted_line_lost") }
+    town.expect_reopened(1, "roll_changed")
+  })
+}
+
 // The model below has two sheets of three lines. Sheet 1 came before Lea's 18th birthday and before
 // the day on which Anna may turn out to have left, and sheet 2 came after both.
 type Spot = Int where 0 <= it < 6
