@@ -108,6 +108,11 @@ pub fn Line.new(received_on: Date, deadline: Date, act: Act) -> Line {
 }
 
 fn Line.step(edit self, action: Action, stage: Stage, act: Act, note: Note? = none) {
+  // Only a ruling can make a disputed duplicate count.
+  proved require if @stage is :rejected(:duplicate(_), :pending) and stage is :counted(_) {
+    action == :upheld
+  }
+
   @stage = stage
   if action is :reviewed | :upheld { @is_naming_stale = false }
   @history.push(Event { at: act.at, by: act.by, action, stage, note })

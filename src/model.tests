@@ -171,14 +171,15 @@ fn Petition.reopen(edit self, at: Int) {
   }
 }
 
+// The duplicates that nobody disputes have their turn first, and any left waiting go to review.
 fn Petition.fill_vacancies(edit self) {
-  for takes_appealed in [false, true] {
+  for is_disputed in [false, true] {
     for at in 0..@signatures.size {
       it = @signatures[at]
       if @reason(it) == "duplicate"
           and @counted_line(it.signer) is none
-          and (takes_appealed or it.appeal != :pending) {
-        @signatures[at].is_counted = true
+          and is_disputed == (it.appeal == :pending) {
+        if is_disputed { @reopen(at) } else { @signatures[at].is_counted = true }
       }
     }
   }
@@ -411,7 +412,7 @@ fn Petition.reopened_since(self, was: Petition) -> List<Text> {
 }
 
 // main.tests always runs the seeds below this, as well as generated ones.
-pub const fixed_seeds = 40
+pub const fixed_seeds = 60
 
 test "the fixed seeds reach every refusal, reason and outcome" {
   var reached = Set<Text>()
@@ -426,6 +427,7 @@ test "the fixed seeds reach every refusal, reason and outcome" {
 
       if step is :task(_, at, :on_line(_, _, :strike)) {
         (earlier, later) = (was.petitions[at], model.petitions[at])
+        if not later.reopened_since(earlier).is_empty() { reached.add("reopened: disputed") }
         if earlier.lower() == later.lower()
             and Person.all.any(
               person => earlier.counted_line(person) != later.counted_line(person)
@@ -452,6 +454,9 @@ test "the fixed seeds reach every refusal, reason and outcome" {
     """
   for code in refusals.words() { expect reached.has(code) }
   for word in on_certificates.words() { expect reached.has("certified: {word}") }
-  for why in ["not_on_roll", "matched", "named"] { expect reached.has("reopened: {why}") }
+  for why in ["not_on_roll", "matched", "named", "disputed"] {
+    expect reached.has("reopened: {why}")
+  }
+
   expect reached.has("a duplicate steps in")
 }
