@@ -13,8 +13,6 @@ SPEC.md leaves these open. Each says what the program does today.
 - **When does someone born on 29 February come of age?** On 1 March, the later of the two readings.
 - **May a petition be certified with unresolved lines?** Yes, once they can't change the outcome.
   The certificate lists them as unresolved, and they aren't counted.
-- **Should a duplicate that's under appeal step in?** It does if there's no other, which ends its
-  appeal. If it really was a namesake's, it then counts for the wrong voter, and can only be struck.
 - **Can a slip be undone?** Not an entry, a strike, or a sheet's day of receipt once a line is
   entered or the petition is closed. A sheet that was wrongly dated late can't be appealed either.
 - **Whose words should a certificate show for a line under appeal?** Its `note` is the latest step's,
@@ -23,8 +21,8 @@ SPEC.md leaves these open. Each says what the program does today.
 ## Rules that must always hold
 1. No voter is counted twice on one petition.
 2. A signature counts only if its voter could vote in the commune on the day the sheet was received.
-3. A voter who has a valid line is counted, so if a counted line is struck out, a valid duplicate
-   takes its place.
+3. A voter who has a valid line that nobody disputes is counted, so if a counted line is struck out,
+   such a duplicate takes its place.
 4. Success is never declared on the strength of unresolved lines, nor failure while they, or a sheet
    that's still to come, could reach the threshold.
 5. A doubtful line is decided by someone other than the clerk who entered it.
@@ -61,8 +59,11 @@ SPEC.md leaves these open. Each says what the program does today.
   appealed, even if it leaves the line a duplicate.
 - An import that changes the signers of some 20,000 uncertified lines can get 422, and saves nothing.
   It has to be sent in smaller batches. A record of over 64 KiB can only be sent as an import.
-- The duplicate that takes a lost line's place is the first by sheet and line. One that's under
-  appeal is taken only if there's no other, which ends its appeal.
+- The duplicate that takes a lost line's place is the first by sheet and line that isn't under
+  appeal. If all of the voter's duplicates are, however the line was lost, they all go to review,
+  which ends their appeals.
+- A line that goes back to review shows why in its history, as `roll_changed` or
+  `counted_line_lost`, and the clerk who entered it still can't decide it.
 - Organizers see the note on a review, a strike or a ruling, but not the first clerk's doubt.
 - A petition's terms and organizers can't be changed, and closing it can't be undone.
 - A success may be certified before the deadline, and that closes the petition.

@@ -91,7 +91,7 @@ rule out a panic, which fails one request and saves nothing.
   appeal named. A change that takes a date of birth or a name from a record ends every such naming.
 - Until then, no change leaves a line rejected as `not_on_roll` if it makes a record fit that line
   exactly which didn't before.
-- A line is a duplicate only while its voter is counted, so one steps in if the counted line is lost.
+- A line is a duplicate only while its voter is counted.
 - A certificate's totals are those of all its petition's saved lines on that day. It says success
   only if the counted lines reach the threshold, and failure only if the petition was closed and
   would fall short even with every unresolved line.
@@ -108,6 +108,8 @@ inputs, and sends what they return, is only tested.
   say, and otherwise gives the decision that they say. So does judging it again after a change to
   the roll. A new rejection can be appealed for the petition's own `appeal_days`, unless it comes
   from a ruling, or the line is under appeal already.
+- If a voter's counted line is lost, a duplicate that isn't under appeal steps in. If there's none,
+  those that are go to review. No step but a ruling counts a duplicate that's under appeal.
 - No entry, review, appeal or ruling alters a line that's counted or excluded, and nor does waiting.
   Saving such a step leaves the other lines alone. While that's so, the totals only close in, and a
   decided outcome stands.

@@ -48,6 +48,7 @@ pub type Action =
   | upheld
   | dismissed
   | roll_changed
+  | counted_line_lost
 
 // The history says who did what, and the stage that this left the line in.
 pub data Event { at: Moment, by: Text, action: Action, stage: Stage, note: Note? }
@@ -300,6 +301,7 @@ pub fn Stage.agrees_with(self, voter: Voter, received_on: Date) -> Bool {
 
 // Counts a duplicate, since its voter's counted line has been lost.
 pub fn Line.promote(edit self, act: Act) {
+  proved require @stage is not :rejected(_, :pending)
   claim old @stage is :rejected(:duplicate(voter), _) and @stage == :counted(voter)
   claim keeps_signer(old self, self)
 

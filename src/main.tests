@@ -490,9 +490,9 @@ test "a duplicate that's under appeal may prove to be someone else's" with scena
     expect town.uphold(1, 2, 1).text_at("error") == "still_a_duplicate"
     expect verdict(town.uphold(1, 2, 2)) == "counted"
 
-    // If it's the only one left, it takes the place, and there's nothing more to appeal.
+    // If it's the only one left, a second clerk says whose it is.
     _ = town.strike(1, 3)
-    expect town.verdict(1, 4) == "counted"
+    expect town.verdict(1, 4) == "in_review"
   })
 }
 

@@ -86,30 +86,29 @@ pub fn save(edit state: State, key: LineKey, line: Line, act: Act) {
   if earlier_voter is some(voter) { fill_vacancy(edit state, key.0, voter, act) }
 }
 
-// If the voter has no counted line, counts their first duplicate by sheet and line. One that's
-// under appeal comes last, since it may yet prove to be someone else's.
+// If the voter has no counted line, counts their first duplicate by sheet and line that isn't under
+// appeal. If they all are, any of them may be someone else's, so they all go to review.
 pub fn fill_vacancy(edit state: State, petition_id: Str, voter: VoterId, act: Act) {
-  // If the voter had a duplicate on this petition, they now have a counted line.
-  claim every key: LineKey {
-    if key.0 == petition_id
-        and (old state).lines.row(key) is some(line)
-        and line.stage is :rejected(:duplicate(id), _)
-        and id == voter {
-      any other: LineKey {
-        other.0 == petition_id and state.lines.row(other)?.stage == :counted(voter)
-      }
-    }
+  // If the voter had a duplicate on this petition that nobody disputes, they're now counted.
+  claim if has_undisputed_duplicate(old state, petition_id, voter) {
+    validity.counts(state, petition_id, voter)
   }
 
   claim validity.spares_other_petitions(old state, state, petition_id)
 
-  // All that it ever does is to count one of that voter's duplicates, if they need it.
+  // It only changes that voter's duplicates, and only if they need it. A disputed one never counts,
+  // and only loses its appeal if there's no other.
   claim every key: LineKey {
     state.lines.row(key) == (old state).lines.row(key)
-      or (stage_at(old state, key) is some(:rejected(:duplicate(id), _))
+      or (stage_at(old state, key) is some(:rejected(:duplicate(id), appeal))
         and id == voter
-        and stage_at(state, key) == :counted(voter)
-        and not validity.counts(old state, petition_id, voter))
+        and not validity.counts(old state, petition_id, voter)
+        and if appeal is :pending {
+          stage_at(state, key) == :in_review
+            and not has_undisputed_duplicate(old state, petition_id, voter)
+        } else {
+          stage_at(state, key) == :counted(voter)
+        })
   }
 
   claim if counts_once(old state) { counts_once(state) }
@@ -120,8 +119,24 @@ pub fn fill_vacancy(edit state: State, petition_id: Str, voter: VoterId, act: Ac
 
   if state.is_counted(petition_id, voter) { return }
   waiting = state.lines.all_with_key(it => it.duplicates, (petition_id, voter)).to_list()
-  (key, _) = waiting.min_by(((_, line)) => line.stage is :rejected(_, :pending)) else return
-  _ = state.lines.update(key, line => line.promote(act))
+  if waiting.first_where(((_, line)) => line.stage is not :rejected(_, :pending))
+      is some((key, _)) {
+    _ = state.lines.update(key, line => line.promote(act))
+    return
+  }
+
+  for (key, _) in waiting {
+    _ = state.lines.update(key, line => line.reopen(:counted_line_lost, act))
+  }
+}
+
+spec fn has_undisputed_duplicate(state: State, petition_id: Str, voter: VoterId) -> Bool {
+  any key: LineKey {
+    key.0 == petition_id
+      and stage_at(state, key) is some(:rejected(:duplicate(id), appeal))
+      and id == voter
+      and appeal != :pending
+  }
 }
 
 pub fn stages(state: State, petition_id: Str) -> List<Stage> {
