@@ -970,6 +970,64 @@ test "every disputed duplicate goes to review if the roll takes the counted line
   })
 }
 
+const by_eva = `{"surname":"Frei","given_name":"Eva","born":"1975-01-01","address":"Au 2"}`
+
+data Notes is json.Json { note: Text?, appeal_note: Text? }
+
+fn notes_in(line: Str) -> (Text?, Text?) {
+  found = json.decode<Notes>(line) catch e { panic("{e}") }
+  (found.note, found.appeal_note)
+}
+
+test "a line shows the office's note, and the organizer's apart while it's under appeal"
+    with scenarios {
+  with_server(() => {
+    town = past_deadline(threshold: 1, lines: 2)
+    _ = town.officer.put("/voters/1", anna)
+    _ = town.enter(1, 1, by_anna)
+    _ = town.enter(1, 2, by_eva.replace("}", `,"doubt":"Same hand?"}`))
+    _ = town.review(1, 2, `{"defect":"not_own_hand","note":"Same hand as line 1."}`)
+    var reply = town.olga.post("{town.line(1, 2)}/appeal", `{"note":"The clerk is wrong."}`)
+    var expected: (Text?, Text?) = ("Same hand as line 1.", "The clerk is wrong.")
+    if each(false, true) {
+      reply = town.officer.post("{town.line(1, 2)}/dismiss", `{"note":"It is the same hand."}`)
+      expected = ("It is the same hand.", none)
+    }
+
+    expect town.certify().status() == 201
+    file = town.dora.get(town.line(1, 2))
+    for shown in [
+      town.olga.get("{town.path}/certificate").json_at("exclusions.0"),
+      town.olga.get("{town.path}/lines").json_at("lines.1"),
+      file.body,
+      reply.body,
+    ] {
+      expect notes_in(shown) == expected
+    }
+
+    expect file.text_at("file.history.3.note") == "The clerk is wrong."
+  })
+}
+
+test "the grounds of an appeal are shown for just as long as it's pending" with scenarios {
+  with_server(() => {
+    town = past_deadline(threshold: 1, lines: 2)
+    _ = town.officer.put("/voters/1", anna)
+    for number in 1..=2 { _ = town.enter(1, number, by_anna) }
+    expect notes_in(town.appeal(1, 2).body) == (none, "Please look again.")
+
+    _ = town.officer.post("/voters/1/moves", `{"on":"2026-11-20","to":null}`)
+    expect town.verdict(1, 2) == "under_appeal: not_resident"
+    expect notes_in(town.olga.get(town.line(1, 2)).body) == (none, "Please look again.")
+
+    _ = town.officer.put("/voters/1", eva)
+    expect notes_in(town.olga.get(town.line(1, 2)).body) == (none, none)
+    _ = town.review(1, 2, not_on_roll)
+    again = town.olga.post("{town.line(1, 2)}/appeal", `{"note":"She lives here."}`)
+    expect notes_in(again.body) == (none, "She lives here.")
+  })
+}
+
 // The model below has two sheets of three lines. Sheet 1 came before Lea's 18th birthday and before
 // the day on which Anna may turn out to have left, and sheet 2 came after both.
 type Spot = Int where 0 <= it < 6
