@@ -27,6 +27,13 @@ pub fn summary(state: State, key: LineKey, found: Line, today: Date) -> Summary 
   claim result.sheet == key.1 and result.line == key.2
   claim result.reason == found.stage.reason() and result.standing == found.stage.standing(today)
 
+  // The note is the office's, and never an organizer's words or the first clerk's doubt.
+  claim if result.note is some(note) {
+    any event in found.history {
+      event.note == note and event.action is not (:appealed | :entered)
+    }
+  }
+
   Summary {
     sheet: key.1,
     line: key.2,

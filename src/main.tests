@@ -1196,8 +1196,11 @@ fn Commune.send(self, by: plain.Actor, task: plain.Task) -> Reply {
     :withdraw(number) => client.delete("{@path}/sheets/{number}")
     :on_line(number, line, step) => match step {
       :enter(writer) => town.enter(number, line, sent_entry(writer))
-      :review(some(person)) =>
-        town.review(number, line, json.object().put("voter", voter_id(person)).finish())
+      :review(some(person)) => town.review(
+        number,
+        line,
+        json.object().put("voter", voter_id(person)).put("note", "It's theirs.").finish(),
+      )
       :review(none) => town.review(number, line, `{"defect":"blank"}`)
       :not_on_roll => town.review(number, line, not_on_roll)
       :appeal => town.appeal(number, line)

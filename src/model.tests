@@ -53,6 +53,7 @@ data Signature {
   is_struck: Bool = false,
   is_counted: Bool = false,
   appeal: Appeal = :decided,
+  note: Text? = none,
 }
 
 // A petition has its own copy of the day and the roll, which stop changing once it's certified.
@@ -109,6 +110,8 @@ pub data Shown is Json {
   reason: Text?,
   appeal_by: Date?,
   duplicate_of: Place?,
+  note: Text?,
+  appeal_note: Text?,
 }
 
 pub data Place { sheet: Int, line: Int }
@@ -125,6 +128,8 @@ pub fn Petition.lines(self) -> List<Shown> {
     } else {
       none
     },
+    note: it.note,
+    appeal_note: if @standing(it) == "under_appeal" { Text("Please look again.") } else { none },
   })
 }
 
@@ -157,6 +162,7 @@ fn Petition.decide(edit self, at: Int, signer: Person?, appeal: Appeal) {
     defect: if signer is none { Text("blank") } else { none },
     is_counted,
     appeal,
+    note: none,
   }
 }
 
@@ -168,6 +174,7 @@ fn Petition.reopen(edit self, at: Int) {
     defect: none,
     is_automatic: false,
     is_counted: false,
+    note: none,
   }
 }
 
@@ -179,7 +186,7 @@ fn Petition.fill_vacancies(edit self) {
       if @reason(it) == "duplicate"
           and @counted_line(it.signer) is none
           and is_disputed == (it.appeal == :pending) {
-        if is_disputed { @reopen(at) } else { @signatures[at].is_counted = true }
+        if is_disputed { @reopen(at) } else { @decide(at, it.signer, it.appeal) }
       }
     }
   }
@@ -206,6 +213,7 @@ fn Petition.step_line(edit self, by: Actor, at: Int, step: LineStep) {
       refuse_if(@standing(it) != "in_review", "not_in_review")
       refuse_if(it.entered_by == by, "same_clerk")
       @decide(at, signer, @new_appeal())
+      if signer is not none { @signatures[at].note = "It's theirs." }
     }
     :not_on_roll => {
       @step_line(by, at, :review(none))
@@ -223,13 +231,22 @@ fn Petition.step_line(edit self, by: Actor, at: Int, step: LineStep) {
         refuse_if(@bar(person, it.sheet) is not none, "voter_not_eligible")
         @signatures[at].is_automatic = false
         @decide(at, person, :decided)
+        @signatures[at].note = "Confirmed in person."
       } else {
         @signatures[at].appeal = :decided
+        @signatures[at].note = "Nothing new."
       }
     }
     :strike => {
       refuse_if(@reason(it) is not (none | some("duplicate")), "not_valid")
-      @signatures[at] = Signature { ..it, is_struck: true, is_counted: false, signer: none }
+      @signatures[at] = Signature {
+        ..it,
+        is_struck: true,
+        is_counted: false,
+        signer: none,
+        note: "forged",
+      }
+
       @fill_vacancies()
     }
   }
