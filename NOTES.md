@@ -15,8 +15,6 @@ SPEC.md leaves these open. Each says what the program does today.
   The certificate lists them as unresolved, and they aren't counted.
 - **Can a slip be undone?** Not an entry, a strike, or a sheet's day of receipt once a line is
   entered or the petition is closed. A sheet that was wrongly dated late can't be appealed either.
-- **Whose words should a certificate show for a line under appeal?** Its `note` is the latest step's,
-  so it's the organizer's grounds, unattributed, and no longer the second clerk's reason.
 
 ## Rules that must always hold
 1. No voter is counted twice on one petition.
@@ -64,7 +62,8 @@ SPEC.md leaves these open. Each says what the program does today.
   which ends their appeals.
 - A line that goes back to review shows why in its history, as `roll_changed` or
   `counted_line_lost`, and the clerk who entered it still can't decide it.
-- Organizers see the note on a review, a strike or a ruling, but not the first clerk's doubt.
+- A petition that was certified before lines had an `appeal_note` shows its lines as it did, on the
+  certificate and elsewhere. Their `note` is the latest step's, even if that's an appeal.
 - A petition's terms and organizers can't be changed, and closing it can't be undone.
 - A success may be certified before the deadline, and that closes the petition.
 - One account can download eight certificates at once, and gets 429 for more.

@@ -75,6 +75,10 @@ A line's `standing` is `counted` or `excluded`, or it's unresolved: `not_entered
 `appealable` or `under_appeal`. `lower` is the counted lines, and `upper` adds the unresolved ones.
 While `takes_sheets` is true, `upper` covers only the sheets so far, and the outcome is never `failed`.
 
+Wherever a line is shown, `note` is that of its latest step other than an appeal, and is absent if
+that step had none. It's never the first clerk's doubt. `appeal_note` has the organizer's grounds
+exactly while the line is `under_appeal`.
+
 A `not_on_roll` line goes back to review when a record is added or changed so that the line comes to
 fit it exactly. One that only roughly fits isn't reopened, so it's lost unless it's appealed in time.
 
@@ -119,6 +123,9 @@ inputs, and sends what they return, is only tested.
 - The reported totals and outcome are those of the saved lines, and a decided one can be certified.
 - A certificate lists each line that isn't counted, once, with the reason that's saved for it. They're
   read 200 at a time, and joining those into one reply is only tested.
+- A line's `note` is from its latest step other than an appeal, and is never a doubt. An
+  `appeal_note` is from an appeal, and is only shown while the line is under appeal. NOTES.md has the
+  exception for earlier certificates.
 - No read of one petition depends on the roll, unless the caller is staff there. An organizer does
   see each line's saved reason, such as `not_resident`. Someone who has no part in a petition is
   told just what they would be if it didn't exist, and it isn't in their list. This covers the reads

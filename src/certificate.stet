@@ -5,7 +5,15 @@ import ./petition { Petition }
 import ./totals { Totals }
 
 // It doesn't hold the exclusions. They're read from the lines, which can't change afterward.
-pub data Certificate { by: Text, at: Moment, day: Date, has_succeeded: Bool, totals: Totals }
+pub data Certificate {
+  by: Text,
+  at: Moment,
+  day: Date,
+  has_succeeded: Bool,
+  totals: Totals,
+  // False if it was issued before lines had an `appeal_note`. It has to go on reading as it did.
+  has_appeal_notes: Bool = false,
+}
 
 pub type Refusal = undecided
 
@@ -22,7 +30,10 @@ pub fn issue(petition: Petition, stages: [Stage], act: Act) -> Certificate {
 
   claim if succeeds { result.is_true_of(petition, stages) }
   claim if succeeds {
-    result.by == act.by and result.at == act.at and result.day == act.today
+    result.by == act.by
+      and result.at == act.at
+      and result.day == act.today
+      and result.has_appeal_notes
   }
 
   bounds = totals.totals(stages.map(stage => stage.standing(act.today)))
@@ -32,7 +43,14 @@ pub fn issue(petition: Petition, stages: [Stage], act: Act) -> Certificate {
     :undecided => fail Refusal.undecided
   }
 
-  Certificate { by: act.by, at: act.at, day: act.today, has_succeeded, totals: bounds }
+  Certificate {
+    by: act.by,
+    at: act.at,
+    day: act.today,
+    has_succeeded,
+    totals: bounds,
+    has_appeal_notes: true,
+  }
 }
 
 // Its totals are those of these lines, and its outcome follows from them. `petition` is as it was

@@ -309,14 +309,36 @@ pub fn Line.promote(edit self, act: Act) {
   @step(:promoted, :counted(voter), act)
 }
 
-// The words that came with the latest step. A clerk's doubt is only for staff.
+// The words that came with the latest step other than an appeal.
 pub fn Line.explanation(self) -> Note? {
+  claim every at, event in @history {
+    if event.action != :appealed
+        and every later in @history[at + 1..] { later.action == :appealed } {
+      result == if event.action == :entered { none } else { event.note }
+    }
+  }
+
+  (try @history.last_where(event => event.action is not :appealed)).public_note()
+}
+
+// The organizer's words, while the line is under appeal.
+pub fn Line.grounds(self) -> Note? {
+  if @stage is not :rejected(_, :pending) { return none }
+  @history.last_where(event => event.action is :appealed)?.note
+}
+
+// The words that came with the latest step, whoever took it.
+pub fn Line.latest_note(self) -> Note? {
   claim if result is some(note) {
     @history.last() is some(event) and event.note == note and event.action != :entered
   }
 
-  latest = try @history.last()
-  if latest.action is :entered { none } else { latest.note }
+  (try @history.last()).public_note()
+}
+
+// A clerk's doubt is only for staff.
+fn Event.public_note(self) -> Note? {
+  if @action is :entered { none } else { @note }
 }
 
 pub fn Stage.voter(self) -> VoterId? {

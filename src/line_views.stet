@@ -15,12 +15,13 @@ pub data Summary is Json {
   reason: Reason?,
   duplicate_of: Place?,
   note: Text?,
+  appeal_note: Text?,
   appeal_by: Date?,
 }
 
 pub data Place { sheet: Int, line: Int }
 
-// A line can take 10 KB of JSON, so no request has the time or the memory for a whole petition's.
+// A line can take 16 KB of JSON, so no request has the time or the memory for a whole petition's.
 pub const page_size = 200
 
 pub fn summary(state: State, key: LineKey, found: Line, today: Date) -> Summary {
@@ -28,12 +29,24 @@ pub fn summary(state: State, key: LineKey, found: Line, today: Date) -> Summary 
   claim result.reason == found.stage.reason() and result.standing == found.stage.standing(today)
 
   // The note is the office's, and never an organizer's words or the first clerk's doubt.
-  claim if result.note is some(note) {
+  spec is_earlier = state.certificates.row(key.0)?.has_appeal_notes == false
+  claim if not is_earlier and result.note is some(note) {
     any event in found.history {
       event.note == note and event.action is not (:appealed | :entered)
     }
   }
 
+  // The organizer's are only shown while the line is under appeal.
+  claim if result.appeal_note is some(note) {
+    result.standing == :under_appeal
+      and any event in found.history { event.note == note and event.action is :appealed }
+  }
+
+  claim if is_earlier {
+    result.note == found.latest_note() and result.appeal_note is none
+  }
+
+  has_appeal_notes = state.certificates.get(key.0)?.has_appeal_notes else true
   Summary {
     sheet: key.1,
     line: key.2,
@@ -42,7 +55,8 @@ pub fn summary(state: State, key: LineKey, found: Line, today: Date) -> Summary 
     standing: found.stage.standing(today),
     reason: found.stage.reason(),
     duplicate_of: counted_instead(state, key.0, found),
-    note: found.explanation(),
+    note: if has_appeal_notes { found.explanation() } else { found.latest_note() },
+    appeal_note: if has_appeal_notes { found.grounds() } else { none },
     appeal_by: if found.stage is :rejected(_, :open_through(last_day)) { last_day } else { none },
   }
 }

@@ -105,6 +105,7 @@ pub spec fn certifies_truly(before: State, after: State, now: Moment) -> Bool {
         and issued.is_true_of(petition, stages_of(after, id))
         and after.petitions.row(id)?.phase == :closed
         and issued.at == now
+        and issued.has_appeal_notes
         and if calendar.day_of(now) returns today { issued.day == today }
     }
   }
