@@ -1028,6 +1028,24 @@ test "the grounds of an appeal are shown for just as long as it's pending" with 
   })
 }
 
+test "a search shows the best ten likely matches" with scenarios {
+  with_server(() => {
+    officer = log_in("officer")
+    for id in 1..=12 {
+      record = father.replace("1950", "{1950 + id}").replace("Au 2", "Au {id}")
+      expect officer.put("/voters/{id}", record).status() == 200
+    }
+
+    found = officer.get("/voters?surname=Meier&given_name=Hans&born=1962-02-03")
+    ranked = List.filled_by(
+      found.int_at("matches.size"),
+      at => (found.int_at("matches.{at}.id"), found.int_at("matches.{at}.score")),
+    )
+    expect ranked
+      == [(12, 85), (1, 75), (2, 75), (3, 75), (4, 75), (5, 75), (6, 75), (7, 75), (8, 75), (9, 75)]
+  })
+}
+
 // The model below has two sheets of three lines. Sheet 1 came before Lea's 18th birthday and before
 // the day on which Anna may turn out to have left, and sheet 2 came after both.
 type Spot = Int where 0 <= it < 6
