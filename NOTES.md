@@ -55,8 +55,8 @@ SPEC.md leaves these open. Each says what the program does today.
   too. Other defects stand.
 - An appeal can't overrule the roll. The officer corrects the roll if it's wrong. A ruling can't be
   appealed, even if it leaves the line a duplicate.
-- An import that changes the signers of some 20,000 uncertified lines can get 422, and saves nothing.
-  It has to be sent in smaller batches. A record of over 64 KiB can only be sent as an import.
+- A change to the roll or a strike that judges or reopens some 20,000 lines can get 422, and saves
+  nothing. An import then has to be sent in smaller batches. A record of over 64 KiB can only be sent as an import.
 - The duplicate that takes a lost line's place is the first by sheet and line that isn't under
   appeal. If all of the voter's duplicates are, however the line was lost, they all go to review,
   which ends their appeals.

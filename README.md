@@ -143,4 +143,5 @@ it is and on a certificate's totals and outcome.
 - That an organizer learns nothing from a write, nothing of other petitions from their own, and
   nothing of a clerk's doubt.
 - Races, and surviving crashes. test/largest.py runs 250,000 voters and 100,000 lines through the
-  built server.
+  built server. slow/reopening.py, which is run by hand, checks that an import is about as fast beside
+  100,000 rejected lines, and reopens 10,000 at once in each way.

@@ -158,8 +158,9 @@ def run():
     assert server.wait(20) == 0, "the server didn't stop cleanly"
 
 
-server = start()
-try:
-    run()
-finally:
-    server.kill()
+if __name__ == "__main__":
+    server = start()
+    try:
+        run()
+    finally:
+        server.kill()
