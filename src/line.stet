@@ -304,6 +304,7 @@ pub fn Line.promote(edit self, act: Act) {
   proved require @stage is not :rejected(_, :pending)
   claim old @stage is :rejected(:duplicate(voter), _) and @stage == :counted(voter)
   claim keeps_signer(old self, self)
+  claim every id: VoterId { is_named(self, id) == is_named(old self, id) }
 
   :rejected(:duplicate(voter), _) = @stage else panic("only a duplicate is promoted")
   @step(:promoted, :counted(voter), act)

@@ -44,6 +44,8 @@ pub fn summary(state: State, key: LineKey, found: Line, today: Date) -> Summary 
 
   claim if is_earlier {
     result.note == found.latest_note() and result.appeal_note is none
+  } else {
+    result.note == found.explanation() and result.appeal_note == found.grounds()
   }
 
   has_appeal_notes = state.certificates.get(key.0)?.has_appeal_notes else true

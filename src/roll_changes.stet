@@ -8,8 +8,8 @@ import ./roll { Voter, VoterId }
 import ./sheets
 import ./state { LineKey, State }
 import ./validity {
-  counts_once, goes_by, has_no_vacancy, has_no_vacancy_but, is_missing, is_up_to_date, is_valid,
-  stage_at,
+  adds_no_finding, counts_once, goes_by, has_no_vacancy, has_no_vacancy_but, is_missing,
+  is_up_to_date, is_valid, rests_on_word, stage_at,
 }
 
 pub fn save(edit state: State, tx: Tx, id: VoterId, voter: Voter) {
@@ -18,11 +18,7 @@ pub fn save(edit state: State, tx: Tx, id: VoterId, voter: Voter) {
   claim validity.spares_certified_lines(old state, state)
   claim validity.overlooks_no_signer(old state, state)
   claim validity.keeps_no_stale_word(old state, state)
-  claim every key: LineKey {
-    every identity: Identity {
-      if is_missing(state, key, identity) { is_missing(old state, key, identity) }
-    }
-  }
+  claim adds_no_finding(old state, state)
 
   earlier = state.voters.get(id)
   if earlier == voter { return }
@@ -40,6 +36,13 @@ pub fn save(edit state: State, tx: Tx, id: VoterId, voter: Voter) {
     invariant if is_valid(old state) {
       every key: LineKey {
         is_up_to_date(state, key) or any at in done..groups.size { groups[at].has(key) }
+      }
+    }
+
+    invariant adds_no_finding(old state, state)
+    invariant every key: LineKey {
+      if is_replaced and rests_on_word(state, key, id) {
+        any at in done..groups.size { groups[at].has(key) }
       }
     }
 
@@ -62,6 +65,7 @@ fn act_on(state: State, tx: Tx, petition_id: Str) -> Act {
 fn reopen_new_fits(edit state: State, tx: Tx, earlier: Voter?, voter: Voter) {
   claim if is_valid(old state) { is_valid(state) }
   claim validity.spares_certified_lines(old state, state)
+  claim adds_no_finding(old state, state)
   claim every key: LineKey {
     every identity: Identity {
       if is_missing(state, key, identity) and goes_by(voter, identity) {
@@ -90,10 +94,10 @@ fn reopen_all(edit state: State, tx: Tx, identity: Identity) {
   claim every key: LineKey { not is_missing(state, key, identity) }
   claim every key: LineKey {
     state.lines.row(key) == (old state).lines.row(key)
-      or (is_missing(old state, key, identity)
-        and stage_at(state, key) == :in_review
-        and state.lines.row(key)?.entry == (old state).lines.row(key)?.entry)
+      or (is_missing(old state, key, identity) and stage_at(state, key) == :in_review)
   }
+
+  claim adds_no_finding(old state, state)
 
   keys = state.lines.all_with_key(it => it.not_on_roll, identity).keys()
   for done, key in keys {
@@ -125,7 +129,12 @@ fn judge_again(
     if is_up_to_date(old state, key) or keys.has(key) { is_up_to_date(state, key) }
   }
 
+  claim adds_no_finding(old state, state)
+  claim every key in keys { not (is_replaced and rests_on_word(state, key, id)) }
+
   for done, key in keys {
+    invariant adds_no_finding(old state, state)
+    invariant every other in keys[..done] { not (is_replaced and rests_on_word(state, other, id)) }
     invariant if counts_once(old state) { counts_once(state) }
     invariant if has_no_vacancy(old state) { has_no_vacancy_but(state, petition_id, id) }
     invariant every other: LineKey {

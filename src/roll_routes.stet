@@ -3,12 +3,13 @@ import error
 import json { Json }
 import time { Date }
 import server/http { Request, Response, Staff }
+import server/saved_state { Tx }
 import server/verbs { Verbs }
 import ./access { Officer }
 import ./matching { Cell, Match, Written }
 import ./roll { Ineligibility, Label, Periods, Voter, VoterId }
 import ./roll_changes
-import ./state { database }
+import ./state { database, State }
 import ./validity
 
 pub fn add_routes(edit router: http.Router<Text>) {
@@ -67,20 +68,21 @@ fn put_many(officer: Officer, request: Request, sent: Import) -> Response {
   ids = Set.of(sent.voters.map(voter => voter.id))
   if ids.size != sent.voters.size { fail error.new(400, code: "repeated_voter") }
   database.write(request, officer.caller, (state, tx) => {
-    spec before = state
-    for voter in sent.voters {
-      invariant validity.spares_certified_lines(before, state)
-      invariant validity.overlooks_no_signer(before, state)
-      invariant if validity.is_valid(before) { validity.is_valid(state) }
-
-      roll_changes.save(edit state, tx, voter.id, Voter {
-        born: voter.born,
-        periods: voter.periods,
-      })
-    }
-
+    save_all(edit state, tx, sent.voters)
     http.empty(204)
   })
+}
+
+fn save_all(edit state: State, tx: Tx, voters: [NumberedVoter]) {
+  claim if validity.is_valid(old state) { validity.is_valid(state) }
+  claim validity.spares_certified_lines(old state, state)
+  claim validity.overlooks_no_signer(old state, state)
+  claim validity.keeps_no_stale_word(old state, state)
+  claim validity.adds_no_finding(old state, state)
+
+  for voter in voters {
+    roll_changes.save(edit state, tx, voter.id, Voter { born: voter.born, periods: voter.periods })
+  }
 }
 
 // `to` has to be sent, so that forgetting it doesn't take someone off the roll.

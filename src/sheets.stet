@@ -111,6 +111,7 @@ pub fn fill_vacancy(edit state: State, petition_id: Str, voter: VoterId, act: Ac
         })
   }
 
+  claim validity.adds_no_finding(old state, state)
   claim if counts_once(old state) { counts_once(state) }
   claim if has_no_vacancy_but(old state, petition_id, voter) { has_no_vacancy(state) }
   claim every key: LineKey {
@@ -125,7 +126,15 @@ pub fn fill_vacancy(edit state: State, petition_id: Str, voter: VoterId, act: Ac
     return
   }
 
-  for (key, _) in waiting {
+  for done, (key, _) in waiting {
+    invariant every at, (other, _) in waiting { at >= done or stage_at(state, other) == :in_review }
+    invariant every other: LineKey {
+      state.lines.row(other) == (old state).lines.row(other)
+        or (other.0 == petition_id
+          and stage_at(old state, other) == :rejected(:duplicate(voter), :pending)
+          and stage_at(state, other) == :in_review)
+    }
+
     _ = state.lines.update(key, line => line.reopen(:counted_line_lost, act))
   }
 }

@@ -219,6 +219,22 @@ pub spec fn keeps_signer(before: Line, after: Line) -> Bool {
   }
 }
 
+// Only lines that were counted or rejected have changed, and none of them has an entry, a day of
+// receipt, a defect or a person's word that it didn't have.
+pub spec fn adds_no_finding(before: State, after: State) -> Bool {
+  every key: LineKey {
+    after.lines.row(key) == before.lines.row(key)
+      or (stage_at(before, key) is some(:counted(_) | :rejected(_, _))
+        and stage_at(after, key)
+          is some(:in_review | :counted(_) | :rejected(:duplicate(_) | :ineligible(_, _), _))
+        and after.lines.row(key)?.entry == before.lines.row(key)?.entry
+        and after.lines.row(key)?.received_on == before.lines.row(key)?.received_on
+        and every id: VoterId {
+          if rests_on_word(after, key, id) { rests_on_word(before, key, id) }
+        })
+  }
+}
+
 pub spec fn spares_other_petitions(before: State, after: State, petition_id: Str) -> Bool {
   every key: LineKey {
     key.0 == petition_id or after.lines.row(key) == before.lines.row(key)
