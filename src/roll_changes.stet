@@ -134,7 +134,6 @@ fn judge_again(
 
   for done, key in keys {
     invariant adds_no_finding(old state, state)
-    invariant every other in keys[..done] { not (is_replaced and rests_on_word(state, other, id)) }
     invariant if counts_once(old state) { counts_once(state) }
     invariant if has_no_vacancy(old state) { has_no_vacancy_but(state, petition_id, id) }
     invariant every other: LineKey {
