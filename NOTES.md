@@ -1,20 +1,15 @@
 # Notes
 
 ## Open questions
-SPEC.md leaves these open. Each says what the program does today.
+Each says what the program does today.
 
-- **How firm are the totals?** No review, appeal or entry can lower the lower total or raise the
-  upper one. New facts can: a strike, a correction to the roll, or a further sheet. So an outcome
-  is final only once it's certified, and failure is never reported before intake is closed.
-- **Can a strike be appealed?** No. The returning officer strikes lines and also decides appeals.
-- **Can a duplicate be appealed?** Yes, since it may really be a namesake's signature.
-- **Which of a voter's lines counts?** The one that was accepted first, whichever sheet came first.
-  The total is the same either way, and a counted line is never displaced by a later decision.
-- **When does someone born on 29 February come of age?** On 1 March, the later of the two readings.
-- **May a petition be certified with unresolved lines?** Yes, once they can't change the outcome.
-  The certificate lists them as unresolved, and they aren't counted.
-- **Can a slip be undone?** Not an entry, a strike, or a sheet's day of receipt once a line is
-  entered or the petition is closed. A sheet that was wrongly dated late can't be appealed either.
+- **Should a duplicate's appeal hold it back while it's rejected for something else?** It doesn't. If
+  a change to the roll rejects it for age or residence, and a later one undoes that, it counts at
+  once if its voter isn't counted just then, as any line does that becomes valid. It could go to
+  review.
+- **Should lines be reopened for changes to the roll that an earlier version saved?** They aren't,
+  since the record as it was before isn't kept. So rule 8 doesn't cover those changes, and a
+  `not_on_roll` line whose signer was added then stays rejected.
 
 ## Rules that must always hold
 1. No voter is counted twice on one petition.
@@ -30,6 +25,17 @@ SPEC.md leaves these open. Each says what the program does today.
    against is gone, unless it fits exactly.
 
 ## Other rules
+- No review, appeal or entry can lower the lower total or raise the upper one. New facts can: a
+  strike, a correction to the roll, or a further sheet. So an outcome is final only once it's
+  certified, and failure is never reported before intake is closed.
+- A petition may be certified with unresolved lines, once they can't change the outcome. The
+  certificate lists them as unresolved, and they aren't counted.
+- Of a voter's lines, the one that was accepted first counts, whichever sheet came first. A counted
+  line is never displaced by a later decision.
+- A duplicate can be appealed, since it may be a namesake's signature. A strike can't be.
+- An entry or a strike can't be undone, nor a sheet's day of receipt once a line is entered or the
+  petition is closed. A sheet that was wrongly dated late can't be appealed either.
+- Someone born on 29 February comes of age on 1 March.
 - A day is a day in Switzerland (Europe/Zurich), by the server's clock.
 - The roll is trusted to hold each person once, and only for the times when they had political
   rights in the commune, or would have had but for their age.
@@ -48,15 +54,17 @@ SPEC.md leaves these open. Each says what the program does today.
   the new record exactly becomes an automatic match instead, which adds nothing to its history. A
   name is a surname with its given name, compared as in matching. A move or an added name doesn't
   reopen such a line.
-- A voter's lines are judged again in order of sheet and line. One that becomes valid counts at once if
-  its voter isn't counted just then, even ahead of a duplicate that was waiting.
+- A voter's lines are judged again in order of sheet and line. One that becomes valid counts at once
+  if its voter isn't counted just then, even ahead of a duplicate that was waiting. Otherwise it's a
+  duplicate, and keeps any appeal that's pending.
 - When a record is added or changed so that a `not_on_roll` line fits it exactly and didn't before,
   the line goes to review. That ends any appeal, even a decided one, and holds on a closed petition
   too. Other defects stand.
 - An appeal can't overrule the roll. The officer corrects the roll if it's wrong. A ruling can't be
   appealed, even if it leaves the line a duplicate.
 - A change to the roll or a strike that judges or reopens some 20,000 lines can get 422, and saves
-  nothing. An import then has to be sent in smaller batches. A record of over 64 KiB can only be sent as an import.
+  nothing. An import then has to be sent in smaller batches.
+- A record of over 64 KiB can only be sent as an import.
 - The duplicate that takes a lost line's place is the first by sheet and line that isn't under
   appeal. If all of the voter's duplicates are, however the line was lost, they all go to review,
   which ends their appeals.

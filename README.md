@@ -103,8 +103,8 @@ rule out a panic, which fails one request and saves nothing.
   receipt, an entry or a struck line, and a closed petition gains and loses no lines.
 - An entry names the clerk who made it, and that clerk can't decide the line while it's in review.
 
-The rules on who is counted hold of data that began empty under this version. Nothing reads all of the saved rows
-to check them.
+The rules on who is counted hold of data that began empty under this version. Nothing reads all of
+the saved rows to check them.
 
 **Proved of the functions that the routes call.** That a route passes them the right caller, day and
 inputs, and sends what they return, is only tested.
@@ -124,8 +124,8 @@ inputs, and sends what they return, is only tested.
 - A certificate lists each line that isn't counted, once, with the reason that's saved for it. They're
   read 200 at a time, and joining those into one reply is only tested.
 - A line's `note` is from its latest step other than an appeal, and is never a doubt. An
-  `appeal_note` is from an appeal, and is only shown while the line is under appeal. NOTES.md has the
-  exception for earlier certificates.
+  `appeal_note` is from an appeal, and is only shown while the line is under appeal. NOTES.md has
+  the exception for earlier certificates.
 - No read of one petition depends on the roll, unless the caller is staff there. An organizer does
   see each line's saved reason, such as `not_resident`. Someone who has no part in a petition is
   told just what they would be if it didn't exist, and it isn't in their list. This covers the reads
@@ -133,15 +133,18 @@ inputs, and sends what they return, is only tested.
 
 **Checked on every change,** which is refused otherwise: only an officer changes the roll or a
 petition. The rules that are proved for every route are checked too, apart from those on whose line
-it is and on a certificate's totals and outcome.
+it is, on `not_on_roll` lines, and on a certificate's totals and outcome.
 
 **Only tested:**
-- Matching: what fits exactly, that only one voter does, and who is likely. Which duplicate steps in,
-  and which day it is in Switzerland.
+- Matching: what fits exactly, which names are the same, that only one voter fits, and which ten are
+  likely. Which duplicate steps in, and which day it is in Switzerland.
+- That a change to the roll reopens no more lines than it should, and what a reopened line's history
+  says. That a line under appeal has an `appeal_note`, and that it's from the latest appeal.
 - That valid requests are accepted, and which of the staff may do what. A plain model of two
-  petitions and three voters predicts each refusal, line, total and certificate (src/model.tests).
+  petitions and three voters predicts each refusal, line, note, total and certificate
+  (src/model.tests).
 - That an organizer learns nothing from a write, nothing of other petitions from their own, and
   nothing of a clerk's doubt.
 - Races, and surviving crashes. test/largest.py runs 250,000 voters and 100,000 lines through the
-  built server. slow/reopening.py, which is run by hand, checks that an import is about as fast beside
-  100,000 rejected lines, and reopens 10,000 at once in each way.
+  built server. slow/reopening.py, which is run by hand, checks that an import is about as fast
+  beside 100,000 rejected lines, and reopens 10,000 at once in each way.
