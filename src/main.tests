@@ -1046,6 +1046,26 @@ test "a search shows the best ten likely matches" with scenarios {
   })
 }
 
+test "of a late signer and a certificate of failure, whichever comes first stands" with scenarios {
+  with_server(() => {
+    town = past_deadline(threshold: 1, lines: 1)
+    _ = town.enter(1, 1, by_nina)
+    _ = town.review(1, 1, not_on_roll)
+    _ = town.close()
+    wait(day * 11)
+    statuses = simulate(only: [], () => {
+      tasks.map_index(2, i => if i == 0 {
+        town.officer.put("/voters/9", nina).status()
+      } else {
+        town.certify().status()
+      })
+    })
+
+    ending = (statuses[0], statuses[1], town.totals())
+    expect ending == (200, 201, "0 to 0, failed") or ending == (200, 409, "0 to 1, undecided")
+  })
+}
+
 // The model below has two sheets of three lines. Sheet 1 came before Lea's 18th birthday and before
 // the day on which Anna may turn out to have left, and sheet 2 came after both.
 type Spot = Int where 0 <= it < 6
