@@ -124,7 +124,7 @@ pub spec fn overlooks_no_signer(before: State, after: State) -> Bool {
   }
 }
 
-// The line is rejected as not on the roll, that's what it says, and its petition isn't certified.
+// An uncertified line with this identity written on it is rejected as not on the roll.
 pub spec fn is_missing(state: State, key: LineKey, identity: Identity) -> Bool {
   state.certificates.row(key.0) is none
     and state.lines.row(key) is some(line)
@@ -133,6 +133,7 @@ pub spec fn is_missing(state: State, key: LineKey, identity: Identity) -> Bool {
     and not if entry.written.identity() returns written { written != identity }
 }
 
+// Whether a line with this identity fits the record exactly.
 pub spec fn goes_by(record: Voter?, identity: Identity) -> Bool {
   opaque
   voter = record else return false
@@ -153,6 +154,7 @@ pub spec fn keeps_no_stale_word(before: State, after: State) -> Bool {
   }
 }
 
+// An uncertified line is tied to this voter, whom a person has named for it.
 pub spec fn rests_on_word(state: State, key: LineKey, id: VoterId) -> Bool {
   state.certificates.row(key.0) is none
     and state.lines.row(key) is some(line)
