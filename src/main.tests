@@ -970,6 +970,20 @@ test "every disputed duplicate goes to review if the roll takes the counted line
   })
 }
 
+test "a disputed duplicate goes to review if a late move makes the counted line invalid"
+    with scenarios {
+  with_server(() => {
+    town = commune_with_voters()
+    _ = town.register(1, 1, "2027-02-10")
+    _ = town.register(2, 1, "2027-02-20")
+    for number in [2, 1] { _ = town.enter(number, 1, by_anna) }
+    _ = town.appeal(1, 1)
+    _ = town.officer.post("/voters/1/moves", `{"on":"2027-02-15","to":null}`)
+    expect town.verdict(2, 1) == "appealable: not_resident"
+    town.expect_reopened(1, "counted_line_lost")
+  })
+}
+
 const by_eva = `{"surname":"Frei","given_name":"Eva","born":"1975-01-01","address":"Au 2"}`
 
 data Notes is json.Json { note: Text?, appeal_note: Text? }
@@ -1083,13 +1097,28 @@ type Move =
 
 type Moves = List<Move> where it.size <= 40
 
-// `signers` has whose each line was found to be, unless it was struck out.
-data Model { signers: List<Person?>, anna_left: Bool = false }
+// `signers` has whose each line was found to be, unless it was struck out or is back in review.
+data Model { signers: List<Person?>, under_appeal: Set<Int> = Set(), anna_left: Bool = false }
 
 fn Model.is_valid(self, spot: Int, person: Person) -> Bool {
   is_early = spot < 3
   @signers[spot] == person
     and if person is :anna { is_early or not @anna_left } else { not is_early }
+}
+
+fn Model.valid_spots(self, person: Person) -> List<Int> {
+  List.filled_by(6, spot => Int(spot)).filter(spot => @is_valid(spot, person))
+}
+
+// A voter who only has lines that are under appeal isn't counted, and those go to review.
+fn Model.reopen_disputed(edit self) {
+  for person in Person.all {
+    spots = @valid_spots(person)
+    if spots.all(spot => @under_appeal.has(spot)) {
+      for spot in spots { @signers[spot] = none }
+      @under_appeal.retain(spot => not spots.has(spot))
+    }
+  }
 }
 
 fn Commune.play(self, edit model: Model, move: Move) {
@@ -1108,21 +1137,25 @@ fn Commune.play(self, edit model: Model, move: Move) {
 
       if was_taken(@review(spot / 3 + 1, spot % 3 + 1, finding)) { model.signers[spot] = person }
     }
-    :appeal(spot) => _ = was_taken(@appeal(spot / 3 + 1, spot % 3 + 1))
+    :appeal(spot) => if was_taken(@appeal(spot / 3 + 1, spot % 3 + 1)) {
+      model.under_appeal.add(spot)
+    }
     :rule(spot, person) => {
-      _ = was_taken(@appeal(spot / 3 + 1, spot % 3 + 1))
+      @play(edit model, :appeal(spot))
       if person is some(who) {
         if was_taken(@uphold(spot / 3 + 1, spot % 3 + 1, Int(who) + 1)) {
           model.signers[spot] = who
+          _ = model.under_appeal.swap_remove(spot)
         }
-      } else {
-        _ = was_taken(@dismiss(spot / 3 + 1, spot % 3 + 1))
+      } else if was_taken(@dismiss(spot / 3 + 1, spot % 3 + 1)) {
+        _ = model.under_appeal.swap_remove(spot)
       }
     }
     :strike(spot) => {
       is_struck = was_taken(@strike(spot / 3 + 1, spot % 3 + 1))
       expect is_struck == Person.all.any(person => model.is_valid(spot, person))
       if is_struck { model.signers[spot] = none }
+      model.reopen_disputed()
     }
     :correct_roll(has_left) => {
       record = if has_left {
@@ -1132,7 +1165,15 @@ fn Commune.play(self, edit model: Model, move: Move) {
       }
 
       expect @officer.put("/voters/1", record).status() == 200
+      was_counted = not model.valid_spots(:anna).is_empty()
       model.anna_left = has_left
+
+      // The first line to become valid is no duplicate, so it counts and needs no appeal.
+      if not was_counted and model.valid_spots(:anna).first() is some(spot) {
+        _ = model.under_appeal.swap_remove(spot)
+      }
+
+      model.reopen_disputed()
     }
     :wait_six_days => wait(day * 6)
     :crash => {
