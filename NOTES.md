@@ -1,19 +1,12 @@
 # Notes
 
 ## Open questions
-Each says what the program does today.
-
-- **Should a duplicate's appeal hold it back while it's rejected for something else?** It doesn't. If
-  a change to the roll rejects it for age or residence, and a later one undoes that, it counts at
-  once if its voter isn't counted just then, as any line does that becomes valid. It could go to
-  review.
-- **Should lines be reopened for changes to the roll that an earlier version saved?** They aren't,
-  since the record as it was before isn't kept. So rule 8 doesn't cover those changes, and a
-  `not_on_roll` line whose signer was added then stays rejected.
+There are none.
 
 ## Rules that must always hold
 1. No voter is counted twice on one petition.
-2. A signature counts only if its voter could vote in the commune on the day the sheet was received.
+2. A signature counts only if its voter could vote in the commune on the day the sheet was received,
+   as corrected.
 3. A voter who has a valid line that nobody disputes is counted, so if a counted line is struck out,
    such a duplicate takes its place.
 4. Success is never declared on the strength of unresolved lines, nor failure while they, or a sheet
@@ -23,18 +16,40 @@ Each says what the program does today.
 7. Organizers see only their own petitions, and only staff see the voter roll.
 8. No line goes on counting on a person's word once the birthday or name that they checked it
    against is gone, unless it fits exactly.
+9. An entry, a day of receipt, a strike or a closed petition's number of lines changes only by an
+   officer's correction, whose record never changes or disappears.
+10. A reopened line counts again only after review by a clerk who didn't enter it.
 
 ## Other rules
 - No review, appeal or entry can lower the lower total or raise the upper one. New facts can: a
-  strike, a correction to the roll, or a further sheet. So an outcome is final only once it's
-  certified, and failure is never reported before intake is closed.
+  strike, a correction to the roll, a line or a sheet, or a further sheet. So an outcome is final
+  only once it's certified, and failure is never reported before intake is closed.
 - A petition may be certified with unresolved lines, once they can't change the outcome. The
   certificate lists them as unresolved, and they aren't counted.
 - Of a voter's lines, the one that was accepted first counts, whichever sheet came first. A counted
   line is never displaced by a later decision.
 - A duplicate can be appealed, since it may be a namesake's signature. A strike can't be.
-- An entry or a strike can't be undone, nor a sheet's day of receipt once a line is entered or the
-  petition is closed. A sheet that was wrongly dated late can't be appealed either.
+- The officer can correct a line or a sheet until the petition is certified, even once it's closed.
+  A closed petition still gains and loses no sheets. A sheet that was wrongly dated late can't be
+  appealed.
+- Reopening sends an entered line to review, even one that's counted, struck or ruled on, or that now
+  fits a voter exactly. That ends any appeal, and a new rejection can be appealed afresh. The entry
+  keeps its clerk and its doubt, and any other clerk can decide it, even the one who did before.
+- Reopening is refused as `received_late` on a late sheet, else `not_entered` if there's no entry,
+  else `no_change` if the line is in review and `written` is absent or the same, letter for letter.
+- A sheet's correction is refused as registering is for its day, else `fewer_lines` if `lines` would
+  fall, else `too_many_lines`, or `no_change` if neither value differs. A surplus line is rejected
+  as `blank`. New lines go at the end, as if just registered with the corrected day.
+- A sheet's new day applies to each line that it had, whose history says `sheet_corrected`. A struck
+  line stays struck. If the sheet is now late, the others are excluded, which ends any appeal, but
+  keep their entries, so it can't be withdrawn. If it's no longer late, entered lines go to review.
+  If it was and is in time, lines that are tied to a voter are judged again, as after a change to
+  the roll. Only then do duplicates step in, on any sheet.
+- A sheet's correction becomes the `note` only of its own lines whose reason it changes. Its others
+  keep their note, their appeal and their time for appeal. A duplicate that steps in or goes to
+  review because of it has no note, as after a strike.
+- A correction's record has a line's `standing` as it was on that day, and stays listed if its sheet
+  is withdrawn.
 - Someone born on 29 February comes of age on 1 March.
 - A day is a day in Switzerland (Europe/Zurich), by the server's clock.
 - The roll is trusted to hold each person once, and only for the times when they had political
@@ -57,19 +72,25 @@ Each says what the program does today.
 - A voter's lines are judged again in order of sheet and line. One that becomes valid counts at once
   if its voter isn't counted just then, even ahead of a duplicate that was waiting. Otherwise it's a
   duplicate, and keeps any appeal that's pending.
+- A duplicate's appeal doesn't hold it back once it's been rejected for age or residence instead. If
+  a later change undoes that, it's like any line that becomes valid.
+- Changes to the roll that were saved before lines were reopened for them reopen nothing, since the
+  earlier records aren't kept. So rule 8 doesn't cover those changes, and a `not_on_roll` line whose
+  signer was added then stays rejected unless the officer reopens it.
 - When a record is added or changed so that a `not_on_roll` line fits it exactly and didn't before,
   the line goes to review. That ends any appeal, even a decided one, and holds on a closed petition
   too. Other defects stand.
 - An appeal can't overrule the roll. The officer corrects the roll if it's wrong. A ruling can't be
   appealed, even if it leaves the line a duplicate.
-- A change to the roll or a strike that judges or reopens some 20,000 lines can get 422, and saves
-  nothing. An import then has to be sent in smaller batches.
+- A change to the roll, a strike or a correction that judges or reopens some 20,000 lines can get
+  422, and saves nothing. An import then has to be sent in smaller batches.
 - A record of over 64 KiB can only be sent as an import.
 - The duplicate that takes a lost line's place is the first by sheet and line that isn't under
   appeal. If all of the voter's duplicates are, however the line was lost, they all go to review,
   which ends their appeals.
-- A line that goes back to review shows why in its history, as `roll_changed` or
-  `counted_line_lost`, and the clerk who entered it still can't decide it.
+- A line that goes back to review shows why in its history, as `roll_changed`,
+  `counted_line_lost`, `reopened` or `sheet_corrected`, and the clerk who entered it still can't
+  decide it.
 - A petition that was certified before lines had an `appeal_note` shows its lines as it did, on the
   certificate and elsewhere. Their `note` is the latest step's, even if that's an appeal.
 - A petition's terms and organizers can't be changed, and closing it can't be undone.
