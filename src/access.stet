@@ -54,12 +54,13 @@ pub type Task =
   | strike
   | appeal
   | rule_on_appeal
+  | correct
   | close
   | certify
 
 table may(capacity: Capacity, task: Task) -> Bool {
   :clerk     | :register_sheet or :enter or :review => true
-  :officer   | :withdraw_sheet or :strike or :rule_on_appeal or :close or :certify => true
+  :officer   | :withdraw_sheet or :strike or :rule_on_appeal or :correct or :close or :certify => true
   :organizer | :appeal                              => true
   _          | _                                    => false
 }

@@ -49,6 +49,7 @@ pub type Action =
   | dismissed
   | roll_changed
   | counted_line_lost
+  | reopened
 
 // The history says who did what, and the stage that this left the line in.
 pub data Event { at: Moment, by: Text, action: Action, stage: Stage, note: Note? }
@@ -70,6 +71,8 @@ pub type Refusal =
   | not_under_appeal
   | voter_not_eligible
   | still_a_duplicate
+  | not_entered
+  | no_change
 
 // Decides a line whose signer is known. Each step that identifies a signer ends here.
 pub fn judge(signer: Signer, received_on: Date, appeal: Appeal) -> Stage {
@@ -225,6 +228,35 @@ pub fn Line.strike(edit self, note: Note, act: Act) {
 
   if @stage is not (:counted(_) | :rejected(:duplicate(_), _)) { fail Refusal.not_valid }
   @step(:struck, :struck, act, note)
+}
+
+// The officer sends the line back to review, whatever was decided, and may correct what's written.
+pub fn Line.correct(edit self, written: Written?, deadline: Date, note: Note, act: Act) {
+  spec entry = old @entry
+  claim if old @received_on > deadline {
+    fails Refusal.received_late
+  } else if entry is none {
+    fails Refusal.not_entered
+  } else if old @stage == :in_review and (written is none or written == entry?.written) {
+    fails Refusal.no_change
+  } else {
+    succeeds
+  }
+
+  claim if succeeds {
+    @stage == :in_review
+      and @explanation() == note
+      and entry is some(kept)
+      and @entry == Entry { ..kept, written: written else kept.written }
+  }
+
+  // A struck line's stage doesn't say that its sheet is late.
+  if @received_on > deadline { fail Refusal.received_late }
+  earlier = @entry else fail Refusal.not_entered
+  corrected = Entry { ..earlier, written: written else earlier.written }
+  if @stage is :in_review and corrected == earlier { fail Refusal.no_change }
+  @entry = corrected
+  @step(:reopened, :in_review, act, note)
 }
 
 // Judges the line again after its signer's record has changed, as when a move is reported late. If
@@ -413,8 +445,8 @@ pub fn Stage.standing(self, today: Date) -> Standing {
   }
 }
 
-// A line that's counted or excluded is left as it is. Only a strike or a change to the roll doesn't
-// promise this.
+// A line that's counted or excluded is left as it is. Only a strike, a correction or a change to
+// the roll doesn't promise this.
 pub spec fn keeps_settled(earlier: Stage, later: Stage, today: Date) -> Bool {
   if earlier.standing(today) is :counted | :excluded { later == earlier } else { true }
 }

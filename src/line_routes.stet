@@ -8,6 +8,7 @@ import server/saved_state { Tx }
 import server/verbs { Verbs }
 import ./access { Task }
 import ./calendar
+import ./correcting
 import ./line { Act, Defect, Finding, Line, Note, Refusal, Signer, Standing }
 import ./line_views { File, Summary }
 import ./matching { Cell, Written }
@@ -24,6 +25,7 @@ pub fn add_routes(edit router: http.Router<Text>) {
   router.write("POST /petitions/:id/sheets/:sheet/lines/:line/appeal", appeal)
   router.write("POST /petitions/:id/sheets/:sheet/lines/:line/uphold", uphold)
   router.write("POST /petitions/:id/sheets/:sheet/lines/:line/dismiss", dismiss)
+  router.write("POST /petitions/:id/sheets/:sheet/lines/:line/reopen", reopen)
 }
 
 pub data Wanted is http.Query { standing: Standing?, sheet: Int?, from: Text = "" }
@@ -204,6 +206,37 @@ fn dismiss(
       :rule_on_appeal,
       (found, _, act) => found.dismiss(sent.note, act),
     )
+  })
+}
+
+data SentReopening is Json { note: Note, written: Written? }
+
+fn reopen(
+  caller: SignedIn<Text>,
+  request: Request,
+  id: Str,
+  sheet: Int,
+  line: Int,
+  sent: SentReopening,
+) -> Response {
+  SentReopening { note, written } = sent
+  key: LineKey = (id, sheet, line)
+  database.write(request, caller, (state, tx) => {
+    (petition, act) = access.to_change(state, tx, id, :correct)
+    found = error.found(state.lines.get(key))
+    reopened = correcting.reopen_line(
+      edit state,
+      key,
+      found,
+      petition,
+      written,
+      note,
+      act,
+    ) catch refusal {
+      fail error.conflict(code: "{refusal}")
+    }
+
+    http.json_of(200, line_views.summary(state, key, reopened, act.today))
   })
 }
 

@@ -1080,6 +1080,147 @@ test "of a late signer and a certificate of failure, whichever comes first stand
   })
 }
 
+const by_young_lea = `{"surname":"Jung","given_name":"Lea","born":"2008-12-02","address":"Au 5"}`
+const by_urs = `{"surname":"Huber","given_name":"Urs","born":"1970-01-01","address":"Au 1"}`
+
+// Voters 1 to 4 are Anna, Eva, Lea, who came of age on 2026-12-02, and Urs, who left a day later.
+fn with_four_voters(threshold: Int, lines: Int) -> Commune {
+  town = past_deadline(threshold, lines)
+  records = [
+    `{"born":"1980-05-17","periods":[{"from":"1980-05-17","surname":"Müller","given_name":"Anna","address":"Bahnhofstrasse 1"}]}`,
+    `{"born":"1975-01-01","periods":[{"from":"1975-01-01","surname":"Frei","given_name":"Eva","address":"Au 2"}]}`,
+    `{"born":"2008-12-02","periods":[{"from":"2008-12-02","surname":"Jung","given_name":"Lea","address":"Au 5"}]}`,
+    `{"born":"1970-01-01","periods":[{"from":"1970-01-01","until":"2026-12-03","surname":"Huber","given_name":"Urs","address":"Au 1"}]}`,
+  ]
+  for at, record in records {
+    expect town.officer.put("/voters/{at + 1}", record).status() == 200
+  }
+
+  town
+}
+
+fn Commune.reopen(self, sheet_number: Int, number: Int, written: Str = "null") -> Reply {
+  sent = `{"note":"Wrong voter picked.","written":` + written + "}"
+  @officer.post("{@line(sheet_number, number)}/reopen", sent)
+}
+
+fn refusal(reply: Reply) -> Text { "{reply.status()} {reply.text_at("error")}" }
+
+test "the officer reopens a line whose voter was wrongly picked" with scenarios {
+  with_server(() => {
+    town = with_four_voters(threshold: 2, lines: 2)
+    _ = town.enter(1, 1, by_anna.replace("Anna", "A."))
+    _ = town.review(1, 1, `{"voter":2}`)
+    expect verdict(town.enter(1, 2, by_eva)) == "appealable: duplicate"
+
+    reply = town.officer.post("{town.line(1, 1)}/reopen", `{"note":"Wrong voter picked."}`)
+    expect reply.status() == 200 and reply.body == town.olga.get(town.line(1, 1)).body
+    expect reply.text_at("note") == "Wrong voter picked."
+    town.expect_reopened(1, "reopened")
+    expect town.verdict(1, 2) == "counted" and town.totals() == "1 to 2, undecided"
+    _ = town.review(1, 1, `{"voter":1}`)
+    expect town.totals() == "2 to 2, succeeded"
+  })
+}
+
+test "a struck line can be reopened, and doesn't get its place back" with scenarios {
+  with_server(() => {
+    town = with_four_voters(threshold: 1, lines: 2)
+    for number in 1..=2 { _ = town.enter(1, number, by_anna) }
+    _ = town.strike(1, 1)
+    expect verdict(town.reopen(1, 1)) == "in_review" and town.totals() == "1 to 2, succeeded"
+    decided = town.review(1, 1, `{"voter":1}`)
+    expect verdict(decided) == "appealable: duplicate" and decided.int_at("duplicate_of.line") == 2
+  })
+}
+
+test "a mistyped entry is corrected after its appeal is lost and the petition is closed"
+    with scenarios {
+  with_server(() => {
+    town = with_four_voters(threshold: 1, lines: 1)
+    _ = town.enter(1, 1, by_anna.replace("05-17", "07-15"))
+    _ = town.review(1, 1, not_on_roll)
+    _ = town.appeal(1, 1)
+    _ = town.dismiss(1, 1)
+    _ = town.close()
+    expect town.totals() == "0 to 0, failed"
+
+    reply = town.reopen(1, 1, by_anna)
+    expect verdict(reply) == "in_review" and reply.json_at("written") == by_anna
+    expect town.totals() == "0 to 1, undecided"
+    expect refusal(town.reopen(1, 1, by_anna)) == "409 no_change"
+    _ = town.review(1, 1, `{"voter":1}`)
+    expect town.certify().text_at("outcome") == "succeeded"
+    expect refusal(town.reopen(1, 1)) == "409 certified"
+  })
+}
+
+test "a corrected entry has all four cells replaced, and keeps its clerk and its doubt"
+    with scenarios {
+  with_server(() => {
+    town = with_four_voters(threshold: 1, lines: 1)
+    _ = town.enter(1, 1, by_anna.replace("}", `,"doubt":"Same hand?"}`))
+    expect refusal(town.reopen(1, 1)) == "409 no_change"
+    expect town.reopen(1, 1, `{"doubt":"None."}`).status() == 400
+    expect town.reopen(1, 1, `{"surname":"` + "x".repeat(201) + `"}`).status() == 400
+    expect town.reopen(1, 1, `{"surname":"Frei"}`).json_at("written")
+      == `{"surname":"Frei","given_name":"","address":""}`
+    town.expect_reopened(1, "reopened")
+    file = town.dora.get(town.line(1, 1))
+    expect file.text_at("file.history.1.note") == "Same hand?"
+    expect file.int_at("file.matches.0.id") == 2
+  })
+}
+
+test "reopening ends an appeal, and a new rejection can be appealed afresh" with scenarios {
+  with_server(() => {
+    town = with_four_voters(threshold: 1, lines: 2)
+    for number in 1..=2 { _ = town.enter(1, number, by_anna) }
+    _ = town.appeal(1, 2)
+    if each(false, true) {
+      expect notes_in(town.reopen(1, 2).body) == ("Wrong voter picked.", none)
+      town.expect_reopened(2, "reopened")
+    } else {
+      _ = town.reopen(1, 1)
+      town.expect_reopened(2, "counted_line_lost")
+    }
+
+    wait(day * 12)
+    expect town.review(1, 2, not_on_roll).text_at("appeal_by") == "2027-03-23"
+    expect verdict(town.appeal(1, 2)) == "under_appeal: not_on_roll"
+  })
+}
+
+test "a late signer reopens a line by its corrected entry, and not its first" with scenarios {
+  with_server(() => {
+    town = past_deadline(threshold: 1, lines: 1)
+    _ = town.enter(1, 1, by_eva)
+    _ = town.review(1, 1, not_on_roll)
+    _ = town.reopen(1, 1, by_nina)
+    _ = town.review(1, 1, not_on_roll)
+    _ = town.officer.put("/voters/2", eva)
+    expect town.verdict(1, 1) == "appealable: not_on_roll"
+    _ = town.officer.put("/voters/9", nina)
+    town.expect_reopened(1, "roll_changed")
+  })
+}
+
+test "only the officer reopens a line, with a note, if it's entered and in time" with scenarios {
+  with_server(() => {
+    town = with_four_voters(threshold: 2, lines: 2)
+    _ = town.enter(1, 1, by_anna)
+    _ = town.register(2, 1, "2027-01-01")
+    before = town.olga.get("{town.path}/lines").body
+    path = "{town.line(1, 1)}/reopen"
+    for other in [town.dora, town.olga] { expect other.post(path, `{"note":"x"}`).status() == 403 }
+    for bad in [`{"note":" "}`, `{}`] { expect town.officer.post(path, bad).status() == 400 }
+    expect refusal(town.reopen(1, 2, by_eva)) == "409 not_entered"
+    expect refusal(town.reopen(2, 1)) == "409 received_late"
+    expect town.reopen(1, 3).status() == 404
+    expect town.olga.get("{town.path}/lines").body == before
+  })
+}
+
 // The model below has two sheets of three lines. Sheet 1 came before Lea's 18th birthday and before
 // the day on which Anna may turn out to have left, and sheet 2 came after both.
 type Spot = Int where 0 <= it < 6
@@ -1408,6 +1549,7 @@ fn set_up_organizer(name: Str) -> Customer {
   _ = town.dismiss(1, 3)
   _ = town.review(1, 7, `{"defect":"not_on_roll"}`)
   _ = town.strike(1, 1)
+  _ = town.reopen(1, 6, by_anna.replace("Mueller", name))
 
   _ = town.register(2, 1)
   _ = town.register(3, 1)
@@ -1531,7 +1673,7 @@ fn try_every_route(client: TestClient, petitions: [Text]) -> List<Reply> {
       replies.append([client.get(line), client.post("{line}/entry", by_anna)])
       replies.push(client.post("{line}/review", `{"voter":1}`))
       replies.push(client.post("{line}/uphold", `{"voter":7,"note":"x"}`))
-      for step in ["appeal", "dismiss", "strike"] {
+      for step in ["appeal", "dismiss", "strike", "reopen"] {
         replies.push(client.post("{line}/{step}", `{"note":"x"}`))
       }
     }

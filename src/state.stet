@@ -4,6 +4,7 @@ import server/saved_state { Tx }
 import server/store
 import ./access
 import ./certificate { Certificate }
+import ./correction { Correction }
 import ./line { Line }
 import ./matching { Identity, Roll }
 import ./petition { Petition }
@@ -14,6 +15,9 @@ pub type SheetNumber = Int where 1 <= it <= 999_999_999
 
 // A petition's id, the number on the sheet, and the line's number on that sheet, counting from 1.
 pub type LineKey = (Text, Int, Int)
+
+// A petition's id, and how many corrections it had before this one.
+pub type CorrectionKey = (Text, Int)
 
 // The first two are by petition and voter. `signer` finds a voter's lines on every petition, and
 // `not_on_roll` the lines that were rejected as that, by what's written on them.
@@ -43,6 +47,7 @@ pub type State {
   pub petitions: store.Table<Text, Petition> = store.Table(),
   pub lines: store.Table<LineKey, Line, store.InMemory, LineIndexes> = store.Table(),
   pub certificates: store.Table<Text, Certificate> = store.Table(),  // by petition
+  pub corrections: store.Table<CorrectionKey, Correction> = store.Table(),
 }
 
 pub State is store.Tables
@@ -56,6 +61,24 @@ pub fn State.is_counted(self, petition_id: Str, voter: VoterId) -> Bool {
   claim result == validity.counts(self, petition_id, voter)
 
   @lines.count_by(it => it.counted, (petition_id, voter)) > 0
+}
+
+pub fn State.next_correction_key(self, petition_id: Str) -> CorrectionKey {
+  (petition_id, @corrections.count_under(petition_id))
+}
+
+// The correction that a change adds to this petition's record, if it adds one.
+fn new_correction(before: State, after: State, petition_id: Str) -> Correction? {
+  key = before.next_correction_key(petition_id)
+  if before.corrections.has(key) { none } else { after.corrections.get(key) }
+}
+
+// Whether a change records that it has reopened this line.
+fn is_reopened(before: State, after: State, key: LineKey) -> Bool {
+  new_correction(before, after, key.0) is some(record)
+    and before.lines.get(key) is some(earlier)
+    and after.lines.get(key) is some(later)
+    and record.reopens(key.1, key.2, earlier, later)
 }
 
 // Whether the line's voter has a duplicate on this petition, and no line that counts.
@@ -110,7 +133,7 @@ pub State is saved_state.Stored {
   // `keeps_rule`, it's also proved that no route can.
   fn rules(before: State, after: State, edit tx: Tx) {
     // A new table won't compile until it's listed here.
-    State { voters, petitions, lines, certificates } = after
+    State { voters, petitions, lines, certificates, corrections } = after
 
     by_officer = voters.all_changes(before.voters, (_, _, _) => tx.role == access.officer_role)
     tx.guard_rule("only the returning officer changes the roll", by_officer)
@@ -118,6 +141,18 @@ pub State is saved_state.Stored {
     opened_by_officer =
       petitions.all_changes(before.petitions, (_, _, _) => tx.role == access.officer_role)
     tx.guard_rule("only the returning officer changes a petition", opened_by_officer)
+
+    // The rules below let through just what a change's new correction describes.
+    only_grows = corrections.all_changes(before.corrections, (_, earlier, later) => {
+      earlier is none
+        and tx.role == access.officer_role
+        and later?.by == tx.user_id
+        and later?.at == tx.now
+    })
+
+    record_is_true =
+      tx.keeps_rule("a correction names its officer, and is never changed or lost", only_grows)
+    proved require record_is_true
 
     keeps_date = lines.all_changes(before.lines, (_, earlier, later) => {
       earlier is none or later is none or earlier?.received_on == later?.received_on
@@ -133,8 +168,9 @@ pub State is saved_state.Stored {
     closing_holds = tx.keeps_rule("a closed petition gains and loses no lines", only_while_open)
     proved require closing_holds
 
-    by_second_clerk = lines.all_changes(before.lines, (_, earlier, _) => {
+    by_second_clerk = lines.all_changes(before.lines, (key, earlier, _) => {
       not (earlier is some(line) and line.stage is :in_review and line.entry?.by == tx.user_id)
+        or is_reopened(before, after, key)
     })
 
     has_second_clerk =
@@ -142,16 +178,18 @@ pub State is saved_state.Stored {
     proved require has_second_clerk
 
     // The rule above goes by this record.
-    keeps_entry = lines.all_changes(before.lines, (_, earlier, later) => {
-      if earlier is none or earlier?.stage is some(:not_entered | :late) {
-        later?.entry is none or later?.entry?.by == tx.user_id
+    keeps_entry = lines.all_changes(before.lines, (key, earlier, later) => {
+      if earlier?.entry is some(was) {
+        later?.entry is some(now)
+          and (now.by, now.doubt) == (was.by, was.doubt)
+          and (now.written == was.written or is_reopened(before, after, key))
       } else {
-        later is not none and later?.entry == earlier?.entry
+        later?.entry is none or later?.entry?.by == tx.user_id
       }
     })
 
     entry_is_true =
-      tx.keeps_rule("an entry names its clerk, and is never changed or lost", keeps_entry)
+      tx.keeps_rule("an entry names its clerk, and only changes by a correction", keeps_entry)
     proved require entry_is_true
 
     no_vacancy = leaves_no_vacancy(before, after)
@@ -164,8 +202,12 @@ pub State is saved_state.Stored {
     judged_again = judges_again(before, after)
     tx.guard_rule("a voter's lines follow a change to their record", judged_again)
 
-    stays_struck = lines.all_old_rows(before.lines, line => line.stage is not :struck)
-    strike_holds = tx.keeps_rule("a line that's struck out stays so", stays_struck)
+    stays_struck = lines.all_changes(before.lines, (key, earlier, _) => {
+      earlier?.stage != :struck or is_reopened(before, after, key)
+    })
+
+    strike_holds =
+      tx.keeps_rule("a line that's struck out stays so until it's reopened", stays_struck)
     proved require strike_holds
 
     is_final = certificates.all_old_rows(before.certificates, _ => false)
@@ -174,6 +216,7 @@ pub State is saved_state.Stored {
         (id, earlier, _) => earlier is none or not before.certificates.has(id),
       )
       and lines.all_changes(before.lines, (key, _, _) => not certificates.has(key.0))
+      and corrections.all_changes(before.corrections, (key, _, _) => not certificates.has(key.0))
 
     certificate_holds = tx.keeps_rule("a certified petition never changes", is_final)
     proved require certificate_holds

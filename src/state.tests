@@ -1,7 +1,9 @@
 // These tests break each rule in `State.rules` on purpose. The routes never do, so nothing else
 // would notice if a rule were weakened.
 import ./certificate
-import ./line { Stage }
+import ./correction { Change }
+import ./line { Entry, Stage }
+import ./matching { Written }
 import ./samples { act, anna, date, doubtful_line, new_line, petition }
 
 // Returns the name of the rule that the edit breaks, if there is one.
@@ -51,8 +53,8 @@ test "a clerk can't decide their own doubtful line" {
     == "a clerk can't decide their own doubtful line"
 }
 
-test "an entry names its clerk, and is never changed or lost" {
-  rule = "an entry names its clerk, and is never changed or lost"
+test "an entry names its clerk, and only changes by a correction" {
+  rule = "an entry names its clerk, and only changes by a correction"
   expect broken_by("carl", [new_line()], doubtful_line()) is none
   expect broken_by("dora", [new_line()], doubtful_line()) == rule
   expect broken_by("dora", [doubtful_line()], new_line()) == rule
@@ -81,9 +83,9 @@ test "a voter can't have two counted lines" {
   expect not state.lines.has_conflict(("other", 2, 1), at_stage(:counted(1)))
 }
 
-test "a line that's struck out stays so" {
+test "a line that's struck out stays so until it's reopened" {
   expect broken_by("carl", [at_stage(:struck)], at_stage(:counted(1)))
-    == "a line that's struck out stays so"
+    == "a line that's struck out stays so until it's reopened"
 }
 
 test "a line is judged by the roll on the day that it was received" {
@@ -134,11 +136,84 @@ test "a certified petition never changes" {
   issued =
     certificate.issue(Petition { ..petition(), threshold: 1 }, [Stage.counted(1)], act("officer"))
   before.certificates.put("p", issued)
-  broken = broken_rule(before, "officer", 2, state => match each(0..3) {
+  broken = broken_rule(before, "officer", 2, state => match each(0..4) {
     0 => state.certificates.remove("p")
     1 => state.petitions.put("p", Petition { ..petition(), threshold: 9 })
+    2 => state.corrections.put(("p", 0), record_of(reopening(doubtful_line(), doubtful_line())))
     else => state.lines.put(("p", 1, 1), at_stage(:struck))
   })
 
   expect broken == "a certified petition never changes"
+}
+
+fn record_of(change: Change, sheet: Int = 1) -> Correction {
+  Correction { at: Moment.epoch(), by: "officer", note: "A slip.", sheet, change }
+}
+
+fn reopening(earlier: Line, later: Line, number: Int = 1) -> Change {
+  day = date("2027-03-01")
+  :line(number, correction.facts_of(earlier, day), correction.facts_of(later, day))
+}
+
+// Returns the rule that's broken if the officer replaces the only line, and adds this record.
+fn broken_by_correcting(earlier: Line, later: Line, record: Correction?) -> Text? {
+  broken_rule(with_lines([earlier]), "officer", 2, state => {
+    state.lines.put(("p", 1, 1), later)
+    if record is some(added) { state.corrections.put(("p", 0), added) }
+  })
+}
+
+test "a correction names its officer, and is never changed or lost" {
+  rule = "a correction names its officer, and is never changed or lost"
+  record = record_of(reopening(doubtful_line(), doubtful_line()))
+  var before = with_lines([])
+  expect broken_rule(before, "officer", 2, state => state.corrections.put(("p", 0), record)) is none
+  for (user_id, role) in [("officer", 1), ("another officer", 2)] {
+    expect broken_rule(before, user_id, role, state => state.corrections.put(("p", 0), record))
+      == rule
+  }
+
+  before.corrections.put(("p", 0), record)
+  broken = broken_rule(before, "officer", 2, state => match each(0..3) {
+    0 => state.corrections.remove(("p", 0))
+    1 => state.corrections.put(("p", 0), Correction { ..record, note: "No slip." })
+    else => state.corrections.put(("p", 1), Correction { ..record, at: act("officer").at })
+  })
+
+  expect broken == rule
+}
+
+fn with_entry(surname: Str, by: Str = "carl") -> Line {
+  Line { ..doubtful_line(), entry: Entry { by, written: Written { surname }, doubt: none } }
+}
+
+test "an entry only changes as its correction says" {
+  rule = "an entry names its clerk, and only changes by a correction"
+  (was, now, other) = (with_entry("Miller"), with_entry("Müller"), with_entry("Meier"))
+  record = record_of(reopening(was, now))
+  expect broken_by_correcting(was, now, record) is none
+  expect broken_by_correcting(was, now, none) == rule
+  expect broken_by_correcting(was, with_entry("Müller", by: "dora"), record) == rule
+  expect broken_by_correcting(was, Line { ..now, stage: :counted(1) }, record) == rule
+  for wrong in [
+    record_of(reopening(was, now), sheet: 2),
+    record_of(reopening(was, now, number: 2)),
+    record_of(reopening(other, now)),
+    record_of(reopening(was, other)),
+  ] {
+    expect broken_by_correcting(was, now, wrong) == rule
+  }
+
+  // An earlier change's record doesn't do.
+  var before = with_lines([was])
+  before.corrections.put(("p", 0), record)
+  expect broken_rule(before, "officer", 2, state => state.lines.put(("p", 1, 1), now)) == rule
+}
+
+test "a strike is only undone by a correction that says so" {
+  rule = "a line that's struck out stays so until it's reopened"
+  (struck, reopened) = (Line { ..doubtful_line(), stage: :struck }, doubtful_line())
+  expect broken_by_correcting(struck, reopened, record_of(reopening(struck, reopened))) is none
+  expect broken_by_correcting(struck, reopened, record_of(reopening(reopened, reopened))) == rule
+  expect broken_by_correcting(struck, reopened, none) == rule
 }

@@ -1,0 +1,30 @@
+// The record of a mistake that the officer has corrected. Organizers read it, so it has nothing
+// from the roll, and no clerk's doubt.
+import time { Date }
+import ./line { Line, Note, Reason, Standing }
+import ./matching { Written }
+
+pub data Correction { at: Moment, by: Text, note: Note, sheet: Int, change: Change }
+
+pub type Change = line(number: Int, was: LineFacts, now: LineFacts)
+
+pub data LineFacts { written: Written, standing: Standing, reason: Reason? }
+
+pub fn facts_of(line: Line, today: Date) -> LineFacts {
+  entry = line.entry else panic("only an entered line is corrected")
+  LineFacts {
+    written: entry.written,
+    standing: line.stage.standing(today),
+    reason: line.stage.reason(),
+  }
+}
+
+// Whether it says that this line was sent to review, and what was written on it before and after.
+pub fn Correction.reopens(self, sheet: Int, number: Int, earlier: Line, later: Line) -> Bool {
+  :line(corrected, was, now) = @change
+  (@sheet, corrected) == (sheet, number)
+    and later.stage is :in_review
+    and earlier.entry?.written == was.written
+    and earlier.stage.reason() == was.reason
+    and later.entry?.written == now.written
+}
