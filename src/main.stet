@@ -10,6 +10,7 @@ import server/members
 import server/saved_state
 import ./access
 import ./accounts
+import ./correction_routes
 import ./line_routes
 import ./petition_routes
 import ./privacy
@@ -24,6 +25,7 @@ fn add_routes(edit router: http.Router<Text>) {
   petition_routes.add_routes(edit router)
   sheet_routes.add_routes(edit router)
   line_routes.add_routes(edit router)
+  correction_routes.add_routes(edit router)
   result_routes.add_routes(edit router)
   router.health("/healthz", () => true)
 }

@@ -1104,6 +1104,8 @@ fn Commune.reopen(self, sheet_number: Int, number: Int, written: Str = "null") -
   @officer.post("{@line(sheet_number, number)}/reopen", sent)
 }
 
+fn Commune.corrections(self) -> Reply { @olga.get("{@path}/corrections") }
+
 fn refusal(reply: Reply) -> Text { "{reply.status()} {reply.text_at("error")}" }
 
 test "the officer reopens a line whose voter was wrongly picked" with scenarios {
@@ -1120,6 +1122,25 @@ test "the officer reopens a line whose voter was wrongly picked" with scenarios 
     expect town.verdict(1, 2) == "counted" and town.totals() == "1 to 2, undecided"
     _ = town.review(1, 1, `{"voter":1}`)
     expect town.totals() == "2 to 2, succeeded"
+
+    written = by_anna.replace("Anna", "A.")
+    listed = json.object()
+        .put("at", town.dora.get(town.line(1, 1)).text_at("file.history.3.at"))
+        .put("by", id_of("officer"))
+        .put("note", "Wrong voter picked.")
+        .put("sheet", 1)
+        .put("line", 1)
+        .finish()
+        .trim_suffix("}")
+      + `,"was":{"written":`
+      + written
+      + `,"standing":"counted"}`
+      + `,"now":{"written":`
+      + written
+      + `,"standing":"in_review","reason":"in_review"}}`
+    for reader in [town.olga, town.carl, town.officer] {
+      expect reader.get("{town.path}/corrections").body == `{"corrections":[` + listed + "]}"
+    }
   })
 }
 
@@ -1149,9 +1170,17 @@ test "a mistyped entry is corrected after its appeal is lost and the petition is
     expect verdict(reply) == "in_review" and reply.json_at("written") == by_anna
     expect town.totals() == "0 to 1, undecided"
     expect refusal(town.reopen(1, 1, by_anna)) == "409 no_change"
+    listed = town.corrections()
+    expect listed.int_at("corrections.size") == 1
+    expect listed.text_at("corrections.0.was.written.born") == "1980-07-15"
+    expect listed.text_at("corrections.0.was.standing") == "excluded"
+    expect listed.text_at("corrections.0.was.reason") == "not_on_roll"
+    expect listed.text_at("corrections.0.now.written.born") == "1980-05-17"
+
     _ = town.review(1, 1, `{"voter":1}`)
     expect town.certify().text_at("outcome") == "succeeded"
     expect refusal(town.reopen(1, 1)) == "409 certified"
+    expect town.corrections().body == listed.body
   })
 }
 
@@ -1218,6 +1247,27 @@ test "only the officer reopens a line, with a note, if it's entered and in time"
     expect refusal(town.reopen(2, 1)) == "409 received_late"
     expect town.reopen(1, 3).status() == 404
     expect town.olga.get("{town.path}/lines").body == before
+    expect town.corrections().body == `{"corrections":[]}`
+    expect sign_up("sven").get("{town.path}/corrections").status() == 404
+  })
+}
+
+test "corrections are listed in pages, oldest first" with scenarios {
+  with_server(() => {
+    town = past_deadline(threshold: 1, lines: 2)
+    for number in 1..=2 { _ = town.enter(1, number, smudged) }
+    for at in 0..205 {
+      _ = town.reopen(1, 2 - at % 2, json.object().put("surname", "{at}").finish())
+    }
+
+    first = town.corrections()
+    rest = town.olga.get("{town.path}/corrections?from={first.text_at("next")}")
+    expect first.int_at("corrections.size") == 200 and rest.int_at("corrections.size") == 5
+    expect not rest.contains("next")
+    for at in 0..205 {
+      page = if at < 200 { first } else { rest }
+      expect page.text_at("corrections.{at % 200}.now.written.surname") == "{at}"
+    }
   })
 }
 
@@ -1537,8 +1587,10 @@ fn set_up_organizer(name: Str) -> Customer {
     Commune { officer, carl, dora, olga, path: "/petitions/{id}" }
   }) else panic("there are two")
 
-  _ = done.register(1, 2)
+  _ = done.register(1, 3)
   _ = done.enter(1, 1, by_anna)
+  _ = done.enter(1, 3, smudged)
+  _ = done.reopen(1, 3, smudged.replace("Miller", name))
   _ = done.certify()
 
   _ = town.register(1, 9, "2027-02-20")
@@ -1613,7 +1665,7 @@ fn seen_by_olga(secret: Secret?) -> List<Text> {
       Text("/petitions/none")
     }
 
-    _ = town.register(1, 6)
+    _ = town.register(1, 7)
     for at, written in [by_anna, by_anna, by_anna, by_lea] { _ = town.enter(1, at + 1, written) }
     clerk = if secret == :other_clerk { town.dora } else { town.carl }
     entry = if secret == :doubt {
@@ -1623,6 +1675,8 @@ fn seen_by_olga(secret: Secret?) -> List<Text> {
     }
 
     expect verdict(clerk.post("{town.line(1, 5)}/entry", entry)) == "in_review"
+    _ = town.enter(1, 7, by_anna)
+    for number in [5, 7] { expect town.reopen(1, number, by_eva).status() == 200 }
 
     var replies = try_every_route(town.olga, [town.path, other])
     issued = town.certify()
@@ -1634,6 +1688,8 @@ fn seen_by_olga(secret: Secret?) -> List<Text> {
       id_of("olga"),
       issued.text_at("certified_by"),
       issued.text_at("certified_at"),
+      town.corrections().text_at("corrections.0.at"),
+      town.corrections().text_at("corrections.1.at"),
     ]
     seen = replies.map(reply => {
       var body = reply.body
@@ -1653,6 +1709,7 @@ fn certify_svens_petition(town: Commune) -> Text {
   _ = other.register(1, 7)
   for number in 1..=3 { _ = other.enter(1, number, by_anna) }
   _ = other.strike(1, 1)
+  _ = other.reopen(1, 1)
   expect other.certify().status() == 201
   other.path
 }
@@ -1668,7 +1725,7 @@ fn try_every_route(client: TestClient, petitions: [Text]) -> List<Reply> {
   }
 
   for path in petitions {
-    for number in 1..=7 {
+    for number in 1..=8 {
       line = "{path}/sheets/1/lines/{number}"
       replies.append([client.get(line), client.post("{line}/entry", by_anna)])
       replies.push(client.post("{line}/review", `{"voter":1}`))
@@ -1680,6 +1737,7 @@ fn try_every_route(client: TestClient, petitions: [Text]) -> List<Reply> {
 
     for page in [
       "", "/lines", "/lines?sheet=1", "/lines?standing=counted", "/totals", "/certificate",
+      "/corrections",
     ] {
       replies.push(client.get("{path}{page}"))
     }

@@ -2,6 +2,7 @@
 import error
 import time { Date }
 import server/http { SignedIn }
+import ./correction_routes
 import ./line_routes
 import ./line_views { Place, Summary }
 import ./matching { Roll }
@@ -14,6 +15,7 @@ pub type Get =
   | terms
   | lines(line_routes.Wanted)
   | line(Int, Int)
+  | corrections(Text)
   | totals
   | certificate
   | exclusions(List<Place>)
@@ -22,6 +24,7 @@ type Reply =
   | terms(petition_routes.PetitionView)
   | lines(line_routes.Lines)
   | line(line_routes.Detail)
+  | corrections(correction_routes.Corrections)
   | totals(result_routes.Report)
   | certificate(result_routes.Outline)
   | exclusions(List<Summary>)
@@ -33,6 +36,7 @@ fn reply_to(state: State, caller: SignedIn<Text>, id: Str, get: Get, today: Date
       :terms => Reply.terms(petition_routes.petition_reply(state, caller, id))
       :lines(wanted) => :lines(line_routes.list_reply(state, caller, id, wanted, today))
       :line(sheet, line) => :line(line_routes.line_reply(state, caller, (id, sheet, line), today))
+      :corrections(from) => :corrections(correction_routes.list_reply(state, caller, id, from))
       :totals => :totals(result_routes.totals_reply(state, caller, id, today))
       :certificate => :certificate(result_routes.certificate_reply(state, caller, id))
       :exclusions(places) => :exclusions(result_routes.exclusions_reply(state, caller, id, places))
