@@ -1,10 +1,10 @@
 // Saves each of the officer's corrections, together with its record.
-import ./correction { Change, Correction }
+import ./correction { Change, Correction, SheetFacts }
 import ./line { Act, Line, Note }
 import ./matching { Written }
 import ./petition { Petition }
-import ./sheets
-import ./state { LineKey, State }
+import ./sheets { LineCount, NewSheet, SheetRefusal }
+import ./state { LineKey, SheetNumber, State }
 
 // `found` is the line that's saved under `key`. Returns it as it is now.
 pub fn reopen_line(
@@ -22,6 +22,31 @@ pub fn reopen_line(
   (was, now) = (correction.facts_of(found, act.today), correction.facts_of(line, act.today))
   record(edit state, key.0, key.1, :line(key.2, was, now), note, act)
   line
+}
+
+// What the officer says of a sheet. A value that's none stays as it is.
+pub data Amendment { number: SheetNumber, lines: LineCount? }
+
+// Returns the sheet's day and length as they are now.
+pub fn correct_sheet(
+  edit state: State,
+  id: Str,
+  petition: Petition,
+  amendment: Amendment,
+  note: Note,
+  act: Act,
+) -> SheetFacts {
+  number = amendment.number
+  first = state.lines.get((id, number, 1)) else fail SheetRefusal.no_such_sheet
+  was = SheetFacts { received_on: first.received_on, lines: state.lines.count_under((id, number)) }
+  now = SheetFacts { ..was, lines: amendment.lines else was.lines }
+  if now.lines < was.lines { fail SheetRefusal.fewer_lines }
+  if now == was { fail SheetRefusal.no_change }
+
+  sheet = NewSheet { number, received_on: now.received_on, lines: now.lines }
+  sheets.add_lines(edit state, id, petition, sheet, was.lines, act)
+  record(edit state, id, number, :sheet(was, now), note, act)
+  now
 }
 
 fn record(edit state: State, petition_id: Str, sheet: Int, change: Change, note: Note, act: Act) {

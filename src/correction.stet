@@ -6,9 +6,12 @@ import ./matching { Written }
 
 pub data Correction { at: Moment, by: Text, note: Note, sheet: Int, change: Change }
 
-pub type Change = line(number: Int, was: LineFacts, now: LineFacts)
+pub type Change =
+  | line(number: Int, was: LineFacts, now: LineFacts)
+  | sheet(was: SheetFacts, now: SheetFacts)
 
 pub data LineFacts { written: Written, standing: Standing, reason: Reason? }
+pub data SheetFacts { received_on: Date, lines: Int }
 
 pub fn facts_of(line: Line, today: Date) -> LineFacts {
   entry = line.entry else panic("only an entered line is corrected")
@@ -21,10 +24,16 @@ pub fn facts_of(line: Line, today: Date) -> LineFacts {
 
 // Whether it says that this line was sent to review, and what was written on it before and after.
 pub fn Correction.reopens(self, sheet: Int, number: Int, earlier: Line, later: Line) -> Bool {
-  :line(corrected, was, now) = @change
+  :line(corrected, was, now) = @change else return false
   (@sheet, corrected) == (sheet, number)
     and later.stage is :in_review
     and earlier.entry?.written == was.written
     and earlier.stage.reason() == was.reason
     and later.entry?.written == now.written
+}
+
+// Whether it says that this line was added to the end of its sheet.
+pub fn Correction.adds(self, sheet: Int, number: Int) -> Bool {
+  :sheet(was, now) = @change else return false
+  @sheet == sheet and was.lines < number <= now.lines
 }

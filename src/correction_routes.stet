@@ -1,9 +1,10 @@
 // The route that lists a petition's corrections.
 import json { Json }
+import time { Date }
 import server/http { Request, SignedIn }
 import server/verbs { Verbs }
 import ./access
-import ./correction { Correction, LineFacts }
+import ./correction { Correction, LineFacts, SheetFacts }
 import ./line { Reason, Standing }
 import ./line_views
 import ./matching { Written }
@@ -19,15 +20,35 @@ pub data CorrectionView {
   note: Text,
   sheet: Int,
   line: Int?,
-  was: LineFacts,
-  now: LineFacts,
+  was: Facts,
+  now: Facts,
+}
+
+// A line's has only the first three, and a sheet's only the last two.
+pub data Facts {
+  written: Written? = none,
+  standing: Standing? = none,
+  reason: Reason? = none,
+  received_on: Date? = none,
+  lines: Int? = none,
+}
+
+fn of_line(facts: LineFacts) -> Facts {
+  Facts { written: facts.written, standing: facts.standing, reason: facts.reason }
+}
+
+fn of_sheet(facts: SheetFacts) -> Facts {
+  Facts { received_on: facts.received_on, lines: facts.lines }
 }
 
 fn view(saved: Correction) -> CorrectionView {
   Correction { at, by, note, sheet, change } = saved
-  match change {
-    :line(line, was, now) => CorrectionView { at, by, note, sheet, line, was, now }
+  (line, was, now): (Int?, Facts, Facts) = match change {
+    :line(number, earlier, later) => (number, of_line(earlier), of_line(later))
+    :sheet(earlier, later) => (none, of_sheet(earlier), of_sheet(later))
   }
+
+  CorrectionView { at, by, note, sheet, line, was, now }
 }
 
 data Wanted is http.Query { from: Text = "" }

@@ -1104,6 +1104,11 @@ fn Commune.reopen(self, sheet_number: Int, number: Int, written: Str = "null") -
   @officer.post("{@line(sheet_number, number)}/reopen", sent)
 }
 
+fn Commune.lengthen(self, number: Int, lines: Int) -> Reply {
+  sent = json.object().put("note", "Miscounted.").put("lines", lines).finish()
+  @officer.post("{@path}/sheets/{number}/correction", sent)
+}
+
 fn Commune.corrections(self) -> Reply { @olga.get("{@path}/corrections") }
 
 fn refusal(reply: Reply) -> Text { "{reply.status()} {reply.text_at("error")}" }
@@ -1180,6 +1185,7 @@ test "a mistyped entry is corrected after its appeal is lost and the petition is
     _ = town.review(1, 1, `{"voter":1}`)
     expect town.certify().text_at("outcome") == "succeeded"
     expect refusal(town.reopen(1, 1)) == "409 certified"
+    expect refusal(town.lengthen(1, 2)) == "409 certified"
     expect town.corrections().body == listed.body
   })
 }
@@ -1268,6 +1274,69 @@ test "corrections are listed in pages, oldest first" with scenarios {
       page = if at < 200 { first } else { rest }
       expect page.text_at("corrections.{at % 200}.now.written.surname") == "{at}"
     }
+  })
+}
+
+test "a closed petition's sheet can gain lines, but can't lose any" with scenarios {
+  with_server(() => {
+    town = with_four_voters(threshold: 2, lines: 1)
+    _ = town.enter(1, 1, by_anna)
+    _ = town.close()
+    expect town.totals() == "1 to 1, failed"
+
+    first = town.dora.get(town.line(1, 1)).body
+    reply = town.lengthen(1, 2)
+    expect reply.status() == 200
+    expect reply.body == `{"number":1,"received_on":"2026-12-01","lines":2,"is_late":false}`
+    expect town.dora.get(town.line(1, 1)).body == first
+    expect town.olga.get(town.line(1, 2)).body
+      == `{"sheet":1,"line":2,"received_on":"2026-12-01","standing":"not_entered","reason":"not_entered"}`
+    expect town.totals() == "1 to 2, undecided"
+    _ = town.enter(1, 2, by_eva)
+    expect town.totals() == "2 to 2, succeeded"
+
+    expect refusal(town.lengthen(1, 1)) == "409 fewer_lines"
+    expect refusal(town.lengthen(1, 2)) == "409 no_change"
+    for lines in [0, 101] { expect town.lengthen(1, lines).status() == 400 }
+    expect refusal(town.register(2, 1, "2026-12-01")) == "409 closed"
+    expect refusal(town.officer.delete("{town.path}/sheets/1")) == "409 closed"
+    expect town.corrections().int_at("corrections.size") == 1
+  })
+}
+
+test "a sheet's correction stays listed once the sheet is withdrawn" with scenarios {
+  with_server(() => {
+    town = past_deadline(threshold: 1, lines: 1)
+    _ = town.lengthen(1, 100)
+    listed = town.corrections().body
+    expect listed.ends_with(
+      `"note":"Miscounted.","sheet":1,"was":{"received_on":"2026-12-01","lines":1},"now":{"received_on":"2026-12-01","lines":100}}]}`
+    )
+
+    expect town.officer.delete("{town.path}/sheets/1").status() == 204
+    expect town.totals() == "0 to 0, undecided" and town.corrections().body == listed
+  })
+}
+
+test "only the officer corrects a sheet, with a note and within registering's limits"
+    with scenarios {
+  with_server(() => {
+    town = with_four_voters(threshold: 2, lines: 2)
+    _ = town.enter(1, 1, by_anna)
+    before = town.olga.get("{town.path}/lines").body
+    path = "{town.path}/sheets/1/correction"
+    for other in [town.carl, town.olga] {
+      expect other.post(path, `{"note":"x","lines":3}`).status() == 403
+    }
+
+    for bad in [`{"note":" ","lines":3}`, `{"lines":3}`] {
+      expect town.officer.post(path, bad).status() == 400
+    }
+
+    expect refusal(town.lengthen(9, 3)) == "404 no_such_sheet"
+    expect refusal(town.officer.post(path, `{"note":"x"}`)) == "409 no_change"
+    expect town.olga.get("{town.path}/lines").body == before
+    expect town.corrections().body == `{"corrections":[]}`
   })
 }
 
@@ -1604,6 +1673,7 @@ fn set_up_organizer(name: Str) -> Customer {
   _ = town.reopen(1, 6, by_anna.replace("Mueller", name))
 
   _ = town.register(2, 1)
+  _ = town.lengthen(2, 2)
   _ = town.register(3, 1)
   _ = officer.delete("{town.path}/sheets/3")
 
@@ -1744,6 +1814,7 @@ fn try_every_route(client: TestClient, petitions: [Text]) -> List<Reply> {
 
     replies.append([
       client.post("{path}/sheets", sheet(1, 1)),
+      client.post("{path}/sheets/1/correction", `{"note":"x","lines":9}`),
       client.delete("{path}/sheets/1"),
       client.post("{path}/close", ""),
       client.post("{path}/certificate", ""),

@@ -1,20 +1,28 @@
-// The routes that register a petition's sheets.
+// The routes that register a petition's sheets, and correct them.
 import error
 import json { Json }
 import time { Date }
 import server/http { Created, Reply, Request, Response, SignedIn }
 import server/verbs { Verbs }
 import ./access
+import ./correcting { Amendment }
+import ./line { Note }
+import ./petition { Petition }
 import ./sheets { LineCount, NewSheet }
 import ./state { database, SheetNumber }
 
 pub fn add_routes(edit router: http.Router<Text>) {
   router.write("POST /petitions/:id/sheets", register)
   router.write("DELETE /petitions/:id/sheets/:sheet", withdraw)
+  router.write("POST /petitions/:id/sheets/:sheet/correction", correct)
 }
 
 data SentSheet is Json { number: SheetNumber, received_on: Date, lines: LineCount }
 data Receipt is Json { number: Int, received_on: Date, lines: Int, is_late: Bool }
+
+fn receipt(petition: Petition, number: Int, received_on: Date, lines: Int) -> Receipt {
+  Receipt { number, received_on, lines, is_late: received_on > petition.deadline }
+}
 
 fn register(caller: SignedIn<Text>, request: Request, id: Str, sent: SentSheet) -> Response {
   SentSheet { number, received_on, lines } = sent
@@ -30,8 +38,7 @@ fn register(caller: SignedIn<Text>, request: Request, id: Str, sent: SentSheet) 
       fail error.conflict(code: "{refusal}")
     }
 
-    Created(Receipt { number, received_on, lines, is_late: received_on > petition.deadline })
-      .respond()
+    Created(receipt(petition, number, received_on, lines)).respond()
   })
 }
 
@@ -43,5 +50,32 @@ fn withdraw(caller: SignedIn<Text>, request: Request, id: Str, sheet: SheetNumbe
     }
 
     http.empty(204)
+  })
+}
+
+data SentCorrection is Json { note: Note, lines: LineCount? }
+
+fn correct(
+  caller: SignedIn<Text>,
+  request: Request,
+  id: Str,
+  sheet: SheetNumber,
+  sent: SentCorrection,
+) -> Response {
+  amendment = Amendment { number: sheet, lines: sent.lines }
+  database.write(request, caller, (state, tx) => {
+    (petition, act) = access.to_change(state, tx, id, :correct)
+    now = correcting.correct_sheet(
+      edit state,
+      id,
+      petition,
+      amendment,
+      sent.note,
+      act,
+    ) catch refusal {
+      fail error.new(if refusal is :no_such_sheet { 404 } else { 409 }, code: "{refusal}")
+    }
+
+    http.json_of(200, receipt(petition, sheet, now.received_on, now.lines))
   })
 }

@@ -11,7 +11,16 @@ pub type LineCount = Int where 1 <= it <= 100
 // Certifying reads all of a petition's lines in one change, which has to be quick.
 const max_lines_per_petition = 100_000
 
-pub type SheetRefusal = closed | not_yet_received | before_opening | sheet_exists | too_many_lines
+// Why a sheet can't be registered or corrected.
+pub type SheetRefusal =
+  | closed
+  | not_yet_received
+  | before_opening
+  | sheet_exists
+  | too_many_lines
+  | no_such_sheet
+  | fewer_lines
+  | no_change
 
 pub data NewSheet { number: SheetNumber, received_on: Date, lines: LineCount }
 
@@ -29,14 +38,30 @@ pub fn register(edit state: State, id: Str, petition: Petition, sheet: NewSheet,
   claim validity.spares_other_petitions(old state, state, id)
 
   if not petition.takes_sheets() { fail SheetRefusal.closed }
-  if sheet.received_on > act.today { fail SheetRefusal.not_yet_received }
-  if sheet.received_on < petition.opens_on { fail SheetRefusal.before_opening }
+  check_day(petition, sheet.received_on, act.today)
   if state.lines.count_under((id, sheet.number)) > 0 { fail SheetRefusal.sheet_exists }
-  if state.lines.count_under(id) > max_lines_per_petition - sheet.lines {
+  add_lines(edit state, id, petition, sheet, 0, act)
+}
+
+pub fn check_day(petition: Petition, received_on: Date, today: Date) {
+  if received_on > today { fail SheetRefusal.not_yet_received }
+  if received_on < petition.opens_on { fail SheetRefusal.before_opening }
+}
+
+// Registers the sheet's lines, other than the first few, which are `known` already.
+pub fn add_lines(
+  edit state: State,
+  id: Str,
+  petition: Petition,
+  sheet: NewSheet,
+  known: Size,
+  act: Act,
+) {
+  if state.lines.count_under(id) > max_lines_per_petition - (sheet.lines - known) {
     fail SheetRefusal.too_many_lines
   }
 
-  for number in 1..=sheet.lines {
+  for number in known + 1..=sheet.lines {
     state.lines.insert((id, sheet.number, number), Line(sheet.received_on, petition.deadline, act))
   }
 }

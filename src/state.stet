@@ -81,6 +81,13 @@ fn is_reopened(before: State, after: State, key: LineKey) -> Bool {
     and record.reopens(key.1, key.2, earlier, later)
 }
 
+// Whether a change records that it has added this line to a sheet that was there already.
+fn is_added(before: State, after: State, key: LineKey) -> Bool {
+  before.lines.has((key.0, key.1, 1))
+    and new_correction(before, after, key.0) is some(record)
+    and record.adds(key.1, key.2)
+}
+
 // Whether the line's voter has a duplicate on this petition, and no line that counts.
 fn State.has_vacancy(self, petition_id: Str, line: Line?) -> Bool {
   claim if validity.has_no_vacancy(self) { not result }
@@ -162,10 +169,15 @@ pub State is saved_state.Stored {
     proved require date_is_fixed
 
     only_while_open = lines.all_changes(before.lines, (key, earlier, later) => {
-      (earlier is none) == (later is none) or before.petitions.get(key.0)?.takes_sheets() == true
+      (earlier is none) == (later is none)
+        or before.petitions.get(key.0)?.takes_sheets() == true
+        or (earlier is none and is_added(before, after, key))
     })
 
-    closing_holds = tx.keeps_rule("a closed petition gains and loses no lines", only_while_open)
+    closing_holds = tx.keeps_rule(
+      "a closed petition loses no lines, and gains only a correction's",
+      only_while_open,
+    )
     proved require closing_holds
 
     by_second_clerk = lines.all_changes(before.lines, (key, earlier, _) => {

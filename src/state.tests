@@ -1,7 +1,7 @@
 // These tests break each rule in `State.rules` on purpose. The routes never do, so nothing else
 // would notice if a rule were weakened.
 import ./certificate
-import ./correction { Change }
+import ./correction { Change, SheetFacts }
 import ./line { Entry, Stage }
 import ./matching { Written }
 import ./samples { act, anna, date, doubtful_line, new_line, petition }
@@ -121,10 +121,10 @@ test "a petition only changes by being closed" {
   expect broken == "a petition only changes by being closed"
 }
 
-test "a closed petition gains and loses no lines" {
+test "a closed petition loses no lines, and gains only a correction's" {
   var before = with_lines([new_line()])
   before.petitions.put("p", petition().closed(date("2027-03-06")))
-  rule = "a closed petition gains and loses no lines"
+  rule = "a closed petition loses no lines, and gains only a correction's"
   expect broken_rule(before, "carl", 1, state => state.lines.put(("p", 2, 1), new_line())) == rule
   expect broken_rule(before, "carl", 1, state => state.lines.remove(("p", 1, 1))) == rule
   expect broken_rule(before, "carl", 1, state => state.lines.put(("p", 1, 1), doubtful_line()))
@@ -216,4 +216,27 @@ test "a strike is only undone by a correction that says so" {
   expect broken_by_correcting(struck, reopened, record_of(reopening(struck, reopened))) is none
   expect broken_by_correcting(struck, reopened, record_of(reopening(reopened, reopened))) == rule
   expect broken_by_correcting(struck, reopened, none) == rule
+}
+
+fn amending(received_on: Str, lines: Int) -> Change {
+  :sheet(
+    SheetFacts { received_on: date("2027-02-10"), lines: 1 },
+    SheetFacts { received_on: date(received_on), lines },
+  )
+}
+
+test "a correction only adds the lines that it says, to a sheet that a closed petition has" {
+  var before = with_lines([new_line()])
+  before.petitions.put("p", petition().closed(date("2027-03-06")))
+  (sheet, number, recorded_sheet) = each((1, 2, 1), (1, 3, 1), (1, 2, 2), (2, 2, 2))
+  broken = broken_rule(before, "officer", 2, state => {
+    state.lines.put(("p", sheet, number), new_line())
+    state.corrections.put(("p", 0), record_of(amending("2027-02-10", 2), recorded_sheet))
+  })
+
+  if (sheet, number, recorded_sheet) == (1, 2, 1) {
+    expect broken is none
+  } else {
+    expect broken == "a closed petition loses no lines, and gains only a correction's"
+  }
 }
