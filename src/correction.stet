@@ -37,3 +37,8 @@ pub fn Correction.adds(self, sheet: Int, number: Int) -> Bool {
   :sheet(was, now) = @change else return false
   @sheet == sheet and was.lines < number <= now.lines
 }
+
+// Whether it says that the sheet came on this day.
+pub fn Correction.dates(self, sheet: Int, day: Date) -> Bool {
+  @sheet == sheet and @change is :sheet(_, now) and now.received_on == day
+}

@@ -50,9 +50,21 @@ pub type Action =
   | roll_changed
   | counted_line_lost
   | reopened
+  | sheet_corrected
 
 // The history says who did what, and the stage that this left the line in.
-pub data Event { at: Moment, by: Text, action: Action, stage: Stage, note: Note? }
+pub data Event {
+  at: Moment,
+  by: Text,
+  action: Action,
+  stage: Stage,
+  note: Note?,
+  // It's a sheet's correction that left the line's reason as it was, so the earlier note stands.
+  keeps_note: Bool = false,
+}
+
+// Whether the line shows this step's note in place of the one that it had.
+fn Event.replaces_note(self) -> Bool { @action is not :appealed and not @keeps_note }
 
 // Who is taking a step, and when. A rejection in this step can be appealed through `appeal_by`.
 pub data Act { by: Text, at: Moment, today: Date, appeal_by: Date }
@@ -117,9 +129,10 @@ fn Line.step(edit self, action: Action, stage: Stage, act: Act, note: Note? = no
     action == :upheld
   }
 
+  keeps_note = action is :sheet_corrected and stage.reason() == @stage.reason()
   @stage = stage
   if action is :reviewed | :upheld { @is_naming_stale = false }
-  @history.push(Event { at: act.at, by: act.by, action, stage, note })
+  @history.push(Event { at: act.at, by: act.by, action, stage, note, keeps_note })
 }
 
 // `certain` is the one voter that the line fits exactly, if there is one.
@@ -275,18 +288,64 @@ pub fn Line.recheck(edit self, signer: Signer, act: Act) {
     @stage == verdict(signer, @received_on, :open_through(act.appeal_by))
   }
 
-  fits = @entry is some(entry) and entry.written.fits_exactly(signer.voter)
-  if not fits and not @was_confirmed_as(signer.id) {
-    @reopen(:roll_changed, act)
-  } else if not @stage.agrees_with(signer.voter, @received_on) {
-    appeal: Appeal = if @stage is :rejected(_, :pending) {
-      :pending
-    } else {
-      :open_through(act.appeal_by)
-    }
+  stage = @judged_again(signer, act)
+  if stage != @stage { @step(:roll_changed, stage, act) }
+}
 
-    @step(:roll_changed, judge(signer, @received_on, appeal), act)
+fn Line.judged_again(self, signer: Signer, act: Act) -> Stage {
+  fits = @entry is some(entry) and entry.written.fits_exactly(signer.voter)
+  if not fits and not @was_confirmed_as(signer.id) { return :in_review }
+  if @stage.agrees_with(signer.voter, @received_on) { return @stage }
+  appeal: Appeal = if @stage is :rejected(_, :pending) {
+    :pending
+  } else {
+    :open_through(act.appeal_by)
   }
+
+  judge(signer, @received_on, appeal)
+}
+
+// Gives the line its sheet's corrected day. `signer` is the voter that it's tied to, if any.
+pub fn Line.redate(edit self, day: Date, deadline: Date, signer: Signer?, note: Note, act: Act) {
+  require @stage.voter() == signer?.id
+  claim @received_on == day and @entry == old @entry
+  claim @history.last()?.action == :sheet_corrected
+  claim if old @stage == :struck {
+    @stage == :struck
+  } else if day > deadline {
+    @stage == :late
+  } else if old @stage == :late {
+    @stage == if @entry is none { :not_entered } else { :in_review }
+  } else if signer is some(tied) {
+    if not belongs_to(old self, tied.id, tied.voter) {
+      @stage == :in_review
+    } else if (old @stage).agrees_with(tied.voter, day) {
+      @stage == old @stage
+    } else if old @stage is :rejected(_, :pending) {
+      @stage == verdict(tied, day, :pending)
+    } else {
+      @stage == verdict(tied, day, :open_through(act.appeal_by))
+    }
+  } else {
+    @stage == old @stage
+  }
+
+  // A line whose reason stays the same loses nothing: not its note, its appeal or its time for one.
+  claim if @stage.reason() == (old @stage).reason() {
+    @stage == old @stage and @explanation() == (old self).explanation()
+  } else {
+    @explanation() == note
+  }
+
+  @received_on = day
+  stage: Stage = match @stage {
+    :struck => :struck
+    _ if day > deadline => :late
+    :late => if @entry is none { :not_entered } else { :in_review }
+    else => if signer is some(tied) { @judged_again(tied, act) } else { @stage }
+  }
+
+  @step(:sheet_corrected, stage, act, note)
 }
 
 // Sends the line back to review, which ends any appeal. `cause` says why, in its history.
@@ -342,16 +401,18 @@ pub fn Line.promote(edit self, act: Act) {
   @step(:promoted, :counted(voter), act)
 }
 
-// The words that came with the latest step other than an appeal.
+// The words that came with the latest step, other than an appeal or a sheet's correction that
+// didn't change the line's reason.
 pub fn Line.explanation(self) -> Note? {
   claim every at, event in @history {
     if event.action != :appealed
-        and every later in @history[at + 1..] { later.action == :appealed } {
+        and not event.keeps_note
+        and every later in @history[at + 1..] { later.action == :appealed or later.keeps_note } {
       result == if event.action == :entered { none } else { event.note }
     }
   }
 
-  (try @history.last_where(event => event.action is not :appealed)).public_note()
+  (try @history.last_where(event => event.replaces_note())).public_note()
 }
 
 // The organizer's words, while the line is under appeal.

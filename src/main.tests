@@ -1109,6 +1109,11 @@ fn Commune.lengthen(self, number: Int, lines: Int) -> Reply {
   @officer.post("{@path}/sheets/{number}/correction", sent)
 }
 
+fn Commune.redate(self, number: Int, received_on: Str) -> Reply {
+  sent = json.object().put("note", "Stamp misread.").put("received_on", received_on).finish()
+  @officer.post("{@path}/sheets/{number}/correction", sent)
+}
+
 fn Commune.corrections(self) -> Reply { @olga.get("{@path}/corrections") }
 
 fn refusal(reply: Reply) -> Text { "{reply.status()} {reply.text_at("error")}" }
@@ -1334,9 +1339,154 @@ test "only the officer corrects a sheet, with a note and within registering's li
     }
 
     expect refusal(town.lengthen(9, 3)) == "404 no_such_sheet"
+    expect refusal(town.redate(1, "2026-10-31")) == "409 before_opening"
+    expect refusal(town.officer.post(path, `{"note":"x","received_on":"2027-03-02","lines":3}`))
+      == "409 not_yet_received"
+    expect refusal(town.officer.post(path, `{"note":"x","received_on":"2026-12-02","lines":1}`))
+      == "409 fewer_lines"
+    expect refusal(town.redate(1, "2026-12-01")) == "409 no_change"
     expect refusal(town.officer.post(path, `{"note":"x"}`)) == "409 no_change"
     expect town.olga.get("{town.path}/lines").body == before
     expect town.corrections().body == `{"corrections":[]}`
+  })
+}
+
+fn Commune.actions(self, sheet_number: Int, number: Int) -> Text {
+  file = @dora.get(@line(sheet_number, number))
+  List
+    .filled_by(file.int_at("file.history.size"), at => file.text_at("file.history.{at}.action"))
+    .join(" ")
+}
+
+fn Commune.notes(self, sheet_number: Int, number: Int) -> (Text?, Text?) {
+  notes_in(@olga.get(@line(sheet_number, number)).body)
+}
+
+test "a sheet's lines are judged again on its corrected day" with scenarios {
+  with_server(() => {
+    town = with_four_voters(threshold: 3, lines: 3)
+    expect verdict(town.enter(1, 1, by_young_lea)) == "appealable: under_age"
+    expect verdict(town.enter(1, 2, by_urs)) == "counted"
+    _ = town.enter(1, 3, by_eva.replace("}", `,"doubt":"Same hand?"}`))
+    _ = town.review(1, 3, `{"defect":"not_own_hand","note":"Same hand."}`)
+    _ = town.olga.post("{town.line(1, 3)}/appeal", `{"note":"It is hers."}`)
+
+    expect town.redate(1, "2026-12-03").body
+      == `{"number":1,"received_on":"2026-12-03","lines":3,"is_late":false}`
+    for number in 1..=3 {
+      expect town.olga.get(town.line(1, number)).text_at("received_on") == "2026-12-03"
+      expect town.actions(1, number).ends_with(" sheet_corrected")
+    }
+
+    expect town.verdict(1, 1) == "counted"
+    expect town.verdict(1, 2) == "appealable: not_resident"
+    for number in 1..=2 { expect town.notes(1, number) == ("Stamp misread.", none) }
+    expect town.verdict(1, 3) == "under_appeal: not_own_hand"
+    expect town.notes(1, 3) == ("Same hand.", "It is hers.")
+    expect town.totals() == "1 to 3, undecided"
+  })
+}
+
+test "a line whose reason a new day leaves alone keeps its note and its time for appeal"
+    with scenarios {
+  with_server(() => {
+    town = with_four_voters(threshold: 3, lines: 6)
+    for number in 1..=2 { _ = town.enter(1, number, smudged) }
+    _ = town.review(1, 1, `{"voter":1,"note":"It is hers."}`)
+    _ = town.review(1, 2, `{"voter":3,"note":"Too young."}`)
+    _ = town.enter(1, 3, by_anna)
+    _ = town.enter(1, 4, by_eva.replace("}", `,"doubt":"Same hand?"}`))
+    _ = town.enter(1, 5, by_urs)
+    _ = town.strike(1, 5)
+    wait(day * each(3, 11))
+
+    before = town.olga.get("{town.path}/lines").body
+    for received_on in ["2026-11-01", "2026-11-30"] {
+      expect town.redate(1, received_on).status() == 200
+      expect town.olga.get("{town.path}/lines").body == before.replace("2026-12-01", received_on)
+    }
+
+    expect town.dora.get(town.line(1, 6)).text_at("file.history.2.note") == "Stamp misread."
+  })
+}
+
+test "a sheet that proves late is excluded, and goes to review if it was in time after all"
+    with scenarios {
+  with_server(() => {
+    town = with_four_voters(threshold: 2, lines: 4)
+    for at, written in [by_anna, by_eva, by_urs] { _ = town.enter(1, at + 1, written) }
+    _ = town.strike(1, 3)
+    _ = town.register(2, 1, "2026-12-02")
+    _ = town.enter(2, 1, by_anna)
+    expect town.totals() == "2 to 4, succeeded"
+
+    expect town.redate(1, "2027-01-02").json_at("is_late") == "true"
+    for number in [1, 2, 4] { expect town.verdict(1, number) == "excluded: received_late" }
+    expect town.verdict(1, 3) == "excluded: struck_out" and town.notes(1, 3) == ("forged", none)
+    expect town.verdict(2, 1) == "counted" and town.totals() == "1 to 1, undecided"
+    expect town.olga.get(town.line(1, 2)).json_at("written") == by_eva
+    expect refusal(town.officer.delete("{town.path}/sheets/1")) == "409 already_entered"
+    for number in 1..=4 {
+      expect refusal(town.reopen(1, number)) == "409 received_late"
+    }
+
+    _ = town.close()
+    expect town.totals() == "1 to 1, failed"
+    expect town.redate(1, "2026-12-31").json_at("is_late") == "false"
+    for number in 1..=2 { town.expect_reopened(number, "sheet_corrected") }
+    expect town.verdict(1, 3) == "excluded: struck_out"
+    expect town.verdict(1, 4) == "not_entered: not_entered" and town.totals() == "1 to 4, undecided"
+
+    power_loss()
+    start([])
+    listed = town.corrections()
+    expect listed.int_at("corrections.size") == 2
+    facts = ["0.was", "0.now", "1.was", "1.now"].map(at => listed.json_at("corrections.{at}"))
+    expect facts == ["2026-12-01", "2027-01-02", "2027-01-02", "2026-12-31"].map(
+      received_on => json.object().put("received_on", received_on).put("lines", 4).finish()
+    )
+  })
+}
+
+test "a late sheet can't be withdrawn if any of its lines was entered" with scenarios {
+  with_server(() => {
+    town = with_four_voters(threshold: 1, lines: 2)
+    _ = town.enter(1, 2, by_anna)
+    _ = town.redate(1, "2027-01-01")
+    expect refusal(town.officer.delete("{town.path}/sheets/1")) == "409 already_entered"
+    expect refusal(town.enter(1, 1, by_eva)) == "409 received_late"
+  })
+}
+
+test "duplicates only step in once all of a corrected sheet's lines are judged" with scenarios {
+  with_server(() => {
+    town = with_four_voters(threshold: 1, lines: 3)
+    _ = town.register(2, 1, "2026-12-02")
+    for (sheet_number, number) in [(1, 1), (1, 2), (1, 3), (2, 1)] {
+      _ = town.enter(sheet_number, number, by_urs)
+    }
+
+    (is_late, is_disputed) = (each(false, true), each(false, true))
+    _ = town.appeal(1, 3)
+    if is_disputed { _ = town.appeal(2, 1) }
+    _ = town.redate(1, if is_late { "2027-01-01" } else { "2026-12-03" })
+    expect town.actions(1, 2) == "registered entered sheet_corrected"
+    expect town.verdict(1, 3)
+      == if is_late { "excluded: received_late" } else { "under_appeal: not_resident" }
+    expect town.actions(2, 1).ends_with(if is_disputed { "counted_line_lost" } else { "promoted" })
+    expect town.notes(2, 1) == (none, none)
+  })
+}
+
+test "lines that are added with a new day are registered with that day" with scenarios {
+  with_server(() => {
+    town = past_deadline(threshold: 1, lines: 1)
+    sent = `{"note":"The wrong sheet.","received_on":"2027-01-01","lines":2}`
+    expect town.officer.post("{town.path}/sheets/1/correction", sent).body
+      == `{"number":1,"received_on":"2027-01-01","lines":2,"is_late":true}`
+    expect town.actions(1, 1) == "registered sheet_corrected" and town.actions(1, 2) == "registered"
+    expect town.olga.get(town.line(1, 2)).body
+      == `{"sheet":1,"line":2,"received_on":"2027-01-01","standing":"excluded","reason":"received_late"}`
   })
 }
 
@@ -1674,6 +1824,7 @@ fn set_up_organizer(name: Str) -> Customer {
 
   _ = town.register(2, 1)
   _ = town.lengthen(2, 2)
+  _ = town.redate(2, "2027-02-11")
   _ = town.register(3, 1)
   _ = officer.delete("{town.path}/sheets/3")
 

@@ -53,7 +53,7 @@ fn withdraw(caller: SignedIn<Text>, request: Request, id: Str, sheet: SheetNumbe
   })
 }
 
-data SentCorrection is Json { note: Note, lines: LineCount? }
+data SentCorrection is Json { note: Note, received_on: Date?, lines: LineCount? }
 
 fn correct(
   caller: SignedIn<Text>,
@@ -62,7 +62,7 @@ fn correct(
   sheet: SheetNumber,
   sent: SentCorrection,
 ) -> Response {
-  amendment = Amendment { number: sheet, lines: sent.lines }
+  amendment = Amendment { number: sheet, received_on: sent.received_on, lines: sent.lines }
   database.write(request, caller, (state, tx) => {
     (petition, act) = access.to_change(state, tx, id, :correct)
     now = correcting.correct_sheet(

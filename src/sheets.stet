@@ -83,7 +83,9 @@ pub fn withdraw(edit state: State, id: Str, petition: Petition, number: SheetNum
   lines = state.lines.all().under((id, number)).to_list()
   if lines.is_empty() { fail WithdrawalRefusal.no_such_sheet }
   for (key, line) in lines {
-    if line.stage is not (:not_entered | :late) { fail WithdrawalRefusal.already_entered }
+    // A line that's late has an entry if its sheet was first taken to be in time.
+    is_untouched = line.entry is none and line.stage is :not_entered | :late
+    if not is_untouched { fail WithdrawalRefusal.already_entered }
     state.lines.remove(key)
   }
 }

@@ -81,6 +81,13 @@ fn is_reopened(before: State, after: State, key: LineKey) -> Bool {
     and record.reopens(key.1, key.2, earlier, later)
 }
 
+// Whether a change records that this line's sheet came on the day that the line now has.
+fn is_redated(before: State, after: State, key: LineKey) -> Bool {
+  new_correction(before, after, key.0) is some(record)
+    and after.lines.get(key) is some(later)
+    and record.dates(key.1, later.received_on)
+}
+
 // Whether a change records that it has added this line to a sheet that was there already.
 fn is_added(before: State, after: State, key: LineKey) -> Bool {
   before.lines.has((key.0, key.1, 1))
@@ -161,11 +168,15 @@ pub State is saved_state.Stored {
       tx.keeps_rule("a correction names its officer, and is never changed or lost", only_grows)
     proved require record_is_true
 
-    keeps_date = lines.all_changes(before.lines, (_, earlier, later) => {
-      earlier is none or later is none or earlier?.received_on == later?.received_on
+    keeps_date = lines.all_changes(before.lines, (key, earlier, later) => {
+      earlier is none
+        or later is none
+        or earlier?.received_on == later?.received_on
+        or is_redated(before, after, key)
     })
 
-    date_is_fixed = tx.keeps_rule("the day that a line was received never changes", keeps_date)
+    date_is_fixed =
+      tx.keeps_rule("the day that a line was received only changes by a correction", keeps_date)
     proved require date_is_fixed
 
     only_while_open = lines.all_changes(before.lines, (key, earlier, later) => {
@@ -180,9 +191,10 @@ pub State is saved_state.Stored {
     )
     proved require closing_holds
 
-    by_second_clerk = lines.all_changes(before.lines, (key, earlier, _) => {
+    by_second_clerk = lines.all_changes(before.lines, (key, earlier, later) => {
       not (earlier is some(line) and line.stage is :in_review and line.entry?.by == tx.user_id)
         or is_reopened(before, after, key)
+        or (later?.stage is some(:in_review | :late) and is_redated(before, after, key))
     })
 
     has_second_clerk =
@@ -214,8 +226,10 @@ pub State is saved_state.Stored {
     judged_again = judges_again(before, after)
     tx.guard_rule("a voter's lines follow a change to their record", judged_again)
 
-    stays_struck = lines.all_changes(before.lines, (key, earlier, _) => {
-      earlier?.stage != :struck or is_reopened(before, after, key)
+    stays_struck = lines.all_changes(before.lines, (key, earlier, later) => {
+      earlier?.stage != :struck
+        or is_reopened(before, after, key)
+        or (is_redated(before, after, key) and later?.stage == :struck)
     })
 
     strike_holds =

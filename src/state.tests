@@ -40,10 +40,10 @@ fn broken_by(clerk: Str, lines: [Line], first: Line) -> Text? {
   broken_rule(with_lines(lines), clerk, 1, state => state.lines.put(("p", 1, 1), first))
 }
 
-test "the day that a line was received never changes" {
+test "the day that a line was received only changes by a correction" {
   expect broken_by("carl", [], new_line()) is none
   expect broken_by("carl", [new_line()], new_line("2027-02-11"))
-    == "the day that a line was received never changes"
+    == "the day that a line was received only changes by a correction"
 }
 
 test "a clerk can't decide their own doubtful line" {
@@ -239,4 +239,30 @@ test "a correction only adds the lines that it says, to a sheet that a closed pe
   } else {
     expect broken == "a closed petition loses no lines, and gains only a correction's"
   }
+}
+
+test "a line's day only changes to the one that its sheet's correction gives" {
+  (was, now) = (new_line(), new_line("2027-02-11"))
+  expect broken_by_correcting(was, now, record_of(amending("2027-02-11", 1))) is none
+  for wrong in [
+    record_of(amending("2027-02-12", 1)),
+    record_of(amending("2027-02-11", 1), sheet: 2),
+    record_of(reopening(doubtful_line(), doubtful_line())),
+  ] {
+    expect broken_by_correcting(was, now, wrong)
+      == "the day that a line was received only changes by a correction"
+  }
+}
+
+test "a sheet's correction doesn't undo a strike, or let anyone decide their own line" {
+  record = record_of(amending("2027-02-11", 1))
+  own = with_entry("Miller", by: "officer")
+  redated = Line { ..own, received_on: date("2027-02-11") }
+  expect broken_by_correcting(own, redated, record) is none
+  expect broken_by_correcting(own, Line { ..redated, stage: :counted(1) }, record)
+    == "a clerk can't decide their own doubtful line"
+  struck = Line { ..own, stage: :struck }
+  expect broken_by_correcting(struck, Line { ..redated, stage: :struck }, record) is none
+  expect broken_by_correcting(struck, redated, record)
+    == "a line that's struck out stays so until it's reopened"
 }
