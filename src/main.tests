@@ -2,6 +2,7 @@
 // 2027-03-01.
 import json
 import tasks
+import time { Date }
 import server/access_test { Customer }
 import server/request_search
 import server/scenarios {
@@ -1671,6 +1672,8 @@ fn sent_entry(writer: plain.Person?) -> Text {
 
 fn voter_id(person: plain.Person) -> Int { Int(person) + 1 }
 
+data SentAmendment is json.Json { note: Text, received_on: Date?, lines: Int? }
+
 fn Commune.send(self, by: plain.Actor, task: plain.Task) -> Reply {
   client = match by {
     :officer => @officer
@@ -1683,6 +1686,10 @@ fn Commune.send(self, by: plain.Actor, task: plain.Task) -> Reply {
   match task {
     :register(number) => town.register(number, plain.lines_per_sheet, "{plain.received_on(number)}")
     :withdraw(number) => client.delete("{@path}/sheets/{number}")
+    :amend(number, received_on, lines) => {
+      sent = json.encode(SentAmendment { note: "Stamp misread.", received_on, lines })
+      client.post("{@path}/sheets/{number}/correction", sent)
+    }
     :on_line(number, line, step) => match step {
       :enter(writer) => town.enter(number, line, sent_entry(writer))
       :review(some(person)) => town.review(
@@ -1696,6 +1703,8 @@ fn Commune.send(self, by: plain.Actor, task: plain.Task) -> Reply {
       :rule(some(person)) => town.uphold(number, line, voter_id(person))
       :rule(none) => town.dismiss(number, line)
       :strike => town.strike(number, line)
+      :reopen => town.reopen(number, line)
+      :rewrite(writer) => town.reopen(number, line, sent_entry(writer))
     }
     :close => town.close()
     :certify => town.certify()
@@ -1711,6 +1720,8 @@ fn Commune.expect_to_match(self, expected: plain.Petition) {
   expect @totals() == "{expected.lower()} to {expected.upper()}, {expected.outcome()}"
   expect @olga.get(@path).text_at("phase")
     == if expected.is_closed { "closed" } else { "taking_sheets" }
+  expect json.try_decode<List<plain.Correction>>(@corrections().json_at("corrections"))
+    == expected.corrections
   issued = @olga.get("{@path}/certificate")
   expect issued.status() == if expected.is_certified { 200 } else { 404 }
   if expected.is_certified {
@@ -1784,6 +1795,62 @@ test "whatever fails, a strike and its duplicate's promotion are saved together"
     } else {
       expect verdicts == ["counted", "appealable: duplicate"]
     }
+  })
+}
+
+test "whatever fails, a correction is saved whole and with its record" with scenarios {
+  with_server(() => {
+    town = with_four_voters(threshold: 1, lines: 1)
+    _ = town.register(2, 1, "2026-12-02")
+    for number in 1..=2 { _ = town.enter(number, 1, by_anna) }
+    is_of_line = each(false, true)
+    reply =
+      simulate(() => if is_of_line { town.reopen(1, 1) } else { town.redate(1, "2027-01-01") })
+    verdicts = [town.verdict(1, 1), town.verdict(2, 1)]
+    records = town.corrections().int_at("corrections.size")
+    if reply.end is :status(200) or records != 0 {
+      expect verdicts[0] == if is_of_line { "in_review" } else { "excluded: received_late" }
+      expect verdicts[1] == "counted" and records == 1
+    } else {
+      expect verdicts == ["counted", "appealable: duplicate"]
+    }
+  })
+}
+
+test "of a correction and a certificate that it would undo, only one goes through" with scenarios {
+  with_server(() => {
+    town = with_four_voters(threshold: 1, lines: 1)
+    _ = town.enter(1, 1, by_urs)
+    is_of_line = each(false, true)
+    statuses = simulate(only: [], () => {
+      tasks.map_index(2, i => match i {
+        0 if is_of_line => town.reopen(1, 1).status()
+        0 => town.redate(1, "2026-12-03").status()
+        else => town.certify().status()
+      })
+    })
+
+    ending = (statuses[0], statuses[1], town.corrections().int_at("corrections.size"))
+    expect ending == (200, 409, 1) or ending == (409, 201, 0)
+  })
+}
+
+test "corrections and an entry that come at once all take effect" with scenarios {
+  with_server(() => {
+    town = with_four_voters(threshold: 1, lines: 1)
+    statuses = simulate(only: [], () => {
+      tasks.map_index(3, i => match i {
+        0 => town.redate(1, "2026-12-03").status()
+        1 => town.lengthen(1, 2).status()
+        else => town.enter(1, 1, by_urs).status()
+      })
+    })
+
+    expect statuses == [200, 200, 200] and town.verdict(1, 1) == "appealable: not_resident"
+    expect town.olga.get(town.line(1, 2)).text_at("received_on") == "2026-12-03"
+    listed = town.corrections()
+    expect listed.json_at("corrections.0.now") == listed.json_at("corrections.1.was")
+    expect listed.json_at("corrections.1.now") == `{"received_on":"2026-12-03","lines":2}`
   })
 }
 

@@ -31,11 +31,28 @@ pub fn received_on(sheet: Int) -> Date {
   date(["2027-02-14", "2027-02-15", "2027-03-03"][sheet - 1])
 }
 
+// A correction may add one more.
 pub const lines_per_sheet = 3
 
 // Where a step takes a Person?, none is a smudged entry, a blank line or a dismissed appeal.
-pub type LineStep = enter(Person?) | review(Person?) | not_on_roll | appeal | rule(Person?) | strike
-pub type Task = register(Int) | withdraw(Int) | on_line(Int, Int, LineStep) | close | certify
+pub type LineStep =
+  | enter(Person?)
+  | review(Person?)
+  | not_on_roll
+  | appeal
+  | rule(Person?)
+  | strike
+  | reopen
+  | rewrite(Person?)
+
+pub type Task =
+  | register(Int)
+  | withdraw(Int)
+  | amend(Int, Date?, Int?)
+  | on_line(Int, Int, LineStep)
+  | close
+  | certify
+
 pub type Step = task(Actor, Int, Task) | correct(Person, Record) | next_day | crash
 
 pub data Refused { code: Text }
@@ -45,6 +62,7 @@ type Appeal = until(Date) | pending | decided
 data Signature {
   sheet: Int,
   line: Int,
+  received_on: Date,
   entered_by: Actor? = none,
   writer: Person? = none,
   signer: Person? = none,
@@ -56,6 +74,19 @@ data Signature {
   note: Text? = none,
 }
 
+// What the service should say of a correction. A line's `written` is told apart by its given name.
+pub data Correction is Json { note: Text, sheet: Int, line: Int?, was: Facts, now: Facts }
+
+pub data Facts {
+  written: Written? = none,
+  standing: Text? = none,
+  reason: Text? = none,
+  received_on: Date? = none,
+  lines: Int? = none,
+}
+
+pub data Written { given_name: Text }
+
 // A petition has its own copy of the day and the roll, which stop changing once it's certified.
 pub data Petition {
   threshold: Int,
@@ -64,12 +95,13 @@ pub data Petition {
   today: Date,
   roll: List<Record>,
   signatures: List<Signature> = [],
+  corrections: List<Correction> = [],
   is_closed: Bool = false,
   is_certified: Bool = false,
 }
 
-fn Petition.bar(self, person: Person, sheet: Int) -> Text? {
-  (record, day) = (@roll[Int(person)], received_on(sheet))
+fn Petition.bar(self, person: Person, day: Date) -> Text? {
+  record = @roll[Int(person)]
   if record.left_on is some(left) and left <= day { return "not_resident" }
   if (record.born.plus_months(18 * 12) else day) > day { "under_age" } else { none }
 }
@@ -79,12 +111,12 @@ fn Petition.counted_line(self, person: Person?) -> Signature? {
 }
 
 fn Petition.reason(self, it: Signature) -> Text? {
-  if received_on(it.sheet) > @deadline { return "received_late" }
-  if it.entered_by is none { return "not_entered" }
   if it.is_struck { return "struck_out" }
+  if it.received_on > @deadline { return "received_late" }
+  if it.entered_by is none { return "not_entered" }
   if it.defect is some(defect) { return defect }
   signer = it.signer else return "in_review"
-  if it.is_counted { none } else { @bar(signer, it.sheet) else "duplicate" }
+  if it.is_counted { none } else { @bar(signer, it.received_on) else "duplicate" }
 }
 
 fn Petition.is_rejected(self, it: Signature) -> Bool {
@@ -106,6 +138,7 @@ fn Petition.standing(self, it: Signature) -> Text {
 pub data Shown is Json {
   sheet: Int,
   line: Int,
+  received_on: Date,
   standing: Text,
   reason: Text?,
   appeal_by: Date?,
@@ -120,6 +153,7 @@ pub fn Petition.lines(self) -> List<Shown> {
   @signatures.map(it => Shown {
     sheet: it.sheet,
     line: it.line,
+    received_on: it.received_on,
     standing: @standing(it),
     reason: @reason(it),
     appeal_by: if @is_rejected(it) and it.appeal is :until(last_day) { last_day } else { none },
@@ -136,7 +170,7 @@ pub fn Petition.lines(self) -> List<Shown> {
 // This counts people, and not lines.
 pub fn Petition.lower(self) -> Int {
   Person.all.count(
-    person => @signatures.any(it => it.signer == person and @bar(person, it.sheet) is none)
+    person => @signatures.any(it => it.signer == person and @bar(person, it.received_on) is none)
   )
 }
 
@@ -154,7 +188,7 @@ fn Petition.new_appeal(self) -> Appeal {
 fn Petition.decide(edit self, at: Int, signer: Person?, appeal: Appeal) {
   @signatures[at].is_counted = false
   is_counted = signer is some(person)
-    and @bar(person, @signatures[at].sheet) is none
+    and @bar(person, @signatures[at].received_on) is none
     and @counted_line(person) is none
   @signatures[at] = Signature {
     ..@signatures[at],
@@ -204,6 +238,7 @@ fn Petition.step_line(edit self, by: Actor, at: Int, step: LineStep) {
       refuse_if(it.entered_by is not none, "already_entered")
       @signatures[at].entered_by = by
       @signatures[at].writer = writer
+      @signatures[at].note = none
       if writer is some(person) and @roll[Int(person)].fits(person, writer) {
         @signatures[at].is_automatic = true
         @decide(at, person, @new_appeal())
@@ -228,7 +263,7 @@ fn Petition.step_line(edit self, by: Actor, at: Int, step: LineStep) {
       refuse_if(@standing(it) != "under_appeal", "not_under_appeal")
       if signer is some(person) {
         refuse_if(@reason(it) == "duplicate" and it.signer == person, "still_a_duplicate")
-        refuse_if(@bar(person, it.sheet) is not none, "voter_not_eligible")
+        refuse_if(@bar(person, it.received_on) is not none, "voter_not_eligible")
         @signatures[at].is_automatic = false
         @decide(at, person, :decided)
         @signatures[at].note = "Confirmed in person."
@@ -249,7 +284,72 @@ fn Petition.step_line(edit self, by: Actor, at: Int, step: LineStep) {
 
       @fill_vacancies()
     }
+    :reopen => @step_line(by, at, :rewrite(it.writer))
+    :rewrite(writer) => {
+      refuse_if(it.received_on > @deadline, "received_late")
+      refuse_if(it.entered_by is none, "not_entered")
+      refuse_if(@standing(it) == "in_review" and writer == it.writer, "no_change")
+      (was, note) = (@facts_of(it), Text("Wrong voter picked."))
+      @reopen(at)
+      @signatures[at] = Signature { ..@signatures[at], writer, is_struck: false, note }
+      @fill_vacancies()
+      now = @facts_of(@signatures[at])
+      @corrections.push(Correction { note, sheet: it.sheet, line: it.line, was, now })
+    }
   }
+}
+
+fn Petition.facts_of(self, it: Signature) -> Facts {
+  given_name = if it.writer is some(person) { person.name } else { "A." }
+  Facts { written: Written { given_name }, standing: @standing(it), reason: @reason(it) }
+}
+
+fn Petition.amend(edit self, sheet: Int, new_day: Date?, new_lines: Int?) {
+  before = copy self
+  on_sheet = before.signatures.filter(it => it.sheet == sheet)
+  last = on_sheet.last() else fail Refused { code: "no_such_sheet" }
+  (day, lines, note) =
+    (new_day else last.received_on, new_lines else last.line, Text("Stamp misread."))
+  refuse_if(day > @today, "not_yet_received")
+  refuse_if(day < date("2027-02-01"), "before_opening")
+  refuse_if(lines < last.line, "fewer_lines")
+  refuse_if(day == last.received_on and lines == last.line, "no_change")
+
+  for at, it in before.signatures {
+    if it.sheet != sheet { continue }
+    @signatures[at].received_on = day
+    if it.is_struck { continue }
+    if day > @deadline or it.received_on > @deadline {
+      @reopen(at)
+    } else if it.signer is some(person) and @bar(person, day) != @bar(person, it.received_on) {
+      @decide(
+        at,
+        person,
+        if before.standing(it) == "under_appeal" { :pending } else { @new_appeal() },
+      )
+    }
+
+    @signatures[at].note = if @reason(@signatures[at]) == before.reason(it) {
+      it.note
+    } else {
+      note
+    }
+  }
+
+  @fill_vacancies()
+  for line in last.line + 1..=lines {
+    @signatures.push(Signature { sheet, line, received_on: day })
+  }
+
+  @signatures.sort_by(it => it.sheet)
+  was = Facts { received_on: last.received_on, lines: last.line }
+  @corrections.push(Correction {
+    note,
+    sheet,
+    line: none,
+    was,
+    now: Facts { received_on: day, lines },
+  })
 }
 
 fn Task.actors(self) -> List<Actor> {
@@ -257,6 +357,7 @@ fn Task.actors(self) -> List<Actor> {
     :register(_) | :on_line(_, _, :enter(_) | :review(_) | :not_on_roll) => [:carl, :dora]
     :on_line(_, _, :appeal) => [:olga]
     :withdraw(_) | :on_line(_, _, :rule(_) | :strike) | :close | :certify => [:officer]
+    :amend(_, _, _) | :on_line(_, _, :reopen | :rewrite(_)) => [:officer]
   }
 }
 
@@ -268,7 +369,10 @@ fn Petition.perform(edit self, by: Actor, task: Task) {
       refuse_if(@is_closed, "closed")
       refuse_if(received_on(sheet) > @today, "not_yet_received")
       refuse_if(@signatures.any(it => it.sheet == sheet), "sheet_exists")
-      for line in 1..=lines_per_sheet { @signatures.push(Signature { sheet, line }) }
+      for line in 1..=lines_per_sheet {
+        @signatures.push(Signature { sheet, line, received_on: received_on(sheet) })
+      }
+
       @signatures.sort_by(it => it.sheet)
     }
     :withdraw(sheet) => {
@@ -280,6 +384,7 @@ fn Petition.perform(edit self, by: Actor, task: Task) {
       )
       @signatures.retain(it => it.sheet != sheet)
     }
+    :amend(sheet, day, lines) => @amend(sheet, day, lines)
     :on_line(sheet, line, step) => {
       at = @signatures.find_where(it => it.sheet == sheet and it.line == line)
         else fail Refused { code: "not_found" }
@@ -311,7 +416,7 @@ fn Petition.correct(edit self, person: Person, record: Record) {
     if is_replaced { @signatures[at].is_automatic = true }
     if @signatures[at].is_automatic and not fits {
       @reopen(at)
-    } else if @bar(person, it.sheet) != was.bar(person, it.sheet) {
+    } else if @bar(person, it.received_on) != was.bar(person, it.received_on) {
       @decide(at, person, if was.standing(it) == "under_appeal" { :pending } else { @new_appeal() })
     }
   }
@@ -356,18 +461,24 @@ pub fn Model.apply(edit self, step: Step) -> Text? {
 pub fn draw_steps(seed: u64) -> List<Step> {
   var rng = random.new(seed), model = Model(), steps = List<Step>(), refusals = Set<Text>()
   first_close = rng.below(110)
+  corrects = seed >= seeds_without_corrections
   for number in 0..120 {
     if number % 10 == 9 {
       steps.push(if rng.below(12) == 0 { :crash } else { :next_day })
     } else if rng.below(8) == 0 {
       steps.push(draw_correction(edit rng))
     } else {
-      kind = rng.below(if number < first_close { 14 } else { 16 })
-      var step = draw_task(edit rng, kind)
+      kind = if corrects and rng.below(7) == 0 {
+        16 + rng.below(2)
+      } else {
+        rng.below(if number < first_close { 14 } else { 16 })
+      }
+
+      var step = draw_task(edit rng, kind, corrects)
       for _ in 0..if rng.below(6) == 0 { 0 } else { 20 } {
         var trial = copy model
         if not refusals.has(trial.apply(step) else break) { break }
-        step = draw_task(edit rng, kind)
+        step = draw_task(edit rng, kind, corrects)
       }
 
       steps.push(step)
@@ -397,8 +508,8 @@ fn draw_correction(edit rng: random.Rng) -> Step {
   ]))
 }
 
-fn draw_task(edit rng: random.Rng, kind: Int) -> Step {
-  (sheet, line) = (1 + rng.below(3), 1 + rng.below(lines_per_sheet))
+fn draw_task(edit rng: random.Rng, kind: Int, corrects: Bool) -> Step {
+  (sheet, line) = (1 + rng.below(3), 1 + rng.below(lines_per_sheet + if corrects { 1 } else { 0 }))
   person = draw<Person?>(edit rng, [:anna, :anna, :anna, :lea, :lea, :hans, none, none])
   task: Task = match kind {
     0 | 1 => :register(sheet)
@@ -409,7 +520,12 @@ fn draw_task(edit rng: random.Rng, kind: Int) -> Step {
     11 | 12 => :on_line(sheet, line, :rule(person))
     13 => :on_line(sheet, line, :strike)
     14 => :close
-    else => :certify
+    15 => :certify
+    16 => :on_line(sheet, line, if rng.below(2) == 0 { :reopen } else { :rewrite(person) })
+    else => {
+      days: List<Date?> = [none, received_on(1), received_on(2), received_on(3), date("2027-01-31")]
+      :amend(sheet, draw(edit rng, days), draw<Int?>(edit rng, [none, none, none, 3, 4]))
+    }
   }
 
   by = if rng.below(10) == 0 { draw(edit rng, Actor.all) } else { draw(edit rng, task.actors()) }
@@ -428,8 +544,19 @@ fn Petition.reopened_since(self, was: Petition) -> List<Text> {
   })
 }
 
+// The reason that each line had and has, such as "duplicate>counted".
+fn Petition.changes_since(self, was: Petition) -> List<Text> {
+  was.signatures.filter_map(old_line => {
+    it = try @signatures.first_where(it => it.sheet == old_line.sheet and it.line == old_line.line)
+    "{was.reason(old_line) else "counted"}>{@reason(it) else "counted"}"
+  })
+}
+
 // main.tests always runs the seeds below this, as well as generated ones.
-pub const fixed_seeds = 60
+pub const fixed_seeds = 100
+
+// The officer's corrections crowd out some rare endings, so the first seeds draw none.
+const seeds_without_corrections = 60
 
 test "the fixed seeds reach every refusal, reason and outcome" {
   var reached = Set<Text>()
@@ -440,6 +567,10 @@ test "the fixed seeds reach every refusal, reason and outcome" {
       if model.apply(step) is some(code) { reached.add(code) }
       for at, petition in model.petitions {
         reached.extend(petition.reopened_since(was.petitions[at]).map(why => "reopened: {why}"))
+      }
+
+      if step is :task(_, at, :amend(_, _, _) | :on_line(_, _, :reopen | :rewrite(_))) {
+        reached.extend(model.petitions[at].changes_since(was.petitions[at]))
       }
 
       if step is :task(_, at, :on_line(_, _, :strike)) {
@@ -464,12 +595,18 @@ test "the fixed seeds reach every refusal, reason and outcome" {
     not_allowed certified closed not_yet_received sheet_exists no_such_sheet already_entered
     not_found deadline_not_passed undecided received_late not_in_review same_clerk not_appealable
     too_late_to_appeal not_under_appeal still_a_duplicate voter_not_eligible not_valid
+    not_entered no_change before_opening fewer_lines
     """
   on_certificates = """
     succeeded failed counted received_late not_entered in_review struck_out blank not_resident
     under_age duplicate not_on_roll
     """
-  for code in refusals.words() { expect reached.has(code) }
+  by_corrections = """
+    counted>in_review struck_out>in_review duplicate>in_review duplicate>counted
+    counted>received_late received_late>in_review received_late>not_entered counted>under_age
+    counted>not_resident under_age>counted under_age>duplicate not_resident>counted
+    """
+  expect "{refusals} {by_corrections}".words().filter(word => not reached.has(word)) == []
   for word in on_certificates.words() { expect reached.has("certified: {word}") }
   for why in ["not_on_roll", "matched", "named", "disputed"] {
     expect reached.has("reopened: {why}")
