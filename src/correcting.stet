@@ -7,6 +7,7 @@ import ./petition { Petition }
 import ./roll { VoterId }
 import ./sheets { LineCount, NewSheet, SheetRefusal }
 import ./state { LineKey, SheetNumber, State }
+import ./validity { counts_once, follows_roll, is_valid, is_waiting, stage_at }
 
 // `found` is the line that's saved under `key`. Returns it as it is now.
 pub fn reopen_line(
@@ -18,6 +19,22 @@ pub fn reopen_line(
   note: Note,
   act: Act,
 ) -> Line {
+  proved require state.lines.row(key) == found
+  claim if is_valid(old state) { is_valid(state) }
+  claim validity.spares_other_petitions(old state, state, key.0)
+  claim if succeeds {
+    state.lines.row(key) == result
+      and result.stage == :in_review
+      and result.received_on == found.received_on
+      and found.received_on <= petition.deadline
+  }
+
+  claim every other: LineKey { other == key or at_most_steps_in(old state, state, other) }
+  claim if succeeds {
+    state.corrections.row((old state).next_correction_key(key.0)) is some(saved)
+      and saved.reopens(key.1, key.2, found, result)
+  }
+
   var line = copy found
   line.correct(written, petition.deadline, note, act)
   sheets.save(edit state, key, line, act)
@@ -38,9 +55,58 @@ pub fn correct_sheet(
   note: Note,
   act: Act,
 ) -> SheetFacts {
+  claim if succeeds and is_valid(old state) { is_valid(state) }
+  claim validity.spares_other_petitions(old state, state, id)
+
+  // It's refused unless it changes something, within registering's limits, and loses no lines.
+  spec first = (old state).lines.row((id, amendment.number, 1))
+  spec had = (old state).lines.count_under((id, amendment.number))
+  spec length = amendment.lines else had
+  claim succeeds
+    == (first is some(line)
+      and petition.opens_on <= (amendment.received_on else line.received_on) <= act.today
+      and had <= length
+      and (old state).lines.count_under(id) + length - had <= 100_000
+      and (length != had or (amendment.received_on else line.received_on) != line.received_on))
+
+  // Its record has the sheet as it was and as it is.
+  claim if succeeds {
+    first is some(line)
+      and result.received_on == (amendment.received_on else line.received_on)
+      and result.lines == length
+      and state.corrections.row((old state).next_correction_key(id)) is some(saved)
+      and (saved.sheet, saved.note) == (amendment.number, note)
+      and saved.change is :sheet(was, now)
+      and (was.received_on, was.lines, now) == (line.received_on, had, result)
+  }
+
+  claim if succeeds {
+    every key: LineKey {
+      if key.0 != id or key.1 != amendment.number {
+        at_most_steps_in(old state, state, key)
+      } else if had < key.2 <= length {
+        (old state).lines.row(key) is none
+          and sheets.is_registered(state.lines.row(key), result.received_on, petition)
+      } else if first?.received_on == result.received_on {
+        state.lines.row(key) == (old state).lines.row(key)
+      } else {
+        takes_day(
+          (old state).lines.row(key),
+          state.lines.row(key),
+          result.received_on,
+          petition.deadline,
+        )
+      }
+    }
+  }
+
   number = amendment.number
-  first = state.lines.get((id, number, 1)) else fail SheetRefusal.no_such_sheet
-  was = SheetFacts { received_on: first.received_on, lines: state.lines.count_under((id, number)) }
+  first_line = state.lines.get((id, number, 1)) else fail SheetRefusal.no_such_sheet
+  was = SheetFacts {
+    received_on: first_line.received_on,
+    lines: state.lines.count_under((id, number)),
+  }
+
   now = SheetFacts {
     received_on: amendment.received_on else was.received_on,
     lines: amendment.lines else was.lines,
@@ -48,6 +114,7 @@ pub fn correct_sheet(
 
   sheets.check_day(petition, now.received_on, act.today)
   if now.lines < was.lines { fail SheetRefusal.fewer_lines }
+  sheets.check_room(state, id, now.lines - was.lines)
   if now == was { fail SheetRefusal.no_change }
 
   if now.received_on != was.received_on {
@@ -69,16 +136,107 @@ fn redate(
   note: Note,
   act: Act,
 ) {
+  claim if is_valid(old state) { is_valid(state) }
+  claim every key: LineKey {
+    if key.0 == id and key.1 == number {
+      takes_day((old state).lines.row(key), state.lines.row(key), day, petition.deadline)
+    } else {
+      at_most_steps_in(old state, state, key)
+    }
+  }
+
+  claim validity.spares_other_petitions(old state, state, id)
+
   var were_counted = List<VoterId>()
-  for key in state.lines.all().under((id, number)).keys() {
-    var line = state.lines.get(key) else panic("the sheet has this line")
-    if line.stage is :counted(voter) { were_counted.push(voter) }
-    line.redate(day, petition.deadline, signer_of(state, id, line), note, act)
-    state.lines.put(key, line)
+  keys = state.lines.all().under((id, number)).keys()
+  for done, key in keys {
+    invariant if is_valid(old state) { may_be_vacant(state, id, were_counted) }
+    invariant every other: LineKey {
+      if keys[..done].has(other) {
+        takes_day((old state).lines.row(other), state.lines.row(other), day, petition.deadline)
+      } else {
+        state.lines.row(other) == (old state).lines.row(other)
+      }
+    }
+
+    if state.lines.get(key)?.stage is some(:counted(voter)) { were_counted.push(voter) }
+    redate_line(edit state, key, day, petition.deadline, note, act)
   }
 
   // This comes last, so that it only chooses among duplicates that are still valid.
-  for voter in were_counted { sheets.fill_vacancy(edit state, id, voter, act) }
+  fill_vacancies(edit state, id, were_counted, act)
+}
+
+fn redate_line(edit state: State, key: LineKey, day: Date, deadline: Date, note: Note, act: Act) {
+  claim takes_day((old state).lines.row(key), state.lines.row(key), day, deadline)
+  claim state.lines.differs_only_at(old state.lines, key)
+  claim if counts_once(old state) { counts_once(state) }
+  claim if follows_roll(old state) { follows_roll(state) }
+  claim every other: LineKey {
+    every id: VoterId {
+      if is_waiting(state, other, id) {
+        is_waiting(old state, other, id)
+          or (other.0 == key.0 and stage_at(old state, key) == :counted(id))
+      }
+    }
+  }
+
+  var line = state.lines.get(key) else panic("the sheet has this line")
+  line.redate(day, deadline, signer_of(state, key.0, line), note, act)
+  state.lines.put(key, line)
+}
+
+fn fill_vacancies(edit state: State, petition_id: Str, voters: [VoterId], act: Act) {
+  claim if may_be_vacant(old state, petition_id, voters) { is_valid(state) }
+  claim every key: LineKey { at_most_steps_in(old state, state, key) }
+  claim validity.spares_other_petitions(old state, state, petition_id)
+
+  for done, voter in voters {
+    invariant if may_be_vacant(old state, petition_id, voters) {
+      may_be_vacant(state, petition_id, voters[done..])
+    }
+
+    sheets.fill_vacancy(edit state, petition_id, voter, act)
+  }
+}
+
+// What a sheet's new day does to one of its lines, even once duplicates have stepped in.
+spec fn takes_day(before: Line?, after: Line?, day: Date, deadline: Date) -> Bool {
+  earlier = before else return after is none
+  after is some(later)
+    and later.received_on == day
+    and later.entry == earlier.entry
+    and if earlier.stage == :struck {
+      later.stage == :struck
+    } else if day > deadline {
+      later.stage == :late
+    } else if earlier.stage == :late {
+      later.stage == if earlier.entry is none { :not_entered } else { :in_review }
+    } else if earlier.stage.voter() is none {
+      later.stage == earlier.stage
+    } else {
+      later.stage == :in_review or later.stage.voter() == earlier.stage.voter()
+    }
+}
+
+// The line is as it was, unless it was a duplicate and is now counted or in review.
+spec fn at_most_steps_in(before: State, after: State, key: LineKey) -> Bool {
+  after.lines.row(key) == before.lines.row(key)
+    or (before.lines.row(key) is some(earlier)
+      and after.lines.row(key) is some(later)
+      and earlier.stage is :rejected(:duplicate(voter), _)
+      and (later.stage == :counted(voter) or later.stage == :in_review)
+      and later.entry == earlier.entry
+      and later.received_on == earlier.received_on)
+}
+
+// Like `is_valid`, but these voters' duplicates may be waiting to step in.
+spec fn may_be_vacant(state: State, petition_id: Str, voters: [VoterId]) -> Bool {
+  counts_once(state) and follows_roll(state) and every key: LineKey {
+    every id: VoterId {
+      if is_waiting(state, key, id) { key.0 == petition_id and voters.has(id) }
+    }
+  }
 }
 
 fn signer_of(state: State, petition_id: Str, line: Line) -> Signer? {

@@ -1,7 +1,7 @@
 // The record of a mistake that the officer has corrected. Organizers read it, so it has nothing
 // from the roll, and no clerk's doubt.
 import time { Date }
-import ./line { Line, Note, Reason, Standing }
+import ./line { Entry, Line, Note, Reason, Standing }
 import ./matching { Written }
 
 pub data Correction { at: Moment, by: Text, note: Note, sheet: Int, change: Change }
@@ -22,14 +22,15 @@ pub fn facts_of(line: Line, today: Date) -> LineFacts {
   }
 }
 
-// Whether it says that this line was sent to review, and what was written on it before and after.
+// Whether it says that this line was sent to review, and that only what's written on it changed.
 pub fn Correction.reopens(self, sheet: Int, number: Int, earlier: Line, later: Line) -> Bool {
   :line(corrected, was, now) = @change else return false
   (@sheet, corrected) == (sheet, number)
     and later.stage is :in_review
-    and earlier.entry?.written == was.written
     and earlier.stage.reason() == was.reason
-    and later.entry?.written == now.written
+    and earlier.entry is some(entry)
+    and entry.written == was.written
+    and later.entry == Entry { ..entry, written: now.written }
 }
 
 // Whether it says that this line was added to the end of its sheet.

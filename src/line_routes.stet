@@ -220,9 +220,9 @@ fn reopen(
   sent: SentReopening,
 ) -> Response {
   SentReopening { note, written } = sent
-  key: LineKey = (id, sheet, line)
   database.write(request, caller, (state, tx) => {
     (petition, act) = access.to_change(state, tx, id, :correct)
+    key: LineKey = (id, sheet, line)
     found = error.found(state.lines.get(key))
     reopened = correcting.reopen_line(
       edit state,

@@ -29,7 +29,7 @@ pub fn register(edit state: State, id: Str, petition: Petition, sheet: NewSheet,
   // deadline.
   claim if succeeds {
     every number in 1..=sheet.lines {
-      is_registered(state.lines.row((id, sheet.number, number)), sheet, petition)
+      is_registered(state.lines.row((id, sheet.number, number)), sheet.received_on, petition)
     }
   }
 
@@ -40,6 +40,7 @@ pub fn register(edit state: State, id: Str, petition: Petition, sheet: NewSheet,
   if not petition.takes_sheets() { fail SheetRefusal.closed }
   check_day(petition, sheet.received_on, act.today)
   if state.lines.count_under((id, sheet.number)) > 0 { fail SheetRefusal.sheet_exists }
+  check_room(state, id, sheet.lines)
   add_lines(edit state, id, petition, sheet, 0, act)
 }
 
@@ -48,7 +49,13 @@ pub fn check_day(petition: Petition, received_on: Date, today: Date) {
   if received_on < petition.opens_on { fail SheetRefusal.before_opening }
 }
 
-// Registers the sheet's lines, other than the first few, which are `known` already.
+pub fn check_room(state: State, id: Str, more_lines: Int) {
+  if state.lines.count_under(id) > max_lines_per_petition - more_lines {
+    fail SheetRefusal.too_many_lines
+  }
+}
+
+// Registers the sheet's lines that come after the `known` ones.
 pub fn add_lines(
   edit state: State,
   id: Str,
@@ -57,19 +64,27 @@ pub fn add_lines(
   known: Size,
   act: Act,
 ) {
-  if state.lines.count_under(id) > max_lines_per_petition - (sheet.lines - known) {
-    fail SheetRefusal.too_many_lines
+  claim every key: LineKey {
+    if key.0 == id and key.1 == sheet.number and known < key.2 <= sheet.lines {
+      (old state).lines.row(key) is none
+        and is_registered(state.lines.row(key), sheet.received_on, petition)
+    } else {
+      state.lines.row(key) == (old state).lines.row(key)
+    }
   }
+
+  claim if is_valid(old state) { is_valid(state) }
 
   for number in known + 1..=sheet.lines {
     state.lines.insert((id, sheet.number, number), Line(sheet.received_on, petition.deadline, act))
   }
 }
 
-spec fn is_registered(saved: Line?, sheet: NewSheet, petition: Petition) -> Bool {
+pub spec fn is_registered(saved: Line?, day: Date, petition: Petition) -> Bool {
   saved is some(line)
-    and line.received_on == sheet.received_on
-    and line.stage == if sheet.received_on > petition.deadline { :late } else { :not_entered }
+    and line.received_on == day
+    and line.entry is none
+    and line.stage == if day > petition.deadline { :late } else { :not_entered }
 }
 
 pub type WithdrawalRefusal = closed | no_such_sheet | already_entered
@@ -78,11 +93,26 @@ pub type WithdrawalRefusal = closed | no_such_sheet | already_entered
 pub fn withdraw(edit state: State, id: Str, petition: Petition, number: SheetNumber) {
   claim if is_valid(old state) { is_valid(state) }
   claim validity.spares_other_petitions(old state, state, id)
+  claim if succeeds {
+    every key: LineKey {
+      state.lines.row(key)
+        == if key.0 == id and key.1 == number { none } else { (old state).lines.row(key) }
+    }
+  }
 
   if not petition.takes_sheets() { fail WithdrawalRefusal.closed }
   lines = state.lines.all().under((id, number)).to_list()
   if lines.is_empty() { fail WithdrawalRefusal.no_such_sheet }
-  for (key, line) in lines {
+  for done, (key, line) in lines {
+    invariant every other: LineKey {
+      state.lines.row(other)
+        == if any at in 0..done { lines[at].0 == other } {
+          none
+        } else {
+          (old state).lines.row(other)
+        }
+    }
+
     // A line that's late has an entry if its sheet was first taken to be in time.
     is_untouched = line.entry is none and line.stage is :not_entered | :late
     if not is_untouched { fail WithdrawalRefusal.already_entered }
@@ -141,6 +171,14 @@ pub fn fill_vacancy(edit state: State, petition_id: Str, voter: VoterId, act: Ac
   claim validity.adds_no_finding(old state, state)
   claim if counts_once(old state) { counts_once(state) }
   claim if has_no_vacancy_but(old state, petition_id, voter) { has_no_vacancy(state) }
+  claim every key: LineKey {
+    every id: VoterId {
+      if validity.is_waiting(state, key, id) {
+        validity.is_waiting(old state, key, id) and not (key.0 == petition_id and id == voter)
+      }
+    }
+  }
+
   claim every key: LineKey {
     if validity.is_up_to_date(old state, key) { validity.is_up_to_date(state, key) }
   }

@@ -203,13 +203,12 @@ pub State is saved_state.Stored {
 
     // The rule above goes by this record.
     keeps_entry = lines.all_changes(before.lines, (key, earlier, later) => {
-      if earlier?.entry is some(was) {
-        later?.entry is some(now)
-          and (now.by, now.doubt) == (was.by, was.doubt)
-          and (now.written == was.written or is_reopened(before, after, key))
-      } else {
-        later?.entry is none or later?.entry?.by == tx.user_id
-      }
+      is_unentered = earlier is none
+        or earlier?.stage == :not_entered
+        or (earlier?.stage == :late and earlier?.entry is none)
+      (later is not none and later?.entry == earlier?.entry)
+        or (is_unentered and (later?.entry is none or later?.entry?.by == tx.user_id))
+        or is_reopened(before, after, key)
     })
 
     entry_is_true =
@@ -263,6 +262,12 @@ pub State is saved_state.Stored {
     if not tx.skips_proof {
       proved require if validity.is_valid(before) { validity.is_valid(after) }
       proved require if validity.is_valid(before) { no_vacancy and judged_by_roll and judged_again }
+
+      // So the day that rule 2 goes by is the sheet's, as corrected, and is in time.
+      proved require if validity.follows_sheets(before) { validity.follows_sheets(after) }
+
+      // This is rule 10.
+      proved require validity.waits_for_review(before, after, tx.user_id, tx.role)
 
       // These are about what the roll said before the change, which isn't kept.
       proved require validity.overlooks_no_signer(before, after)

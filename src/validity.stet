@@ -10,7 +10,7 @@ pub spec fn is_valid(state: State) -> Bool {
   counts_once(state) and follows_roll(state) and has_no_vacancy(state)
 }
 
-pub proof fn new_state_is_valid() { claim is_valid(State {}) }
+pub proof fn new_state_is_valid() { claim is_valid(State {}) and follows_sheets(State {}) }
 
 // What that means for someone who signs a petition, until it's certified.
 pub proof fn signers_are_treated_fairly(state: State, key: LineKey, line: Line, id: VoterId) {
@@ -81,6 +81,19 @@ pub spec fn is_named(line: Line, id: VoterId) -> Bool {
   }
 }
 
+// A sheet's lines all have its day of receipt. They're late just if that's past the deadline,
+// unless they're struck.
+pub spec fn follows_sheets(state: State) -> Bool {
+  every key: LineKey {
+    if state.lines.row(key) is some(line) {
+      state.lines.row((key.0, key.1, 1))?.received_on == line.received_on
+        and state.petitions.row(key.0) is some(petition)
+        and (line.stage == :struck
+          or (line.stage == :late) == (line.received_on > petition.deadline))
+    }
+  }
+}
+
 // A line is only set aside as a duplicate while its voter is counted on the same petition.
 pub spec fn has_no_vacancy(state: State) -> Bool {
   every key: LineKey {
@@ -107,6 +120,23 @@ pub spec fn certifies_truly(before: State, after: State, now: Moment) -> Bool {
         and issued.at == now
         and issued.has_appeal_notes
         and if calendar.day_of(now) returns today { issued.day == today }
+    }
+  }
+}
+
+// A line that's in review gets out only when another clerk reviews it. Its sheet may prove late
+// meanwhile, but an entered line that's late can only go back to review.
+pub spec fn waits_for_review(before: State, after: State, user_id: Str, role: Int) -> Bool {
+  every key: LineKey {
+    if before.lines.row(key) is some(earlier)
+        and earlier.entry is some(entry)
+        and earlier.stage is :in_review | :late {
+      after.lines.row(key) is some(later)
+        and (later.stage is :in_review | :late
+          or (earlier.stage == :in_review
+            and later.history.last()?.action == :reviewed
+            and role == 1
+            and user_id != entry.by))
     }
   }
 }
@@ -201,6 +231,13 @@ pub spec fn has_no_vacancy_but(state: State, petition_id: Str, vacant: VoterId) 
       counts(state, key.0, voter) or (key.0 == petition_id and voter == vacant)
     }
   }
+}
+
+// The line is a duplicate of a voter who isn't counted.
+pub spec fn is_waiting(state: State, key: LineKey, voter: VoterId) -> Bool {
+  stage_at(state, key) is some(:rejected(:duplicate(id), _))
+    and id == voter
+    and not counts(state, key.0, voter)
 }
 
 // Whether `line` can be saved under `key`, given the roll and who is counted now.
