@@ -136,6 +136,8 @@ fn judge_again(
     invariant adds_no_finding(old state, state)
     invariant if counts_once(old state) { counts_once(state) }
     invariant if has_no_vacancy(old state) { has_no_vacancy_but(state, petition_id, id) }
+
+    // Each line that has had its turn agrees with the new record.
     invariant every other: LineKey {
       if is_up_to_date(old state, other) or keys[..done].has(other) { is_up_to_date(state, other) }
     }
