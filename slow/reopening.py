@@ -11,11 +11,10 @@ import time
 
 sys.dont_write_bytecode = True
 sys.path.insert(0, str(pathlib.Path(__file__).resolve().parent.parent / "test"))
-from largest import LINES, PASSWORD, RECEIVED, SHEETS, call, in_parallel, start, timed
+from largest import LINES, LONGEST_NOTE, PASSWORD, RECEIVED, SHEETS, call, in_parallel, start, timed
 
 TOTAL = SHEETS * LINES
 AT_ONCE = int(sys.argv[1]) if len(sys.argv) > 1 else 10_000
-LONGEST_NOTE = "\x01" * 1_000
 
 
 def person(number):

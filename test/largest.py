@@ -17,8 +17,10 @@ SHEETS, LINES = 1_000, 100  # 100,000 lines is the most that a petition takes.
 SIGNERS = 10_000
 PASSWORD = "a long password"
 RECEIVED = (datetime.date.today() - datetime.timedelta(days=5)).isoformat()
+LATE = (datetime.date.today() - datetime.timedelta(days=4)).isoformat()
 # JSON takes six bytes for each of these characters, which makes a certificate of 300 MB.
 SCRAWL = {cell: "\x01" * 200 for cell in ("surname", "given_name", "address")}
+LONGEST_NOTE = "\x01" * 1_000
 
 thread = threading.local()
 
@@ -99,11 +101,22 @@ def run():
     terms |= {"opens_on": RECEIVED, "deadline": RECEIVED}
     path = "/petitions/" + call(officer, "POST", "/petitions", terms)["id"]
 
-    def register(number, expect=(201,)):
-        sheet = {"number": number, "received_on": RECEIVED, "lines": LINES}
+    def register(number, expect=(201,), lines=LINES):
+        sheet = {"number": number, "received_on": RECEIVED, "lines": lines}
         return call(clerk, "POST", f"{path}/sheets", sheet, expect)
 
-    timed("register the sheets", lambda: in_parallel(register, range(1, SHEETS + 1)))
+    def correct(number, expect=(200,), **values):
+        sent = {"note": LONGEST_NOTE, **values}
+        return call(officer, "POST", f"{path}/sheets/{number}/correction", sent, expect)
+
+    timed("register the sheets", lambda: in_parallel(register, range(1, SHEETS)))
+
+    # A correction can fill the petition, but not take it one line further.
+    register(SHEETS, lines=1)
+    register(SHEETS + 1, lines=1)
+    assert correct(SHEETS, expect=(409,), lines=LINES)["error"] == "too_many_lines"
+    call(officer, "DELETE", f"{path}/sheets/{SHEETS + 1}")
+    correct(SHEETS, lines=LINES)
     assert register(SHEETS + 1, expect=(409,))["error"] == "too_many_lines"
 
     # Each signer has a line, voter 1 has as many again, and the rest are as long as can be.
@@ -127,6 +140,21 @@ def run():
     assert_lower_total(SIGNERS - 1)
     timed("correct the roll", lambda: import_batch(1))
     assert_lower_total(SIGNERS)
+
+    # Voter 1 now counts by the first of their other lines, and twice loses it.
+    first = SIGNERS // LINES + 1
+    timed("make a sheet late", lambda: correct(first, received_on=LATE))
+    timed("put it in time again", lambda: correct(first, received_on=RECEIVED))
+    reopen = f"{path}/sheets/{first + 1}/lines/1/reopen"
+    timed("reopen", lambda: call(officer, "POST", reopen, {"note": LONGEST_NOTE}))
+    assert call(officer, "GET", f"{path}/sheets/{first + 1}/lines/2")["standing"] == "counted"
+    assert_lower_total(SIGNERS)
+
+    def rewrite(at):
+        sent = {"note": LONGEST_NOTE, "written": {**SCRAWL, "born": RECEIVED}}
+        call(officer, "POST", f"{path}/sheets/{SHEETS - at // LINES}/lines/{at % LINES + 1}/reopen", sent)
+
+    timed("correct the longest entries", lambda: in_parallel(rewrite, range(1_000)))
     appeals = timed("list", lambda: call(clerk, "GET", f"{path}/lines?standing=under_appeal"))
     assert appeals["lines"] == []
 
@@ -140,6 +168,12 @@ def run():
     exclusions = saved.pop("exclusions")
     assert saved == result and len(exclusions) == SHEETS * LINES - SIGNERS
     assert all(line["reason"] for line in exclusions)
+
+    def count_corrections(cursor=""):
+        page = call(organizer["token"], "GET", f"{path}/corrections?from={cursor}")
+        return len(page["corrections"]) + (count_corrections(page["next"]) if "next" in page else 0)
+
+    assert timed("list the corrections", count_corrections) == 1_004
 
     # One account's downloads can't pile up, or keep anyone else's from starting.
     def begin_download(token):
