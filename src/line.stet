@@ -129,6 +129,8 @@ fn Line.step(edit self, action: Action, stage: Stage, act: Act, note: Note? = no
     action == :upheld
   }
 
+  claim if action is not (:entered | :appealed | :sheet_corrected) { @explanation() == note }
+
   keeps_note = action is :sheet_corrected and stage.reason() == @stage.reason()
   @stage = stage
   if action is :reviewed | :upheld { @is_naming_stale = false }
