@@ -83,7 +83,7 @@ There are none.
 - An appeal can't overrule the roll. The officer corrects the roll if it's wrong. A ruling can't be
   appealed, even if it leaves the line a duplicate.
 - A change to the roll, a strike or a correction that judges or reopens some 20,000 lines can get
-  422, and saves nothing. An import then has to be sent in smaller batches.
+  413 or 422, and saves nothing. An import then has to be sent in smaller batches.
 - A record of over 64 KiB can only be sent as an import.
 - The duplicate that takes a lost line's place is the first by sheet and line that isn't under
   appeal. If all of the voter's duplicates are, however the line was lost, they all go to review,

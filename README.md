@@ -3,7 +3,8 @@
 An HTTP service for a Swiss commune. Clerks enter a petition's handwritten lines, and it matches them
 to the voter roll as it was on the day each sheet was received. Doubtful lines go to a second clerk,
 and organizers may appeal rejections. The returning officer gets lower and upper totals, and
-certifies the result once the unresolved lines can't change it. NOTES.md has the open questions.
+certifies the result once the unresolved lines can't change it. Until then, the officer can correct a
+mistake in a line or a sheet, on a record that the organizers can read. NOTES.md has the rules.
 
 ## Running it
 
@@ -60,12 +61,15 @@ gets 409 and a code, such as `{"error": "same_clerk", …}`. A write can be retr
 | `GET /petitions`, `P` | all | The terms |
 | `POST P/sheets` | clerk | `number`, `received_on`, and how many `lines` are filled in |
 | `DELETE P/sheets/:sheet` | officer | Withdraws a sheet on which nothing has been entered |
+| `POST P/sheets/:sheet/correction` | officer | `note`, `received_on?` and `lines?`, which can only rise. A new day applies to all of the sheet's lines |
 | `POST L/entry` | clerk | `surname?`, `given_name?`, `born?`, `address?` and `doubt?`. It goes to review unless it fits one voter exactly and there's no doubt |
 | `GET P/lines?standing=&sheet=`, `L` | all | Lines. For staff, `L` adds the voter, the likely matches and the history |
 | `POST L/review` | another clerk | `note?`, and either `voter` or `defect`: `not_on_roll`, `unidentifiable`, `not_signed`, `not_own_hand` or `blank` |
 | `POST L/appeal` | organizer | `note`. Once for each rejection, through its `appeal_by` |
 | `POST L/uphold`, `L/dismiss` | officer | `note`, and to uphold, the `voter` whose line it is |
-| `POST L/strike` | officer | `note`. Strikes out a counted line or a duplicate for good |
+| `POST L/strike` | officer | `note`. Strikes out a counted line or a duplicate |
+| `POST L/reopen` | officer | `note` and `written?`, which replaces all four of the entry's cells. Sends an entered line to review, whatever was decided |
+| `GET P/corrections` | all | The `corrections`, oldest first: `at`, `by`, `note`, `sheet`, `line?`, `was` and `now`. Those two hold a line's `written`, `standing` and `reason?`, or a sheet's `received_on` and `lines` |
 | `POST P/close` | officer | After the deadline, says that every sheet has been registered |
 | `GET P/totals` | all | `lower`, `upper`, and the `outcome`: `succeeded`, `failed` or `undecided` |
 | `POST P/certificate` | officer | Certifies an outcome that's decided, and freezes the petition |
@@ -75,12 +79,13 @@ A line's `standing` is `counted` or `excluded`, or it's unresolved: `not_entered
 `appealable` or `under_appeal`. `lower` is the counted lines, and `upper` adds the unresolved ones.
 While `takes_sheets` is true, `upper` covers only the sheets so far, and the outcome is never `failed`.
 
-Wherever a line is shown, `note` is that of its latest step other than an appeal, and is absent if
-that step had none. It's never the first clerk's doubt. `appeal_note` has the organizer's grounds
-exactly while the line is `under_appeal`.
+Wherever a line is shown, `note` is that of its latest step, other than an appeal or a sheet's
+correction that left its reason alone, and is absent if that step had none. It's never the first
+clerk's doubt. `appeal_note` has the organizer's grounds exactly while the line is `under_appeal`.
 
 A `not_on_roll` line goes back to review when a record is added or changed so that the line comes to
-fit it exactly. One that only roughly fits isn't reopened, so it's lost unless it's appealed in time.
+fit it exactly. One that only roughly fits isn't reopened, so it's lost unless it's appealed in time
+or the officer reopens it.
 
 ## What's proved, checked and tested
 
@@ -95,16 +100,23 @@ rule out a panic, which fails one request and saves nothing.
   appeal named. A change that takes a date of birth or a name from a record ends every such naming.
 - Until then, no change leaves a line rejected as `not_on_roll` if it makes a record fit that line
   exactly which didn't before.
+- A sheet's lines all have its day of receipt, as corrected. Unless they're struck, they're excluded
+  as late exactly when that's past the deadline.
 - A line is a duplicate only while its voter is counted.
 - A certificate's totals are those of all its petition's saved lines on that day. It says success
   only if the counted lines reach the threshold, and failure only if the petition was closed and
   would fall short even with every unresolved line.
-- A certificate, its petition and its lines never change. Nor do a petition's terms, a line's day of
-  receipt, an entry or a struck line, and a closed petition gains and loses no lines.
-- An entry names the clerk who made it, and that clerk can't decide the line while it's in review.
+- A certificate, its petition, its lines and its corrections never change. Nor do a petition's terms.
+- What's written on a line changes, or a strike is undone, only in a change that records an officer's
+  correction of that line, with its cells before and after, and leaves it in review. A line's day of
+  receipt changes only to the one in a new correction of its sheet. A closed petition loses no lines,
+  and gains only those that a new correction adds to a sheet that it has.
+- A correction names the officer who made it and the time, and never changes or disappears.
+- An entry keeps its doubt and the clerk who made it. A line in review can only count again once
+  another clerk has reviewed it, even if its sheet is made late and then put in time.
 
-The rules on who is counted hold of data that began empty under this version. Nothing reads all of
-the saved rows to check them.
+The rules on who is counted and on a sheet's day hold of data that began empty under this version.
+Nothing reads all of the saved rows to check them.
 
 **Proved of the functions that the routes call.** That a route passes them the right caller, day and
 inputs, and sends what they return, is only tested.
@@ -112,6 +124,10 @@ inputs, and sends what they return, is only tested.
   say, and otherwise gives the decision that they say. So does judging it again after a change to
   the roll. A new rejection can be appealed for the petition's own `appeal_days`, unless it comes
   from a ruling, or the line is under appeal already.
+- Reopening a line is refused exactly when the rules say. Correcting a sheet is too, though which
+  code it gets is only tested, and its record has the true day and length before and after. A new day
+  gives each line the decision that the rules say, and one whose reason stays keeps its note, its
+  appeal and its time for appeal. Elsewhere, a correction only counts or reopens duplicates.
 - If a voter's counted line is lost, a duplicate that isn't under appeal steps in. If there's none,
   those that are go to review. No step but a ruling counts a duplicate that's under appeal.
 - No entry, review, appeal or ruling alters a line that's counted or excluded, and nor does waiting.
@@ -123,9 +139,9 @@ inputs, and sends what they return, is only tested.
 - The reported totals and outcome are those of the saved lines, and a decided one can be certified.
 - A certificate lists each line that isn't counted, once, with the reason that's saved for it. They're
   read 200 at a time, and joining those into one reply is only tested.
-- A line's `note` is from its latest step other than an appeal, and is never a doubt. An
-  `appeal_note` is from an appeal, and is only shown while the line is under appeal. NOTES.md has
-  the exception for earlier certificates.
+- A line's `note` is from the step that's described above, and is never a doubt. An `appeal_note` is
+  from an appeal, and is only shown while the line is under appeal. NOTES.md has the exception for
+  earlier certificates.
 - No read of one petition depends on the roll, unless the caller is staff there. An organizer does
   see each line's saved reason, such as `not_resident`. Someone who has no part in a petition is
   told just what they would be if it didn't exist, and it isn't in their list. This covers the reads
@@ -133,15 +149,17 @@ inputs, and sends what they return, is only tested.
 
 **Checked on every change,** which is refused otherwise: only an officer changes the roll or a
 petition. The rules that are proved for every route are checked too, apart from those on whose line
-it is, on `not_on_roll` lines, and on a certificate's totals and outcome.
+it is, on `not_on_roll` lines, on a sheet's lines sharing its day, and on a certificate's totals and
+outcome. Of a line in review, it's only checked that the clerk who entered it doesn't decide it.
 
 **Only tested:**
 - Matching: what fits exactly, which names are the same, that only one voter fits, and which ten are
   likely. Which duplicate steps in, and which day it is in Switzerland.
 - That a change to the roll reopens no more lines than it should, and what a reopened line's history
   says. That a line under appeal has an `appeal_note`, and that it's from the latest appeal.
+- The order and the pages of the corrections, how they're shown, and the standings in a line's.
 - That valid requests are accepted, and which of the staff may do what. A plain model of two
-  petitions and three voters predicts each refusal, line, note, total and certificate
+  petitions and three voters predicts each refusal, line, note, correction, total and certificate
   (src/model.tests).
 - That an organizer learns nothing from a write, nothing of other petitions from their own, and
   nothing of a clerk's doubt.
