@@ -142,6 +142,9 @@ fn judge_again(
       if is_up_to_date(old state, other) or keys[..done].has(other) { is_up_to_date(state, other) }
     }
 
+    // If the record was replaced, none of those still rests on a person's word.
+    invariant every other in keys[..done] { not (is_replaced and rests_on_word(state, other, id)) }
+
     signer = sheets.signer(state, petition_id, id, voter)
     _ = state.lines.update(key, line => {
       if is_replaced { line.drop_naming(id) }
