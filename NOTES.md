@@ -1,7 +1,9 @@
 # Notes
 
 ## Open questions
-There are none.
+- Should a clerk be able to confirm lines that they entered themselves? The ticket lets any clerk
+  confirm each of a sheet's clear lines, but rule 5 forbids that for their own. Rule 5 is kept: the
+  request succeeds, and those lines stay in `in_review` for another clerk to confirm.
 
 ## Rules that must always hold
 1. No voter is counted twice on one petition.
@@ -19,6 +21,8 @@ There are none.
 9. An entry, a day of receipt, a strike or a closed petition's number of lines changes only by an
    officer's correction, whose record never changes or disappears.
 10. A reopened line counts again only after review by a clerk who didn't enter it.
+11. Confirming a sheet changes no line that isn't clear, on that sheet or any other.
+12. A confirmation is saved whole or not at all.
 
 ## Other rules
 - No review, appeal or entry can lower the lower total or raise the upper one. New facts can: a
@@ -60,6 +64,11 @@ There are none.
 - A likely match has to share the line's date of birth, surname or address. At most ten are shown,
   each with at least half the score that the line's legible cells could earn, which is 100 for all
   four. A second clerk may name any voter on the roll.
+- A line is clear if it has been in review ever since it was entered, hasn't been reopened, and has
+  no doubt, and its first likely match just then has its date of birth, scores at least 80, and
+  leads any second by at least 10. A sheet's correction that leaves it in review leaves it clear.
+- Confirming a sheet reviews its clear lines in order, naming each one's first match, even on a
+  closed petition. A certified petition is refused before a sheet that doesn't exist.
 - When a voter's record changes, the lines that are tied to them are judged again, even after an
   appeal. A new rejection gets a new time for appeal, and an automatic match that no longer fits
   goes to review, which ends any appeal. A match is automatic until a review or an upheld appeal
