@@ -134,6 +134,22 @@ pub fn likely_matches(roll: Roll, written: Written) -> List<Match> {
   matches
 }
 
+const least_clear_score = 80
+const least_clear_lead = 10
+
+// Returns the first likely match, if it has the line's date of birth, and scores high and well
+// above the second.
+pub fn clear_match(roll: Roll, written: Written) -> Match? {
+  matches = likely_matches(roll, written)
+  first = try matches.first()
+  if written.born != first.voter.born or first.score < least_clear_score { return none }
+  if matches.get(1) is some(second) and first.score - second.score < least_clear_lead {
+    return none
+  }
+
+  first
+}
+
 // A score out of 100, in which the name is worth 60, the date of birth 25 and the address 15.
 fn weigh(names: Int, birth: Int, address: Int) -> Int {
   (60 * names + 25 * birth + 15 * address) / 100

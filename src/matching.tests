@@ -78,3 +78,55 @@ test "a voter is a best match for whichever of their own cells can be read" {
   matches = likely_matches(roll, written)
   expect matches.any(found => found.id == id and found.score == matches[0].score) == is_searchable
 }
+
+fn roll_of(voters: [Voter]) -> Roll {
+  var roll: Roll = store.Table()
+  for at, known in voters { roll.put(at + 1, known) }
+  roll
+}
+
+fn scores(roll: Roll, written: Written) -> List<Int> {
+  likely_matches(roll, written).map(found => found.score)
+}
+
+fn clear(roll: Roll, written: Written) -> VoterId? { clear_match(roll, written)?.id }
+
+test "a clear match has the line's date of birth, and scores at least 80" {
+  roll = roll_of([
+    voter("Anna Verena", "Müller", "1980-05-17", "Bahnhofstrasse 1"),
+    voter("Eva", "Frei", "1975-01-01", "Au 2"),
+  ])
+
+  shortened = line("Anna", "Müller", "1980-05-17", "Bahnhofstrasse 1")
+  expect scores(roll, shortened) == [80] and clear(roll, shortened) == 1
+  initial = line("E.", "Frei", "1975-01-01", "Au 2")
+  expect scores(roll, initial) == [79] and clear(roll, initial) is none
+  misdated = line("Eva", "Frei", "1975-01-02", "Au 2")
+  expect scores(roll, misdated) == [90] and clear(roll, misdated) is none
+  expect clear(roll, line("Eva", "Frei", "", "Au 2")) is none and clear(roll, Written {}) is none
+}
+
+test "a clear match leads the second by at least 10" {
+  roll = roll_of([
+    voter("Daniela", "Rossi", "1990-03-04", "Au 7"),
+    voter("Manuela", "Rossi", "1990-03-04", "Au 7"),
+    voter("Tim", "Roth", "1995-06-07", "Au 9"),
+    voter("Tim", "Roth", "1965-06-07", "Au 9"),
+  ])
+
+  twin = line("Daniela", "Rossi", "1990-03-04", "")
+  expect scores(roll, twin) == [85, 76] and clear(roll, twin) is none
+  son = line("Tim", "Roth", "1995-06-07", "")
+  expect scores(roll, son) == [85, 75] and clear(roll, son) == 3
+  expect clear(roll_of([anna(), anna()]), line("Anna", "Müller", "1980-05-17", "")) is none
+}
+
+test "a namesake with quite another birthday can keep a match from being clear" {
+  roll = roll_of([
+    voter("Anna Verena", "Müller", "1980-05-17", "Bahnhofstrasse 1"),
+    voter("Anna", "Müller", "1951-02-03", "Bahnhofstrasse 24"),
+  ])
+
+  written = line("Anna", "Müller", "1980-05-17", "Bahnhofstrasse 1")
+  expect scores(roll, written) == [80, 73] and clear(roll, written) is none
+}
