@@ -191,6 +191,17 @@ pub fn Line.review(edit self, finding: Finding, note: Note?, act: Act) {
   @step(:reviewed, stage, act, note)
 }
 
+// Returns the entry, if a clear match is all it takes for this clerk to confirm the line. That's a
+// review, so the clerk who entered the line can't.
+pub fn Line.entry_to_confirm(self, clerk: Str) -> Entry? {
+  entry = try @entry
+  if @stage is not :in_review or entry.doubt is not none or entry.by == clerk { return none }
+  entered = try @history.find_where(event => event.action is :entered)
+  has_only_waited =
+    @history[entered..].all(event => event.stage is :in_review and event.action is not :reopened)
+  if has_only_waited { entry } else { none }
+}
+
 pub fn Line.appeal(edit self, grounds: Note, act: Act) {
   claim keeps_settled(old @stage, @stage, act.today)
   claim succeeds == (old @stage.standing(act.today) == :appealable)

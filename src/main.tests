@@ -1491,6 +1491,188 @@ test "lines that are added with a new day are registered with that day" with sce
   })
 }
 
+fn born_at(id: Int, surname: Str, given_name: Str, born: Str, address: Str) -> Text {
+  period = json.object()
+    .put("from", born)
+    .put("surname", surname)
+    .put("given_name", given_name)
+    .put("address", address)
+    .finish()
+  numbered(id, `{"born":"` + born + `","periods":[` + period + "]}")
+}
+
+fn anna_verena(born: Str) -> Text {
+  born_at(1, "Müller", "Anna Verena", born, "Bahnhofstrasse 1")
+}
+
+// Carl has entered these on sheet 1, which has room for `more`. Anna's line now scores only 80.
+fn with_eight_voters(entries: [Str], more: Int = 0) -> Commune {
+  town = past_deadline(threshold: 2, lines: entries.size + more)
+  voters = [
+    anna_verena("1980-05-17"),
+    born_at(2, "Meier-Keller", "Ruth", "1951-02-03", "Seeweg 3a"),
+    born_at(3, "Jung", "Lea", "2008-12-02", "Au 5"),
+    born_at(4, "Frei", "Eva", "1975-01-01", "Au 2"),
+    born_at(5, "Rossi", "Daniela", "1990-03-04", "Au 7"),
+    born_at(6, "Rossi", "Manuela", "1990-03-04", "Au 7"),
+    born_at(7, "Roth", "Tim", "1995-06-07", "Au 9"),
+    born_at(8, "Roth", "Tim", "1965-06-07", "Au 9"),
+  ]
+  expect town.officer.post("/voters", batch(voters)).status() == 204
+  for at, written in entries { expect town.enter(1, at + 1, written).status() == 200 }
+  town
+}
+
+const by_ruth = `{"surname":"Meier","given_name":"Ruth","born":"1951-02-03","address":"Seeweg 3a"}`
+const read_through = `{"note":"Read through."}`
+
+fn Commune.confirm(self, number: Int, sent: Str = "\{}") -> Reply {
+  @dora.post("{@path}/sheets/{number}/confirm", sent)
+}
+
+// Sums a confirmation up, as in "1 counted, 2 appealable; [3]".
+fn decided(reply: Reply) -> Text {
+  expect reply.status() == 200
+  lines = lines_at(reply, "confirmed").map(it => "{it.line} {it.standing}")
+  "{lines.join(", ")}; {reply.json_at("in_review")}"
+}
+
+fn Commune.scores(self, number: Int) -> List<Int> {
+  file = @dora.get(@line(1, number))
+  List.filled_by(file.int_at("file.matches.size"), at => file.int_at("file.matches.{at}.score"))
+}
+
+test "a clerk confirms a sheet's clear lines in one request" with scenarios {
+  with_server(() => {
+    town = with_eight_voters([by_anna, by_ruth, by_eva], more: 1)
+    expect town.scores(1) == [80] and town.scores(2) == [82]
+    expect town.totals() == "1 to 4, undecided"
+
+    reply = town.confirm(1, read_through)
+    expect decided(reply) == "1 counted, 2 counted; []"
+    listed = town.olga.get("{town.path}/lines")
+    for at in 0..2 {
+      expect reply.text_at("confirmed.{at}.note") == "Read through."
+      expect reply.json_at("confirmed.{at}") == listed.json_at("lines.{at}")
+    }
+
+    expect town.totals() == "3 to 4, succeeded"
+    file = town.dora.get(town.line(1, 1))
+    expect town.actions(1, 1) == "registered entered reviewed"
+    expect file.text_at("file.history.2.by") == id_of("dora")
+    expect file.int_at("file.history.2.voter") == 1
+
+    expect town.confirm(1, read_through).body == `{"confirmed":[],"in_review":[]}`
+    power_loss()
+    start([])
+    expect town.olga.get("{town.path}/lines").body == listed.body
+  })
+}
+
+test "a line isn't clear with a low score, another birthday, a close second or a doubt"
+    with scenarios {
+  with_server(() => {
+    town = with_eight_voters([
+      by_eva.replace("Eva", "E."),
+      by_eva.replace("1975-01-01", "1975-01-02"),
+      `{"surname":"Rossi","given_name":"Daniela","born":"1990-03-04"}`,
+      `{"surname":"Roth","given_name":"Tim","born":"1995-06-07"}`,
+      by_ruth.replace("}", `,"doubt":"same hand"}`),
+      `{}`,
+    ])
+
+    expect [1, 2, 3, 4, 5, 6].map(number => town.scores(number))
+      == [[79], [90], [85, 76], [85, 75], [82], []]
+    files = [1, 2, 3, 5, 6].map(number => town.dora.get(town.line(1, number)).body)
+    expect decided(town.confirm(1)) == "4 counted; [1,2,3,5,6]"
+    expect town.dora.get(town.line(1, 4)).int_at("file.voter") == 7
+    expect town.notes(1, 4) == (none, none)
+    expect town.totals() == "1 to 6, undecided"
+    expect [1, 2, 3, 5, 6].map(number => town.dora.get(town.line(1, number)).body) == files
+  })
+}
+
+test "a confirmed line is judged like any reviewed line, even once the petition is closed"
+    with scenarios {
+  with_server(() => {
+    town = with_eight_voters([
+      by_anna,
+      by_anna,
+      `{"surname":"Jung","given_name":"Lea","born":"2008-12-02"}`,
+    ])
+
+    _ = town.register(2, 1, "2026-12-01")
+    _ = town.enter(2, 1, by_ruth)
+    expect town.close().status() == 204
+    reply = town.confirm(1)
+    expect decided(reply) == "1 counted, 2 appealable, 3 appealable; []"
+    expect reply.json_at("confirmed.1.duplicate_of") == `{"sheet":1,"line":1}`
+    expect reply.text_at("confirmed.1.appeal_by") == "2027-03-11"
+    expect reply.text_at("confirmed.2.reason") == "under_age"
+    expect town.verdict(2, 1) == "in_review" and town.totals() == "1 to 4, undecided"
+
+    expect town.strike(1, 1).status() == 200 and town.verdict(1, 2) == "counted"
+    expect town.reopen(1, 1).status() == 200
+    expect decided(town.confirm(1)) == "; [1]"
+  })
+}
+
+test "a line that was reopened, or has come back to review, isn't clear" with scenarios {
+  with_server(() => {
+    town = with_eight_voters([by_anna, by_ruth])
+    expect town.reopen(1, 2, by_ruth.replace("Meier", "Meier-Kellar")).status() == 200
+    expect town.scores(2) == [97] and town.redate(1, "2026-12-02").status() == 200
+    expect decided(town.confirm(1)) == "1 counted; [2]"
+
+    for born in ["1980-05-18", "1980-05-17"] {
+      expect town.officer.post("/voters", batch([anna_verena(born)])).status() == 204
+      expect town.verdict(1, 1) == "in_review"
+    }
+
+    expect decided(town.confirm(1)) == "; [1,2]"
+  })
+}
+
+test "a line isn't clear if its sheet was late after it was entered" with scenarios {
+  with_server(() => {
+    town = with_eight_voters([by_anna], more: 1)
+    expect town.redate(1, "2027-01-02").status() == 200
+    expect decided(town.confirm(1)) == "; []"
+    expect town.redate(1, "2026-12-01").status() == 200
+    expect decided(town.confirm(1)) == "; [1]"
+
+    _ = town.enter(1, 2, by_ruth)
+    expect decided(town.confirm(1)) == "2 counted; [1]"
+  })
+}
+
+test "confirming leaves the lines that the clerk entered for another clerk" with scenarios {
+  with_server(() => {
+    town = with_eight_voters([by_anna], more: 1)
+    expect verdict(town.dora.post("{town.line(1, 2)}/entry", by_ruth)) == "in_review"
+    expect decided(town.confirm(1)) == "1 counted; [2]"
+    expect decided(town.carl.post("{town.path}/sheets/1/confirm", `{}`)) == "2 counted; []"
+  })
+}
+
+test "only a clerk confirms a sheet, if it exists and the petition isn't certified" with scenarios {
+  with_server(() => {
+    town = with_eight_voters([by_anna, by_ruth])
+    path = "{town.path}/sheets/1/confirm"
+    for other in [town.officer, town.olga] { expect other.post(path, `{}`).status() == 403 }
+    expect sign_up("sven").post(path, `{}`).status() == 404
+    expect town.confirm(1, `{"note":" "}`).status() == 400
+    for number in [0, 9] { expect refusal(town.confirm(number)) == "404 no_such_sheet" }
+    expect town.officer.put("/clerks/{id_of("olga")}", "").status() == 204
+    expect town.olga.post(path, `{}`).status() == 403
+    expect town.verdict(1, 1) == "in_review" and town.verdict(1, 2) == "in_review"
+
+    expect decided(town.confirm(1)) == "1 counted, 2 counted; []"
+    expect town.certify().status() == 201
+    for number in [1, 9] { expect refusal(town.confirm(number)) == "409 certified" }
+  })
+}
+
 // The model below has two sheets of three lines. Sheet 1 came before Lea's 18th birthday and before
 // the day on which Anna may turn out to have left, and sheet 2 came after both.
 type Spot = Int where 0 <= it < 6
@@ -1892,6 +2074,9 @@ fn set_up_organizer(name: Str) -> Customer {
   _ = town.register(2, 1)
   _ = town.lengthen(2, 2)
   _ = town.redate(2, "2027-02-11")
+  _ = town.enter(2, 1, by_anna.replace("Anna", "Ana"))
+  _ = town.confirm(2, read_through)
+  _ = town.enter(2, 2, by_lea.replace("Frei", "Frey"))
   _ = town.register(3, 1)
   _ = officer.delete("{town.path}/sheets/3")
 
@@ -2033,6 +2218,7 @@ fn try_every_route(client: TestClient, petitions: [Text]) -> List<Reply> {
     replies.append([
       client.post("{path}/sheets", sheet(1, 1)),
       client.post("{path}/sheets/1/correction", `{"note":"x","lines":9}`),
+      client.post("{path}/sheets/1/confirm", `{}`),
       client.delete("{path}/sheets/1"),
       client.post("{path}/close", ""),
       client.post("{path}/certificate", ""),

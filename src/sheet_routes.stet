@@ -1,12 +1,14 @@
-// The routes that register a petition's sheets, and correct them.
+// The routes that register a petition's sheets, and correct and confirm them.
 import error
 import json { Json }
 import time { Date }
 import server/http { Created, Reply, Request, Response, SignedIn }
 import server/verbs { Verbs }
 import ./access
+import ./confirming
 import ./correcting { Amendment }
 import ./line { Note }
+import ./line_views { Summary }
 import ./petition { Petition }
 import ./sheets { LineCount, NewSheet }
 import ./state { database, SheetNumber }
@@ -15,6 +17,7 @@ pub fn add_routes(edit router: http.Router<Text>) {
   router.write("POST /petitions/:id/sheets", register)
   router.write("DELETE /petitions/:id/sheets/:sheet", withdraw)
   router.write("POST /petitions/:id/sheets/:sheet/correction", correct)
+  router.write("POST /petitions/:id/sheets/:sheet/confirm", confirm)
 }
 
 data SentSheet is Json { number: SheetNumber, received_on: Date, lines: LineCount }
@@ -77,5 +80,34 @@ fn correct(
     }
 
     http.json_of(200, receipt(petition, sheet, now.received_on, now.lines))
+  })
+}
+
+data SentConfirmation is Json { note: Note? }
+data Confirmation is Json { confirmed: List<Summary>, in_review: List<Int> }
+
+fn confirm(
+  caller: SignedIn<Text>,
+  request: Request,
+  id: Str,
+  sheet: Int,
+  sent: SentConfirmation,
+) -> Response {
+  database.write(request, caller, (state, tx) => {
+    (_, act) = access.to_change(state, tx, id, :review)
+    decided = confirming.confirm_sheet(edit state, id, sheet, sent.note, act) catch refusal {
+      fail error.new(404, code: "{refusal}")
+    }
+
+    var reply = Confirmation { confirmed: [], in_review: [] }
+    for (key, found) in state.lines.all().under((id, sheet)).to_list() {
+      if decided.has(key) {
+        reply.confirmed.push(line_views.summary(state, key, found, act.today))
+      }
+
+      if found.stage is :in_review { reply.in_review.push(key.2) }
+    }
+
+    http.json_of(200, reply)
   })
 }
