@@ -1872,6 +1872,7 @@ fn Commune.send(self, by: plain.Actor, task: plain.Task) -> Reply {
       sent = json.encode(SentAmendment { note: "Stamp misread.", received_on, lines })
       client.post("{@path}/sheets/{number}/correction", sent)
     }
+    :confirm(number) => town.confirm(number, read_through)
     :on_line(number, line, step) => match step {
       :enter(writer) => town.enter(number, line, sent_entry(writer))
       :review(some(person)) => town.review(
@@ -1915,6 +1916,14 @@ fn Commune.expect_to_match(self, expected: plain.Petition) {
   }
 }
 
+// The reply has the lines that changed, and the numbers of the sheet's that are still in review.
+fn expect_confirmation(reply: Reply, number: Int, was: plain.Petition, now: plain.Petition) {
+  (earlier, later) = (was.lines(), now.lines())
+  expect lines_at(reply, "confirmed") == later.filter(it => not earlier.has(it))
+  waiting = later.filter(it => it.sheet == number and it.standing == "in_review")
+  expect reply.json_at("in_review") == json.encode(waiting.map(it => it.line))
+}
+
 fn compare_with_model(seed: u64) {
   with_server(() => {
     usual = commune()
@@ -1932,11 +1941,15 @@ fn compare_with_model(seed: u64) {
     })
 
     for step in plain.draw_steps(seed) {
+      was = copy expected
       refusal = expected.apply(step)
       match step {
         :task(by, at, task) => {
           reply = towns[at].send(by, task)
           expect refusal == if reply.status() < 300 { none } else { reply.text_at("error") }
+          if task is :confirm(number) and refusal is none {
+            expect_confirmation(reply, number, was.petitions[at], expected.petitions[at])
+          }
         }
         :correct(person, record) => expect usual.officer.put(
           "/voters/{voter_id(person)}",
@@ -2033,6 +2046,53 @@ test "corrections and an entry that come at once all take effect" with scenarios
     listed = town.corrections()
     expect listed.json_at("corrections.0.now") == listed.json_at("corrections.1.was")
     expect listed.json_at("corrections.1.now") == `{"received_on":"2026-12-03","lines":2}`
+  })
+}
+
+test "whatever fails, a confirmation is saved whole or not at all" with scenarios {
+  with_server(() => {
+    town = with_eight_voters([by_anna, by_ruth, by_anna])
+    reply = simulate(() => town.confirm(1))
+    verdicts = [1, 2, 3].map(number => town.verdict(1, number))
+    if reply.end is :status(200) or verdicts[0] != "in_review" {
+      expect verdicts == ["counted", "counted", "appealable: duplicate"]
+    } else {
+      expect verdicts == ["in_review", "in_review", "in_review"]
+    }
+  })
+}
+
+test "of two confirmations and a review that come at once, just one decides each line"
+    with scenarios {
+  with_server(() => {
+    town = with_eight_voters([by_anna, by_ruth])
+    clerks = [town.dora, new_clerk(town.officer, "emil")]
+    counts = simulate(only: [], () => {
+      tasks.map_index(3, i => match i {
+        2 => if town.review(1, 2, `{"voter":2}`).status() == 200 { 1 } else { 0 }
+        else => clerks[i].post("{town.path}/sheets/1/confirm", `{}`).int_at("confirmed.size")
+      })
+    })
+
+    expect counts.sum() == 2 and town.totals() == "2 to 2, succeeded"
+    for number in 1..=2 {
+      expect town.actions(1, number) == "registered entered reviewed"
+    }
+  })
+}
+
+test "a confirmation never outlasts a new birthday that comes at the same time" with scenarios {
+  with_server(() => {
+    town = with_eight_voters([by_anna, by_ruth])
+    statuses = simulate(only: [], () => {
+      tasks.map_index(2, i => match i {
+        0 => town.confirm(1).status()
+        else => town.officer.post("/voters", batch([anna_verena("1980-05-18")])).status()
+      })
+    })
+
+    expect statuses == [200, 204]
+    expect town.verdict(1, 1) == "in_review" and town.verdict(1, 2) == "counted"
   })
 }
 

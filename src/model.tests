@@ -21,6 +21,12 @@ fn Record.fits(self, person: Person, writer: Person?) -> Bool {
   writer == person and @born == person.birthday() and @address == "Au 2" and @surnames.has("Frei")
 }
 
+// With their birthday and their name, a writer scores 96 or more. Without the name they score under
+// 80, as anyone else does, and as everyone does for a smudged entry.
+fn Record.is_clear_match(self, writer: Person) -> Bool {
+  @born == writer.birthday() and @surnames.has("Frei")
+}
+
 pub fn Person.birthday(self) -> Date {
   date(if self is :lea { "2009-02-15" } else { "1980-05-17" })
 }
@@ -49,6 +55,7 @@ pub type Task =
   | register(Int)
   | withdraw(Int)
   | amend(Int, Date?, Int?)
+  | confirm(Int)
   | on_line(Int, Int, LineStep)
   | close
   | certify
@@ -67,6 +74,7 @@ data Signature {
   writer: Person? = none,
   signer: Person? = none,
   is_automatic: Bool = false,
+  has_only_waited: Bool = false,  // It's been in review since it was entered, and wasn't reopened.
   defect: Text? = none,
   is_struck: Bool = false,
   is_counted: Bool = false,
@@ -195,6 +203,7 @@ fn Petition.decide(edit self, at: Int, signer: Person?, appeal: Appeal) {
     signer,
     defect: if signer is none { Text("blank") } else { none },
     is_counted,
+    has_only_waited: false,
     appeal,
     note: none,
   }
@@ -207,6 +216,7 @@ fn Petition.reopen(edit self, at: Int) {
     signer: none,
     defect: none,
     is_automatic: false,
+    has_only_waited: false,
     is_counted: false,
     note: none,
   }
@@ -238,6 +248,7 @@ fn Petition.step_line(edit self, by: Actor, at: Int, step: LineStep) {
       refuse_if(it.entered_by is not none, "already_entered")
       @signatures[at].entered_by = by
       @signatures[at].writer = writer
+      @signatures[at].has_only_waited = true
       @signatures[at].note = none
       if writer is some(person) and @roll[Int(person)].fits(person, writer) {
         @signatures[at].is_automatic = true
@@ -352,8 +363,20 @@ fn Petition.amend(edit self, sheet: Int, new_day: Date?, new_lines: Int?) {
   })
 }
 
+fn Petition.confirm(edit self, by: Actor, sheet: Int) {
+  refuse_if(@signatures.all(it => it.sheet != sheet), "no_such_sheet")
+  for at, it in copy @signatures {
+    if it.sheet != sheet or not it.has_only_waited or it.entered_by == by { continue }
+    if it.writer is some(person) and @roll[Int(person)].is_clear_match(person) {
+      @decide(at, person, @new_appeal())
+      @signatures[at].note = "Read through."
+    }
+  }
+}
+
 fn Task.actors(self) -> List<Actor> {
   match self {
+    :confirm(_) => [:carl, :dora]
     :register(_) | :on_line(_, _, :enter(_) | :review(_) | :not_on_roll) => [:carl, :dora]
     :on_line(_, _, :appeal) => [:olga]
     :withdraw(_) | :on_line(_, _, :rule(_) | :strike) | :close | :certify => [:officer]
@@ -385,6 +408,7 @@ fn Petition.perform(edit self, by: Actor, task: Task) {
       @signatures.retain(it => it.sheet != sheet)
     }
     :amend(sheet, day, lines) => @amend(sheet, day, lines)
+    :confirm(sheet) => @confirm(by, sheet)
     :on_line(sheet, line, step) => {
       at = @signatures.find_where(it => it.sheet == sheet and it.line == line)
         else fail Refused { code: "not_found" }
@@ -462,13 +486,21 @@ pub fn draw_steps(seed: u64) -> List<Step> {
   var rng = random.new(seed), model = Model(), steps = List<Step>(), refusals = Set<Text>()
   first_close = rng.below(110)
   corrects = seed >= seeds_without_corrections
+  confirms = seed >= seeds_without_confirming
   for number in 0..120 {
-    if number % 10 == 9 {
+    if confirms and number < 2 {
+      // With their addresses wrong, Anna's and Lea's lines go to review, and are clear.
+      person = Person.all[number]
+      left_on = draw<Date?>(edit rng, [none, none, received_on(2)])
+      steps.push(:correct(person, Record { born: person.birthday(), left_on, address: "Au 3" }))
+    } else if number % 10 == 9 {
       steps.push(if rng.below(12) == 0 { :crash } else { :next_day })
     } else if rng.below(8) == 0 {
       steps.push(draw_correction(edit rng))
     } else {
-      kind = if corrects and rng.below(7) == 0 {
+      kind = if confirms and rng.below(7) == 0 {
+        18
+      } else if corrects and rng.below(7) == 0 {
         16 + rng.below(2)
       } else {
         rng.below(if number < first_close { 14 } else { 16 })
@@ -522,10 +554,11 @@ fn draw_task(edit rng: random.Rng, kind: Int, corrects: Bool) -> Step {
     14 => :close
     15 => :certify
     16 => :on_line(sheet, line, if rng.below(2) == 0 { :reopen } else { :rewrite(person) })
-    else => {
+    17 => {
       days: List<Date?> = [none, received_on(1), received_on(2), received_on(3), date("2027-01-31")]
       :amend(sheet, draw(edit rng, days), draw<Int?>(edit rng, [none, none, none, 3, 4]))
     }
+    else => :confirm(sheet)
   }
 
   by = if rng.below(10) == 0 { draw(edit rng, Actor.all) } else { draw(edit rng, task.actors()) }
@@ -553,10 +586,13 @@ fn Petition.changes_since(self, was: Petition) -> List<Text> {
 }
 
 // main.tests always runs the seeds below this, as well as generated ones.
-pub const fixed_seeds = 100
+pub const fixed_seeds = 130
 
 // The officer's corrections crowd out some rare endings, so the first seeds draw none.
 const seeds_without_corrections = 60
+
+// Confirming needs a roll on which few lines fit exactly, so it has seeds of its own too.
+const seeds_without_confirming = 100
 
 test "the fixed seeds reach every refusal, reason and outcome" {
   var reached = Set<Text>()
@@ -571,6 +607,11 @@ test "the fixed seeds reach every refusal, reason and outcome" {
 
       if step is :task(_, at, :amend(_, _, _) | :on_line(_, _, :reopen | :rewrite(_))) {
         reached.extend(model.petitions[at].changes_since(was.petitions[at]))
+      }
+
+      if step is :task(_, at, :confirm(_)) {
+        changes = model.petitions[at].changes_since(was.petitions[at])
+        reached.extend(changes.map(change => "confirmed: {change}"))
       }
 
       if step is :task(_, at, :on_line(_, _, :strike)) {
@@ -610,6 +651,10 @@ test "the fixed seeds reach every refusal, reason and outcome" {
   for word in on_certificates.words() { expect reached.has("certified: {word}") }
   for why in ["not_on_roll", "matched", "named", "disputed"] {
     expect reached.has("reopened: {why}")
+  }
+
+  for reason in ["counted", "duplicate", "under_age", "not_resident", "in_review"] {
+    expect reached.has("confirmed: in_review>{reason}")
   }
 
   expect reached.has("a duplicate steps in")
