@@ -110,15 +110,27 @@ pub data Match is Json { id: VoterId, score: Int, voter: Voter }
 
 const most_matches = 10
 
-// Returns the likeliest voters, best first. It considers those who share the line's date of birth,
-// its address or its surname, which may be in the wrong column.
+// What a likely match shares with a line, unless it's the date of birth. The surname may be in the
+// wrong column.
+type Clue = address(Text) | surname(Text)
+
+fn Keys.clues(self) -> List<Clue> {
+  [:address(@address), :surname(@surname), :surname(@given_name)]
+}
+
+fn sharing(roll: Roll, clue: Clue) -> List<VoterId> {
+  match clue {
+    :address(key) => roll.all_with_key(it => it.address, key).keys()
+    :surname(key) => roll.all_with_key(it => it.name, key).keys()
+  }
+}
+
+// Returns the likeliest voters, best first. It considers those who share the line's date of birth
+// or one of its clues.
 pub fn likely_matches(roll: Roll, written: Written) -> List<Match> {
   read_as = written.keys()
-  var ids = Set.of(roll.all_with_key(it => it.address, read_as.address).keys())
-  for name in [read_as.surname, read_as.given_name] {
-    ids.extend(roll.all_with_key(it => it.name, name).keys())
-  }
-
+  var ids = Set<VoterId>()
+  for clue in read_as.clues() { ids.extend(sharing(roll, clue)) }
   if written.born is some(born) { ids.extend(roll.all_with_key(it => it.born, born).keys()) }
 
   // A cell that can't be read earns nothing, so it mustn't raise the bar either.
@@ -137,18 +149,70 @@ pub fn likely_matches(roll: Roll, written: Written) -> List<Match> {
 const least_clear_score = 80
 const least_clear_lead = 10
 
-// Returns the first likely match, if it has the line's date of birth, and scores high and well
-// above the second.
-pub fn clear_match(roll: Roll, written: Written) -> Match? {
-  matches = likely_matches(roll, written)
-  first = try matches.first()
-  if written.born != first.voter.born or first.score < least_clear_score { return none }
-  if matches.get(1) is some(second) and first.score - second.score < least_clear_lead {
-    return none
+// Returns the first of `likely_matches`, if it has the line's date of birth, and scores high and
+// well above the second. One change hasn't the time to score every Müller for each line of a sheet,
+// so this skips those who can't come close.
+pub fn clear_match(roll: Roll, written: Written, edit crowds: Crowds) -> Match? {
+  born = try written.born
+  read_as = written.keys()
+  same_birthday = roll
+    .all_with_key(it => it.born, born)
+    .to_list()
+    .map(((id, voter)) => Match { id, score: score(read_as, born, voter), voter })
+
+  first = try same_birthday.max_by(found => found.score)
+  if first.score < least_clear_score { return none }
+  too_close = first.score - least_clear_lead + 1
+  if same_birthday.any(other => other.id != first.id and other.score >= too_close) { return none }
+  for clue in read_as.clues() {
+    crowd = crowds.by_clue.get_or_insert_by(clue, () => crowd_of(roll, clue))
+    if has_rival(roll, crowd, read_as, born, too_close) { return none }
   }
 
   first
 }
+
+// The voters who share a clue, with their dates of birth, under each given name that they've had.
+type Crowd = Map<Text, List<(VoterId, Date)>>
+
+// Saves reading a crowd again for each line. It's only good until the roll changes.
+pub type Crowds { by_clue: Map<Clue, Crowd> }
+
+pub fn Crowds.new() -> Crowds { Crowds { by_clue: Map() } }
+
+fn crowd_of(roll: Roll, clue: Clue) -> Crowd {
+  var crowd: Crowd = Map()
+  for id in sharing(roll, clue) {
+    voter = roll.get(id) else panic("an index has only the roll's voters")
+    for period in voter.periods {
+      crowd.get_or_insert(spelling.key(period.given_name), []).push((id, voter.born))
+    }
+  }
+
+  crowd
+}
+
+// Whether one of the crowd who has another date of birth scores at least `least`.
+fn has_rival(roll: Roll, crowd: Crowd, read_as: Keys, born: Date, least: Int) -> Bool {
+  for known, voters in crowd {
+    given_name = spelling.likeness(read_as.given_name, known)
+    for (id, birthday) in voters {
+      if birthday == born or ceiling(given_name, date_likeness(born, birthday)) < least { continue }
+      voter = roll.get(id) else panic("a crowd has only the roll's voters")
+      if score(read_as, born, voter) >= least { return true }
+    }
+  }
+
+  false
+}
+
+// The most that someone can score whose given name and date of birth are this like the line's.
+fn ceiling(given_name: Int, birth: Int) -> Int {
+  weigh(max((100 + given_name) / 2, when_swapped(100)), birth, 100)
+}
+
+// Names count for less if they're in each other's columns.
+fn when_swapped(names: Int) -> Int { names * 9 / 10 }
 
 // A score out of 100, in which the name is worth 60, the date of birth 25 and the address 15.
 fn weigh(names: Int, birth: Int, address: Int) -> Int {
@@ -167,7 +231,7 @@ fn score(read_as: Keys, born: Date?, voter: Voter) -> Int {
     known = keys_of(period)
     names = max(
       names_likeness(read_as.surname, read_as.given_name, known),
-      names_likeness(read_as.given_name, read_as.surname, known) * 9 / 10,
+      when_swapped(names_likeness(read_as.given_name, read_as.surname, known)),
     )
 
     address = spelling.likeness(read_as.address, known.address)

@@ -1,3 +1,4 @@
+import random
 import ./samples { anna, date, voter }
 
 fn village() -> Roll {
@@ -89,7 +90,10 @@ fn scores(roll: Roll, written: Written) -> List<Int> {
   likely_matches(roll, written).map(found => found.score)
 }
 
-fn clear(roll: Roll, written: Written) -> VoterId? { clear_match(roll, written)?.id }
+fn clear(roll: Roll, written: Written) -> VoterId? {
+  var crowds = Crowds()
+  clear_match(roll, written, edit crowds)?.id
+}
 
 test "a clear match has the line's date of birth, and scores at least 80" {
   roll = roll_of([
@@ -130,3 +134,63 @@ test "a namesake with quite another birthday can keep a match from being clear" 
   written = line("Anna", "Müller", "1980-05-17", "Bahnhofstrasse 1")
   expect scores(roll, written) == [80, 73] and clear(roll, written) is none
 }
+
+// The rule as it's written, on the list that staff see.
+fn plainly_clear(roll: Roll, written: Written) -> Match? {
+  matches = likely_matches(roll, written)
+  first = try matches.first()
+  leads = matches[1..].all(other => other.score <= first.score - 10)
+  if first.voter.born == written.born and first.score >= 80 and leads { first } else { none }
+}
+
+// These are so alike that many scores are near a limit. Peter and Martin go in either column.
+const surnames = ["Müller", "Mueller", "Muller", "Müller-Frei", "Peter", "Martin", "?"]
+const given_names = ["Anna", "Anna Verena", "Annemarie", "Annamarie", "Peter", "Martin", "Martina"]
+const birthdays = ["1980-05-07", "1980-07-05", "1980-05-17", "1951-05-07", "1951-02-03"]
+const addresses = ["Bahnhofstrasse 1", "Bahnhofstr. 1", "Bahnhofstrasse 24", "Au 2", "?"]
+
+fn draw(edit rng: random.Rng, choices: [Str]) -> Text { choices[rng.below(choices.size)] }
+
+fn draw_voter(edit rng: random.Rng) -> Voter {
+  periods = List.filled_by(1 + rng.below(2), at => roll.Period {
+    from: date("{2001 + at}-01-01"),
+    until: date("{2002 + at}-01-01"),
+    surname: draw(edit rng, surnames),
+    given_name: draw(edit rng, given_names),
+    address: draw(edit rng, addresses),
+  })
+
+  Voter { born: date(draw(edit rng, birthdays)), periods }
+}
+
+fn draw_line(edit rng: random.Rng) -> Written {
+  (given_name, surname) = (draw(edit rng, given_names), draw(edit rng, surnames))
+  (born, address) = (draw(edit rng, birthdays), draw(edit rng, addresses))
+  if rng.below(5) == 0 {
+    line(surname, given_name, born, address)
+  } else {
+    line(given_name, surname, born, address)
+  }
+}
+
+// Returns how many of the sheet's lines were clear.
+fn compare_on_a_sheet(seed: u64) -> Int {
+  var rng = random.new(seed), crowds = Crowds(), found = 0
+  roll = roll_of(List.filled_by(rng.below(30), _ => draw_voter(edit rng)))
+  for _ in 0..100 {
+    written = draw_line(edit rng)
+    expected = plainly_clear(roll, written)
+    expect clear_match(roll, written, edit crowds) == expected
+    if expected is not none { found += 1 }
+  }
+
+  found
+}
+
+test "skipping those who can't come close changes no answer" {
+  var found = 0
+  for seed in 0..300 { found += compare_on_a_sheet(u64(seed)) }
+  expect found > 1_000
+}
+
+test "nor does it on generated rolls" (seed: u64) { _ = compare_on_a_sheet(seed) }

@@ -81,6 +81,35 @@ def voter(number):
     return {"id": number, "born": period.pop("born"), "periods": [{"from": "2000-01-01", **period}]}
 
 
+def confirm_full_sheet(officer, clerk, terms):
+    """Each line is a Müller's and scores just 80, so any of 5,000 others might come too close."""
+    dora = call(None, "POST", "/join", {"name": "dora", "password": PASSWORD})
+    call(officer, "PUT", f"/clerks/{dora['id']}")
+    path = "/petitions/" + call(officer, "POST", "/petitions", terms)["id"]
+    call(clerk, "POST", f"{path}/sheets", {"number": 1, "received_on": RECEIVED, "lines": LINES})
+
+    def add_voter(number, born, **cells):
+        record = {"born": born, "periods": [{"from": "2000-01-01", **cells}]}
+        call(officer, "PUT", f"/voters/{VOTERS + number}", record)
+
+    # Every tenth signer lives with her mother, whose name is just what's written.
+    numbers = range(1, LINES + 1)
+    for number in numbers:
+        born = (datetime.date(2000, 1, 1) + datetime.timedelta(days=number)).isoformat()
+        street = "Rosenweg" if number % 10 else "Dorfplatz"
+        cells = {"surname": "Müller", "given_name": "Anna", "address": f"{street} {number}"}
+        add_voter(number, born, **{**cells, "given_name": "Anna Verena"})
+        if number % 10 == 0:
+            add_voter(LINES + number, "1970-12-31", **cells)
+        call(clerk, "POST", f"{path}/sheets/1/lines/{number}/entry", {**cells, "born": born})
+
+    confirm, sent = f"{path}/sheets/1/confirm", {"note": LONGEST_NOTE}
+    reply = timed("confirm a sheet", lambda: call(dora["token"], "POST", confirm, sent))
+    counted = [line["line"] for line in reply["confirmed"] if line["standing"] == "counted"]
+    assert counted == [number for number in numbers if number % 10], counted
+    assert reply["in_review"] == [number for number in numbers if number % 10 == 0]
+
+
 def run():
     global server
     officer = call(None, "POST", "/login", {"name": "officer", "password": PASSWORD})["token"]
@@ -99,6 +128,7 @@ def run():
 
     terms = {"title": "Keep the school", "threshold": SIGNERS, "organizers": [organizer["id"]]}
     terms |= {"opens_on": RECEIVED, "deadline": RECEIVED}
+    confirm_full_sheet(officer, clerk, terms)
     path = "/petitions/" + call(officer, "POST", "/petitions", terms)["id"]
 
     def register(number, expect=(201,), lines=LINES):
