@@ -194,12 +194,29 @@ pub fn Line.review(edit self, finding: Finding, note: Note?, act: Act) {
 // Returns the entry, if a clear match is all it takes for this clerk to confirm the line. That's a
 // review, so the clerk who entered the line can't.
 pub fn Line.entry_to_confirm(self, clerk: Str) -> Entry? {
+  claim result == if @awaits_first_review() and @entry?.by != clerk { @entry } else { none }
+
   entry = try @entry
   if @stage is not :in_review or entry.doubt is not none or entry.by == clerk { return none }
   entered = try @history.find_where(event => event.action is :entered)
   has_only_waited =
     @history[entered..].all(event => event.stage is :in_review and event.action is not :reopened)
   if has_only_waited { entry } else { none }
+}
+
+// It was entered with no doubt, has been in review ever since, and hasn't been reopened.
+pub spec fn Line.awaits_first_review(self) -> Bool {
+  @stage == :in_review
+    and @entry is some(entry)
+    and entry.doubt is none
+    and (any event in @history { event.action == :entered })
+    and every entered, event in @history {
+      if event.action == :entered {
+        every at in entered..@history.size {
+          @history[at].stage == :in_review and @history[at].action != :reopened
+        }
+      }
+    }
 }
 
 pub fn Line.appeal(edit self, grounds: Note, act: Act) {

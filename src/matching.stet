@@ -25,6 +25,10 @@ pub data VoterIndexes {
 
 pub VoterIndexes is store.Indexes<VoterId, Voter> {
   fn add_keys(edit self, _id: VoterId, voter: Voter) {
+    claim every day: Date {
+      @born.has(day) == (day == voter.born or (old @born).has(day))
+    }
+
     @born.add(voter.born)
     for period in voter.periods {
       @name.add(spelling.key(period.surname))
@@ -153,6 +157,10 @@ const least_clear_lead = 10
 // well above the second. One change hasn't the time to score every Müller for each line of a sheet,
 // so this skips those who can't come close.
 pub fn clear_match(roll: Roll, written: Written, edit crowds: Crowds) -> Match? {
+  claim if result is some(found) {
+    roll.row(found.id) == found.voter and stands_out(roll, written, found.id)
+  }
+
   born = try written.born
   read_as = written.keys()
   same_birthday = roll
@@ -170,6 +178,21 @@ pub fn clear_match(roll: Roll, written: Written, edit crowds: Crowds) -> Match? 
   }
 
   first
+}
+
+// The voter has the line's date of birth and scores at least 80, which is at least 10 more than
+// anyone else who was born that day, such as a twin.
+pub spec fn stands_out(roll: Roll, written: Written, id: VoterId) -> Bool {
+  opaque
+  voter = roll.row(id) else return false
+  written.born == voter.born
+    and if score(written.keys(), written.born, voter) returns points {
+      points >= 80 and every other: VoterId {
+        if other != id and roll.row(other) is some(twin) and twin.born == voter.born {
+          if score(written.keys(), written.born, twin) returns theirs { theirs <= points - 10 }
+        }
+      }
+    }
 }
 
 // The voters who share a clue, with their dates of birth, under each given name that they've had.
@@ -225,9 +248,14 @@ fn best_possible_score(read_as: Keys, born: Date?) -> Int {
 }
 
 fn score(read_as: Keys, born: Date?, voter: Voter) -> Int {
+  // So `has_rival` is right to skip someone whose ceiling is too low.
+  claim if born is some(day) and result > 0 { may_score(read_as, day, voter, result) }
+
   birth = if born is some(day) { date_likeness(day, voter.born) } else { 0 }
   var best = 0
   for period in voter.periods {
+    invariant if born is some(day) and best > 0 { may_score(read_as, day, voter, best) }
+
     known = keys_of(period)
     names = max(
       names_likeness(read_as.surname, read_as.given_name, known),
@@ -239,6 +267,15 @@ fn score(read_as: Keys, born: Date?, voter: Voter) -> Int {
   }
 
   best
+}
+
+// One of the voter's given names has a ceiling of at least `points`.
+spec fn may_score(read_as: Keys, born: Date, voter: Voter, points: Int) -> Bool {
+  any period in voter.periods {
+    if spelling.likeness(read_as.given_name, spelling.key(period.given_name)) returns given_name {
+      points <= ceiling(given_name, date_likeness(born, voter.born))
+    }
+  }
 }
 
 fn names_likeness(surname: Str, given_name: Str, known: Keys) -> Int {

@@ -21,6 +21,8 @@ fn words(text: Str) -> List<Text> {
 
 // Returns 100 for equal keys, and less for each slip between them. An empty key is like nothing.
 pub fn likeness(a: Str, b: Str) -> Int {
+  claim result <= 100
+
   if a.is_empty() or b.is_empty() { return 0 }
   (left, right) = (a.char_list(), b.char_list())
   longest = max(left.size, right.size)
@@ -29,11 +31,17 @@ pub fn likeness(a: Str, b: Str) -> Int {
 
 // Counts the characters that have to be added, removed or replaced to turn `a` into `b`.
 fn edit_distance(a: [Char], b: [Char]) -> Int {
+  claim result >= 0
+
   var row = List.filled_by(b.size + 1, at => Int(at))
   for i, left in a {
+    invariant every distance in row { distance >= 0 }
+
     var diagonal = row[0]
     row[0] = i + 1
     for j, right in b {
+      invariant diagonal >= 0 and every distance in row { distance >= 0 }
+
       replaced = diagonal + if left == right { 0 } else { 1 }
       diagonal = row[j + 1]
       row[j + 1] = min(replaced, min(row[j], row[j + 1]) + 1)
