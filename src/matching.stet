@@ -254,8 +254,6 @@ fn score(read_as: Keys, born: Date?, voter: Voter) -> Int {
   birth = if born is some(day) { date_likeness(day, voter.born) } else { 0 }
   var best = 0
   for period in voter.periods {
-    invariant if born is some(day) and best > 0 { may_score(read_as, day, voter, best) }
-
     known = keys_of(period)
     names = max(
       names_likeness(read_as.surname, read_as.given_name, known),

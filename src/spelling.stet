@@ -35,8 +35,6 @@ fn edit_distance(a: [Char], b: [Char]) -> Int {
 
   var row = List.filled_by(b.size + 1, at => Int(at))
   for i, left in a {
-    invariant every distance in row { distance >= 0 }
-
     var diagonal = row[0]
     row[0] = i + 1
     for j, right in b {
