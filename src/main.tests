@@ -2109,9 +2109,9 @@ fn with_clerks(scene: fn()) {
 // certified.
 fn set_up_organizer(name: Str) -> Customer {
   (officer, carl, dora, olga) = (log_in("officer"), log_in("carl"), log_in("dora"), sign_up(name))
-  [done, town] = [1, 2].map(threshold => {
-    id = officer.post("/petitions", terms(threshold, id_of(name), "{name}'s petition"))
-      .text_at("id")
+  [done, town] = [(1, "2027-02-20"), (2, "2027-03-05")].map(((threshold, deadline)) => {
+    sent = terms(threshold, id_of(name), "{name}'s petition").replace("2027-03-05", deadline)
+    id = officer.post("/petitions", sent).text_at("id")
     Commune { officer, carl, dora, olga, path: "/petitions/{id}" }
   }) else panic("there are two")
 
@@ -2119,6 +2119,7 @@ fn set_up_organizer(name: Str) -> Customer {
   _ = done.enter(1, 1, by_anna)
   _ = done.enter(1, 3, smudged)
   _ = done.reopen(1, 3, smudged.replace("Miller", name))
+  _ = done.close()
   _ = done.certify()
 
   _ = town.register(1, 9, "2027-02-20")
