@@ -93,6 +93,9 @@
   appealed, even if it leaves the line a duplicate.
 - A change to the roll, a strike or a correction that judges or reopens some 20,000 lines can get
   413 or 422, and saves nothing. An import then has to be sent in smaller batches.
+- Confirming can get 422, and saves nothing, if each of a full sheet's lines shares its date of birth
+  with some 5,000 voters, or its surname or address with voters of some 50,000 different given names.
+  Such lines have to be reviewed singly.
 - A record of over 64 KiB can only be sent as an import.
 - The duplicate that takes a lost line's place is the first by sheet and line that isn't under
   appeal. If all of the voter's duplicates are, however the line was lost, they all go to review,

@@ -65,6 +65,7 @@ gets 409 and a code, such as `{"error": "same_clerk", …}`. A write can be retr
 | `POST L/entry` | clerk | `surname?`, `given_name?`, `born?`, `address?` and `doubt?`. It goes to review unless it fits one voter exactly and there's no doubt |
 | `GET P/lines?standing=&sheet=`, `L` | all | Lines. For staff, `L` adds the voter, the likely matches and the history |
 | `POST L/review` | another clerk | `note?`, and either `voter` or `defect`: `not_on_roll`, `unidentifiable`, `not_signed`, `not_own_hand` or `blank` |
+| `POST P/sheets/:sheet/confirm` | clerk | `note?`. Reviews each of the sheet's clear lines that another clerk entered. Gives `confirmed`, the lines that it decided, and `in_review`, the numbers of those still in review |
 | `POST L/appeal` | organizer | `note`. Once for each rejection, through its `appeal_by` |
 | `POST L/uphold`, `L/dismiss` | officer | `note`, and to uphold, the `voter` whose line it is |
 | `POST L/strike` | officer | `note`. Strikes out a counted line or a duplicate |
@@ -86,6 +87,11 @@ clerk's doubt. `appeal_note` has the organizer's grounds exactly while the line 
 A `not_on_roll` line goes back to review when a record is added or changed so that the line comes to
 fit it exactly. One that only roughly fits isn't reopened, so it's lost unless it's appealed in time
 or the officer reopens it.
+
+A line is clear if it has no doubt, has been in review ever since it was entered and hasn't been
+reopened, and its first likely match has its date of birth, scores at least 80 and leads any second by
+at least 10. Confirming names that match as the signer. **A clear match can still be wrong,** as for a
+voter's twin who isn't on the roll, so the clerk still has to read the sheet.
 
 ## What's proved, checked and tested
 
@@ -128,6 +134,10 @@ inputs, and sends what they return, is only tested.
   code it gets is only tested, and its record has the true day and length before and after. A new day
   gives each line the decision that the rules say, and one whose reason stays keeps its note, its
   appeal and its time for appeal. Elsewhere, a correction only counts or reopens duplicates.
+- Confirming changes only lines of its own sheet that another clerk entered with no doubt, that have
+  been in review ever since, and that weren't reopened. Each is reviewed by this clerk, with the note,
+  for a voter who has its date of birth and scores at least 80, and 10 more than anyone else who was
+  born that day. The lead over those born on other days is only tested.
 - If a voter's counted line is lost, a duplicate that isn't under appeal steps in. If there's none,
   those that are go to review. No step but a ruling counts a duplicate that's under appeal.
 - No entry, review, appeal or ruling alters a line that's counted or excluded, and nor does waiting.
@@ -155,6 +165,9 @@ outcome. Of a line in review, it's only checked that the clerk who entered it do
 **Only tested:**
 - Matching: what fits exactly, which names are the same, that only one voter fits, and which ten are
   likely. Which duplicate steps in, and which day it is in Switzerland.
+- That confirming decides every clear line, in order, and what its reply lists. It doesn't score
+  namesakes who can't come close, and on generated rolls it agrees with the likely matches that staff
+  see. That it's saved whole is tested with crashes and disk faults.
 - That a change to the roll reopens no more lines than it should, and what a reopened line's history
   says. That a line under appeal has an `appeal_note`, and that it's from the latest appeal.
 - The order and the pages of the corrections, how they're shown, and the standings in a line's.
