@@ -163,8 +163,8 @@ it is, on `not_on_roll` lines, on a sheet's lines sharing its day, and on a cert
 outcome. Of a line in review, it's only checked that the clerk who entered it doesn't decide it.
 
 **Only tested:**
-- Matching: what fits exactly, which names are the same, that only one voter fits, and which ten are
-  likely. Which duplicate steps in, and which day it is in Switzerland.
+- Matching: what fits exactly, which names are the same, that only one voter fits, the scores, and
+  which ten are likely. Which duplicate steps in, and which day it is in Switzerland.
 - That confirming decides every clear line, in order, and what its reply lists. It doesn't score
   namesakes who can't come close, and on generated rolls it agrees with the likely matches that staff
   see. That it's saved whole is tested with crashes and disk faults.
