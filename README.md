@@ -91,76 +91,95 @@ or the officer reopens it.
 A line is clear if it has no doubt, has been in review ever since it was entered and hasn't been
 reopened, and its first likely match has its date of birth, scores at least 80 and leads any second by
 at least 10. Confirming names that match as the signer. **A clear match can still be wrong,** as for a
-voter's twin who isn't on the roll, so the clerk still has to read the sheet.
+voter's twin who isn't on the roll, or one who is and leaves out a given name. So the clerk still has
+to read the sheet.
 
 ## What's proved, checked and tested
 
-The proofs take the store's word for what its tables do. They cover calls that return, so they don't
-rule out a panic, which fails one request and saves nothing.
+The proofs have three limits in common:
+- They're about numbers on the roll, and not people. That a line is matched to its real signer isn't
+  proved, so someone can count twice if they have two records, or if a line of theirs is taken for
+  their twin's. REVIEWS.md has examples.
+- They trust the store to keep what it's given.
+- They don't promise an answer. A request can still panic, or run out of time or memory, and it then
+  saves nothing.
 
 **Proved for every route,** including any that's added later (src/state.stet, src/validity.stet):
-- No voter has two counted lines on a petition. A voter here is a number on the roll.
-- Until a petition is certified, a line counts only if its voter was 18 and on the roll on the day
-  of receipt, however the roll changes. A line that's rejected for age or residence has that defect.
-- Until then, too, a line counts only for a voter whom it fits exactly, or whom a review or an upheld
-  appeal named. A change that takes a date of birth or a name from a record ends every such naming.
-- Until then, no change leaves a line rejected as `not_on_roll` if it makes a record fit that line
-  exactly which didn't before.
+- No voter has two counted lines on a petition, and a line is a duplicate only while its voter is
+  counted.
+- Until a petition is certified, however the roll changes:
+  - A line counts only if its voter was 18 and on the roll on the day of receipt. One that's rejected
+    for age or residence has that defect.
+  - A line counts only for a voter whom it fits exactly, or whom someone named by reviewing it,
+    confirming it or upholding its appeal. Their word no longer holds once that voter's record loses
+    its date of birth or a name.
+  - A change that makes a record fit a `not_on_roll` line exactly, where it didn't before, ends that
+    rejection.
 - A sheet's lines all have its day of receipt, as corrected. Unless they're struck, they're excluded
   as late exactly when that's past the deadline.
-- A line is a duplicate only while its voter is counted.
 - A certificate's totals are those of all its petition's saved lines on that day. It says success
   only if the counted lines reach the threshold, and failure only if the petition was closed and
   would fall short even with every unresolved line.
 - A certificate, its petition, its lines and its corrections never change. Nor do a petition's terms.
-- What's written on a line changes, or a strike is undone, only in a change that records an officer's
-  correction of that line, with its cells before and after, and leaves it in review. A line's day of
-  receipt changes only to the one in a new correction of its sheet. A closed petition loses no lines,
-  and gains only those that a new correction adds to a sheet that it has.
+- Only an officer's correction changes what's written on a line, or undoes a strike. It records the
+  cells before and after, and leaves the line in review.
+- Only a correction of its sheet changes a line's day of receipt. But until the petition is closed, a
+  sheet with no entries can be withdrawn and registered with another day, which leaves no record.
+- A closed petition loses no lines, and gains only those that a correction adds to one of its sheets.
 - A correction names the officer who made it and the time, and never changes or disappears.
-- An entry keeps its doubt and the clerk who made it. A line in review can only count again once
-  another clerk has reviewed it, even if its sheet is made late and then put in time.
+- An entry keeps its doubt and the clerk who made it. A line in review can't count until a clerk who
+  didn't enter it has reviewed it, even if its sheet is made late and then put in time.
 
-The rules on who is counted and on a sheet's day hold of data that began empty under this version.
-Nothing reads all of the saved rows to check them.
+For who is counted and for a sheet's day, the proof is that no change breaks the rule. So it covers
+data that began empty under this version. Nothing checks all that an earlier version saved.
 
 **Proved of the functions that the routes call.** That a route passes them the right caller, day and
-inputs, and sends what they return, is only tested.
-- Entering, reviewing, appealing, ruling on or striking a line is refused exactly when the rules
-  say, and otherwise gives the decision that they say. So does judging it again after a change to
-  the roll. A new rejection can be appealed for the petition's own `appeal_days`, unless it comes
-  from a ruling, or the line is under appeal already.
-- Reopening a line is refused exactly when the rules say. Correcting a sheet is too, though which
-  code it gets is only tested, and its record has the true day and length before and after. A new day
-  gives each line the decision that the rules say, and one whose reason stays keeps its note, its
-  appeal and its time for appeal. Elsewhere, a correction only counts or reopens duplicates.
+inputs, and sends what they return, is only tested. "The rules" are those in NOTES.md.
+- Entering, reviewing, appealing, ruling on, striking or reopening a line is refused exactly when the
+  rules say, and otherwise gives the decision that they say. Judging a line again after a change to
+  the roll gives that decision too.
+- A new rejection can be appealed for the petition's own `appeal_days`, unless it comes from a ruling,
+  or the line is under appeal already. A late or struck line can't be appealed.
+- A new sheet's lines get the day of receipt that was given for it.
+- Correcting a sheet is refused exactly when the rules say, though which code it gets is only tested.
+  Its record has the true day and length, before and after. A new day gives each line the decision
+  that the rules say. A line whose reason stays the same keeps its note, its appeal and its time for
+  appeal.
+- A correction changes no line besides those that it corrects, except that a duplicate may be counted
+  or sent to review.
 - Confirming changes only lines of its own sheet that another clerk entered with no doubt, that have
-  been in review ever since, and that weren't reopened. Each is reviewed by this clerk, with the note,
-  for a voter who has its date of birth and scores at least 80, and 10 more than anyone else who was
-  born that day. The lead over those born on other days is only tested.
-- If a voter's counted line is lost, a duplicate that isn't under appeal steps in. If there's none,
-  those that are go to review. No step but a ruling counts a duplicate that's under appeal.
-- No entry, review, appeal or ruling alters a line that's counted or excluded, and nor does waiting.
-  Saving such a step leaves the other lines alone. While that's so, the totals only close in, and a
-  decided outcome stands.
-- A sheet's lines get its day of receipt, and are late exactly when that's past the deadline.
+  been in review ever since, and that weren't reopened. Each is reviewed by this clerk, with the note.
+  The voter who is named has the line's date of birth, scores at least 80, and leads anyone else born
+  that day by at least 10. The scores themselves, and the lead over those born on other days, are
+  only tested.
+- If a voter's counted line is lost, a duplicate that isn't under appeal takes its place. If all of
+  their duplicates are under appeal, they go to review.
+- Only a ruling counts a line while it's a duplicate under appeal. If it's then rejected for age or
+  residence instead, a later change to the roll or its sheet can count it with no ruling.
+- Entries, reviews, appeals, rulings and the passing of time alter no line that's counted or excluded.
+  So they never widen the totals or overturn an outcome. A strike, a correction or a change to the
+  roll can do both, so an outcome is final only once it's certified.
 - A move leaves the days before it as they were, and from then on the voter is resident unless they
   left. It's refused only if it's out of order, or would pass 100 periods.
-- The reported totals and outcome are those of the saved lines, and a decided one can be certified.
+- The reported totals and outcome are those of the saved lines, and a decided outcome can be
+  certified.
 - A certificate lists each line that isn't counted, once, with the reason that's saved for it. They're
   read 200 at a time, and joining those into one reply is only tested.
-- A line's `note` is from the step that's described above, and is never a doubt. An `appeal_note` is
-  from an appeal, and is only shown while the line is under appeal. NOTES.md has the exception for
-  earlier certificates.
-- No read of one petition depends on the roll, unless the caller is staff there. An organizer does
-  see each line's saved reason, such as `not_resident`. Someone who has no part in a petition is
-  told just what they would be if it didn't exist, and it isn't in their list. This covers the reads
-  in src/privacy.stet, and not writes or timing. Only staff can call the roll's own reads.
+- A line's `note` is from the step that's described under Routes, and is never a doubt. An
+  `appeal_note` is from an appeal, and is only shown while the line is under appeal. NOTES.md has the
+  exception for earlier certificates.
+- Reading a petition shows its organizers nothing from the roll. They do see what was decided of each
+  line, such as that it's `not_resident`, or which line it duplicates. Only staff can read the roll
+  itself, but that includes a clerk who organizes a petition.
+- Someone who has no part in a petition is told just what they would be if it didn't exist, and it
+  isn't in their list. This rule and the last cover the reads in src/privacy.stet, and not writes or
+  how long a reply takes.
 
-**Checked on every change,** which is refused otherwise: only an officer changes the roll or a
-petition. The rules that are proved for every route are checked too, apart from those on whose line
-it is, on `not_on_roll` lines, on a sheet's lines sharing its day, and on a certificate's totals and
-outcome. Of a line in review, it's only checked that the clerk who entered it doesn't decide it.
+**Checked on every change,** which is refused otherwise: only an officer changes the roll, or opens or
+closes a petition. The rules that are proved for every route are checked too, apart from those on
+whose line it is, on `not_on_roll` lines, on a sheet's lines sharing its day, and on a certificate's
+totals and outcome. For a line in review, the check is only that the clerk who entered it doesn't
+decide it.
 
 **Only tested:**
 - Matching: what fits exactly, which names are the same, that only one voter fits, the scores, and
