@@ -1673,6 +1673,54 @@ test "only a clerk confirms a sheet, if it exists and the petition isn't certifi
   })
 }
 
+fn Commune.import_voters(self, voters: [Text]) {
+  expect @officer.post("/voters", batch(voters)).status() == 204
+}
+
+test "a line isn't confirmed for the twin of someone who left out a given name" with scenarios {
+  with_server(() => {
+    town = past_deadline(threshold: 2, lines: 2)
+    anja = born_at(2, "Müller", "Anja", "1980-05-17", "Bahnhofstrasse 1")
+    town.import_voters([anna_verena("1980-05-17"), anja])
+    expect verdict(town.enter(1, 1, by_anna.replace("Anna", "Anna Verena"))) == "counted"
+    _ = town.enter(1, 2, by_anna)
+    expect town.scores(2) == [92, 80]
+
+    expect decided(town.confirm(1)) == "; [2]" and town.totals() == "1 to 2, undecided"
+    expect town.review(1, 2, `{"voter":1}`).int_at("duplicate_of.line") == 1
+  })
+}
+
+test "a line isn't clear if its match shares a birthday and a surname or an address"
+    with scenarios {
+  with_server(() => {
+    town = past_deadline(threshold: 2, lines: 1)
+    moved = `,"until":"2010-01-01"},{"from":"2010-01-01","surname":"Keller","given_name":"Urs","address":"Seeweg 3"}]`
+    (other, is_clear) = each(
+      (born_at(2, "Mueller", "Urs", "1980-05-17", "Seeweg 3"), false),
+      (born_at(2, "Keller", "Urs", "1980-05-17", "Bahnhofstr. 1").replace("}]", moved), false),
+      (born_at(2, "Keller", "Urs", "1980-05-17", "Seeweg 3"), true),
+      (born_at(2, "Müller", "Urs", "1980-05-18", "Bahnhofstrasse 1"), true),
+    )
+
+    town.import_voters([anna_verena("1980-05-17"), other])
+    _ = town.enter(1, 1, by_anna)
+    expect decided(town.confirm(1)) == if is_clear { "1 counted; []" } else { "; [1]" }
+    if is_clear {
+      expect town.dora.get(town.line(1, 1)).int_at("file.voter") == 1
+    }
+  })
+}
+
+test "a confirmed line stays so when its voter's twin is added" with scenarios {
+  with_server(() => {
+    town = with_eight_voters([by_anna])
+    expect decided(town.confirm(1)) == "1 counted; []"
+    town.import_voters([born_at(9, "Müller", "Anja", "1980-05-17", "Bahnhofstrasse 1")])
+    expect town.verdict(1, 1) == "counted"
+  })
+}
+
 // The model below has two sheets of three lines. Sheet 1 came before Lea's 18th birthday and before
 // the day on which Anna may turn out to have left, and sheet 2 came after both.
 type Spot = Int where 0 <= it < 6
