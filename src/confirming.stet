@@ -74,7 +74,7 @@ fn confirm_line(
 }
 
 // The line was waiting for its first review. A clerk who didn't enter it has now named a voter who
-// stands out among its matches.
+// stands out among its matches, and has no twin whose line it could be.
 spec fn is_confirmed(before: State, after: State, key: LineKey, note: Note?, act: Act) -> Bool {
   before.lines.row(key) is some(earlier)
     and earlier.awaits_first_review()
@@ -86,4 +86,5 @@ spec fn is_confirmed(before: State, after: State, key: LineKey, note: Note?, act
     and (event.action, event.by, event.note) == (:reviewed, act.by, note)
     and later.stage.voter() is some(id)
     and matching.stands_out(before.voters, entry.written, id)
+    and matching.has_no_twin(before.voters, id)
 }

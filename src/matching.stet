@@ -158,7 +158,9 @@ const least_clear_lead = 10
 // so this skips those who can't come close.
 pub fn clear_match(roll: Roll, written: Written, edit crowds: Crowds) -> Match? {
   claim if result is some(found) {
-    roll.row(found.id) == found.voter and stands_out(roll, written, found.id)
+    roll.row(found.id) == found.voter
+      and stands_out(roll, written, found.id)
+      and has_no_twin(roll, found.id)
   }
 
   born = try written.born
@@ -181,18 +183,39 @@ pub fn clear_match(roll: Roll, written: Written, edit crowds: Crowds) -> Match? 
 }
 
 // The voter has the line's date of birth and scores at least 80, which is at least 10 more than
-// anyone else who was born that day, such as a twin.
+// anyone else who was born that day.
 pub spec fn stands_out(roll: Roll, written: Written, id: VoterId) -> Bool {
   opaque
   voter = roll.row(id) else return false
   written.born == voter.born
     and if score(written.keys(), written.born, voter) returns points {
       points >= 80 and every other: VoterId {
-        if other != id and roll.row(other) is some(twin) and twin.born == voter.born {
-          if score(written.keys(), written.born, twin) returns theirs { theirs <= points - 10 }
+        if other != id and roll.row(other) is some(rival) and rival.born == voter.born {
+          if score(written.keys(), written.born, rival) returns theirs { theirs <= points - 10 }
         }
       }
     }
+}
+
+// Nobody else who was born on the voter's birthday has ever had one of their surnames or addresses.
+pub spec fn has_no_twin(roll: Roll, id: VoterId) -> Bool {
+  opaque
+  voter = roll.row(id) else return false
+  every other: VoterId {
+    if other != id and roll.row(other) is some(twin) and twin.born == voter.born {
+      every ours in voter.periods {
+        every theirs in twin.periods { are_unrelated(ours, theirs) }
+      }
+    }
+  }
+}
+
+spec fn are_unrelated(ours: Period, theirs: Period) -> Bool {
+  if keys_of(ours) returns a {
+    if keys_of(theirs) returns b {
+      (a.surname != b.surname or a.surname == "") and (a.address != b.address or a.address == "")
+    }
+  }
 }
 
 // The voters who share a clue, with their dates of birth, under each given name that they've had.

@@ -140,7 +140,21 @@ fn plainly_clear(roll: Roll, written: Written) -> Match? {
   matches = likely_matches(roll, written)
   first = try matches.first()
   leads = matches[1..].all(other => other.score <= first.score - 10)
-  if first.voter.born == written.born and first.score >= 80 and leads { first } else { none }
+  has_twin =
+    roll.all().to_list().any(((id, other)) => id != first.id and are_twins(first.voter, other))
+  if first.voter.born == written.born and first.score >= 80 and leads and not has_twin {
+    first
+  } else {
+    none
+  }
+}
+
+fn are_twins(a: Voter, b: Voter) -> Bool {
+  a.born == b.born and a.periods.any(ours => b.periods.any(theirs => {
+    (left, right) = (keys_of(ours), keys_of(theirs))
+    spelling.likeness(left.surname, right.surname) == 100
+      or spelling.likeness(left.address, right.address) == 100
+  }))
 }
 
 // These are so alike that many scores are near a limit. Peter and Martin go in either column.
@@ -194,3 +208,14 @@ test "skipping those who can't come close changes no answer" {
 }
 
 test "nor does it on generated rolls" (seed: u64) { _ = compare_on_a_sheet(seed) }
+
+test "whatever a twin writes for a given name, their line is never clear" (seed: u64) {
+  var rng = random.new(seed)
+  (surname, address) = (draw(edit rng, surnames[..6]), draw(edit rng, addresses[..4]))
+  born = draw(edit rng, birthdays)
+  signer = voter(draw(edit rng, given_names), surname, born, address)
+  twin = voter(draw(edit rng, given_names), surname, born, draw(edit rng, addresses))
+  for given_name in given_names {
+    expect clear(roll_of([signer, twin]), line(given_name, surname, born, address)) is none
+  }
+}

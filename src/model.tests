@@ -27,6 +27,10 @@ fn Record.is_clear_match(self, writer: Person) -> Bool {
   @born == writer.birthday() and @surnames.has("Frei")
 }
 
+fn Record.is_twin_of(self, other: Record) -> Bool {
+  @born == other.born and (@address == other.address or @surnames.any(it => other.surnames.has(it)))
+}
+
 pub fn Person.birthday(self) -> Date {
   date(if self is :lea { "2009-02-15" } else { "1980-05-17" })
 }
@@ -367,7 +371,10 @@ fn Petition.confirm(edit self, by: Actor, sheet: Int) {
   refuse_if(@signatures.all(it => it.sheet != sheet), "no_such_sheet")
   for at, it in copy @signatures {
     if it.sheet != sheet or not it.has_only_waited or it.entered_by == by { continue }
-    if it.writer is some(person) and @roll[Int(person)].is_clear_match(person) {
+    person = it.writer else continue
+    record = @roll[Int(person)]
+    has_twin = Person.all.any(other => other != person and @roll[Int(other)].is_twin_of(record))
+    if record.is_clear_match(person) and not has_twin {
       @decide(at, person, @new_appeal())
       @signatures[at].note = "Read through."
     }
@@ -493,6 +500,9 @@ pub fn draw_steps(seed: u64) -> List<Step> {
       person = Person.all[number]
       left_on = draw<Date?>(edit rng, [none, none, received_on(2)])
       steps.push(:correct(person, Record { born: person.birthday(), left_on, address: "Au 3" }))
+    } else if confirms and number == 2 and seed % 4 != 0 {
+      // Hans has Anna's birthday, so hers aren't while he also has her surname or address.
+      steps.push(:correct(:hans, Record { born: Person.hans.birthday(), surnames: ["Keller"] }))
     } else if number % 10 == 9 {
       steps.push(if rng.below(12) == 0 { :crash } else { :next_day })
     } else if rng.below(8) == 0 {
