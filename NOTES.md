@@ -67,6 +67,9 @@
 - A line is clear if it has been in review ever since it was entered, hasn't been reopened, and has
   no doubt, and its first likely match just then has its date of birth, scores at least 80, and
   leads any second by at least 10. A sheet's correction that leaves it in review leaves it clear.
+- A line isn't clear if its first match has a twin: another voter with that date of birth, who shares
+  a surname or an address with them in any period of either record, compared as in matching. So one
+  with no letters or digits isn't shared. A line that's confirmed already stays so.
 - Confirming a sheet reviews its clear lines in order, naming each one's first match, even on a
   closed petition. A certified petition is refused before a sheet that doesn't exist.
 - When a voter's record changes, the lines that are tied to them are judged again, even after an

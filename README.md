@@ -90,9 +90,10 @@ or the officer reopens it.
 
 A line is clear if it has no doubt, has been in review ever since it was entered and hasn't been
 reopened, and its first likely match has its date of birth, scores at least 80 and leads any second by
-at least 10. Confirming names that match as the signer. **A clear match can still be wrong,** as for a
-voter's twin who isn't on the roll, or one who is and leaves out a given name. So the clerk still has
-to read the sheet.
+at least 10. That match also has to have no twin, which is another voter with their date of birth who
+has ever shared a surname or an address with them. Confirming names that match as the signer. **A clear
+match can still be wrong,** as for a voter's twin who isn't on the roll. So the clerk still has to read
+the sheet.
 
 ## What's proved, checked and tested
 
@@ -149,9 +150,9 @@ inputs, and sends what they return, is only tested. "The rules" are those in NOT
   or sent to review.
 - Confirming changes only lines of its own sheet that another clerk entered with no doubt, that have
   been in review ever since, and that weren't reopened. Each is reviewed by this clerk, with the note.
-  The voter who is named has the line's date of birth, scores at least 80, and leads anyone else born
-  that day by at least 10. The scores themselves, and the lead over those born on other days, are
-  only tested.
+  The voter who is named has the line's date of birth, scores at least 80, leads anyone else born that
+  day by at least 10, and has no twin on the roll. The scores themselves, which surnames and addresses
+  are the same, and the lead over those born on other days, are only tested.
 - If a voter's counted line is lost, a duplicate that isn't under appeal takes its place. If all of
   their duplicates are under appeal, they go to review.
 - Only a ruling counts a line while it's a duplicate under appeal. If it's then rejected for age or

@@ -123,6 +123,11 @@ test "a clear match leads the second by at least 10" {
   son = line("Tim", "Roth", "1995-06-07", "")
   expect scores(roll, son) == [85, 75] and clear(roll, son) == 3
   expect clear(roll_of([anna(), anna()]), line("Anna", "Müller", "1980-05-17", "")) is none
+
+  // These two aren't twins, so only the lead keeps the line from being clear.
+  near = roll_of([anna(), voter("Anna", "Müllers", "1980-05-17", "Au 2")])
+  unsure = line("Anna", "Müller", "1980-05-17", "")
+  expect scores(near, unsure) == [85, 80] and clear(near, unsure) is none
 }
 
 test "a namesake with quite another birthday can keep a match from being clear" {
@@ -135,18 +140,32 @@ test "a namesake with quite another birthday can keep a match from being clear" 
   expect scores(roll, written) == [80, 73] and clear(roll, written) is none
 }
 
+test "an earlier surname makes a twin, but an address with no letters or digits doesn't" {
+  written = line("Anna", "Müller", "1980-05-17", "")
+  urs = voter("Urs", "Keller", "1980-05-17", "?")
+  unmarried = voter("Anna", "Müller", "1980-05-17", "?")
+  expect clear(roll_of([unmarried, urs]), written) == 1
+
+  maiden = roll.Period {
+    ..urs.periods[0],
+    from: date("1980-05-17"),
+    until: date("2001-01-01"),
+    given_name: "Anna",
+  }
+
+  married = Voter { ..unmarried, periods: [maiden, unmarried.periods[0]] }
+  expect clear(roll_of([married]), written) == 1
+  expect clear(roll_of([married, urs]), written) is none
+}
+
 // The rule as it's written, on the list that staff see.
 fn plainly_clear(roll: Roll, written: Written) -> Match? {
   matches = likely_matches(roll, written)
   first = try matches.first()
   leads = matches[1..].all(other => other.score <= first.score - 10)
-  has_twin =
-    roll.all().to_list().any(((id, other)) => id != first.id and are_twins(first.voter, other))
-  if first.voter.born == written.born and first.score >= 80 and leads and not has_twin {
-    first
-  } else {
-    none
-  }
+  if first.voter.born != written.born or first.score < 80 or not leads { return none }
+  others = roll.all().to_list().filter(((id, _)) => id != first.id)
+  if others.any(((_, other)) => are_twins(first.voter, other)) { none } else { first }
 }
 
 fn are_twins(a: Voter, b: Voter) -> Bool {
@@ -190,7 +209,14 @@ fn draw_line(edit rng: random.Rng) -> Written {
 // Returns how many of the sheet's lines were clear.
 fn compare_on_a_sheet(seed: u64) -> Int {
   var rng = random.new(seed), crowds = Crowds(), found = 0
-  roll = roll_of(List.filled_by(rng.below(30), _ => draw_voter(edit rng)))
+  var voters = List<Voter>()
+  for _ in 0..rng.below(30) {
+    // On a large roll nearly everyone would have a twin, so half of the rolls have none.
+    drawn = draw_voter(edit rng)
+    if seed % 2 == 0 or not voters.any(other => are_twins(drawn, other)) { voters.push(drawn) }
+  }
+
+  roll = roll_of(voters)
   for _ in 0..100 {
     written = draw_line(edit rng)
     expected = plainly_clear(roll, written)
