@@ -1721,6 +1721,81 @@ test "a confirmed line stays so when its voter's twin is added" with scenarios {
   })
 }
 
+const birthday_differs = "409 birthday_differs"
+
+test "a review or a ruling doesn't count for a record that was replaced after its sender looked"
+    with scenarios {
+  with_server(() => {
+    town = past_deadline(threshold: 2, lines: 2)
+    town.import_voters([numbered(1, anna)])
+    _ = town.enter(1, 1, by_anna.replace("Anna", "A."))
+    is_appealed = each(false, true)
+    if is_appealed {
+      _ = town.review(1, 1, `{"defect":"unidentifiable"}`)
+      _ = town.appeal(1, 1)
+    }
+
+    town.import_voters([numbered(1, eva), numbered(2, anna)])
+    (sender, step) = if is_appealed { (town.officer, "uphold") } else { (town.dora, "review") }
+    (path, before) = ("{town.line(1, 1)}/{step}", town.dora.get(town.line(1, 1)).body)
+    for sent in [`{"voter":1,"note":"Hers."}`, `{"voter":1,"born":"1980-05-17","note":"Hers."}`] {
+      expect refusal(sender.post(path, sent)) == birthday_differs
+    }
+
+    expect town.dora.get(town.line(1, 1)).body == before
+    expect verdict(town.enter(1, 2, by_anna)) == "counted"
+    expect town.totals() == "1 to 2, undecided"
+    expect sender.post(path, `{"voter":2,"note":"Hers."}`).int_at("duplicate_of.line") == 2
+  })
+}
+
+// Line 1 is Anna's with no date of birth, and line 2 is Eva's with a wrong one.
+fn with_unhelpful_birthdays() -> Commune {
+  town = with_four_voters(threshold: 2, lines: 2)
+  _ = town.enter(1, 1, by_anna.replace(`"born":"1980-05-17",`, ""))
+  _ = town.enter(1, 2, by_eva.replace("1975-01-01", "1975-01-02"))
+  town
+}
+
+test "a review gives the birthday that its clerk checked, unless it's the line's" with scenarios {
+  with_server(() => {
+    town = with_unhelpful_birthdays()
+    expect refusal(town.review(1, 1, `{"voter":1}`)) == birthday_differs
+    expect refusal(town.carl.post("{town.line(1, 1)}/review", `{"voter":1}`)) == "409 same_clerk"
+    expect refusal(town.review(1, 1, `{"voter":9}`)) == "409 unknown_voter"
+    expect town.review(1, 1, `{"defect":"blank","born":"1980-05-17"}`).status() == 400
+    expect verdict(town.review(1, 1, `{"voter":1,"born":"1980-05-17"}`)) == "counted"
+    expect refusal(town.review(1, 1, `{"voter":1}`)) == "409 not_in_review"
+
+    expect refusal(town.review(1, 2, `{"voter":2}`)) == birthday_differs
+    expect verdict(town.review(1, 2, `{"voter":2,"born":"1975-01-01"}`)) == "counted"
+    expect town.totals() == "2 to 2, succeeded"
+  })
+}
+
+test "so does a ruling, whose other refusals come first" with scenarios {
+  with_server(() => {
+    town = with_unhelpful_birthdays()
+    expect refusal(town.uphold(1, 1, 1)) == "409 not_under_appeal"
+    for number in 1..=2 {
+      _ = town.review(1, number, `{"voter":1,"born":"1980-05-17"}`)
+    }
+
+    _ = town.appeal(1, 2)
+    for (voter, code) in [
+      (9, "unknown_voter"),
+      (1, "still_a_duplicate"),
+      (3, "voter_not_eligible"),
+      (2, "birthday_differs"),
+    ] {
+      expect refusal(town.uphold(1, 2, voter)) == "409 {code}"
+    }
+
+    ruling = `{"voter":2,"born":"1975-01-01","note":"Hers."}`
+    expect verdict(town.officer.post("{town.line(1, 2)}/uphold", ruling)) == "counted"
+  })
+}
+
 // The model below has two sheets of three lines. Sheet 1 came before Lea's 18th birthday and before
 // the day on which Anna may turn out to have left, and sheet 2 came after both.
 type Spot = Int where 0 <= it < 6
@@ -2141,6 +2216,23 @@ test "a confirmation never outlasts a new birthday that comes at the same time" 
 
     expect statuses == [200, 204]
     expect town.verdict(1, 1) == "in_review" and town.verdict(1, 2) == "counted"
+  })
+}
+
+test "a review never counts for a record that's replaced at the same time" with scenarios {
+  with_server(() => {
+    town = past_deadline(threshold: 1, lines: 1)
+    town.import_voters([numbered(1, anna)])
+    _ = town.enter(1, 1, smudged)
+    statuses = simulate(only: [], () => {
+      tasks.map_index(2, i => match i {
+        0 => town.review(1, 1, `{"voter":1}`).status()
+        else => town.officer.put("/voters/1", eva).status()
+      })
+    })
+
+    expect statuses == [200, 200] or statuses == [409, 200]
+    expect town.verdict(1, 1) == "in_review"
   })
 }
 
