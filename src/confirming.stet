@@ -68,7 +68,10 @@ fn confirm_line(
   entry = line.entry_to_confirm(act.by) else return false
   found = matching.clear_match(state.voters, entry.written, edit crowds) else return false
   signer = sheets.signer(state, key.0, found.id, found.voter)
-  line.review(:signed_by(signer), note, act) catch _ { panic("this clerk may review the line") }
+  line.review(:signed_by(signer, none), note, act) catch _ {
+    panic("this clerk may review the line")
+  }
+
   sheets.save(edit state, key, line, act)
   true
 }

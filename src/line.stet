@@ -166,29 +166,37 @@ pub fn Line.enter(edit self, written: Written, doubt: Note?, certain: Signer?, a
 }
 
 // A second clerk says whose line it is, and the roll then says whether they could vote.
-pub type Finding = signed_by(Signer) | defective(Defect)
+// `born` is the date of birth on the record that they checked, if they say.
+pub type Finding = signed_by(signer: Signer, born: Date?) | defective(Defect)
 
 pub fn Line.review(edit self, finding: Finding, note: Note?, act: Act) {
   claim keeps_settled(old @stage, @stage, act.today)
   claim succeeds == (old @stage == :in_review and @entry?.by != act.by)
   claim if succeeds {
     @stage == match finding {
-      :signed_by(signer) => verdict(signer, @received_on, :open_through(act.appeal_by))
+      :signed_by(signer, _) => verdict(signer, @received_on, :open_through(act.appeal_by))
       :defective(defect) => :rejected(:defective(defect), :open_through(act.appeal_by))
     }
   }
 
-  claim if succeeds and finding is :signed_by(signer) { belongs_to(self, signer.id, signer.voter) }
+  claim if succeeds and finding is :signed_by(signer, born) {
+    belongs_to(self, signer.id, signer.voter) and relied_on(old self, born) == signer.voter.born
+  }
 
   if @stage is not :in_review { fail Refusal.not_in_review }
   if @entry?.by == act.by { fail Refusal.same_clerk }
   appeal = Appeal.open_through(act.appeal_by)
   stage: Stage = match finding {
-    :signed_by(signer) => judge(signer, @received_on, appeal)
+    :signed_by(signer, _) => judge(signer, @received_on, appeal)
     :defective(defect) => :rejected(:defective(defect), appeal)
   }
 
   @step(:reviewed, stage, act, note)
+}
+
+// The date of birth that someone went by when they named a line's voter.
+spec fn relied_on(line: Line, sent: Date?) -> Date? {
+  if sent is not none { sent } else { line.entry?.written.born }
 }
 
 // Returns the entry, if a clear match is all it takes for this clerk to confirm the line. That's a
@@ -235,14 +243,16 @@ pub fn Line.appeal(edit self, grounds: Note, act: Act) {
 
 // Finds that the line is this voter's. An appeal can't overrule the roll, which has to be corrected
 // if it's wrong. The line is still a duplicate if that voter is counted already.
-pub fn Line.uphold(edit self, signer: Signer, note: Note, act: Act) {
+pub fn Line.uphold(edit self, signer: Signer, born: Date?, note: Note, act: Act) {
   claim keeps_settled(old @stage, @stage, act.today)
   claim succeeds
     == (old @stage is :rejected(ground, :pending)
       and ground != :duplicate(signer.id)
       and could_vote(signer.voter, @received_on))
   claim if succeeds { @stage == verdict(signer, @received_on, :decided) }
-  claim if succeeds { belongs_to(self, signer.id, signer.voter) }
+  claim if succeeds {
+    belongs_to(self, signer.id, signer.voter) and relied_on(old self, born) == signer.voter.born
+  }
 
   :rejected(ground, :pending) = @stage else fail Refusal.not_under_appeal
   if ground == :duplicate(signer.id) { fail Refusal.still_a_duplicate }

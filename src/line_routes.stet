@@ -110,7 +110,7 @@ fn enter(
   })
 }
 
-data SentReview is Json { voter: VoterId?, defect: Defect?, note: Note? }
+data SentReview is Json { voter: VoterId?, born: Date?, defect: Defect?, note: Note? }
 
 fn review(
   caller: SignedIn<Text>,
@@ -122,9 +122,10 @@ fn review(
 ) -> Response {
   database.write(request, caller, (state, tx) => {
     take_step(edit state, tx, (id, sheet, line), :review, (found, known, act) => {
-      finding: Finding = match (sent.voter, sent.defect) {
-        (some(number), none) => :signed_by(named_signer(known, id, number))
-        (none, some(defect)) => :defective(defect)
+      finding: Finding = match (sent.voter, sent.born, sent.defect) {
+        (some(number), born, none) => :signed_by(named_signer(known, id, number), born)
+        (none, none, some(defect)) => :defective(defect)
+        (none, some(_), some(_)) => fail error.bad_request("Send born only with a voter.")
         else => fail error.bad_request("Send either a voter or a defect.")
       }
 
@@ -173,7 +174,7 @@ fn appeal(
   })
 }
 
-data SentRuling is Json { voter: VoterId, note: Note }
+data SentRuling is Json { voter: VoterId, born: Date?, note: Note }
 
 fn uphold(
   caller: SignedIn<Text>,
@@ -185,7 +186,7 @@ fn uphold(
 ) -> Response {
   database.write(request, caller, (state, tx) => {
     take_step(edit state, tx, (id, sheet, line), :rule_on_appeal, (found, known, act) => {
-      found.uphold(named_signer(known, id, sent.voter), sent.note, act)
+      found.uphold(named_signer(known, id, sent.voter), sent.born, sent.note, act)
     })
   })
 }

@@ -390,8 +390,10 @@ fn Commune.appeal(self, sheet_number: Int, number: Int) -> Reply {
   @olga.post("{@line(sheet_number, number)}/appeal", `{"note":"Please look again."}`)
 }
 
-fn Commune.uphold(self, sheet_number: Int, number: Int, voter: Int) -> Reply {
-  ruling = json.object().put("voter", voter).put("note", "Confirmed in person.").finish()
+data SentNaming is json.Json { voter: Int, born: Text? = none, note: Text? = none }
+
+fn Commune.uphold(self, sheet_number: Int, number: Int, voter: Int, born: Text? = none) -> Reply {
+  ruling = json.encode(SentNaming { voter, born, note: "Confirmed in person." })
   @officer.post("{@line(sheet_number, number)}/uphold", ruling)
 }
 
@@ -1791,8 +1793,7 @@ test "so does a ruling, whose other refusals come first" with scenarios {
       expect refusal(town.uphold(1, 2, voter)) == "409 {code}"
     }
 
-    ruling = `{"voter":2,"born":"1975-01-01","note":"Hers."}`
-    expect verdict(town.officer.post("{town.line(1, 2)}/uphold", ruling)) == "counted"
+    expect verdict(town.uphold(1, 2, 2, "1975-01-01")) == "counted"
   })
 }
 
@@ -1998,16 +1999,17 @@ fn Commune.send(self, by: plain.Actor, task: plain.Task) -> Reply {
     :confirm(number) => town.confirm(number, read_through)
     :on_line(number, line, step) => match step {
       :enter(writer) => town.enter(number, line, sent_entry(writer))
-      :review(some(person)) => town.review(
-        number,
-        line,
-        json.object().put("voter", voter_id(person)).put("note", "It's theirs.").finish(),
-      )
-      :review(none) => town.review(number, line, `{"defect":"blank"}`)
+      :review(some(person), born) => town.review(number, line, json.encode(SentNaming {
+        voter: voter_id(person),
+        born: born.map(it => "{it}"),
+        note: "It's theirs.",
+      }))
+      :review(none, _) => town.review(number, line, `{"defect":"blank"}`)
       :not_on_roll => town.review(number, line, not_on_roll)
       :appeal => town.appeal(number, line)
-      :rule(some(person)) => town.uphold(number, line, voter_id(person))
-      :rule(none) => town.dismiss(number, line)
+      :rule(some(person), born) =>
+        town.uphold(number, line, voter_id(person), born.map(it => "{it}"))
+      :rule(none, _) => town.dismiss(number, line)
       :strike => town.strike(number, line)
       :reopen => town.reopen(number, line)
       :rewrite(writer) => town.reopen(number, line, sent_entry(writer))

@@ -44,13 +44,14 @@ pub fn received_on(sheet: Int) -> Date {
 // A correction may add one more.
 pub const lines_per_sheet = 3
 
-// Where a step takes a Person?, none is a smudged entry, a blank line or a dismissed appeal.
+// Where a step takes a Person?, none is a smudged entry, a blank line or a dismissed appeal. A
+// Date? is the birthday that its sender says they checked.
 pub type LineStep =
   | enter(Person?)
-  | review(Person?)
+  | review(Person?, Date?)
   | not_on_roll
   | appeal
-  | rule(Person?)
+  | rule(Person?, Date?)
   | strike
   | reopen
   | rewrite(Person?)
@@ -244,6 +245,12 @@ fn refuse_if(is_refused: Bool, code: Str) {
   if is_refused { fail Refused { code } }
 }
 
+// A smudged entry has Anna's birthday.
+fn Petition.check_birthday(self, it: Signature, person: Person, born: Date?) {
+  written = (it.writer else Person.anna).birthday()
+  refuse_if((born else written) != @roll[Int(person)].born, "birthday_differs")
+}
+
 fn Petition.step_line(edit self, by: Actor, at: Int, step: LineStep) {
   it = copy @signatures[at]
   match step {
@@ -259,14 +266,15 @@ fn Petition.step_line(edit self, by: Actor, at: Int, step: LineStep) {
         @decide(at, person, @new_appeal())
       }
     }
-    :review(signer) => {
+    :review(signer, born) => {
       refuse_if(@standing(it) != "in_review", "not_in_review")
       refuse_if(it.entered_by == by, "same_clerk")
+      if signer is some(person) { @check_birthday(it, person, born) }
       @decide(at, signer, @new_appeal())
       if signer is not none { @signatures[at].note = "It's theirs." }
     }
     :not_on_roll => {
-      @step_line(by, at, :review(none))
+      @step_line(by, at, :review(none, none))
       @signatures[at].defect = "not_on_roll"
     }
     :appeal => {
@@ -274,11 +282,12 @@ fn Petition.step_line(edit self, by: Actor, at: Int, step: LineStep) {
       refuse_if(@standing(it) != "appealable", "too_late_to_appeal")
       @signatures[at].appeal = :pending
     }
-    :rule(signer) => {
+    :rule(signer, born) => {
       refuse_if(@standing(it) != "under_appeal", "not_under_appeal")
       if signer is some(person) {
         refuse_if(@reason(it) == "duplicate" and it.signer == person, "still_a_duplicate")
         refuse_if(@bar(person, it.received_on) is not none, "voter_not_eligible")
+        @check_birthday(it, person, born)
         @signatures[at].is_automatic = false
         @decide(at, person, :decided)
         @signatures[at].note = "Confirmed in person."
@@ -384,9 +393,9 @@ fn Petition.confirm(edit self, by: Actor, sheet: Int) {
 fn Task.actors(self) -> List<Actor> {
   match self {
     :confirm(_) => [:carl, :dora]
-    :register(_) | :on_line(_, _, :enter(_) | :review(_) | :not_on_roll) => [:carl, :dora]
+    :register(_) | :on_line(_, _, :enter(_) | :review(_, _) | :not_on_roll) => [:carl, :dora]
     :on_line(_, _, :appeal) => [:olga]
-    :withdraw(_) | :on_line(_, _, :rule(_) | :strike) | :close | :certify => [:officer]
+    :withdraw(_) | :on_line(_, _, :rule(_, _) | :strike) | :close | :certify => [:officer]
     :amend(_, _, _) | :on_line(_, _, :reopen | :rewrite(_)) => [:officer]
   }
 }
@@ -516,11 +525,11 @@ pub fn draw_steps(seed: u64) -> List<Step> {
         rng.below(if number < first_close { 14 } else { 16 })
       }
 
-      var step = draw_task(edit rng, kind, corrects)
+      var step = draw_task(edit rng, model, kind, seed)
       for _ in 0..if rng.below(6) == 0 { 0 } else { 20 } {
         var trial = copy model
         if not refusals.has(trial.apply(step) else break) { break }
-        step = draw_task(edit rng, kind, corrects)
+        step = draw_task(edit rng, model, kind, seed)
       }
 
       steps.push(step)
@@ -550,16 +559,28 @@ fn draw_correction(edit rng: random.Rng) -> Step {
   ]))
 }
 
-fn draw_task(edit rng: random.Rng, kind: Int, corrects: Bool) -> Step {
+// The sender has just looked at the roll, unless the seed lets them be out of date or say nothing.
+fn draw_birthday(edit rng: random.Rng, model: Model, named: Person?, seed: u64) -> Date? {
+  person = try named
+  live = model.petitions.first_where(it => not it.is_certified) else return none
+  current = live.roll[Int(person)].born
+  if seed < seeds_without_stale_birthdays { return current }
+  draw<Date?>(edit rng, [current, person.birthday(), none])
+}
+
+fn draw_task(edit rng: random.Rng, model: Model, kind: Int, seed: u64) -> Step {
+  corrects = seed >= seeds_without_corrections
   (sheet, line) = (1 + rng.below(3), 1 + rng.below(lines_per_sheet + if corrects { 1 } else { 0 }))
   person = draw<Person?>(edit rng, [:anna, :anna, :anna, :lea, :lea, :hans, none, none])
+  born = draw_birthday(edit rng, model, person, seed)
   task: Task = match kind {
     0 | 1 => :register(sheet)
     2 => :withdraw(sheet)
     3..=6 => :on_line(sheet, line, :enter(person))
-    7 | 8 => :on_line(sheet, line, if rng.below(4) == 0 { :not_on_roll } else { :review(person) })
+    7 | 8 =>
+      :on_line(sheet, line, if rng.below(4) == 0 { :not_on_roll } else { :review(person, born) })
     9 | 10 => :on_line(sheet, line, :appeal)
-    11 | 12 => :on_line(sheet, line, :rule(person))
+    11 | 12 => :on_line(sheet, line, :rule(person, born))
     13 => :on_line(sheet, line, :strike)
     14 => :close
     15 => :certify
@@ -596,13 +617,16 @@ fn Petition.changes_since(self, was: Petition) -> List<Text> {
 }
 
 // main.tests always runs the seeds below this, as well as generated ones.
-pub const fixed_seeds = 130
+pub const fixed_seeds = 140
 
 // The officer's corrections crowd out some rare endings, so the first seeds draw none.
 const seeds_without_corrections = 60
 
 // Confirming needs a roll on which few lines fit exactly, so it has seeds of its own too.
 const seeds_without_confirming = 100
+
+// A wrong birthday only adds a refusal, so the last seeds are enough for those.
+const seeds_without_stale_birthdays = 130
 
 test "the fixed seeds reach every refusal, reason and outcome" {
   var reached = Set<Text>()
@@ -646,7 +670,7 @@ test "the fixed seeds reach every refusal, reason and outcome" {
     not_allowed certified closed not_yet_received sheet_exists no_such_sheet already_entered
     not_found deadline_not_passed undecided received_late not_in_review same_clerk not_appealable
     too_late_to_appeal not_under_appeal still_a_duplicate voter_not_eligible not_valid
-    not_entered no_change before_opening fewer_lines
+    not_entered no_change before_opening fewer_lines birthday_differs
     """
   on_certificates = """
     succeeded failed counted received_late not_entered in_review struck_out blank not_resident
