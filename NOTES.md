@@ -17,12 +17,15 @@
 6. A certificate gives a reason for every line that it doesn't count, and never changes.
 7. Organizers see only their own petitions, and only staff see the voter roll.
 8. No line goes on counting on a person's word once the birthday or name that they checked it
-   against is gone, unless it fits exactly.
+   against is gone, unless it fits exactly. Of what changes between their looking and their sending,
+   only the birthday is noticed.
 9. An entry, a day of receipt, a strike or a closed petition's number of lines changes only by an
    officer's correction, whose record never changes or disappears.
 10. A reopened line counts again only after review by a clerk who didn't enter it.
 11. Confirming a sheet changes no line that isn't clear, on that sheet or any other.
 12. A confirmation is saved whole or not at all.
+13. A review or a ruling never names a voter whose birthday differs from the one that its sender
+    relied on.
 
 ## Other rules
 - No review, appeal or entry can lower the lower total or raise the upper one. New facts can: a
@@ -63,7 +66,7 @@
 - A line may match any name and address that its voter has had, so an old address is no defect.
 - A likely match has to share the line's date of birth, surname or address. At most ten are shown,
   each with at least half the score that the line's legible cells could earn, which is 100 for all
-  four. A second clerk may name any voter on the roll.
+  four. A second clerk may name any voter on the roll, if they give that voter's birthday.
 - A line is clear if it has been in review ever since it was entered, hasn't been reopened, and has
   no doubt, and its first likely match just then has its date of birth, scores at least 80, and
   leads any second by at least 10. A sheet's correction that leaves it in review leaves it clear.

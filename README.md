@@ -64,10 +64,10 @@ gets 409 and a code, such as `{"error": "same_clerk", …}`. A write can be retr
 | `POST P/sheets/:sheet/correction` | officer | `note`, `received_on?` and `lines?`, which can only rise. A new day applies to all of the sheet's lines |
 | `POST L/entry` | clerk | `surname?`, `given_name?`, `born?`, `address?` and `doubt?`. It goes to review unless it fits one voter exactly and there's no doubt |
 | `GET P/lines?standing=&sheet=`, `L` | all | Lines. For staff, `L` adds the voter, the likely matches and the history |
-| `POST L/review` | another clerk | `note?`, and either `voter` or `defect`: `not_on_roll`, `unidentifiable`, `not_signed`, `not_own_hand` or `blank` |
+| `POST L/review` | another clerk | `note?`, and either `voter` and `born?`, or `defect`: `not_on_roll`, `unidentifiable`, `not_signed`, `not_own_hand` or `blank` |
 | `POST P/sheets/:sheet/confirm` | clerk | `note?`. Reviews each of the sheet's clear lines that another clerk entered. Gives `confirmed`, the lines that it decided, and `in_review`, the numbers of those still in review |
 | `POST L/appeal` | organizer | `note`. Once for each rejection, through its `appeal_by` |
-| `POST L/uphold`, `L/dismiss` | officer | `note`, and to uphold, the `voter` whose line it is |
+| `POST L/uphold`, `L/dismiss` | officer | `note`, and to uphold, the `voter` whose line it is and `born?` |
 | `POST L/strike` | officer | `note`. Strikes out a counted line or a duplicate |
 | `POST L/reopen` | officer | `note` and `written?`, which replaces all four of the entry's cells. Sends an entered line to review, whatever was decided |
 | `GET P/corrections` | all | The `corrections`, oldest first: `at`, `by`, `note`, `sheet`, `line?`, `was` and `now`. Those two hold a line's `written`, `standing` and `reason?`, or a sheet's `received_on` and `lines` |
@@ -83,6 +83,11 @@ While `takes_sheets` is true, `upper` covers only the sheets so far, and the out
 Wherever a line is shown, `note` is that of its latest step, other than an appeal or a sheet's
 correction that left its reason alone, and is absent if that step had none. It's never the first
 clerk's doubt. `appeal_note` has the organizer's grounds exactly while the line is `under_appeal`.
+
+With a `voter`, `born` is the date of birth on the record that the sender checked. If it's absent, the
+one that's written on the line is used. If there's neither, or it isn't that voter's just then, the
+reply is 409 `birthday_differs`, unless another refusal applies. **Other changes between looking and
+sending go unnoticed,** such as a corrected entry, or a record that's replaced by a twin's.
 
 A `not_on_roll` line goes back to review when a record is added or changed so that the line comes to
 fit it exactly. One that only roughly fits isn't reopened, so it's lost unless it's appealed in time
@@ -139,6 +144,8 @@ inputs, and sends what they return, is only tested. "The rules" are those in NOT
 - Entering, reviewing, appealing, ruling on, striking or reopening a line is refused exactly when the
   rules say, and otherwise gives the decision that they say. Judging a line again after a change to
   the roll gives that decision too.
+- A review or an upheld appeal names only a voter whose date of birth is its `born`, or without that,
+  the line's. That the other refusals come first is only tested.
 - A new rejection can be appealed for the petition's own `appeal_days`, unless it comes from a ruling,
   or the line is under appeal already. A late or struck line can't be appealed.
 - A new sheet's lines get the day of receipt that was given for it.

@@ -76,8 +76,8 @@ def run():
     timed("import the signers", lambda: import_voters([voter(i + 1) for i in range(1_000)]))
     assert_in_review(AT_ONCE)
 
-    def name_first_voter(at):
-        return call(dora, "POST", f"{line(at)}/review", {"voter": 1})
+    def name_first_voter(at, born=None):
+        return call(dora, "POST", f"{line(at)}/review", {"voter": 1, "born": born})
 
     def dispute(at):
         name_first_voter(at)
@@ -92,7 +92,7 @@ def run():
     timed("replace the record", lambda: import_voters([voter(1, born="1985-11-30")]))
     assert_in_review(AT_ONCE - 1)
 
-    name_first_voter(1)
+    name_first_voter(1, born="1985-11-30")
     call(officer, "POST", f"{path}/certificate")
     exclusions = timed("certificate", lambda: call(olga, "GET", f"{path}/certificate"))["exclusions"]
     assert len(exclusions) == TOTAL - 1

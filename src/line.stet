@@ -83,6 +83,7 @@ pub type Refusal =
   | not_under_appeal
   | voter_not_eligible
   | still_a_duplicate
+  | birthday_differs
   | not_entered
   | no_change
 
@@ -171,7 +172,15 @@ pub type Finding = signed_by(signer: Signer, born: Date?) | defective(Defect)
 
 pub fn Line.review(edit self, finding: Finding, note: Note?, act: Act) {
   claim keeps_settled(old @stage, @stage, act.today)
-  claim succeeds == (old @stage == :in_review and @entry?.by != act.by)
+  claim succeeds
+    == (old @stage == :in_review
+      and @entry?.by != act.by
+      and if finding is :signed_by(signer, born) {
+        relied_on(old self, born) == signer.voter.born
+      } else {
+        true
+      })
+
   claim if succeeds {
     @stage == match finding {
       :signed_by(signer, _) => verdict(signer, @received_on, :open_through(act.appeal_by))
@@ -179,12 +188,13 @@ pub fn Line.review(edit self, finding: Finding, note: Note?, act: Act) {
     }
   }
 
-  claim if succeeds and finding is :signed_by(signer, born) {
-    belongs_to(self, signer.id, signer.voter) and relied_on(old self, born) == signer.voter.born
+  claim if succeeds and finding is :signed_by(signer, _) {
+    belongs_to(self, signer.id, signer.voter)
   }
 
   if @stage is not :in_review { fail Refusal.not_in_review }
   if @entry?.by == act.by { fail Refusal.same_clerk }
+  if finding is :signed_by(signer, born) { @check_birthday(signer.voter, born) }
   appeal = Appeal.open_through(act.appeal_by)
   stage: Stage = match finding {
     :signed_by(signer, _) => judge(signer, @received_on, appeal)
@@ -192,6 +202,11 @@ pub fn Line.review(edit self, finding: Finding, note: Note?, act: Act) {
   }
 
   @step(:reviewed, stage, act, note)
+}
+
+// A voter's number may have gone to someone else since the sender looked at their record.
+fn Line.check_birthday(self, voter: Voter, sent: Date?) {
+  if (sent else @entry?.written.born) != voter.born { fail Refusal.birthday_differs }
 }
 
 // The date of birth that someone went by when they named a line's voter.
@@ -248,16 +263,16 @@ pub fn Line.uphold(edit self, signer: Signer, born: Date?, note: Note, act: Act)
   claim succeeds
     == (old @stage is :rejected(ground, :pending)
       and ground != :duplicate(signer.id)
-      and could_vote(signer.voter, @received_on))
+      and could_vote(signer.voter, @received_on)
+      and relied_on(old self, born) == signer.voter.born)
   claim if succeeds { @stage == verdict(signer, @received_on, :decided) }
-  claim if succeeds {
-    belongs_to(self, signer.id, signer.voter) and relied_on(old self, born) == signer.voter.born
-  }
+  claim if succeeds { belongs_to(self, signer.id, signer.voter) }
 
   :rejected(ground, :pending) = @stage else fail Refusal.not_under_appeal
   if ground == :duplicate(signer.id) { fail Refusal.still_a_duplicate }
   stage = judge(signer, @received_on, :decided)
   if stage is :rejected(:ineligible(_, _), _) { fail Refusal.voter_not_eligible }
+  @check_birthday(signer.voter, born)
   @step(:upheld, stage, act, note)
 }
 

@@ -349,7 +349,7 @@ test "a second clerk decides a doubtful line, once" with scenarios {
 
     expect verdict(town.review(1, 1, `{"voter":1}`)) == "counted"
     expect verdict(town.review(1, 2, `{"voter":1}`)) == "appealable: duplicate"
-    expect verdict(town.review(1, 3, `{"voter":2}`)) == "appealable: under_age"
+    expect verdict(town.review(1, 3, `{"voter":2,"born":"2009-02-15"}`)) == "appealable: under_age"
     expect verdict(town.review(1, 4, `{"defect":"not_signed"}`)) == "appealable: not_signed"
     expect town.review(1, 1, `{"defect":"blank"}`).text_at("error") == "not_in_review"
   })
@@ -491,7 +491,7 @@ test "a duplicate that's under appeal may prove to be someone else's" with scena
     _ = town.strike(1, 1)
     expect town.verdict(1, 2) == "under_appeal: duplicate" and town.verdict(1, 3) == "counted"
     expect town.uphold(1, 2, 1).text_at("error") == "still_a_duplicate"
-    expect verdict(town.uphold(1, 2, 2)) == "counted"
+    expect verdict(town.uphold(1, 2, 2, "2009-02-15")) == "counted"
 
     // If it's the only one left, a second clerk says whose it is.
     _ = town.strike(1, 3)
@@ -635,7 +635,7 @@ test "a certificate gives a reason for every line that isn't counted, and never 
     expect town.certify().text_at("error") == "undecided"
     expect town.olga.get("{town.path}/certificate").status() == 404
 
-    _ = town.review(1, 4, `{"voter":2}`)
+    _ = town.review(1, 4, `{"voter":2,"born":"2009-02-15"}`)
     expect town.dora.post("{town.path}/certificate", "").status() == 403
     expect town.certify().text_at("outcome") == "succeeded"
     issued = town.olga.get("{town.path}/certificate")
@@ -894,7 +894,7 @@ test "a reviewed line that fits the new record exactly is an automatic match fro
     _ = town.officer.put("/voters/1", anna.replace("1980", "1981"))
     for number in 1..=2 {
       _ = town.enter(1, number, by_anna)
-      _ = town.review(1, number, `{"voter":1,"note":"The roll has a slip."}`)
+      _ = town.review(1, number, `{"voter":1,"born":"1981-05-17","note":"The roll has a slip."}`)
     }
 
     before = town.olga.get("{town.path}/lines").body
@@ -922,7 +922,7 @@ fn with_disputed_duplicate(lines: Int) -> Commune {
   _ = town.officer.post("/voters", batch([numbered(3, father), numbered(4, son)]))
   _ = town.enter(1, 1, by_father)
   _ = town.enter(1, 2, by_father.replace(`"born":"1950-02-03",`, ""))
-  _ = town.review(1, 2, `{"voter":3}`)
+  _ = town.review(1, 2, `{"voter":3,"born":"1950-02-03"}`)
   expect verdict(town.appeal(1, 2)) == "under_appeal: duplicate"
   _ = town.enter(1, 3, by_father.replace("1950-02-03", "1985-11-30"))
   town
@@ -935,9 +935,9 @@ test "a duplicate that's under appeal goes to review, and doesn't step in" with 
     expect town.totals() == "1 to 2, undecided"
     town.expect_reopened(2, "counted_line_lost")
     if each(false, true) {
-      expect verdict(town.review(1, 2, `{"voter":3}`)) == "counted"
+      expect verdict(town.review(1, 2, `{"voter":3,"born":"1950-02-03"}`)) == "counted"
     } else {
-      expect town.review(1, 2, `{"voter":4}`).int_at("duplicate_of.line") == 3
+      expect town.review(1, 2, `{"voter":4,"born":"1985-11-30"}`).int_at("duplicate_of.line") == 3
     }
   })
 }
@@ -965,7 +965,7 @@ test "every disputed duplicate goes to review if the roll takes the counted line
   with_server(() => {
     town = with_disputed_duplicate(lines: 4)
     _ = town.enter(1, 4, smudged)
-    _ = town.review(1, 4, `{"voter":3}`)
+    _ = town.review(1, 4, `{"voter":3,"born":"1950-02-03"}`)
     _ = town.appeal(1, 4)
     _ = town.officer.put("/voters/3", father.replace("Au 2", "Au 3"))
     for number in [2, 4] { town.expect_reopened(number, "counted_line_lost") }
@@ -1125,7 +1125,7 @@ test "the officer reopens a line whose voter was wrongly picked" with scenarios 
   with_server(() => {
     town = with_four_voters(threshold: 2, lines: 2)
     _ = town.enter(1, 1, by_anna.replace("Anna", "A."))
-    _ = town.review(1, 1, `{"voter":2}`)
+    _ = town.review(1, 1, `{"voter":2,"born":"1975-01-01"}`)
     expect verdict(town.enter(1, 2, by_eva)) == "appealable: duplicate"
 
     reply = town.officer.post("{town.line(1, 1)}/reopen", `{"note":"Wrong voter picked."}`)
@@ -1396,7 +1396,7 @@ test "a line whose reason a new day leaves alone keeps its note and its time for
     town = with_four_voters(threshold: 3, lines: 6)
     for number in 1..=2 { _ = town.enter(1, number, smudged) }
     _ = town.review(1, 1, `{"voter":1,"note":"It is hers."}`)
-    _ = town.review(1, 2, `{"voter":3,"note":"Too young."}`)
+    _ = town.review(1, 2, `{"voter":3,"born":"2008-12-02","note":"Too young."}`)
     _ = town.enter(1, 3, by_anna)
     _ = town.enter(1, 4, by_eva.replace("}", `,"doubt":"Same hand?"}`))
     _ = town.enter(1, 5, by_urs)
@@ -1802,6 +1802,10 @@ test "so does a ruling, whose other refusals come first" with scenarios {
 type Spot = Int where 0 <= it < 6
 type Person = anna | lea
 
+fn Person.birthday(self) -> Text {
+  if self is :anna { "1980-05-17" } else { "2009-02-15" }
+}
+
 type Move =
   | enter(Spot, Person)
   | review(Spot, Person?)
@@ -1847,7 +1851,7 @@ fn Commune.play(self, edit model: Model, move: Move) {
     :review(spot, person) => {
       _ = was_taken(@enter(spot / 3 + 1, spot % 3 + 1, smudged))
       finding = if person is some(who) {
-        `{"voter":` + "{Int(who) + 1}}"
+        json.encode(SentNaming { voter: Int(who) + 1, born: who.birthday() })
       } else {
         `{"defect":"blank"}`
       }
@@ -1860,7 +1864,7 @@ fn Commune.play(self, edit model: Model, move: Move) {
     :rule(spot, person) => {
       @play(edit model, :appeal(spot))
       if person is some(who) {
-        if was_taken(@uphold(spot / 3 + 1, spot % 3 + 1, Int(who) + 1)) {
+        if was_taken(@uphold(spot / 3 + 1, spot % 3 + 1, Int(who) + 1, who.birthday())) {
           model.signers[spot] = who
           _ = model.under_appeal.swap_remove(spot)
         }
@@ -2268,7 +2272,7 @@ fn set_up_organizer(name: Str) -> Customer {
   for number in 1..=6 { _ = town.enter(1, number, by_anna) }
   for number in 7..=8 { _ = town.enter(1, number, smudged.replace("Miller", name)) }
   for number in 2..=4 { _ = town.appeal(1, number) }
-  _ = town.uphold(1, 2, 2)
+  _ = town.uphold(1, 2, 2, "2009-02-15")
   _ = town.dismiss(1, 3)
   _ = town.review(1, 7, `{"defect":"not_on_roll"}`)
   _ = town.strike(1, 1)
