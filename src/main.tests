@@ -1797,6 +1797,115 @@ test "so does a ruling, whose other refusals come first" with scenarios {
   })
 }
 
+fn rossi(id: Int, given_name: Str, address: Str = "Au 7") -> Text {
+  born_at(id, "Rossi", given_name, "1990-03-04", address)
+}
+
+fn by_rossi(given_name: Str) -> Text {
+  `{"surname":"Rossi","given_name":"` + given_name + `","born":"1990-03-04","address":"Au 7"}`
+}
+
+// Only Daniela is on the roll, as voter 5. These lines are confirmed as hers, and there's room for
+// one more.
+fn taken_for_daniela(given_names: [Str]) -> Commune {
+  town = past_deadline(threshold: 2, lines: given_names.size + 1)
+  town.import_voters([rossi(5, "Daniela")])
+  for at, given_name in given_names { _ = town.enter(1, at + 1, by_rossi(given_name)) }
+  expect town.confirm(1).int_at("confirmed.size") == given_names.size
+  town
+}
+
+test "a line that was taken for a twin's goes to review when its signer is added" with scenarios {
+  with_server(() => {
+    town = taken_for_daniela(["Manuela"])
+    town.import_voters([rossi(6, "Manuela")])
+    expect verdict(town.enter(1, 2, by_rossi("Manuela"))) == "counted"
+    expect town.totals() == "1 to 2, undecided"
+    town.expect_reopened(1, "roll_changed")
+    expect decided(town.confirm(1)) == "; [1]"
+    expect town.review(1, 1, `{"voter":6}`).int_at("duplicate_of.line") == 2
+  })
+}
+
+test "only a new exact fit reopens another voter's lines, and duplicates then step in"
+    with scenarios {
+  with_server(() => {
+    town = taken_for_daniela(["Manuela", "Manuela"])
+    expect verdict(town.enter(1, 3, by_rossi("Daniela"))) == "appealable: duplicate"
+    expect town.close().status() == 204
+    var before = town.olga.get("{town.path}/lines").body
+    town.import_voters([rossi(6, "Manuela Maria")])
+    expect town.olga.get("{town.path}/lines").body == before
+
+    town.import_voters([rossi(6, "Manuela")])
+    for number in 1..=2 {
+      expect town.actions(1, number) == "registered entered reviewed roll_changed"
+      town.expect_reopened(number, "roll_changed")
+    }
+
+    expect town.verdict(1, 3) == "counted" and town.totals() == "1 to 3, undecided"
+    expect town.review(1, 1, `{"voter":5}`).int_at("duplicate_of.line") == 3
+    before = town.olga.get("{town.path}/lines").body
+    expect town.officer.post("/voters/6/moves", `{"on":"2026-12-10","to":"Au 8"}`).status() == 200
+    expect town.olga.get("{town.path}/lines").body == before
+  })
+}
+
+test "any route reopens another voter's line, whatever its appeal, unless it's certified"
+    with scenarios {
+  with_server(() => {
+    town = with_four_voters(threshold: 1, lines: 4)
+    certified = town.officer.post("/petitions", terms(1, id_of("olga"))).text_at("id")
+    done = Commune { ..town, path: "/petitions/{certified}" }
+    _ = done.register(1, 1)
+    _ = town.officer.post("/voters/2/moves", `{"on":"2026-11-20","to":null}`)
+    _ = town.officer.put("/voters/9", nina.replace("Au 9", "Au 1"))
+
+    // These are counted, a duplicate, not resident and under age.
+    namings = [(1, "1980-05-17"), (1, "1980-05-17"), (2, "1975-01-01"), (3, "2008-12-02")]
+    for (petition, lines) in [(town, 4), (done, 1)] {
+      for at, (voter, born) in namings[..lines] {
+        _ = petition.enter(1, at + 1, by_nina)
+        expect petition.review(1, at + 1, json.encode(SentNaming { voter, born })).status() == 200
+      }
+    }
+
+    expect done.certify().status() == 201
+    frozen = done.dora.get(done.line(1, 1)).body
+    appeal = each(AppealSoFar.all)
+    for number in 2..=4 {
+      if appeal is :pending | :dismissed { expect town.appeal(1, number).status() == 200 }
+      if appeal is :dismissed { _ = town.dismiss(1, number) }
+    }
+
+    if appeal is :lapsed { wait(day * 11) }
+    _ = match each(RollRoute.all) {
+      :put => town.officer.put("/voters/9", nina)
+      :batch => town.officer.post("/voters", batch([numbered(8, nina), numbered(9, nina)]))
+      :move => town.officer.post("/voters/9/moves", `{"on":"2026-11-20","to":"Au 9"}`)
+    }
+
+    for number in 1..=4 { town.expect_reopened(number, "roll_changed") }
+    expect done.dora.get(done.line(1, 1)).body == frozen
+  })
+}
+
+test "a line that fits its own voter exactly stays, unless the same import ends that"
+    with scenarios {
+  with_server(() => {
+    town = past_deadline(threshold: 1, lines: 1)
+    town.import_voters([rossi(5, "Daniela")])
+    _ = town.enter(1, 1, by_rossi("Daniela").replace("}", `,"doubt":"Same hand?"}`))
+    _ = town.review(1, 1, `{"voter":5}`)
+    town.import_voters([rossi(6, "Daniela")])
+    expect town.verdict(1, 1) == "counted"
+
+    records = [rossi(7, "Daniela"), rossi(5, "Daniela", "Au 8")]
+    town.import_voters(if each(false, true) { records.reversed() } else { records })
+    town.expect_reopened(1, "roll_changed")
+  })
+}
+
 // The model below has two sheets of three lines. Sheet 1 came before Lea's 18th birthday and before
 // the day on which Anna may turn out to have left, and sheet 2 came after both.
 type Spot = Int where 0 <= it < 6
