@@ -1,6 +1,7 @@
 // These tests run the real server on a simulated network, disk and clock. Each begins on
 // 2027-03-01.
 import json
+import random
 import tasks
 import time { Date }
 import server/access_test { Customer }
@@ -1903,6 +1904,79 @@ test "a line that fits its own voter exactly stays, unless the same import ends 
     records = [rossi(7, "Daniela"), rossi(5, "Daniela", "Au 8")]
     town.import_voters(if each(false, true) { records.reversed() } else { records })
     town.expect_reopened(1, "roll_changed")
+  })
+}
+
+// One of three sisters who were born on the same day, as a line or the roll may have her.
+data Sister { given_name: Text, address: Text }
+
+fn draw_sister(edit rng: random.Rng) -> Sister {
+  Sister {
+    given_name: ["Daniela", "Manuela", "Gabriela"][rng.below(3)],
+    address: ["Au 7", "Au 8"][rng.below(2)],
+  }
+}
+
+// Imports some of voters 1 to 5, in any order, and some as having left. Returns the roll.
+fn Commune.import_sisters(
+  self,
+  edit rng: random.Rng,
+  earlier: Map<Int, Sister>,
+) -> Map<Int, Sister> {
+  var ids: List<Int> = [1, 2, 3, 4, 5], later = copy earlier, records = List<Text>()
+  rng.shuffle(edit ids)
+  for id in ids[..1 + rng.below(4)] {
+    var sister = draw_sister(edit rng)
+    if earlier.get(id) is some(known) and rng.below(4) > 0 { sister.given_name = known.given_name }
+    record = rossi(id, sister.given_name, sister.address)
+    has_left = rng.below(4) == 0
+    records.push(if has_left { record.replace("}]", `,"until":"2020-01-01"}]`) } else { record })
+    later[id] = sister
+  }
+
+  @import_voters(records)
+  later
+}
+
+test "an import reopens just the lines that the rules say, before any duplicate steps in" (
+  seed: u64,
+) with scenarios {
+  set_time_limit(120s)
+  with_server(() => {
+    var rng = random.new(seed)
+    town = past_deadline(threshold: 2, lines: 8)
+    var sisters = town.import_sisters(edit rng, Map())
+    signers = List.filled_by(8, _ => draw_sister(edit rng))
+    for at, signer in signers {
+      written = by_rossi(signer.given_name).replace("Au 7", signer.address)
+      _ = town.enter(1, at + 1, written.replace("}", `,"doubt":"Which sister?"}`))
+    }
+
+    for _ in 0..3 {
+      // Each line is named afresh, so that none is an automatic match.
+      voters = signers.map(_ => sisters.keys()[rng.below(sisters.size)])
+      for at, voter in voters {
+        _ = town.reopen(1, at + 1)
+        expect town.review(1, at + 1, json.encode(SentNaming { voter })).status() == 200
+      }
+
+      for number in 1..=8 {
+        if rng.below(2) == 0 { _ = town.appeal(1, number) }
+      }
+
+      histories = List.filled_by(8, at => town.actions(1, at + 1))
+      later = town.import_sisters(edit rng, sisters)
+      for at, voter in voters {
+        has_new_fit = later.any((id, sister) => sister == signers[at] and sisters.get(id) != sister)
+        is_replaced = later.get(voter)?.given_name != sisters.get(voter)?.given_name
+        actions = town.actions(1, at + 1)
+        is_reopened = town.verdict(1, at + 1) == "in_review" and actions.ends_with("roll_changed")
+        expect is_reopened == ((has_new_fit or is_replaced) and later.get(voter) != signers[at])
+        if is_reopened { expect actions == "{histories[at]} roll_changed" }
+      }
+
+      sisters = later
+    }
   })
 }
 

@@ -450,7 +450,8 @@ fn Petition.correct(edit self, person: Person, record: Record) {
   @roll[Int(person)] = record
   for at, it in was.signatures {
     fits = record.fits(person, it.writer)
-    if it.defect == "not_on_roll" and fits and not earlier.fits(person, it.writer) { @reopen(at) }
+    is_elsewhere = it.defect == "not_on_roll" or (it.signer is some(other) and other != person)
+    if is_elsewhere and fits and not earlier.fits(person, it.writer) { @reopen(at) }
 
     if it.signer != person { continue }
     if is_replaced { @signatures[at].is_automatic = true }
@@ -643,6 +644,14 @@ test "the fixed seeds reach every refusal, reason and outcome" {
         reached.extend(model.petitions[at].changes_since(was.petitions[at]))
       }
 
+      if step is :correct(person, _) {
+        for at, petition in model.petitions {
+          others = was.petitions[at].signatures.filter(it => it.signer != person)
+          reopened = petition.reopened_since(Petition { ..was.petitions[at], signatures: others })
+          if reopened.has("named") { reached.add("reopened: another's") }
+        }
+      }
+
       if step is :task(_, at, :confirm(_)) {
         changes = model.petitions[at].changes_since(was.petitions[at])
         reached.extend(changes.map(change => "confirmed: {change}"))
@@ -683,7 +692,7 @@ test "the fixed seeds reach every refusal, reason and outcome" {
     """
   expect "{refusals} {by_corrections}".words().filter(word => not reached.has(word)) == []
   for word in on_certificates.words() { expect reached.has("certified: {word}") }
-  for why in ["not_on_roll", "matched", "named", "disputed"] {
+  for why in ["not_on_roll", "matched", "named", "disputed", "another's"] {
     expect reached.has("reopened: {why}")
   }
 

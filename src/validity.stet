@@ -141,7 +141,8 @@ pub spec fn waits_for_review(before: State, after: State, user_id: Str, role: In
   }
 }
 
-// A change doesn't leave a line rejected as not on the roll if it has just come to fit someone.
+// If a line has just come to fit someone exactly, the change doesn't leave it rejected as not on
+// the roll, or with a voter whom it doesn't fit.
 pub spec fn overlooks_no_signer(before: State, after: State) -> Bool {
   every key: LineKey {
     every identity: Identity {
@@ -154,11 +155,15 @@ pub spec fn overlooks_no_signer(before: State, after: State) -> Bool {
   }
 }
 
-// An uncertified line with this identity written on it is rejected as not on the roll.
+// An uncertified line has this identity written on it, and its signer may be missing from the roll.
+// It's rejected as that, or only a person's word ties it to its voter.
 pub spec fn is_missing(state: State, key: LineKey, identity: Identity) -> Bool {
   state.certificates.row(key.0) is none
     and state.lines.row(key) is some(line)
-    and line.stage is :rejected(:defective(:not_on_roll), _)
+    and (line.stage is :rejected(:defective(:not_on_roll), _)
+      or (line.stage.voter() is some(id)
+        and is_named(line, id)
+        and not goes_by(state.voters.row(id), identity)))
     and line.entry is some(entry)
     and not if entry.written.identity() returns written { written != identity }
 }
@@ -169,6 +174,25 @@ pub spec fn goes_by(record: Voter?, identity: Identity) -> Bool {
   voter = record else return false
   any period in voter.periods {
     if matching.identity_in(voter, period) returns known { known == identity }
+  }
+}
+
+// So a line that has come to fit someone exactly can only be left with a voter whom it fits too.
+pub proof fn new_fit_leaves_only_exact_fits(
+  before: State,
+  after: State,
+  key: LineKey,
+  identity: Identity,
+  added: VoterId,
+) {
+  require is_valid(after), overlooks_no_signer(before, after), after.certificates.row(key.0) is none
+  require goes_by(after.voters.row(added), identity),
+    not goes_by(before.voters.row(added), identity)
+  claim if after.lines.row(key) is some(line)
+      and line.entry is some(entry)
+      and entry.written.identity() == identity
+      and line.stage.voter() is some(id) {
+    after.voters.row(id) is some(voter) and entry.written.fits_exactly(voter)
   }
 }
 
