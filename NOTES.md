@@ -90,11 +90,16 @@
 - A duplicate's appeal doesn't hold it back once it's been rejected for age or residence instead. If
   a later change undoes that, it's like any line that becomes valid.
 - Changes to the roll that were saved before lines were reopened for them reopen nothing, since the
-  earlier records aren't kept. So rule 8 doesn't cover those changes, and a `not_on_roll` line whose
-  signer was added then stays rejected unless the officer reopens it.
+  earlier records aren't kept. So rule 8 doesn't cover those changes, and a line whose signer was
+  added then stays rejected, or stays with another voter, unless the officer reopens it.
 - When a record is added or changed so that a `not_on_roll` line fits it exactly and didn't before,
   the line goes to review. That ends any appeal, even a decided one, and holds on a closed petition
   too. Other defects stand.
+- So does any line that comes to fit a record exactly while it's tied to another voter whom it doesn't
+  fit exactly, whether it's counted, a duplicate, or rejected for age or residence. Only then are
+  voters' lines judged again, and do duplicates step in.
+- An import is one change: what a line fits is judged by the roll before and after all of it, so the
+  order of its records makes no difference.
 - An appeal can't overrule the roll. The officer corrects the roll if it's wrong. A ruling can't be
   appealed, even if it leaves the line a duplicate.
 - A change to the roll, a strike or a correction that judges or reopens some 20,000 lines can get

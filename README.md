@@ -90,8 +90,9 @@ reply is 409 `birthday_differs`, unless another refusal applies. **Other changes
 sending go unnoticed,** such as a corrected entry, or a record that's replaced by a twin's.
 
 A `not_on_roll` line goes back to review when a record is added or changed so that the line comes to
-fit it exactly. One that only roughly fits isn't reopened, so it's lost unless it's appealed in time
-or the officer reopens it.
+fit it exactly. So does a line that's tied to another voter whom it doesn't fit exactly. **A rough fit
+reopens nothing.** Such a line stays rejected, or stays with the other voter, unless it's appealed in
+time or the officer reopens it.
 
 A line is clear if it has no doubt, has been in review ever since it was entered and hasn't been
 reopened, and its first likely match has its date of birth, scores at least 80 and leads any second by
@@ -119,8 +120,8 @@ The proofs have three limits in common:
   - A line counts only for a voter whom it fits exactly, or whom someone named by reviewing it,
     confirming it or upholding its appeal. Their word no longer holds once that voter's record loses
     its date of birth or a name.
-  - A change that makes a record fit a `not_on_roll` line exactly, where it didn't before, ends that
-    rejection.
+  - A change that makes a record fit a line exactly, where it didn't before, doesn't leave that line
+    rejected as `not_on_roll`, or with another voter whom it doesn't fit exactly.
 - A sheet's lines all have its day of receipt, as corrected. Unless they're struck, they're excluded
   as late exactly when that's past the deadline.
 - A certificate's totals are those of all its petition's saved lines on that day. It says success
@@ -195,8 +196,9 @@ decide it.
 - That confirming decides every clear line, in order, and what its reply lists. It doesn't score
   namesakes who can't come close, and on generated rolls it agrees with the likely matches that staff
   see. That it's saved whole is tested with crashes and disk faults.
-- That a change to the roll reopens no more lines than it should, and what a reopened line's history
-  says. That a line under appeal has an `appeal_note`, and that it's from the latest appeal.
+- That a change to the roll reopens no more lines than it should, that it does so before duplicates
+  step in, and what a reopened line's history says. That a line under appeal has an `appeal_note`, and
+  that it's from the latest appeal.
 - The order and the pages of the corrections, how they're shown, and the standings in a line's.
 - That valid requests are accepted, and which of the staff may do what. A plain model of two
   petitions and three voters predicts each refusal, line, note, correction, total and certificate

@@ -419,6 +419,12 @@ fn Line.was_confirmed_as(self, id: VoterId) -> Bool {
     and @history.any(event => event.action is :reviewed | :upheld and event.stage.voter() == id)
 }
 
+// Whether it's a person who said whose line it is, or that its signer isn't on the roll.
+pub fn Line.is_on_word(self) -> Bool {
+  @stage is :rejected(:defective(:not_on_roll), _)
+    or (@stage.voter() is some(id) and @was_confirmed_as(id))
+}
+
 // From now on the line is this voter's only while it fits them exactly, as an automatic match is.
 // That isn't a step, so the line keeps its note.
 pub fn Line.drop_naming(edit self, id: VoterId) {

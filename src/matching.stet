@@ -81,7 +81,13 @@ pub fn Written.fits_exactly(self, voter: Voter) -> Bool {
       and any period in voter.periods { identity_in(voter, period) == read_as })
 
   identity = @identity() else return false
-  @born == voter.born and voter.periods.any(period => identity_in(voter, period) == identity)
+  @born == voter.born and has_identity(voter, identity)
+}
+
+pub fn has_identity(voter: Voter, identity: Identity) -> Bool {
+  claim result == validity.goes_by(voter, identity)
+
+  voter.periods.any(period => identity_in(voter, period) == identity)
 }
 
 // A surname with its given name, as they're compared.

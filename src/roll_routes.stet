@@ -3,14 +3,12 @@ import error
 import json { Json }
 import time { Date }
 import server/http { Request, Response, Staff }
-import server/saved_state { Tx }
 import server/verbs { Verbs }
 import ./access { Officer }
 import ./matching { Cell, Match, Written }
 import ./roll { Ineligibility, Label, Periods, Voter, VoterId }
 import ./roll_changes
-import ./state { database, State }
-import ./validity
+import ./state { database }
 
 pub fn add_routes(edit router: http.Router<Text>) {
   // Only staff can read the roll. `State.rules` sees to who changes it.
@@ -55,7 +53,7 @@ fn show_eligibility(_: Staff<Text>, id: VoterId, wanted: OnDay) -> Eligibility {
 
 fn put(officer: Officer, request: Request, id: VoterId, voter: Voter) -> Response {
   database.write(request, officer.caller, (state, tx) => {
-    roll_changes.save(edit state, tx, id, voter)
+    roll_changes.save(edit state, tx, Map.of_pairs([(id, voter)]))
     http.json_of(200, voter)
   })
 }
@@ -65,24 +63,12 @@ type Batch = List<NumberedVoter> where it.size <= 1_000
 data Import is Json { voters: Batch }
 
 fn put_many(officer: Officer, request: Request, sent: Import) -> Response {
-  ids = Set.of(sent.voters.map(voter => voter.id))
-  if ids.size != sent.voters.size { fail error.new(400, code: "repeated_voter") }
+  records = Map.of(sent.voters, it => (it.id, Voter { born: it.born, periods: it.periods }))
+  if records.size != sent.voters.size { fail error.new(400, code: "repeated_voter") }
   database.write(request, officer.caller, (state, tx) => {
-    save_all(edit state, tx, sent.voters)
+    roll_changes.save(edit state, tx, records)
     http.empty(204)
   })
-}
-
-fn save_all(edit state: State, tx: Tx, voters: [NumberedVoter]) {
-  claim if validity.is_valid(old state) { validity.is_valid(state) }
-  claim validity.spares_certified_lines(old state, state)
-  claim validity.overlooks_no_signer(old state, state)
-  claim validity.keeps_no_stale_word(old state, state)
-  claim validity.adds_no_finding(old state, state)
-
-  for voter in voters {
-    roll_changes.save(edit state, tx, voter.id, Voter { born: voter.born, periods: voter.periods })
-  }
 }
 
 // `to` has to be sent, so that forgetting it doesn't take someone off the roll.
@@ -93,7 +79,7 @@ fn record_move(officer: Officer, request: Request, id: VoterId, sent: Move) -> R
   database.write(request, officer.caller, (state, tx) => {
     known = error.found(state.voters.get(id))
     voter = known.moved(sent.on, address) catch refusal { fail error.conflict(code: "{refusal}") }
-    roll_changes.save(edit state, tx, id, voter)
+    roll_changes.save(edit state, tx, Map.of_pairs([(id, voter)]))
     http.json_of(200, voter)
   })
 }

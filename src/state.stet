@@ -20,12 +20,12 @@ pub type LineKey = (Text, Int, Int)
 pub type CorrectionKey = (Text, Int)
 
 // The first two are by petition and voter. `signer` finds a voter's lines on every petition, and
-// `not_on_roll` the lines that were rejected as that, by what's written on them.
+// `on_word` the lines for which a person named the voter or found none, by what's written on them.
 pub data LineIndexes {
   counted: store.Index<(Text, Int)>,
   duplicates: store.Index<(Text, Int)>,
   signer: store.Index<Int>,
-  not_on_roll: store.Index<Identity>,
+  on_word: store.Index<Identity>,
 }
 
 pub LineIndexes is store.Indexes<LineKey, Line> {
@@ -34,10 +34,10 @@ pub LineIndexes is store.Indexes<LineKey, Line> {
     if line.stage is :counted(voter) { @counted.add_unique((key.0, voter)) }
     if line.stage is :rejected(:duplicate(voter), _) { @duplicates.add((key.0, voter)) }
     if line.stage.voter() is some(voter) { @signer.add(voter) }
-    if line.stage is :rejected(:defective(:not_on_roll), _)
+    if line.is_on_word()
         and line.entry is some(entry)
         and entry.written.identity() is some(identity) {
-      @not_on_roll.add(identity)
+      @on_word.add(identity)
     }
   }
 }

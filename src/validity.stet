@@ -191,8 +191,9 @@ pub proof fn new_fit_leaves_only_exact_fits(
   claim if after.lines.row(key) is some(line)
       and line.entry is some(entry)
       and entry.written.identity() == identity
-      and line.stage.voter() is some(id) {
-    after.voters.row(id) is some(voter) and entry.written.fits_exactly(voter)
+      and line.stage.voter() is some(id)
+      and after.voters.row(id) is some(voter) {
+    matching.has_identity(voter, identity) and entry.written.fits_exactly(voter)
   }
 }
 
@@ -283,13 +284,15 @@ pub spec fn keeps_signer(before: Line, after: Line) -> Bool {
 }
 
 // Only lines that were counted or rejected have changed, and none of them has an entry, a day of
-// receipt, a defect or a person's word that it didn't have.
+// receipt, a voter, a defect or a person's word that it didn't have.
 pub spec fn adds_no_finding(before: State, after: State) -> Bool {
   every key: LineKey {
     after.lines.row(key) == before.lines.row(key)
       or (stage_at(before, key) is some(:counted(_) | :rejected(_, _))
         and stage_at(after, key)
           is some(:in_review | :counted(_) | :rejected(:duplicate(_) | :ineligible(_, _), _))
+        and (stage_at(after, key) == :in_review
+          or stage_at(after, key)?.voter() == stage_at(before, key)?.voter())
         and after.lines.row(key)?.entry == before.lines.row(key)?.entry
         and after.lines.row(key)?.received_on == before.lines.row(key)?.received_on
         and every id: VoterId {
