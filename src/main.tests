@@ -1980,6 +1980,78 @@ test "an import reopens just the lines that the rules say, before any duplicate 
   })
 }
 
+fn Commune.found(self, number: Int, lines: Int, received_on: Str = "2026-12-30") -> Reply {
+  sent = json.object()
+    .put("note", "Found in the safe.")
+    .put("received_on", received_on)
+    .put("lines", lines)
+    .finish()
+  @officer.post("{@path}/sheets/{number}/found", sent)
+}
+
+test "the officer registers a sheet that's found after closing, on the record" with scenarios {
+  with_server(() => {
+    town = with_four_voters(threshold: 2, lines: 1)
+    _ = town.enter(1, 1, by_anna)
+    expect refusal(town.found(2, 1)) == "409 not_closed"
+    _ = town.close()
+    expect town.totals() == "1 to 1, failed"
+    expect refusal(town.register(2, 1, "2026-12-30")) == "409 closed"
+    for other in [town.carl, town.olga] {
+      expect Commune { ..town, officer: other }.found(2, 1).status() == 403
+    }
+
+    expect refusal(town.found(1, 1)) == "409 sheet_exists"
+    reply = town.found(2, 1)
+    expect reply.status() == 201
+    expect reply.body == `{"number":2,"received_on":"2026-12-30","lines":1,"is_late":false}`
+    expect town.totals() == "1 to 2, undecided"
+    expect verdict(town.enter(2, 1, by_eva)) == "counted"
+    for _ in 0..2 {
+      expect town.totals() == "2 to 2, succeeded"
+      expect town.olga.get("{town.path}/totals").json_at("takes_sheets") == "false"
+      listed = town.corrections()
+      expect listed.int_at("corrections.size") == 1
+      expect listed.text_at("corrections.0.by") == id_of("officer")
+      expect listed.body.ends_with(
+        `"note":"Found in the safe.","sheet":2,"was":{"received_on":"2026-12-30","lines":0},"now":{"received_on":"2026-12-30","lines":1}}]}`
+      )
+
+      power_loss()
+      start([])
+    }
+
+    expect town.certify().status() == 201
+    expect refusal(town.found(3, 1)) == "409 certified"
+  })
+}
+
+test "a found sheet has registering's limits, and is then like any other" with scenarios {
+  with_server(() => {
+    town = past_deadline(threshold: 1, lines: 1)
+    expect refusal(town.found(1, 1, "2026-10-31")) == "409 not_closed"
+    _ = town.close()
+    expect refusal(town.found(2, 1, "2027-03-02")) == "409 not_yet_received"
+    expect refusal(town.found(2, 1, "2026-10-31")) == "409 before_opening"
+    for lines in [0, 101] { expect town.found(2, lines).status() == 400 }
+    for bad in [
+      `{"received_on":"2026-12-30","lines":1}`,
+      `{"note":" ","received_on":"2026-12-30","lines":1}`,
+    ] {
+      expect town.officer.post("{town.path}/sheets/2/found", bad).status() == 400
+    }
+
+    expect Commune { ..town, officer: sign_up("sven") }.found(2, 1).status() == 404
+    expect town.corrections().body == `{"corrections":[]}`
+
+    expect town.found(2, 2, "2027-01-01").json_at("is_late") == "true"
+    expect town.verdict(2, 2) == "excluded: received_late" and town.notes(2, 2) == (none, none)
+    expect refusal(town.officer.delete("{town.path}/sheets/2")) == "409 closed"
+    expect town.redate(2, "2026-12-31").status() == 200 and town.lengthen(2, 3).status() == 200
+    expect town.totals() == "0 to 4, undecided"
+  })
+}
+
 // The model below has two sheets of three lines. Sheet 1 came before Lea's 18th birthday and before
 // the day on which Anna may turn out to have left, and sheet 2 came after both.
 type Spot = Int where 0 <= it < 6
