@@ -2250,6 +2250,7 @@ fn Commune.send(self, by: plain.Actor, task: plain.Task) -> Reply {
   town = Commune { officer: client, carl: client, dora: client, olga: client, path: @path }
   match task {
     :register(number) => town.register(number, plain.lines_per_sheet, "{plain.received_on(number)}")
+    :found(number) => town.found(number, plain.lines_per_sheet, "{plain.received_on(number)}")
     :withdraw(number) => client.delete("{@path}/sheets/{number}")
     :amend(number, received_on, lines) => {
       sent = json.encode(SentAmendment { note: "Stamp misread.", received_on, lines })

@@ -59,6 +59,7 @@ pub type LineStep =
 pub type Task =
   | register(Int)
   | withdraw(Int)
+  | found(Int)
   | amend(Int, Date?, Int?)
   | confirm(Int)
   | on_line(Int, Int, LineStep)
@@ -328,6 +329,16 @@ fn Petition.facts_of(self, it: Signature) -> Facts {
   Facts { written: Written { given_name }, standing: @standing(it), reason: @reason(it) }
 }
 
+fn Petition.add_sheet(edit self, sheet: Int) {
+  refuse_if(received_on(sheet) > @today, "not_yet_received")
+  refuse_if(@signatures.any(it => it.sheet == sheet), "sheet_exists")
+  for line in 1..=lines_per_sheet {
+    @signatures.push(Signature { sheet, line, received_on: received_on(sheet) })
+  }
+
+  @signatures.sort_by(it => it.sheet)
+}
+
 fn Petition.amend(edit self, sheet: Int, new_day: Date?, new_lines: Int?) {
   before = copy self
   on_sheet = before.signatures.filter(it => it.sheet == sheet)
@@ -396,7 +407,7 @@ fn Task.actors(self) -> List<Actor> {
     :register(_) | :on_line(_, _, :enter(_) | :review(_, _) | :not_on_roll) => [:carl, :dora]
     :on_line(_, _, :appeal) => [:olga]
     :withdraw(_) | :on_line(_, _, :rule(_, _) | :strike) | :close | :certify => [:officer]
-    :amend(_, _, _) | :on_line(_, _, :reopen | :rewrite(_)) => [:officer]
+    :found(_) | :amend(_, _, _) | :on_line(_, _, :reopen | :rewrite(_)) => [:officer]
   }
 }
 
@@ -406,13 +417,19 @@ fn Petition.perform(edit self, by: Actor, task: Task) {
   match task {
     :register(sheet) => {
       refuse_if(@is_closed, "closed")
-      refuse_if(received_on(sheet) > @today, "not_yet_received")
-      refuse_if(@signatures.any(it => it.sheet == sheet), "sheet_exists")
-      for line in 1..=lines_per_sheet {
-        @signatures.push(Signature { sheet, line, received_on: received_on(sheet) })
-      }
-
-      @signatures.sort_by(it => it.sheet)
+      @add_sheet(sheet)
+    }
+    :found(sheet) => {
+      refuse_if(not @is_closed, "not_closed")
+      @add_sheet(sheet)
+      now = Facts { received_on: received_on(sheet), lines: lines_per_sheet }
+      @corrections.push(Correction {
+        note: "Found in the safe.",
+        sheet,
+        line: none,
+        was: Facts { ..now, lines: 0 },
+        now,
+      })
     }
     :withdraw(sheet) => {
       refuse_if(@is_closed, "closed")
@@ -501,7 +518,7 @@ pub fn Model.apply(edit self, step: Step) -> Text? {
 // most of these are drawn again until the model takes one, or refuses it for a new reason.
 pub fn draw_steps(seed: u64) -> List<Step> {
   var rng = random.new(seed), model = Model(), steps = List<Step>(), refusals = Set<Text>()
-  first_close = rng.below(110)
+  first_close = rng.below(if finds_sheets(seed) { 30 } else { 110 })
   corrects = seed >= seeds_without_corrections
   confirms = seed >= seeds_without_confirming
   for number in 0..120 {
@@ -575,6 +592,7 @@ fn draw_task(edit rng: random.Rng, model: Model, kind: Int, seed: u64) -> Step {
   person = draw<Person?>(edit rng, [:anna, :anna, :anna, :lea, :lea, :hans, none, none])
   born = draw_birthday(edit rng, model, person, seed)
   task: Task = match kind {
+    0 | 1 if finds_sheets(seed) and (sheet > 1 or rng.below(4) == 0) => :found(sheet)
     0 | 1 => :register(sheet)
     2 => :withdraw(sheet)
     3..=6 => :on_line(sheet, line, :enter(person))
@@ -618,7 +636,7 @@ fn Petition.changes_since(self, was: Petition) -> List<Text> {
 }
 
 // main.tests always runs the seeds below this, as well as generated ones.
-pub const fixed_seeds = 140
+pub const fixed_seeds = 155
 
 // The officer's corrections crowd out some rare endings, so the first seeds draw none.
 const seeds_without_corrections = 60
@@ -626,8 +644,11 @@ const seeds_without_corrections = 60
 // Confirming needs a roll on which few lines fit exactly, so it has seeds of its own too.
 const seeds_without_confirming = 100
 
-// A wrong birthday only adds a refusal, so the last seeds are enough for those.
+// A wrong birthday only adds a refusal, so a few seeds are enough for those.
 const seeds_without_stale_birthdays = 130
+
+// Half of the later seeds close early, and leave most sheets to be found after that.
+fn finds_sheets(seed: u64) -> Bool { seed >= 140 and seed % 2 == 0 }
 
 test "the fixed seeds reach every refusal, reason and outcome" {
   var reached = Set<Text>()
@@ -650,6 +671,11 @@ test "the fixed seeds reach every refusal, reason and outcome" {
           reopened = petition.reopened_since(Petition { ..was.petitions[at], signatures: others })
           if reopened.has("named") { reached.add("reopened: another's") }
         }
+      }
+
+      if step is :task(_, at, :found(sheet)) and model.petitions[at] != was.petitions[at] {
+        added = model.petitions[at].lines().filter(it => it.sheet == sheet)
+        reached.extend(added.map(it => "found: {it.standing}"))
       }
 
       if step is :task(_, at, :confirm(_)) {
@@ -679,7 +705,7 @@ test "the fixed seeds reach every refusal, reason and outcome" {
     not_allowed certified closed not_yet_received sheet_exists no_such_sheet already_entered
     not_found deadline_not_passed undecided received_late not_in_review same_clerk not_appealable
     too_late_to_appeal not_under_appeal still_a_duplicate voter_not_eligible not_valid
-    not_entered no_change before_opening fewer_lines birthday_differs
+    not_entered no_change before_opening fewer_lines birthday_differs not_closed
     """
   on_certificates = """
     succeeded failed counted received_late not_entered in_review struck_out blank not_resident
@@ -700,5 +726,6 @@ test "the fixed seeds reach every refusal, reason and outcome" {
     expect reached.has("confirmed: in_review>{reason}")
   }
 
+  expect reached.has("found: not_entered") and reached.has("found: excluded")
   expect reached.has("a duplicate steps in")
 }
