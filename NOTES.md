@@ -26,6 +26,7 @@
 12. A confirmation is saved whole or not at all.
 13. A review or a ruling never names a voter whose birthday differs from the one that its sender
     relied on.
+14. A closed petition gains a line only on the officer's record.
 
 ## Other rules
 - No review, appeal or entry can lower the lower total or raise the upper one. New facts can: a
@@ -37,8 +38,8 @@
   line is never displaced by a later decision.
 - A duplicate can be appealed, since it may be a namesake's signature. A strike can't be.
 - The officer can correct a line or a sheet until the petition is certified, even once it's closed.
-  A closed petition still gains and loses no sheets. A sheet that was wrongly dated late can't be
-  appealed.
+  A closed petition loses no sheets, and gains only one that the officer records as found. A sheet
+  that was wrongly dated late can't be appealed.
 - Reopening sends an entered line to review, even one that's counted, struck or ruled on, or that now
   fits a voter exactly. That ends any appeal, and a new rejection can be appealed afresh. The entry
   keeps its clerk and its doubt, and any other clerk can decide it, even the one who did before.
@@ -47,6 +48,8 @@
 - A sheet's correction is refused as registering is for its day, else `fewer_lines` if `lines` would
   fall, else `too_many_lines`, or `no_change` if neither value differs. A surplus line is rejected
   as `blank`. New lines go at the end, as if just registered with the corrected day.
+- A found sheet is refused as registering is, with `not_closed` in place of `closed`. It may be late.
+  Its lines are as if just registered, so the note is only on the correction.
 - A sheet's new day applies to each line that it had, whose history says `sheet_corrected`. A struck
   line stays struck. If the sheet is now late, the others are excluded, which ends any appeal, but
   keep their entries, so it can't be withdrawn. If it's no longer late, entered lines go to review.

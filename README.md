@@ -62,6 +62,7 @@ gets 409 and a code, such as `{"error": "same_clerk", …}`. A write can be retr
 | `POST P/sheets` | clerk | `number`, `received_on`, and how many `lines` are filled in |
 | `DELETE P/sheets/:sheet` | officer | Withdraws a sheet on which nothing has been entered |
 | `POST P/sheets/:sheet/correction` | officer | `note`, `received_on?` and `lines?`, which can only rise. A new day applies to all of the sheet's lines |
+| `POST P/sheets/:sheet/found` | officer | `note`, `received_on` and `lines`. Registers a sheet on a closed petition, which stays closed. It's recorded as a correction of that sheet from 0 lines |
 | `POST L/entry` | clerk | `surname?`, `given_name?`, `born?`, `address?` and `doubt?`. It goes to review unless it fits one voter exactly and there's no doubt |
 | `GET P/lines?standing=&sheet=`, `L` | all | Lines. For staff, `L` adds the voter, the likely matches and the history |
 | `POST L/review` | another clerk | `note?`, and either `voter` and `born?`, or `defect`: `not_on_roll`, `unidentifiable`, `not_signed`, `not_own_hand` or `blank` |
@@ -132,7 +133,8 @@ The proofs have three limits in common:
   cells before and after, and leaves the line in review.
 - Only a correction of its sheet changes a line's day of receipt. But until the petition is closed, a
   sheet with no entries can be withdrawn and registered with another day, which leaves no record.
-- A closed petition loses no lines, and gains only those that a correction adds to one of its sheets.
+- A closed petition loses no lines, and gains only those that an officer's correction records, at the
+  end of one of its sheets or on a sheet that was found.
 - A correction names the officer who made it and the time, and never changes or disappears.
 - An entry keeps its doubt and the clerk who made it. A line in review can't count until a clerk who
   didn't enter it has reviewed it, even if its sheet is made late and then put in time.
@@ -154,6 +156,8 @@ inputs, and sends what they return, is only tested. "The rules" are those in NOT
   Its record has the true day and length, before and after. A new day gives each line the decision
   that the rules say. A line whose reason stays the same keeps its note, its appeal and its time for
   appeal.
+- A found sheet is refused exactly when the rules say, though which code it gets is only tested. Its
+  record has its day and length, and it changes no other line.
 - A correction changes no line besides those that it corrects, except that a duplicate may be counted
   or sent to review.
 - Confirming changes only lines of its own sheet that another clerk entered with no doubt, that have

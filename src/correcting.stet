@@ -43,6 +43,47 @@ pub fn reopen_line(
   line
 }
 
+// Registers a sheet on a closed petition, as a correction of one that had no lines.
+pub fn add_found_sheet(
+  edit state: State,
+  id: Str,
+  petition: Petition,
+  sheet: NewSheet,
+  note: Note,
+  act: Act,
+) {
+  claim if is_valid(old state) { is_valid(state) }
+
+  // Closing turns away no sheet that could have been registered before it.
+  claim succeeds
+    == (petition.phase == :closed
+      and petition.opens_on <= sheet.received_on <= act.today
+      and (old state).lines.count_under((id, sheet.number)) == 0
+      and (old state).lines.count_under(id) + sheet.lines <= 100_000)
+
+  claim if succeeds {
+    state.corrections.row((old state).next_correction_key(id)) is some(saved)
+      and (saved.sheet, saved.note) == (sheet.number, note)
+      and saved.change is :sheet(was, now)
+      and (was.received_on, was.lines) == (sheet.received_on, 0)
+      and (now.received_on, now.lines) == (sheet.received_on, sheet.lines)
+  }
+
+  claim every key: LineKey {
+    if succeeds and key.0 == id and key.1 == sheet.number and 1 <= key.2 <= sheet.lines {
+      (old state).lines.row(key) is none
+        and sheets.is_registered(state.lines.row(key), sheet.received_on, petition)
+    } else {
+      state.lines.row(key) == (old state).lines.row(key)
+    }
+  }
+
+  if petition.takes_sheets() { fail SheetRefusal.not_closed }
+  sheets.add_sheet(edit state, id, petition, sheet, act)
+  now = SheetFacts { received_on: sheet.received_on, lines: sheet.lines }
+  record(edit state, id, sheet.number, :sheet(SheetFacts { ..now, lines: 0 }, now), note, act)
+}
+
 // What the officer says of a sheet. A value that's none stays as it is.
 pub data Amendment { number: SheetNumber, received_on: Date?, lines: LineCount? }
 

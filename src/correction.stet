@@ -33,10 +33,10 @@ pub fn Correction.reopens(self, sheet: Int, number: Int, earlier: Line, later: L
     and later.entry == Entry { ..entry, written: now.written }
 }
 
-// Whether it says that this line was added to the end of its sheet.
-pub fn Correction.adds(self, sheet: Int, number: Int) -> Bool {
+// Whether it says that this line was added to the end of its sheet, which `had` that many.
+pub fn Correction.adds(self, sheet: Int, number: Int, had: Int) -> Bool {
   :sheet(was, now) = @change else return false
-  @sheet == sheet and was.lines < number <= now.lines
+  @sheet == sheet and was.lines == had and had < number <= now.lines
 }
 
 // Whether it says that the sheet came on this day.

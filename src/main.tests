@@ -2415,6 +2415,24 @@ test "of a correction and a certificate that it would undo, only one goes throug
   })
 }
 
+test "of a found sheet and a certificate of failure, only one goes through" with scenarios {
+  with_server(() => {
+    town = past_deadline(threshold: 2, lines: 1)
+    _ = town.close()
+    statuses = simulate(only: [], () => {
+      tasks.map_index(2, i => if i == 0 {
+        town.found(2, 1).status()
+      } else {
+        town.certify().status()
+      })
+    })
+
+    ending =
+      (statuses[0], statuses[1], town.corrections().int_at("corrections.size"), town.totals())
+    expect ending == (201, 409, 1, "0 to 2, undecided") or ending == (409, 201, 0, "0 to 1, failed")
+  })
+}
+
 test "corrections and an entry that come at once all take effect" with scenarios {
   with_server(() => {
     town = with_four_voters(threshold: 1, lines: 1)
@@ -2522,6 +2540,7 @@ fn set_up_organizer(name: Str) -> Customer {
   _ = done.enter(1, 3, smudged)
   _ = done.reopen(1, 3, smudged.replace("Miller", name))
   _ = done.close()
+  _ = done.found(2, 1, "2027-02-20")
   _ = done.certify()
 
   _ = town.register(1, 9, "2027-02-20")
@@ -2682,6 +2701,7 @@ fn try_every_route(client: TestClient, petitions: [Text]) -> List<Reply> {
       client.post("{path}/sheets", sheet(1, 1)),
       client.post("{path}/sheets/1/correction", `{"note":"x","lines":9}`),
       client.post("{path}/sheets/1/confirm", `{}`),
+      client.post("{path}/sheets/2/found", `{"note":"x","received_on":"2027-02-10","lines":1}`),
       client.delete("{path}/sheets/1"),
       client.post("{path}/close", ""),
       client.post("{path}/certificate", ""),

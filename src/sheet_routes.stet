@@ -17,6 +17,7 @@ pub fn add_routes(edit router: http.Router<Text>) {
   router.write("POST /petitions/:id/sheets", register)
   router.write("DELETE /petitions/:id/sheets/:sheet", withdraw)
   router.write("POST /petitions/:id/sheets/:sheet/correction", correct)
+  router.write("POST /petitions/:id/sheets/:sheet/found", add_found)
   router.write("POST /petitions/:id/sheets/:sheet/confirm", confirm)
 }
 
@@ -80,6 +81,27 @@ fn correct(
     }
 
     http.json_of(200, receipt(petition, sheet, now.received_on, now.lines))
+  })
+}
+
+data SentFind is Json { note: Note, received_on: Date, lines: LineCount }
+
+fn add_found(
+  caller: SignedIn<Text>,
+  request: Request,
+  id: Str,
+  sheet: SheetNumber,
+  sent: SentFind,
+) -> Response {
+  SentFind { note, received_on, lines } = sent
+  found = NewSheet { number: sheet, received_on, lines }
+  database.write(request, caller, (state, tx) => {
+    (petition, act) = access.to_change(state, tx, id, :correct)
+    correcting.add_found_sheet(edit state, id, petition, found, note, act) catch refusal {
+      fail error.conflict(code: "{refusal}")
+    }
+
+    Created(receipt(petition, sheet, received_on, lines)).respond()
   })
 }
 

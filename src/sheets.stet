@@ -14,6 +14,7 @@ const max_lines_per_petition = 100_000
 // Why a sheet can't be registered or corrected.
 pub type SheetRefusal =
   | closed
+  | not_closed
   | not_yet_received
   | before_opening
   | sheet_exists
@@ -38,6 +39,11 @@ pub fn register(edit state: State, id: Str, petition: Petition, sheet: NewSheet,
   claim validity.spares_other_petitions(old state, state, id)
 
   if not petition.takes_sheets() { fail SheetRefusal.closed }
+  add_sheet(edit state, id, petition, sheet, act)
+}
+
+// This is all of registering but the test of whether the petition is closed.
+pub fn add_sheet(edit state: State, id: Str, petition: Petition, sheet: NewSheet, act: Act) {
   check_day(petition, sheet.received_on, act.today)
   if state.lines.count_under((id, sheet.number)) > 0 { fail SheetRefusal.sheet_exists }
   check_room(state, id, sheet.lines)

@@ -88,11 +88,10 @@ fn is_redated(before: State, after: State, key: LineKey) -> Bool {
     and record.dates(key.1, later.received_on)
 }
 
-// Whether a change records that it has added this line to a sheet that was there already.
+// Whether a change records that it has added this line, and how many its sheet had before.
 fn is_added(before: State, after: State, key: LineKey) -> Bool {
-  before.lines.has((key.0, key.1, 1))
-    and new_correction(before, after, key.0) is some(record)
-    and record.adds(key.1, key.2)
+  new_correction(before, after, key.0) is some(record)
+    and record.adds(key.1, key.2, before.lines.count_under((key.0, key.1)))
 }
 
 // Whether the line's voter has a duplicate on this petition, and no line that counts.

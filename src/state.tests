@@ -218,9 +218,9 @@ test "a strike is only undone by a correction that says so" {
   expect broken_by_correcting(struck, reopened, none) == rule
 }
 
-fn amending(received_on: Str, lines: Int) -> Change {
+fn amending(received_on: Str, lines: Int, had: Int = 1) -> Change {
   :sheet(
-    SheetFacts { received_on: date("2027-02-10"), lines: 1 },
+    SheetFacts { received_on: date("2027-02-10"), lines: had },
     SheetFacts { received_on: date(received_on), lines },
   )
 }
@@ -238,6 +238,22 @@ test "a correction only adds the lines that it says, to a sheet that a closed pe
     expect broken is none
   } else {
     expect broken == "a closed petition loses no lines, and gains only a correction's"
+  }
+}
+
+test "a closed petition only gains a sheet on the officer's record that it had no lines" {
+  var before = with_lines([new_line()])
+  before.petitions.put("p", petition().closed(date("2027-03-06")))
+  (role, sheet, number) = each((2, 2, 1), (1, 2, 1), (2, 2, 3), (2, 1, 2))
+  broken = broken_rule(before, "officer", role, state => {
+    state.lines.put(("p", sheet, number), new_line())
+    state.corrections.put(("p", 0), record_of(amending("2027-02-10", 2, had: 0), sheet))
+  })
+
+  expect broken == match (role, sheet, number) {
+    (2, 2, 1) => none
+    (1, _, _) => Text("a correction names its officer, and is never changed or lost")
+    else => Text("a closed petition loses no lines, and gains only a correction's")
   }
 }
 

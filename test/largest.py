@@ -149,6 +149,16 @@ def run():
     correct(SHEETS, lines=LINES)
     assert register(SHEETS + 1, expect=(409,))["error"] == "too_many_lines"
 
+    # So can a sheet that's found after closing.
+    def find(number, lines, expect):
+        sent = {"note": LONGEST_NOTE, "received_on": RECEIVED, "lines": lines}
+        return call(officer, "POST", f"{path}/sheets/{number}/found", sent, expect)
+
+    call(officer, "DELETE", f"{path}/sheets/{SHEETS}")
+    call(officer, "POST", f"{path}/close")
+    timed("find a sheet", lambda: find(SHEETS, LINES, expect=(201,)))
+    assert find(SHEETS + 1, 1, expect=(409,))["error"] == "too_many_lines"
+
     # Each signer has a line, voter 1 has as many again, and the rest are as long as can be.
     def enter(at):
         line = f"{path}/sheets/{at // LINES + 1}/lines/{at % LINES + 1}"
@@ -203,7 +213,7 @@ def run():
         page = call(organizer["token"], "GET", f"{path}/corrections?from={cursor}")
         return len(page["corrections"]) + (count_corrections(page["next"]) if "next" in page else 0)
 
-    assert timed("list the corrections", count_corrections) == 1_004
+    assert timed("list the corrections", count_corrections) == 1_005
 
     # One account's downloads can't pile up, or keep anyone else's from starting.
     def begin_download(token):
