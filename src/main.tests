@@ -2052,6 +2052,52 @@ test "a found sheet has registering's limits, and is then like any other" with s
   })
 }
 
+fn start_as(officer: Str) {
+  start(["OFFICER_NAME={officer}", "OFFICER_PASSWORD={officer} password"])
+}
+
+test "a start that adds an officer takes the earlier one's rights away" with scenarios {
+  with_server(() => {
+    town = past_deadline(threshold: 2, lines: 1)
+    expect town.officer.put("/voters/1", anna).status() == 200
+    start([])
+    expect town.officer.get("/voters/1").status() == 200
+
+    // A name that has been used adds nobody.
+    for name in ["second", "officer"] {
+      start_as(name)
+      for (client, expected) in [
+        (town.officer, [403, 403, 404]),
+        (log_in("officer"), [403, 403, 404]),
+        (log_in("second"), [200, 200, 204]),
+      ] {
+        replies = [
+          client.get("/voters/1"),
+          client.put("/voters/1", anna),
+          client.post("{town.path}/close", ""),
+        ]
+        expect replies.map(reply => reply.status()) == expected
+      }
+
+      expect town.carl.get("/voters/1").body == anna
+    }
+  })
+}
+
+test "what a replaced officer did stands, but they can't have its reply again" with scenarios {
+  with_server(() => {
+    town = with_four_voters(threshold: 1, lines: 1)
+    _ = town.enter(1, 1, by_anna)
+    repeating = town.officer.with_header("idempotency-key", "the same request")
+    expect repeating.post("{town.path}/certificate", "").status() == 201
+    issued = town.olga.get("{town.path}/certificate").body
+
+    start_as("second")
+    expect refusal(repeating.post("{town.path}/certificate", "")) == "409 already_done"
+    expect town.olga.get("{town.path}/certificate").body == issued
+  })
+}
+
 // The model below has two sheets of three lines. Sheet 1 came before Lea's 18th birthday and before
 // the day on which Anna may turn out to have left, and sheet 2 came after both.
 type Spot = Int where 0 <= it < 6
