@@ -2764,3 +2764,79 @@ test "an organizer can't tell what's on the roll, on other petitions or in a cle
   secret = each(Secret.all)
   for at, reply in seen_by_olga(secret) { expect reply == usual[at] }
 }
+
+// The status of each route's reply.
+fn rights_of(client: TestClient, town: Commune) -> List<Int> {
+  olga = id_of("olga")
+  replies = try_every_route(client, [town.path]) + [
+    client.put("/voters/1", anna),
+    client.post("/voters", batch([numbered(1, anna)])),
+    client.put("/clerks/{olga}", ""),
+    client.delete("/clerks/{olga}"),
+    client.post("/petitions", terms(1, olga)),
+  ]
+  replies.map(reply => reply.status())
+}
+
+type OfficerName = officer | second | third | carl | olga
+type Starts = List<OfficerName> where it.size <= 4
+
+test "whatever names it's started with, only the officer who was added last has any rights" (
+  starts: Starts,
+) with scenarios {
+  set_time_limit(120s)
+  with_server(() => {
+    town = past_deadline(threshold: 1, lines: 1)
+    strangers = rights_of(sign_up("sven"), town)
+    var used: List<OfficerName> = [:carl, :olga, :officer]
+    var officers: List<TestClient> = [town.officer]
+    for name in starts {
+      start_as(name.name)
+      if not used.has(name) {
+        used.push(name)
+        officers.push(log_in(name.name))
+      }
+
+      for replaced in officers[..officers.size - 1] {
+        expect rights_of(replaced, town) == strangers
+      }
+
+      for at, client in [officers[officers.size - 1], town.carl, town.olga] {
+        expect client.put("/voters/1", anna).status() == if at == 0 { 200 } else { 403 }
+      }
+
+      expect town.carl.get("/voters/1").status() == 200
+    }
+  })
+}
+
+test "whatever fails as an officer is replaced, there's just one" with scenarios {
+  with_server(() => {
+    first = log_in("officer")
+    simulate(() => start_as("second"))
+    expect first.put("/voters/1", anna).status() == 403
+    expect log_in("second").put("/voters/1", anna).status() == 200
+  })
+}
+
+// An earlier version added officers and removed none.
+fn main_after_earlier_version() -> u8 {
+  with saved_state.Store = database.open() {
+    members.add_admin_from_env("EXTRA_NAME", "EXTRA_PASSWORD", database, access.officer_role)
+  } catch e {
+    panic("{e}")
+  }
+
+  main()
+}
+
+test "several earlier officers keep their rights until a new one is added" with scenarios {
+  settings = ["OFFICER_NAME=officer", "OFFICER_PASSWORD=officer password"]
+  scenarios.run(main_after_earlier_version, settings: settings, () => {
+    start(["EXTRA_NAME=second", "EXTRA_PASSWORD=second password"])
+    officers = [log_in("officer"), log_in("second")]
+    for officer in officers { expect officer.put("/voters/1", anna).status() == 200 }
+    start_as("third")
+    for officer in officers { expect officer.put("/voters/1", anna).status() == 403 }
+  })
+}
