@@ -27,6 +27,7 @@
 13. A review or a ruling never names a voter whose birthday differs from the one that its sender
     relied on.
 14. A closed petition gains a line only on the officer's record.
+15. A replaced officer keeps none of an officer's rights.
 
 ## Other rules
 - No review, appeal or entry can lower the lower total or raise the upper one. New facts can: a
@@ -122,6 +123,8 @@
 - A petition's terms and organizers can't be changed, and closing it can't be undone.
 - A success may be certified before the deadline, and that closes the petition.
 - One account can download eight certificates at once, and gets 429 for more.
+- A replaced officer's account stays, with no rights, and can be made a clerk or an organizer. If an
+  earlier version left several officers, they all stay until a start adds a new one.
 - Accounts can't be deleted, and there's no way to reset a password.
 - A petition takes 100,000 lines and 100 organizers, a sheet 100 lines, and a voter 100 periods. A
   name or an address takes 200 bytes, and a note 1,000.

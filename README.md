@@ -12,7 +12,14 @@ mistake in a line or a sheet, on a record that the organizers can read. NOTES.md
     OFFICER_NAME=officer OFFICER_PASSWORD='a long password' tmp/main
 
 It listens on `HOST` and `PORT` (127.0.0.1:8080), and keeps its data in the folder `DATA` (data/).
-Officers are made only by those two settings. This takes a petition from start to finish:
+
+Officers are made only by those two settings. A start with a name that no account has adds that
+officer, and in the same change every earlier officer loses their rights. What they did stands,
+including the clerks whom they appointed. **That's also the remedy for a stolen password:** restart with
+a new name and password. A start that adds nobody changes nothing, as when the name is taken or the
+disk is full, so check that the new officer can log in and read the roll.
+
+This takes a petition from start to finish:
 
 ```sh
 api() { curl -s "127.0.0.1:${PORT:-8080}$3" -X "$2" -H "Authorization: Bearer $1" --json "${4:-}"; echo; }
@@ -207,6 +214,8 @@ decide it.
 - That valid requests are accepted, and which of the staff may do what. A plain model of two
   petitions and three voters predicts each refusal, line, note, correction, total and certificate
   (src/model.tests).
+- That a replaced officer gets from each route what a stranger does, and that replacing them is saved
+  whole.
 - That an organizer learns nothing from a write, nothing of other petitions from their own, and
   nothing of a clerk's doubt.
 - Races, and surviving crashes. test/largest.py runs 250,000 voters and 100,000 lines through the

@@ -1,7 +1,8 @@
-// Signing up, logging in and appointing clerks. Accounts are never deleted, since the record names
-// who decided what.
+// Signing up, logging in, and appointing the officer and clerks. Accounts are never deleted, since
+// the record names who decided what.
 import server/http { Anyone, NoLimit, Request, Response, SignedIn, Staff }
 import server/members
+import server/saved_state { Tx }
 import server/verbs { Verbs }
 import ./access
 import ./state { database }
@@ -43,8 +44,31 @@ fn dismiss_clerk(caller: Staff<Text>, request: Request, id: Str) -> Response {
 fn set_role(caller: Staff<Text>, request: Request, id: Str, role: Int) -> Response {
   access.permit_officer(caller)
   database.write(request, caller, (_, tx) => {
-    members.set_role(edit tx, id, role, members.as_staff(caller), database)
-    if role == access.no_role { tx.withhold_stored_responses(id) }
+    give_role(edit tx, id, role, members.as_staff(caller))
     http.empty(204)
   })
+}
+
+// Adds the officer whom the settings name, unless that name has been used. Every earlier officer
+// loses their rights in the same change.
+pub fn add_officer() {
+  members.add_admin_from_env_with(
+    "OFFICER_NAME",
+    "OFFICER_PASSWORD",
+    database,
+    access.officer_role,
+    (draft, added) => {
+      for member in draft.tx.members.list().items {
+        if member.role == access.officer_role and member.id != added.id {
+          // No account outranks an officer, so this is on the word of whoever starts the server.
+          give_role(edit draft.tx, member.id, access.no_role, members.allowed_by_app())
+        }
+      }
+    },
+  )
+}
+
+fn give_role(edit tx: Tx, id: Str, role: Int, permission: members.Permission) {
+  members.set_role(edit tx, id, role, permission, database)
+  if role == access.no_role { tx.withhold_stored_responses(id) }
 }

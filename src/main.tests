@@ -2093,7 +2093,7 @@ test "what a replaced officer did stands, but they can't have its reply again" w
     issued = town.olga.get("{town.path}/certificate").body
 
     start_as("second")
-    expect refusal(repeating.post("{town.path}/certificate", "")) == "409 already_done"
+    expect refusal(repeating.post("{town.path}/certificate", "")) == "409 role_lowered"
     expect town.olga.get("{town.path}/certificate").body == issued
   })
 }
@@ -2814,6 +2814,12 @@ test "whatever fails as an officer is replaced, there's just one" with scenarios
   with_server(() => {
     first = log_in("officer")
     simulate(() => start_as("second"))
+
+    // A start that can't save the new officer adds nobody, and serves anyway.
+    is_added =
+      anonymous().post("/login", "name=second&password=second+password", :form).status() == 200
+    expect first.put("/voters/1", anna).status() == if is_added { 403 } else { 200 }
+    if not is_added { start([]) }
     expect first.put("/voters/1", anna).status() == 403
     expect log_in("second").put("/voters/1", anna).status() == 200
   })
