@@ -88,7 +88,14 @@ def run():
     timed("strike", lambda: call(officer, "POST", f"{line(0)}/strike", {"note": "forged"}))
     assert_in_review(AT_ONCE - 1)
 
+    # Each signer gets a second record, so only the lines that fit voter 1 stay theirs.
     in_parallel(name_first_voter, range(1, AT_ONCE))
+    doubles = [{**voter(i + 1), "id": 3_000_000 + i} for i in range(1_000)]
+    timed("import better fits", lambda: import_voters(doubles))
+    others = [at for at in range(AT_ONCE) if at % 1_000]
+    assert_in_review(len(others))
+
+    in_parallel(name_first_voter, others)
     timed("replace the record", lambda: import_voters([voter(1, born="1985-11-30")]))
     assert_in_review(AT_ONCE - 1)
 
