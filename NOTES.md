@@ -1,9 +1,8 @@
 # Notes
 
 ## Open questions
-- Should a clerk be able to confirm lines that they entered themselves? The ticket lets any clerk
-  confirm each of a sheet's clear lines, but rule 5 forbids that for their own. Rule 5 is kept: the
-  request succeeds, and those lines stay in `in_review` for another clerk to confirm.
+- Should there be a way to list the clerks? What a replaced officer did stands, so a clerk whom a thief
+  appointed with a stolen password keeps their rights, and no route tells the new officer of them.
 
 ## Rules that must always hold
 1. No voter is counted twice on one petition.
@@ -79,6 +78,8 @@
   with no letters or digits isn't shared. A line that's confirmed already stays so.
 - Confirming a sheet reviews its clear lines in order, naming each one's first match, even on a
   closed petition. A certified petition is refused before a sheet that doesn't exist.
+- A clerk can't confirm the lines that they entered. The request succeeds, and those lines stay in
+  `in_review` for another clerk.
 - When a voter's record changes, the lines that are tied to them are judged again, even after an
   appeal. A new rejection gets a new time for appeal, and an automatic match that no longer fits
   goes to review, which ends any appeal. A match is automatic until a review or an upheld appeal
