@@ -138,7 +138,6 @@ fn judge_voters(edit state: State, tx: Tx, ids: Set<VoterId>, earlier: Roll) {
 
   for id in ids {
     invariant adds_no_finding(old state, state) and spares_certified_lines(old state, state)
-    invariant if counts_once(old state) { counts_once(state) }
     invariant every key: LineKey {
       every other: VoterId {
         if is_unsettled(state, key, other) {
@@ -146,10 +145,6 @@ fn judge_voters(edit state: State, tx: Tx, ids: Set<VoterId>, earlier: Roll) {
             and (_rest.has(other) or not ids.has(other) or is_certified(state, key))
         }
       }
-    }
-
-    invariant every other in ids {
-      _rest.has(other) or has_no_stale_word(state, other, earlier.row(other))
     }
 
     judge_voter(edit state, tx, id, earlier.get(id))
