@@ -74,8 +74,9 @@
   no doubt, and its first likely match just then has its date of birth, scores at least 80, and
   leads any second by at least 10. A sheet's correction that leaves it in review leaves it clear.
 - A line isn't clear if its first match has a twin: another voter with that date of birth, who shares
-  a surname or an address with them in any period of either record, compared as in matching. So one
-  with no letters or digits isn't shared. A line that's confirmed already stays so.
+  a surname or an address with them in any period of either record, compared as in matching. A
+  surname or an address such as "?", with no letters or digits, is like no other. A line that's
+  confirmed already stays so.
 - Confirming a sheet reviews its clear lines in order, naming each one's first match, even on a
   closed petition. A certified petition is refused before a sheet that doesn't exist.
 - A clerk can't confirm the lines that they entered. The request succeeds, and those lines stay in
@@ -100,9 +101,9 @@
 - When a record is added or changed so that a `not_on_roll` line fits it exactly and didn't before,
   the line goes to review. That ends any appeal, even a decided one, and holds on a closed petition
   too. Other defects stand.
-- So does any line that comes to fit a record exactly while it's tied to another voter whom it doesn't
-  fit exactly, whether it's counted, a duplicate, or rejected for age or residence. Only then are
-  voters' lines judged again, and do duplicates step in.
+- The same goes for a line that comes to fit a record exactly while it's tied to another voter whom it
+  doesn't fit exactly, whether it's counted, a duplicate, or rejected for age or residence. Only then
+  are voters' lines judged again, and do duplicates step in.
 - An import is one change: what a line fits is judged by the roll before and after all of it, so the
   order of its records makes no difference.
 - An appeal can't overrule the roll. The officer corrects the roll if it's wrong. A ruling can't be

@@ -99,8 +99,8 @@ sending go unnoticed,** such as a corrected entry, or a record that's replaced b
 
 A `not_on_roll` line goes back to review when a record is added or changed so that the line comes to
 fit it exactly. So does a line that's tied to another voter whom it doesn't fit exactly. **A rough fit
-reopens nothing.** Such a line stays rejected, or stays with the other voter, unless it's appealed in
-time or the officer reopens it.
+reopens nothing.** Such a line stays rejected, or even counted for the other voter, unless the officer
+reopens it or a rejection is appealed in time.
 
 A line is clear if it has no doubt, has been in review ever since it was entered and hasn't been
 reopened, and its first likely match has its date of birth, scores at least 80 and leads any second by
@@ -197,9 +197,9 @@ inputs, and sends what they return, is only tested. "The rules" are those in NOT
 
 **Checked on every change,** which is refused otherwise: only an officer changes the roll, or opens or
 closes a petition. The rules that are proved for every route are checked too, apart from those on
-whose line it is, on `not_on_roll` lines, on a sheet's lines sharing its day, and on a certificate's
-totals and outcome. For a line in review, the check is only that the clerk who entered it doesn't
-decide it.
+whose line it is, on lines that come to fit a record, on a sheet's lines sharing its day, and on a
+certificate's totals and outcome. For a line in review, the check is only that the clerk who entered it
+doesn't decide it.
 
 **Only tested:**
 - Matching: what fits exactly, which names are the same, that only one voter fits, the scores, and
