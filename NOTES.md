@@ -109,7 +109,8 @@
 - An appeal can't overrule the roll. The officer corrects the roll if it's wrong. A ruling can't be
   appealed, even if it leaves the line a duplicate.
 - A change to the roll, a strike or a correction that judges or reopens some 20,000 lines can get
-  413 or 422, and saves nothing. An import then has to be sent in smaller batches.
+  413 or 422, and saves nothing. For another voter's lines that it comes to fit, that's some 13,000.
+  An import then has to be sent in smaller batches.
 - Confirming can get 422, and saves nothing, if each of a full sheet's lines shares its date of birth
   with some 5,000 voters, or its surname or address with voters of some 50,000 different given names.
   Such lines have to be reviewed singly.
