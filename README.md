@@ -16,8 +16,10 @@ It listens on `HOST` and `PORT` (127.0.0.1:8080), and keeps its data in the fold
 Officers are made only by those two settings. A start with a name that no account has adds that
 officer, and in the same change every earlier officer loses their rights. What they did stands,
 including the clerks whom they appointed. **That's also the remedy for a stolen password:** restart with
-a new name and password. A start that adds nobody changes nothing, as when the name is taken or the
-disk is full, so check that the new officer can log in and read the roll.
+a new name and password. But any clerks whom the thief appointed keep their rights, and they can't be
+listed, since no route lists the clerks or turns an id into a name. A start that adds nobody changes
+nothing, as when the name is taken or the disk is full, so check that the new officer can log in and
+read the roll.
 
 This takes a petition from start to finish:
 

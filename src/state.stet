@@ -265,7 +265,7 @@ pub State is saved_state.Stored {
       // So the day that rule 2 goes by is the sheet's, as corrected, and is in time.
       proved require if validity.follows_sheets(before) { validity.follows_sheets(after) }
 
-      // This is rule 10.
+      // This is rule 5.
       proved require validity.waits_for_review(before, after, tx.user_id, tx.role)
 
       // These are about what the roll said before the change, which isn't kept.
