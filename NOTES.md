@@ -107,18 +107,16 @@ These are the ones that neither SPEC.md nor README.md gives.
 - A line that becomes valid counts at once if its voter isn't counted just then, even ahead of a
   duplicate that was waiting, and even if it was once appealed as a duplicate. Otherwise it's a
   duplicate, and keeps any appeal that's pending.
-- Changes to the roll that were saved before lines were reopened for them reopen nothing, since the
-  earlier records aren't kept. So rule 8 doesn't cover those changes, and a line whose signer was
-  added then stays rejected, or stays with another voter, unless the officer reopens it.
 
 ### Sizes
 - A petition takes 100,000 lines and 100 organizers, a sheet 100 lines, and a voter 100 periods. A name
   or an address takes 200 bytes, and a note 1,000.
-- A record of over 64 KiB can only be sent as an import.
+- An import takes 2 MB, and gets 413 for more. A record of over 64 KiB can only be sent as an import.
 - A change to the roll, a strike or a correction that judges or reopens some 20,000 lines can get 413
   or 422, and saves nothing. For another voter's lines that it comes to fit, that's some 13,000. An
   import then has to be sent in smaller batches.
 - Confirming can get 422, and saves nothing, if each of a full sheet's lines shares its date of birth
   with some 5,000 voters, or its surname or address with voters of some 50,000 different given names.
-  Such lines have to be reviewed singly.
+  It also does with 250,000 voters who have only 100 surnames, and 12 periods each. Such lines have to
+  be reviewed singly.
 - One account can download eight certificates at once, and gets 429 for more.

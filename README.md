@@ -111,12 +111,24 @@ has ever shared a surname or an address with them. Confirming names that match a
 match can still be wrong,** as for a voter's twin who isn't on the roll. So the clerk still has to read
 the sheet.
 
+## Known limits
+
+- One person who has two numbers on the roll can count twice.
+- Failure can be certified straight after a strike, or after a sheet is corrected to a late day, so
+  the organizers may have no time to object.
+- Organizers don't see changes to the roll, even one that decides the result.
+- A time for appeal runs on while the service is down.
+- Matching drops the vowel signs of Indian scripts, so it takes कमला (Kamala) for कमल (Kamal).
+- Wrong answers that an earlier version saved stay, unless the officer reopens those lines. For
+  example, a change to the roll that reopened nothing then reopens nothing now.
+
+NOTES.md gives the limits on sizes.
+
 ## What's proved, checked and tested
 
 The proofs have three limits in common:
 - They're about numbers on the roll, and not people. That a line is matched to its real signer isn't
-  proved, so someone can count twice if they have two records, or if a line of theirs is taken for
-  their twin's. REVIEWS.md has examples.
+  proved, so someone can count twice if a line of theirs is taken for their twin's.
 - They trust the store to keep what it's given.
 - They don't promise an answer. A request can still panic, or run out of time or memory, and it then
   saves nothing.
@@ -149,7 +161,7 @@ The proofs have three limits in common:
   didn't enter it has reviewed it, even if its sheet is made late and then put in time.
 
 For who is counted and for a sheet's day, the proof is that no change breaks the rule. So it covers
-data that began empty under this version. Nothing checks all that an earlier version saved.
+data that began empty under this version.
 
 **Proved of the functions that the routes call.** That a route passes them the right caller, day and
 inputs, and sends what they return, is only tested. "The rules" are those in NOTES.md.
