@@ -1,6 +1,6 @@
 // These tests run the real server on a simulated network, disk and clock. Each begins on
 // 2027-03-01.
-import json
+import json { Json }
 import random
 import tasks
 import time { Date }
@@ -10,6 +10,9 @@ import server/scenarios {
   Reply, TestClient, anonymous, as_user, day, kill, power_loss, start, wait,
 }
 import ./model as plain
+import ./scenes/people {
+  Period, Voter, anna, anna_verena, batch, daniela, eva, hans, lea, manuela, mia, nina, urs,
+}
 
 fn with_server(scene: fn()) {
   officer = ["OFFICER_NAME=officer", "OFFICER_PASSWORD=officer password"]
@@ -35,25 +38,23 @@ fn new_clerk(officer: TestClient, name: Str) -> TestClient {
   clerk
 }
 
-const anna = `{"born":"1980-05-17","periods":[{"from":"2001-01-01","surname":"Müller","given_name":"Anna","address":"Bahnhofstrasse 1"}]}`
-
 test "only the officer changes the roll" with scenarios {
   with_server(() => {
-    expect anonymous().put("/voters/1", anna).status() == 401
-    expect sign_up("olga").put("/voters/1", anna).status() == 403
-    expect log_in("officer").put("/voters/1", anna).body == anna
+    expect anonymous().put("/voters/1", anna.body()).status() == 401
+    expect sign_up("olga").put("/voters/1", anna.body()).status() == 403
+    expect log_in("officer").put("/voters/1", anna.body()).body
+      == `{"born":"1980-05-17","periods":[{"from":"1980-05-17","surname":"Müller","given_name":"Anna","address":"Bahnhofstrasse 1"}]}`
   })
 }
 
 test "a voter's periods have to make sense" with scenarios {
   with_server(() => {
     officer = log_in("officer")
-    overlapping = `}, {"from":"2010-01-01","surname":"Meier","given_name":"Anna","address":"Au 1"}]`
     for bad in [
-      anna.replace(`}]`, overlapping),
-      anna.replace(`"from"`, `"until":"2000-12-31","from"`),
-      anna.replace("Müller", " "),
-      anna.replace("1980-05-17", "1981-02-29"),
+      Voter { ..anna.changed("2010-01-01", "Meier", "Au 1"), until: none }.body(),
+      Voter { ..anna, until: "1980-05-16" }.body(),
+      Voter { ..anna, surname: " " }.body(),
+      Voter { ..anna, born: "1981-02-29", from: "2001-01-01" }.body(),
       `{"born":"1980-05-17","periods":[]}`,
     ] {
       expect officer.put("/voters/1", bad).status() == 400
@@ -65,8 +66,9 @@ test "a clerk can look a voter up, until they're dismissed" with scenarios {
   with_server(() => {
     officer = log_in("officer")
     (clerk, stranger) = (new_clerk(officer, "carl"), sign_up("olga"))
-    expect officer.put("/voters/1", anna).status() == 200
-    expect clerk.get("/voters/1").body == anna
+    record = Voter { ..anna, from: "2001-01-01" }.body()
+    expect officer.put("/voters/1", record).status() == 200
+    expect clerk.get("/voters/1").body == record
     expect clerk.get("/voters/2").status() == 404
     expect clerk.get("/voters/1/eligibility?on=2001-01-01").body == `{"is_eligible":true}`
     expect clerk.get("/voters/1/eligibility?on=2000-12-31").text_at("reason") == "not_resident"
@@ -76,7 +78,7 @@ test "a clerk can look a voter up, until they're dismissed" with scenarios {
     expect stranger.get("/voters?surname=Mueller").status() == 403
     expect stranger.get("/voters/1").status() == 403
 
-    expect clerk.put("/voters/1", anna).status() == 403
+    expect clerk.put("/voters/1", anna.body()).status() == 403
     expect clerk.put("/clerks/{id_of("olga")}", "").status() == 403
     expect officer.put("/clerks/{id_of("officer")}", "").status() == 403
     expect officer.delete("/clerks/{id_of("carl")}").status() == 204
@@ -84,16 +86,12 @@ test "a clerk can look a voter up, until they're dismissed" with scenarios {
   })
 }
 
-fn numbered(id: Int, voter: Str) -> Text { `{"id":` + "{id}," + voter[1..] }
-
-fn batch(voters: [Text]) -> Text { `{"voters":[` + voters.join(",") + "]}" }
-
 test "the officer imports voters and records their moves" with scenarios {
   with_server(() => {
     officer = log_in("officer")
-    expect officer.post("/voters", batch([numbered(1, anna), numbered(1, anna)])).status() == 400
-    expect officer.post("/voters", batch([numbered(1, anna), numbered(2, anna)])).status() == 204
-    expect officer.get("/voters/2").body == anna
+    expect officer.post("/voters", batch([(1, anna), (1, anna)])).status() == 400
+    expect officer.post("/voters", batch([(1, anna), (2, anna)])).status() == 204
+    expect officer.get("/voters/2").body == anna.body()
 
     expect officer.post("/voters/1/moves", `{"on":"2027-02-01"}`).status() == 400
     moved = officer.post("/voters/1/moves", `{"on":"2027-02-01","to":"Seeweg 3"}`)
@@ -157,6 +155,22 @@ fn commune(threshold: Int = 2) -> Commune {
   Commune { officer, carl, dora, olga, path: "/petitions/{id}" }
 }
 
+fn Commune.put_voter(self, id: Int, voter: Voter) {
+  expect @officer.put("/voters/{id}", voter.body()).status() == 200
+}
+
+fn Commune.import_voters(self, voters: [(Int, Voter)]) {
+  expect @officer.post("/voters", batch(voters)).status() == 204
+}
+
+// With no address, they leave the roll.
+fn Commune.move(self, id: Int, on: Str, to: Text? = none) -> Reply {
+  @officer.post("/voters/{id}/moves", json.encode(SentMove { on, to }))
+}
+
+data SentMove { on: Text, to: Text? }
+SentMove is Json { writes_null = true }
+
 fn sheet(number: Int, lines: Int, received_on: Str = "2027-02-10") -> Text {
   json.object().put("number", number).put("received_on", received_on).put("lines", lines).finish()
 }
@@ -202,8 +216,6 @@ test "a clerk can't work on a petition that they organize" with scenarios {
   })
 }
 
-const lea = `{"born":"2009-02-15","periods":[{"from":"2009-02-15","surname":"Frei","given_name":"Lea","address":"Au 2"}]}`
-
 const by_anna =
   `{"surname":"Mueller","given_name":"Anna","born":"1980-05-17","address":"Bahnhofstr. 1"}`
 
@@ -213,7 +225,7 @@ const smudged = `{"surname":"Miller","given_name":"A.","born":"1980-05-17"}`
 // Anna is voter 1, and Lea, who came of age on 2027-02-15, is voter 2.
 fn commune_with_voters(threshold: Int = 2) -> Commune {
   town = commune(threshold)
-  expect town.officer.post("/voters", batch([numbered(1, anna), numbered(2, lea)])).status() == 204
+  town.import_voters([(1, anna), (2, lea)])
   town
 }
 
@@ -256,7 +268,7 @@ test "an exact match is decided at once, and anything doubtful goes to review" w
 test "eligibility is judged on the day that the sheet was received" with scenarios {
   with_server(() => {
     town = commune_with_voters()
-    _ = town.officer.post("/voters/1/moves", `{"on":"2027-02-15","to":null}`)
+    _ = town.move(1, "2027-02-15")
     _ = town.register(1, 2, "2027-02-14")
     _ = town.register(2, 2, "2027-02-15")
     expect verdict(town.enter(1, 1, by_lea)) == "appealable: under_age"
@@ -391,7 +403,7 @@ fn Commune.appeal(self, sheet_number: Int, number: Int) -> Reply {
   @olga.post("{@line(sheet_number, number)}/appeal", `{"note":"Please look again."}`)
 }
 
-data SentNaming is json.Json { voter: Int, born: Text? = none, note: Text? = none }
+data SentNaming is Json { voter: Int, born: Text? = none, note: Text? = none }
 
 fn Commune.uphold(self, sheet_number: Int, number: Int, voter: Int, born: Text? = none) -> Reply {
   ruling = json.encode(SentNaming { voter, born, note: "Confirmed in person." })
@@ -456,12 +468,12 @@ test "each petition has its own time for appeal, after an entry, a review or a c
       _ = town.enter(1, 2, smudged)
       _ = town.review(1, 2, `{"defect":"blank"}`)
       expect verdict(town.enter(1, 3, by_anna)) == "counted"
-      _ = town.officer.post("/voters/1/moves", `{"on":"2027-02-01","to":null}`)
+      _ = town.move(1, "2027-02-01")
       for number in 1..=3 {
         expect town.olga.get(town.line(1, number)).text_at("appeal_by") == last_day
       }
 
-      _ = town.officer.put("/voters/1", anna)
+      town.put_voter(1, anna)
     }
   })
 }
@@ -510,18 +522,18 @@ test "a move that's reported late changes the lines that came after it" with sce
     }
 
     wait(day * 2)
-    expect town.officer.post("/voters/1/moves", `{"on":"2027-02-15","to":null}`).status() == 200
+    expect town.move(1, "2027-02-15").status() == 200
     for number in 1..=2 { expect town.verdict(1, number) == "appealable: not_resident" }
     expect town.verdict(2, 1) == "counted"
 
     // The new rejection has its own time for appeal, which an unrelated change doesn't extend.
     wait(day * 2)
-    expect town.officer.post("/voters/1/moves", `{"on":"2027-03-04","to":"Au 9"}`).status() == 200
+    expect town.move(1, "2027-03-04", "Au 9").status() == 200
     expect town.olga.get(town.line(1, 1)).text_at("appeal_by") == "2027-03-13"
 
     // It turns out that she never left.
     _ = town.appeal(1, 2)
-    expect town.officer.put("/voters/1", anna).status() == 200
+    town.put_voter(1, anna)
     expect town.verdict(1, 1) == "appealable: duplicate"
     expect town.verdict(1, 2) == "under_appeal: duplicate" and town.verdict(2, 1) == "counted"
   })
@@ -534,9 +546,7 @@ test "an automatic match goes to review if its voter's record no longer fits" wi
     _ = town.enter(1, 1, by_anna)
     _ = town.enter(1, 2, smudged)
     _ = town.review(1, 2, `{"voter":1}`)
-    expect town.officer.post("/voters", batch([numbered(1, anna.replace("Bahnhof", "See"))]))
-        .status()
-      == 204
+    town.import_voters([(1, Voter { ..anna, address: "Seestrasse 1" })])
     expect town.verdict(1, 1) == "in_review" and town.verdict(1, 2) == "counted"
   })
 }
@@ -546,15 +556,13 @@ test "an appeal doesn't confirm an automatic match, so one signer can't count as
   with_server(() => {
     // Anna's details were imported under the number of Hans, and with a wrong day of leaving.
     town = commune()
-    _ = town.officer.put("/voters/1", anna.replace(`"from"`, `"until":"2020-01-01","from"`))
+    town.put_voter(1, Voter { ..anna, until: "2020-01-01" })
     _ = town.register(1, 2)
     _ = town.enter(1, 1, by_anna)
     expect verdict(town.appeal(1, 1)) == "under_appeal: not_resident"
     if each(false, true) { _ = town.dismiss(1, 1) }
 
-    hans = anna.replace("Anna", "Hans")
-    expect town.officer.post("/voters", batch([numbered(1, hans), numbered(2, anna)])).status()
-      == 204
+    town.import_voters([(1, Voter { ..anna, given_name: "Hans" }), (2, anna)])
     expect verdict(town.enter(1, 2, by_anna)) == "counted"
     expect town.totals() == "1 to 2, undecided"
     expect town.verdict(1, 1) == "in_review"
@@ -661,7 +669,7 @@ test "a certificate gives a reason for every line that isn't counted, and never 
       expect refused.text_at("error") == "certified"
     }
 
-    expect town.officer.post("/voters/1/moves", `{"on":"2027-01-01","to":null}`).status() == 200
+    expect town.move(1, "2027-01-01").status() == 200
     wait(day * 20)
     power_loss()
     start([])
@@ -731,7 +739,6 @@ fn past_deadline(threshold: Int, lines: Int) -> Commune {
   town
 }
 
-const nina = `{"born":"1990-01-01","periods":[{"from":"2001-01-01","surname":"Neu","given_name":"Nina","address":"Au 9"}]}`
 const by_nina = `{"surname":"Neu","given_name":"Nina","born":"1990-01-01","address":"Au 9"}`
 const not_on_roll = `{"defect":"not_on_roll"}`
 
@@ -754,7 +761,7 @@ test "a line that wasn't on the roll goes to review when its signer is added" wi
     _ = town.close()
     expect town.totals() == "0 to 0, failed"
 
-    expect town.officer.put("/voters/9", nina).status() == 200
+    town.put_voter(9, nina)
     town.expect_reopened(1, "roll_changed")
     expect town.totals() == "0 to 1, undecided" and town.certify().status() == 409
     _ = town.review(1, 1, `{"voter":9}`)
@@ -771,14 +778,14 @@ test "a line is reopened only if it was not on the roll, and has just come to fi
       _ = town.review(1, at + 1, if at == 1 { `{"defect":"not_own_hand"}` } else { not_on_roll })
     }
 
-    expect town.officer.post("/voters", batch([numbered(9, nina)])).status() == 204
+    town.import_voters([(9, nina)])
     town.expect_reopened(1, "roll_changed")
     expect town.verdict(1, 2) == "appealable: not_own_hand"
     expect town.verdict(1, 3) == "appealable: not_on_roll"
     expect verdict(town.review(1, 1, not_on_roll)) == "appealable: not_on_roll"
 
     before = town.olga.get("{town.path}/lines").body
-    expect town.officer.post("/voters/9/moves", `{"on":"2026-12-10","to":"Au 10"}`).status() == 200
+    expect town.move(9, "2026-12-10", "Au 10").status() == 200
     expect town.olga.get("{town.path}/lines").body == before
   })
 }
@@ -793,7 +800,7 @@ test "any route reopens a line that comes to fit, whatever its appeal, unless it
     certified = town.officer.post("/petitions", terms(2, id_of("olga"))).text_at("id")
     done = Commune { ..town, path: "/petitions/{certified}" }
     _ = done.register(1, 1)
-    _ = town.officer.put("/voters/9", nina.replace("Au 9", "Au 1"))
+    town.put_voter(9, Voter { ..nina, address: "Au 1" })
     for petition in [town, done] {
       _ = petition.enter(1, 1, by_nina.replace("Neu", "NEU."))
       _ = petition.review(1, 1, not_on_roll)
@@ -807,10 +814,10 @@ test "any route reopens a line that comes to fit, whatever its appeal, unless it
     expect done.certify().status() == 201
     issued = done.olga.get("{done.path}/certificate").body
 
-    _ = match each(RollRoute.all) {
-      :put => town.officer.put("/voters/9", nina)
-      :batch => town.officer.post("/voters", batch([numbered(8, nina), numbered(9, nina)]))
-      :move => town.officer.post("/voters/9/moves", `{"on":"2026-11-20","to":"Au 9"}`)
+    match each(RollRoute.all) {
+      :put => town.put_voter(9, nina)
+      :batch => town.import_voters([(8, nina), (9, nina)])
+      :move => expect town.move(9, "2026-11-20", "Au 9").status() == 200
     }
 
     town.expect_reopened(1, "roll_changed")
@@ -818,12 +825,10 @@ test "any route reopens a line that comes to fit, whatever its appeal, unless it
   })
 }
 
-const eva = `{"born":"1975-01-01","periods":[{"from":"2001-01-01","surname":"Frei","given_name":"Eva","address":"Au 2"}]}`
-
 // Line 1 of two counts for Anna, who is voter 1, on the second clerk's word.
 fn with_anna_named() -> Commune {
   town = past_deadline(threshold: 2, lines: 2)
-  _ = town.officer.put("/voters/1", anna)
+  town.put_voter(1, anna)
   _ = town.enter(1, 1, by_anna.replace("Anna", "A."))
   expect verdict(town.review(1, 1, `{"voter":1}`)) == "counted"
   town
@@ -832,8 +837,8 @@ fn with_anna_named() -> Commune {
 test "a reviewed line doesn't count for whoever takes over its voter's number" with scenarios {
   with_server(() => {
     town = with_anna_named()
-    _ = town.officer.put("/voters/1", eva)
-    _ = town.officer.put("/voters/2", anna)
+    town.put_voter(1, eva)
+    town.put_voter(2, anna)
     expect verdict(town.enter(1, 2, by_anna)) == "counted"
     expect town.totals() == "1 to 2, undecided"
     town.expect_reopened(1, "roll_changed")
@@ -846,21 +851,19 @@ test "a reviewed line outlasts a move or an added name, but not its voter's birt
     with scenarios {
   with_server(() => {
     town = with_anna_named()
-    as_keller = `,"until":"2026-12-10"},{"from":"2026-12-10","surname":"Keller","given_name":"Anna","address":"Seeweg 3"}]`
-    married = anna.replace("Müller", "Mueller").replace("}]", as_keller)
-    for record in [married, married.replace("Bahnhofstrasse", "Au")] {
-      expect town.officer.put("/voters/1", record).status() == 200
+    married = Voter { ..anna, surname: "Mueller" }.changed("2026-12-10", "Keller", "Seeweg 3")
+    for record in [married, Voter { ..married, address: "Au 1" }] {
+      town.put_voter(1, record)
       expect town.verdict(1, 1) == "counted"
     }
 
-    with_berta = married.replace(`"Keller","given_name":"Anna"`, `"Keller","given_name":"Berta"`)
-    _ = town.officer.put(
-      "/voters/1",
+    town.put_voter(
+      1,
       each(
-        married.replace("1980-05-17", "1980-05-18"),
-        married.replace("Mueller", "Keller"),
-        Text(anna),
-        with_berta,
+        Voter { ..married, born: "1980-05-18" },
+        Voter { ..married, surname: "Keller" },
+        anna,
+        Voter { ..married, later: [Period { ..married.later[0], given_name: "Berta" }] },
       ),
     )
     town.expect_reopened(1, "roll_changed")
@@ -870,7 +873,7 @@ test "a reviewed line outlasts a move or an added name, but not its voter's birt
 test "a line that was rejected or upheld on a person's word is reopened too" with scenarios {
   with_server(() => {
     town = past_deadline(threshold: 2, lines: 4)
-    _ = town.officer.put("/voters/1", anna)
+    town.put_voter(1, anna)
     for number in 1..=4 { _ = town.enter(1, number, smudged) }
     _ = town.review(1, 1, `{"defect":"unidentifiable"}`)
     _ = town.appeal(1, 1)
@@ -878,11 +881,9 @@ test "a line that was rejected or upheld on a person's word is reopened too" wit
     for number in 2..=4 { _ = town.review(1, number, `{"voter":1}`) }
     _ = town.appeal(1, 2)
     _ = town.strike(1, 4)
-    if each(false, true) {
-      _ = town.officer.post("/voters/1/moves", `{"on":"2026-11-20","to":null}`)
-    }
+    if each(false, true) { _ = town.move(1, "2026-11-20") }
 
-    _ = town.officer.post("/voters", batch([numbered(1, eva)]))
+    town.import_voters([(1, eva)])
     for number in 1..=3 { town.expect_reopened(number, "roll_changed") }
     expect town.verdict(1, 4) == "excluded: struck_out"
   })
@@ -892,7 +893,7 @@ test "a reviewed line that fits the new record exactly is an automatic match fro
     with scenarios {
   with_server(() => {
     town = past_deadline(threshold: 2, lines: 2)
-    _ = town.officer.put("/voters/1", anna.replace("1980", "1981"))
+    town.put_voter(1, Voter { ..anna, born: "1981-05-17" })
     for number in 1..=2 {
       _ = town.enter(1, number, by_anna)
       _ = town.review(1, number, `{"voter":1,"born":"1981-05-17","note":"The roll has a slip."}`)
@@ -900,32 +901,30 @@ test "a reviewed line that fits the new record exactly is an automatic match fro
 
     before = town.olga.get("{town.path}/lines").body
     wait(day)
-    _ = town.officer.put("/voters/1", anna)
+    town.put_voter(1, anna)
     expect town.olga.get("{town.path}/lines").body == before
 
     // A person's word would outlast another address, and does once it's given again.
-    _ = town.officer.put("/voters/1", anna.replace("Bahnhofstrasse", "Au"))
+    town.put_voter(1, Voter { ..anna, address: "Au 1" })
     for number in 1..=2 { town.expect_reopened(number, "roll_changed") }
     _ = town.review(1, 1, `{"voter":1}`)
-    _ = town.officer.put("/voters/1", anna.replace("Bahnhofstrasse", "Seeweg"))
+    town.put_voter(1, Voter { ..anna, address: "Seeweg 1" })
     expect town.verdict(1, 1) == "counted"
   })
 }
 
-const father = `{"born":"1950-02-03","periods":[{"from":"2001-01-01","surname":"Meier","given_name":"Hans","address":"Au 2"}]}`
-const by_father = `{"surname":"Meier","given_name":"Hans","born":"1950-02-03","address":"Au 2"}`
+const by_hans = `{"surname":"Meier","given_name":"Hans","born":"1950-02-03","address":"Au 2"}`
 
-// The father is voter 3, and counted by line 1. His son is voter 4, and counted by line 3. Line 2
-// could be either's, and is under appeal as the father's duplicate.
+// Hans is voter 3, and counted by line 1. His son and namesake is voter 4, and counted by line 3.
+// Line 2 could be either's, and is under appeal as the father's duplicate.
 fn with_disputed_duplicate(lines: Int) -> Commune {
   town = past_deadline(threshold: 2, lines)
-  son = father.replace("1950-02-03", "1985-11-30")
-  _ = town.officer.post("/voters", batch([numbered(3, father), numbered(4, son)]))
-  _ = town.enter(1, 1, by_father)
-  _ = town.enter(1, 2, by_father.replace(`"born":"1950-02-03",`, ""))
+  town.import_voters([(3, hans), (4, Voter { ..hans, born: "1985-11-30" })])
+  _ = town.enter(1, 1, by_hans)
+  _ = town.enter(1, 2, by_hans.replace(`"born":"1950-02-03",`, ""))
   _ = town.review(1, 2, `{"voter":3,"born":"1950-02-03"}`)
   expect verdict(town.appeal(1, 2)) == "under_appeal: duplicate"
-  _ = town.enter(1, 3, by_father.replace("1950-02-03", "1985-11-30"))
+  _ = town.enter(1, 3, by_hans.replace("1950-02-03", "1985-11-30"))
   town
 }
 
@@ -947,7 +946,7 @@ test "a duplicate that nobody disputes steps in, and the disputed one goes on wa
     with scenarios {
   with_server(() => {
     town = with_disputed_duplicate(lines: 4)
-    _ = town.enter(1, 4, by_father)
+    _ = town.enter(1, 4, by_hans)
     if each(false, true) {
       _ = town.appeal(1, 4)
       _ = town.dismiss(1, 4)
@@ -968,7 +967,7 @@ test "every disputed duplicate goes to review if the roll takes the counted line
     _ = town.enter(1, 4, smudged)
     _ = town.review(1, 4, `{"voter":3,"born":"1950-02-03"}`)
     _ = town.appeal(1, 4)
-    _ = town.officer.put("/voters/3", father.replace("Au 2", "Au 3"))
+    town.put_voter(3, Voter { ..hans, address: "Au 3" })
     for number in [2, 4] { town.expect_reopened(number, "counted_line_lost") }
     town.expect_reopened(1, "roll_changed")
   })
@@ -982,7 +981,7 @@ test "a disputed duplicate goes to review if a late move makes the counted line 
     _ = town.register(2, 1, "2027-02-20")
     for number in [2, 1] { _ = town.enter(number, 1, by_anna) }
     _ = town.appeal(1, 1)
-    _ = town.officer.post("/voters/1/moves", `{"on":"2027-02-15","to":null}`)
+    _ = town.move(1, "2027-02-15")
     expect town.verdict(2, 1) == "appealable: not_resident"
     town.expect_reopened(1, "counted_line_lost")
   })
@@ -990,7 +989,7 @@ test "a disputed duplicate goes to review if a late move makes the counted line 
 
 const by_eva = `{"surname":"Frei","given_name":"Eva","born":"1975-01-01","address":"Au 2"}`
 
-data Notes is json.Json { note: Text?, appeal_note: Text? }
+data Notes is Json { note: Text?, appeal_note: Text? }
 
 fn notes_in(line: Str) -> (Text?, Text?) {
   found = json.decode<Notes>(line) catch e { panic("{e}") }
@@ -1001,7 +1000,7 @@ test "a line shows the office's note, and the organizer's apart while it's under
     with scenarios {
   with_server(() => {
     town = past_deadline(threshold: 1, lines: 2)
-    _ = town.officer.put("/voters/1", anna)
+    town.put_voter(1, anna)
     _ = town.enter(1, 1, by_anna)
     _ = town.enter(1, 2, by_eva.replace("}", `,"doubt":"Same hand?"}`))
     _ = town.review(1, 2, `{"defect":"not_own_hand","note":"Same hand as line 1."}`)
@@ -1030,15 +1029,15 @@ test "a line shows the office's note, and the organizer's apart while it's under
 test "the grounds of an appeal are shown for just as long as it's pending" with scenarios {
   with_server(() => {
     town = past_deadline(threshold: 1, lines: 2)
-    _ = town.officer.put("/voters/1", anna)
+    town.put_voter(1, anna)
     for number in 1..=2 { _ = town.enter(1, number, by_anna) }
     expect notes_in(town.appeal(1, 2).body) == (none, "Please look again.")
 
-    _ = town.officer.post("/voters/1/moves", `{"on":"2026-11-20","to":null}`)
+    _ = town.move(1, "2026-11-20")
     expect town.verdict(1, 2) == "under_appeal: not_resident"
     expect notes_in(town.olga.get(town.line(1, 2)).body) == (none, "Please look again.")
 
-    _ = town.officer.put("/voters/1", eva)
+    town.put_voter(1, eva)
     expect notes_in(town.olga.get(town.line(1, 2)).body) == (none, none)
     _ = town.review(1, 2, not_on_roll)
     again = town.olga.post("{town.line(1, 2)}/appeal", `{"note":"She lives here."}`)
@@ -1050,7 +1049,7 @@ test "a search shows the best ten likely matches" with scenarios {
   with_server(() => {
     officer = log_in("officer")
     for id in 1..=12 {
-      record = father.replace("1950", "{1950 + id}").replace("Au 2", "Au {id}")
+      record = Voter { ..hans, born: "{1950 + id}-02-03", address: "Au {id}" }.body()
       expect officer.put("/voters/{id}", record).status() == 200
     }
 
@@ -1073,7 +1072,7 @@ test "of a late signer and a certificate of failure, whichever comes first stand
     wait(day * 11)
     statuses = simulate(only: [], () => {
       tasks.map_index(2, i => if i == 0 {
-        town.officer.put("/voters/9", nina).status()
+        town.officer.put("/voters/9", nina.body()).status()
       } else {
         town.certify().status()
       })
@@ -1084,22 +1083,13 @@ test "of a late signer and a certificate of failure, whichever comes first stand
   })
 }
 
-const by_young_lea = `{"surname":"Jung","given_name":"Lea","born":"2008-12-02","address":"Au 5"}`
+const by_mia = `{"surname":"Jung","given_name":"Mia","born":"2008-12-02","address":"Au 5"}`
 const by_urs = `{"surname":"Huber","given_name":"Urs","born":"1970-01-01","address":"Au 1"}`
 
-// Voters 1 to 4 are Anna, Eva, Lea, who came of age on 2026-12-02, and Urs, who left a day later.
+// Voters 1 to 4 are Anna, Eva, Mia, who came of age on 2026-12-02, and Urs, who left a day later.
 fn with_four_voters(threshold: Int, lines: Int) -> Commune {
   town = past_deadline(threshold, lines)
-  records = [
-    `{"born":"1980-05-17","periods":[{"from":"1980-05-17","surname":"Müller","given_name":"Anna","address":"Bahnhofstrasse 1"}]}`,
-    `{"born":"1975-01-01","periods":[{"from":"1975-01-01","surname":"Frei","given_name":"Eva","address":"Au 2"}]}`,
-    `{"born":"2008-12-02","periods":[{"from":"2008-12-02","surname":"Jung","given_name":"Lea","address":"Au 5"}]}`,
-    `{"born":"1970-01-01","periods":[{"from":"1970-01-01","until":"2026-12-03","surname":"Huber","given_name":"Urs","address":"Au 1"}]}`,
-  ]
-  for at, record in records {
-    expect town.officer.put("/voters/{at + 1}", record).status() == 200
-  }
-
+  town.import_voters([(1, anna), (2, eva), (3, mia), (4, urs)])
   town
 }
 
@@ -1242,9 +1232,9 @@ test "a late signer reopens a line by its corrected entry, and not its first" wi
     _ = town.review(1, 1, not_on_roll)
     _ = town.reopen(1, 1, by_nina)
     _ = town.review(1, 1, not_on_roll)
-    _ = town.officer.put("/voters/2", eva)
+    town.put_voter(2, eva)
     expect town.verdict(1, 1) == "appealable: not_on_roll"
-    _ = town.officer.put("/voters/9", nina)
+    town.put_voter(9, nina)
     town.expect_reopened(1, "roll_changed")
   })
 }
@@ -1369,7 +1359,7 @@ fn Commune.notes(self, sheet_number: Int, number: Int) -> (Text?, Text?) {
 test "a sheet's lines are judged again on its corrected day" with scenarios {
   with_server(() => {
     town = with_four_voters(threshold: 3, lines: 3)
-    expect verdict(town.enter(1, 1, by_young_lea)) == "appealable: under_age"
+    expect verdict(town.enter(1, 1, by_mia)) == "appealable: under_age"
     expect verdict(town.enter(1, 2, by_urs)) == "counted"
     _ = town.enter(1, 3, by_eva.replace("}", `,"doubt":"Same hand?"}`))
     _ = town.review(1, 3, `{"defect":"not_own_hand","note":"Same hand."}`)
@@ -1494,34 +1484,27 @@ test "lines that are added with a new day are registered with that day" with sce
   })
 }
 
-fn born_at(id: Int, surname: Str, given_name: Str, born: Str, address: Str) -> Text {
-  period = json.object()
-    .put("from", born)
-    .put("surname", surname)
-    .put("given_name", given_name)
-    .put("address", address)
-    .finish()
-  numbered(id, `{"born":"` + born + `","periods":[` + period + "]}")
-}
-
-fn anna_verena(born: Str) -> Text {
-  born_at(1, "Müller", "Anna Verena", born, "Bahnhofstrasse 1")
-}
-
 // Carl has entered these on sheet 1, which has room for `more`. Anna's line now scores only 80.
 fn with_eight_voters(entries: [Str], more: Int = 0) -> Commune {
   town = past_deadline(threshold: 2, lines: entries.size + more)
-  voters = [
-    anna_verena("1980-05-17"),
-    born_at(2, "Meier-Keller", "Ruth", "1951-02-03", "Seeweg 3a"),
-    born_at(3, "Jung", "Lea", "2008-12-02", "Au 5"),
-    born_at(4, "Frei", "Eva", "1975-01-01", "Au 2"),
-    born_at(5, "Rossi", "Daniela", "1990-03-04", "Au 7"),
-    born_at(6, "Rossi", "Manuela", "1990-03-04", "Au 7"),
-    born_at(7, "Roth", "Tim", "1995-06-07", "Au 9"),
-    born_at(8, "Roth", "Tim", "1965-06-07", "Au 9"),
-  ]
-  expect town.officer.post("/voters", batch(voters)).status() == 204
+  ruth = Voter {
+    surname: "Meier-Keller",
+    given_name: "Ruth",
+    born: "1951-02-03",
+    address: "Seeweg 3a",
+  }
+
+  tim = Voter { surname: "Roth", given_name: "Tim", born: "1995-06-07", address: "Au 9" }
+  town.import_voters([
+    (1, anna_verena),
+    (2, ruth),
+    (3, mia),
+    (4, eva),
+    (5, daniela),
+    (6, manuela),
+    (7, tim),
+    (8, Voter { ..tim, born: "1965-06-07" }),
+  ])
   for at, written in entries { expect town.enter(1, at + 1, written).status() == 200 }
   town
 }
@@ -1601,7 +1584,7 @@ test "a confirmed line is judged like any reviewed line, even once the petition 
     town = with_eight_voters([
       by_anna,
       by_anna,
-      `{"surname":"Jung","given_name":"Lea","born":"2008-12-02"}`,
+      `{"surname":"Jung","given_name":"Mia","born":"2008-12-02"}`,
     ])
 
     _ = town.register(2, 1, "2026-12-01")
@@ -1628,7 +1611,7 @@ test "a line that was reopened, or has come back to review, isn't clear" with sc
     expect decided(town.confirm(1)) == "1 counted; [2]"
 
     for born in ["1980-05-18", "1980-05-17"] {
-      expect town.officer.post("/voters", batch([anna_verena(born)])).status() == 204
+      town.import_voters([(1, Voter { ..anna_verena, born })])
       expect town.verdict(1, 1) == "in_review"
     }
 
@@ -1676,15 +1659,10 @@ test "only a clerk confirms a sheet, if it exists and the petition isn't certifi
   })
 }
 
-fn Commune.import_voters(self, voters: [Text]) {
-  expect @officer.post("/voters", batch(voters)).status() == 204
-}
-
 test "a line isn't confirmed for the twin of someone who left out a given name" with scenarios {
   with_server(() => {
     town = past_deadline(threshold: 2, lines: 2)
-    anja = born_at(2, "Müller", "Anja", "1980-05-17", "Bahnhofstrasse 1")
-    town.import_voters([anna_verena("1980-05-17"), anja])
+    town.import_voters([(1, anna_verena), (2, Voter { ..anna, given_name: "Anja" })])
     expect verdict(town.enter(1, 1, by_anna.replace("Anna", "Anna Verena"))) == "counted"
     _ = town.enter(1, 2, by_anna)
     expect town.scores(2) == [92, 80]
@@ -1698,15 +1676,18 @@ test "a line isn't clear if its match shares a birthday and a surname or an addr
     with scenarios {
   with_server(() => {
     town = past_deadline(threshold: 2, lines: 1)
-    moved = `,"until":"2010-01-01"},{"from":"2010-01-01","surname":"Keller","given_name":"Urs","address":"Seeweg 3"}]`
+    unrelated = Voter { surname: "Keller", given_name: "Urs", born: anna.born, address: "Seeweg 3" }
     (other, is_clear) = each(
-      (born_at(2, "Mueller", "Urs", "1980-05-17", "Seeweg 3"), false),
-      (born_at(2, "Keller", "Urs", "1980-05-17", "Bahnhofstr. 1").replace("}]", moved), false),
-      (born_at(2, "Keller", "Urs", "1980-05-17", "Seeweg 3"), true),
-      (born_at(2, "Müller", "Urs", "1980-05-18", "Bahnhofstrasse 1"), true),
+      (Voter { ..unrelated, surname: "Mueller" }, false),
+      (
+        Voter { ..unrelated, address: "Bahnhofstr. 1" }.changed("2010-01-01", "Keller", "Seeweg 3"),
+        false,
+      ),
+      (unrelated, true),
+      (Voter { ..anna, given_name: "Urs", born: "1980-05-18" }, true),
     )
 
-    town.import_voters([anna_verena("1980-05-17"), other])
+    town.import_voters([(1, anna_verena), (2, other)])
     _ = town.enter(1, 1, by_anna)
     expect decided(town.confirm(1)) == if is_clear { "1 counted; []" } else { "; [1]" }
     if is_clear {
@@ -1719,7 +1700,7 @@ test "a confirmed line stays so when its voter's twin is added" with scenarios {
   with_server(() => {
     town = with_eight_voters([by_anna])
     expect decided(town.confirm(1)) == "1 counted; []"
-    town.import_voters([born_at(9, "Müller", "Anja", "1980-05-17", "Bahnhofstrasse 1")])
+    town.import_voters([(9, Voter { ..anna, given_name: "Anja" })])
     expect town.verdict(1, 1) == "counted"
   })
 }
@@ -1730,7 +1711,7 @@ test "a review or a ruling doesn't count for a record that was replaced after it
     with scenarios {
   with_server(() => {
     town = past_deadline(threshold: 2, lines: 2)
-    town.import_voters([numbered(1, anna)])
+    town.import_voters([(1, anna)])
     _ = town.enter(1, 1, by_anna.replace("Anna", "A."))
     is_appealed = each(false, true)
     if is_appealed {
@@ -1738,7 +1719,7 @@ test "a review or a ruling doesn't count for a record that was replaced after it
       _ = town.appeal(1, 1)
     }
 
-    town.import_voters([numbered(1, eva), numbered(2, anna)])
+    town.import_voters([(1, eva), (2, anna)])
     (sender, step) = if is_appealed { (town.officer, "uphold") } else { (town.dora, "review") }
     (path, before) = ("{town.line(1, 1)}/{step}", town.dora.get(town.line(1, 1)).body)
     for sent in [`{"voter":1,"note":"Hers."}`, `{"voter":1,"born":"1980-05-17","note":"Hers."}`] {
@@ -1798,10 +1779,6 @@ test "so does a ruling, whose other refusals come first" with scenarios {
   })
 }
 
-fn rossi(id: Int, given_name: Str, address: Str = "Au 7") -> Text {
-  born_at(id, "Rossi", given_name, "1990-03-04", address)
-}
-
 fn by_rossi(given_name: Str) -> Text {
   `{"surname":"Rossi","given_name":"` + given_name + `","born":"1990-03-04","address":"Au 7"}`
 }
@@ -1810,7 +1787,7 @@ fn by_rossi(given_name: Str) -> Text {
 // one more.
 fn taken_for_daniela(given_names: [Str]) -> Commune {
   town = past_deadline(threshold: 2, lines: given_names.size + 1)
-  town.import_voters([rossi(5, "Daniela")])
+  town.import_voters([(5, daniela)])
   for at, given_name in given_names { _ = town.enter(1, at + 1, by_rossi(given_name)) }
   expect town.confirm(1).int_at("confirmed.size") == given_names.size
   town
@@ -1819,7 +1796,7 @@ fn taken_for_daniela(given_names: [Str]) -> Commune {
 test "a line that was taken for a twin's goes to review when its signer is added" with scenarios {
   with_server(() => {
     town = taken_for_daniela(["Manuela"])
-    town.import_voters([rossi(6, "Manuela")])
+    town.import_voters([(6, manuela)])
     expect verdict(town.enter(1, 2, by_rossi("Manuela"))) == "counted"
     expect town.totals() == "1 to 2, undecided"
     town.expect_reopened(1, "roll_changed")
@@ -1835,10 +1812,10 @@ test "only a new exact fit reopens another voter's lines, and duplicates then st
     expect verdict(town.enter(1, 3, by_rossi("Daniela"))) == "appealable: duplicate"
     expect town.close().status() == 204
     var before = town.olga.get("{town.path}/lines").body
-    town.import_voters([rossi(6, "Manuela Maria")])
+    town.import_voters([(6, Voter { ..manuela, given_name: "Manuela Maria" })])
     expect town.olga.get("{town.path}/lines").body == before
 
-    town.import_voters([rossi(6, "Manuela")])
+    town.import_voters([(6, manuela)])
     for number in 1..=2 {
       expect town.actions(1, number) == "registered entered reviewed roll_changed"
       town.expect_reopened(number, "roll_changed")
@@ -1847,7 +1824,7 @@ test "only a new exact fit reopens another voter's lines, and duplicates then st
     expect town.verdict(1, 3) == "counted" and town.totals() == "1 to 3, undecided"
     expect town.review(1, 1, `{"voter":5}`).int_at("duplicate_of.line") == 3
     before = town.olga.get("{town.path}/lines").body
-    expect town.officer.post("/voters/6/moves", `{"on":"2026-12-10","to":"Au 8"}`).status() == 200
+    expect town.move(6, "2026-12-10", "Au 8").status() == 200
     expect town.olga.get("{town.path}/lines").body == before
   })
 }
@@ -1859,8 +1836,8 @@ test "any route reopens another voter's line, whatever its appeal, unless it's c
     certified = town.officer.post("/petitions", terms(1, id_of("olga"))).text_at("id")
     done = Commune { ..town, path: "/petitions/{certified}" }
     _ = done.register(1, 1)
-    _ = town.officer.post("/voters/2/moves", `{"on":"2026-11-20","to":null}`)
-    _ = town.officer.put("/voters/9", nina.replace("Au 9", "Au 1"))
+    _ = town.move(2, "2026-11-20")
+    town.put_voter(9, Voter { ..nina, address: "Au 1" })
 
     // These are counted, a duplicate, not resident and under age.
     namings = [(1, "1980-05-17"), (1, "1980-05-17"), (2, "1975-01-01"), (3, "2008-12-02")]
@@ -1880,10 +1857,10 @@ test "any route reopens another voter's line, whatever its appeal, unless it's c
     }
 
     if appeal is :lapsed { wait(day * 11) }
-    _ = match each(RollRoute.all) {
-      :put => town.officer.put("/voters/9", nina)
-      :batch => town.officer.post("/voters", batch([numbered(8, nina), numbered(9, nina)]))
-      :move => town.officer.post("/voters/9/moves", `{"on":"2026-11-20","to":"Au 9"}`)
+    match each(RollRoute.all) {
+      :put => town.put_voter(9, nina)
+      :batch => town.import_voters([(8, nina), (9, nina)])
+      :move => expect town.move(9, "2026-11-20", "Au 9").status() == 200
     }
 
     for number in 1..=4 { town.expect_reopened(number, "roll_changed") }
@@ -1895,42 +1872,36 @@ test "a line that fits its own voter exactly stays, unless the same import ends 
     with scenarios {
   with_server(() => {
     town = past_deadline(threshold: 1, lines: 1)
-    town.import_voters([rossi(5, "Daniela")])
+    town.import_voters([(5, daniela)])
     _ = town.enter(1, 1, by_rossi("Daniela").replace("}", `,"doubt":"Same hand?"}`))
     _ = town.review(1, 1, `{"voter":5}`)
-    town.import_voters([rossi(6, "Daniela")])
+    town.import_voters([(6, daniela)])
     expect town.verdict(1, 1) == "counted"
 
-    records = [rossi(7, "Daniela"), rossi(5, "Daniela", "Au 8")]
+    records: List<(Int, Voter)> = [(7, daniela), (5, Voter { ..daniela, address: "Au 8" })]
     town.import_voters(if each(false, true) { records.reversed() } else { records })
     town.expect_reopened(1, "roll_changed")
   })
 }
 
 // One of three sisters who were born on the same day, as a line or the roll may have her.
-data Sister { given_name: Text, address: Text }
-
-fn draw_sister(edit rng: random.Rng) -> Sister {
-  Sister {
+fn draw_sister(edit rng: random.Rng) -> Voter {
+  Voter {
+    ..daniela,
     given_name: ["Daniela", "Manuela", "Gabriela"][rng.below(3)],
     address: ["Au 7", "Au 8"][rng.below(2)],
   }
 }
 
 // Imports some of voters 1 to 5, in any order, and some as having left. Returns the roll.
-fn Commune.import_sisters(
-  self,
-  edit rng: random.Rng,
-  earlier: Map<Int, Sister>,
-) -> Map<Int, Sister> {
-  var ids: List<Int> = [1, 2, 3, 4, 5], later = copy earlier, records = List<Text>()
+fn Commune.import_sisters(self, edit rng: random.Rng, earlier: Map<Int, Voter>) -> Map<Int, Voter> {
+  var ids: List<Int> = [1, 2, 3, 4, 5], later = copy earlier, records = List<(Int, Voter)>()
   rng.shuffle(edit ids)
   for id in ids[..1 + rng.below(4)] {
     var sister = draw_sister(edit rng)
     if earlier.get(id) is some(known) and rng.below(4) > 0 { sister.given_name = known.given_name }
-    record = rossi(id, sister.given_name, sister.address)
     has_left = rng.below(4) == 0
-    records.push(if has_left { record.replace("}]", `,"until":"2020-01-01"}]`) } else { record })
+    records.push((id, if has_left { Voter { ..sister, until: "2020-01-01" } } else { sister }))
     later[id] = sister
   }
 
@@ -2059,7 +2030,7 @@ fn start_as(officer: Str) {
 test "a start that adds an officer takes the earlier one's rights away" with scenarios {
   with_server(() => {
     town = past_deadline(threshold: 2, lines: 1)
-    expect town.officer.put("/voters/1", anna).status() == 200
+    town.put_voter(1, anna)
     start([])
     expect town.officer.get("/voters/1").status() == 200
 
@@ -2073,13 +2044,13 @@ test "a start that adds an officer takes the earlier one's rights away" with sce
       ] {
         replies = [
           client.get("/voters/1"),
-          client.put("/voters/1", anna),
+          client.put("/voters/1", anna.body()),
           client.post("{town.path}/close", ""),
         ]
         expect replies.map(reply => reply.status()) == expected
       }
 
-      expect town.carl.get("/voters/1").body == anna
+      expect town.carl.get("/voters/1").body == anna.body()
     }
   })
 }
@@ -2180,13 +2151,7 @@ fn Commune.play(self, edit model: Model, move: Move) {
       model.reopen_disputed()
     }
     :correct_roll(has_left) => {
-      record = if has_left {
-        anna.replace(`"from"`, `"until":"2027-02-15","from"`)
-      } else {
-        Text(anna)
-      }
-
-      expect @officer.put("/voters/1", record).status() == 200
+      @put_voter(1, if has_left { Voter { ..anna, until: "2027-02-15" } } else { anna })
       was_counted = not model.valid_spots(:anna).is_empty()
       model.anna_left = has_left
 
@@ -2252,23 +2217,25 @@ test "each voter with a valid line counts once, and only new facts widen the tot
 }
 
 // These compare every answer with that of the fuller model in model.tests.
-fn sent_record(person: plain.Person, record: plain.Record) -> Text {
-  periods = List.filled_by(record.surnames.size, at => {
-    var period = json.object()
-      .put("from", "{2010 + at}-01-01")
-      .put("surname", record.surnames[at])
-      .put("given_name", person.name)
-      .put("address", record.address)
-    if at + 1 < record.surnames.size {
-      period = period.put("until", "{2011 + at}-01-01")
-    } else if record.left_on is some(left) {
-      period = period.put("until", "{left}")
+fn voter_of(person: plain.Person, record: plain.Record) -> Voter {
+  first = Voter {
+    surname: record.surnames[0],
+    given_name: person.name,
+    born: "{record.born}",
+    address: record.address,
+    from: "2010-01-01",
+  }
+
+  left_on = record.left_on.map(left => "{left}")
+  match record.surnames {
+    [_] => Voter { ..first, until: left_on }
+    [_, second] => {
+      var voter = first.changed("2011-01-01", second, record.address)
+      voter.later[0].until = left_on
+      voter
     }
-
-    period.finish()
-  })
-
-  `{"born":"` + "{record.born}" + `","periods":[` + periods.join(",") + "]}"
+    else => panic("the model draws one surname or two")
+  }
 }
 
 fn sent_entry(writer: plain.Person?) -> Text {
@@ -2283,7 +2250,7 @@ fn sent_entry(writer: plain.Person?) -> Text {
 
 fn voter_id(person: plain.Person) -> Int { Int(person) + 1 }
 
-data SentAmendment is json.Json { note: Text, received_on: Date?, lines: Int? }
+data SentAmendment is Json { note: Text, received_on: Date?, lines: Int? }
 
 fn Commune.send(self, by: plain.Actor, task: plain.Task) -> Reply {
   client = match by {
@@ -2360,8 +2327,7 @@ fn compare_with_model(seed: u64) {
     usual = commune()
     var expected = plain.Model()
     for person in plain.Person.all {
-      record = sent_record(person, plain.Record { born: person.birthday() })
-      expect usual.officer.put("/voters/{voter_id(person)}", record).status() == 200
+      usual.put_voter(voter_id(person), voter_of(person, plain.Record { born: person.birthday() }))
     }
 
     towns = expected.petitions.map(petition => {
@@ -2382,10 +2348,7 @@ fn compare_with_model(seed: u64) {
             expect_confirmation(reply, number, was.petitions[at], expected.petitions[at])
           }
         }
-        :correct(person, record) => expect usual.officer.put(
-          "/voters/{voter_id(person)}",
-          sent_record(person, record),
-        ).status() == 200
+        :correct(person, record) => usual.put_voter(voter_id(person), voter_of(person, record))
         :next_day => wait(day)
         :crash => {
           power_loss()
@@ -2536,7 +2499,9 @@ test "a confirmation never outlasts a new birthday that comes at the same time" 
     statuses = simulate(only: [], () => {
       tasks.map_index(2, i => match i {
         0 => town.confirm(1).status()
-        else => town.officer.post("/voters", batch([anna_verena("1980-05-18")])).status()
+        else => town.officer.post("/voters", batch([
+          (1, Voter { ..anna_verena, born: "1980-05-18" }),
+        ])).status()
       })
     })
 
@@ -2548,12 +2513,12 @@ test "a confirmation never outlasts a new birthday that comes at the same time" 
 test "a review never counts for a record that's replaced at the same time" with scenarios {
   with_server(() => {
     town = past_deadline(threshold: 1, lines: 1)
-    town.import_voters([numbered(1, anna)])
+    town.import_voters([(1, anna)])
     _ = town.enter(1, 1, smudged)
     statuses = simulate(only: [], () => {
       tasks.map_index(2, i => match i {
         0 => town.review(1, 1, `{"voter":1}`).status()
-        else => town.officer.put("/voters/1", eva).status()
+        else => town.officer.put("/voters/1", eva.body()).status()
       })
     })
 
@@ -2566,7 +2531,7 @@ fn with_clerks(scene: fn()) {
   with_server(() => {
     officer = log_in("officer")
     for name in ["carl", "dora"] { _ = new_clerk(officer, name) }
-    _ = officer.post("/voters", batch([numbered(1, anna), numbered(2, lea)]))
+    _ = officer.post("/voters", batch([(1, anna), (2, lea)]))
     scene()
   })
 }
@@ -2608,10 +2573,11 @@ fn set_up_organizer(name: Str) -> Customer {
   _ = town.register(3, 1)
   _ = officer.delete("{town.path}/sheets/3")
 
-  _ = officer.put("/voters/2", lea)
-  moved = officer.post("/voters/2/moves", `{"on":"2027-02-25","to":"Seeweg 3"}`).body
-  _ = officer.put("/voters/2", moved)
-  _ = officer.post("/voters", batch([numbered(1, anna), numbered(2, moved)]))
+  town.put_voter(2, lea)
+  _ = town.move(2, "2027-02-25", "Seeweg 3")
+  moved = lea.changed("2027-02-25", lea.surname, "Seeweg 3")
+  town.put_voter(2, moved)
+  town.import_voters([(1, anna), (2, moved)])
 
   spare = log_in(name)
   Customer {
@@ -2648,18 +2614,13 @@ fn seen_by_olga(secret: Secret?) -> List<Text> {
   var seen = List<Text>()
   with_server(() => {
     town = commune(threshold: 1)
-    voters: List<Text> = if secret == :other_roll {
-      married = `,"until":"2027-02-25"},{"from":"2027-02-25","surname":"Keller","given_name":"Anna","address":"Au 9"}]`
-      [
-        numbered(7, anna.replace("}]", married)),
-        numbered(8, lea),
-        numbered(9, anna.replace("Müller", "Miller")),
-      ]
+    if secret == :other_roll {
+      married = anna.changed("2027-02-25", "Keller", "Au 9")
+      town.import_voters([(7, married), (8, lea), (9, Voter { ..anna, surname: "Miller" })])
     } else {
-      [numbered(1, anna), numbered(2, lea)]
+      town.import_voters([(1, anna), (2, lea)])
     }
 
-    expect town.officer.post("/voters", batch(voters)).status() == 204
     other = if secret == :other_petition {
       certify_svens_petition(town)
     } else {
@@ -2769,8 +2730,8 @@ test "an organizer can't tell what's on the roll, on other petitions or in a cle
 fn rights_of(client: TestClient, town: Commune) -> List<Int> {
   olga = id_of("olga")
   replies = try_every_route(client, [town.path]) + [
-    client.put("/voters/1", anna),
-    client.post("/voters", batch([numbered(1, anna)])),
+    client.put("/voters/1", anna.body()),
+    client.post("/voters", batch([(1, anna)])),
     client.put("/clerks/{olga}", ""),
     client.delete("/clerks/{olga}"),
     client.post("/petitions", terms(1, olga)),
@@ -2802,7 +2763,7 @@ test "whatever names it's started with, only the officer who was added last has 
       }
 
       for at, client in [officers[officers.size - 1], town.carl, town.olga] {
-        expect client.put("/voters/1", anna).status() == if at == 0 { 200 } else { 403 }
+        expect client.put("/voters/1", anna.body()).status() == if at == 0 { 200 } else { 403 }
       }
 
       expect town.carl.get("/voters/1").status() == 200
@@ -2818,10 +2779,10 @@ test "whatever fails as an officer is replaced, there's just one" with scenarios
     // A start that can't save the new officer adds nobody, and serves anyway.
     is_added =
       anonymous().post("/login", "name=second&password=second+password", :form).status() == 200
-    expect first.put("/voters/1", anna).status() == if is_added { 403 } else { 200 }
+    expect first.put("/voters/1", anna.body()).status() == if is_added { 403 } else { 200 }
     if not is_added { start([]) }
-    expect first.put("/voters/1", anna).status() == 403
-    expect log_in("second").put("/voters/1", anna).status() == 200
+    expect first.put("/voters/1", anna.body()).status() == 403
+    expect log_in("second").put("/voters/1", anna.body()).status() == 200
   })
 }
 
@@ -2841,8 +2802,8 @@ test "several earlier officers keep their rights until a new one is added" with 
   scenarios.run(main_after_earlier_version, settings: settings, () => {
     start(["EXTRA_NAME=second", "EXTRA_PASSWORD=second password"])
     officers = [log_in("officer"), log_in("second")]
-    for officer in officers { expect officer.put("/voters/1", anna).status() == 200 }
+    for officer in officers { expect officer.put("/voters/1", anna.body()).status() == 200 }
     start_as("third")
-    for officer in officers { expect officer.put("/voters/1", anna).status() == 403 }
+    for officer in officers { expect officer.put("/voters/1", anna.body()).status() == 403 }
   })
 }
