@@ -11,7 +11,8 @@ import server/scenarios {
 }
 import ./model as plain
 import ./scenes/people {
-  Period, Voter, anna, anna_verena, batch, daniela, eva, hans, lea, manuela, mia, nina, urs,
+  Entry, Period, Voter, anna, anna_verena, batch, by_anna, by_eva, by_hans, by_lea, by_mia, by_nina,
+  by_ruth, by_urs, daniela, eva, hans, lea, manuela, mia, nina, ruth, signed_by, smudged, urs,
 }
 
 fn with_server(scene: fn()) {
@@ -216,12 +217,6 @@ test "a clerk can't work on a petition that they organize" with scenarios {
   })
 }
 
-const by_anna =
-  `{"surname":"Mueller","given_name":"Anna","born":"1980-05-17","address":"Bahnhofstr. 1"}`
-
-const by_lea = `{"surname":"Frei","given_name":"Lea","born":"2009-02-15","address":"Au 2"}`
-const smudged = `{"surname":"Miller","given_name":"A.","born":"1980-05-17"}`
-
 // Anna is voter 1, and Lea, who came of age on 2027-02-15, is voter 2.
 fn commune_with_voters(threshold: Int = 2) -> Commune {
   town = commune(threshold)
@@ -233,8 +228,8 @@ fn Commune.line(self, sheet_number: Int, number: Int) -> Text {
   "{@path}/sheets/{sheet_number}/lines/{number}"
 }
 
-fn Commune.enter(self, sheet_number: Int, number: Int, written: Str) -> Reply {
-  @carl.post("{@line(sheet_number, number)}/entry", written)
+fn Commune.enter(self, sheet_number: Int, number: Int, entry: Entry) -> Reply {
+  @carl.post("{@line(sheet_number, number)}/entry", entry.body())
 }
 
 // Sums a reply about a line up as "counted", or as its standing and the reason.
@@ -251,7 +246,7 @@ test "an exact match is decided at once, and anything doubtful goes to review" w
   with_server(() => {
     town = commune_with_voters()
     _ = town.register(1, 4)
-    expect verdict(town.enter(1, 1, by_anna.replace("}", `,"doubt":"same hand as line 2"}`)))
+    expect verdict(town.enter(1, 1, Entry { ..by_anna, doubt: "same hand as line 2" }))
       == "in_review"
     expect verdict(town.enter(1, 2, smudged)) == "in_review"
     expect verdict(town.enter(1, 3, by_anna)) == "counted"
@@ -260,7 +255,7 @@ test "an exact match is decided at once, and anything doubtful goes to review" w
 
     expect town.enter(1, 3, by_lea).text_at("error") == "already_entered"
     expect town.enter(1, 5, by_lea).status() == 404
-    expect town.olga.post("{town.line(1, 1)}/entry", by_lea).status() == 403
+    expect town.olga.post("{town.line(1, 1)}/entry", by_lea.body()).status() == 403
     expect town.officer.delete("{town.path}/sheets/1").text_at("error") == "already_entered"
   })
 }
@@ -288,7 +283,10 @@ test "when two clerks enter the same voter at once, one line counts" with scenar
     _ = town.register(1, 2)
     clerks = [town.carl, town.dora]
     verdicts = simulate(only: [], () => {
-      tasks.map_index(2, i => verdict(clerks[i].post("{town.line(1, i + 1)}/entry", by_anna)))
+      tasks.map_index(
+        2,
+        i => verdict(clerks[i].post("{town.line(1, i + 1)}/entry", by_anna.body())),
+      )
     })
 
     expect verdicts.sorted() == ["appealable: duplicate", "counted"]
@@ -320,7 +318,7 @@ test "a line whose name can't be read is matched by its date of birth and addres
   with_server(() => {
     town = commune_with_voters()
     _ = town.register(1, 1)
-    expect verdict(town.enter(1, 1, `{"born":"1980-05-17","address":"Bahnhofstr. 1"}`))
+    expect verdict(town.enter(1, 1, Entry { born: by_anna.born, address: by_anna.address }))
       == "in_review"
     detail = town.dora.get(town.line(1, 1))
     expect detail.int_at("file.matches.size") == 1 and detail.int_at("file.matches.0.id") == 1
@@ -739,7 +737,6 @@ fn past_deadline(threshold: Int, lines: Int) -> Commune {
   town
 }
 
-const by_nina = `{"surname":"Neu","given_name":"Nina","born":"1990-01-01","address":"Au 9"}`
 const not_on_roll = `{"defect":"not_on_roll"}`
 
 // The line went to review by this step, and the clerk who entered it can't decide it.
@@ -773,7 +770,7 @@ test "a line is reopened only if it was not on the roll, and has just come to fi
     with scenarios {
   with_server(() => {
     town = past_deadline(threshold: 1, lines: 3)
-    for at, written in [Text(by_nina), by_nina, by_nina.replace("Nina", "N.")] {
+    for at, written in [by_nina, by_nina, Entry { ..by_nina, given_name: "N." }] {
       _ = town.enter(1, at + 1, written)
       _ = town.review(1, at + 1, if at == 1 { `{"defect":"not_own_hand"}` } else { not_on_roll })
     }
@@ -802,7 +799,7 @@ test "any route reopens a line that comes to fit, whatever its appeal, unless it
     _ = done.register(1, 1)
     town.put_voter(9, Voter { ..nina, address: "Au 1" })
     for petition in [town, done] {
-      _ = petition.enter(1, 1, by_nina.replace("Neu", "NEU."))
+      _ = petition.enter(1, 1, Entry { ..by_nina, surname: "NEU." })
       _ = petition.review(1, 1, not_on_roll)
     }
 
@@ -829,7 +826,7 @@ test "any route reopens a line that comes to fit, whatever its appeal, unless it
 fn with_anna_named() -> Commune {
   town = past_deadline(threshold: 2, lines: 2)
   town.put_voter(1, anna)
-  _ = town.enter(1, 1, by_anna.replace("Anna", "A."))
+  _ = town.enter(1, 1, Entry { ..by_anna, given_name: "A." })
   expect verdict(town.review(1, 1, `{"voter":1}`)) == "counted"
   town
 }
@@ -913,18 +910,16 @@ test "a reviewed line that fits the new record exactly is an automatic match fro
   })
 }
 
-const by_hans = `{"surname":"Meier","given_name":"Hans","born":"1950-02-03","address":"Au 2"}`
-
 // Hans is voter 3, and counted by line 1. His son and namesake is voter 4, and counted by line 3.
 // Line 2 could be either's, and is under appeal as the father's duplicate.
 fn with_disputed_duplicate(lines: Int) -> Commune {
   town = past_deadline(threshold: 2, lines)
   town.import_voters([(3, hans), (4, Voter { ..hans, born: "1985-11-30" })])
   _ = town.enter(1, 1, by_hans)
-  _ = town.enter(1, 2, by_hans.replace(`"born":"1950-02-03",`, ""))
+  _ = town.enter(1, 2, Entry { ..by_hans, born: none })
   _ = town.review(1, 2, `{"voter":3,"born":"1950-02-03"}`)
   expect verdict(town.appeal(1, 2)) == "under_appeal: duplicate"
-  _ = town.enter(1, 3, by_hans.replace("1950-02-03", "1985-11-30"))
+  _ = town.enter(1, 3, Entry { ..by_hans, born: "1985-11-30" })
   town
 }
 
@@ -987,8 +982,6 @@ test "a disputed duplicate goes to review if a late move makes the counted line 
   })
 }
 
-const by_eva = `{"surname":"Frei","given_name":"Eva","born":"1975-01-01","address":"Au 2"}`
-
 data Notes is Json { note: Text?, appeal_note: Text? }
 
 fn notes_in(line: Str) -> (Text?, Text?) {
@@ -1002,7 +995,7 @@ test "a line shows the office's note, and the organizer's apart while it's under
     town = past_deadline(threshold: 1, lines: 2)
     town.put_voter(1, anna)
     _ = town.enter(1, 1, by_anna)
-    _ = town.enter(1, 2, by_eva.replace("}", `,"doubt":"Same hand?"}`))
+    _ = town.enter(1, 2, Entry { ..by_eva, doubt: "Same hand?" })
     _ = town.review(1, 2, `{"defect":"not_own_hand","note":"Same hand as line 1."}`)
     var reply = town.olga.post("{town.line(1, 2)}/appeal", `{"note":"The clerk is wrong."}`)
     var expected: (Text?, Text?) = ("Same hand as line 1.", "The clerk is wrong.")
@@ -1083,9 +1076,6 @@ test "of a late signer and a certificate of failure, whichever comes first stand
   })
 }
 
-const by_mia = `{"surname":"Jung","given_name":"Mia","born":"2008-12-02","address":"Au 5"}`
-const by_urs = `{"surname":"Huber","given_name":"Urs","born":"1970-01-01","address":"Au 1"}`
-
 // Voters 1 to 4 are Anna, Eva, Mia, who came of age on 2026-12-02, and Urs, who left a day later.
 fn with_four_voters(threshold: Int, lines: Int) -> Commune {
   town = past_deadline(threshold, lines)
@@ -1093,8 +1083,11 @@ fn with_four_voters(threshold: Int, lines: Int) -> Commune {
   town
 }
 
-fn Commune.reopen(self, sheet_number: Int, number: Int, written: Str = "null") -> Reply {
-  sent = `{"note":"Wrong voter picked.","written":` + written + "}"
+data SentReopening { note: Text, written: Entry? }
+SentReopening is Json { writes_null = true }
+
+fn Commune.reopen(self, sheet_number: Int, number: Int, written: Entry? = none) -> Reply {
+  sent = json.encode(SentReopening { note: "Wrong voter picked.", written })
   @officer.post("{@line(sheet_number, number)}/reopen", sent)
 }
 
@@ -1115,7 +1108,7 @@ fn refusal(reply: Reply) -> Text { "{reply.status()} {reply.text_at("error")}" }
 test "the officer reopens a line whose voter was wrongly picked" with scenarios {
   with_server(() => {
     town = with_four_voters(threshold: 2, lines: 2)
-    _ = town.enter(1, 1, by_anna.replace("Anna", "A."))
+    _ = town.enter(1, 1, Entry { ..by_anna, given_name: "A." })
     _ = town.review(1, 1, `{"voter":2,"born":"1975-01-01"}`)
     expect verdict(town.enter(1, 2, by_eva)) == "appealable: duplicate"
 
@@ -1127,7 +1120,7 @@ test "the officer reopens a line whose voter was wrongly picked" with scenarios 
     _ = town.review(1, 1, `{"voter":1}`)
     expect town.totals() == "2 to 2, succeeded"
 
-    written = by_anna.replace("Anna", "A.")
+    written = Entry { ..by_anna, given_name: "A." }.body()
     listed = json.object()
         .put("at", town.dora.get(town.line(1, 1)).text_at("file.history.3.at"))
         .put("by", id_of("officer"))
@@ -1163,7 +1156,7 @@ test "a mistyped entry is corrected after its appeal is lost and the petition is
     with scenarios {
   with_server(() => {
     town = with_four_voters(threshold: 1, lines: 1)
-    _ = town.enter(1, 1, by_anna.replace("05-17", "07-15"))
+    _ = town.enter(1, 1, Entry { ..by_anna, born: "1980-07-15" })
     _ = town.review(1, 1, not_on_roll)
     _ = town.appeal(1, 1)
     _ = town.dismiss(1, 1)
@@ -1171,7 +1164,7 @@ test "a mistyped entry is corrected after its appeal is lost and the petition is
     expect town.totals() == "0 to 0, failed"
 
     reply = town.reopen(1, 1, by_anna)
-    expect verdict(reply) == "in_review" and reply.json_at("written") == by_anna
+    expect verdict(reply) == "in_review" and reply.json_at("written") == by_anna.body()
     expect town.totals() == "0 to 1, undecided"
     expect refusal(town.reopen(1, 1, by_anna)) == "409 no_change"
     listed = town.corrections()
@@ -1193,11 +1186,11 @@ test "a corrected entry has all four cells replaced, and keeps its clerk and its
     with scenarios {
   with_server(() => {
     town = with_four_voters(threshold: 1, lines: 1)
-    _ = town.enter(1, 1, by_anna.replace("}", `,"doubt":"Same hand?"}`))
+    _ = town.enter(1, 1, Entry { ..by_anna, doubt: "Same hand?" })
     expect refusal(town.reopen(1, 1)) == "409 no_change"
-    expect town.reopen(1, 1, `{"doubt":"None."}`).status() == 400
-    expect town.reopen(1, 1, `{"surname":"` + "x".repeat(201) + `"}`).status() == 400
-    expect town.reopen(1, 1, `{"surname":"Frei"}`).json_at("written")
+    expect town.reopen(1, 1, Entry { doubt: "None." }).status() == 400
+    expect town.reopen(1, 1, Entry { surname: "x".repeat(201) }).status() == 400
+    expect town.reopen(1, 1, Entry { surname: "Frei" }).json_at("written")
       == `{"surname":"Frei","given_name":"","address":""}`
     town.expect_reopened(1, "reopened")
     file = town.dora.get(town.line(1, 1))
@@ -1261,9 +1254,7 @@ test "corrections are listed in pages, oldest first" with scenarios {
   with_server(() => {
     town = past_deadline(threshold: 1, lines: 2)
     for number in 1..=2 { _ = town.enter(1, number, smudged) }
-    for at in 0..205 {
-      _ = town.reopen(1, 2 - at % 2, json.object().put("surname", "{at}").finish())
-    }
+    for at in 0..205 { _ = town.reopen(1, 2 - at % 2, Entry { surname: "{at}" }) }
 
     first = town.corrections()
     rest = town.olga.get("{town.path}/corrections?from={first.text_at("next")}")
@@ -1361,7 +1352,7 @@ test "a sheet's lines are judged again on its corrected day" with scenarios {
     town = with_four_voters(threshold: 3, lines: 3)
     expect verdict(town.enter(1, 1, by_mia)) == "appealable: under_age"
     expect verdict(town.enter(1, 2, by_urs)) == "counted"
-    _ = town.enter(1, 3, by_eva.replace("}", `,"doubt":"Same hand?"}`))
+    _ = town.enter(1, 3, Entry { ..by_eva, doubt: "Same hand?" })
     _ = town.review(1, 3, `{"defect":"not_own_hand","note":"Same hand."}`)
     _ = town.olga.post("{town.line(1, 3)}/appeal", `{"note":"It is hers."}`)
 
@@ -1389,7 +1380,7 @@ test "a line whose reason a new day leaves alone keeps its note and its time for
     _ = town.review(1, 1, `{"voter":1,"note":"It is hers."}`)
     _ = town.review(1, 2, `{"voter":3,"born":"2008-12-02","note":"Too young."}`)
     _ = town.enter(1, 3, by_anna)
-    _ = town.enter(1, 4, by_eva.replace("}", `,"doubt":"Same hand?"}`))
+    _ = town.enter(1, 4, Entry { ..by_eva, doubt: "Same hand?" })
     _ = town.enter(1, 5, by_urs)
     _ = town.strike(1, 5)
     wait(day * each(3, 11))
@@ -1418,7 +1409,7 @@ test "a sheet that proves late is excluded, and goes to review if it was in time
     for number in [1, 2, 4] { expect town.verdict(1, number) == "excluded: received_late" }
     expect town.verdict(1, 3) == "excluded: struck_out" and town.notes(1, 3) == ("forged", none)
     expect town.verdict(2, 1) == "counted" and town.totals() == "1 to 1, undecided"
-    expect town.olga.get(town.line(1, 2)).json_at("written") == by_eva
+    expect town.olga.get(town.line(1, 2)).json_at("written") == by_eva.body()
     expect refusal(town.officer.delete("{town.path}/sheets/1")) == "409 already_entered"
     for number in 1..=4 {
       expect refusal(town.reopen(1, number)) == "409 received_late"
@@ -1485,15 +1476,8 @@ test "lines that are added with a new day are registered with that day" with sce
 }
 
 // Carl has entered these on sheet 1, which has room for `more`. Anna's line now scores only 80.
-fn with_eight_voters(entries: [Str], more: Int = 0) -> Commune {
+fn with_eight_voters(entries: [Entry], more: Int = 0) -> Commune {
   town = past_deadline(threshold: 2, lines: entries.size + more)
-  ruth = Voter {
-    surname: "Meier-Keller",
-    given_name: "Ruth",
-    born: "1951-02-03",
-    address: "Seeweg 3a",
-  }
-
   tim = Voter { surname: "Roth", given_name: "Tim", born: "1995-06-07", address: "Au 9" }
   town.import_voters([
     (1, anna_verena),
@@ -1509,7 +1493,6 @@ fn with_eight_voters(entries: [Str], more: Int = 0) -> Commune {
   town
 }
 
-const by_ruth = `{"surname":"Meier","given_name":"Ruth","born":"1951-02-03","address":"Seeweg 3a"}`
 const read_through = `{"note":"Read through."}`
 
 fn Commune.confirm(self, number: Int, sent: Str = "\{}") -> Reply {
@@ -1559,12 +1542,12 @@ test "a line isn't clear with a low score, another birthday, a close second or a
     with scenarios {
   with_server(() => {
     town = with_eight_voters([
-      by_eva.replace("Eva", "E."),
-      by_eva.replace("1975-01-01", "1975-01-02"),
-      `{"surname":"Rossi","given_name":"Daniela","born":"1990-03-04"}`,
-      `{"surname":"Roth","given_name":"Tim","born":"1995-06-07"}`,
-      by_ruth.replace("}", `,"doubt":"same hand"}`),
-      `{}`,
+      Entry { ..by_eva, given_name: "E." },
+      Entry { ..by_eva, born: "1975-01-02" },
+      Entry { ..signed_by(daniela), address: none },
+      Entry { surname: "Roth", given_name: "Tim", born: "1995-06-07" },
+      Entry { ..by_ruth, doubt: "same hand" },
+      Entry {},
     ])
 
     expect [1, 2, 3, 4, 5, 6].map(number => town.scores(number))
@@ -1581,11 +1564,7 @@ test "a line isn't clear with a low score, another birthday, a close second or a
 test "a confirmed line is judged like any reviewed line, even once the petition is closed"
     with scenarios {
   with_server(() => {
-    town = with_eight_voters([
-      by_anna,
-      by_anna,
-      `{"surname":"Jung","given_name":"Mia","born":"2008-12-02"}`,
-    ])
+    town = with_eight_voters([by_anna, by_anna, Entry { ..by_mia, address: none }])
 
     _ = town.register(2, 1, "2026-12-01")
     _ = town.enter(2, 1, by_ruth)
@@ -1606,7 +1585,7 @@ test "a confirmed line is judged like any reviewed line, even once the petition 
 test "a line that was reopened, or has come back to review, isn't clear" with scenarios {
   with_server(() => {
     town = with_eight_voters([by_anna, by_ruth])
-    expect town.reopen(1, 2, by_ruth.replace("Meier", "Meier-Kellar")).status() == 200
+    expect town.reopen(1, 2, Entry { ..by_ruth, surname: "Meier-Kellar" }).status() == 200
     expect town.scores(2) == [97] and town.redate(1, "2026-12-02").status() == 200
     expect decided(town.confirm(1)) == "1 counted; [2]"
 
@@ -1635,7 +1614,7 @@ test "a line isn't clear if its sheet was late after it was entered" with scenar
 test "confirming leaves the lines that the clerk entered for another clerk" with scenarios {
   with_server(() => {
     town = with_eight_voters([by_anna], more: 1)
-    expect verdict(town.dora.post("{town.line(1, 2)}/entry", by_ruth)) == "in_review"
+    expect verdict(town.dora.post("{town.line(1, 2)}/entry", by_ruth.body())) == "in_review"
     expect decided(town.confirm(1)) == "1 counted; [2]"
     expect decided(town.carl.post("{town.path}/sheets/1/confirm", `{}`)) == "2 counted; []"
   })
@@ -1663,7 +1642,7 @@ test "a line isn't confirmed for the twin of someone who left out a given name" 
   with_server(() => {
     town = past_deadline(threshold: 2, lines: 2)
     town.import_voters([(1, anna_verena), (2, Voter { ..anna, given_name: "Anja" })])
-    expect verdict(town.enter(1, 1, by_anna.replace("Anna", "Anna Verena"))) == "counted"
+    expect verdict(town.enter(1, 1, Entry { ..by_anna, given_name: "Anna Verena" })) == "counted"
     _ = town.enter(1, 2, by_anna)
     expect town.scores(2) == [92, 80]
 
@@ -1712,7 +1691,7 @@ test "a review or a ruling doesn't count for a record that was replaced after it
   with_server(() => {
     town = past_deadline(threshold: 2, lines: 2)
     town.import_voters([(1, anna)])
-    _ = town.enter(1, 1, by_anna.replace("Anna", "A."))
+    _ = town.enter(1, 1, Entry { ..by_anna, given_name: "A." })
     is_appealed = each(false, true)
     if is_appealed {
       _ = town.review(1, 1, `{"defect":"unidentifiable"}`)
@@ -1736,8 +1715,8 @@ test "a review or a ruling doesn't count for a record that was replaced after it
 // Line 1 is Anna's with no date of birth, and line 2 is Eva's with a wrong one.
 fn with_unhelpful_birthdays() -> Commune {
   town = with_four_voters(threshold: 2, lines: 2)
-  _ = town.enter(1, 1, by_anna.replace(`"born":"1980-05-17",`, ""))
-  _ = town.enter(1, 2, by_eva.replace("1975-01-01", "1975-01-02"))
+  _ = town.enter(1, 1, Entry { ..by_anna, born: none })
+  _ = town.enter(1, 2, Entry { ..by_eva, born: "1975-01-02" })
   town
 }
 
@@ -1779,25 +1758,21 @@ test "so does a ruling, whose other refusals come first" with scenarios {
   })
 }
 
-fn by_rossi(given_name: Str) -> Text {
-  `{"surname":"Rossi","given_name":"` + given_name + `","born":"1990-03-04","address":"Au 7"}`
-}
-
-// Only Daniela is on the roll, as voter 5. These lines are confirmed as hers, and there's room for
-// one more.
-fn taken_for_daniela(given_names: [Str]) -> Commune {
-  town = past_deadline(threshold: 2, lines: given_names.size + 1)
+// Only Daniela is on the roll, as voter 5. These people's lines are confirmed as hers, and there's
+// room for one more.
+fn taken_for_daniela(signers: [Voter]) -> Commune {
+  town = past_deadline(threshold: 2, lines: signers.size + 1)
   town.import_voters([(5, daniela)])
-  for at, given_name in given_names { _ = town.enter(1, at + 1, by_rossi(given_name)) }
-  expect town.confirm(1).int_at("confirmed.size") == given_names.size
+  for at, signer in signers { _ = town.enter(1, at + 1, signed_by(signer)) }
+  expect town.confirm(1).int_at("confirmed.size") == signers.size
   town
 }
 
 test "a line that was taken for a twin's goes to review when its signer is added" with scenarios {
   with_server(() => {
-    town = taken_for_daniela(["Manuela"])
+    town = taken_for_daniela([manuela])
     town.import_voters([(6, manuela)])
-    expect verdict(town.enter(1, 2, by_rossi("Manuela"))) == "counted"
+    expect verdict(town.enter(1, 2, signed_by(manuela))) == "counted"
     expect town.totals() == "1 to 2, undecided"
     town.expect_reopened(1, "roll_changed")
     expect decided(town.confirm(1)) == "; [1]"
@@ -1808,8 +1783,8 @@ test "a line that was taken for a twin's goes to review when its signer is added
 test "only a new exact fit reopens another voter's lines, and duplicates then step in"
     with scenarios {
   with_server(() => {
-    town = taken_for_daniela(["Manuela", "Manuela"])
-    expect verdict(town.enter(1, 3, by_rossi("Daniela"))) == "appealable: duplicate"
+    town = taken_for_daniela([manuela, manuela])
+    expect verdict(town.enter(1, 3, signed_by(daniela))) == "appealable: duplicate"
     expect town.close().status() == 204
     var before = town.olga.get("{town.path}/lines").body
     town.import_voters([(6, Voter { ..manuela, given_name: "Manuela Maria" })])
@@ -1873,7 +1848,7 @@ test "a line that fits its own voter exactly stays, unless the same import ends 
   with_server(() => {
     town = past_deadline(threshold: 1, lines: 1)
     town.import_voters([(5, daniela)])
-    _ = town.enter(1, 1, by_rossi("Daniela").replace("}", `,"doubt":"Same hand?"}`))
+    _ = town.enter(1, 1, Entry { ..signed_by(daniela), doubt: "Same hand?" })
     _ = town.review(1, 1, `{"voter":5}`)
     town.import_voters([(6, daniela)])
     expect town.verdict(1, 1) == "counted"
@@ -1919,8 +1894,7 @@ test "an import reopens just the lines that the rules say, before any duplicate 
     var sisters = town.import_sisters(edit rng, Map())
     signers = List.filled_by(8, _ => draw_sister(edit rng))
     for at, signer in signers {
-      written = by_rossi(signer.given_name).replace("Au 7", signer.address)
-      _ = town.enter(1, at + 1, written.replace("}", `,"doubt":"Which sister?"}`))
+      _ = town.enter(1, at + 1, Entry { ..signed_by(signer), doubt: "Which sister?" })
     }
 
     for _ in 0..3 {
@@ -2238,14 +2212,9 @@ fn voter_of(person: plain.Person, record: plain.Record) -> Voter {
   }
 }
 
-fn sent_entry(writer: plain.Person?) -> Text {
+fn entry_of(writer: plain.Person?) -> Entry {
   person = writer else return smudged
-  json.object()
-    .put("surname", "Frei")
-    .put("given_name", person.name)
-    .put("born", "{person.birthday()}")
-    .put("address", "Au 2")
-    .finish()
+  Entry { surname: "Frei", given_name: person.name, born: "{person.birthday()}", address: "Au 2" }
 }
 
 fn voter_id(person: plain.Person) -> Int { Int(person) + 1 }
@@ -2271,7 +2240,7 @@ fn Commune.send(self, by: plain.Actor, task: plain.Task) -> Reply {
     }
     :confirm(number) => town.confirm(number, read_through)
     :on_line(number, line, step) => match step {
-      :enter(writer) => town.enter(number, line, sent_entry(writer))
+      :enter(writer) => town.enter(number, line, entry_of(writer))
       :review(some(person), born) => town.review(number, line, json.encode(SentNaming {
         voter: voter_id(person),
         born: born.map(it => "{it}"),
@@ -2285,7 +2254,7 @@ fn Commune.send(self, by: plain.Actor, task: plain.Task) -> Reply {
       :rule(none, _) => town.dismiss(number, line)
       :strike => town.strike(number, line)
       :reopen => town.reopen(number, line)
-      :rewrite(writer) => town.reopen(number, line, sent_entry(writer))
+      :rewrite(writer) => town.reopen(number, line, entry_of(writer))
     }
     :close => town.close()
     :certify => town.certify()
@@ -2549,27 +2518,30 @@ fn set_up_organizer(name: Str) -> Customer {
   _ = done.register(1, 3)
   _ = done.enter(1, 1, by_anna)
   _ = done.enter(1, 3, smudged)
-  _ = done.reopen(1, 3, smudged.replace("Miller", name))
+  _ = done.reopen(1, 3, Entry { ..smudged, surname: name })
   _ = done.close()
   _ = done.found(2, 1, "2027-02-20")
   _ = done.certify()
 
   _ = town.register(1, 9, "2027-02-20")
   for number in 1..=6 { _ = town.enter(1, number, by_anna) }
-  for number in 7..=8 { _ = town.enter(1, number, smudged.replace("Miller", name)) }
+  for number in 7..=8 {
+    _ = town.enter(1, number, Entry { ..smudged, surname: name })
+  }
+
   for number in 2..=4 { _ = town.appeal(1, number) }
   _ = town.uphold(1, 2, 2, "2009-02-15")
   _ = town.dismiss(1, 3)
   _ = town.review(1, 7, `{"defect":"not_on_roll"}`)
   _ = town.strike(1, 1)
-  _ = town.reopen(1, 6, by_anna.replace("Mueller", name))
+  _ = town.reopen(1, 6, Entry { ..by_anna, surname: name })
 
   _ = town.register(2, 1)
   _ = town.lengthen(2, 2)
   _ = town.redate(2, "2027-02-11")
-  _ = town.enter(2, 1, by_anna.replace("Anna", "Ana"))
+  _ = town.enter(2, 1, Entry { ..by_anna, given_name: "Ana" })
   _ = town.confirm(2, read_through)
-  _ = town.enter(2, 2, by_lea.replace("Frei", "Frey"))
+  _ = town.enter(2, 2, Entry { ..by_lea, surname: "Frey" })
   _ = town.register(3, 1)
   _ = officer.delete("{town.path}/sheets/3")
 
@@ -2630,13 +2602,9 @@ fn seen_by_olga(secret: Secret?) -> List<Text> {
     _ = town.register(1, 7)
     for at, written in [by_anna, by_anna, by_anna, by_lea] { _ = town.enter(1, at + 1, written) }
     clerk = if secret == :other_clerk { town.dora } else { town.carl }
-    entry = if secret == :doubt {
-      smudged.replace("}", `,"doubt":"same hand"}`)
-    } else {
-      Text(smudged)
-    }
+    entry = if secret == :doubt { Entry { ..smudged, doubt: "same hand" } } else { smudged }
 
-    expect verdict(clerk.post("{town.line(1, 5)}/entry", entry)) == "in_review"
+    expect verdict(clerk.post("{town.line(1, 5)}/entry", entry.body())) == "in_review"
     _ = town.enter(1, 7, by_anna)
     for number in [5, 7] { expect town.reopen(1, number, by_eva).status() == 200 }
 
@@ -2689,7 +2657,7 @@ fn try_every_route(client: TestClient, petitions: [Text]) -> List<Reply> {
   for path in petitions {
     for number in 1..=8 {
       line = "{path}/sheets/1/lines/{number}"
-      replies.append([client.get(line), client.post("{line}/entry", by_anna)])
+      replies.append([client.get(line), client.post("{line}/entry", by_anna.body())])
       replies.push(client.post("{line}/review", `{"voter":1}`))
       replies.push(client.post("{line}/uphold", `{"voter":7,"note":"x"}`))
       for step in ["appeal", "dismiss", "strike", "reopen"] {

@@ -32,6 +32,13 @@ pub const nina = Voter { surname: "Neu", given_name: "Nina", born: "1990-01-01",
 pub const lea = Voter { surname: "Frei", given_name: "Lea", born: "2009-02-15", address: "Au 2" }
 pub const mia = Voter { surname: "Jung", given_name: "Mia", born: "2008-12-02", address: "Au 5" }
 
+pub const ruth = Voter {
+  surname: "Meier-Keller",
+  given_name: "Ruth",
+  born: "1951-02-03",
+  address: "Seeweg 3a",
+}
+
 pub const urs = Voter {
   surname: "Huber",
   given_name: "Urs",
@@ -75,3 +82,36 @@ pub fn Voter.body(self) -> Text { json.encode(@sent(none)) }
 pub fn batch(voters: [(Int, Voter)]) -> Text {
   json.encode(SentImport { voters: voters.map(((id, voter)) => voter.sent(id)) })
 }
+
+// What a clerk sends for a line.
+pub data Entry is Json {
+  surname: Text? = none,
+  given_name: Text? = none,
+  born: Text? = none,
+  address: Text? = none,
+  doubt: Text? = none,
+}
+
+pub fn Entry.body(self) -> Text { json.encode(self) }
+
+// A line that fits the voter exactly.
+pub fn signed_by(voter: Voter) -> Entry {
+  Voter { surname, given_name, born, address, .. } = voter
+  Entry { surname, given_name, born, address }
+}
+
+// Anna spells two cells her own way, and still fits exactly.
+pub const by_anna = Entry { ..signed_by(anna), surname: "Mueller", address: "Bahnhofstr. 1" }
+
+pub const by_eva = signed_by(eva)
+pub const by_hans = signed_by(hans)
+pub const by_lea = signed_by(lea)
+pub const by_mia = signed_by(mia)
+pub const by_nina = signed_by(nina)
+pub const by_urs = signed_by(urs)
+
+// Ruth leaves out half of her surname, and scores 82.
+pub const by_ruth = Entry { ..signed_by(ruth), surname: "Meier" }
+
+// Anna is a likely match for this, but not a clear one.
+pub const smudged = Entry { surname: "Miller", given_name: "A.", born: anna.born }
