@@ -3,7 +3,6 @@
 import json { Json }
 import random
 import tasks
-import time { Date }
 import server/access_test { Customer }
 import server/request_search
 import server/scenarios {
@@ -104,32 +103,37 @@ test "the officer imports voters and records their moves" with scenarios {
   })
 }
 
-fn terms(threshold: Int, organizer_id: Str, title: Str = "Keep the school") -> Text {
-  json.object()
-    .put("title", title)
-    .put("threshold", threshold)
-    .put("opens_on", "2027-02-01")
-    .put("deadline", "2027-03-05")
-    .put("organizers", [organizer_id])
-    .finish()
+data Terms is Json {
+  title: Text = "Keep the school",
+  threshold: Int,
+  opens_on: Text = "2027-02-01",
+  deadline: Text = "2027-03-05",
+  appeal_days: Int? = none,
+  organizers: List<Text>,
+}
+
+fn Terms.body(self) -> Text { json.encode(self) }
+
+fn terms(threshold: Int, organizer: Str = "olga") -> Terms {
+  Terms { threshold, organizers: [id_of(organizer)] }
 }
 
 test "a petition is shown to staff and to its own organizers" with scenarios {
   with_server(() => {
     officer = log_in("officer")
     (clerk, olga, stranger) = (new_clerk(officer, "carl"), sign_up("olga"), sign_up("sven"))
-    good = terms(2, id_of("olga"))
-    expect clerk.post("/petitions", good).status() == 403
+    good = terms(2)
+    expect clerk.post("/petitions", good.body()).status() == 403
     for bad in [
-      terms(0, id_of("olga")),
-      terms(2, "nobody"),
-      terms(2, id_of("officer")),
-      good.replace("2027-03-05", "2027-01-31"),
+      terms(0),
+      Terms { ..good, organizers: ["nobody"] },
+      terms(2, "officer"),
+      Terms { ..good, deadline: "2027-01-31" },
     ] {
-      expect officer.post("/petitions", bad).status() == 400
+      expect officer.post("/petitions", bad.body()).status() == 400
     }
 
-    id = officer.post("/petitions", good).text_at("id")
+    id = officer.post("/petitions", good.body()).text_at("id")
     for reader in [officer, clerk, olga] {
       expect reader.get("/petitions/{id}").int_at("appeal_days") == 10
       expect reader.get("/petitions").text_at("petitions.0.id") == id
@@ -140,20 +144,31 @@ test "a petition is shown to staff and to its own organizers" with scenarios {
   })
 }
 
-// Two clerks, an organizer, and her petition, whose deadline is 2027-03-05.
+// The officer, two clerks, an organizer, and her petition.
 data Commune {
   officer: TestClient,
   carl: TestClient,
   dora: TestClient,
   olga: TestClient,
-  path: Text,
+  path: Text = "",
 }
 
 fn commune(threshold: Int = 2) -> Commune {
   officer = log_in("officer")
   (carl, dora, olga) = (new_clerk(officer, "carl"), new_clerk(officer, "dora"), sign_up("olga"))
-  id = officer.post("/petitions", terms(threshold, id_of("olga"))).text_at("id")
-  Commune { officer, carl, dora, olga, path: "/petitions/{id}" }
+  Commune { officer, carl, dora, olga }.open_petition(terms(threshold))
+}
+
+// Returns the same people, at work on the new petition.
+fn Commune.open_petition(self, sent: Terms) -> Commune {
+  created = @officer.post("/petitions", sent.body())
+  expect created.int_at("appeal_days") == (sent.appeal_days else 10)
+  Commune { ..self, path: "/petitions/{created.text_at("id")}" }
+}
+
+// Has this client send every request, whoever usually would.
+fn Commune.acting_as(self, client: TestClient) -> Commune {
+  Commune { officer: client, carl: client, dora: client, olga: client, path: @path }
 }
 
 fn Commune.put_voter(self, id: Int, voter: Voter) {
@@ -203,8 +218,8 @@ test "the officer withdraws a sheet that was registered wrongly" with scenarios 
     town = commune()
     expect town.register(1, 3).status() == 201
     expect town.carl.delete("{town.path}/sheets/1").status() == 403
-    expect town.officer.delete("{town.path}/sheets/2").status() == 404
-    expect town.officer.delete("{town.path}/sheets/1").status() == 204
+    expect town.withdraw(2).status() == 404
+    expect town.withdraw(1).status() == 204
     expect town.register(1, 5).status() == 201
   })
 }
@@ -256,7 +271,7 @@ test "an exact match is decided at once, and anything doubtful goes to review" w
     expect town.enter(1, 3, by_lea).text_at("error") == "already_entered"
     expect town.enter(1, 5, by_lea).status() == 404
     expect town.olga.post("{town.line(1, 1)}/entry", by_lea.body()).status() == 403
-    expect town.officer.delete("{town.path}/sheets/1").text_at("error") == "already_entered"
+    expect town.withdraw(1).text_at("error") == "already_entered"
   })
 }
 
@@ -331,7 +346,7 @@ test "lines are listed in pages, or for one sheet" with scenarios {
   with_server(() => {
     town = commune()
     for number in 1..=3 { _ = town.register(number, 70) }
-    first = town.olga.get("{town.path}/lines")
+    first = town.lines()
     rest = town.olga.get("{town.path}/lines?from={first.text_at("next")}")
     expect first.int_at("lines.size") == 200 and rest.int_at("lines.size") == 10
     expect town.olga.get("{town.path}/lines?sheet=2").int_at("lines.size") == 70
@@ -445,22 +460,18 @@ test "an organizer appeals a rejection once, through its last day, and the offic
   })
 }
 
-fn with_appeal_days(days: Int) -> Text {
-  terms(2, id_of("olga")).replace("}", `,"appeal_days":` + "{days}}")
-}
-
 test "each petition has its own time for appeal, after an entry, a review or a change to the roll"
     with scenarios {
   with_server(() => {
     usual = commune_with_voters()
     for days in [0, 366] {
-      expect usual.officer.post("/petitions", with_appeal_days(days)).status() == 400
+      expect usual.officer.post("/petitions", Terms { ..terms(2), appeal_days: days }.body())
+          .status()
+        == 400
     }
 
     for (days, last_day) in [(1, "2027-03-02"), (3, "2027-03-04"), (365, "2028-02-29")] {
-      created = usual.officer.post("/petitions", with_appeal_days(days))
-      expect created.int_at("appeal_days") == days
-      town = Commune { ..usual, path: "/petitions/{created.text_at("id")}" }
+      town = usual.open_petition(Terms { ..terms(2), appeal_days: days })
       _ = town.register(1, 3)
       _ = town.enter(1, 1, by_lea)
       _ = town.enter(1, 2, smudged)
@@ -478,9 +489,7 @@ test "each petition has its own time for appeal, after an entry, a review or a c
 
 test "the time for appeal ends at midnight in Switzerland" with scenarios {
   with_server(() => {
-    usual = commune_with_voters()
-    id = usual.officer.post("/petitions", with_appeal_days(1)).text_at("id")
-    town = Commune { ..usual, path: "/petitions/{id}" }
+    town = commune_with_voters().open_petition(Terms { ..terms(2), appeal_days: 1 })
     _ = town.register(1, 2)
     for number in 1..=2 { _ = town.enter(1, number, by_lea) }
 
@@ -609,7 +618,7 @@ test "failure waits for the last sheet" with scenarios {
     expect town.close().status() == 204
     expect town.totals() == "0 to 2, failed"
     expect town.register(4, 1).text_at("error") == "closed"
-    expect town.officer.delete("{town.path}/sheets/1").text_at("error") == "closed"
+    expect town.withdraw(1).text_at("error") == "closed"
   })
 }
 
@@ -727,12 +736,8 @@ test "of a strike and a certificate that it would undo, only one goes through" w
 // A petition that opened on 2026-11-01 and whose deadline has passed, with one sheet that came in
 // time.
 fn past_deadline(threshold: Int, lines: Int) -> Commune {
-  usual = commune()
-  sent = terms(threshold, id_of("olga"))
-    .replace("2027-02-01", "2026-11-01")
-    .replace("2027-03-05", "2026-12-31")
-  id = usual.officer.post("/petitions", sent).text_at("id")
-  town = Commune { ..usual, path: "/petitions/{id}" }
+  town = commune()
+    .open_petition(Terms { ..terms(threshold), opens_on: "2026-11-01", deadline: "2026-12-31" })
   expect town.register(1, lines, "2026-12-01").status() == 201
   town
 }
@@ -781,42 +786,61 @@ test "a line is reopened only if it was not on the roll, and has just come to fi
     expect town.verdict(1, 3) == "appealable: not_on_roll"
     expect verdict(town.review(1, 1, not_on_roll)) == "appealable: not_on_roll"
 
-    before = town.olga.get("{town.path}/lines").body
+    before = town.lines().body
     expect town.move(9, "2026-12-10", "Au 10").status() == 200
-    expect town.olga.get("{town.path}/lines").body == before
+    expect town.lines().body == before
   })
 }
 
+// Makes Nina voter 9, at an address that isn't the one that she writes. Returns a second petition
+// with one line, for the test to certify.
+fn Commune.prepare_for_nina(self, threshold: Int) -> Commune {
+  @put_voter(9, Voter { ..nina, address: "Au 1" })
+  other = @open_petition(terms(threshold))
+  _ = other.register(1, 1)
+  other
+}
+
 type AppealSoFar = open | pending | lapsed | dismissed
+
+// `numbers` are lines of sheet 1 that have just been rejected.
+fn Commune.take_appeals_to(self, so_far: AppealSoFar, numbers: [Int]) {
+  for number in numbers {
+    if so_far is :pending | :dismissed { expect @appeal(1, number).status() == 200 }
+    if so_far is :dismissed { expect @dismiss(1, number).status() == 200 }
+  }
+
+  if so_far is :lapsed { wait(day * 11) }
+}
+
 type RollRoute = put | batch | move
+
+// Gives voter 9 the address that Nina writes.
+fn Commune.make_nina_fit(self, route: RollRoute) {
+  match route {
+    :put => @put_voter(9, nina)
+    :batch => @import_voters([(8, nina), (9, nina)])
+    :move => expect @move(9, "2026-11-20", nina.address).status() == 200
+  }
+}
 
 test "any route reopens a line that comes to fit, whatever its appeal, unless it's certified"
     with scenarios {
   with_server(() => {
     town = past_deadline(threshold: 1, lines: 1)
-    certified = town.officer.post("/petitions", terms(2, id_of("olga"))).text_at("id")
-    done = Commune { ..town, path: "/petitions/{certified}" }
-    _ = done.register(1, 1)
-    town.put_voter(9, Voter { ..nina, address: "Au 1" })
+    done = town.prepare_for_nina(2)
     for petition in [town, done] {
       _ = petition.enter(1, 1, Entry { ..by_nina, surname: "NEU." })
       _ = petition.review(1, 1, not_on_roll)
     }
 
-    appeal = each(AppealSoFar.all)
-    if appeal is :pending | :dismissed { _ = town.appeal(1, 1) }
-    if appeal is :dismissed { _ = town.dismiss(1, 1) }
-    wait(day * if appeal is :lapsed { 11 } else { 5 })
+    town.take_appeals_to(each(AppealSoFar.all), [1])
+    wait(day * 5)
     _ = done.close()
     expect done.certify().status() == 201
     issued = done.olga.get("{done.path}/certificate").body
 
-    match each(RollRoute.all) {
-      :put => town.put_voter(9, nina)
-      :batch => town.import_voters([(8, nina), (9, nina)])
-      :move => expect town.move(9, "2026-11-20", "Au 9").status() == 200
-    }
-
+    town.make_nina_fit(each(RollRoute.all))
     town.expect_reopened(1, "roll_changed")
     expect done.olga.get("{done.path}/certificate").body == issued
   })
@@ -896,10 +920,10 @@ test "a reviewed line that fits the new record exactly is an automatic match fro
       _ = town.review(1, number, `{"voter":1,"born":"1981-05-17","note":"The roll has a slip."}`)
     }
 
-    before = town.olga.get("{town.path}/lines").body
+    before = town.lines().body
     wait(day)
     town.put_voter(1, anna)
-    expect town.olga.get("{town.path}/lines").body == before
+    expect town.lines().body == before
 
     // A person's word would outlast another address, and does once it's given again.
     town.put_voter(1, Voter { ..anna, address: "Au 1" })
@@ -1008,7 +1032,7 @@ test "a line shows the office's note, and the organizer's apart while it's under
     file = town.dora.get(town.line(1, 2))
     for shown in [
       town.olga.get("{town.path}/certificate").json_at("exclusions.0"),
-      town.olga.get("{town.path}/lines").json_at("lines.1"),
+      town.lines().json_at("lines.1"),
       file.body,
       reply.body,
     ] {
@@ -1028,10 +1052,10 @@ test "the grounds of an appeal are shown for just as long as it's pending" with 
 
     _ = town.move(1, "2026-11-20")
     expect town.verdict(1, 2) == "under_appeal: not_resident"
-    expect notes_in(town.olga.get(town.line(1, 2)).body) == (none, "Please look again.")
+    expect town.notes(1, 2) == (none, "Please look again.")
 
     town.put_voter(1, eva)
-    expect notes_in(town.olga.get(town.line(1, 2)).body) == (none, none)
+    expect town.notes(1, 2) == (none, none)
     _ = town.review(1, 2, not_on_roll)
     again = town.olga.post("{town.line(1, 2)}/appeal", `{"note":"She lives here."}`)
     expect notes_in(again.body) == (none, "She lives here.")
@@ -1091,15 +1115,24 @@ fn Commune.reopen(self, sheet_number: Int, number: Int, written: Entry? = none) 
   @officer.post("{@line(sheet_number, number)}/reopen", sent)
 }
 
+data SentCorrection is Json { note: Text, received_on: Text? = none, lines: Int? = none }
+
+fn Commune.correct_sheet(self, number: Int, sent: SentCorrection) -> Reply {
+  @officer.post("{@path}/sheets/{number}/correction", json.encode(sent))
+}
+
 fn Commune.lengthen(self, number: Int, lines: Int) -> Reply {
-  sent = json.object().put("note", "Miscounted.").put("lines", lines).finish()
-  @officer.post("{@path}/sheets/{number}/correction", sent)
+  @correct_sheet(number, SentCorrection { note: "Miscounted.", lines })
 }
 
 fn Commune.redate(self, number: Int, received_on: Str) -> Reply {
-  sent = json.object().put("note", "Stamp misread.").put("received_on", received_on).finish()
-  @officer.post("{@path}/sheets/{number}/correction", sent)
+  @correct_sheet(number, SentCorrection { note: "Stamp misread.", received_on })
 }
+
+fn Commune.withdraw(self, number: Int) -> Reply { @officer.delete("{@path}/sheets/{number}") }
+
+// All of the petition's lines, as its organizer sees them.
+fn Commune.lines(self) -> Reply { @olga.get("{@path}/lines") }
 
 fn Commune.corrections(self) -> Reply { @olga.get("{@path}/corrections") }
 
@@ -1237,14 +1270,14 @@ test "only the officer reopens a line, with a note, if it's entered and in time"
     town = with_four_voters(threshold: 2, lines: 2)
     _ = town.enter(1, 1, by_anna)
     _ = town.register(2, 1, "2027-01-01")
-    before = town.olga.get("{town.path}/lines").body
+    before = town.lines().body
     path = "{town.line(1, 1)}/reopen"
     for other in [town.dora, town.olga] { expect other.post(path, `{"note":"x"}`).status() == 403 }
     for bad in [`{"note":" "}`, `{}`] { expect town.officer.post(path, bad).status() == 400 }
     expect refusal(town.reopen(1, 2, by_eva)) == "409 not_entered"
     expect refusal(town.reopen(2, 1)) == "409 received_late"
     expect town.reopen(1, 3).status() == 404
-    expect town.olga.get("{town.path}/lines").body == before
+    expect town.lines().body == before
     expect town.corrections().body == `{"corrections":[]}`
     expect sign_up("sven").get("{town.path}/corrections").status() == 404
   })
@@ -1289,7 +1322,7 @@ test "a closed petition's sheet can gain lines, but can't lose any" with scenari
     expect refusal(town.lengthen(1, 2)) == "409 no_change"
     for lines in [0, 101] { expect town.lengthen(1, lines).status() == 400 }
     expect refusal(town.register(2, 1, "2026-12-01")) == "409 closed"
-    expect refusal(town.officer.delete("{town.path}/sheets/1")) == "409 closed"
+    expect refusal(town.withdraw(1)) == "409 closed"
     expect town.corrections().int_at("corrections.size") == 1
   })
 }
@@ -1303,7 +1336,7 @@ test "a sheet's correction stays listed once the sheet is withdrawn" with scenar
       `"note":"Miscounted.","sheet":1,"was":{"received_on":"2026-12-01","lines":1},"now":{"received_on":"2026-12-01","lines":100}}]}`
     )
 
-    expect town.officer.delete("{town.path}/sheets/1").status() == 204
+    expect town.withdraw(1).status() == 204
     expect town.totals() == "0 to 0, undecided" and town.corrections().body == listed
   })
 }
@@ -1313,7 +1346,7 @@ test "only the officer corrects a sheet, with a note and within registering's li
   with_server(() => {
     town = with_four_voters(threshold: 2, lines: 2)
     _ = town.enter(1, 1, by_anna)
-    before = town.olga.get("{town.path}/lines").body
+    before = town.lines().body
     path = "{town.path}/sheets/1/correction"
     for other in [town.carl, town.olga] {
       expect other.post(path, `{"note":"x","lines":3}`).status() == 403
@@ -1331,7 +1364,7 @@ test "only the officer corrects a sheet, with a note and within registering's li
       == "409 fewer_lines"
     expect refusal(town.redate(1, "2026-12-01")) == "409 no_change"
     expect refusal(town.officer.post(path, `{"note":"x"}`)) == "409 no_change"
-    expect town.olga.get("{town.path}/lines").body == before
+    expect town.lines().body == before
     expect town.corrections().body == `{"corrections":[]}`
   })
 }
@@ -1385,10 +1418,10 @@ test "a line whose reason a new day leaves alone keeps its note and its time for
     _ = town.strike(1, 5)
     wait(day * each(3, 11))
 
-    before = town.olga.get("{town.path}/lines").body
+    before = town.lines().body
     for received_on in ["2026-11-01", "2026-11-30"] {
       expect town.redate(1, received_on).status() == 200
-      expect town.olga.get("{town.path}/lines").body == before.replace("2026-12-01", received_on)
+      expect town.lines().body == before.replace("2026-12-01", received_on)
     }
 
     expect town.dora.get(town.line(1, 6)).text_at("file.history.2.note") == "Stamp misread."
@@ -1410,7 +1443,7 @@ test "a sheet that proves late is excluded, and goes to review if it was in time
     expect town.verdict(1, 3) == "excluded: struck_out" and town.notes(1, 3) == ("forged", none)
     expect town.verdict(2, 1) == "counted" and town.totals() == "1 to 1, undecided"
     expect town.olga.get(town.line(1, 2)).json_at("written") == by_eva.body()
-    expect refusal(town.officer.delete("{town.path}/sheets/1")) == "409 already_entered"
+    expect refusal(town.withdraw(1)) == "409 already_entered"
     for number in 1..=4 {
       expect refusal(town.reopen(1, number)) == "409 received_late"
     }
@@ -1438,7 +1471,7 @@ test "a late sheet can't be withdrawn if any of its lines was entered" with scen
     town = with_four_voters(threshold: 1, lines: 2)
     _ = town.enter(1, 2, by_anna)
     _ = town.redate(1, "2027-01-01")
-    expect refusal(town.officer.delete("{town.path}/sheets/1")) == "409 already_entered"
+    expect refusal(town.withdraw(1)) == "409 already_entered"
     expect refusal(town.enter(1, 1, by_eva)) == "409 received_late"
   })
 }
@@ -1466,8 +1499,8 @@ test "duplicates only step in once all of a corrected sheet's lines are judged" 
 test "lines that are added with a new day are registered with that day" with scenarios {
   with_server(() => {
     town = past_deadline(threshold: 1, lines: 1)
-    sent = `{"note":"The wrong sheet.","received_on":"2027-01-01","lines":2}`
-    expect town.officer.post("{town.path}/sheets/1/correction", sent).body
+    sent = SentCorrection { note: "The wrong sheet.", received_on: "2027-01-01", lines: 2 }
+    expect town.correct_sheet(1, sent).body
       == `{"number":1,"received_on":"2027-01-01","lines":2,"is_late":true}`
     expect town.actions(1, 1) == "registered sheet_corrected" and town.actions(1, 2) == "registered"
     expect town.olga.get(town.line(1, 2)).body
@@ -1519,7 +1552,7 @@ test "a clerk confirms a sheet's clear lines in one request" with scenarios {
 
     reply = town.confirm(1, read_through)
     expect decided(reply) == "1 counted, 2 counted; []"
-    listed = town.olga.get("{town.path}/lines")
+    listed = town.lines()
     for at in 0..2 {
       expect reply.text_at("confirmed.{at}.note") == "Read through."
       expect reply.json_at("confirmed.{at}") == listed.json_at("lines.{at}")
@@ -1534,7 +1567,7 @@ test "a clerk confirms a sheet's clear lines in one request" with scenarios {
     expect town.confirm(1, read_through).body == `{"confirmed":[],"in_review":[]}`
     power_loss()
     start([])
-    expect town.olga.get("{town.path}/lines").body == listed.body
+    expect town.lines().body == listed.body
   })
 }
 
@@ -1786,9 +1819,9 @@ test "only a new exact fit reopens another voter's lines, and duplicates then st
     town = taken_for_daniela([manuela, manuela])
     expect verdict(town.enter(1, 3, signed_by(daniela))) == "appealable: duplicate"
     expect town.close().status() == 204
-    var before = town.olga.get("{town.path}/lines").body
+    var before = town.lines().body
     town.import_voters([(6, Voter { ..manuela, given_name: "Manuela Maria" })])
-    expect town.olga.get("{town.path}/lines").body == before
+    expect town.lines().body == before
 
     town.import_voters([(6, manuela)])
     for number in 1..=2 {
@@ -1798,9 +1831,9 @@ test "only a new exact fit reopens another voter's lines, and duplicates then st
 
     expect town.verdict(1, 3) == "counted" and town.totals() == "1 to 3, undecided"
     expect town.review(1, 1, `{"voter":5}`).int_at("duplicate_of.line") == 3
-    before = town.olga.get("{town.path}/lines").body
+    before = town.lines().body
     expect town.move(6, "2026-12-10", "Au 8").status() == 200
-    expect town.olga.get("{town.path}/lines").body == before
+    expect town.lines().body == before
   })
 }
 
@@ -1808,11 +1841,8 @@ test "any route reopens another voter's line, whatever its appeal, unless it's c
     with scenarios {
   with_server(() => {
     town = with_four_voters(threshold: 1, lines: 4)
-    certified = town.officer.post("/petitions", terms(1, id_of("olga"))).text_at("id")
-    done = Commune { ..town, path: "/petitions/{certified}" }
-    _ = done.register(1, 1)
+    done = town.prepare_for_nina(1)
     _ = town.move(2, "2026-11-20")
-    town.put_voter(9, Voter { ..nina, address: "Au 1" })
 
     // These are counted, a duplicate, not resident and under age.
     namings = [(1, "1980-05-17"), (1, "1980-05-17"), (2, "1975-01-01"), (3, "2008-12-02")]
@@ -1825,19 +1855,8 @@ test "any route reopens another voter's line, whatever its appeal, unless it's c
 
     expect done.certify().status() == 201
     frozen = done.dora.get(done.line(1, 1)).body
-    appeal = each(AppealSoFar.all)
-    for number in 2..=4 {
-      if appeal is :pending | :dismissed { expect town.appeal(1, number).status() == 200 }
-      if appeal is :dismissed { _ = town.dismiss(1, number) }
-    }
-
-    if appeal is :lapsed { wait(day * 11) }
-    match each(RollRoute.all) {
-      :put => town.put_voter(9, nina)
-      :batch => town.import_voters([(8, nina), (9, nina)])
-      :move => expect town.move(9, "2026-11-20", "Au 9").status() == 200
-    }
-
+    town.take_appeals_to(each(AppealSoFar.all), [2, 3, 4])
+    town.make_nina_fit(each(RollRoute.all))
     for number in 1..=4 { town.expect_reopened(number, "roll_changed") }
     expect done.dora.get(done.line(1, 1)).body == frozen
   })
@@ -1942,9 +1961,7 @@ test "the officer registers a sheet that's found after closing, on the record" w
     _ = town.close()
     expect town.totals() == "1 to 1, failed"
     expect refusal(town.register(2, 1, "2026-12-30")) == "409 closed"
-    for other in [town.carl, town.olga] {
-      expect Commune { ..town, officer: other }.found(2, 1).status() == 403
-    }
+    for other in [town.carl, town.olga] { expect town.acting_as(other).found(2, 1).status() == 403 }
 
     expect refusal(town.found(1, 1)) == "409 sheet_exists"
     reply = town.found(2, 1)
@@ -1986,12 +2003,12 @@ test "a found sheet has registering's limits, and is then like any other" with s
       expect town.officer.post("{town.path}/sheets/2/found", bad).status() == 400
     }
 
-    expect Commune { ..town, officer: sign_up("sven") }.found(2, 1).status() == 404
+    expect town.acting_as(sign_up("sven")).found(2, 1).status() == 404
     expect town.corrections().body == `{"corrections":[]}`
 
     expect town.found(2, 2, "2027-01-01").json_at("is_late") == "true"
     expect town.verdict(2, 2) == "excluded: received_late" and town.notes(2, 2) == (none, none)
-    expect refusal(town.officer.delete("{town.path}/sheets/2")) == "409 closed"
+    expect refusal(town.withdraw(2)) == "409 closed"
     expect town.redate(2, "2026-12-31").status() == 200 and town.lengthen(2, 3).status() == 200
     expect town.totals() == "0 to 4, undecided"
   })
@@ -2171,7 +2188,7 @@ test "each voter with a valid line counts once, and only new facts widen the tot
         }
       }
 
-      listed = town.olga.get("{town.path}/lines")
+      listed = town.lines()
       spots = List.filled_by(6, spot => Int(spot))
       counted = spots.filter(spot => listed.text_at("lines.{spot}.standing") == "counted")
       signed = Person.all.filter(person => spots.any(spot => model.is_valid(spot, person)))
@@ -2219,8 +2236,6 @@ fn entry_of(writer: plain.Person?) -> Entry {
 
 fn voter_id(person: plain.Person) -> Int { Int(person) + 1 }
 
-data SentAmendment is Json { note: Text, received_on: Date?, lines: Int? }
-
 fn Commune.send(self, by: plain.Actor, task: plain.Task) -> Reply {
   client = match by {
     :officer => @officer
@@ -2229,14 +2244,19 @@ fn Commune.send(self, by: plain.Actor, task: plain.Task) -> Reply {
     :olga => @olga
   }
 
-  town = Commune { officer: client, carl: client, dora: client, olga: client, path: @path }
+  town = @acting_as(client)
   match task {
     :register(number) => town.register(number, plain.lines_per_sheet, "{plain.received_on(number)}")
     :found(number) => town.found(number, plain.lines_per_sheet, "{plain.received_on(number)}")
-    :withdraw(number) => client.delete("{@path}/sheets/{number}")
+    :withdraw(number) => town.withdraw(number)
     :amend(number, received_on, lines) => {
-      sent = json.encode(SentAmendment { note: "Stamp misread.", received_on, lines })
-      client.post("{@path}/sheets/{number}/correction", sent)
+      sent = SentCorrection {
+        note: "Stamp misread.",
+        received_on: received_on.map(it => "{it}"),
+        lines,
+      }
+
+      town.correct_sheet(number, sent)
     }
     :confirm(number) => town.confirm(number, read_through)
     :on_line(number, line, step) => match step {
@@ -2266,7 +2286,7 @@ fn lines_at(reply: Reply, field: Str) -> List<plain.Shown> {
 }
 
 fn Commune.expect_to_match(self, expected: plain.Petition) {
-  expect lines_at(@olga.get("{@path}/lines"), "lines") == expected.lines()
+  expect lines_at(@lines(), "lines") == expected.lines()
   expect @totals() == "{expected.lower()} to {expected.upper()}, {expected.outcome()}"
   expect @olga.get(@path).text_at("phase")
     == if expected.is_closed { "closed" } else { "taking_sheets" }
@@ -2299,12 +2319,11 @@ fn compare_with_model(seed: u64) {
       usual.put_voter(voter_id(person), voter_of(person, plain.Record { born: person.birthday() }))
     }
 
-    towns = expected.petitions.map(petition => {
-      sent = terms(petition.threshold, id_of("olga"))
-        .replace("2027-03-05", "{petition.deadline}")
-        .replace("}", `,"appeal_days":` + "{petition.appeal_days}}")
-      Commune { ..usual, path: "/petitions/{usual.officer.post("/petitions", sent).text_at("id")}" }
-    })
+    towns = expected.petitions.map(petition => usual.open_petition(Terms {
+      ..terms(petition.threshold),
+      deadline: "{petition.deadline}",
+      appeal_days: petition.appeal_days,
+    }))
 
     for step in plain.draw_steps(seed) {
       was = copy expected
@@ -2510,9 +2529,8 @@ fn with_clerks(scene: fn()) {
 fn set_up_organizer(name: Str) -> Customer {
   (officer, carl, dora, olga) = (log_in("officer"), log_in("carl"), log_in("dora"), sign_up(name))
   [done, town] = [(1, "2027-02-20"), (2, "2027-03-05")].map(((threshold, deadline)) => {
-    sent = terms(threshold, id_of(name), "{name}'s petition").replace("2027-03-05", deadline)
-    id = officer.post("/petitions", sent).text_at("id")
-    Commune { officer, carl, dora, olga, path: "/petitions/{id}" }
+    sent = Terms { ..terms(threshold, name), title: "{name}'s petition", deadline }
+    Commune { officer, carl, dora, olga }.open_petition(sent)
   }) else panic("there are two")
 
   _ = done.register(1, 3)
@@ -2543,7 +2561,7 @@ fn set_up_organizer(name: Str) -> Customer {
   _ = town.confirm(2, read_through)
   _ = town.enter(2, 2, Entry { ..by_lea, surname: "Frey" })
   _ = town.register(3, 1)
-  _ = officer.delete("{town.path}/sheets/3")
+  _ = town.withdraw(3)
 
   town.put_voter(2, lea)
   _ = town.move(2, "2027-02-25", "Seeweg 3")
@@ -2633,9 +2651,11 @@ fn seen_by_olga(secret: Secret?) -> List<Text> {
 
 // Anna signs this one too. Returns its path.
 fn certify_svens_petition(town: Commune) -> Text {
-  sven = sign_up("sven")
-  id = town.officer.post("/petitions", terms(1, id_of("sven"), "Build a pool")).text_at("id")
-  other = Commune { ..town, olga: sven, path: "/petitions/{id}" }
+  other = Commune { ..town, olga: sign_up("sven") }.open_petition(Terms {
+    ..terms(1, "sven"),
+    title: "Build a pool",
+  })
+
   _ = other.register(1, 7)
   for number in 1..=3 { _ = other.enter(1, number, by_anna) }
   _ = other.strike(1, 1)
@@ -2702,7 +2722,7 @@ fn rights_of(client: TestClient, town: Commune) -> List<Int> {
     client.post("/voters", batch([(1, anna)])),
     client.put("/clerks/{olga}", ""),
     client.delete("/clerks/{olga}"),
-    client.post("/petitions", terms(1, olga)),
+    client.post("/petitions", terms(1).body()),
   ]
   replies.map(reply => reply.status())
 }
