@@ -1,41 +1,25 @@
 // These tests run the real server on a simulated network, disk and clock. Each begins on
 // 2027-03-01.
-import json { Json }
+import json
 import random
 import tasks
 import server/access_test { Customer }
 import server/request_search
-import server/scenarios {
-  Reply, TestClient, anonymous, as_user, day, kill, power_loss, start, wait,
-}
+import server/scenarios { Reply, TestClient, anonymous, day, kill, power_loss, start, wait }
 import ./model as plain
+import ./scenes/commune {
+  Commune, SentCorrection, SentNaming, Terms, commune, commune_with_voters, decided, id_of,
+  lines_at, log_in, new_clerk, not_on_roll, notes_in, past_deadline, read_through, refusal, sheet,
+  sign_up, terms, verdict, with_four_voters,
+}
 import ./scenes/people {
   Entry, Period, Voter, anna, anna_verena, batch, by_anna, by_eva, by_hans, by_lea, by_mia, by_nina,
-  by_ruth, by_urs, daniela, eva, hans, lea, manuela, mia, nina, ruth, signed_by, smudged, urs,
+  by_ruth, by_urs, daniela, eva, hans, lea, manuela, mia, nina, ruth, signed_by, smudged,
 }
 
-fn with_server(scene: fn()) {
+pub fn with_server(scene: fn()) {
   officer = ["OFFICER_NAME=officer", "OFFICER_PASSWORD=officer password"]
   scenarios.run(main, settings: officer, scene)
-}
-
-fn sign_up(name: Str) -> TestClient {
-  as_user(name).with_login(anonymous().post("/join", "name={name}&password={name}+password", :form))
-}
-
-fn log_in(name: Str) -> TestClient {
-  as_user(name)
-    .with_login(anonymous().post("/login", "name={name}&password={name}+password", :form))
-}
-
-fn id_of(name: Str) -> Text {
-  anonymous().post("/login", "name={name}&password={name}+password", :form).text_at("id")
-}
-
-fn new_clerk(officer: TestClient, name: Str) -> TestClient {
-  clerk = sign_up(name)
-  expect officer.put("/clerks/{id_of(name)}", "").status() == 204
-  clerk
 }
 
 test "only the officer changes the roll" with scenarios {
@@ -103,21 +87,6 @@ test "the officer imports voters and records their moves" with scenarios {
   })
 }
 
-data Terms is Json {
-  title: Text = "Keep the school",
-  threshold: Int,
-  opens_on: Text = "2027-02-01",
-  deadline: Text = "2027-03-05",
-  appeal_days: Int? = none,
-  organizers: List<Text>,
-}
-
-fn Terms.body(self) -> Text { json.encode(self) }
-
-fn terms(threshold: Int, organizer: Str = "olga") -> Terms {
-  Terms { threshold, organizers: [id_of(organizer)] }
-}
-
 test "a petition is shown to staff and to its own organizers" with scenarios {
   with_server(() => {
     officer = log_in("officer")
@@ -142,57 +111,6 @@ test "a petition is shown to staff and to its own organizers" with scenarios {
     expect stranger.get("/petitions/{id}").status() == 404
     expect stranger.get("/petitions").int_at("petitions.size") == 0
   })
-}
-
-// The officer, two clerks, an organizer, and her petition.
-data Commune {
-  officer: TestClient,
-  carl: TestClient,
-  dora: TestClient,
-  olga: TestClient,
-  path: Text = "",
-}
-
-fn commune(threshold: Int = 2) -> Commune {
-  officer = log_in("officer")
-  (carl, dora, olga) = (new_clerk(officer, "carl"), new_clerk(officer, "dora"), sign_up("olga"))
-  Commune { officer, carl, dora, olga }.open_petition(terms(threshold))
-}
-
-// Returns the same people, at work on the new petition.
-fn Commune.open_petition(self, sent: Terms) -> Commune {
-  created = @officer.post("/petitions", sent.body())
-  expect created.int_at("appeal_days") == (sent.appeal_days else 10)
-  Commune { ..self, path: "/petitions/{created.text_at("id")}" }
-}
-
-// Has this client send every request, whoever usually would.
-fn Commune.acting_as(self, client: TestClient) -> Commune {
-  Commune { officer: client, carl: client, dora: client, olga: client, path: @path }
-}
-
-fn Commune.put_voter(self, id: Int, voter: Voter) {
-  expect @officer.put("/voters/{id}", voter.body()).status() == 200
-}
-
-fn Commune.import_voters(self, voters: [(Int, Voter)]) {
-  expect @officer.post("/voters", batch(voters)).status() == 204
-}
-
-// With no address, they leave the roll.
-fn Commune.move(self, id: Int, on: Str, to: Text? = none) -> Reply {
-  @officer.post("/voters/{id}/moves", json.encode(SentMove { on, to }))
-}
-
-data SentMove { on: Text, to: Text? }
-SentMove is Json { writes_null = true }
-
-fn sheet(number: Int, lines: Int, received_on: Str = "2027-02-10") -> Text {
-  json.object().put("number", number).put("received_on", received_on).put("lines", lines).finish()
-}
-
-fn Commune.register(self, number: Int, lines: Int, received_on: Str = "2027-02-10") -> Reply {
-  @carl.post("{@path}/sheets", sheet(number, lines, received_on))
 }
 
 test "a sheet is registered once, with a day on which it can have come" with scenarios {
@@ -230,31 +148,6 @@ test "a clerk can't work on a petition that they organize" with scenarios {
     expect town.officer.put("/clerks/{id_of("olga")}", "").status() == 204
     expect town.olga.post("{town.path}/sheets", sheet(1, 3)).status() == 403
   })
-}
-
-// Anna is voter 1, and Lea, who came of age on 2027-02-15, is voter 2.
-fn commune_with_voters(threshold: Int = 2) -> Commune {
-  town = commune(threshold)
-  town.import_voters([(1, anna), (2, lea)])
-  town
-}
-
-fn Commune.line(self, sheet_number: Int, number: Int) -> Text {
-  "{@path}/sheets/{sheet_number}/lines/{number}"
-}
-
-fn Commune.enter(self, sheet_number: Int, number: Int, entry: Entry) -> Reply {
-  @carl.post("{@line(sheet_number, number)}/entry", entry.body())
-}
-
-// Sums a reply about a line up as "counted", or as its standing and the reason.
-fn verdict(reply: Reply) -> Text {
-  standing = reply.text_at("standing")
-  if standing is "counted" | "in_review" {
-    standing
-  } else {
-    "{standing}: {reply.text_at("reason")}"
-  }
 }
 
 test "an exact match is decided at once, and anything doubtful goes to review" with scenarios {
@@ -353,10 +246,6 @@ test "lines are listed in pages, or for one sheet" with scenarios {
   })
 }
 
-fn Commune.review(self, sheet_number: Int, number: Int, finding: Str) -> Reply {
-  @dora.post("{@line(sheet_number, number)}/review", finding)
-}
-
 test "a second clerk decides a doubtful line, once" with scenarios {
   with_server(() => {
     town = commune_with_voters()
@@ -381,14 +270,6 @@ test "a second clerk decides a doubtful line, once" with scenarios {
   })
 }
 
-fn Commune.strike(self, sheet_number: Int, number: Int) -> Reply {
-  @officer.post("{@line(sheet_number, number)}/strike", `{"note":"forged"}`)
-}
-
-fn Commune.verdict(self, sheet_number: Int, number: Int) -> Text {
-  verdict(@olga.get(@line(sheet_number, number)))
-}
-
 test "when a counted line is struck out, a valid duplicate takes its place" with scenarios {
   with_server(() => {
     town = commune_with_voters()
@@ -410,21 +291,6 @@ test "when a counted line is struck out, a valid duplicate takes its place" with
     _ = town.strike(2, 4)
     expect town.olga.get("{town.path}/lines?standing=counted").int_at("lines.size") == 0
   })
-}
-
-fn Commune.appeal(self, sheet_number: Int, number: Int) -> Reply {
-  @olga.post("{@line(sheet_number, number)}/appeal", `{"note":"Please look again."}`)
-}
-
-data SentNaming is Json { voter: Int, born: Text? = none, note: Text? = none }
-
-fn Commune.uphold(self, sheet_number: Int, number: Int, voter: Int, born: Text? = none) -> Reply {
-  ruling = json.encode(SentNaming { voter, born, note: "Confirmed in person." })
-  @officer.post("{@line(sheet_number, number)}/uphold", ruling)
-}
-
-fn Commune.dismiss(self, sheet_number: Int, number: Int) -> Reply {
-  @officer.post("{@line(sheet_number, number)}/dismiss", `{"note":"Nothing new."}`)
 }
 
 test "an organizer appeals a rejection once, through its last day, and the officer rules"
@@ -577,13 +443,6 @@ test "an appeal doesn't confirm an automatic match, so one signer can't count as
   })
 }
 
-fn Commune.totals(self) -> Text {
-  report = @officer.get("{@path}/totals")
-  "{report.int_at("lower")} to {report.int_at("upper")}, {report.text_at("outcome")}"
-}
-
-fn Commune.close(self) -> Reply { @officer.post("{@path}/close", "") }
-
 test "success is reported once enough lines are counted, and not before" with scenarios {
   with_server(() => {
     town = commune_with_voters()
@@ -637,8 +496,6 @@ test "failure waits for an appeal, and for the time to make one" with scenarios 
     expect town.totals() == "1 to 1, failed"
   })
 }
-
-fn Commune.certify(self) -> Reply { @officer.post("{@path}/certificate", "") }
 
 test "a certificate gives a reason for every line that isn't counted, and never changes"
     with scenarios {
@@ -731,26 +588,6 @@ test "of a strike and a certificate that it would undo, only one goes through" w
 
     expect statuses == [200, 409] or statuses == [409, 201]
   })
-}
-
-// A petition that opened on 2026-11-01 and whose deadline has passed, with one sheet that came in
-// time.
-fn past_deadline(threshold: Int, lines: Int) -> Commune {
-  town = commune()
-    .open_petition(Terms { ..terms(threshold), opens_on: "2026-11-01", deadline: "2026-12-31" })
-  expect town.register(1, lines, "2026-12-01").status() == 201
-  town
-}
-
-const not_on_roll = `{"defect":"not_on_roll"}`
-
-// The line went to review by this step, and the clerk who entered it can't decide it.
-fn Commune.expect_reopened(self, number: Int, action: Str) {
-  shown = @dora.get(@line(1, number))
-  latest = "file.history.{shown.int_at("file.history.size") - 1}"
-  expect verdict(shown) == "in_review" and shown.text_at("{latest}.action") == action
-  expect @carl.post("{@line(1, number)}/review", not_on_roll).text_at("error") == "same_clerk"
-  expect @dismiss(1, number).text_at("error") == "not_under_appeal"
 }
 
 test "a line that wasn't on the roll goes to review when its signer is added" with scenarios {
@@ -1006,13 +843,6 @@ test "a disputed duplicate goes to review if a late move makes the counted line 
   })
 }
 
-data Notes is Json { note: Text?, appeal_note: Text? }
-
-fn notes_in(line: Str) -> (Text?, Text?) {
-  found = json.decode<Notes>(line) catch e { panic("{e}") }
-  (found.note, found.appeal_note)
-}
-
 test "a line shows the office's note, and the organizer's apart while it's under appeal"
     with scenarios {
   with_server(() => {
@@ -1099,44 +929,6 @@ test "of a late signer and a certificate of failure, whichever comes first stand
     expect ending == (200, 201, "0 to 0, failed") or ending == (200, 409, "0 to 1, undecided")
   })
 }
-
-// Voters 1 to 4 are Anna, Eva, Mia, who came of age on 2026-12-02, and Urs, who left a day later.
-fn with_four_voters(threshold: Int, lines: Int) -> Commune {
-  town = past_deadline(threshold, lines)
-  town.import_voters([(1, anna), (2, eva), (3, mia), (4, urs)])
-  town
-}
-
-data SentReopening { note: Text, written: Entry? }
-SentReopening is Json { writes_null = true }
-
-fn Commune.reopen(self, sheet_number: Int, number: Int, written: Entry? = none) -> Reply {
-  sent = json.encode(SentReopening { note: "Wrong voter picked.", written })
-  @officer.post("{@line(sheet_number, number)}/reopen", sent)
-}
-
-data SentCorrection is Json { note: Text, received_on: Text? = none, lines: Int? = none }
-
-fn Commune.correct_sheet(self, number: Int, sent: SentCorrection) -> Reply {
-  @officer.post("{@path}/sheets/{number}/correction", json.encode(sent))
-}
-
-fn Commune.lengthen(self, number: Int, lines: Int) -> Reply {
-  @correct_sheet(number, SentCorrection { note: "Miscounted.", lines })
-}
-
-fn Commune.redate(self, number: Int, received_on: Str) -> Reply {
-  @correct_sheet(number, SentCorrection { note: "Stamp misread.", received_on })
-}
-
-fn Commune.withdraw(self, number: Int) -> Reply { @officer.delete("{@path}/sheets/{number}") }
-
-// All of the petition's lines, as its organizer sees them.
-fn Commune.lines(self) -> Reply { @olga.get("{@path}/lines") }
-
-fn Commune.corrections(self) -> Reply { @olga.get("{@path}/corrections") }
-
-fn refusal(reply: Reply) -> Text { "{reply.status()} {reply.text_at("error")}" }
 
 test "the officer reopens a line whose voter was wrongly picked" with scenarios {
   with_server(() => {
@@ -1369,17 +1161,6 @@ test "only the officer corrects a sheet, with a note and within registering's li
   })
 }
 
-fn Commune.actions(self, sheet_number: Int, number: Int) -> Text {
-  file = @dora.get(@line(sheet_number, number))
-  List
-    .filled_by(file.int_at("file.history.size"), at => file.text_at("file.history.{at}.action"))
-    .join(" ")
-}
-
-fn Commune.notes(self, sheet_number: Int, number: Int) -> (Text?, Text?) {
-  notes_in(@olga.get(@line(sheet_number, number)).body)
-}
-
 test "a sheet's lines are judged again on its corrected day" with scenarios {
   with_server(() => {
     town = with_four_voters(threshold: 3, lines: 3)
@@ -1524,19 +1305,6 @@ fn with_eight_voters(entries: [Entry], more: Int = 0) -> Commune {
   ])
   for at, written in entries { expect town.enter(1, at + 1, written).status() == 200 }
   town
-}
-
-const read_through = `{"note":"Read through."}`
-
-fn Commune.confirm(self, number: Int, sent: Str = "\{}") -> Reply {
-  @dora.post("{@path}/sheets/{number}/confirm", sent)
-}
-
-// Sums a confirmation up, as in "1 counted, 2 appealable; [3]".
-fn decided(reply: Reply) -> Text {
-  expect reply.status() == 200
-  lines = lines_at(reply, "confirmed").map(it => "{it.line} {it.standing}")
-  "{lines.join(", ")}; {reply.json_at("in_review")}"
 }
 
 fn Commune.scores(self, number: Int) -> List<Int> {
@@ -1944,15 +1712,6 @@ test "an import reopens just the lines that the rules say, before any duplicate 
   })
 }
 
-fn Commune.found(self, number: Int, lines: Int, received_on: Str = "2026-12-30") -> Reply {
-  sent = json.object()
-    .put("note", "Found in the safe.")
-    .put("received_on", received_on)
-    .put("lines", lines)
-    .finish()
-  @officer.post("{@path}/sheets/{number}/found", sent)
-}
-
 test "the officer registers a sheet that's found after closing, on the record" with scenarios {
   with_server(() => {
     town = with_four_voters(threshold: 2, lines: 1)
@@ -2279,10 +2038,6 @@ fn Commune.send(self, by: plain.Actor, task: plain.Task) -> Reply {
     :close => town.close()
     :certify => town.certify()
   }
-}
-
-fn lines_at(reply: Reply, field: Str) -> List<plain.Shown> {
-  json.decode<List<plain.Shown>>(reply.json_at(field)) catch e { panic("{e}") }
 }
 
 fn Commune.expect_to_match(self, expected: plain.Petition) {
