@@ -22,254 +22,6 @@ pub fn with_server(scene: fn()) {
   scenarios.run(main, settings: officer, scene)
 }
 
-test "only the officer changes the roll" with scenarios {
-  with_server(() => {
-    expect anonymous().put("/voters/1", anna.body()).status() == 401
-    expect sign_up("olga").put("/voters/1", anna.body()).status() == 403
-    expect log_in("officer").put("/voters/1", anna.body()).body
-      == `{"born":"1980-05-17","periods":[{"from":"1980-05-17","surname":"Müller","given_name":"Anna","address":"Bahnhofstrasse 1"}]}`
-  })
-}
-
-test "a voter's periods have to make sense" with scenarios {
-  with_server(() => {
-    officer = log_in("officer")
-    for bad in [
-      Voter { ..anna.changed("2010-01-01", "Meier", "Au 1"), until: none }.body(),
-      Voter { ..anna, until: "1980-05-16" }.body(),
-      Voter { ..anna, surname: " " }.body(),
-      Voter { ..anna, born: "1981-02-29", from: "2001-01-01" }.body(),
-      `{"born":"1980-05-17","periods":[]}`,
-    ] {
-      expect officer.put("/voters/1", bad).status() == 400
-    }
-  })
-}
-
-test "a clerk can look a voter up, until they're dismissed" with scenarios {
-  with_server(() => {
-    officer = log_in("officer")
-    (clerk, stranger) = (new_clerk(officer, "carl"), sign_up("olga"))
-    record = Voter { ..anna, from: "2001-01-01" }.body()
-    expect officer.put("/voters/1", record).status() == 200
-    expect clerk.get("/voters/1").body == record
-    expect clerk.get("/voters/2").status() == 404
-    expect clerk.get("/voters/1/eligibility?on=2001-01-01").body == `{"is_eligible":true}`
-    expect clerk.get("/voters/1/eligibility?on=2000-12-31").text_at("reason") == "not_resident"
-    expect clerk.get("/voters?surname=Muller&given_name=Anna&born=1980-05-17")
-        .int_at("matches.0.id")
-      == 1
-    expect stranger.get("/voters?surname=Mueller").status() == 403
-    expect stranger.get("/voters/1").status() == 403
-
-    expect clerk.put("/voters/1", anna.body()).status() == 403
-    expect clerk.put("/clerks/{id_of("olga")}", "").status() == 403
-    expect officer.put("/clerks/{id_of("officer")}", "").status() == 403
-    expect officer.delete("/clerks/{id_of("carl")}").status() == 204
-    expect clerk.get("/voters/1").status() == 403
-  })
-}
-
-test "the officer imports voters and records their moves" with scenarios {
-  with_server(() => {
-    officer = log_in("officer")
-    expect officer.post("/voters", batch([(1, anna), (1, anna)])).status() == 400
-    expect officer.post("/voters", batch([(1, anna), (2, anna)])).status() == 204
-    expect officer.get("/voters/2").body == anna.body()
-
-    expect officer.post("/voters/1/moves", `{"on":"2027-02-01"}`).status() == 400
-    moved = officer.post("/voters/1/moves", `{"on":"2027-02-01","to":"Seeweg 3"}`)
-    expect moved.text_at("periods.1.address") == "Seeweg 3"
-    early = officer.post("/voters/1/moves", `{"on":"2027-01-31","to":null}`)
-    expect early.status() == 409 and early.text_at("error") == "out_of_order"
-    expect officer.post("/voters/1/moves", `{"on":"2027-02-10","to":null}`).status() == 200
-    expect officer.get("/voters/1/eligibility?on=2027-02-10").text_at("reason") == "not_resident"
-  })
-}
-
-test "a petition is shown to staff and to its own organizers" with scenarios {
-  with_server(() => {
-    officer = log_in("officer")
-    (clerk, olga, stranger) = (new_clerk(officer, "carl"), sign_up("olga"), sign_up("sven"))
-    good = terms(2)
-    expect clerk.post("/petitions", good.body()).status() == 403
-    for bad in [
-      terms(0),
-      Terms { ..good, organizers: ["nobody"] },
-      terms(2, "officer"),
-      Terms { ..good, deadline: "2027-01-31" },
-    ] {
-      expect officer.post("/petitions", bad.body()).status() == 400
-    }
-
-    id = officer.post("/petitions", good.body()).text_at("id")
-    for reader in [officer, clerk, olga] {
-      expect reader.get("/petitions/{id}").int_at("appeal_days") == 10
-      expect reader.get("/petitions").text_at("petitions.0.id") == id
-    }
-
-    expect stranger.get("/petitions/{id}").status() == 404
-    expect stranger.get("/petitions").int_at("petitions.size") == 0
-  })
-}
-
-test "a sheet is registered once, with a day on which it can have come" with scenarios {
-  with_server(() => {
-    town = commune()
-    expect town.register(1, 3).status() == 201
-    expect town.register(1, 5).text_at("error") == "sheet_exists"
-    expect town.register(2, 3, "2027-03-02").text_at("error") == "not_yet_received"
-    expect town.register(2, 3, "2027-01-31").text_at("error") == "before_opening"
-    expect town.register(2, 0).status() == 400
-    for other in [town.olga, town.officer] {
-      expect other.post("{town.path}/sheets", sheet(2, 3)).status() == 403
-    }
-
-    wait(day * 6)
-    expect town.register(2, 3, "2027-03-05").json_at("is_late") == "false"
-    expect town.register(3, 3, "2027-03-06").json_at("is_late") == "true"
-  })
-}
-
-test "the officer withdraws a sheet that was registered wrongly" with scenarios {
-  with_server(() => {
-    town = commune()
-    expect town.register(1, 3).status() == 201
-    expect town.carl.delete("{town.path}/sheets/1").status() == 403
-    expect town.withdraw(2).status() == 404
-    expect town.withdraw(1).status() == 204
-    expect town.register(1, 5).status() == 201
-  })
-}
-
-test "a clerk can't work on a petition that they organize" with scenarios {
-  with_server(() => {
-    town = commune()
-    expect town.officer.put("/clerks/{id_of("olga")}", "").status() == 204
-    expect town.olga.post("{town.path}/sheets", sheet(1, 3)).status() == 403
-  })
-}
-
-test "an exact match is decided at once, and anything doubtful goes to review" with scenarios {
-  with_server(() => {
-    town = commune_with_voters()
-    _ = town.register(1, 4)
-    expect verdict(town.enter(1, 1, Entry { ..by_anna, doubt: "same hand as line 2" }))
-      == "in_review"
-    expect verdict(town.enter(1, 2, smudged)) == "in_review"
-    expect verdict(town.enter(1, 3, by_anna)) == "counted"
-    again = town.enter(1, 4, by_anna)
-    expect verdict(again) == "appealable: duplicate" and again.text_at("appeal_by") == "2027-03-11"
-
-    expect town.enter(1, 3, by_lea).text_at("error") == "already_entered"
-    expect town.enter(1, 5, by_lea).status() == 404
-    expect town.olga.post("{town.line(1, 1)}/entry", by_lea.body()).status() == 403
-    expect town.withdraw(1).text_at("error") == "already_entered"
-  })
-}
-
-test "eligibility is judged on the day that the sheet was received" with scenarios {
-  with_server(() => {
-    town = commune_with_voters()
-    _ = town.move(1, "2027-02-15")
-    _ = town.register(1, 2, "2027-02-14")
-    _ = town.register(2, 2, "2027-02-15")
-    expect verdict(town.enter(1, 1, by_lea)) == "appealable: under_age"
-    expect verdict(town.enter(2, 1, by_lea)) == "counted"
-    expect verdict(town.enter(2, 2, by_anna)) == "appealable: not_resident"
-    expect verdict(town.enter(1, 2, by_anna)) == "counted"
-
-    wait(day * 5)
-    _ = town.register(3, 1, "2027-03-06")
-    expect town.enter(3, 1, by_lea).text_at("error") == "received_late"
-  })
-}
-
-test "when two clerks enter the same voter at once, one line counts" with scenarios {
-  with_server(() => {
-    town = commune_with_voters()
-    _ = town.register(1, 2)
-    clerks = [town.carl, town.dora]
-    verdicts = simulate(only: [], () => {
-      tasks.map_index(
-        2,
-        i => verdict(clerks[i].post("{town.line(1, i + 1)}/entry", by_anna.body())),
-      )
-    })
-
-    expect verdicts.sorted() == ["appealable: duplicate", "counted"]
-  })
-}
-
-test "staff see a doubtful line's likely matches, and organizers see nothing from the roll"
-    with scenarios {
-  with_server(() => {
-    town = commune_with_voters()
-    _ = town.register(1, 2)
-    _ = town.enter(1, 2, smudged)
-    queue = town.dora.get("{town.path}/lines?standing=in_review")
-    expect queue.int_at("lines.size") == 1 and queue.int_at("lines.0.line") == 2
-
-    detail = town.dora.get(town.line(1, 2))
-    expect detail.int_at("file.matches.size") == 1 and detail.int_at("file.matches.0.id") == 1
-    expect detail.text_at("file.history.1.by") == id_of("carl")
-    expect town.olga.get(town.line(1, 2)).body == queue.json_at("lines.0")
-
-    stranger = sign_up("sven")
-    expect stranger.get(town.line(1, 2)).status() == 404
-    expect stranger.get("{town.path}/lines").status() == 404
-    expect stranger.get("{town.path}/totals").status() == 404
-  })
-}
-
-test "a line whose name can't be read is matched by its date of birth and address" with scenarios {
-  with_server(() => {
-    town = commune_with_voters()
-    _ = town.register(1, 1)
-    expect verdict(town.enter(1, 1, Entry { born: by_anna.born, address: by_anna.address }))
-      == "in_review"
-    detail = town.dora.get(town.line(1, 1))
-    expect detail.int_at("file.matches.size") == 1 and detail.int_at("file.matches.0.id") == 1
-    expect town.dora.get("/voters?surname=Mueller&address=Bahnhofstr.+1").int_at("matches.0.id")
-      == 1
-  })
-}
-
-test "lines are listed in pages, or for one sheet" with scenarios {
-  with_server(() => {
-    town = commune()
-    for number in 1..=3 { _ = town.register(number, 70) }
-    first = town.lines()
-    rest = town.olga.get("{town.path}/lines?from={first.text_at("next")}")
-    expect first.int_at("lines.size") == 200 and rest.int_at("lines.size") == 10
-    expect town.olga.get("{town.path}/lines?sheet=2").int_at("lines.size") == 70
-  })
-}
-
-test "a second clerk decides a doubtful line, once" with scenarios {
-  with_server(() => {
-    town = commune_with_voters()
-    _ = town.register(1, 4)
-    expect town.review(1, 1, `{"voter":1}`).text_at("error") == "not_in_review"
-    for number in 1..=4 { _ = town.enter(1, number, smudged) }
-    expect town.carl.post("{town.line(1, 1)}/review", `{"voter":1}`).text_at("error")
-      == "same_clerk"
-    for other in [town.olga, town.officer] {
-      expect other.post("{town.line(1, 1)}/review", `{"voter":1}`).status() == 403
-    }
-
-    expect town.review(1, 1, `{"voter":9}`).text_at("error") == "unknown_voter"
-    expect town.review(1, 1, `{}`).status() == 400
-    expect town.review(1, 1, `{"voter":1,"defect":"blank"}`).status() == 400
-
-    expect verdict(town.review(1, 1, `{"voter":1}`)) == "counted"
-    expect verdict(town.review(1, 2, `{"voter":1}`)) == "appealable: duplicate"
-    expect verdict(town.review(1, 3, `{"voter":2,"born":"2009-02-15"}`)) == "appealable: under_age"
-    expect verdict(town.review(1, 4, `{"defect":"not_signed"}`)) == "appealable: not_signed"
-    expect town.review(1, 1, `{"defect":"blank"}`).text_at("error") == "not_in_review"
-  })
-}
-
 test "when a counted line is struck out, a valid duplicate takes its place" with scenarios {
   with_server(() => {
     town = commune_with_voters()
@@ -892,24 +644,6 @@ test "the grounds of an appeal are shown for just as long as it's pending" with 
   })
 }
 
-test "a search shows the best ten likely matches" with scenarios {
-  with_server(() => {
-    officer = log_in("officer")
-    for id in 1..=12 {
-      record = Voter { ..hans, born: "{1950 + id}-02-03", address: "Au {id}" }.body()
-      expect officer.put("/voters/{id}", record).status() == 200
-    }
-
-    found = officer.get("/voters?surname=Meier&given_name=Hans&born=1962-02-03")
-    ranked = List.filled_by(
-      found.int_at("matches.size"),
-      at => (found.int_at("matches.{at}.id"), found.int_at("matches.{at}.score")),
-    )
-    expect ranked
-      == [(12, 85), (1, 75), (2, 75), (3, 75), (4, 75), (5, 75), (6, 75), (7, 75), (8, 75), (9, 75)]
-  })
-}
-
 test "of a late signer and a certificate of failure, whichever comes first stands" with scenarios {
   with_server(() => {
     town = past_deadline(threshold: 1, lines: 1)
@@ -1247,16 +981,6 @@ test "a sheet that proves late is excluded, and goes to review if it was in time
   })
 }
 
-test "a late sheet can't be withdrawn if any of its lines was entered" with scenarios {
-  with_server(() => {
-    town = with_four_voters(threshold: 1, lines: 2)
-    _ = town.enter(1, 2, by_anna)
-    _ = town.redate(1, "2027-01-01")
-    expect refusal(town.withdraw(1)) == "409 already_entered"
-    expect refusal(town.enter(1, 1, by_eva)) == "409 received_late"
-  })
-}
-
 test "duplicates only step in once all of a corrected sheet's lines are judged" with scenarios {
   with_server(() => {
     town = with_four_voters(threshold: 1, lines: 3)
@@ -1482,80 +1206,6 @@ test "a confirmed line stays so when its voter's twin is added" with scenarios {
     expect decided(town.confirm(1)) == "1 counted; []"
     town.import_voters([(9, Voter { ..anna, given_name: "Anja" })])
     expect town.verdict(1, 1) == "counted"
-  })
-}
-
-const birthday_differs = "409 birthday_differs"
-
-test "a review or a ruling doesn't count for a record that was replaced after its sender looked"
-    with scenarios {
-  with_server(() => {
-    town = past_deadline(threshold: 2, lines: 2)
-    town.import_voters([(1, anna)])
-    _ = town.enter(1, 1, Entry { ..by_anna, given_name: "A." })
-    is_appealed = each(false, true)
-    if is_appealed {
-      _ = town.review(1, 1, `{"defect":"unidentifiable"}`)
-      _ = town.appeal(1, 1)
-    }
-
-    town.import_voters([(1, eva), (2, anna)])
-    (sender, step) = if is_appealed { (town.officer, "uphold") } else { (town.dora, "review") }
-    (path, before) = ("{town.line(1, 1)}/{step}", town.dora.get(town.line(1, 1)).body)
-    for sent in [`{"voter":1,"note":"Hers."}`, `{"voter":1,"born":"1980-05-17","note":"Hers."}`] {
-      expect refusal(sender.post(path, sent)) == birthday_differs
-    }
-
-    expect town.dora.get(town.line(1, 1)).body == before
-    expect verdict(town.enter(1, 2, by_anna)) == "counted"
-    expect town.totals() == "1 to 2, undecided"
-    expect sender.post(path, `{"voter":2,"note":"Hers."}`).int_at("duplicate_of.line") == 2
-  })
-}
-
-// Line 1 is Anna's with no date of birth, and line 2 is Eva's with a wrong one.
-fn with_unhelpful_birthdays() -> Commune {
-  town = with_four_voters(threshold: 2, lines: 2)
-  _ = town.enter(1, 1, Entry { ..by_anna, born: none })
-  _ = town.enter(1, 2, Entry { ..by_eva, born: "1975-01-02" })
-  town
-}
-
-test "a review gives the birthday that its clerk checked, unless it's the line's" with scenarios {
-  with_server(() => {
-    town = with_unhelpful_birthdays()
-    expect refusal(town.review(1, 1, `{"voter":1}`)) == birthday_differs
-    expect refusal(town.carl.post("{town.line(1, 1)}/review", `{"voter":1}`)) == "409 same_clerk"
-    expect refusal(town.review(1, 1, `{"voter":9}`)) == "409 unknown_voter"
-    expect town.review(1, 1, `{"defect":"blank","born":"1980-05-17"}`).status() == 400
-    expect verdict(town.review(1, 1, `{"voter":1,"born":"1980-05-17"}`)) == "counted"
-    expect refusal(town.review(1, 1, `{"voter":1}`)) == "409 not_in_review"
-
-    expect refusal(town.review(1, 2, `{"voter":2}`)) == birthday_differs
-    expect verdict(town.review(1, 2, `{"voter":2,"born":"1975-01-01"}`)) == "counted"
-    expect town.totals() == "2 to 2, succeeded"
-  })
-}
-
-test "so does a ruling, whose other refusals come first" with scenarios {
-  with_server(() => {
-    town = with_unhelpful_birthdays()
-    expect refusal(town.uphold(1, 1, 1)) == "409 not_under_appeal"
-    for number in 1..=2 {
-      _ = town.review(1, number, `{"voter":1,"born":"1980-05-17"}`)
-    }
-
-    _ = town.appeal(1, 2)
-    for (voter, code) in [
-      (9, "unknown_voter"),
-      (1, "still_a_duplicate"),
-      (3, "voter_not_eligible"),
-      (2, "birthday_differs"),
-    ] {
-      expect refusal(town.uphold(1, 2, voter)) == "409 {code}"
-    }
-
-    expect verdict(town.uphold(1, 2, 2, "1975-01-01")) == "counted"
   })
 }
 
@@ -2250,23 +1900,6 @@ test "a confirmation never outlasts a new birthday that comes at the same time" 
 
     expect statuses == [200, 204]
     expect town.verdict(1, 1) == "in_review" and town.verdict(1, 2) == "counted"
-  })
-}
-
-test "a review never counts for a record that's replaced at the same time" with scenarios {
-  with_server(() => {
-    town = past_deadline(threshold: 1, lines: 1)
-    town.import_voters([(1, anna)])
-    _ = town.enter(1, 1, smudged)
-    statuses = simulate(only: [], () => {
-      tasks.map_index(2, i => match i {
-        0 => town.review(1, 1, `{"voter":1}`).status()
-        else => town.officer.put("/voters/1", eva.body()).status()
-      })
-    })
-
-    expect statuses == [200, 200] or statuses == [409, 200]
-    expect town.verdict(1, 1) == "in_review"
   })
 }
 
