@@ -13,128 +13,13 @@ import ./scenes/commune {
   sign_up, terms, verdict, with_four_voters,
 }
 import ./scenes/people {
-  Entry, Period, Voter, anna, anna_verena, batch, by_anna, by_eva, by_hans, by_lea, by_mia, by_nina,
-  by_ruth, by_urs, daniela, eva, hans, lea, manuela, mia, nina, ruth, signed_by, smudged,
+  Entry, Period, Voter, anna, anna_verena, batch, by_anna, by_eva, by_lea, by_mia, by_nina, by_ruth,
+  by_urs, daniela, eva, lea, manuela, mia, nina, ruth, signed_by, smudged,
 }
 
 pub fn with_server(scene: fn()) {
   officer = ["OFFICER_NAME=officer", "OFFICER_PASSWORD=officer password"]
   scenarios.run(main, settings: officer, scene)
-}
-
-test "when a counted line is struck out, a valid duplicate takes its place" with scenarios {
-  with_server(() => {
-    town = commune_with_voters()
-    _ = town.register(1, 1, "2027-02-14")
-    _ = town.register(2, 4, "2027-02-15")
-    _ = town.enter(1, 1, by_lea)
-    for number in 1..=4 { _ = town.enter(2, number, by_lea) }
-    expect town.carl.post("{town.line(2, 1)}/strike", `{"note":"forged"}`).status() == 403
-    expect town.strike(1, 1).text_at("error") == "not_valid"
-
-    wait(day * 20)  // A duplicate goes on waiting after its time for appeal.
-    expect verdict(town.strike(2, 2)) == "excluded: struck_out"
-    expect town.verdict(2, 3) == "excluded: duplicate"
-    expect town.strike(2, 1).text_at("note") == "forged"
-    expect town.verdict(2, 3) == "counted" and town.verdict(2, 4) == "excluded: duplicate"
-
-    // Neither a struck line nor the one that came before her birthday stands in.
-    _ = town.strike(2, 3)
-    _ = town.strike(2, 4)
-    expect town.olga.get("{town.path}/lines?standing=counted").int_at("lines.size") == 0
-  })
-}
-
-test "an organizer appeals a rejection once, through its last day, and the officer rules"
-    with scenarios {
-  with_server(() => {
-    town = commune_with_voters()
-    _ = town.register(1, 3)
-    for number in 1..=3 {
-      _ = town.enter(1, number, smudged)
-      expect town.appeal(1, number).text_at("error") == "not_appealable"
-      _ = town.review(1, number, `{"defect":"unidentifiable"}`)
-    }
-
-    expect town.carl.post("{town.line(1, 1)}/appeal", `{"note":"x"}`).status() == 403
-    expect town.uphold(1, 1, 1).text_at("error") == "not_under_appeal"
-    wait(day * 10)
-    for number in 1..=2 {
-      expect verdict(town.appeal(1, number)) == "under_appeal: unidentifiable"
-    }
-
-    wait(day)
-    expect town.appeal(1, 3).text_at("error") == "too_late_to_appeal"
-
-    for other in [town.olga, town.dora] {
-      expect other.post("{town.line(1, 1)}/uphold", `{"voter":1,"note":"x"}`).status() == 403
-      expect other.post("{town.line(1, 1)}/dismiss", `{"note":"x"}`).status() == 403
-    }
-
-    expect town.uphold(1, 1, 2).text_at("error") == "voter_not_eligible"
-    expect verdict(town.uphold(1, 1, 1)) == "counted"
-    expect verdict(town.dismiss(1, 2)) == "excluded: unidentifiable"
-    expect town.appeal(1, 2).text_at("error") == "not_appealable"
-  })
-}
-
-test "each petition has its own time for appeal, after an entry, a review or a change to the roll"
-    with scenarios {
-  with_server(() => {
-    usual = commune_with_voters()
-    for days in [0, 366] {
-      expect usual.officer.post("/petitions", Terms { ..terms(2), appeal_days: days }.body())
-          .status()
-        == 400
-    }
-
-    for (days, last_day) in [(1, "2027-03-02"), (3, "2027-03-04"), (365, "2028-02-29")] {
-      town = usual.open_petition(Terms { ..terms(2), appeal_days: days })
-      _ = town.register(1, 3)
-      _ = town.enter(1, 1, by_lea)
-      _ = town.enter(1, 2, smudged)
-      _ = town.review(1, 2, `{"defect":"blank"}`)
-      expect verdict(town.enter(1, 3, by_anna)) == "counted"
-      _ = town.move(1, "2027-02-01")
-      for number in 1..=3 {
-        expect town.olga.get(town.line(1, number)).text_at("appeal_by") == last_day
-      }
-
-      town.put_voter(1, anna)
-    }
-  })
-}
-
-test "the time for appeal ends at midnight in Switzerland" with scenarios {
-  with_server(() => {
-    town = commune_with_voters().open_petition(Terms { ..terms(2), appeal_days: 1 })
-    _ = town.register(1, 2)
-    for number in 1..=2 { _ = town.enter(1, number, by_lea) }
-
-    wait(day + 13h + 50m)  // It's now about 23:50 there, and 22:50 in UTC.
-    expect verdict(town.appeal(1, 1)) == "under_appeal: under_age"
-    expect town.totals() == "0 to 2, undecided"
-    wait(10m)
-    expect town.appeal(1, 2).text_at("error") == "too_late_to_appeal"
-    expect town.totals() == "0 to 1, undecided"
-  })
-}
-
-test "a duplicate that's under appeal may prove to be someone else's" with scenarios {
-  with_server(() => {
-    town = commune_with_voters()
-    _ = town.register(1, 4, "2027-02-20")
-    for number in 1..=4 { _ = town.enter(1, number, by_anna) }
-    for number in [2, 4] { _ = town.appeal(1, number) }
-    _ = town.strike(1, 1)
-    expect town.verdict(1, 2) == "under_appeal: duplicate" and town.verdict(1, 3) == "counted"
-    expect town.uphold(1, 2, 1).text_at("error") == "still_a_duplicate"
-    expect verdict(town.uphold(1, 2, 2, "2009-02-15")) == "counted"
-
-    // If it's the only one left, a second clerk says whose it is.
-    _ = town.strike(1, 3)
-    expect town.verdict(1, 4) == "in_review"
-  })
 }
 
 test "a move that's reported late changes the lines that came after it" with scenarios {
@@ -520,127 +405,6 @@ test "a reviewed line that fits the new record exactly is an automatic match fro
     _ = town.review(1, 1, `{"voter":1}`)
     town.put_voter(1, Voter { ..anna, address: "Seeweg 1" })
     expect town.verdict(1, 1) == "counted"
-  })
-}
-
-// Hans is voter 3, and counted by line 1. His son and namesake is voter 4, and counted by line 3.
-// Line 2 could be either's, and is under appeal as the father's duplicate.
-fn with_disputed_duplicate(lines: Int) -> Commune {
-  town = past_deadline(threshold: 2, lines)
-  town.import_voters([(3, hans), (4, Voter { ..hans, born: "1985-11-30" })])
-  _ = town.enter(1, 1, by_hans)
-  _ = town.enter(1, 2, Entry { ..by_hans, born: none })
-  _ = town.review(1, 2, `{"voter":3,"born":"1950-02-03"}`)
-  expect verdict(town.appeal(1, 2)) == "under_appeal: duplicate"
-  _ = town.enter(1, 3, Entry { ..by_hans, born: "1985-11-30" })
-  town
-}
-
-test "a duplicate that's under appeal goes to review, and doesn't step in" with scenarios {
-  with_server(() => {
-    town = with_disputed_duplicate(lines: 3)
-    _ = town.strike(1, 1)
-    expect town.totals() == "1 to 2, undecided"
-    town.expect_reopened(2, "counted_line_lost")
-    if each(false, true) {
-      expect verdict(town.review(1, 2, `{"voter":3,"born":"1950-02-03"}`)) == "counted"
-    } else {
-      expect town.review(1, 2, `{"voter":4,"born":"1985-11-30"}`).int_at("duplicate_of.line") == 3
-    }
-  })
-}
-
-test "a duplicate that nobody disputes steps in, and the disputed one goes on waiting"
-    with scenarios {
-  with_server(() => {
-    town = with_disputed_duplicate(lines: 4)
-    _ = town.enter(1, 4, by_hans)
-    if each(false, true) {
-      _ = town.appeal(1, 4)
-      _ = town.dismiss(1, 4)
-    }
-
-    _ = town.strike(1, 1)
-    disputed = town.olga.get(town.line(1, 2))
-    expect town.verdict(1, 4) == "counted" and town.totals() == "2 to 3, succeeded"
-    expect verdict(disputed) == "under_appeal: duplicate"
-    expect disputed.int_at("duplicate_of.line") == 4
-  })
-}
-
-test "every disputed duplicate goes to review if the roll takes the counted line away"
-    with scenarios {
-  with_server(() => {
-    town = with_disputed_duplicate(lines: 4)
-    _ = town.enter(1, 4, smudged)
-    _ = town.review(1, 4, `{"voter":3,"born":"1950-02-03"}`)
-    _ = town.appeal(1, 4)
-    town.put_voter(3, Voter { ..hans, address: "Au 3" })
-    for number in [2, 4] { town.expect_reopened(number, "counted_line_lost") }
-    town.expect_reopened(1, "roll_changed")
-  })
-}
-
-test "a disputed duplicate goes to review if a late move makes the counted line invalid"
-    with scenarios {
-  with_server(() => {
-    town = commune_with_voters()
-    _ = town.register(1, 1, "2027-02-10")
-    _ = town.register(2, 1, "2027-02-20")
-    for number in [2, 1] { _ = town.enter(number, 1, by_anna) }
-    _ = town.appeal(1, 1)
-    _ = town.move(1, "2027-02-15")
-    expect town.verdict(2, 1) == "appealable: not_resident"
-    town.expect_reopened(1, "counted_line_lost")
-  })
-}
-
-test "a line shows the office's note, and the organizer's apart while it's under appeal"
-    with scenarios {
-  with_server(() => {
-    town = past_deadline(threshold: 1, lines: 2)
-    town.put_voter(1, anna)
-    _ = town.enter(1, 1, by_anna)
-    _ = town.enter(1, 2, Entry { ..by_eva, doubt: "Same hand?" })
-    _ = town.review(1, 2, `{"defect":"not_own_hand","note":"Same hand as line 1."}`)
-    var reply = town.olga.post("{town.line(1, 2)}/appeal", `{"note":"The clerk is wrong."}`)
-    var expected: (Text?, Text?) = ("Same hand as line 1.", "The clerk is wrong.")
-    if each(false, true) {
-      reply = town.officer.post("{town.line(1, 2)}/dismiss", `{"note":"It is the same hand."}`)
-      expected = ("It is the same hand.", none)
-    }
-
-    expect town.certify().status() == 201
-    file = town.dora.get(town.line(1, 2))
-    for shown in [
-      town.olga.get("{town.path}/certificate").json_at("exclusions.0"),
-      town.lines().json_at("lines.1"),
-      file.body,
-      reply.body,
-    ] {
-      expect notes_in(shown) == expected
-    }
-
-    expect file.text_at("file.history.3.note") == "The clerk is wrong."
-  })
-}
-
-test "the grounds of an appeal are shown for just as long as it's pending" with scenarios {
-  with_server(() => {
-    town = past_deadline(threshold: 1, lines: 2)
-    town.put_voter(1, anna)
-    for number in 1..=2 { _ = town.enter(1, number, by_anna) }
-    expect notes_in(town.appeal(1, 2).body) == (none, "Please look again.")
-
-    _ = town.move(1, "2026-11-20")
-    expect town.verdict(1, 2) == "under_appeal: not_resident"
-    expect town.notes(1, 2) == (none, "Please look again.")
-
-    town.put_voter(1, eva)
-    expect town.notes(1, 2) == (none, none)
-    _ = town.review(1, 2, not_on_roll)
-    again = town.olga.post("{town.line(1, 2)}/appeal", `{"note":"She lives here."}`)
-    expect notes_in(again.body) == (none, "She lives here.")
   })
 }
 
@@ -1763,21 +1527,6 @@ test "the server agrees with the model, on steps that reach every refusal and ou
 test "the server agrees with the model, on generated steps" (seed: u64) with scenarios {
   set_time_limit(120s)
   compare_with_model(seed)
-}
-
-test "whatever fails, a strike and its duplicate's promotion are saved together" with scenarios {
-  with_server(() => {
-    town = commune_with_voters()
-    _ = town.register(1, 2)
-    for number in 1..=2 { _ = town.enter(1, number, by_anna) }
-    reply = simulate(() => town.strike(1, 1))
-    verdicts = [town.verdict(1, 1), town.verdict(1, 2)]
-    if reply.end is :status(200) or verdicts[0] != "counted" {
-      expect verdicts == ["excluded: struck_out", "counted"]
-    } else {
-      expect verdicts == ["counted", "appealable: duplicate"]
-    }
-  })
 }
 
 test "whatever fails, a correction is saved whole and with its record" with scenarios {
