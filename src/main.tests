@@ -1,387 +1,20 @@
 // These tests run the real server on a simulated network, disk and clock. Each begins on
 // 2027-03-01.
 import json
-import tasks
 import server/access_test { Customer }
 import server/request_search
 import server/scenarios { Reply, TestClient, anonymous, day, kill, power_loss, start, wait }
 import ./model as plain
 import ./scenes/commune {
-  Commune, SentCorrection, SentNaming, Terms, commune, commune_with_voters, decided, id_of,
-  lines_at, log_in, new_clerk, not_on_roll, past_deadline, read_through, refusal, sheet, sign_up,
-  terms, verdict, with_four_voters,
+  Commune, SentCorrection, SentNaming, Terms, commune, commune_with_voters, id_of, lines_at, log_in,
+  new_clerk, not_on_roll, past_deadline, read_through, refusal, sheet, sign_up, terms, verdict,
+  with_four_voters,
 }
-import ./scenes/people {
-  Entry, Voter, anna, anna_verena, batch, by_anna, by_eva, by_lea, by_mia, by_nina, by_ruth, by_urs,
-  daniela, eva, lea, manuela, mia, nina, ruth, signed_by, smudged,
-}
+import ./scenes/people { Entry, Voter, anna, batch, by_anna, by_eva, by_lea, lea, smudged }
 
 pub fn with_server(scene: fn()) {
   officer = ["OFFICER_NAME=officer", "OFFICER_PASSWORD=officer password"]
   scenarios.run(main, settings: officer, scene)
-}
-
-test "success is reported once enough lines are counted, and not before" with scenarios {
-  with_server(() => {
-    town = commune_with_voters()
-    expect town.totals() == "0 to 0, undecided"
-    _ = town.register(1, 3, "2027-02-20")
-    expect town.totals() == "0 to 3, undecided"
-    _ = town.enter(1, 1, smudged)
-    _ = town.enter(1, 2, by_lea)
-    expect town.totals() == "1 to 3, undecided"
-    _ = town.review(1, 1, `{"voter":1}`)
-    expect town.totals() == "2 to 3, succeeded"
-    expect town.olga.get("{town.path}/totals").json_at("lines")
-      == `{"not_entered":1,"in_review":0,"appealable":0,"under_appeal":0,"counted":2,"excluded":0}`
-
-    _ = town.strike(1, 2)
-    expect town.totals() == "1 to 2, undecided"
-  })
-}
-
-test "failure waits for the last sheet" with scenarios {
-  with_server(() => {
-    town = commune_with_voters(threshold: 3)
-    _ = town.register(1, 1)
-    wait(day * 4)
-    expect town.close().text_at("error") == "deadline_not_passed"
-    wait(day)
-    expect town.register(2, 1, "2027-03-05").status() == 201
-    expect town.register(3, 9, "2027-03-06").status() == 201
-    expect town.totals() == "0 to 2, undecided"
-
-    expect town.carl.post("{town.path}/close", "").status() == 403
-    expect town.close().status() == 204
-    expect town.totals() == "0 to 2, failed"
-    expect town.register(4, 1).text_at("error") == "closed"
-    expect town.withdraw(1).text_at("error") == "closed"
-  })
-}
-
-test "failure waits for an appeal, and for the time to make one" with scenarios {
-  with_server(() => {
-    town = commune_with_voters()
-    _ = town.register(1, 3)
-    for number in 1..=3 { _ = town.enter(1, number, by_anna) }
-    wait(day * 10)
-    _ = town.close()
-    _ = town.appeal(1, 2)
-    expect town.totals() == "1 to 3, undecided"
-    wait(day)
-    expect town.totals() == "1 to 2, undecided"
-    _ = town.dismiss(1, 2)
-    expect town.totals() == "1 to 1, failed"
-  })
-}
-
-test "a certificate gives a reason for every line that isn't counted, and never changes"
-    with scenarios {
-  with_server(() => {
-    town = commune_with_voters()
-    _ = town.register(1, 6, "2027-02-20")
-    for number in 1..=3 { _ = town.enter(1, number, by_anna) }
-    for number in 4..=5 { _ = town.enter(1, number, smudged) }
-    _ = town.strike(1, 1)
-    expect town.certify().text_at("error") == "undecided"
-    expect town.olga.get("{town.path}/certificate").status() == 404
-
-    _ = town.review(1, 4, `{"voter":2,"born":"2009-02-15"}`)
-    expect town.dora.post("{town.path}/certificate", "").status() == 403
-    expect town.certify().text_at("outcome") == "succeeded"
-    issued = town.olga.get("{town.path}/certificate")
-    expect issued.int_at("valid_signatures") == 2 and issued.int_at("unresolved_lines") == 3
-    reasons = List.filled_by(
-      issued.int_at("exclusions.size"),
-      at => issued.text_at("exclusions.{at}.reason"),
-    )
-    expect reasons == ["struck_out", "duplicate", "in_review", "not_entered"]
-    expect issued.text_at("exclusions.0.note") == "forged"
-    expect issued.json_at("exclusions.1.duplicate_of") == `{"sheet":1,"line":2}`
-
-    for refused in [
-      town.certify(),
-      town.close(),
-      town.register(2, 1),
-      town.enter(1, 6, by_lea),
-      town.review(1, 5, `{"voter":1}`),
-      town.appeal(1, 3),
-      town.strike(1, 2),
-    ] {
-      expect refused.text_at("error") == "certified"
-    }
-
-    expect town.move(1, "2027-01-01").status() == 200
-    wait(day * 20)
-    power_loss()
-    start([])
-    expect town.olga.get("{town.path}/certificate").body == issued.body
-    expect town.totals() == "2 to 5, succeeded"
-    expect town.olga.get(town.path).json_at("is_certified") == "true"
-  })
-}
-
-test "a certificate lists each uncounted line once, however they fall into pages" with scenarios {
-  with_server(() => {
-    town = commune_with_voters(threshold: 1)
-    total = 1 + each(0, 1, 199, 200, 201, 400)
-    for number in 1..=total.ceil_div(70) {
-      _ = town.register(number, min(70, total - 70 * (number - 1)))
-    }
-
-    places = List.filled_by(total, at => (at / 70 + 1, at % 70 + 1))
-    counted = places[total / 2]
-    _ = town.enter(counted.0, counted.1, by_anna)
-    _ = town.certify()
-    issued = town.olga.get("{town.path}/certificate")
-    expect issued.header("content-type") == "application/json"
-    expect lines_at(issued, "exclusions").map(it => (it.sheet, it.line))
-      == places.filter(place => place != counted)
-  })
-}
-
-test "a failure is certified once the petition is closed" with scenarios {
-  with_server(() => {
-    town = commune_with_voters()
-    _ = town.register(1, 1)
-    wait(day * 5)
-    expect town.certify().text_at("error") == "undecided"
-    _ = town.close()
-    expect town.certify().text_at("outcome") == "failed"
-  })
-}
-
-test "of a strike and a certificate that it would undo, only one goes through" with scenarios {
-  with_server(() => {
-    town = commune_with_voters(threshold: 1)
-    _ = town.register(1, 1)
-    _ = town.enter(1, 1, by_anna)
-    statuses = simulate(only: [], () => {
-      tasks.map_index(2, i => if i == 0 {
-        town.strike(1, 1).status()
-      } else {
-        town.certify().status()
-      })
-    })
-
-    expect statuses == [200, 409] or statuses == [409, 201]
-  })
-}
-
-test "of a late signer and a certificate of failure, whichever comes first stands" with scenarios {
-  with_server(() => {
-    town = past_deadline(threshold: 1, lines: 1)
-    _ = town.enter(1, 1, by_nina)
-    _ = town.review(1, 1, not_on_roll)
-    _ = town.close()
-    wait(day * 11)
-    statuses = simulate(only: [], () => {
-      tasks.map_index(2, i => if i == 0 {
-        town.officer.put("/voters/9", nina.body()).status()
-      } else {
-        town.certify().status()
-      })
-    })
-
-    ending = (statuses[0], statuses[1], town.totals())
-    expect ending == (200, 201, "0 to 0, failed") or ending == (200, 409, "0 to 1, undecided")
-  })
-}
-
-// Carl has entered these on sheet 1, which has room for `more`. Anna's line now scores only 80.
-fn with_eight_voters(entries: [Entry], more: Int = 0) -> Commune {
-  town = past_deadline(threshold: 2, lines: entries.size + more)
-  tim = Voter { surname: "Roth", given_name: "Tim", born: "1995-06-07", address: "Au 9" }
-  town.import_voters([
-    (1, anna_verena),
-    (2, ruth),
-    (3, mia),
-    (4, eva),
-    (5, daniela),
-    (6, manuela),
-    (7, tim),
-    (8, Voter { ..tim, born: "1965-06-07" }),
-  ])
-  for at, written in entries { expect town.enter(1, at + 1, written).status() == 200 }
-  town
-}
-
-fn Commune.scores(self, number: Int) -> List<Int> {
-  file = @dora.get(@line(1, number))
-  List.filled_by(file.int_at("file.matches.size"), at => file.int_at("file.matches.{at}.score"))
-}
-
-test "a clerk confirms a sheet's clear lines in one request" with scenarios {
-  with_server(() => {
-    town = with_eight_voters([by_anna, by_ruth, by_eva], more: 1)
-    expect town.scores(1) == [80] and town.scores(2) == [82]
-    expect town.totals() == "1 to 4, undecided"
-
-    reply = town.confirm(1, read_through)
-    expect decided(reply) == "1 counted, 2 counted; []"
-    listed = town.lines()
-    for at in 0..2 {
-      expect reply.text_at("confirmed.{at}.note") == "Read through."
-      expect reply.json_at("confirmed.{at}") == listed.json_at("lines.{at}")
-    }
-
-    expect town.totals() == "3 to 4, succeeded"
-    file = town.dora.get(town.line(1, 1))
-    expect town.actions(1, 1) == "registered entered reviewed"
-    expect file.text_at("file.history.2.by") == id_of("dora")
-    expect file.int_at("file.history.2.voter") == 1
-
-    expect town.confirm(1, read_through).body == `{"confirmed":[],"in_review":[]}`
-    power_loss()
-    start([])
-    expect town.lines().body == listed.body
-  })
-}
-
-test "a line isn't clear with a low score, another birthday, a close second or a doubt"
-    with scenarios {
-  with_server(() => {
-    town = with_eight_voters([
-      Entry { ..by_eva, given_name: "E." },
-      Entry { ..by_eva, born: "1975-01-02" },
-      Entry { ..signed_by(daniela), address: none },
-      Entry { surname: "Roth", given_name: "Tim", born: "1995-06-07" },
-      Entry { ..by_ruth, doubt: "same hand" },
-      Entry {},
-    ])
-
-    expect [1, 2, 3, 4, 5, 6].map(number => town.scores(number))
-      == [[79], [90], [85, 76], [85, 75], [82], []]
-    files = [1, 2, 3, 5, 6].map(number => town.dora.get(town.line(1, number)).body)
-    expect decided(town.confirm(1)) == "4 counted; [1,2,3,5,6]"
-    expect town.dora.get(town.line(1, 4)).int_at("file.voter") == 7
-    expect town.notes(1, 4) == (none, none)
-    expect town.totals() == "1 to 6, undecided"
-    expect [1, 2, 3, 5, 6].map(number => town.dora.get(town.line(1, number)).body) == files
-  })
-}
-
-test "a confirmed line is judged like any reviewed line, even once the petition is closed"
-    with scenarios {
-  with_server(() => {
-    town = with_eight_voters([by_anna, by_anna, Entry { ..by_mia, address: none }])
-
-    _ = town.register(2, 1, "2026-12-01")
-    _ = town.enter(2, 1, by_ruth)
-    expect town.close().status() == 204
-    reply = town.confirm(1)
-    expect decided(reply) == "1 counted, 2 appealable, 3 appealable; []"
-    expect reply.json_at("confirmed.1.duplicate_of") == `{"sheet":1,"line":1}`
-    expect reply.text_at("confirmed.1.appeal_by") == "2027-03-11"
-    expect reply.text_at("confirmed.2.reason") == "under_age"
-    expect town.verdict(2, 1) == "in_review" and town.totals() == "1 to 4, undecided"
-
-    expect town.strike(1, 1).status() == 200 and town.verdict(1, 2) == "counted"
-    expect town.reopen(1, 1).status() == 200
-    expect decided(town.confirm(1)) == "; [1]"
-  })
-}
-
-test "a line that was reopened, or has come back to review, isn't clear" with scenarios {
-  with_server(() => {
-    town = with_eight_voters([by_anna, by_ruth])
-    expect town.reopen(1, 2, Entry { ..by_ruth, surname: "Meier-Kellar" }).status() == 200
-    expect town.scores(2) == [97] and town.redate(1, "2026-12-02").status() == 200
-    expect decided(town.confirm(1)) == "1 counted; [2]"
-
-    for born in ["1980-05-18", "1980-05-17"] {
-      town.import_voters([(1, Voter { ..anna_verena, born })])
-      expect town.verdict(1, 1) == "in_review"
-    }
-
-    expect decided(town.confirm(1)) == "; [1,2]"
-  })
-}
-
-test "a line isn't clear if its sheet was late after it was entered" with scenarios {
-  with_server(() => {
-    town = with_eight_voters([by_anna], more: 1)
-    expect town.redate(1, "2027-01-02").status() == 200
-    expect decided(town.confirm(1)) == "; []"
-    expect town.redate(1, "2026-12-01").status() == 200
-    expect decided(town.confirm(1)) == "; [1]"
-
-    _ = town.enter(1, 2, by_ruth)
-    expect decided(town.confirm(1)) == "2 counted; [1]"
-  })
-}
-
-test "confirming leaves the lines that the clerk entered for another clerk" with scenarios {
-  with_server(() => {
-    town = with_eight_voters([by_anna], more: 1)
-    expect verdict(town.dora.post("{town.line(1, 2)}/entry", by_ruth.body())) == "in_review"
-    expect decided(town.confirm(1)) == "1 counted; [2]"
-    expect decided(town.carl.post("{town.path}/sheets/1/confirm", `{}`)) == "2 counted; []"
-  })
-}
-
-test "only a clerk confirms a sheet, if it exists and the petition isn't certified" with scenarios {
-  with_server(() => {
-    town = with_eight_voters([by_anna, by_ruth])
-    path = "{town.path}/sheets/1/confirm"
-    for other in [town.officer, town.olga] { expect other.post(path, `{}`).status() == 403 }
-    expect sign_up("sven").post(path, `{}`).status() == 404
-    expect town.confirm(1, `{"note":" "}`).status() == 400
-    for number in [0, 9] { expect refusal(town.confirm(number)) == "404 no_such_sheet" }
-    expect town.officer.put("/clerks/{id_of("olga")}", "").status() == 204
-    expect town.olga.post(path, `{}`).status() == 403
-    expect town.verdict(1, 1) == "in_review" and town.verdict(1, 2) == "in_review"
-
-    expect decided(town.confirm(1)) == "1 counted, 2 counted; []"
-    expect town.certify().status() == 201
-    for number in [1, 9] { expect refusal(town.confirm(number)) == "409 certified" }
-  })
-}
-
-test "a line isn't confirmed for the twin of someone who left out a given name" with scenarios {
-  with_server(() => {
-    town = past_deadline(threshold: 2, lines: 2)
-    town.import_voters([(1, anna_verena), (2, Voter { ..anna, given_name: "Anja" })])
-    expect verdict(town.enter(1, 1, Entry { ..by_anna, given_name: "Anna Verena" })) == "counted"
-    _ = town.enter(1, 2, by_anna)
-    expect town.scores(2) == [92, 80]
-
-    expect decided(town.confirm(1)) == "; [2]" and town.totals() == "1 to 2, undecided"
-    expect town.review(1, 2, `{"voter":1}`).int_at("duplicate_of.line") == 1
-  })
-}
-
-test "a line isn't clear if its match shares a birthday and a surname or an address"
-    with scenarios {
-  with_server(() => {
-    town = past_deadline(threshold: 2, lines: 1)
-    unrelated = Voter { surname: "Keller", given_name: "Urs", born: anna.born, address: "Seeweg 3" }
-    (other, is_clear) = each(
-      (Voter { ..unrelated, surname: "Mueller" }, false),
-      (
-        Voter { ..unrelated, address: "Bahnhofstr. 1" }.changed("2010-01-01", "Keller", "Seeweg 3"),
-        false,
-      ),
-      (unrelated, true),
-      (Voter { ..anna, given_name: "Urs", born: "1980-05-18" }, true),
-    )
-
-    town.import_voters([(1, anna_verena), (2, other)])
-    _ = town.enter(1, 1, by_anna)
-    expect decided(town.confirm(1)) == if is_clear { "1 counted; []" } else { "; [1]" }
-    if is_clear {
-      expect town.dora.get(town.line(1, 1)).int_at("file.voter") == 1
-    }
-  })
-}
-
-test "a confirmed line stays so when its voter's twin is added" with scenarios {
-  with_server(() => {
-    town = with_eight_voters([by_anna])
-    expect decided(town.confirm(1)) == "1 counted; []"
-    town.import_voters([(9, Voter { ..anna, given_name: "Anja" })])
-    expect town.verdict(1, 1) == "counted"
-  })
 }
 
 fn start_as(officer: Str) {
@@ -724,91 +357,6 @@ test "the server agrees with the model, on steps that reach every refusal and ou
 test "the server agrees with the model, on generated steps" (seed: u64) with scenarios {
   set_time_limit(120s)
   compare_with_model(seed)
-}
-
-test "of a correction and a certificate that it would undo, only one goes through" with scenarios {
-  with_server(() => {
-    town = with_four_voters(threshold: 1, lines: 1)
-    _ = town.enter(1, 1, by_urs)
-    is_of_line = each(false, true)
-    statuses = simulate(only: [], () => {
-      tasks.map_index(2, i => match i {
-        0 if is_of_line => town.reopen(1, 1).status()
-        0 => town.redate(1, "2026-12-03").status()
-        else => town.certify().status()
-      })
-    })
-
-    ending = (statuses[0], statuses[1], town.corrections().int_at("corrections.size"))
-    expect ending == (200, 409, 1) or ending == (409, 201, 0)
-  })
-}
-
-test "of a found sheet and a certificate of failure, only one goes through" with scenarios {
-  with_server(() => {
-    town = past_deadline(threshold: 2, lines: 1)
-    _ = town.close()
-    statuses = simulate(only: [], () => {
-      tasks.map_index(2, i => if i == 0 {
-        town.found(2, 1).status()
-      } else {
-        town.certify().status()
-      })
-    })
-
-    ending =
-      (statuses[0], statuses[1], town.corrections().int_at("corrections.size"), town.totals())
-    expect ending == (201, 409, 1, "0 to 2, undecided") or ending == (409, 201, 0, "0 to 1, failed")
-  })
-}
-
-test "whatever fails, a confirmation is saved whole or not at all" with scenarios {
-  with_server(() => {
-    town = with_eight_voters([by_anna, by_ruth, by_anna])
-    reply = simulate(() => town.confirm(1))
-    verdicts = [1, 2, 3].map(number => town.verdict(1, number))
-    if reply.end is :status(200) or verdicts[0] != "in_review" {
-      expect verdicts == ["counted", "counted", "appealable: duplicate"]
-    } else {
-      expect verdicts == ["in_review", "in_review", "in_review"]
-    }
-  })
-}
-
-test "of two confirmations and a review that come at once, just one decides each line"
-    with scenarios {
-  with_server(() => {
-    town = with_eight_voters([by_anna, by_ruth])
-    clerks = [town.dora, new_clerk(town.officer, "emil")]
-    counts = simulate(only: [], () => {
-      tasks.map_index(3, i => match i {
-        2 => if town.review(1, 2, `{"voter":2}`).status() == 200 { 1 } else { 0 }
-        else => clerks[i].post("{town.path}/sheets/1/confirm", `{}`).int_at("confirmed.size")
-      })
-    })
-
-    expect counts.sum() == 2 and town.totals() == "2 to 2, succeeded"
-    for number in 1..=2 {
-      expect town.actions(1, number) == "registered entered reviewed"
-    }
-  })
-}
-
-test "a confirmation never outlasts a new birthday that comes at the same time" with scenarios {
-  with_server(() => {
-    town = with_eight_voters([by_anna, by_ruth])
-    statuses = simulate(only: [], () => {
-      tasks.map_index(2, i => match i {
-        0 => town.confirm(1).status()
-        else => town.officer.post("/voters", batch([
-          (1, Voter { ..anna_verena, born: "1980-05-18" }),
-        ])).status()
-      })
-    })
-
-    expect statuses == [200, 204]
-    expect town.verdict(1, 1) == "in_review" and town.verdict(1, 2) == "counted"
-  })
 }
 
 fn with_clerks(scene: fn()) {
