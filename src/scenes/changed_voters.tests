@@ -2,7 +2,7 @@
 import server/scenarios { day, wait }
 import ../main { with_server }
 import ./commune { Commune, commune, commune_with_voters, decided, past_deadline, verdict }
-import ./people { Entry, Period, Voter, anna, by_anna, eva, smudged }
+import ./people { Entry, Period, Voter, anna, by_anna, by_eva, eva, smudged }
 
 // ## Automatic matches
 
@@ -85,6 +85,30 @@ test "a reviewed line doesn't count for whoever takes over its voter's number" w
     town.expect_reopened(1, "roll_changed")
     decided = town.review(1, 1, `{"voter":2}`)
     expect verdict(decided) == "appealable: duplicate" and decided.int_at("duplicate_of.line") == 2
+  })
+}
+
+test "an import that swaps two voters' numbers sends each of their lines to review, in one step"
+    with scenarios {
+  with_server(() => {
+    town = past_deadline(threshold: 2, lines: 3)
+    town.import_voters([(1, anna), (2, eva)])
+    for at, entry in [by_anna, Entry { ..by_eva, given_name: "E." }, by_anna] {
+      _ = town.enter(1, at + 1, entry)
+    }
+
+    expect verdict(town.review(1, 2, `{"voter":2}`)) == "counted"
+    histories = [1, 2, 3].map(number => town.actions(1, number))
+
+    swapped: List<(Int, Voter)> = [(1, eva), (2, anna)]
+    town.import_voters(if each(false, true) { swapped.reversed() } else { swapped })
+    for at, history in histories {
+      expect town.verdict(1, at + 1) == "in_review"
+      expect town.actions(1, at + 1) == "{history} roll_changed"
+    }
+
+    expect town.totals() == "0 to 3, undecided"
+    expect decided(town.confirm(1)) == "; [1,2,3]"
   })
 }
 

@@ -3,9 +3,9 @@ import server/scenarios { TestClient, anonymous, start }
 import ../main { with_earlier_officers, with_server }
 import ./access { try_every_route }
 import ./commune {
-  Commune, id_of, log_in, past_deadline, refusal, sign_up, terms, with_four_voters,
+  Commune, id_of, log_in, past_deadline, refusal, sign_up, terms, verdict, with_four_voters,
 }
-import ./people { anna, batch, by_anna }
+import ./people { Entry, anna, batch, by_anna }
 
 fn start_as(officer: Str) {
   start(["OFFICER_NAME={officer}", "OFFICER_PASSWORD={officer} password"])
@@ -50,6 +50,30 @@ test "what a replaced officer did stands, but they can't have its reply again" w
     start_as("second")
     expect refusal(repeating.post("{town.path}/certificate", "")) == "409 role_lowered"
     expect town.olga.get("{town.path}/certificate").body == issued
+  })
+}
+
+test "a replaced officer can be an organizer or a clerk, and is never the officer again"
+    with scenarios {
+  with_server(() => {
+    original = past_deadline(threshold: 2, lines: 2)
+    original.put_voter(1, anna)
+    _ = original.enter(1, 1, Entry { ..by_anna, given_name: "A." })
+    start_as("second")
+    (first, town) = (original.officer, Commune { ..original, officer: log_in("second") })
+
+    organized = town.open_petition(terms(2, "officer"))
+    listed = first.get("/petitions")
+    expect listed.int_at("petitions.size") == 1
+    expect "/petitions/{listed.text_at("petitions.0.id")}" == organized.path
+
+    expect town.officer.put("/clerks/{id_of("officer")}", "").status() == 204
+    expect verdict(town.acting_as(first).review(1, 1, `{"voter":1}`)) == "counted"
+    expect refusal(town.acting_as(first).close()) == "403 not_allowed"
+
+    start_as("officer")
+    expect first.put("/voters/1", anna.body()).status() == 403
+    expect town.close().status() == 204
   })
 }
 

@@ -2,7 +2,8 @@
 import server/scenarios { day, wait }
 import ../main { with_server }
 import ./commune {
-  Terms, commune, id_of, log_in, new_clerk, refusal, sheet, sign_up, terms, with_four_voters,
+  Terms, commune, id_of, log_in, new_clerk, past_deadline, refusal, sheet, sign_up, terms,
+  with_four_voters,
 }
 import ./people { by_anna, by_eva }
 
@@ -76,6 +77,28 @@ test "a late sheet can't be withdrawn if any of its lines was entered" with scen
     _ = town.redate(1, "2027-01-01")
     expect refusal(town.withdraw(1)) == "409 already_entered"
     expect refusal(town.enter(1, 1, by_eva)) == "409 received_late"
+  })
+}
+
+test "each route on a sheet has its own first refusal" with scenarios {
+  with_server(() => {
+    town = past_deadline(threshold: 1, lines: 1)
+    for reply in [town.withdraw(9), town.lengthen(9, 2), town.confirm(9), town.confirm(0)] {
+      expect refusal(reply) == "404 no_such_sheet"
+    }
+
+    expect refusal(town.found(9, 1)) == "409 not_closed"
+    for reply in [town.withdraw(0), town.lengthen(0, 2), town.found(0, 1)] {
+      expect refusal(reply) == "404 not_found"
+    }
+
+    too_early = "2026-10-31"
+    expect refusal(town.register(1, 1, too_early)) == "409 before_opening"
+    expect town.close().status() == 204
+    expect refusal(town.register(1, 1, too_early)) == "409 closed"
+    expect refusal(town.withdraw(9)) == "409 closed"
+    expect refusal(town.found(1, 1, too_early)) == "409 before_opening"
+    expect refusal(town.redate(9, too_early)) == "404 no_such_sheet"
   })
 }
 

@@ -120,6 +120,25 @@ test "a second clerk decides a doubtful line, once" with scenarios {
   })
 }
 
+test "a step on a line is refused for its caller, petition, line, body and stage, in that order"
+    with scenarios {
+  with_server(() => {
+    town = past_deadline(threshold: 1, lines: 2)
+    town.put_voter(1, anna)
+    expect verdict(town.enter(1, 1, by_anna)) == "counted"
+    expect refusal(town.review(1, 1, `{"voter":9}`)) == "409 unknown_voter"
+    expect refusal(town.uphold(1, 1, 9)) == "409 unknown_voter"
+    expect refusal(town.acting_as(town.carl).review(1, 1, `{"voter":1}`)) == "409 not_in_review"
+    expect town.review(1, 1, `{}`).status() == 400
+    expect town.review(1, 3, `{}`).status() == 404
+    expect town.acting_as(town.olga).review(1, 1, `{}`).status() == 403
+
+    expect town.certify().status() == 201
+    expect refusal(town.review(1, 3, `{}`)) == "409 certified"
+    expect town.acting_as(town.olga).review(1, 1, `{}`).status() == 403
+  })
+}
+
 // ## The birthday that a review or a ruling relies on
 
 const birthday_differs = "409 birthday_differs"

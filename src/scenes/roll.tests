@@ -1,8 +1,8 @@
 // Keeping the voter roll, and looking someone up on it.
 import server/scenarios { anonymous }
 import ../main { with_server }
-import ./commune { id_of, log_in, new_clerk, sign_up }
-import ./people { Voter, anna, batch, hans }
+import ./commune { commune, id_of, log_in, new_clerk, refusal, sign_up }
+import ./people { Voter, anna, batch, eva, hans }
 
 test "only the officer changes the roll" with scenarios {
   with_server(() => {
@@ -42,6 +42,32 @@ test "the officer imports voters and records their moves" with scenarios {
     expect early.status() == 409 and early.text_at("error") == "out_of_order"
     expect officer.post("/voters/1/moves", `{"on":"2027-02-10","to":null}`).status() == 200
     expect officer.get("/voters/1/eligibility?on=2027-02-10").text_at("reason") == "not_resident"
+  })
+}
+
+test "a voter has at most 100 periods, and can still leave" with scenarios {
+  with_server(() => {
+    town = commune()
+    town.put_voter(1, anna)
+    for at in 0..99 {
+      on = "{2000 + at / 12}-{(at % 12 + 1).zero_pad(2)}-01"
+      expect town.move(1, on, "Au {at}").status() == 200
+    }
+
+    expect refusal(town.move(1, "2008-04-01", "Seeweg 3")) == "409 too_many_periods"
+    expect town.move(1, "2008-04-01").status() == 200
+    expect town.officer.get("/voters/1").int_at("periods.size") == 100
+  })
+}
+
+test "an import has at most 1,000 voters, and may have none" with scenarios {
+  with_server(() => {
+    town = commune()
+    voters = List.filled_by(1_001, at => (Int(at) + 2, eva))
+    expect town.officer.post("/voters", batch(voters)).status() == 400
+    expect town.officer.get("/voters/2").status() == 404
+    town.import_voters(voters[..1_000])
+    town.import_voters([])
   })
 }
 

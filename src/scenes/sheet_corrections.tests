@@ -6,7 +6,7 @@ import ../main { with_server }
 import ./commune {
   SentCorrection, id_of, past_deadline, refusal, sign_up, verdict, with_four_voters,
 }
-import ./people { Entry, by_anna, by_eva, by_mia, by_urs, smudged }
+import ./people { Entry, anna, by_anna, by_eva, by_mia, by_urs, smudged }
 
 test "only the officer corrects a sheet, with a note and within registering's limits"
     with scenarios {
@@ -276,5 +276,29 @@ test "a found sheet has registering's limits, and is then like any other" with s
     expect refusal(town.withdraw(2)) == "409 closed"
     expect town.redate(2, "2026-12-31").status() == 200 and town.lengthen(2, 3).status() == 200
     expect town.totals() == "0 to 4, undecided"
+  })
+}
+
+test "a found sheet's confirmed duplicate steps in when the other sheet proves late"
+    with scenarios {
+  with_server(() => {
+    town = past_deadline(threshold: 1, lines: 1)
+    town.put_voter(1, anna)
+    _ = town.enter(1, 1, by_anna)
+    _ = town.close()
+    expect town.found(2, 1, "2026-11-20").status() == 201
+    _ = town.enter(2, 1, Entry { ..by_anna, given_name: "Ana" })
+    reply = town.confirm(2, `{"note":"Read."}`)
+    expect reply.json_at("confirmed.0.duplicate_of") == `{"sheet":1,"line":1}`
+    expect town.verdict(2, 1) == "appealable: duplicate" and town.notes(2, 1) == ("Read.", none)
+
+    late = SentCorrection { note: "Late.", received_on: "2027-01-02" }
+    expect town.correct_sheet(1, late).status() == 200
+    expect town.verdict(1, 1) == "excluded: received_late" and town.notes(1, 1) == ("Late.", none)
+    expect town.verdict(2, 1) == "counted" and town.notes(2, 1) == (none, none)
+    expect town.totals() == "1 to 1, succeeded"
+    listed = town.corrections()
+    expect listed.int_at("corrections.size") == 2
+    expect [0, 1].map(at => listed.int_at("corrections.{at}.sheet")) == [2, 1]
   })
 }
