@@ -1,9 +1,10 @@
-// Sends the steps that src/model.tests draws to the server, and compares every answer with the
-// model's.
+// Sends the steps that src/model_steps.tests draws to the server, and compares every answer with
+// the model's.
 import json
 import server/scenarios { Reply, day, power_loss, start, wait }
 import ../main { with_server }
 import ../model as plain
+import ../model_steps
 import ./commune {
   Commune, SentCorrection, SentNaming, Terms, commune, lines_at, not_on_roll, read_through, refusal,
   terms,
@@ -51,7 +52,7 @@ fn Commune.send(self, by: plain.Actor, task: plain.Task) -> Reply {
     :register(number) => town.register(number, plain.lines_per_sheet, "{plain.received_on(number)}")
     :found(number) => town.found(number, plain.lines_per_sheet, "{plain.received_on(number)}")
     :withdraw(number) => town.withdraw(number)
-    :amend(number, received_on, lines) => {
+    :correct_sheet(number, received_on, lines) => {
       sent = SentCorrection {
         note: "Stamp misread.",
         received_on: received_on.map(it => "{it}"),
@@ -123,7 +124,7 @@ fn compare_with_model(seed: u64) {
       appeal_days: petition.appeal_days,
     }))
 
-    for step in plain.draw_steps(seed) {
+    for step in model_steps.draw_steps(seed) {
       was = copy expected
       refusal = expected.apply(step)
       match step {
@@ -134,7 +135,7 @@ fn compare_with_model(seed: u64) {
             expect_confirmation(reply, number, was.petitions[at], expected.petitions[at])
           }
         }
-        :correct(person, record) => usual.put_voter(voter_id(person), voter_of(person, record))
+        :change_roll(person, record) => usual.put_voter(voter_id(person), voter_of(person, record))
         :next_day => wait(day)
         :crash => {
           power_loss()
@@ -150,7 +151,7 @@ fn compare_with_model(seed: u64) {
 test "the server agrees with the model, on steps that reach every refusal and outcome"
     with scenarios {
   set_time_limit(120s)
-  compare_with_model(u64(each(0..plain.fixed_seeds)))
+  compare_with_model(u64(each(0..model_steps.fixed_seeds)))
 }
 
 test "the server agrees with the model, on generated steps" (seed: u64) with scenarios {
