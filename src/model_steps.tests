@@ -1,70 +1,107 @@
 // Draws the steps on which the server is compared with src/model.tests.
+//
+// A new task gets a row in `Kind`, an arm in `draw_task`, and something to reach in the test below.
+// If it crowds out what that test already expects, give it a pool and a `Mix` of its own.
 import random
 import time { Date }
 import ./model { Actor, Model, Person, Petition, Record, Step, Task, lines_per_sheet, received_on }
 import ./samples { date }
 
+// What a seed draws besides the usual tasks. The rows take their numbers of seeds in turn, from 0,
+// and all later seeds go to the last. Each addition crowds out some rare endings, so the earlier
+// rows go without it.
+table Mix         | seeds: Int | corrects: Bool | confirms: Bool | misremembers: Bool | finds_sheets: Bool {
+  usual           | 60         | false          | false          | false              | false
+  corrections     | 40         | true           | false          | false              | false
+  confirming      | 30         | true           | true           | false              | false
+  stale_birthdays | 10         | true           | true           | true               | false
+  everything      | 15         | true           | true           | true               | true
+}
+
 // The comparison always runs the seeds below this, as well as generated ones.
-pub const fixed_seeds = 155
+pub const fixed_seeds = Mix.all.sum(mix => mix.seeds)
 
-// The officer's corrections crowd out some rare endings, so the first seeds draw none.
-const seeds_without_corrections = 60
+// All that a seed settles before its first step.
+data Plan {
+  mix: Mix,
+  closes_early: Bool,   // Most of its sheets are then found, and not registered.
+  anna_has_twin: Bool,  // Her lines aren't clear for as long as that lasts.
+}
 
-// Confirming needs a roll on which few lines fit exactly, so it has seeds of its own too.
-const seeds_without_confirming = 100
+fn plan_for(seed: u64) -> Plan {
+  var mix = Mix.usual, first_seed = 0
+  for row in Mix.all {
+    if seed >= u64(first_seed) { mix = row }
+    first_seed += row.seeds
+  }
 
-// A wrong birthday only adds a refusal, so a few seeds are enough for those.
-const seeds_without_stale_birthdays = 130
+  Plan {
+    mix,
+    closes_early: mix.finds_sheets and seed % 2 == 0,
+    anna_has_twin: not mix.confirms or seed % 4 == 0,
+  }
+}
 
-// Half of the later seeds close early, and leave most sheets to be found after that.
-fn finds_sheets(seed: u64) -> Bool { seed >= 140 and seed % 2 == 0 }
+// `draw_kind` says when each pool is drawn from.
+type Pool = usual | endings | corrections | confirming
 
-// Steps that are drawn blindly are nearly all refused, and never get as far as a certificate. So
-// most of these are drawn again until the model takes one, or refuses it for a new reason.
+// The kinds of task, and how often each is drawn beside the others in its pool.
+table Kind      | pool: Pool   | weight: Int {
+  add_sheet     | :usual       | 2
+  withdraw      | :usual       | 1
+  enter         | :usual       | 4
+  review        | :usual       | 2
+  appeal        | :usual       | 2
+  rule          | :usual       | 2
+  strike        | :usual       | 1
+  close         | :endings     | 1
+  certify       | :endings     | 1
+  reopen        | :corrections | 1
+  correct_sheet | :corrections | 1
+  confirm       | :confirming  | 1
+}
+
 pub fn draw_steps(seed: u64) -> List<Step> {
-  var rng = random.new(seed), model = Model(), steps = List<Step>(), refusals = Set<Text>()
-  first_close = rng.below(if finds_sheets(seed) { 30 } else { 110 })
-  corrects = seed >= seeds_without_corrections
-  confirms = seed >= seeds_without_confirming
-  for number in 0..120 {
-    if confirms and number < 2 {
-      // With their addresses wrong, Anna's and Lea's lines go to review, and are clear.
-      person = Person.all[number]
-      left_on = draw<Date?>(edit rng, [none, none, received_on(2)])
-      steps.push(:change_roll(person, Record { born: person.birthday(), left_on, address: "Au 3" }))
-    } else if confirms and number == 2 and seed % 4 != 0 {
-      // Hans has Anna's birthday, so hers aren't while he also has her surname or address.
-      steps.push(:change_roll(:hans, Record { born: Person.hans.birthday(), surnames: ["Keller"] }))
-    } else if number % 10 == 9 {
-      steps.push(if rng.below(12) == 0 { :crash } else { :next_day })
+  plan = plan_for(seed)
+  var rng = random.new(seed), model = Model(), refusals = Set<Text>()
+  first_ending = rng.below(if plan.closes_early { 30 } else { 110 })
+  var steps = draw_first_steps(edit rng, plan)
+  for step in steps { _ = model.apply(step) }
+  for number in steps.size..120 {
+    step: Step = if number % 10 == 9 {
+      if rng.below(12) == 0 { :crash } else { :next_day }
     } else if rng.below(8) == 0 {
-      steps.push(draw_roll_change(edit rng))
+      draw_roll_change(edit rng)
     } else {
-      kind = if confirms and rng.below(7) == 0 {
-        18
-      } else if corrects and rng.below(7) == 0 {
-        16 + rng.below(2)
-      } else {
-        rng.below(if number < first_close { 14 } else { 16 })
-      }
-
-      var step = draw_task(edit rng, model, kind, seed)
-      for _ in 0..if rng.below(6) == 0 { 0 } else { 20 } {
-        var trial = copy model
-        if not refusals.has(trial.apply(step) else break) { break }
-        step = draw_task(edit rng, model, kind, seed)
-      }
-
-      steps.push(step)
+      kind = draw_kind(edit rng, plan.mix, may_end: number >= first_ending)
+      draw_useful_task(edit rng, model, plan, kind, refusals)
     }
 
-    if model.apply(steps[number]) is some(code) { refusals.add(code) }
+    if model.apply(step) is some(code) { refusals.add(code) }
+    steps.push(step)
   }
 
   steps
 }
 
-fn draw<T: Copy>(edit rng: random.Rng, choices: [T]) -> T { choices[rng.below(choices.size)] }
+// Confirming needs a roll on which few lines fit exactly. With their addresses wrong, Anna's and
+// Lea's lines go to review, and are clear.
+fn draw_first_steps(edit rng: random.Rng, plan: Plan) -> List<Step> {
+  var steps = List<Step>()
+  if plan.mix.confirms {
+    for person in [Person.anna, :lea] {
+      left_on = draw<Date?>(edit rng, [none, none, received_on(2)])
+      steps.push(:change_roll(person, Record { born: person.birthday(), left_on, address: "Au 3" }))
+    }
+  }
+
+  // Hans has Anna's birthday, so he's her twin while he also has her surname or address.
+  if not plan.anna_has_twin {
+    steps.push(:change_roll(:hans, Record { born: Person.hans.birthday(), surnames: ["Keller"] }))
+  }
+
+  steps
+}
 
 fn draw_roll_change(edit rng: random.Rng) -> Step {
   person = draw(edit rng, Person.all)
@@ -82,43 +119,83 @@ fn draw_roll_change(edit rng: random.Rng) -> Step {
   ]))
 }
 
-// The sender has just looked at the roll, unless the seed lets them be out of date or say nothing.
-fn draw_birthday(edit rng: random.Rng, model: Model, named: Person?, seed: u64) -> Date? {
-  person = try named
-  live = model.petitions.first_where(it => not it.is_certified) else return none
-  current = live.roll[Int(person)].born
-  if seed < seeds_without_stale_birthdays { return current }
-  draw<Date?>(edit rng, [current, person.birthday(), none])
+fn draw_kind(edit rng: random.Rng, mix: Mix, may_end: Bool) -> Kind {
+  pools: List<Pool> = if mix.confirms and rng.below(7) == 0 {
+    [:confirming]
+  } else if mix.corrects and rng.below(7) == 0 {
+    [:corrections]
+  } else if may_end {
+    [:usual, :endings]
+  } else {
+    [:usual]
+  }
+
+  kinds = Kind.all.filter(kind => pools.has(kind.pool))
+  if kinds is [only] { return only }
+  draw(edit rng, kinds.flat_map(kind => List.filled(kind.weight, kind)))
 }
 
-fn draw_task(edit rng: random.Rng, model: Model, kind: Int, seed: u64) -> Step {
-  corrects = seed >= seeds_without_corrections
-  (sheet, line) = (1 + rng.below(3), 1 + rng.below(lines_per_sheet + if corrects { 1 } else { 0 }))
+// Tasks that are drawn blindly are nearly all refused, and never get as far as a certificate. So
+// most are drawn again until the model takes one, or refuses it for a reason that's new to this
+// run.
+fn draw_useful_task(
+  edit rng: random.Rng,
+  model: Model,
+  plan: Plan,
+  kind: Kind,
+  refusals: Set<Text>,
+) -> Step {
+  var step = draw_task(edit rng, model, plan, kind)
+  for _ in 0..if rng.below(6) == 0 { 0 } else { 20 } {
+    var trial = copy model
+    if not refusals.has(trial.apply(step) else break) { break }
+    step = draw_task(edit rng, model, plan, kind)
+  }
+
+  step
+}
+
+fn draw_task(edit rng: random.Rng, model: Model, plan: Plan, kind: Kind) -> Step {
+  most_lines = lines_per_sheet + if plan.mix.corrects { 1 } else { 0 }
+  (sheet, line) = (1 + rng.below(3), 1 + rng.below(most_lines))
   person = draw<Person?>(edit rng, [:anna, :anna, :anna, :lea, :lea, :hans, none, none])
-  born = draw_birthday(edit rng, model, person, seed)
+  born = draw_birthday(edit rng, model, plan.mix, person)
   task: Task = match kind {
-    0 | 1 if finds_sheets(seed) and (sheet > 1 or rng.below(4) == 0) => :found(sheet)
-    0 | 1 => :register(sheet)
-    2 => :withdraw(sheet)
-    3..=6 => :on_line(sheet, line, :enter(person))
-    7 | 8 =>
+    :add_sheet if plan.closes_early and (sheet > 1 or rng.below(4) == 0) => :found(sheet)
+    :add_sheet => :register(sheet)
+    :withdraw => :withdraw(sheet)
+    :enter => :on_line(sheet, line, :enter(person))
+    :review =>
       :on_line(sheet, line, if rng.below(4) == 0 { :not_on_roll } else { :review(person, born) })
-    9 | 10 => :on_line(sheet, line, :appeal)
-    11 | 12 => :on_line(sheet, line, :rule(person, born))
-    13 => :on_line(sheet, line, :strike)
-    14 => :close
-    15 => :certify
-    16 => :on_line(sheet, line, if rng.below(2) == 0 { :reopen } else { :rewrite(person) })
-    17 => {
+    :appeal => :on_line(sheet, line, :appeal)
+    :rule => :on_line(sheet, line, :rule(person, born))
+    :strike => :on_line(sheet, line, :strike)
+    :close => :close
+    :certify => :certify
+    :reopen => :on_line(sheet, line, if rng.below(2) == 0 { :reopen } else { :rewrite(person) })
+    :correct_sheet => {
       days: List<Date?> = [none, received_on(1), received_on(2), received_on(3), date("2027-01-31")]
       :correct_sheet(sheet, draw(edit rng, days), draw<Int?>(edit rng, [none, none, none, 3, 4]))
     }
-    else => :confirm(sheet)
+    :confirm => :confirm(sheet)
   }
 
   by = if rng.below(10) == 0 { draw(edit rng, Actor.all) } else { draw(edit rng, task.actors()) }
   :task(by, rng.below(2), task)
 }
+
+// The sender has just looked at the roll, unless the mix lets them be out of date or say nothing.
+fn draw_birthday(edit rng: random.Rng, model: Model, mix: Mix, named: Person?) -> Date? {
+  person = try named
+  live = model.petitions.first_where(it => not it.is_certified) else return none
+  current = live.roll[Int(person)].born
+  if not mix.misremembers { return current }
+  draw<Date?>(edit rng, [current, person.birthday(), none])
+}
+
+fn draw<T: Copy>(edit rng: random.Rng, choices: [T]) -> T { choices[rng.below(choices.size)] }
+
+// ## What the fixed seeds have to reach
 
 // What each line was that has gone back to review.
 fn Petition.reopened_since(self, was: Petition) -> List<Text> {
