@@ -36,7 +36,7 @@ pub fn reopen_line(
   }
 
   var line = copy found
-  line.correct(written, petition.deadline, note, act)
+  line.reopen(written, petition.deadline, note, act)
   sheets.save(edit state, key, line, act)
   (was, now) = (correction.facts_of(found, act.today), correction.facts_of(line, act.today))
   record(edit state, key.0, key.1, :line(key.2, was, now), note, act)

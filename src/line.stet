@@ -15,6 +15,8 @@ pub data Line {
   is_naming_stale: Bool = false,
 }
 
+// Earlier versions saved `is_automatic`, where `was_named_as` now reads the history. It has to stay
+// listed for their data to open.
 pub Line is store.Row { removed = ["is_automatic"] }
 
 pub type Note = Text where not it.is_blank(), "can't be blank", it.size <= 1_000
@@ -130,7 +132,7 @@ fn Line.step(edit self, action: Action, stage: Stage, act: Act, note: Note? = no
     action == :upheld
   }
 
-  claim if action is not (:entered | :appealed | :sheet_corrected) { @explanation() == note }
+  claim if action is not (:entered | :appealed | :sheet_corrected) { @note() == note }
 
   keeps_note = action is :sheet_corrected and stage.reason() == @stage.reason()
   @stage = stage
@@ -299,7 +301,7 @@ pub fn Line.strike(edit self, note: Note, act: Act) {
 }
 
 // The officer sends the line back to review, whatever was decided, and may correct what's written.
-pub fn Line.correct(edit self, written: Written?, deadline: Date, note: Note, act: Act) {
+pub fn Line.reopen(edit self, written: Written?, deadline: Date, note: Note, act: Act) {
   spec entry = old @entry
   claim if old @received_on > deadline {
     fails Refusal.received_late
@@ -313,7 +315,7 @@ pub fn Line.correct(edit self, written: Written?, deadline: Date, note: Note, ac
 
   claim if succeeds {
     @stage == :in_review
-      and @explanation() == note
+      and @note() == note
       and entry is some(kept)
       and @entry == Entry { ..kept, written: written else kept.written }
   }
@@ -349,7 +351,7 @@ pub fn Line.recheck(edit self, signer: Signer, act: Act) {
 
 fn Line.judged_again(self, signer: Signer, act: Act) -> Stage {
   fits = @entry is some(entry) and entry.written.fits_exactly(signer.voter)
-  if not fits and not @was_confirmed_as(signer.id) { return :in_review }
+  if not fits and not @was_named_as(signer.id) { return :in_review }
   if @stage.agrees_with(signer.voter, @received_on) { return @stage }
   appeal: Appeal = if @stage is :rejected(_, :pending) {
     :pending
@@ -387,9 +389,9 @@ pub fn Line.redate(edit self, day: Date, deadline: Date, signer: Signer?, note: 
 
   // A line whose reason stays the same loses nothing: not its note, its appeal or its time for one.
   claim if @stage.reason() == (old @stage).reason() {
-    @stage == old @stage and @explanation() == (old self).explanation()
+    @stage == old @stage and @note() == (old self).note()
   } else {
-    @explanation() == note
+    @note() == note
   }
 
   @received_on = day
@@ -404,25 +406,26 @@ pub fn Line.redate(edit self, day: Date, deadline: Date, signer: Signer?, note: 
 }
 
 // Sends the line back to review, which ends any appeal. `cause` says why, in its history.
-pub fn Line.reopen(edit self, cause: Action, act: Act) {
+pub fn Line.send_to_review(edit self, cause: Action, act: Act) {
   claim @stage == :in_review
 
   @step(cause, :in_review, act)
 }
 
-// Whether a person's word that the line is this voter's still stands. An appeal or its dismissal
-// names nobody.
-fn Line.was_confirmed_as(self, id: VoterId) -> Bool {
+// Whether a review or an upheld appeal named this voter as the signer, and that still stands. An
+// appeal or its dismissal names nobody.
+fn Line.was_named_as(self, id: VoterId) -> Bool {
   claim result == is_named(self, id)
 
   not @is_naming_stale
     and @history.any(event => event.action is :reviewed | :upheld and event.stage.voter() == id)
 }
 
-// Whether it's a person who said whose line it is, or that its signer isn't on the roll.
+// Whether the line is decided on a person's word: they named its voter, or found that its signer
+// isn't on the roll.
 pub fn Line.is_on_word(self) -> Bool {
   @stage is :rejected(:defective(:not_on_roll), _)
-    or (@stage.voter() is some(id) and @was_confirmed_as(id))
+    or (@stage.voter() is some(id) and @was_named_as(id))
 }
 
 // From now on the line is this voter's only while it fits them exactly, as an automatic match is.
@@ -431,7 +434,7 @@ pub fn Line.drop_naming(edit self, id: VoterId) {
   claim not is_named(self, id)
   claim self == Line { ..old self, is_naming_stale: @is_naming_stale }
 
-  if @was_confirmed_as(id) { @is_naming_stale = true }
+  if @was_named_as(id) { @is_naming_stale = true }
 }
 
 // Whether what this stage says about its signer's eligibility is what the roll says.
@@ -462,9 +465,9 @@ pub fn Line.promote(edit self, act: Act) {
   @step(:promoted, :counted(voter), act)
 }
 
-// The words that came with the latest step, other than an appeal or a sheet's correction that
-// didn't change the line's reason.
-pub fn Line.explanation(self) -> Note? {
+// A reply's `note`: the words that came with the latest step, other than an appeal or a sheet's
+// correction that didn't change the line's reason.
+pub fn Line.note(self) -> Note? {
   claim every at, event in @history {
     if event.action != :appealed
         and not event.keeps_note
@@ -476,14 +479,15 @@ pub fn Line.explanation(self) -> Note? {
   (try @history.last_where(event => event.replaces_note())).public_note()
 }
 
-// The organizer's words, while the line is under appeal.
-pub fn Line.grounds(self) -> Note? {
+// A reply's `appeal_note`: the organizer's words, while the line is under appeal.
+pub fn Line.appeal_note(self) -> Note? {
   if @stage is not :rejected(_, :pending) { return none }
   @history.last_where(event => event.action is :appealed)?.note
 }
 
-// The words that came with the latest step, whoever took it.
-pub fn Line.latest_note(self) -> Note? {
+// The `note` on a petition that was certified before lines had an `appeal_note`. It's the words
+// that came with the latest step, whoever took it.
+pub fn Line.old_certificate_note(self) -> Note? {
   claim if result is some(note) {
     @history.last() is some(event) and event.note == note and event.action != :entered
   }

@@ -29,8 +29,8 @@ pub fn summary(state: State, key: LineKey, found: Line, today: Date) -> Summary 
   claim result.reason == found.stage.reason() and result.standing == found.stage.standing(today)
 
   // The note is the office's, and never an organizer's words or the first clerk's doubt.
-  spec is_earlier = state.certificates.row(key.0)?.has_appeal_notes == false
-  claim if not is_earlier and result.note is some(note) {
+  spec is_old_certificate = state.certificates.row(key.0)?.has_appeal_notes == false
+  claim if not is_old_certificate and result.note is some(note) {
     any event in found.history {
       event.note == note and event.action is not (:appealed | :entered)
     }
@@ -42,10 +42,10 @@ pub fn summary(state: State, key: LineKey, found: Line, today: Date) -> Summary 
       and any event in found.history { event.note == note and event.action is :appealed }
   }
 
-  claim if is_earlier {
-    result.note == found.latest_note() and result.appeal_note is none
+  claim if is_old_certificate {
+    result.note == found.old_certificate_note() and result.appeal_note is none
   } else {
-    result.note == found.explanation() and result.appeal_note == found.grounds()
+    result.note == found.note() and result.appeal_note == found.appeal_note()
   }
 
   has_appeal_notes = state.certificates.get(key.0)?.has_appeal_notes else true
@@ -57,8 +57,8 @@ pub fn summary(state: State, key: LineKey, found: Line, today: Date) -> Summary 
     standing: found.stage.standing(today),
     reason: found.stage.reason(),
     duplicate_of: counted_instead(state, key.0, found),
-    note: if has_appeal_notes { found.explanation() } else { found.latest_note() },
-    appeal_note: if has_appeal_notes { found.grounds() } else { none },
+    note: if has_appeal_notes { found.note() } else { found.old_certificate_note() },
+    appeal_note: if has_appeal_notes { found.appeal_note() } else { none },
     appeal_by: if found.stage is :rejected(_, :open_through(last_day)) { last_day } else { none },
   }
 }

@@ -9,7 +9,7 @@ import ./sheets
 import ./state { LineKey, State }
 import ./validity {
   adds_no_finding, counts_once, goes_by, is_missing, is_up_to_date, is_valid, is_waiting,
-  rests_on_word, spares_certified_lines, stage_at,
+  rests_on_naming, spares_certified_lines, stage_at,
 }
 
 // The records take effect together, so their order makes no difference.
@@ -18,7 +18,7 @@ pub fn save(edit state: State, tx: Tx, records: Map<VoterId, Voter>) {
   claim every id, voter in records { state.voters.row(id) == voter }
   claim spares_certified_lines(old state, state)
   claim validity.overlooks_no_signer(old state, state)
-  claim validity.keeps_no_stale_word(old state, state)
+  claim validity.keeps_no_stale_naming(old state, state)
   claim adds_no_finding(old state, state)
 
   earlier = copy state.voters
@@ -126,7 +126,7 @@ fn reopen_all(edit state: State, tx: Tx, identity: Identity, edit affected: Set<
     }
 
     act = act_on(state, tx, key.0)
-    _ = state.lines.update(key, line => line.reopen(:roll_changed, act))
+    _ = state.lines.update(key, line => line.send_to_review(:roll_changed, act))
   }
 }
 
@@ -134,7 +134,7 @@ fn reopen_all(edit state: State, tx: Tx, identity: Identity, edit affected: Set<
 fn judge_voters(edit state: State, tx: Tx, ids: Set<VoterId>, earlier: Roll) {
   claim if is_valid_but(old state, ids) { is_valid(state) }
   claim adds_no_finding(old state, state) and spares_certified_lines(old state, state)
-  claim every id in ids { has_no_stale_word(state, id, earlier.row(id)) }
+  claim every id in ids { has_no_stale_naming(state, id, earlier.row(id)) }
 
   for id in ids {
     invariant adds_no_finding(old state, state) and spares_certified_lines(old state, state)
@@ -155,7 +155,7 @@ fn judge_voters(edit state: State, tx: Tx, ids: Set<VoterId>, earlier: Roll) {
 fn judge_voter(edit state: State, tx: Tx, id: VoterId, earlier: Voter?) {
   claim adds_no_finding(old state, state) and spares_certified_lines(old state, state)
   claim if counts_once(old state) { counts_once(state) }
-  claim has_no_stale_word(state, id, earlier)
+  claim has_no_stale_naming(state, id, earlier)
   claim every key: LineKey {
     every other: VoterId {
       if is_unsettled(state, key, other) {
@@ -188,7 +188,7 @@ fn judge_voter(edit state: State, tx: Tx, id: VoterId, earlier: Voter?) {
 
     invariant adds_no_finding(old state, state)
     invariant every key: LineKey {
-      if is_replaced and rests_on_word(state, key, id) {
+      if is_replaced and rests_on_naming(state, key, id) {
         any at in done..groups.size { groups[at].has(key) }
       }
     }
@@ -226,7 +226,7 @@ fn judge_again(
   }
 
   claim adds_no_finding(old state, state)
-  claim every key in keys { not (is_replaced and rests_on_word(state, key, id)) }
+  claim every key in keys { not (is_replaced and rests_on_naming(state, key, id)) }
 
   for done, key in keys {
     invariant adds_no_finding(old state, state)
@@ -245,7 +245,9 @@ fn judge_again(
     }
 
     // If the record was replaced, none of those still rests on a person's word.
-    invariant every other in keys[..done] { not (is_replaced and rests_on_word(state, other, id)) }
+    invariant every other in keys[..done] {
+      not (is_replaced and rests_on_naming(state, other, id))
+    }
 
     signer = sheets.signer(state, petition_id, id, voter)
     _ = state.lines.update(key, line => {
@@ -289,9 +291,9 @@ spec fn has_no_new_fit(state: State, earlier: Voter?, later: Voter?) -> Bool {
 }
 
 // No line rests on a person's word for this voter, if their earlier record has been replaced.
-spec fn has_no_stale_word(state: State, id: VoterId, earlier: Voter?) -> Bool {
+spec fn has_no_stale_naming(state: State, id: VoterId, earlier: Voter?) -> Bool {
   every key: LineKey {
-    if rests_on_word(state, key, id) {
+    if rests_on_naming(state, key, id) {
       validity.keeps_birthday_and_names(earlier, state.voters.row(id))
     }
   }

@@ -206,7 +206,7 @@ pub fn fill_vacancy(edit state: State, petition_id: Str, voter: VoterId, act: Ac
           and stage_at(state, other) == :in_review)
     }
 
-    _ = state.lines.update(key, line => line.reopen(:counted_line_lost, act))
+    _ = state.lines.update(key, line => line.send_to_review(:counted_line_lost, act))
   }
 }
 

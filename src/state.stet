@@ -270,7 +270,7 @@ pub State is saved_state.Stored {
 
       // These are about what the roll said before the change, which isn't kept.
       proved require validity.overlooks_no_signer(before, after)
-      proved require validity.keeps_no_stale_word(before, after)
+      proved require validity.keeps_no_stale_naming(before, after)
 
       // A certificate stays true, since neither it nor its lines can change.
       proved require validity.certifies_truly(before, after, tx.now)

@@ -74,7 +74,7 @@ pub spec fn belongs_to(line: Line, id: VoterId, voter: Voter) -> Bool {
   if entry.written.fits_exactly(voter) returns fits { fits or is_named(line, id) }
 }
 
-// `keeps_no_stale_word` says when a naming has to go stale.
+// `keeps_no_stale_naming` says when a naming has to go stale.
 pub spec fn is_named(line: Line, id: VoterId) -> Bool {
   not line.is_naming_stale and any event in line.history {
     event.action is :reviewed | :upheld and event.stage.voter() == id
@@ -199,10 +199,10 @@ pub proof fn new_fit_leaves_only_exact_fits(
 
 // A change that takes a birthday or a name from a record leaves no line tied to it on a person's
 // word.
-pub spec fn keeps_no_stale_word(before: State, after: State) -> Bool {
+pub spec fn keeps_no_stale_naming(before: State, after: State) -> Bool {
   every key: LineKey {
     every id: VoterId {
-      if rests_on_word(after, key, id) {
+      if rests_on_naming(after, key, id) {
         keeps_birthday_and_names(before.voters.row(id), after.voters.row(id))
       }
     }
@@ -210,7 +210,7 @@ pub spec fn keeps_no_stale_word(before: State, after: State) -> Bool {
 }
 
 // An uncertified line is tied to this voter, whom a person has named for it.
-pub spec fn rests_on_word(state: State, key: LineKey, id: VoterId) -> Bool {
+pub spec fn rests_on_naming(state: State, key: LineKey, id: VoterId) -> Bool {
   state.certificates.row(key.0) is none
     and state.lines.row(key) is some(line)
     and line.stage.voter() == id
@@ -238,7 +238,9 @@ pub proof fn replaced_record_counts_only_exact_fits(
   key: LineKey,
   id: VoterId,
 ) {
-  require is_valid(after), keeps_no_stale_word(before, after), after.certificates.row(key.0) is none
+  require is_valid(after),
+    keeps_no_stale_naming(before, after),
+    after.certificates.row(key.0) is none
   require not keeps_birthday_and_names(before.voters.row(id), after.voters.row(id))
   claim if after.lines.row(key) is some(line) and line.stage == :counted(id) {
     line.entry is some(entry)
@@ -296,7 +298,7 @@ pub spec fn adds_no_finding(before: State, after: State) -> Bool {
         and after.lines.row(key)?.entry == before.lines.row(key)?.entry
         and after.lines.row(key)?.received_on == before.lines.row(key)?.received_on
         and every id: VoterId {
-          if rests_on_word(after, key, id) { rests_on_word(before, key, id) }
+          if rests_on_naming(after, key, id) { rests_on_naming(before, key, id) }
         })
   }
 }
