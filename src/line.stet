@@ -1,4 +1,6 @@
 // One line of a sheet, and the steps that it can take.
+part line/notes, line/reasons, line/standings
+
 import time { Date }
 import server/store
 import ./matching { Written }
@@ -64,9 +66,6 @@ pub data Event {
   // It's a sheet's correction that left the line's reason as it was, so the earlier note stands.
   keeps_note: Bool = false,
 }
-
-// Whether the line shows this step's note in place of the one that it had.
-fn Event.replaces_note(self) -> Bool { @action is not :appealed and not @keeps_note }
 
 // Who is taking a step, and when. A rejection in this step can be appealed through `appeal_by`.
 pub data Act { by: Text, at: Moment, today: Date, appeal_by: Date }
@@ -465,121 +464,9 @@ pub fn Line.promote(edit self, act: Act) {
   @step(:promoted, :counted(voter), act)
 }
 
-// A reply's `note`: the words that came with the latest step, other than an appeal or a sheet's
-// correction that didn't change the line's reason.
-pub fn Line.note(self) -> Note? {
-  claim every at, event in @history {
-    if event.action != :appealed
-        and not event.keeps_note
-        and every later in @history[at + 1..] { later.action == :appealed or later.keeps_note } {
-      result == if event.action == :entered { none } else { event.note }
-    }
-  }
-
-  (try @history.last_where(event => event.replaces_note())).public_note()
-}
-
-// A reply's `appeal_note`: the organizer's words, while the line is under appeal.
-pub fn Line.appeal_note(self) -> Note? {
-  if @stage is not :rejected(_, :pending) { return none }
-  @history.last_where(event => event.action is :appealed)?.note
-}
-
-// The `note` on a petition that was certified before lines had an `appeal_note`. It's the words
-// that came with the latest step, whoever took it.
-pub fn Line.old_certificate_note(self) -> Note? {
-  claim if result is some(note) {
-    @history.last() is some(event) and event.note == note and event.action != :entered
-  }
-
-  (try @history.last()).public_note()
-}
-
-// A clerk's doubt is only for staff.
-fn Event.public_note(self) -> Note? {
-  if @action is :entered { none } else { @note }
-}
-
 pub fn Stage.voter(self) -> VoterId? {
   match self {
     :counted(id) | :rejected(:duplicate(id) | :ineligible(id, _), _) => id
     :not_entered | :late | :in_review | :rejected(:defective(_), _) | :struck => none
-  }
-}
-
-// Why a line isn't counted, or isn't yet.
-pub type Reason =
-  | not_entered
-  | in_review
-  | received_late
-  | duplicate
-  | under_age
-  | not_resident
-  | not_on_roll
-  | unidentifiable
-  | not_signed
-  | not_own_hand
-  | blank
-  | struck_out
-
-pub fn Stage.reason(self) -> Reason? {
-  claim (result is none) == (self is :counted(_))
-  claim if result is some(reason) { reason.explains(self) }
-
-  match self {
-    :counted(_) => none
-    :not_entered => :not_entered
-    :in_review => :in_review
-    :late => :received_late
-    :struck => :struck_out
-    :rejected(:duplicate(_), _) => :duplicate
-    :rejected(:ineligible(_, :under_age), _) => :under_age
-    :rejected(:ineligible(_, :not_resident), _) => :not_resident
-    :rejected(:defective(:not_on_roll), _) => :not_on_roll
-    :rejected(:defective(:unidentifiable), _) => :unidentifiable
-    :rejected(:defective(:not_signed), _) => :not_signed
-    :rejected(:defective(:not_own_hand), _) => :not_own_hand
-    :rejected(:defective(:blank), _) => :blank
-  }
-}
-
-// What each reason tells its reader about a line.
-pub spec fn Reason.explains(self, stage: Stage) -> Bool {
-  match self {
-    :not_entered => stage is :not_entered
-    :in_review => stage is :in_review
-    :received_late => stage is :late
-    :struck_out => stage is :struck
-    :duplicate => stage is :rejected(:duplicate(_), _)
-    :under_age => stage is :rejected(:ineligible(_, :under_age), _)
-    :not_resident => stage is :rejected(:ineligible(_, :not_resident), _)
-    else => stage is :rejected(:defective(defect), _) and defect.name == @name
-  }
-}
-
-// Where a line stands on a given day. All but the last two are unresolved.
-pub type Standing = not_entered | in_review | appealable | under_appeal | counted | excluded
-
-pub fn Stage.standing(self, today: Date) -> Standing {
-  match self {
-    :not_entered => :not_entered
-    :in_review => :in_review
-    :counted(_) => :counted
-    :rejected(_, :open_through(last_day)) => if today <= last_day { :appealable } else { :excluded }
-    :rejected(_, :pending) => :under_appeal
-    :rejected(_, :decided) | :late | :struck => :excluded
-  }
-}
-
-// A line that's counted or excluded is left as it is. Only a strike, a correction or a change to
-// the roll doesn't promise this.
-pub spec fn keeps_settled(earlier: Stage, later: Stage, today: Date) -> Bool {
-  if earlier.standing(today) is :counted | :excluded { later == earlier } else { true }
-}
-
-pub proof fn time_unsettles_nothing(stage: Stage, today: Date, later_day: Date) {
-  require today <= later_day
-  claim if stage.standing(today) is :counted | :excluded {
-    stage.standing(later_day) == stage.standing(today)
   }
 }
