@@ -8,7 +8,7 @@ import ./roll { Voter, VoterId }
 import ./sheets
 import ./state { LineKey, State }
 import ./validity {
-  adds_no_finding, counts_once, goes_by, is_missing, is_up_to_date, is_valid, is_waiting,
+  adds_no_finding, counts_once, goes_by, is_open_to_new_fit, is_up_to_date, is_valid, is_waiting,
   rests_on_naming, spares_certified_lines, stage_at,
 }
 
@@ -87,7 +87,7 @@ fn reopen_new_fits(
   for done, found in identities {
     invariant every key: LineKey {
       every identity: Identity {
-        if is_missing(state, key, identity) and identities[..done].has(identity) {
+        if is_open_to_new_fit(state, key, identity) and identities[..done].has(identity) {
           known.has(identity)
         }
       }
@@ -99,10 +99,10 @@ fn reopen_new_fits(
 }
 
 fn reopen_all(edit state: State, tx: Tx, identity: Identity, edit affected: Set<VoterId>) {
-  claim every key: LineKey { not is_missing(state, key, identity) }
+  claim every key: LineKey { not is_open_to_new_fit(state, key, identity) }
   claim every key: LineKey {
     state.lines.row(key) == (old state).lines.row(key)
-      or (is_missing(old state, key, identity) and stage_at(state, key) == :in_review)
+      or (is_open_to_new_fit(old state, key, identity) and stage_at(state, key) == :in_review)
   }
 
   claim adds_no_finding(old state, state)
@@ -114,7 +114,7 @@ fn reopen_all(edit state: State, tx: Tx, identity: Identity, edit affected: Set<
   keys = state.lines.all_with_key(it => it.on_word, identity).keys()
   for done, key in keys {
     invariant every other: LineKey {
-      if is_missing(state, other, identity) { keys[done..].has(other) }
+      if is_open_to_new_fit(state, other, identity) { keys[done..].has(other) }
     }
 
     invariant if is_valid_but(old state, old affected) { is_valid_but(state, affected) }
@@ -196,12 +196,12 @@ fn judge_voter(edit state: State, tx: Tx, id: VoterId, earlier: Voter?) {
     petition_id = on_petition[0].0
     if state.certificates.has(petition_id) { continue }
     act = act_on(state, tx, petition_id)
-    judge_again(edit state, petition_id, on_petition, id, voter, is_replaced, act)
+    judge_on_petition(edit state, petition_id, on_petition, id, voter, is_replaced, act)
   }
 }
 
 // `keys` are the voter's lines on one petition.
-fn judge_again(
+fn judge_on_petition(
   edit state: State,
   petition_id: Str,
   keys: [LineKey],
@@ -252,7 +252,7 @@ fn judge_again(
     signer = sheets.signer(state, petition_id, id, voter)
     _ = state.lines.update(key, line => {
       if is_replaced { line.drop_naming(id) }
-      line.recheck(signer, act)
+      line.apply_roll_change(signer, act)
     })
   }
 
@@ -279,11 +279,11 @@ spec fn is_certified(state: State, key: LineKey) -> Bool {
   state.certificates.row(key.0) is not none
 }
 
-// No line whose signer may be missing fits the later record, unless it fitted the earlier one.
+// The later record fits no line that's open to a new fit, unless the earlier one did.
 spec fn has_no_new_fit(state: State, earlier: Voter?, later: Voter?) -> Bool {
   every key: LineKey {
     every identity: Identity {
-      if is_missing(state, key, identity) and goes_by(later, identity) {
+      if is_open_to_new_fit(state, key, identity) and goes_by(later, identity) {
         goes_by(earlier, identity)
       }
     }

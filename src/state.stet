@@ -118,7 +118,7 @@ fn leaves_no_vacancy(before: State, after: State) -> Bool {
   })
 }
 
-fn judges_by_roll(before: State, after: State) -> Bool {
+fn changed_lines_agree_with_roll(before: State, after: State) -> Bool {
   claim if validity.follows_roll(after) and validity.spares_certified_lines(before, after) {
     result
   }
@@ -128,7 +128,7 @@ fn judges_by_roll(before: State, after: State) -> Bool {
   })
 }
 
-fn judges_again(before: State, after: State) -> Bool {
+fn changed_voters_agree_with_lines(before: State, after: State) -> Bool {
   claim if validity.follows_roll(after) { result }
 
   after.voters.all_changes(before.voters, (id, _, _) => {
@@ -218,11 +218,11 @@ pub State is saved_state.Stored {
     tx.guard_rule("a voter who has a valid line is counted", no_vacancy)
 
     // This takes two rules, since it can be broken by a change to a line or to its voter.
-    judged_by_roll = judges_by_roll(before, after)
-    tx.guard_rule("a line is judged by the roll on the day that it was received", judged_by_roll)
+    lines_agree = changed_lines_agree_with_roll(before, after)
+    tx.guard_rule("a line is judged by the roll on the day that it was received", lines_agree)
 
-    judged_again = judges_again(before, after)
-    tx.guard_rule("a voter's lines follow a change to their record", judged_again)
+    voters_agree = changed_voters_agree_with_lines(before, after)
+    tx.guard_rule("a voter's lines follow a change to their record", voters_agree)
 
     stays_struck = lines.all_changes(before.lines, (key, earlier, later) => {
       earlier?.stage != :struck
@@ -260,7 +260,7 @@ pub State is saved_state.Stored {
     // them true of every row, and that their guards above never refuse a request.
     if not tx.skips_proof {
       proved require if validity.is_valid(before) { validity.is_valid(after) }
-      proved require if validity.is_valid(before) { no_vacancy and judged_by_roll and judged_again }
+      proved require if validity.is_valid(before) { no_vacancy and lines_agree and voters_agree }
 
       // So the day that rule 2 goes by is the sheet's, as corrected, and is in time.
       proved require if validity.follows_sheets(before) { validity.follows_sheets(after) }

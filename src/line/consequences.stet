@@ -3,7 +3,7 @@ part of line
 
 // Judges the line again after its signer's record has changed, as when a move is reported late. If
 // the answer is the same, the line is left alone, so that its time for appeal doesn't start over.
-pub fn Line.recheck(edit self, signer: Signer, act: Act) {
+pub fn Line.apply_roll_change(edit self, signer: Signer, act: Act) {
   require @stage.voter() == signer.id
   claim @stage.agrees_with(signer.voter, @received_on)
   claim @stage == :in_review or belongs_to(self, signer.id, signer.voter)
@@ -17,7 +17,7 @@ pub fn Line.recheck(edit self, signer: Signer, act: Act) {
     @stage == verdict(signer, @received_on, :open_through(act.appeal_by))
   }
 
-  stage = @judged_again(signer, act)
+  stage = @stage_by_record(signer, act)
   if stage != @stage { @step(:roll_changed, stage, act) }
 }
 
@@ -58,13 +58,14 @@ pub fn Line.redate(edit self, day: Date, deadline: Date, signer: Signer?, note: 
     :struck => :struck
     _ if day > deadline => :late
     :late => if @entry is none { :not_entered } else { :in_review }
-    else => if signer is some(tied) { @judged_again(tied, act) } else { @stage }
+    else => if signer is some(tied) { @stage_by_record(tied, act) } else { @stage }
   }
 
   @step(:sheet_corrected, stage, act, note)
 }
 
-fn Line.judged_again(self, signer: Signer, act: Act) -> Stage {
+// The stage that the line should have, given its day and its signer's record as they are now.
+fn Line.stage_by_record(self, signer: Signer, act: Act) -> Stage {
   fits = @entry is some(entry) and entry.written.fits_exactly(signer.voter)
   if not fits and not @was_named_as(signer.id) { return :in_review }
   if @stage.agrees_with(signer.voter, @received_on) { return @stage }

@@ -40,7 +40,7 @@ pub spec fn overlooks_no_signer(before: State, after: State) -> Bool {
   every key: LineKey {
     every identity: Identity {
       every id: VoterId {
-        if is_missing(after, key, identity) and goes_by(after.voters.row(id), identity) {
+        if is_open_to_new_fit(after, key, identity) and goes_by(after.voters.row(id), identity) {
           goes_by(before.voters.row(id), identity)
         }
       }
@@ -48,9 +48,10 @@ pub spec fn overlooks_no_signer(before: State, after: State) -> Bool {
   }
 }
 
-// An uncertified line has this identity written on it, and its signer may be missing from the roll.
-// It's rejected as that, or only a person's word ties it to its voter.
-pub spec fn is_missing(state: State, key: LineKey, identity: Identity) -> Bool {
+// An uncertified line has this identity written on it, and has to be reopened if a record comes to
+// fit that. It's rejected as not on the roll, or only a naming ties it to its voter, even if it
+// counts.
+pub spec fn is_open_to_new_fit(state: State, key: LineKey, identity: Identity) -> Bool {
   state.certificates.row(key.0) is none
     and state.lines.row(key) is some(line)
     and (line.stage is :rejected(:defective(:not_on_roll), _)
