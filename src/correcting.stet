@@ -191,7 +191,15 @@ fn redate(
   var were_counted = List<VoterId>()
   keys = state.lines.all().under((id, number)).keys()
   for done, key in keys {
-    invariant if is_valid(old state) { may_be_vacant(state, id, were_counted) }
+    invariant if is_valid(old state) { counts_once(state) and follows_roll(state) }
+    invariant every other: LineKey {
+      every voter: VoterId {
+        if is_valid(old state) and is_waiting(state, other, voter) {
+          other.0 == id and were_counted.has(voter)
+        }
+      }
+    }
+
     invariant every other: LineKey {
       if keys[..done].has(other) {
         takes_day((old state).lines.row(other), state.lines.row(other), day, petition.deadline)
@@ -228,13 +236,26 @@ fn redate_line(edit state: State, key: LineKey, day: Date, deadline: Date, note:
 }
 
 fn fill_vacancies(edit state: State, petition_id: Str, voters: [VoterId], act: Act) {
-  claim if may_be_vacant(old state, petition_id, voters) { is_valid(state) }
+  claim if counts_once(old state) { counts_once(state) }
+  claim if follows_roll(old state) { follows_roll(state) }
+  claim every key: LineKey {
+    every id: VoterId {
+      if is_waiting(state, key, id) {
+        is_waiting(old state, key, id) and not (key.0 == petition_id and voters.has(id))
+      }
+    }
+  }
+
   claim every key: LineKey { at_most_steps_in(old state, state, key) }
   claim validity.spares_other_petitions(old state, state, petition_id)
 
   for done, voter in voters {
-    invariant if may_be_vacant(old state, petition_id, voters) {
-      may_be_vacant(state, petition_id, voters[done..])
+    invariant every key: LineKey {
+      every id: VoterId {
+        if is_waiting(state, key, id) {
+          is_waiting(old state, key, id) and not (key.0 == petition_id and voters[..done].has(id))
+        }
+      }
     }
 
     sheets.fill_vacancy(edit state, petition_id, voter, act)
@@ -269,15 +290,6 @@ spec fn at_most_steps_in(before: State, after: State, key: LineKey) -> Bool {
       and (later.stage == :counted(voter) or later.stage == :in_review)
       and later.entry == earlier.entry
       and later.received_on == earlier.received_on)
-}
-
-// Like `is_valid`, but these voters' duplicates may be waiting to step in.
-spec fn may_be_vacant(state: State, petition_id: Str, voters: [VoterId]) -> Bool {
-  counts_once(state) and follows_roll(state) and every key: LineKey {
-    every id: VoterId {
-      if is_waiting(state, key, id) { key.0 == petition_id and voters.has(id) }
-    }
-  }
 }
 
 fn signer_of(state: State, petition_id: Str, line: Line) -> Signer? {

@@ -26,7 +26,7 @@ pub fn save(edit state: State, tx: Tx, records: Map<VoterId, Voter>) {
   var affected = Set.of(changed)
   for done, id in changed {
     invariant adds_no_finding(old state, state) and spares_certified_lines(old state, state)
-    invariant if is_valid(old state) { is_valid_but(state, affected) }
+    invariant if is_valid(old state) { is_valid_once_judged(state, affected) }
     invariant every other in changed { affected.has(other) }
     invariant every other in changed[..done] {
       has_no_new_fit(state, earlier.row(other), state.voters.row(other))
@@ -77,7 +77,7 @@ fn reopen_new_fits(
 ) {
   claim has_no_new_fit(state, earlier, voter)
   claim adds_no_finding(old state, state) and spares_certified_lines(old state, state)
-  claim if is_valid_but(old state, old affected) { is_valid_but(state, affected) }
+  claim if is_valid_once_judged(old state, old affected) { is_valid_once_judged(state, affected) }
   claim every id: VoterId {
     if (old affected).has(id) { affected.has(id) }
   }
@@ -106,7 +106,7 @@ fn reopen_all(edit state: State, tx: Tx, identity: Identity, edit affected: Set<
   }
 
   claim adds_no_finding(old state, state)
-  claim if is_valid_but(old state, old affected) { is_valid_but(state, affected) }
+  claim if is_valid_once_judged(old state, old affected) { is_valid_once_judged(state, affected) }
   claim every id: VoterId {
     if (old affected).has(id) { affected.has(id) }
   }
@@ -117,7 +117,9 @@ fn reopen_all(edit state: State, tx: Tx, identity: Identity, edit affected: Set<
       if is_open_to_new_fit(state, other, identity) { keys[done..].has(other) }
     }
 
-    invariant if is_valid_but(old state, old affected) { is_valid_but(state, affected) }
+    invariant if is_valid_once_judged(old state, old affected) {
+      is_valid_once_judged(state, affected)
+    }
 
     if state.certificates.has(key.0) { continue }
     if state.lines.get(key)?.stage.voter() is some(id) {
@@ -132,7 +134,7 @@ fn reopen_all(edit state: State, tx: Tx, identity: Identity, edit affected: Set<
 
 // `earlier` is the roll as it was before the change.
 fn judge_voters(edit state: State, tx: Tx, ids: Set<VoterId>, earlier: Roll) {
-  claim if is_valid_but(old state, ids) { is_valid(state) }
+  claim if is_valid_once_judged(old state, ids) { is_valid(state) }
   claim adds_no_finding(old state, state) and spares_certified_lines(old state, state)
   claim every id in ids { has_no_stale_naming(state, id, earlier.row(id)) }
 
@@ -260,8 +262,8 @@ fn judge_on_petition(
   sheets.fill_vacancy(edit state, petition_id, id, act)
 }
 
-// Like `is_valid`, but these voters' uncertified lines may have yet to be judged again.
-spec fn is_valid_but(state: State, ids: Set<VoterId>) -> Bool {
+// Only these voters' uncertified lines may be unsettled, so judging those again makes it valid.
+spec fn is_valid_once_judged(state: State, ids: Set<VoterId>) -> Bool {
   counts_once(state) and every key: LineKey {
     every id: VoterId {
       if is_unsettled(state, key, id) { ids.has(id) and not is_certified(state, key) }

@@ -4,7 +4,7 @@ import ./line { Act, Line, Signer, Stage }
 import ./petition { Petition }
 import ./roll { Voter, VoterId }
 import ./state { LineKey, SheetNumber, State }
-import ./validity { counts_once, has_no_vacancy, has_no_vacancy_but, is_valid, may_save, stage_at }
+import ./validity { counts_once, is_valid, is_waiting, may_save, stage_at }
 
 pub type LineCount = Int where 1 <= it <= 100
 
@@ -176,11 +176,10 @@ pub fn fill_vacancy(edit state: State, petition_id: Str, voter: VoterId, act: Ac
 
   claim validity.adds_no_finding(old state, state)
   claim if counts_once(old state) { counts_once(state) }
-  claim if has_no_vacancy_but(old state, petition_id, voter) { has_no_vacancy(state) }
   claim every key: LineKey {
     every id: VoterId {
-      if validity.is_waiting(state, key, id) {
-        validity.is_waiting(old state, key, id) and not (key.0 == petition_id and id == voter)
+      if is_waiting(state, key, id) {
+        is_waiting(old state, key, id) and not (key.0 == petition_id and id == voter)
       }
     }
   }

@@ -99,11 +99,13 @@ pub spec fn follows_sheets(state: State) -> Bool {
 // A line is only set aside as a duplicate while its voter is counted on the same petition.
 pub spec fn has_no_vacancy(state: State) -> Bool {
   every key: LineKey {
-    if stage_at(state, key) is some(:rejected(:duplicate(voter), _)) { counts(state, key.0, voter) }
+    if stage_at(state, key)?.voter() is some(voter) { not is_waiting(state, key, voter) }
   }
 }
 
-// The line is a duplicate of a voter who isn't counted.
+// The line is waiting to step in: it's a duplicate of a voter who isn't counted. That's only ever
+// so partway through a change, so the functions that make one up claim which lines they leave
+// waiting.
 pub spec fn is_waiting(state: State, key: LineKey, voter: VoterId) -> Bool {
   stage_at(state, key) is some(:rejected(:duplicate(id), _))
     and id == voter

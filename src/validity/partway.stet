@@ -1,15 +1,6 @@
 // What the functions that make up a change claim, so that the whole of it can be proved valid.
 part of validity
 
-// Like `has_no_vacancy`, but one voter's duplicates may be waiting to step in.
-pub spec fn has_no_vacancy_but(state: State, petition_id: Str, vacant: VoterId) -> Bool {
-  every key: LineKey {
-    if stage_at(state, key) is some(:rejected(:duplicate(voter), _)) {
-      counts(state, key.0, voter) or (key.0 == petition_id and voter == vacant)
-    }
-  }
-}
-
 // Whether `line` can be saved under `key`, given the roll and who is counted now.
 pub spec fn may_save(state: State, key: LineKey, line: Line) -> Bool {
   fits_roll(state, line) and match line.stage {
