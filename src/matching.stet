@@ -19,7 +19,9 @@ pub data Written {
   address: Cell = "",
 }
 
-data Keys { surname: Text, given_name: Text, address: Text }
+// The cells that hold text, as they're compared. Every comparison goes by these.
+pub data Keys { surname: Text, given_name: Text, address: Text }
+pub Keys is Ordered
 
 fn keys(surname: Str, given_name: Str, address: Str) -> Keys {
   Keys {

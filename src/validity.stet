@@ -4,7 +4,7 @@ part validity/changes, validity/partway, validity/stage_lists
 
 import ./calendar
 import ./line { Line, Stage, could_vote }
-import ./matching { Identity, Name }
+import ./matching { Identity, Keys }
 import ./roll { Voter, VoterId }
 import ./state { LineKey, State }
 

@@ -1,15 +1,15 @@
 // Whether a line fits a record exactly, and whether a record is still the same person's.
 part of matching
 
-// A date of birth, a surname, a given name and an address, as they're compared.
-pub type Identity = (Date, Text, Text, Text)
+// All that has to agree for an exact fit: a date of birth, and the other three cells.
+pub type Identity = (Date, Keys)
 
 // It's none unless all four cells are filled in.
 pub fn Written.identity(self) -> Identity? {
   born = try @born
-  Keys { surname, given_name, address } = @keys()
-  if surname == "" or given_name == "" or address == "" { return none }
-  (born, surname, given_name, address)
+  read_as = @keys()
+  if read_as.surname == "" or read_as.given_name == "" or read_as.address == "" { return none }
+  (born, read_as)
 }
 
 // What the voter would write in one of their periods.
@@ -47,11 +47,13 @@ pub fn certain_match(roll: Roll, written: Written) -> (VoterId, Voter)? {
   only
 }
 
-// A surname with its given name, as they're compared.
-pub type Name = (Text, Text)
-
-pub fn name_in(period: Period) -> Name {
-  (spelling.key(period.surname), spelling.key(period.given_name))
+// A name is a surname with its given name, so this leaves the address out.
+pub fn name_in(period: Period) -> Keys {
+  Keys {
+    surname: spelling.key(period.surname),
+    given_name: spelling.key(period.given_name),
+    address: "",
+  }
 }
 
 // Whether the later record has another date of birth, or lacks a name that the earlier one had.

@@ -113,12 +113,12 @@ pub spec fn rests_on_naming(state: State, key: LineKey, id: VoterId) -> Bool {
 
 pub spec fn keeps_birthday_and_names(earlier: Voter?, later: Voter?) -> Bool {
   was = earlier else return true
-  later is some(voter) and voter.born == was.born and every name: Name {
+  later is some(voter) and voter.born == was.born and every name: Keys {
     if has_name(was, name) { has_name(voter, name) }
   }
 }
 
-pub spec fn has_name(voter: Voter, name: Name) -> Bool {
+pub spec fn has_name(voter: Voter, name: Keys) -> Bool {
   opaque
   any period in voter.periods {
     if matching.name_in(period) returns known { known == name }
