@@ -85,14 +85,14 @@ pub fn add_found_sheet(
 }
 
 // What the officer says of a sheet. A value that's none stays as it is.
-pub data Amendment { number: SheetNumber, received_on: Date?, lines: LineCount? }
+pub data SheetCorrection { number: SheetNumber, received_on: Date?, lines: LineCount? }
 
 // Returns the sheet's day and length as they are now.
 pub fn correct_sheet(
   edit state: State,
   id: Str,
   petition: Petition,
-  amendment: Amendment,
+  wanted: SheetCorrection,
   note: Note,
   act: Act,
 ) -> SheetFacts {
@@ -100,30 +100,30 @@ pub fn correct_sheet(
   claim validity.spares_other_petitions(old state, state, id)
 
   // It's refused unless it changes something, within registering's limits, and loses no lines.
-  spec first = (old state).lines.row((id, amendment.number, 1))
-  spec had = (old state).lines.count_under((id, amendment.number))
-  spec length = amendment.lines else had
+  spec first = (old state).lines.row((id, wanted.number, 1))
+  spec had = (old state).lines.count_under((id, wanted.number))
+  spec length = wanted.lines else had
   claim succeeds
     == (first is some(line)
-      and petition.opens_on <= (amendment.received_on else line.received_on) <= act.today
+      and petition.opens_on <= (wanted.received_on else line.received_on) <= act.today
       and had <= length
       and (old state).lines.count_under(id) + length - had <= 100_000
-      and (length != had or (amendment.received_on else line.received_on) != line.received_on))
+      and (length != had or (wanted.received_on else line.received_on) != line.received_on))
 
   // Its record has the sheet as it was and as it is.
   claim if succeeds {
     first is some(line)
-      and result.received_on == (amendment.received_on else line.received_on)
+      and result.received_on == (wanted.received_on else line.received_on)
       and result.lines == length
       and state.corrections.row((old state).next_correction_key(id)) is some(saved)
-      and (saved.sheet, saved.note) == (amendment.number, note)
+      and (saved.sheet, saved.note) == (wanted.number, note)
       and saved.change is :sheet(was, now)
       and (was.received_on, was.lines, now) == (line.received_on, had, result)
   }
 
   claim if succeeds {
     every key: LineKey {
-      if key.0 != id or key.1 != amendment.number {
+      if key.0 != id or key.1 != wanted.number {
         at_most_steps_in(old state, state, key)
       } else if had < key.2 <= length {
         (old state).lines.row(key) is none
@@ -141,7 +141,7 @@ pub fn correct_sheet(
     }
   }
 
-  number = amendment.number
+  number = wanted.number
   first_line = state.lines.get((id, number, 1)) else fail SheetRefusal.no_such_sheet
   was = SheetFacts {
     received_on: first_line.received_on,
@@ -149,8 +149,8 @@ pub fn correct_sheet(
   }
 
   now = SheetFacts {
-    received_on: amendment.received_on else was.received_on,
-    lines: amendment.lines else was.lines,
+    received_on: wanted.received_on else was.received_on,
+    lines: wanted.lines else was.lines,
   }
 
   sheets.check_day(petition, now.received_on, act.today)

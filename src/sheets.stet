@@ -11,7 +11,7 @@ pub type LineCount = Int where 1 <= it <= 100
 // Certifying reads all of a petition's lines in one change, which has to be quick.
 const max_lines_per_petition = 100_000
 
-// Why a sheet can't be registered or corrected.
+// Why a sheet can't be registered, withdrawn, corrected or confirmed.
 pub type SheetRefusal =
   | closed
   | not_closed
@@ -20,6 +20,7 @@ pub type SheetRefusal =
   | sheet_exists
   | too_many_lines
   | no_such_sheet
+  | already_entered
   | fewer_lines
   | no_change
 
@@ -93,8 +94,6 @@ pub spec fn is_registered(saved: Line?, day: Date, petition: Petition) -> Bool {
     and line.stage == if day > petition.deadline { :late } else { :not_entered }
 }
 
-pub type WithdrawalRefusal = closed | no_such_sheet | already_entered
-
 // Takes back a sheet that was registered wrongly, so that it can be registered again.
 pub fn withdraw(edit state: State, id: Str, petition: Petition, number: SheetNumber) {
   claim if is_valid(old state) { is_valid(state) }
@@ -106,9 +105,9 @@ pub fn withdraw(edit state: State, id: Str, petition: Petition, number: SheetNum
     }
   }
 
-  if not petition.takes_sheets() { fail WithdrawalRefusal.closed }
+  if not petition.takes_sheets() { fail SheetRefusal.closed }
   lines = state.lines.all().under((id, number)).to_list()
-  if lines.is_empty() { fail WithdrawalRefusal.no_such_sheet }
+  if lines.is_empty() { fail SheetRefusal.no_such_sheet }
   for done, (key, line) in lines {
     invariant every other: LineKey {
       state.lines.row(other)
@@ -121,7 +120,7 @@ pub fn withdraw(edit state: State, id: Str, petition: Petition, number: SheetNum
 
     // A line that's late has an entry if its sheet was first taken to be in time.
     is_untouched = line.entry is none and line.stage is :not_entered | :late
-    if not is_untouched { fail WithdrawalRefusal.already_entered }
+    if not is_untouched { fail SheetRefusal.already_entered }
     state.lines.remove(key)
   }
 }

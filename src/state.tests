@@ -218,7 +218,7 @@ test "a strike is only undone by a correction that says so" {
   expect broken_by_correcting(struck, reopened, none) == rule
 }
 
-fn amending(received_on: Str, lines: Int, had: Int = 1) -> Change {
+fn sheet_change(received_on: Str, lines: Int, had: Int = 1) -> Change {
   :sheet(
     SheetFacts { received_on: date("2027-02-10"), lines: had },
     SheetFacts { received_on: date(received_on), lines },
@@ -231,7 +231,7 @@ test "a correction only adds the lines that it says, to a sheet that a closed pe
   (sheet, number, recorded_sheet) = each((1, 2, 1), (1, 3, 1), (1, 2, 2), (2, 2, 2))
   broken = broken_rule(before, "officer", 2, state => {
     state.lines.put(("p", sheet, number), new_line())
-    state.corrections.put(("p", 0), record_of(amending("2027-02-10", 2), recorded_sheet))
+    state.corrections.put(("p", 0), record_of(sheet_change("2027-02-10", 2), recorded_sheet))
   })
 
   if (sheet, number, recorded_sheet) == (1, 2, 1) {
@@ -247,7 +247,7 @@ test "a closed petition only gains a sheet on the officer's record that it had n
   (role, sheet, number) = each((2, 2, 1), (1, 2, 1), (2, 2, 3), (2, 1, 2))
   broken = broken_rule(before, "officer", role, state => {
     state.lines.put(("p", sheet, number), new_line())
-    state.corrections.put(("p", 0), record_of(amending("2027-02-10", 2, had: 0), sheet))
+    state.corrections.put(("p", 0), record_of(sheet_change("2027-02-10", 2, had: 0), sheet))
   })
 
   expect broken == match (role, sheet, number) {
@@ -259,10 +259,10 @@ test "a closed petition only gains a sheet on the officer's record that it had n
 
 test "a line's day only changes to the one that its sheet's correction gives" {
   (was, now) = (new_line(), new_line("2027-02-11"))
-  expect broken_by_correcting(was, now, record_of(amending("2027-02-11", 1))) is none
+  expect broken_by_correcting(was, now, record_of(sheet_change("2027-02-11", 1))) is none
   for wrong in [
-    record_of(amending("2027-02-12", 1)),
-    record_of(amending("2027-02-11", 1), sheet: 2),
+    record_of(sheet_change("2027-02-12", 1)),
+    record_of(sheet_change("2027-02-11", 1), sheet: 2),
     record_of(reopening(doubtful_line(), doubtful_line())),
   ] {
     expect broken_by_correcting(was, now, wrong)
@@ -271,7 +271,7 @@ test "a line's day only changes to the one that its sheet's correction gives" {
 }
 
 test "a sheet's correction doesn't undo a strike, or let anyone decide their own line" {
-  record = record_of(amending("2027-02-11", 1))
+  record = record_of(sheet_change("2027-02-11", 1))
   own = with_entry("Miller", by: "officer")
   redated = Line { ..own, received_on: date("2027-02-11") }
   expect broken_by_correcting(own, redated, record) is none
