@@ -4,14 +4,14 @@ import json { Json }
 import time { Date }
 import server/http { Created, Reply, Request, Response, SignedIn }
 import server/verbs { Verbs }
-import ./access { Task }
+import ./access
 import ./confirming
 import ./correcting { SheetCorrection }
-import ./line { Act, Note }
+import ./line { Note }
 import ./line_views { Summary }
 import ./petition { Petition }
 import ./sheets { LineCount, NewSheet, SheetRefusal }
-import ./state { database, SheetNumber, State }
+import ./state { database, SheetNumber }
 
 pub fn add_routes(edit router: http.Router<Text>) {
   router.write("POST /petitions/:id/sheets", register)
@@ -30,15 +30,19 @@ fn receipt(petition: Petition, number: Int, received_on: Date, lines: Int) -> Re
 
 fn register(caller: SignedIn<Text>, request: Request, id: Str, sent: SentSheet) -> Response {
   SentSheet { number, received_on, lines } = sent
-  change_sheet(caller, request, id, :register_sheet, (state, petition, act) => {
-    sheets.register(edit state, id, petition, NewSheet { number, received_on, lines }, act)
+  database.write(request, caller, (state, tx) => {
+    (petition, act) = access.to_change(state, tx, id, :register_sheet)
+    or_refuse(
+      () => sheets.register(edit state, id, petition, NewSheet { number, received_on, lines }, act)
+    )
     Created(receipt(petition, number, received_on, lines)).respond()
   })
 }
 
 fn withdraw(caller: SignedIn<Text>, request: Request, id: Str, sheet: SheetNumber) -> Response {
-  change_sheet(caller, request, id, :withdraw_sheet, (state, petition, _) => {
-    sheets.withdraw(edit state, id, petition, sheet)
+  database.write(request, caller, (state, tx) => {
+    (petition, _) = access.to_change(state, tx, id, :withdraw_sheet)
+    or_refuse(() => sheets.withdraw(edit state, id, petition, sheet))
     http.empty(204)
   })
 }
@@ -53,8 +57,11 @@ fn correct(
   sent: SentCorrection,
 ) -> Response {
   wanted = SheetCorrection { number: sheet, received_on: sent.received_on, lines: sent.lines }
-  change_sheet(caller, request, id, :correct, (state, petition, act) => {
-    now = correcting.correct_sheet(edit state, id, petition, wanted, sent.note, act)
+  database.write(request, caller, (state, tx) => {
+    (petition, act) = access.to_change(state, tx, id, :correct)
+    now = or_refuse(
+      () => correcting.correct_sheet(edit state, id, petition, wanted, sent.note, act)
+    )
     http.json_of(200, receipt(petition, sheet, now.received_on, now.lines))
   })
 }
@@ -70,8 +77,9 @@ fn add_found(
 ) -> Response {
   SentFind { note, received_on, lines } = sent
   found = NewSheet { number: sheet, received_on, lines }
-  change_sheet(caller, request, id, :correct, (state, petition, act) => {
-    correcting.add_found_sheet(edit state, id, petition, found, note, act)
+  database.write(request, caller, (state, tx) => {
+    (petition, act) = access.to_change(state, tx, id, :correct)
+    or_refuse(() => correcting.add_found_sheet(edit state, id, petition, found, note, act))
     Created(receipt(petition, sheet, received_on, lines)).respond()
   })
 }
@@ -86,8 +94,9 @@ fn confirm(
   sheet: Int,
   sent: SentConfirmation,
 ) -> Response {
-  change_sheet(caller, request, id, :review, (state, _, act) => {
-    decided = confirming.confirm_sheet(edit state, id, sheet, sent.note, act)
+  database.write(request, caller, (state, tx) => {
+    (_, act) = access.to_change(state, tx, id, :review)
+    decided = or_refuse(() => confirming.confirm_sheet(edit state, id, sheet, sent.note, act))
     var reply = Confirmation { confirmed: [], in_review: [] }
     for (key, found) in state.lines.all().under((id, sheet)).to_list() {
       if decided.has(key) {
@@ -101,18 +110,9 @@ fn confirm(
   })
 }
 
-// Checks that the caller may do the task, and saves `change` unless it's refused.
-fn change_sheet(
-  caller: SignedIn<Text>,
-  request: Request,
-  id: Str,
-  task: Task,
-  change: fn(edit State, Petition, Act) -> Response fails SheetRefusal,
-) -> Response {
-  database.write(request, caller, (state, tx) => {
-    (petition, act) = access.to_change(state, tx, id, task)
-    change(edit state, petition, act) catch refusal {
-      fail error.new(if refusal is :no_such_sheet { 404 } else { 409 }, code: "{refusal}")
-    }
-  })
+// Makes the change, and turns its refusal into a status.
+fn or_refuse<T>(change: fn() -> T fails SheetRefusal) -> T {
+  change() catch refusal {
+    fail error.new(if refusal is :no_such_sheet { 404 } else { 409 }, code: "{refusal}")
+  }
 }
