@@ -23,8 +23,8 @@ pub fn add_routes(edit router: http.Router<Text>) {
   router.write("POST /petitions/:id/sheets/:sheet/lines/:line/review", review)
   router.write("POST /petitions/:id/sheets/:sheet/lines/:line/strike", strike)
   router.write("POST /petitions/:id/sheets/:sheet/lines/:line/appeal", appeal)
-  router.write("POST /petitions/:id/sheets/:sheet/lines/:line/uphold", uphold)
   router.write("POST /petitions/:id/sheets/:sheet/lines/:line/dismiss", dismiss)
+  router.write("POST /petitions/:id/sheets/:sheet/lines/:line/uphold", uphold)
   router.write("POST /petitions/:id/sheets/:sheet/lines/:line/reopen", reopen)
 }
 
@@ -144,15 +144,7 @@ fn strike(
   line: Int,
   sent: SentNote,
 ) -> Response {
-  database.write(request, caller, (state, tx) => {
-    take_step(
-      edit state,
-      tx,
-      (id, sheet, line),
-      :strike,
-      (found, _, act) => found.strike(sent.note, act),
-    )
-  })
+  take_noted_step(caller, request, (id, sheet, line), :strike, sent.note)
 }
 
 fn appeal(
@@ -163,14 +155,40 @@ fn appeal(
   line: Int,
   sent: SentNote,
 ) -> Response {
+  take_noted_step(caller, request, (id, sheet, line), :appeal, sent.note)
+}
+
+fn dismiss(
+  caller: SignedIn<Text>,
+  request: Request,
+  id: Str,
+  sheet: Int,
+  line: Int,
+  sent: SentNote,
+) -> Response {
+  take_noted_step(caller, request, (id, sheet, line), :dismiss, sent.note)
+}
+
+// The steps that are sent with only a note, and the task that each one is.
+table NotedStep | task: Task {
+  strike        | :strike
+  appeal        | :appeal
+  dismiss       | :rule_on_appeal
+}
+
+fn take_noted_step(
+  caller: SignedIn<Text>,
+  request: Request,
+  key: LineKey,
+  step: NotedStep,
+  note: Note,
+) -> Response {
   database.write(request, caller, (state, tx) => {
-    take_step(
-      edit state,
-      tx,
-      (id, sheet, line),
-      :appeal,
-      (found, _, act) => found.appeal(sent.note, act),
-    )
+    take_step(edit state, tx, key, step.task, (found, _, act) => match step {
+      :strike => found.strike(note, act)
+      :appeal => found.appeal(note, act)
+      :dismiss => found.dismiss(note, act)
+    })
   })
 }
 
@@ -188,25 +206,6 @@ fn uphold(
     take_step(edit state, tx, (id, sheet, line), :rule_on_appeal, (found, known, act) => {
       found.uphold(named_signer(known, id, sent.voter), sent.born, sent.note, act)
     })
-  })
-}
-
-fn dismiss(
-  caller: SignedIn<Text>,
-  request: Request,
-  id: Str,
-  sheet: Int,
-  line: Int,
-  sent: SentNote,
-) -> Response {
-  database.write(request, caller, (state, tx) => {
-    take_step(
-      edit state,
-      tx,
-      (id, sheet, line),
-      :rule_on_appeal,
-      (found, _, act) => found.dismiss(sent.note, act),
-    )
   })
 }
 
