@@ -249,17 +249,7 @@ fn fill_vacancies(edit state: State, petition_id: Str, voters: [VoterId], act: A
   claim every key: LineKey { at_most_steps_in(old state, state, key) }
   claim validity.spares_other_petitions(old state, state, petition_id)
 
-  for done, voter in voters {
-    invariant every key: LineKey {
-      every id: VoterId {
-        if is_waiting(state, key, id) {
-          is_waiting(old state, key, id) and not (key.0 == petition_id and voters[..done].has(id))
-        }
-      }
-    }
-
-    sheets.fill_vacancy(edit state, petition_id, voter, act)
-  }
+  for voter in voters { sheets.fill_vacancy(edit state, petition_id, voter, act) }
 }
 
 // What a sheet's new day does to one of its lines, even once duplicates have stepped in.
