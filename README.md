@@ -1,36 +1,38 @@
 # Referendum petition certification
 
-This HTTP service helps a Swiss commune decide whether a petition has enough valid signatures to force
-a vote. The signatures arrive on paper sheets, one to a line. Clerks type in each line, and the service
-matches it to the voter roll as it was on the day that the sheet was received. A second clerk reviews
-any line that's in doubt, and the petition's organizers may appeal a rejection.
+This HTTP service helps a Swiss commune decide whether a petition has enough valid signatures to
+force a vote. The signatures arrive on paper sheets, one to a line. Clerks type in each line, and
+the service matches it to the voter roll as it was on the day that the sheet was received. A second
+clerk reviews any line that's in doubt, and the petition's organizers may appeal a rejection.
 
 The returning officer keeps the roll, rules on appeals, and corrects mistakes on a record that the
-organizers can read. Once the unresolved lines can no longer change the outcome, the officer certifies
-it, with a reason for every line that wasn't counted.
+organizers can read. Once the unresolved lines can no longer change the outcome, the officer
+certifies it, with a reason for every line that wasn't counted.
 
 ## How a line is decided
 
-A clerk enters a line's four cells, which are its surname, given name, date of birth and address. The
-clerk may add a **doubt**, such as that two lines are in the same hand.
+A clerk enters a line's four cells, which are its surname, given name, date of birth and address.
+The clerk may add a **doubt**, such as that two lines are in the same hand.
 
-A line **fits a voter exactly** if all four cells are filled in, the date of birth is theirs, and they
-have had that name at that address. Case and punctuation don't matter, and nor do accents other than an
-umlaut, which may be spelled out. So Mueller fits Müller, and Bahnhofstr. also fits Bahnhofstrasse. If a
-line fits just one voter exactly and has no doubt, it's taken to be theirs at once.
+A line **fits a voter exactly** if all four cells are filled in, the date of birth is theirs, and
+they have had that name at that address. Case and punctuation don't matter, and nor do accents other
+than an umlaut, which may be spelled out. So Mueller fits Müller, and Bahnhofstr. also fits
+Bahnhofstrasse. If a line fits just one voter exactly and has no doubt, it's taken to be theirs at
+once.
 
 Any other line goes to **review**. A second clerk sees its **likely matches**, which are the voters
-most like it, each with a score out of 100. That clerk either names the voter who signed it, or rejects
-it for a defect, such as that its signer isn't on the roll.
+most like it, each with a score out of 100. That clerk either names the voter who signed it, or
+rejects it for a defect, such as that its signer isn't on the roll.
 
-Once a line's voter is known, it counts if they were 18 and on the roll on the day of receipt. If they
-are counted already, the line is rejected as a **duplicate**. The officer can **strike** out a line
-that proves to be forged, and a duplicate that isn't under appeal then takes its place.
+Once a line's voter is known, it counts if they were 18 and on the roll on the day of receipt. If
+they are counted already, the line is rejected as a **duplicate**. The officer can **strike** out a
+line that proves to be forged, and a duplicate that isn't under appeal then takes its place.
 
 A line's **standing** is `counted` or `excluded` once it's resolved. Until then it's `not_entered`,
-`in_review`, `appealable` or `under_appeal`. The **lower total** is the counted lines, and the **upper
-total** adds the unresolved ones. A petition has succeeded once its lower total reaches its threshold.
-It has failed once the officer has **closed** it to further sheets and its upper total falls short.
+`in_review`, `appealable` or `under_appeal`. The **lower total** is the counted lines, and the
+**upper total** adds the unresolved ones. A petition has succeeded once its lower total reaches its
+threshold. It has failed once the officer has **closed** it to further sheets and its upper total
+falls short.
 
 ## Running it
 
@@ -39,8 +41,8 @@ Build the server and start it, with a name and a password for the returning offi
     stet build
     OFFICER_NAME=officer OFFICER_PASSWORD='a long password' tmp/main
 
-It listens on `HOST` and `PORT`, which are 127.0.0.1 and 8080 unless you set them. It keeps its data in
-the folder that `DATA` names, or else in data/.
+It listens on `HOST` and `PORT`, which are 127.0.0.1 and 8080 unless you set them. It keeps its data
+in the folder that `DATA` names, or else in data/.
 
 Then run this in another shell, while that folder is still new. It takes a petition that needs two
 signatures from start to finish.
@@ -92,13 +94,13 @@ api $officer GET $petition/certificate
 ### Replacing the officer
 
 Officers are made only by `OFFICER_NAME` and `OFFICER_PASSWORD`. A start with a name that no account
-has adds that officer, and in the same change every earlier officer loses their rights. What they did
-stands. A start that adds nobody changes nothing, as when the name is taken or the disk is full, so
-check that the new officer can log in and read the roll.
+has adds that officer, and in the same change every earlier officer loses their rights. What they
+did stands. A start that adds nobody changes nothing, as when the name is taken or the disk is full,
+so check that the new officer can log in and read the roll.
 
-**If the officer's password is stolen,** restart with a new name and password. Any clerks whom the thief
-appointed keep their rights, and they can't be listed, since no route lists the clerks or turns an id
-into a name.
+**If the officer's password is stolen,** restart with a new name and password. Any clerks whom the
+thief appointed keep their rights, and they can't be listed, since no route lists the clerks or
+turns an id into a name.
 
 ## Routes
 
@@ -107,8 +109,8 @@ Bodies are JSON, and `?` marks an optional field. `P` stands for `/petitions/:id
 organizers. A clerk who organizes a petition is only an organizer there.
 
 A step that isn't possible gets 409 and a code, such as `{"error": "same_clerk", …}`. A write can be
-retried safely under an `Idempotency-Key` header. A list that has more gives `next`, which you send as
-`?from=`. NOTES.md has the finer rules.
+retried safely under an `Idempotency-Key` header. A list that has more gives `next`, which you send
+as `?from=`. NOTES.md has the finer rules.
 
 | Route | Who | What |
 |-|-|-|
@@ -141,10 +143,10 @@ retried safely under an `Idempotency-Key` header. A list that has more gives `ne
 
 ### Notes on a line
 
-Wherever a line is shown, its `note` is that of its latest step, and is absent if that step had none.
-An appeal doesn't replace it, and nor does a sheet's correction that leaves the line's reason alone.
-It's never the first clerk's doubt. `appeal_note` has the organizer's grounds exactly while the line is
-`under_appeal`.
+Wherever a line is shown, its `note` is that of its latest step, and is absent if that step had
+none. An appeal doesn't replace it, and nor does a sheet's correction that leaves the line's reason
+alone. It's never the first clerk's doubt. `appeal_note` has the organizer's grounds exactly while
+the line is `under_appeal`.
 
 ### Naming a voter
 
@@ -159,20 +161,21 @@ replaced by that of someone with the same birthday.
 A second clerk who has read a sheet can confirm it, which reviews all of its obvious lines at once.
 Those are called **clear**. A line is clear if all of these hold:
 - It has no doubt, has been in review ever since it was entered, and hasn't been reopened.
-- Its first likely match has its date of birth, scores at least 80, and leads any second by at least 10.
+- Its first likely match has its date of birth, scores at least 80, and leads any second by at least
+  10.
 - That match has no **twin**, which is another voter with their date of birth who has ever shared a
   surname or an address with them.
 
-Confirming names that match as the signer. **A clear match can still be wrong,** as when the signer is
-that voter's twin and isn't on the roll.
+Confirming names that match as the signer. **A clear match can still be wrong,** as when the signer
+is that voter's twin and isn't on the roll.
 
 ### Changing the roll
 
-When a voter's record changes, their lines are judged again. If a record is added or changed so that a
-`not_on_roll` line comes to fit it exactly, that line goes back to review. So does a line that's tied
-to another voter whom it doesn't fit exactly. **A rough fit reopens nothing.** Such a line stays
-rejected, or even counted for the other voter, unless the officer reopens it or a rejection is appealed
-in time.
+When a voter's record changes, their lines are judged again. If a record is added or changed so that
+a `not_on_roll` line comes to fit it exactly, that line goes back to review. So does a line that's
+tied to another voter whom it doesn't fit exactly. **A rough fit reopens nothing.** Such a line
+stays rejected, or even counted for the other voter, unless the officer reopens it or a rejection is
+appealed in time.
 
 ## Known limits
 
@@ -189,8 +192,8 @@ NOTES.md gives the limits on sizes.
 
 ## What's proved, and what's only tested
 
-`stet prove --thorough` checks the proofs, and `stet test --thorough --scripts` runs the tests. Below,
-"the rules" are those in this file and NOTES.md, and each promise has one of these labels:
+`stet prove --thorough` checks the proofs, and `stet test --thorough --scripts` runs the tests.
+Below, "the rules" are those in this file and NOTES.md, and each promise has one of these labels:
 - **Proved for every route** means that no request can break it, even by a route that's added later.
 - **Proved of the functions** means that it's proved of the code that the routes call. That a route
   passes that code the right caller, day and inputs, and sends what it returns, is only tested.
@@ -200,24 +203,24 @@ NOTES.md gives the limits on sizes.
 The proofs have these limits in common:
 - They're about numbers on the roll, and not people. That a line is matched to its real signer isn't
   proved, so someone can count twice if a line of theirs is taken for their twin's.
-- For who is counted and for a sheet's day, the proof is that no change breaks the rule. So it covers
-  data that began empty under this version.
+- For who is counted and for a sheet's day, the proof is that no change breaks the rule. So it
+  covers data that began empty under this version.
 - They trust the store to keep what it's given.
 - They don't promise an answer. A request can still panic, or run out of time or memory, and it then
   saves nothing.
 
-What's proved for every route is also checked on every change, apart from the promises on whose line it
-is, on lines that come to fit a record, on a sheet's lines sharing its day, and on a certificate's
-totals and outcome. For a line in review, the check is only that the clerk who entered it doesn't
-decide it.
+What's proved for every route is also checked on every change, apart from the promises on whose line
+it is, on lines that come to fit a record, on a sheet's lines sharing its day, and on a
+certificate's totals and outcome. For a line in review, the check is only that the clerk who entered
+it doesn't decide it.
 
 ### Does each voter count once, and only if they could vote?
 
 Proved for every route:
 - No voter has two counted lines on a petition, and a line is a duplicate only while its voter is
   counted.
-- Until a petition is certified, however the roll changes, a line counts only if its voter was 18 and on
-  the roll on the day of receipt. One that's rejected for age or residence has that defect.
+- Until a petition is certified, however the roll changes, a line counts only if its voter was 18
+  and on the roll on the day of receipt. One that's rejected for age or residence has that defect.
 - A sheet's lines all have its day of receipt, as corrected. Unless they're struck, they're excluded
   as late exactly when that's past the deadline.
 
@@ -234,23 +237,23 @@ Which duplicate steps in is only tested, and so is which day it is in Switzerlan
 ### Does a line count for the right voter?
 
 Proved for every route:
-- Until a petition is certified, a line counts only for a voter whom it fits exactly, or whom someone
-  named by reviewing it, confirming it or upholding its appeal. Their word no longer holds once that
-  voter's record loses its date of birth or a name.
+- Until a petition is certified, a line counts only for a voter whom it fits exactly, or whom
+  someone named by reviewing it, confirming it or upholding its appeal. Their word no longer holds
+  once that voter's record loses its date of birth or a name.
 - Until then, a change that makes a record fit a line exactly, where it didn't before, doesn't leave
   that line rejected as `not_on_roll`, or with another voter whom it doesn't fit exactly.
 - An entry keeps its doubt and the clerk who made it. A line in review can't count until a clerk who
   didn't enter it has reviewed it, even if its sheet is made late and then put in time.
 
 Proved of the functions:
-- Entering or reviewing a line is refused exactly when the rules say, and otherwise gives the decision
-  that they say.
-- A review or an upheld appeal names only a voter whose date of birth is its `born`, or without that,
-  the line's.
+- Entering or reviewing a line is refused exactly when the rules say, and otherwise gives the
+  decision that they say.
+- A review or an upheld appeal names only a voter whose date of birth is its `born`, or without
+  that, the line's.
 - Confirming changes only lines of its own sheet that another clerk entered with no doubt, that have
-  been in review ever since, and that weren't reopened. Each is reviewed by this clerk, with the note.
-  The voter who is named has the line's date of birth, scores at least 80, leads anyone else born that
-  day by at least 10, and has no twin on the roll.
+  been in review ever since, and that weren't reopened. Each is reviewed by this clerk, with the
+  note. The voter who is named has the line's date of birth, scores at least 80, leads anyone else
+  born that day by at least 10, and has no twin on the roll.
 
 Only tested:
 - Matching itself is only tested. That covers what fits exactly, which names and addresses are the
@@ -259,45 +262,46 @@ Only tested:
 - Confirming decides every clear line, in order, and its reply lists the right ones. Its match also
   leads those who were born on other days. It doesn't score namesakes who can't come close, but on
   generated rolls it agrees with the likely matches that staff see.
-- A change to the roll reopens no more lines than it should, and does so before duplicates step in. A
-  reopened line's history says why.
+- A change to the roll reopens no more lines than it should, and does so before duplicates step in.
+  A reopened line's history says why.
 
 ### Do the organizers get their appeal?
 
 Proved of the functions:
-- Appealing or ruling on a line is refused exactly when the rules say, and otherwise gives the decision
-  that they say.
-- A new rejection can be appealed for the petition's own `appeal_days`, unless it comes from a ruling,
-  or the line is under appeal already. A late or struck line can't be appealed.
+- Appealing or ruling on a line is refused exactly when the rules say, and otherwise gives the
+  decision that they say.
+- A new rejection can be appealed for the petition's own `appeal_days`, unless it comes from a
+  ruling, or the line is under appeal already. A late or struck line can't be appealed.
 - Only a ruling counts a line while it's a duplicate under appeal. If it's then rejected for age or
   residence instead, a later change to the roll or its sheet can count it with no ruling.
 - A line's `note` is from the step that's described above, and is never a doubt. An `appeal_note` is
   from an appeal, and is only shown while the line is under appeal. NOTES.md has the exception for
   earlier certificates.
 
-It's only tested that a line under appeal has an `appeal_note`, and that it's from the latest appeal.
+It's only tested that a line under appeal has an `appeal_note`, and that it's from the latest
+appeal.
 
 ### Are the officer's corrections on the record?
 
 Proved for every route:
 - Only an officer's correction changes what's written on a line, or undoes a strike. It records the
   cells before and after, and leaves the line in review.
-- Only a correction of its sheet changes a line's day of receipt. But until the petition is closed, a
-  sheet with no entries can be withdrawn and registered with another day, which leaves no record.
-- A closed petition loses no lines, and gains only those that an officer's correction records, at the
-  end of one of its sheets or on a sheet that was found.
+- Only a correction of its sheet changes a line's day of receipt. But until the petition is closed,
+  a sheet with no entries can be withdrawn and registered with another day, which leaves no record.
+- A closed petition loses no lines, and gains only those that an officer's correction records, at
+  the end of one of its sheets or on a sheet that was found.
 - A correction names the officer who made it and the time, and never changes or disappears.
 
 Proved of the functions:
-- Striking or reopening a line is refused exactly when the rules say, and otherwise gives the decision
-  that they say.
+- Striking or reopening a line is refused exactly when the rules say, and otherwise gives the
+  decision that they say.
 - Correcting a sheet is refused exactly when the rules say. Its record has the true day and length,
   before and after. A new day gives each line the decision that the rules say. A line whose reason
   stays the same keeps its note, its appeal and its time for appeal.
-- A found sheet is refused exactly when the rules say. Its record has its day and length, and it changes
-  no other line.
-- A correction changes no line besides those that it corrects, except that a duplicate may be counted
-  or sent to review.
+- A found sheet is refused exactly when the rules say. Its record has its day and length, and it
+  changes no other line.
+- A correction changes no line besides those that it corrects, except that a duplicate may be
+  counted or sent to review.
 
 Which code a refused correction of a sheet or a refused found sheet gets is only tested. So are the
 order and the pages of the corrections, how they're shown, and the standings in a line's correction.
@@ -308,24 +312,26 @@ Proved for every route:
 - A certificate's totals are those of all its petition's saved lines on that day. It says success
   only if the counted lines reach the threshold, and failure only if the petition was closed and
   would fall short even with every unresolved line.
-- A certificate, its petition, its lines and its corrections never change. Nor do a petition's terms.
+- A certificate, its petition, its lines and its corrections never change. Nor do a petition's
+  terms.
 
 Proved of the functions:
-- The reported totals and outcome are those of the saved lines, and a decided outcome can be certified.
-- Entries, reviews, appeals, rulings and the passing of time alter no line that's counted or excluded.
-  So they never widen the totals or overturn an outcome. A strike, a correction or a change to the
-  roll can do both, so an outcome is final only once it's certified.
+- The reported totals and outcome are those of the saved lines, and a decided outcome can be
+  certified.
+- Entries, reviews, appeals, rulings and the passing of time alter no line that's counted or
+  excluded. So they never widen the totals or overturn an outcome. A strike, a correction or a
+  change to the roll can do both, so an outcome is final only once it's certified.
 - A certificate lists each line that isn't counted, once, with the reason that's saved for it.
 
 Those lines are read 200 at a time, and joining them into one reply is only tested.
 
 ### Who can see and do what?
 
-Proved of the functions, for the reads in src/privacy.stet, but not for writes or for how long a reply
-takes:
-- Reading a petition shows its organizers nothing from the roll. They do see what was decided of each
-  line, such as that it's `not_resident`, or which line it duplicates. Only staff can read the roll
-  itself, but that includes a clerk who organizes a petition.
+Proved of the functions, for the reads in src/privacy.stet, but not for writes or for how long a
+reply takes:
+- Reading a petition shows its organizers nothing from the roll. They do see what was decided of
+  each line, such as that it's `not_resident`, or which line it duplicates. Only staff can read the
+  roll itself, but that includes a clerk who organizes a petition.
 - Someone who has no part in a petition is told just what they would be if it didn't exist, and it
   isn't in their list.
 
@@ -334,8 +340,8 @@ It's checked on every change that only an officer changes the roll, or opens or 
 Only tested:
 - Each of the staff may do just what the table of routes says.
 - A replaced officer gets from each route what a stranger does.
-- An organizer learns nothing from a write, nothing of other petitions from their own, and nothing of a
-  clerk's doubt.
+- An organizer learns nothing from a write, nothing of other petitions from their own, and nothing
+  of a clerk's doubt.
 
 ### Does it keep working?
 
@@ -345,5 +351,5 @@ All of this is only tested:
 - The service copes with races, and survives crashes. A confirmation and the replacing of an officer
   are each saved whole, even with crashes and disk faults.
 - It handles 250,000 voters and 100,000 lines, which test/largest.py runs through the built server.
-- An import is about as fast beside 100,000 rejected lines, and 10,000 lines can be reopened at once in
-  each way. slow/reopening.py checks that, and is run by hand.
+- An import is about as fast beside 100,000 rejected lines, and 10,000 lines can be reopened at once
+  in each way. slow/reopening.py checks that, and is run by hand.
